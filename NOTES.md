@@ -1,0 +1,50 @@
+# Notes
+
+## Open questions about the spec
+Each has the answer that the app gives today.
+
+- **Who is "the builder"?** Whoever starts a house. One server holds many houses, and a person can be the builder of one and a relative in another. A builder has no vote in their own house.
+- **Do half-finished answers count?** Yes, or adding one job would wipe out the plan until everyone had answered again. Each pair of projects is worth two points to each relative: both go to the one that they prefer, or one to each while they haven't settled it.
+- **Is a ranking secret from the family?** No. The brief has everyone see what they disagree about, which is of little use without names. The question screen says so.
+- **Is preparatory work ranked?** No. Nobody wants scaffolding for its own sake, so a job that's marked as preparation is only funded when a funded job needs it. A project can be another's prerequisite too, and is then funded with it, however few points it has.
+- **What breaks a tie on points?** The job with the lower cost of its own goes first, and then the one that was entered first.
+
+## Rules that must always hold
+Who may see and do what:
+
+| Person | May see | May do |
+|-|-|-|
+| A visitor | Nothing | Create an account, and sign in |
+| Anyone who is signed in | The name of a house and of its builder, if they have its link | Start a house, and ask to join one |
+| A relative who has been let in | The house's jobs, costs, budget, plan, people and rankings | Give and take back their own answers, and leave |
+| The house's builder | The same, and the email address of each person who has asked to join | Change the jobs, costs and budget, let people in, remove them, and delete the house |
+| The site's staff and admins | Everyone's name and email address, but no house that they aren't in | Invite and disable accounts |
+
+The plan:
+- The plan never costs more than the budget.
+- No job is in the plan without everything that has to come before it.
+- Work that several jobs need is paid for once.
+- Projects are funded from the most points down, and one is skipped only if it won't fit, together with the unpaid work that it needs.
+- No job has to come before itself, or needs a job that isn't on the list.
+
+The questions:
+- Nobody is asked a comparison that their earlier answers imply.
+- Nobody's answers contradict each other.
+- Every relative who has answered hands out the same number of points.
+
+Changes:
+- Relatives can change only their own answers, and nobody else can change them, short of deleting the house.
+- Only the builder changes costs, jobs and the budget.
+- Only the builder lets someone in, and a house always keeps its one builder.
+- Nobody outside a house learns its jobs, money or answers.
+
+## Other rules
+- Money is in whole pounds, euros or dollars, up to 100,000,000. Changing the currency converts nothing.
+- A house has at most 60 jobs, counting removed ones, and 25 people, counting those who are waiting. A person is in at most 100 houses.
+- Two jobs on a list can't have the same name.
+- A job can't be removed while another needs it. A removed job can be put back, once what it needs is on the list.
+- Answers about a job outlast its being renamed, repriced, removed or marked as preparation. So someone who put the roof over the porch, and the porch over the kitchen, isn't asked about the roof and the kitchen when the porch goes.
+- An answer is refused if either job has changed since the question was shown.
+- Nothing is funded until somebody has answered, unless there's only one project, and so nothing to ask.
+- A disagreement is the number of places between the relatives who put a project highest and lowest. For someone who hasn't finished, only the gap that's certain counts.
+- A relative who leaves takes their answers with them. The answers of one whom the builder removes stop counting, and count again if they're let back in.
