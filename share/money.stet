@@ -1,0 +1,8 @@
+// Builders quote in whole pounds, euros or dollars, so there are no fractions to round.
+pub type Money = Int where 0 <= it <= 100_000_000, "Enter a whole amount from 0 to 100,000,000."
+
+pub table Currency | code: Str | label: Str {
+  pounds           | "GBP"     | "Pounds (£)"
+  euros            | "EUR"     | "Euros (€)"
+  dollars          | "USD"     | "Dollars ($)"
+}

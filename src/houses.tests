@@ -1,0 +1,44 @@
+import test_tabs { css, open_tab }
+import server/scenarios { anonymous, kill }
+import ./account { join_by_form, joined }
+import ./main { play }
+
+const hill_farm = Settings { name: "Hill Farm", budget: 30_000 }
+
+test "a builder starts a house, which only they see listed" with scenarios, test_tabs {
+  play(() => {
+    tab = open_tab("/")
+    join_by_form(tab, "bob")
+    expect tab.is_visible("No houses yet")
+    tab.click("Start a house")
+    tab.type("Name of the house", "Hill Farm")
+    tab.type("Budget", "-5")
+    tab.click("Start planning")
+    expect tab.is_visible("Enter a whole amount from 0 to 100,000,000.")
+    tab.type("Budget", "30,000")
+    tab.click("Start planning")
+    expect tab.texts(css(".houses h2")) == ["Hill Farm"]
+    expect joined("eve").send(Server.houses.mine()).is_empty()
+    expect anonymous().send(Server.houses.mine()) fails e and e.kind is :signed_out
+  })
+}
+
+test "a house is started once, even if that's sent again after a restart" with scenarios {
+  play(() => {
+    bob = joined("bob")
+    same_call = bob.with_header("idempotency-key", "k1")
+    id = same_call.send(Server.houses.start(hill_farm))
+    kill()
+    scenarios.start([])
+    expect same_call.send(Server.houses.start(hill_farm)) == id
+    expect bob.send(Server.houses.mine()).size == 1
+  })
+}
+
+test "nobody is in more than 100 houses" with scenarios {
+  play(() => {
+    bob = joined("bob")
+    for _ in 0..100 { _ = bob.send(Server.houses.start(hill_farm)) }
+    expect bob.send(Server.houses.start(hill_farm)) fails e and e.message.contains("100 houses")
+  })
+}
