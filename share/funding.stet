@@ -1,5 +1,7 @@
 // Spends a budget on the family's projects, from the top down.
-import ./job_list { Job, JobList, has_job, is_complete, with_prerequisites }
+import ./job_list {
+  Job, JobList, has_job, is_complete, is_enough_for, is_needed, with_prerequisites,
+}
 import ./money { Money }
 
 // What happened when a project's turn came.
@@ -16,8 +18,12 @@ pub fn Turn.spent(self) -> Int {
   if @is_funded() { @price() } else { 0 }
 }
 
-// `work` is every job that's funded, in an order that they can be built in.
-pub data Plan { turns: List<Turn>, work: List<Job>, left: Int }
+pub data Plan {
+  turns: List<Turn>,
+  paid: Set<Int>,   // the ids of the jobs that are funded
+  work: List<Job>,  // those jobs, in an order that they can be built in
+  left: Int,
+}
 
 pub fn total_cost(jobs: [Job]) -> Int { jobs.sum(job => job.cost) }
 
@@ -45,18 +51,67 @@ pub fn fund(jobs: JobList, wishes: [Int], budget: Money) -> Plan {
       and turn.available == budget - result.turns[..at].sum(above => above.spent())
   }
 
+  // Nothing is paid for unless the family wished for it, or something in the plan needs it.
+  claim every job in result.work {
+    wishes.has(job.id) or any other in result.work { other.needs.has(job.id) }
+  }
+
+  // A project is only left out if there's no way to add it to the plan within the budget.
+  claim result.work == jobs.filter(job => result.paid.has(job.id))
+  claim every wish in wishes {
+    result.paid.has(wish) or cannot_be_added(jobs, result.paid, wish, budget)
+  }
+
   var paid = Set<Int>(), turns = List<Turn>(), left: Int = budget
-  for project in wishes {
+  for at, project in wishes {
+    invariant cost_of(jobs, paid) + left == budget and is_complete(jobs, paid)
+    invariant turns.size == at and left == budget - turns.sum(turn => turn.spent())
+    invariant every i, turn in turns {
+      turn.project == wishes[i]
+        and turn.available == budget - turns[..i].sum(above => above.spent())
+    }
+
+    invariant every id in paid { wishes.has(id) or is_needed(jobs, paid, id) }
+    invariant every wish in wishes[..at] {
+      paid.has(wish) or cannot_be_added(jobs, paid, wish, budget)
+    }
+
     needed = with_prerequisites(jobs, project)
     unpaid = jobs.filter(job => needed.has(job.id) and not paid.has(job.id))
     turn = Turn { project, unpaid, available: left }
     if turn.is_funded() {
       left -= turn.price()
       paid.add_all(needed)
+    } else {
+      proof more_jobs_cost_more(jobs, paid, needed)
     }
 
     turns.push(turn)
   }
 
-  Plan { turns, work: jobs.filter(job => paid.has(job.id)), left }
+  Plan { turns, paid, work: jobs.filter(job => paid.has(job.id)), left }
+}
+
+// Whether every set of jobs that has those in `paid`, and gets `project` built, is over the budget.
+spec fn cannot_be_added(jobs: [Job], paid: Set<Int>, project: Int, budget: Int) -> Bool {
+  every ids: Set<Int> {
+    if is_enough_for(jobs, ids, project) and covers(jobs, ids, paid) { cost_of(jobs, ids) > budget }
+  }
+}
+
+spec fn covers(jobs: [Job], more: Set<Int>, fewer: Set<Int>) -> Bool {
+  every job in jobs { more.has(job.id) or not fewer.has(job.id) }
+}
+
+spec fn cost_of(jobs: [Job], ids: Set<Int>) -> Int {
+  jobs.filter(job => ids.has(job.id)).sum(job => job.cost)
+}
+
+proof fn more_jobs_cost_more(jobs: [Job], paid: Set<Int>, needed: Set<Int>) {
+  spec extra = jobs.filter(job => needed.has(job.id) and not paid.has(job.id)).sum(job => job.cost)
+  claim every ids: Set<Int> {
+    if covers(jobs, ids, paid) and covers(jobs, ids, needed) {
+      cost_of(jobs, ids) >= cost_of(jobs, paid) + extra
+    }
+  }
 }

@@ -75,14 +75,24 @@ pub fn in_building_order(take jobs: List<Job>) -> JobList? {
 
 // The id of a job, and of every job that it needs, however indirectly.
 pub fn with_prerequisites(jobs: JobList, wanted: Int) -> Set<Int> {
-  claim result.has(wanted) and is_complete(jobs, result)
+  claim is_enough_for(jobs, result, wanted)
 
   // Nothing is included unless something needs it.
   claim every id in result { id == wanted or is_needed(jobs, result, id) }
+  claim every other: Set<Int> {
+    if is_enough_for(jobs, other, wanted) {
+      every id in result { other.has(id) }
+    }
+  }
 
   var ids = Set.of([wanted])
   for job in reverse jobs {
     invariant every id in ids { id == wanted or is_needed(jobs, ids, id) }
+    invariant every other: Set<Int> {
+      if is_enough_for(jobs, other, wanted) {
+        every id in ids { other.has(id) }
+      }
+    }
 
     if ids.has(job.id) { ids.extend(job.needs) }
   }
@@ -97,6 +107,11 @@ pub spec fn is_complete(jobs: [Job], ids: Set<Int>) -> Bool {
       every need in job.needs { ids.has(need) }
     }
   }
+}
+
+// Whether `ids` has the job `wanted`, and is enough to get that built.
+pub spec fn is_enough_for(jobs: [Job], ids: Set<Int>, wanted: Int) -> Bool {
+  ids.has(wanted) and is_complete(jobs, ids)
 }
 
 // Whether one of the jobs in `ids` directly needs the job `id`.
