@@ -1,0 +1,109 @@
+// Everything that follows from one person's answers.
+
+// The ids of two projects, of which the person would rather have the first.
+pub data Answer { winner: Int, loser: Int }
+
+// Each pair is a project, and one that the person likes less.
+pub type Preferences { pairs: Set<(Int, Int)> = Set() }
+  claim every upper in @pairs {
+    every lower in @pairs {
+      if upper.1 == lower.0 { @pairs.has((upper.0, lower.1)) }
+    }
+  }
+
+pub fn Preferences.new(answers: [Answer]) -> Preferences {
+  claim every answer in answers { result.prefers(answer.winner, answer.loser) }
+
+  // Nothing is made up, since any scores that fit the answers fit all of the preferences too.
+  claim every scores: Map<Int, Int> {
+    if every answer in answers { outscores(scores, answer.winner, answer.loser) } {
+      result.fits(scores)
+    }
+  }
+
+  var preferences = Preferences {}
+  for answer in answers { preferences.add(answer) }
+  preferences
+}
+
+pub fn Preferences.prefers(self, first: Int, second: Int) -> Bool { @pairs.has((first, second)) }
+
+pub fn Preferences.has_settled(self, first: Int, second: Int) -> Bool {
+  first == second or @prefers(first, second) or @prefers(second, first)
+}
+
+// Answers that go round in a circle put a project above itself.
+pub fn Preferences.is_consistent(self) -> Bool { @pairs.all(pair => pair.0 != pair.1) }
+
+// The winner and all that's above it go above the loser and all that's below it.
+fn Preferences.add(edit self, answer: Answer) {
+  claim every upper: Int {
+    every lower: Int {
+      @prefers(upper, lower)
+        == (old @prefers(upper, lower)
+          or (old @is_at_least(upper, answer.winner) and old @is_at_least(answer.loser, lower)))
+    }
+  }
+
+  pairs = all_pairs(@at_or_above(answer.winner), @at_or_below(answer.loser))
+  @pairs.add_all(pairs)
+}
+
+fn Preferences.at_or_above(self, project: Int) -> Set<Int> {
+  claim every other: Int { result.has(other) == @is_at_least(other, project) }
+
+  var found = Set.of([project])
+  for (upper, lower) in @pairs {
+    invariant every other: Int {
+      found.has(other)
+        == (other == project or (@prefers(other, project) and not _rest.has((other, project))))
+    }
+
+    if lower == project { found.add(upper) }
+  }
+
+  found
+}
+
+fn Preferences.at_or_below(self, project: Int) -> Set<Int> {
+  claim every other: Int { result.has(other) == @is_at_least(project, other) }
+
+  var found = Set.of([project])
+  for (upper, lower) in @pairs {
+    invariant every other: Int {
+      found.has(other)
+        == (other == project or (@prefers(project, other) and not _rest.has((project, other))))
+    }
+
+    if upper == project { found.add(lower) }
+  }
+
+  found
+}
+
+fn all_pairs(uppers: Set<Int>, lowers: Set<Int>) -> Set<(Int, Int)> {
+  claim every pair: (Int, Int) {
+    result.has(pair) == (uppers.has(pair.0) and lowers.has(pair.1))
+  }
+
+  var pairs = Set<(Int, Int)>()
+  for upper in uppers {
+    invariant every pair in pairs { uppers.has(pair.0) and lowers.has(pair.1) }
+
+    pairs.extend(lowers.map(lower => (upper, lower)))
+  }
+
+  pairs
+}
+
+spec fn Preferences.is_at_least(self, first: Int, second: Int) -> Bool {
+  first == second or @prefers(first, second)
+}
+
+spec fn outscores(scores: Map<Int, Int>, first: Int, second: Int) -> Bool {
+  (scores.get(first) else 0) > (scores.get(second) else 0)
+}
+
+spec fn Preferences.fits(self, scores: Map<Int, Int>) -> Bool {
+  every pair in @pairs { outscores(scores, pair.0, pair.1) }
+}
