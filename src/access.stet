@@ -3,6 +3,7 @@
 import calls
 import server/backend { User }
 import server/private_rows { Private, Reader }
+import ./account
 import ./state { House, Standing, State }
 
 pub type Action = see | manage
@@ -39,4 +40,47 @@ pub fn Viewer.house_id(self) -> Str { @reader.owner }
 pub fn Viewer.house(self, db: State) -> House {
   stored = db.houses.get(@house_id()) else fail no_such_house()
   stored.read(@reader) else fail no_such_house()
+}
+
+// `email` is blank unless the viewer is the builder.
+pub data Person { key id: Text, name: Text, standing: Standing, email: Text }
+
+// The people in the house, by name. Only the builder sees those who are waiting.
+pub fn Viewer.people(self, db: State) -> List<Person> {
+  is_builder = @standing == :builder
+  var people = List<Person>()
+  for row in db.seats.all().under(@house_id()) {
+    ((_, id), seat) = (row.key(), row.value())
+    if seat.standing == :waiting and not is_builder { continue }
+    email = if is_builder { seat.email } else { "" }
+    people.push(Person { id, name: account.name_of(db, id), standing: seat.standing, email })
+  }
+
+  people.sorted_by(person => person.name)
+}
+
+pub data Nameplate { house: Text, builder: Text }
+
+// This is all that a house's link shows to someone who hasn't been let in. The link has the house's
+// id, which can't be guessed.
+pub fn nameplate(db: State, house_id: Str) -> Nameplate {
+  stored = db.houses.get(house_id) else fail no_such_house()
+  house = stored.read(private_rows.read_as(house_id)) else fail no_such_house()
+  (_, builder_id) = db.seats.all()
+      .under(house_id)
+      .keys()
+      .first_where(((_, id)) => db.standing(house_id, id) == :builder)
+    else panic("a house keeps its builder")
+
+  Nameplate { house: house.name, builder: account.name_of(db, builder_id) }
+}
+
+// The key of the user's own seat, if they may give that up.
+pub fn seat_to_leave(db: State, user: User, house_id: Str) -> (Text, Text) {
+  standing = db.standing(house_id, user.id) else fail no_such_house()
+  if standing == :builder {
+    fail calls.forbidden("A builder can delete their house, but can't leave it.")
+  }
+
+  (house_id, user.id)
 }

@@ -2,23 +2,27 @@ import server/access_test { Customer }
 import server/scenarios { anonymous }
 import server/two_worlds
 import ./account { joined, signed_in }
+import ./houses { Settings }
 import ./main { play }
 import ./people { invited }
+import ./family
 
 // This fails if a user can see or change what's another's, or use what's only for staff. It finds
-// each export by itself, so keep it when you replace the example. If the app is meant to share
-// something, list that here.
+// each export by itself, and lets through only what's listed as shared.
 test "each route keeps users apart" with scenarios {
   set_time_limit(5m)
   access_test.run(play, set_up_users, [
     :shared("/_calls/account/join"),
     :shared("/_calls/reset/*"),
+
+    // Anyone who has a house's link may read its name, and ask to join.
+    :shared_input("/_calls/family/invitation", "house_id"),
+    :shared_input("/_calls/family/ask_to_join", "house_id"),
   ])
 }
 
 // The test above lets a `:shared` route send anything. This one plays a scene twice, changing only
-// a secret, and fails if any route then sends an outsider something different. Copy it for each
-// thing that your app hides, such as a private title or a bid.
+// a secret, and fails if any route then sends an outsider something different.
 test "only staff can tell what a member's email address is" with scenarios {
   set_time_limit(5m)
   two_worlds.run(play, worlds => {
@@ -45,11 +49,21 @@ fn set_up_users(name: Str) -> Customer {
   expect signed_out.post("/_calls/sign_out", "").status() == 204
   ((clerk, _), (leaver, leaver_id)) =
     (invited("clerk-{name}", :staff), invited("left-{name}", :staff))
+  house = user.send(Server.houses.start(Settings { name: "{name} farm", budget: 900 }))
+  ((aunt, aunt_id), (cousin, cousin_id)) = (invited("aunt-{name}"), invited("cousin-{name}"))
+  for (relative, id) in [(copy aunt, aunt_id), (copy cousin, cousin_id), (copy leaver, leaver_id)] {
+    relative.send(Server.family.ask_to_join(house))
+    user.send(Server.family.let_in(house, id))
+  }
+
   Customer {
-    people: [user],
-    staff: [copy admin, copy clerk],  // They may see every user's data.
+    people: [user, aunt],
+    staff: [copy admin, copy clerk],  // They may see every account.
     staff_only: ["/_calls/people/*"],
     refused: [(signed_out, "/_calls/account/my_name"), (clerk, only_for_admins)],
-    leavers: [(leaver, admin.new_call(Server.people.set_disabled(leaver_id, true)))],
+    leavers: [
+      (leaver, admin.new_call(Server.people.set_disabled(leaver_id, true))),
+      (cousin, user.new_call(Server.family.remove(house, cousin_id))),
+    ],
   }
 }

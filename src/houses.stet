@@ -16,8 +16,8 @@ const max_houses_each = 100
 
 export query mine(user: User, db: State) -> List<ListedHouse> {
   db.seats.all_with_key(it => it.person, user.id).keys().reversed().map(((id, _)) => {
-    viewer = access.viewer(db, user, id, :see)
-    ListedHouse { id, name: viewer.house(db).name, standing: viewer.standing }
+    standing = db.standing(id, user.id) else panic("the index has just found that seat")
+    ListedHouse { id, name: access.nameplate(db, id).house, standing }
   })
 }
 
@@ -31,7 +31,7 @@ export mutation start(user: User, edit db: State, edit tx: Tx, settings: Setting
   id
 }
 
-fn check_room_for_another(db: State, user: User) {
+pub fn check_room_for_another(db: State, user: User) {
   if db.seats.count_by(it => it.person, user.id) >= max_houses_each {
     fail calls.invalid("You're already in {max_houses_each} houses. Leave or delete one first.")
   }

@@ -1,9 +1,8 @@
 import test_tabs { css, open_tab }
 import server/scenarios { anonymous, kill }
 import ./account { join_by_form, joined }
+import ./farm { hill_farm }
 import ./main { play }
-
-const hill_farm = Settings { name: "Hill Farm", budget: 30_000 }
 
 test "a builder starts a house, which only they see listed" with scenarios, test_tabs {
   play(() => {

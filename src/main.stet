@@ -17,8 +17,8 @@ import ./people
 import ./routes
 import ./state { database }
 
-// Only a Viewer from access.viewer can look inside a house's private rows.
-claim never uses private_rows.read_as except [access.viewer]
+// These are the only two ways to look inside a house's private rows.
+claim never uses private_rows.read_as except [access.viewer, access.nameplate]
 
 fn main() {
   system.private_file_modes()  // so that this machine's other users can't read what it saves

@@ -19,7 +19,8 @@ pub data House { name: HouseName, budget: Money, currency: Currency }
 // What someone is to one house. Those who ask to join wait until its builder lets them in.
 pub type Standing = builder | relative | waiting
 
-pub data Seat { standing: Standing }
+// Anyone can choose any name, so the builder is shown a newcomer's confirmed `email` as well.
+pub data Seat { standing: Standing, email: Text = "" }
 
 pub data SeatIndexes { person: store.Index<Text> }
 
@@ -94,5 +95,13 @@ pub State is saved_state.Stored {
 
     kept_builder = tx.keeps_rule("a house keeps the one builder who started it", keeps_its_builder)
     proved require kept_builder
+
+    let_in_by_builder = seats.all_changes(before.seats, ((house_id, user_id), _, new_seat) => {
+      before.standing(house_id, tx.user_id) == :builder
+        or (user_id == tx.user_id and new_seat?.standing != :relative)
+    })
+
+    kept_door = tx.keeps_rule("only the builder lets people in, or removes them", let_in_by_builder)
+    proved require kept_door
   }
 }

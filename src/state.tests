@@ -55,3 +55,13 @@ test "a house keeps the one builder who started it" {
   expect not is_allowed("bob", db => seat(edit db, "farm", "bob", :relative))
   expect not is_allowed("bob", db => db.seats.remove(("farm", "bob")))
 }
+
+test "only the builder lets people in, or removes them" {
+  expect is_allowed("di", db => seat(edit db, "farm", "di", :waiting))
+  expect is_allowed("bob", db => seat(edit db, "farm", "wes", :relative))
+  expect is_allowed("ann", db => db.seats.remove(("farm", "ann")))
+
+  other = each("ann", "wes", "eve")
+  expect not is_allowed(other, db => seat(edit db, "farm", "wes", :relative))
+  expect not is_allowed(other, db => db.seats.remove(("farm", "cy")))
+}

@@ -1,0 +1,55 @@
+// Joining a house, and leaving it.
+import calls
+import server/backend { Tx, User }
+import ./access { Nameplate, Person }
+import ./houses
+import ./state { Seat, Standing, State }
+
+pub data Invitation { nameplate: Nameplate, standing: Standing? }
+
+const max_people = 25
+
+export query everyone(user: User, db: State, house_id: Text) -> List<Person> {
+  access.viewer(db, user, house_id, :see).people(db)
+}
+
+export query invitation(user: User, db: State, house_id: Text) -> Invitation {
+  Invitation { nameplate: access.nameplate(db, house_id), standing: db.standing(house_id, user.id) }
+}
+
+export mutation ask_to_join(user: User, edit db: State, edit tx: Tx, house_id: Text) {
+  nameplate = access.nameplate(db, house_id)
+  if db.seats.has((house_id, user.id)) { return }
+  houses.check_room_for_another(db, user)
+  if db.seats.count_under(house_id) >= max_people {
+    fail calls.invalid(
+      "This house already has {max_people} people. Ask {nameplate.builder} to make room."
+    )
+  }
+
+  email = tx.members.get(user.id)?.name else ""
+  db.seats.insert((house_id, user.id), Seat { standing: :waiting, email })
+}
+
+export mutation let_in(user: User, edit db: State, house_id: Text, person_id: Text) {
+  _ = access.viewer(db, user, house_id, :manage)
+  var seat = db.seats.get((house_id, person_id))
+    else fail calls.not_found("They're no longer asking to join.")
+  if seat.standing != :waiting { return }
+  seat.standing = :relative
+  db.seats.put((house_id, person_id), seat)
+}
+
+// Removes a relative, or turns away someone who is waiting.
+export mutation remove(user: User, edit db: State, house_id: Text, person_id: Text) {
+  _ = access.viewer(db, user, house_id, :manage)
+  if db.standing(house_id, person_id) == :builder {
+    fail calls.forbidden("A house has to keep its builder.")
+  }
+
+  db.seats.remove((house_id, person_id))
+}
+
+export mutation leave(user: User, edit db: State, house_id: Text) {
+  db.seats.remove(access.seat_to_leave(db, user, house_id))
+}
