@@ -4,14 +4,16 @@ import calls
 import server/backend { User }
 import server/private_rows { Private, Reader }
 import ./account
+import ./preferences { Answer }
 import ./state { House, Standing, State }
 
-pub type Action = see | manage
+pub type Action = see | manage | answer
 
 // The first row that matches wins.
 table refusal(standing: Standing, action: Action) -> Str? {
   :waiting  | _       => "The builder hasn't let you in yet."
   :relative | :manage => "Only the builder can change that."
+  :builder  | :answer => "The choosing is for the family, so the builder has no questions."
   _         | _       => none
 }
 
@@ -24,6 +26,7 @@ pub fn viewer(db: State, user: User, house_id: Str, action: Action) -> Viewer {
   claim succeeds == match action {
     :see => db.standing(house_id, user.id) is some(:builder | :relative)
     :manage => db.standing(house_id, user.id) == :builder
+    :answer => db.standing(house_id, user.id) == :relative
   }
 
   standing = db.standing(house_id, user.id) else fail no_such_house()
@@ -40,6 +43,12 @@ pub fn Viewer.house_id(self) -> Str { @reader.owner }
 pub fn Viewer.house(self, db: State) -> House {
   stored = db.houses.get(@house_id()) else fail no_such_house()
   stored.read(@reader) else fail no_such_house()
+}
+
+// Everyone in a house may see how each relative ranks its projects.
+pub fn Viewer.answers_of(self, db: State, person_id: Str) -> List<Answer> {
+  stored = db.ballots.get((@house_id(), person_id)) else return []
+  stored.read(@reader) else panic("a ballot belongs to the house in its key")
 }
 
 // `email` is blank unless the viewer is the builder.

@@ -1,24 +1,33 @@
+import calls { Edit, Seen }
 import server/access_test { Customer }
-import server/scenarios { anonymous }
+import server/scenarios { TestClient, anonymous }
 import server/two_worlds
 import ./account { joined, signed_in }
 import ./houses { Settings }
+import ./jobs { Details }
 import ./main { play }
 import ./people { invited }
+import ./answers
 import ./family
 
 // This fails if a user can see or change what's another's, or use what's only for staff. It finds
 // each export by itself, and lets through only what's listed as shared.
 test "each route keeps users apart" with scenarios {
   set_time_limit(5m)
-  access_test.run(play, set_up_users, [
+  access_test.run(play, set_up_users, shared_routes())
+}
+
+fn shared_routes() -> List<access_test.Exception> {
+  [
     :shared("/_calls/account/join"),
     :shared("/_calls/reset/*"),
 
-    // Anyone who has a house's link may read its name, and ask to join.
+    // Anyone who has a house's link may read its name, and ask to join, even after being removed.
     :shared_input("/_calls/family/invitation", "house_id"),
     :shared_input("/_calls/family/ask_to_join", "house_id"),
-  ])
+    :outlives_removal("/_calls/family/invitation"),
+    :outlives_removal("/_calls/family/ask_to_join"),
+  ]
 }
 
 // The test above lets a `:shared` route send anything. This one plays a scene twice, changing only
@@ -49,21 +58,54 @@ fn set_up_users(name: Str) -> Customer {
   expect signed_out.post("/_calls/sign_out", "").status() == 204
   ((clerk, _), (leaver, leaver_id)) =
     (invited("clerk-{name}", :staff), invited("left-{name}", :staff))
-  house = user.send(Server.houses.start(Settings { name: "{name} farm", budget: 900 }))
-  ((aunt, aunt_id), (cousin, cousin_id)) = (invited("aunt-{name}"), invited("cousin-{name}"))
-  for (relative, id) in [(copy aunt, aunt_id), (copy cousin, cousin_id), (copy leaver, leaver_id)] {
-    relative.send(Server.family.ask_to_join(house))
-    user.send(Server.family.let_in(house, id))
-  }
-
+  house = set_up_house(user, name)
+  let_in(user, house, leaver, leaver_id)
   Customer {
-    people: [user, aunt],
+    people: [copy user, set_up_relative(user, house, "aunt-{name}").0],
     staff: [copy admin, copy clerk],  // They may see every account.
     staff_only: ["/_calls/people/*"],
     refused: [(signed_out, "/_calls/account/my_name"), (clerk, only_for_admins)],
-    leavers: [
-      (leaver, admin.new_call(Server.people.set_disabled(leaver_id, true))),
-      (cousin, user.new_call(Server.family.remove(house, cousin_id))),
-    ],
+    leavers: [(leaver, admin.new_call(Server.people.set_disabled(leaver_id, true)))],
   }
+}
+
+// This has no staff, who could disable the builder's account before the builder removes anyone.
+test "a relative who has been removed keeps nothing of the house" with scenarios {
+  set_time_limit(5m)
+  access_test.run(play, set_up_family, shared_routes() + [:untested("/_calls/people/*")])
+}
+
+fn set_up_family(name: Str) -> Customer {
+  builder = joined(name)
+  house = set_up_house(builder, name)
+  (cousin, cousin_id) = set_up_relative(builder, house, "cousin-{name}")
+  Customer {
+    people: [copy builder, set_up_relative(builder, house, "aunt-{name}").0],
+    leavers: [(cousin, builder.new_call(Server.family.remove(house, cousin_id)))],
+  }
+}
+
+fn set_up_relative(builder: TestClient, house: Str, name: Str) -> (TestClient, Text) {
+  (relative, id) = invited(name)
+  let_in(builder, house, relative, id)
+  question =
+    relative.send(Server.answers.mine(house)).question else panic("nothing is answered yet")
+  relative.send(Server.answers.choose(house, Seen.of(question), :left))
+  (relative, id)
+}
+
+fn let_in(builder: TestClient, house: Str, relative: TestClient, id: Str) {
+  relative.send(Server.family.ask_to_join(house))
+  builder.send(Server.family.let_in(house, id))
+}
+
+fn set_up_house(builder: TestClient, name: Str) -> Text {
+  house = builder.send(Server.houses.start(Settings { name: "{name} farm", budget: 900 }))
+  for title in ["roof", "kitchen", "porch"] {
+    was = Details { title: "{name} {title}", cost: 300 }
+    id = builder.send(Server.jobs.add(house, was))
+    _ = builder.send(Server.jobs.update(house, id, Edit.of(was, Details { ..was, cost: 400 })))
+  }
+
+  house
 }

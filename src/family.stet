@@ -40,7 +40,8 @@ export mutation let_in(user: User, edit db: State, house_id: Text, person_id: Te
   db.seats.put((house_id, person_id), seat)
 }
 
-// Removes a relative, or turns away someone who is waiting.
+// Removes a relative, or turns away someone who is waiting. Their answers aren't the builder's to
+// delete, so those stay, but no longer count.
 export mutation remove(user: User, edit db: State, house_id: Text, person_id: Text) {
   _ = access.viewer(db, user, house_id, :manage)
   if db.standing(house_id, person_id) == :builder {
@@ -51,5 +52,7 @@ export mutation remove(user: User, edit db: State, house_id: Text, person_id: Te
 }
 
 export mutation leave(user: User, edit db: State, house_id: Text) {
-  db.seats.remove(access.seat_to_leave(db, user, house_id))
+  key = access.seat_to_leave(db, user, house_id)
+  db.seats.remove(key)
+  db.ballots.remove(key)
 }

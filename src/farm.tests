@@ -1,8 +1,12 @@
 // Hill Farm, where most scenes take place. Bob is its builder.
+import calls { Edit, ExportCall, Seen }
 import server/scenarios { TestClient }
+import ../share/money { Money }
 import ./account { joined }
+import ./answers { Question, Side }
 import ./family
 import ./houses { Settings }
+import ./jobs { Details }
 
 pub const hill_farm = Settings { name: "Hill Farm", budget: 30_000 }
 
@@ -11,6 +15,33 @@ pub data Farm { id: Text, bob: TestClient }
 pub fn empty_farm(builder: Str = "Bob") -> Farm {
   bob = joined(builder)
   Farm { id: bob.send(Server.houses.start(hill_farm)), bob }
+}
+
+// The ids of its jobs.
+pub const scaffolding = 1
+pub const roof = 2
+pub const kitchen = 3
+pub const walls = 4
+pub const loft = 5
+
+pub fn farm_with_jobs() -> Farm {
+  farm = empty_farm()
+  listed = [
+    Details { title: "Scaffolding", cost: 3_000, kind: :preparation },
+    Details { title: "Roof", cost: 15_000, needs: [scaffolding] },
+    Details { title: "Kitchen", cost: 14_000 },
+    Details { title: "Walls", cost: 5_000, needs: [scaffolding] },
+    Details { title: "Loft", cost: 9_000, needs: [roof] },
+  ]
+
+  for details in listed { _ = farm.bob.send(Server.jobs.add(farm.id, details)) }
+  farm
+}
+
+// Bob's call to change the kitchen's first price.
+pub fn Farm.reprice_kitchen(self, cost: Money) -> ExportCall<Details> {
+  was = Details { title: "Kitchen", cost: 14_000 }
+  Server.jobs.update(@id, kitchen, Edit.of(was, Details { ..was, cost }))
 }
 
 pub fn Farm.newcomer(self, name: Str) -> TestClient {
@@ -28,4 +59,22 @@ pub fn Farm.relative(self, name: Str) -> TestClient {
 pub fn Farm.id_of(self, name: Str) -> Text {
   everyone = @bob.send(Server.family.everyone(@id))
   everyone.first_where(person => person.name == name)?.id else panic("{name} isn't listed")
+}
+
+pub fn Farm.question_for(self, relative: TestClient) -> Question? {
+  relative.send(Server.answers.mine(@id)).question
+}
+
+// Has a relative answer all of their questions, liking the projects in the order of `taste`.
+pub fn Farm.answer_all(self, relative: TestClient, taste: [Int]) {
+  while @question_for(relative) is some(question) {
+    (left, right) = (question.left.project.id, question.right.project.id)
+    side: Side = if taste.first_where(id => id == left or id == right) == left {
+      :left
+    } else {
+      :right
+    }
+
+    relative.send(Server.answers.choose(@id, Seen.of(question), side))
+  }
 }

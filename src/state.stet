@@ -4,7 +4,9 @@ import server/members
 import server/private_rows { Private }
 import server/saved_state
 import server/store
+import ../share/job_list { Job, JobList }
 import ../share/money { Currency, Money }
+import ./preferences { Answer, Preferences }
 import ./roles { Role }
 
 // A form shows the message that follows each `where`.
@@ -14,7 +16,24 @@ pub type UserName = Text
 pub type HouseName = Text
   where not it.is_blank() and it.char_count() <= 60, "Enter a name of up to 60 characters."
 
-pub data House { name: HouseName, budget: Money, currency: Currency }
+// The plan isn't saved, but worked out whenever it's asked for, so it can't fall behind the costs.
+pub data House {
+  name: HouseName,
+  budget: Money,
+  currency: Currency,
+  jobs: JobList = [],
+  removed_jobs: List<Job> = [],
+}
+
+pub fn House.job(self, id: Int) -> Job? { @jobs.first_where(job => job.id == id) }
+
+// The jobs that the family ranks, in the order that they were entered.
+pub fn House.projects(self) -> List<Job> {
+  @jobs.filter(job => job.kind == :project).sorted_by(job => job.id)
+}
+
+// One relative's answers, oldest first. They never contradict each other.
+pub type Ballot = List<Answer> where Preferences(it).is_consistent()
 
 // What someone is to one house. Those who ask to join wait until its builder lets them in.
 pub type Standing = builder | relative | waiting
@@ -36,12 +55,21 @@ pub type State {
 
   // By house id and user id.
   pub seats: store.Table<(Text, Text), Seat, store.InMemory, SeatIndexes> = store.Table(),
+  pub ballots: store.Table<(Text, Text), Private<Ballot>> = store.Table(),
 }
 
 pub State is store.Tables
 
 pub fn State.standing(self, house_id: Str, user_id: Str) -> Standing? {
   @seats.get((house_id, user_id))?.standing
+}
+
+pub fn State.save_house(edit self, id: Str, take house: House) {
+  @houses.put(id, Private(id, house))
+}
+
+pub fn State.save_ballot(edit self, house_id: Str, user_id: Str, take ballot: Ballot) {
+  @ballots.put((house_id, user_id), Private(house_id, ballot))
 }
 
 pub const database = saved_state.Database<State>.new()
@@ -65,7 +93,7 @@ pub State is saved_state.Stored {
   // This runs after every change, whichever mutation, job or sign-up made it. If a rule is broken,
   // nothing is saved. state.tests breaks each one on purpose.
   fn rules(before: State, after: State, edit tx: saved_state.Tx) {
-    State { names, houses, seats } = after
+    State { names, houses, seats, ballots } = after
 
     only_own_name = names.all_changes(before.names, (member_id, _, _) => member_id == tx.user_id)
     tx.guard_rule(
@@ -103,5 +131,14 @@ pub State is saved_state.Stored {
 
     kept_door = tx.keeps_rule("only the builder lets people in, or removes them", let_in_by_builder)
     proved require kept_door
+
+    only_own_answers = ballots.all_changes(before.ballots, ((house_id, user_id), _, new_ballot) => {
+      is_own = user_id == tx.user_id
+      if new_ballot is none { return is_own or not houses.has(house_id) }
+      is_own and before.standing(house_id, user_id) == :relative
+    })
+
+    kept_answers = tx.keeps_rule("relatives can change only their own answers", only_own_answers)
+    proved require kept_answers
   }
 }

@@ -10,6 +10,7 @@ fn sample_state() -> State {
   seat(edit sample, "farm", "cy", :relative)
   seat(edit sample, "farm", "wes", :waiting)
   seat(edit sample, "mill", "eve", :builder)
+  sample.save_ballot("farm", "ann", [Answer { winner: 1, loser: 2 }])
   sample
 }
 
@@ -64,4 +65,17 @@ test "only the builder lets people in, or removes them" {
   other = each("ann", "wes", "eve")
   expect not is_allowed(other, db => seat(edit db, "farm", "wes", :relative))
   expect not is_allowed(other, db => db.seats.remove(("farm", "cy")))
+}
+
+test "relatives can change only their own answers" {
+  expect is_allowed("ann", db => db.save_ballot("farm", "ann", []))
+  expect is_allowed("ann", db => db.ballots.remove(("farm", "ann")))
+  for other in ["cy", "bob", "wes", "eve", ""] {
+    expect not is_allowed(other, db => db.save_ballot("farm", "ann", []))
+    expect not is_allowed(other, db => db.ballots.remove(("farm", "ann")))
+  }
+
+  for outsider in ["bob", "wes", "eve"] {
+    expect not is_allowed(outsider, db => db.save_ballot("farm", outsider, []))
+  }
 }

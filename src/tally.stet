@@ -13,6 +13,16 @@ pub fn place_of(known: Preferences, projects: [Job], id: Int) -> Place {
   }
 }
 
+// How many of the pairs of projects someone has settled, whether directly or not.
+pub data Progress { settled: Int, pairs: Int }
+
+pub fn progress(known: Preferences, projects: [Job]) -> Progress {
+  Progress {
+    settled: projects.sum(upper => projects.count(lower => known.prefers(upper.id, lower.id))),
+    pairs: projects.size * (projects.size - 1) / 2,
+  }
+}
+
 // This comes to two points for each project that it's above, and one for each that's unsettled.
 pub fn points_from(known: Preferences, projects: [Job], id: Int) -> Int {
   place = place_of(known, projects, id)

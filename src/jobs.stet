@@ -1,0 +1,110 @@
+// The builder's list of jobs.
+import calls { Edit }
+import unicode
+import server/backend { User }
+import ../share/job_list { Area, Job, Kind, Note, Title, has_job, in_building_order }
+import ../share/money { Money }
+import ./access
+import ./state { House, State }
+
+// All of a job that its builder can change.
+pub data Details {
+  title: Title,
+  cost: Money,
+  needs: List<Int> = [],
+  kind: Kind = :project,
+  area: Area = :other,
+  note: Note = "",
+}
+
+pub data JobSheet { jobs: List<Job>, removed: List<Job> }
+
+// Removed jobs count too, since answers about them are kept, and this limits the work on those.
+const max_jobs = 60
+
+export query list(user: User, db: State, house_id: Text) -> JobSheet {
+  house = access.viewer(db, user, house_id, :see).house(db)
+  JobSheet { jobs: house.jobs, removed: house.removed_jobs }
+}
+
+// Returns the job's id.
+export mutation add(user: User, edit db: State, house_id: Text, details: Details) -> Int {
+  var house = access.viewer(db, user, house_id, :manage).house(db)
+  id = house.jobs.size + house.removed_jobs.size + 1
+  if id > max_jobs {
+    fail calls.invalid("A house can have {max_jobs} jobs, counting the removed ones.")
+  }
+
+  put_job(edit house, job_from(id, details))
+  db.save_house(house_id, house)
+  id
+}
+
+export mutation update(
+  user: User,
+  edit db: State,
+  house_id: Text,
+  id: Int,
+  change: Edit<Details>,
+) -> Details {
+  var house = access.viewer(db, user, house_id, :manage).house(db)
+  saved = house.job(id) else fail calls.not_found("That job has been removed.")
+  edited = job_from(id, change.over(details_of(saved)))
+  put_job(edit house, edited)
+  db.save_house(house_id, house)
+  details_of(edited)
+}
+
+export mutation remove(user: User, edit db: State, house_id: Text, id: Int) {
+  var house = access.viewer(db, user, house_id, :manage).house(db)
+  job = house.job(id) else return
+  if house.jobs.first_where(other => other.needs.has(id)) is some(other) {
+    fail calls.invalid(
+      "“{other.title}” needs “{job.title}” first, so change or remove that job before this one."
+    )
+  }
+
+  set_jobs(edit house, house.jobs.filter(other => other.id != id))
+  house.removed_jobs.push(job)
+  db.save_house(house_id, house)
+}
+
+export mutation put_back(user: User, edit db: State, house_id: Text, id: Int) {
+  var house = access.viewer(db, user, house_id, :manage).house(db)
+  at = house.removed_jobs.find_where(job => job.id == id) else return
+  job = house.removed_jobs.remove(at)
+  put_job(edit house, job)
+  db.save_house(house_id, house)
+}
+
+// Adds a job to the list, or replaces the one that has its id.
+fn put_job(edit house: House, job: Job) {
+  var jobs = house.jobs.filter(other => other.id != job.id)
+  if jobs.any(other => unicode.name_key(other.title) == unicode.name_key(job.title)) {
+    fail calls.invalid("There's already a job called “{job.title}”.", field: "title")
+  }
+
+  jobs.push(job)
+  if job.needs.first_where(need => not has_job(jobs, need)) is some(missing) {
+    removed = house.removed_jobs.first_where(other => other.id == missing)
+      else fail calls.invalid("A job can only need others on the same list.")
+    fail calls.invalid("“{job.title}” needs “{removed.title}”, so put that back first.")
+  }
+
+  set_jobs(edit house, jobs)
+}
+
+fn set_jobs(edit house: House, jobs: [Job]) {
+  house.jobs = in_building_order(jobs.sorted_by(job => job.id))
+    else fail calls.invalid("That would make a loop, in which a job has to come before itself.")
+}
+
+fn job_from(id: Int, details: Details) -> Job {
+  Details { title, cost, needs, kind, area, note } = details
+  Job { id, title, cost, needs: Set.of(needs).into_list(), kind, area, note }
+}
+
+fn details_of(job: Job) -> Details {
+  Job { title, cost, needs, kind, area, note, .. } = job
+  Details { title, cost, needs, kind, area, note }
+}

@@ -1,0 +1,101 @@
+import tasks
+import server/scenarios
+import ./account { signed_in }
+import ./farm { Farm, empty_farm, farm_with_jobs, kitchen, loft, roof, scaffolding, walls }
+import ./main { play }
+
+with scenarios
+
+fn titles(farm: Farm) -> List<Text> {
+  farm.bob.send(Server.jobs.list(farm.id)).jobs.map(job => Text(job.title))
+}
+
+fn set_needs(farm: Farm, id: Int, needs: List<Int>) -> calls.ExportCall<Details> {
+  jobs = farm.bob.send(Server.jobs.list(farm.id)).jobs
+  was = details_of(jobs.first_where(job => job.id == id) else panic("it isn't listed"))
+  Server.jobs.update(farm.id, id, Edit.of(was, Details { ..was, needs }))
+}
+
+test "only the builder changes costs and jobs" {
+  play(() => {
+    farm = farm_with_jobs()
+    farm.bob.send(Server.jobs.remove(farm.id, loft))
+    before = farm.bob.send(Server.jobs.list(farm.id))
+    ann = farm.relative("Ann")
+    expect ann.send(farm.reprice_kitchen(1)) fails e
+      and e.message == "Only the builder can change that."
+    for other in [copy ann, farm.newcomer("Wes"), empty_farm("Eve").bob, signed_in("admin")] {
+      expect other.send(farm.reprice_kitchen(1)) fails e and e.kind is :forbidden | :not_found
+      expect other.send(Server.jobs.add(farm.id, Details { title: "Pool", cost: 1 })) fails _
+      expect other.send(Server.jobs.remove(farm.id, walls)) fails _
+      expect other.send(Server.jobs.put_back(farm.id, loft)) fails _
+    }
+
+    expect ann.send(Server.jobs.list(farm.id)) == before
+  })
+}
+
+test "a job can need one that was entered later, but not itself or an unknown one" {
+  play(() => {
+    farm = farm_with_jobs()
+    expect farm.bob.send(set_needs(farm, kitchen, [loft, loft])).needs == [loft]
+    expect titles(farm) == ["Scaffolding", "Roof", "Walls", "Loft", "Kitchen"]
+    for need in [scaffolding, roof, kitchen] {
+      expect farm.bob.send(set_needs(farm, scaffolding, [need])) fails e
+        and e.message.contains("make a loop")
+    }
+
+    expect farm.bob.send(set_needs(farm, roof, [99])) fails e and e.message.contains("same list")
+  })
+}
+
+test "a job is never on the list without what it needs" {
+  play(() => {
+    farm = farm_with_jobs()
+    expect farm.bob.send(Server.jobs.remove(farm.id, roof)) fails e
+      and e.message.starts_with("“Loft” needs “Roof” first")
+
+    for id in [loft, roof] { farm.bob.send(Server.jobs.remove(farm.id, id)) }
+    expect farm.bob.send(Server.jobs.put_back(farm.id, loft)) fails e
+      and e.message == "“Loft” needs “Roof”, so put that back first."
+
+    expect farm.bob.send(Server.jobs.add(farm.id, Details { title: "Porch", cost: 0 })) == 6
+    for id in [roof, loft] { farm.bob.send(Server.jobs.put_back(farm.id, id)) }
+    expect titles(farm) == ["Scaffolding", "Roof", "Kitchen", "Walls", "Loft", "Porch"]
+  })
+}
+
+test "of two edits at once that would make a loop between them, one is refused" {
+  play(() => {
+    simulate(only: [], () => {
+      farm = farm_with_jobs()
+      edits = [set_needs(farm, kitchen, [walls]), set_needs(farm, walls, [kitchen])]
+      replies = tasks.map_index(2, i => farm.bob.post_call(edits[i]))
+      expect replies.count(reply => reply.status() == 200) == 1
+      expect replies.count(reply => reply.contains("make a loop")) == 1
+    })
+  })
+}
+
+test "a form that's out of date can't undo a new price" {
+  play(() => {
+    farm = farm_with_jobs()
+    _ = farm.bob.send(farm.reprice_kitchen(16_000))
+    expect farm.bob.send(farm.reprice_kitchen(13_000)) fails e and e.code == "changed_elsewhere"
+  })
+}
+
+test "a house has at most 60 jobs, with different names" {
+  play(() => {
+    farm = farm_with_jobs()
+    expect farm.bob.send(Server.jobs.add(farm.id, Details { title: " ROOF", cost: 1 })) fails e
+      and e.message.contains("already a job")
+
+    for number in 6..=60 {
+      _ = farm.bob.send(Server.jobs.add(farm.id, Details { title: "Job {number}", cost: 1 }))
+    }
+
+    expect farm.bob.send(Server.jobs.add(farm.id, Details { title: "Pool", cost: 1 })) fails e
+      and e.message.contains("60 jobs")
+  })
+}
