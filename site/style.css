@@ -9,6 +9,23 @@
   --radius: 10px;
 }
 
+/* An icon on a tinted square. */
+.tile {
+  display: inline-grid;
+  flex: none;
+  place-items: center;
+  width: 2.5em;
+  height: 2.5em;
+  border-radius: .625em;
+  color: var(--tint, var(--primary-text));
+  background: color-mix(in srgb, currentColor 13%, transparent);
+}
+.tile svg { width: 1.25em; height: 1.25em }
+
+.houses a { color: inherit; text-decoration: none; flex-wrap: nowrap; gap: 1rem }
+.houses a:hover { border-color: var(--primary) }
+
+footer > .apart { margin-inline-end: auto }
 .field-pair { display: grid; grid-template-columns: 1fr 1fr; gap: 1rem; align-items: start }
 
 .sign-in { width: 100%; max-width: 24rem; margin-inline: auto }

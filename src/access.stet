@@ -40,6 +40,8 @@ fn no_such_house() -> calls.CallError {
 
 pub fn Viewer.house_id(self) -> Str { @reader.owner }
 
+pub fn Viewer.may(self, action: Action) -> Bool { refusal(@standing, action) is none }
+
 pub fn Viewer.house(self, db: State) -> House {
   stored = db.houses.get(@house_id()) else fail no_such_house()
   stored.read(@reader) else fail no_such_house()

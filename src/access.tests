@@ -88,9 +88,11 @@ fn set_up_family(name: Str) -> Customer {
 fn set_up_relative(builder: TestClient, house: Str, name: Str) -> (TestClient, Text) {
   (relative, id) = invited(name)
   let_in(builder, house, relative, id)
-  question =
-    relative.send(Server.answers.mine(house)).question else panic("nothing is answered yet")
-  relative.send(Server.answers.choose(house, Seen.of(question), :left))
+  for side in answers.Side.all {
+    question = relative.send(Server.answers.mine(house)).question else panic("more are needed")
+    relative.send(Server.answers.choose(house, Seen.of(question), side))
+  }
+
   (relative, id)
 }
 
@@ -101,7 +103,7 @@ fn let_in(builder: TestClient, house: Str, relative: TestClient, id: Str) {
 
 fn set_up_house(builder: TestClient, name: Str) -> Text {
   house = builder.send(Server.houses.start(Settings { name: "{name} farm", budget: 900 }))
-  for title in ["roof", "kitchen", "porch"] {
+  for title in ["roof", "kitchen", "porch", "well"] {
     was = Details { title: "{name} {title}", cost: 300 }
     id = builder.send(Server.jobs.add(house, was))
     _ = builder.send(Server.jobs.update(house, id, Edit.of(was, Details { ..was, cost: 400 })))

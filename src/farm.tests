@@ -1,5 +1,6 @@
 // Hill Farm, where most scenes take place. Bob is its builder.
 import calls { Edit, ExportCall, Seen }
+import test_tabs { BrowserTab }
 import server/scenarios { TestClient }
 import ../share/money { Money }
 import ./account { joined }
@@ -77,4 +78,9 @@ pub fn Farm.answer_all(self, relative: TestClient, taste: [Int]) {
 
     relative.send(Server.answers.choose(@id, Seen.of(question), side))
   }
+}
+
+pub fn Farm.open(self, person: TestClient, screen: Str = "") -> BrowserTab {
+  address: Text = "/houses/{@id}{screen}"
+  person.open_tab(address)
 }

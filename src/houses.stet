@@ -1,5 +1,5 @@
 // Starting a house, and listing the ones that someone is part of.
-import calls
+import calls { Edit }
 import server/backend { Tx, User }
 import server/private_rows { Private }
 import ../share/money { Currency, Money }
@@ -11,6 +11,7 @@ pub type Standing = state.Standing
 
 pub data Settings { name: HouseName, budget: Money, currency: Currency = :pounds }
 pub data ListedHouse { key id: Text, name: Text, standing: Standing }
+pub data Overview { settings: Settings, builder: Text, may_manage: Bool, may_answer: Bool }
 
 const max_houses_each = 100
 
@@ -21,6 +22,16 @@ export query mine(user: User, db: State) -> List<ListedHouse> {
   })
 }
 
+export query overview(user: User, db: State, house_id: Text) -> Overview {
+  viewer = access.viewer(db, user, house_id, :see)
+  Overview {
+    settings: settings_of(viewer.house(db)),
+    builder: access.nameplate(db, house_id).builder,
+    may_manage: viewer.may(:manage),
+    may_answer: viewer.may(:answer),
+  }
+}
+
 // Makes the user the builder of a new house, and returns its id.
 export mutation start(user: User, edit db: State, edit tx: Tx, settings: Settings) -> Text {
   check_room_for_another(db, user)
@@ -29,6 +40,30 @@ export mutation start(user: User, edit db: State, edit tx: Tx, settings: Setting
   db.houses.insert(id, Private(id, House { name, budget, currency }))
   db.seats.insert((id, user.id), Seat { standing: :builder })
   id
+}
+
+export mutation update(
+  user: User,
+  edit db: State,
+  house_id: Text,
+  change: Edit<Settings>,
+) -> Settings {
+  house = access.viewer(db, user, house_id, :manage).house(db)
+  settings = change.over(settings_of(house))
+  Settings { name, budget, currency } = settings
+  db.save_house(house_id, House { ..house, name, budget, currency })
+  settings
+}
+
+export mutation delete(user: User, edit db: State, house_id: Text) {
+  _ = access.viewer(db, user, house_id, :manage)
+  db.houses.remove(house_id)
+  for key in db.seats.all().under(house_id).keys() { db.seats.remove(key) }
+  for key in db.ballots.all().under(house_id).keys() { db.ballots.remove(key) }
+}
+
+fn settings_of(house: House) -> Settings {
+  Settings { name: house.name, budget: house.budget, currency: house.currency }
 }
 
 pub fn check_room_for_another(db: State, user: User) {

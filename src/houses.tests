@@ -1,7 +1,7 @@
 import test_tabs { css, open_tab }
-import server/scenarios { anonymous, kill }
+import server/scenarios { anonymous, becomes_true, kill }
 import ./account { join_by_form, joined }
-import ./farm { hill_farm }
+import ./farm { farm_with_jobs, hill_farm }
 import ./main { play }
 
 test "a builder starts a house, which only they see listed" with scenarios, test_tabs {
@@ -16,6 +16,8 @@ test "a builder starts a house, which only they see listed" with scenarios, test
     expect tab.is_visible("Enter a whole amount from 0 to 100,000,000.")
     tab.type("Budget", "30,000")
     tab.click("Start planning")
+    expect tab.is_visible("No jobs yet")
+    tab.visit("/")
     expect tab.texts(css(".houses h2")) == ["Hill Farm"]
     expect joined("eve").send(Server.houses.mine()).is_empty()
     expect anonymous().send(Server.houses.mine()) fails e and e.kind is :signed_out
@@ -39,5 +41,32 @@ test "nobody is in more than 100 houses" with scenarios {
     bob = joined("bob")
     for _ in 0..100 { _ = bob.send(Server.houses.start(hill_farm)) }
     expect bob.send(Server.houses.start(hill_farm)) fails e and e.message.contains("100 houses")
+  })
+}
+
+test "only the builder changes the budget or deletes the house" with scenarios, test_tabs {
+  play(() => {
+    farm = farm_with_jobs()
+    ann = farm.relative("Ann")
+    richer = Edit.of(hill_farm, Settings { ..hill_farm, budget: 90_000 })
+    expect ann.send(Server.houses.update(farm.id, richer)) fails e and e.kind is :forbidden
+    expect ann.send(Server.houses.delete(farm.id)) fails e and e.kind is :forbidden
+
+    (office, home) = (farm.open(farm.bob, "/jobs"), farm.open(ann, "/jobs"))
+    expect not home.is_visible("Change budget")
+    office.click("Change budget")
+    office.type("Budget", "42000")
+    office.type("Currency", "euros")
+    office.click("Save")
+    expect becomes_true(2s, () => home.is_visible("€42,000"))
+
+    office.click("Change budget")
+    office.click("Delete house")
+    office.click("Delete it")
+    expect office.is_visible("No houses yet") and ann.send(Server.houses.mine()).is_empty()
+    expect becomes_true(
+      2s,
+      () => home.is_visible("That house has been deleted, or you aren't part of it."),
+    )
   })
 }

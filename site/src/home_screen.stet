@@ -24,10 +24,11 @@ view HomeScreen() at "/" in MemberLayout {
   }
   <div class="houses stack">
     for house in @mine {
-      <div class="card">
-        <h2>{house.name}</h2>
-        <p class="muted">{describe(house.standing)}</p>
-      </div>
+      <a class="card row" href="/houses/{house.id}" aria-label={house.name}>
+        <span class="tile"><Icon name={icons.house}/></span>
+        <hgroup><h2>{house.name}</h2><p>{describe(house.standing)}</p></hgroup>
+        <Icon name={icons.chevron_right} class="end"/>
+      </a>
     }
   </div>
   if @is_starting { <NewHouseDialog on.close={@is_starting = false}/> }

@@ -1,5 +1,6 @@
 // The forms for a house's name and budget.
 import editing { Draft }
+import router
 import widgets/dialog
 import ../../share/money { Currency }
 import ../../src/houses { Settings }
@@ -13,8 +14,8 @@ pub view NewHouseDialog(on.close) {
       edits={edit @draft}
       key="new house"
       on.submit={
-        _ = await Server.houses.start(form)
-        await on.close()
+        id = await Server.houses.start(form)
+        router.push("/houses/{id}/jobs")
       }
     >
       <hgroup>
@@ -27,6 +28,46 @@ pub view NewHouseDialog(on.close) {
       <footer>
         <button type="button" on.click={on.close()}>"Cancel"</button>
         <button class="primary">"Start planning"</button>
+      </footer>
+    </form>
+  </dialog.Dialog>
+}
+
+pub view SettingsDialog(house_id: Text, settings: Settings, on.close) {
+  var draft = Draft.of(settings)
+
+  action delete_house() {
+    skip if running
+
+    detail = "Its jobs and everyone's answers will be gone for good."
+    if await dialog.confirm(
+      "Delete {settings.name}?",
+      detail: detail,
+      accept: "Delete it",
+      is_destructive: true,
+    ) {
+      await Server.houses.delete(house_id)
+      router.push("/")
+    }
+  }
+
+  <dialog.Dialog aria-label="House settings" on.close={on.close()}>
+    <form
+      edits={edit @draft}
+      key={house_id}
+      on.submit={
+        await Server.houses.update(house_id, form)
+        await on.close()
+      }
+    >
+      <h2>"Budget and name"</h2>
+      <SettingsFields settings={edit @draft}/>
+      <footer>
+        <button type="button" class="ghost danger apart" on.click={delete_house()}>
+          "Delete house"
+        </button>
+        <button type="button" on.click={on.close()}>"Cancel"</button>
+        <button class="primary">"Save"</button>
       </footer>
     </form>
   </dialog.Dialog>

@@ -1,0 +1,25 @@
+// Goes around a house's screens.
+import icons { Icon }
+import router
+import ../../src/account
+import ../../src/houses
+import ./layout { AccountMenu, Layout }
+
+pub view HouseLayout(house_id: Text, children: view()) at "/houses/{house_id}" in Layout {
+  live name = await Server.account.my_name()
+  live house = await Server.houses.overview(house_id)
+  live screen = router.segments().get(2) else ""
+
+  <div class="shell">
+    <header>
+      <a class="brand" href="/"><Icon name={icons.house}/>{@house.settings.name}</a>
+      <nav>
+        <a href="/houses/{house_id}/jobs" aria-current={if @screen == "jobs" { "page" }}>
+          <Icon name={icons.hammer}/>"Jobs"
+        </a>
+      </nav>
+      <AccountMenu name={@name}/>
+    </header>
+    <main class="flow">children()</main>
+  </div>
+}

@@ -1,0 +1,3 @@
+.job { display: flex; gap: .75rem; align-items: center; padding-block: .25rem }
+.job strong { font-weight: 600 }
+.job small { display: block; font-weight: 400 }
