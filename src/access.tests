@@ -2,9 +2,10 @@ import calls { Edit, Seen }
 import server/access_test { Customer }
 import server/scenarios { TestClient, anonymous }
 import server/two_worlds
+import ../share/job_details { Details }
 import ./account { joined, signed_in }
 import ./houses { Settings }
-import ./jobs { Details }
+import ./jobs
 import ./main { play }
 import ./people { invited }
 import ./answers

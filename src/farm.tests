@@ -2,12 +2,13 @@
 import calls { Edit, ExportCall, Seen }
 import test_tabs { BrowserTab }
 import server/scenarios { TestClient }
+import ../share/job_details { Details }
 import ../share/money { Money }
 import ./account { joined }
 import ./answers { Question, Side }
 import ./family
 import ./houses { Settings }
-import ./jobs { Details }
+import ./jobs
 
 pub const hill_farm = Settings { name: "Hill Farm", budget: 30_000 }
 

@@ -2,22 +2,12 @@
 import calls { Edit }
 import unicode
 import server/backend { User }
-import ../share/job_list { Area, Job, Kind, Note, Title, has_job, in_building_order }
-import ../share/money { Money }
+import ../share/job_details { Details }
+import ../share/job_list { Job, JobList, has_job, in_building_order }
 import ./access
 import ./state { House, State }
 
-// All of a job that its builder can change.
-pub data Details {
-  title: Title,
-  cost: Money,
-  needs: List<Int> = [],
-  kind: Kind = :project,
-  area: Area = :other,
-  note: Note = "",
-}
-
-pub data JobSheet { jobs: List<Job>, removed: List<Job> }
+pub data JobSheet { jobs: JobList, removed: List<Job> }
 
 // Removed jobs count too, since answers about them are kept, and this limits the work on those.
 const max_jobs = 60
@@ -35,7 +25,7 @@ export mutation add(user: User, edit db: State, house_id: Text, details: Details
     fail calls.invalid("A house can have {max_jobs} jobs, counting the removed ones.")
   }
 
-  put_job(edit house, job_from(id, details))
+  put_job(edit house, details.as_job(id))
   db.save_house(house_id, house)
   id
 }
@@ -49,10 +39,10 @@ export mutation update(
 ) -> Details {
   var house = access.viewer(db, user, house_id, :manage).house(db)
   saved = house.job(id) else fail calls.not_found("That job has been removed.")
-  edited = job_from(id, change.over(details_of(saved)))
+  edited = change.over(Details(saved)).as_job(id)
   put_job(edit house, edited)
   db.save_house(house_id, house)
-  details_of(edited)
+  Details(edited)
 }
 
 export mutation remove(user: User, edit db: State, house_id: Text, id: Int) {
@@ -97,14 +87,4 @@ fn put_job(edit house: House, job: Job) {
 fn set_jobs(edit house: House, jobs: [Job]) {
   house.jobs = in_building_order(jobs.sorted_by(job => job.id))
     else fail calls.invalid("That would make a loop, in which a job has to come before itself.")
-}
-
-fn job_from(id: Int, details: Details) -> Job {
-  Details { title, cost, needs, kind, area, note } = details
-  Job { id, title, cost, needs: Set.of(needs).into_list(), kind, area, note }
-}
-
-fn details_of(job: Job) -> Details {
-  Job { title, cost, needs, kind, area, note, .. } = job
-  Details { title, cost, needs, kind, area, note }
 }

@@ -12,7 +12,7 @@ fn titles(farm: Farm) -> List<Text> {
 
 fn set_needs(farm: Farm, id: Int, needs: List<Int>) -> calls.ExportCall<Details> {
   jobs = farm.bob.send(Server.jobs.list(farm.id)).jobs
-  was = details_of(jobs.first_where(job => job.id == id) else panic("it isn't listed"))
+  was = Details(jobs.first_where(job => job.id == id) else panic("it isn't listed"))
   Server.jobs.update(farm.id, id, Edit.of(was, Details { ..was, needs }))
 }
 

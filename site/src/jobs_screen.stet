@@ -1,10 +1,13 @@
 // Every possible job, with its cost and what has to come before it.
 import icons { Icon }
+import widgets/toasts
 import ../../share/funding { total_cost }
+import ../../share/job_list { Job }
 import ../../src/houses
 import ../../src/jobs
 import ./house_forms { SettingsDialog }
 import ./house_layout { HouseLayout }
+import ./job_form { EditJobDialog, NewJobDialog }
 import ./job_table { JobTable }
 import ./wording { price }
 
@@ -13,6 +16,17 @@ view JobsScreen(house_id: Text) at "/houses/{house_id}/jobs" in HouseLayout {
   live sheet = await Server.jobs.list(house_id)
   live currency = @house.settings.currency
   var is_changing_budget = false
+  var is_adding = false
+  var editing_id: Int? = none
+
+  action remove(id: Int, title: Text) {
+    overlap if running
+
+    await Server.jobs.remove(house_id, id)
+    if await toasts.show_with_button("Removed “{title}”", "Undo") {
+      await Server.jobs.put_back(house_id, id)
+    }
+  }
 
   <title>"Jobs at {@house.settings.name}"</title>
   <header>
@@ -22,6 +36,9 @@ view JobsScreen(house_id: Text) at "/houses/{house_id}/jobs" in HouseLayout {
     </hgroup>
     if @house.may_manage {
       <button on.click={@is_changing_budget = true}>"Change budget"</button>
+      <button class="primary" on.click={@is_adding = true}>
+        <Icon name={icons.plus}/>"Add a job"
+      </button>
     }
   </header>
   <dl class="stats">
@@ -37,7 +54,26 @@ view JobsScreen(house_id: Text) at "/houses/{house_id}/jobs" in HouseLayout {
       <h2>"No jobs yet"</h2>
     </div>
   } else {
-    <JobTable jobs={@sheet.jobs} currency={@currency}/>
+    <JobTable jobs={@sheet.jobs} currency={@currency} has_buttons={@house.may_manage}>
+      view buttons(id, title) {
+        <button class="ghost icon" aria-label="Edit {title}" on.click={@editing_id = id}>
+          <Icon name={icons.pencil}/>
+        </button>
+        <button class="ghost icon" aria-label="Remove {title}" on.click={remove(id, title)}>
+          <Icon name={icons.trash_2}/>
+        </button>
+      }
+    </JobTable>
+  }
+  if @house.may_manage and not @sheet.removed.is_empty() {
+    <RemovedJobs house_id={house_id} removed={@sheet.removed}/>
+  }
+
+  if @is_adding {
+    <NewJobDialog house_id={house_id} sheet={@sheet} on.close={@is_adding = false}/>
+  }
+  if @sheet.jobs.first_where(job => job.id == @editing_id) is some(job) {
+    <EditJobDialog house_id={house_id} sheet={@sheet} job={job} on.close={@editing_id = none}/>
   }
   if @is_changing_budget {
     <SettingsDialog
@@ -46,4 +82,24 @@ view JobsScreen(house_id: Text) at "/houses/{house_id}/jobs" in HouseLayout {
       on.close={@is_changing_budget = false}
     />
   }
+}
+
+view RemovedJobs(house_id: Text, removed: [Job]) {
+  <details>
+    <summary>{removed.size.with_noun("removed job", "removed jobs")}</summary>
+    <ul class="list" tabindex="-1">
+      for job in removed {
+        <li>
+          <div>{job.title}</div>
+          <button
+            class="small"
+            aria-label="Put back {job.title}"
+            on.click={await Server.jobs.put_back(house_id, job.id)}
+          >
+            "Put back"
+          </button>
+        </li>
+      }
+    </ul>
+  </details>
 }

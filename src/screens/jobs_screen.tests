@@ -1,6 +1,8 @@
 import test_tabs { css }
-import server/scenarios
-import ../farm { farm_with_jobs }
+import server/scenarios { wait }
+import ../../share/job_list
+import ../farm { farm_with_jobs, scaffolding }
+import ../jobs
 import ../main { play }
 
 with scenarios, test_tabs
@@ -14,5 +16,63 @@ test "a relative sees each job's cost and what it comes after" {
     expect tab.texts(css(".needs")) == ["—", "Scaffolding", "—", "Scaffolding", "Roof"]
     expect tab.texts(css(".price")) == ["£3,000", "£15,000", "£14,000", "£5,000", "£9,000"]
     expect tab.count(css("tbody button")) == 0
+  })
+}
+
+test "a job is added once, with what it comes after, whatever the network does" {
+  play(() => {
+    farm = farm_with_jobs()
+    tab = farm.open(farm.bob, "/jobs")
+    tab.click("Add a job")
+    tab.type("Name of the job", "Bat survey")
+    tab.type("Cost", "650")
+    tab.type("Has to come after", "scaf")
+    tab.click(css("[role=option]"))
+    tab.click("Preparation, only done if a project needs it")
+    tab.set_network(each(:ok, :lost_reply(1)))
+    tab.click("Save")
+    wait(45s)
+    added = job_list.Job {
+      id: 6,
+      title: "Bat survey",
+      cost: 650,
+      needs: [scaffolding],
+      kind: :preparation,
+    }
+
+    expect farm.bob.send(Server.jobs.list(farm.id)).jobs[5..] == [added]
+    expect tab.texts(css(".stats dd")) == ["£30,000", "£46,650", "4"]
+  })
+}
+
+test "the builder edits a job, and isn't offered a prerequisite that would make a loop" {
+  play(() => {
+    farm = farm_with_jobs()
+    tab = farm.open(farm.bob, "/jobs")
+    tab.click("Edit Roof")
+    tab.press_in("Has to come after", "down")
+    expect tab.texts(css("[role=option]")) == ["Kitchen", "Walls"]
+    tab.click(css("[role=option]", text: "Walls"))
+    tab.type("Cost", "16500")
+    tab.click("Save")
+    expect tab.texts(css(".job strong")) == ["Scaffolding", "Kitchen", "Walls", "Roof", "Loft"]
+    expect tab.texts(css(".needs"))[3] == "Scaffolding, Walls"
+      and tab.texts(css(".price"))[3] == "£16,500"
+  })
+}
+
+test "a job that another needs can't be removed, and a removal can be undone" {
+  play(() => {
+    farm = farm_with_jobs()
+    tab = farm.open(farm.bob, "/jobs")
+    tab.click("Remove Roof")
+    expect tab.has_text(css("body"), "“Loft” needs “Roof” first")
+    tab.click("Remove Kitchen")
+    expect tab.is_visible("£32,000")
+    for button in each(["Undo"][..], ["1 removed job", "Put back Kitchen"][..]) {
+      tab.click(button)
+    }
+
+    expect tab.is_visible("£46,000")
   })
 }
