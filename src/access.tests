@@ -103,6 +103,8 @@ fn let_in(builder: TestClient, house: Str, relative: TestClient, id: Str) {
 }
 
 fn set_up_house(builder: TestClient, name: Str) -> Text {
+  cottage = builder.send(Server.houses.start(Settings { name: "{name} cottage", budget: 900 }))
+  builder.send(Server.jobs.add_typical(cottage))
   house = builder.send(Server.houses.start(Settings { name: "{name} farm", budget: 900 }))
   for title in ["roof", "kitchen", "porch", "well"] {
     was = Details { title: "{name} {title}", cost: 300 }

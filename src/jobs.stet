@@ -6,6 +6,7 @@ import ../share/job_details { Details }
 import ../share/job_list { Job, JobList, has_job, in_building_order }
 import ./access
 import ./state { House, State }
+import ./typical_jobs { typical_jobs }
 
 pub data JobSheet { jobs: JobList, removed: List<Job> }
 
@@ -28,6 +29,16 @@ export mutation add(user: User, edit db: State, house_id: Text, details: Details
   put_job(edit house, details.as_job(id))
   db.save_house(house_id, house)
   id
+}
+
+export mutation add_typical(user: User, edit db: State, house_id: Text) {
+  var house = access.viewer(db, user, house_id, :manage).house(db)
+  if not house.jobs.is_empty() or not house.removed_jobs.is_empty() {
+    fail calls.invalid("This house already has jobs of its own.")
+  }
+
+  set_jobs(edit house, typical_jobs)
+  db.save_house(house_id, house)
 }
 
 export mutation update(

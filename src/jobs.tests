@@ -99,3 +99,15 @@ test "a house has at most 60 jobs, with different names" {
       and e.message.contains("60 jobs")
   })
 }
+
+test "the typical jobs can start a builder's list, but never replace one" {
+  play(() => {
+    farm = empty_farm()
+    adding = Server.jobs.add_typical(farm.id)
+    expect farm.relative("Ann").send(adding) fails e and e.kind is :forbidden
+    farm.bob.send(adding)
+    expect titles(farm).size == 11
+    expect farm.bob.send(Server.jobs.add(farm.id, Details { title: "Porch", cost: 1 })) == 12
+    expect farm.bob.send(adding) fails e and e.message.contains("already has jobs")
+  })
+}

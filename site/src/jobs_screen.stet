@@ -52,6 +52,12 @@ view JobsScreen(house_id: Text) at "/houses/{house_id}/jobs" in HouseLayout {
     <div class="empty">
       <Icon name={icons.hammer}/>
       <h2>"No jobs yet"</h2>
+      if @house.may_manage and @sheet.removed.is_empty() {
+        <p>"Add them one by one, or begin with a typical list and change its prices."</p>
+        <button on.click={await Server.jobs.add_typical(house_id)}>
+          "Use typical farmhouse jobs"
+        </button>
+      }
     </div>
   } else {
     <JobTable jobs={@sheet.jobs} currency={@currency} has_buttons={@house.may_manage}>
