@@ -17,7 +17,7 @@
   width: 2.5em;
   height: 2.5em;
   border-radius: .625em;
-  color: var(--tint, var(--primary-text));
+  color: var(--primary-text);
   background: color-mix(in srgb, currentColor 13%, transparent);
 }
 .tile svg { width: 1.25em; height: 1.25em }
@@ -25,6 +25,7 @@
 .houses a { color: inherit; text-decoration: none; flex-wrap: nowrap; gap: 1rem }
 .houses a:hover { border-color: var(--primary) }
 
+.tight { --gap: .375rem }
 footer > .apart { margin-inline-end: auto }
 .field-pair { display: grid; grid-template-columns: 1fr 1fr; gap: 1rem; align-items: start }
 

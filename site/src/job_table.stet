@@ -32,8 +32,8 @@ pub view JobTable(
 ) {
   live columns = [
     data_table.column("title", "Job", cell_class: "wrap"),
-    data_table.column("needs", "Comes after", cell_class: "wrap"),
-    data_table.column("cost", "Price"),
+    data_table.column("needs", "Comes after", width: 280, cell_class: "wrap"),
+    data_table.column("cost", "Price", width: 140),
     data_table.actions_column("Change", width: 104),
   ].filter(column => has_buttons or not column.is_actions)
   live rows = jobs.map(job => row_for(job, jobs))
@@ -47,7 +47,7 @@ pub view JobTable(
           if row.needs.is_empty() { "—" } else { {row.needs} }
         </span>
         "cost" => <span class="price">{price(row.cost, currency)}</span>
-        else => buttons(row.id, row.title)
+        else => <div class="buttons">buttons(row.id, row.title)</div>
       }
     }
   </data_table.Table>
