@@ -22,6 +22,11 @@
 }
 .tile svg { width: 1.25em; height: 1.25em }
 
+/* A card with one thing to say, and what to do about it. */
+.notice { display: grid; gap: 1rem; justify-items: center; padding: 2.5rem 1.5rem; text-align: center }
+.notice .tile { font-size: 1.6rem }
+.notice p { max-width: 28rem }
+
 .houses a { color: inherit; text-decoration: none; flex-wrap: nowrap; gap: 1rem }
 .houses a:hover { border-color: var(--primary) }
 

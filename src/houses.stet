@@ -11,7 +11,14 @@ pub type Standing = state.Standing
 
 pub data Settings { name: HouseName, budget: Money, currency: Currency = :pounds }
 pub data ListedHouse { key id: Text, name: Text, standing: Standing }
-pub data Overview { settings: Settings, builder: Text, may_manage: Bool, may_answer: Bool }
+
+pub data Overview {
+  settings: Settings,
+  builder: Text,
+  waiting_count: Int,
+  may_manage: Bool,
+  may_answer: Bool,
+}
 
 const max_houses_each = 100
 
@@ -27,6 +34,7 @@ export query overview(user: User, db: State, house_id: Text) -> Overview {
   Overview {
     settings: settings_of(viewer.house(db)),
     builder: access.nameplate(db, house_id).builder,
+    waiting_count: viewer.people(db).count(person => person.standing == :waiting),
     may_manage: viewer.may(:manage),
     may_answer: viewer.may(:answer),
   }

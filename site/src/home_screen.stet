@@ -24,7 +24,12 @@ view HomeScreen() at "/" in MemberLayout {
   }
   <div class="houses stack">
     for house in @mine {
-      <a class="card row" href="/houses/{house.id}" aria-label={house.name}>
+      address: Href = if house.standing == :waiting {
+        "/join/{house.id}"
+      } else {
+        "/houses/{house.id}"
+      }
+      <a class="card row" href={address} aria-label={house.name}>
         <span class="tile"><Icon name={icons.house}/></span>
         <hgroup><h2>{house.name}</h2><p>{describe(house.standing)}</p></hgroup>
         <Icon name={icons.chevron_right} class="end"/>

@@ -17,6 +17,14 @@ pub view HouseLayout(house_id: Text, children: view()) at "/houses/{house_id}" i
         <a href="/houses/{house_id}/jobs" aria-current={if @screen == "jobs" { "page" }}>
           <Icon name={icons.hammer}/>"Jobs"
         </a>
+        <a href="/houses/{house_id}/family" aria-current={if @screen == "family" { "page" }}>
+          <Icon name={icons.users}/>"Family"
+          if @house.waiting_count > 0 {
+            <span class="badge primary">
+              "{@house.waiting_count}"<span class="sr-only">" waiting"</span>
+            </span>
+          }
+        </a>
       </nav>
       <AccountMenu name={@name}/>
     </header>

@@ -1,0 +1,51 @@
+import test_tabs { css, open_tab }
+import server/scenarios { becomes_true, wait }
+import ../account { join_by_form }
+import ../farm { empty_farm }
+import ../main { play }
+
+with scenarios, test_tabs
+
+test "a relative follows the link, makes an account, and is let in" {
+  play(() => {
+    farm = empty_farm()
+    office = farm.open(farm.bob, "/family")
+    expect office.value("Link to join").ends_with("/join/{farm.id}")
+
+    phone = open_tab("/join/{farm.id}", browser: "phone")
+    join_by_form(phone, "ann")
+    phone.click("Ask to join")
+    expect becomes_true(2s, () => office.is_visible("ann@example.com"))
+    expect office.texts(css("nav .badge")) == ["1 waiting"]
+    wait(1s)
+    office.click("Let ann in")
+    expect becomes_true(2s, () => phone.is_visible("Start choosing"))
+    expect office.count(css("nav .badge")) == 0
+  })
+}
+
+test "a relative sees no addresses, newcomers or builder's buttons, and can leave" {
+  play(() => {
+    farm = empty_farm()
+    _ = (farm.relative("Cy"), farm.newcomer("Wes"))
+    tab = farm.open(farm.relative("Ann"), "/family")
+    expect tab.texts(css(".people .name")) == ["Ann", "Cy", "Bob"]
+    expect not tab.screen().contains("example.com") and tab.count(css(".people button")) == 0
+    tab.click("Leave this house")
+    tab.click("Leave")
+    expect tab.is_visible("No houses yet")
+  })
+}
+
+test "the builder removes a relative, whose open screen then closes, and turns another away" {
+  play(() => {
+    farm = empty_farm()
+    _ = farm.newcomer("Wes")
+    (home, office) = (farm.open(farm.relative("Ann"), "/family"), farm.open(farm.bob, "/family"))
+    office.click("Turn Wes away")
+    office.click("Remove Ann")
+    office.click("Remove")
+    expect office.texts(css(".people .name")) == ["Bob"]
+    expect becomes_true(2s, () => home.is_visible("Go to your houses"))
+  })
+}
