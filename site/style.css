@@ -9,6 +9,12 @@
   --radius: 10px;
 }
 
+/* A screen's main column, and a narrower one that goes below it on a small screen. */
+.with-aside { display: grid; grid-template-columns: minmax(0, 1fr); gap: 2.5rem; align-items: start }
+@media (min-width: 60rem) {
+  .with-aside { grid-template-columns: minmax(0, 1fr) 23rem }
+}
+
 /* An icon on a tinted square. */
 .tile {
   display: inline-grid;

@@ -14,6 +14,11 @@ pub view HouseLayout(house_id: Text, children: view()) at "/houses/{house_id}" i
     <header>
       <a class="brand" href="/"><Icon name={icons.house}/>{@house.settings.name}</a>
       <nav>
+        if @house.may_answer {
+          <a href="/houses/{house_id}/choose" aria-current={if @screen == "choose" { "page" }}>
+            <Icon name={icons.scale}/>"Choose"
+          </a>
+        }
         <a href="/houses/{house_id}/jobs" aria-current={if @screen == "jobs" { "page" }}>
           <Icon name={icons.hammer}/>"Jobs"
         </a>
