@@ -3,7 +3,9 @@ import server/access_test { Customer }
 import server/scenarios { TestClient, anonymous }
 import server/two_worlds
 import ../share/job_details { Details }
+import ../share/money { Money }
 import ./account { joined, signed_in }
+import ./farm { Farm, empty_farm, farm_with_jobs }
 import ./houses { Settings }
 import ./jobs
 import ./main { play }
@@ -43,7 +45,35 @@ test "only staff can tell what a member's email address is" with scenarios {
       () => admin.post_call(Server.people.invite("Ann", "ann@example.com", :member)),
       () => admin.post_call(Server.people.invite("Ann", "amy@example.com", :member)),
     )
+
+    expect bo.send(Server.people.withdraw(people.id_of(admin, "bo"))) fails e
+      and e.kind is :forbidden
   })
+}
+
+test "nobody outside a house can tell its costs or its answers" with scenarios {
+  set_time_limit(5m)
+  two_worlds.run(play, worlds => {
+    farm = farm_with_jobs()
+    ann = farm.relative("Ann")
+    _ = worlds.secretly_either(
+      owner: ann,
+      outsiders: [farm.newcomer("Wes"), empty_farm("Eve").bob, signed_in("admin"), anonymous()],
+      () => answer_and_reprice(farm, ann, :left, 11_111),
+      () => answer_and_reprice(farm, ann, :right, 22_222),
+    )
+  })
+}
+
+fn answer_and_reprice(
+  farm: Farm,
+  ann: TestClient,
+  side: answers.Side,
+  cost: Money,
+) -> scenarios.Reply {
+  question = farm.question_for(ann) else panic("she has answered nothing")
+  ann.send(Server.answers.choose(farm.id, Seen.of(question), side))
+  farm.bob.post_call(farm.reprice_kitchen(cost))
 }
 
 // List what a lower role may use after `except`, so that a route that's added later is refused too.

@@ -26,6 +26,14 @@ pub const kitchen = 3
 pub const walls = 4
 pub const loft = 5
 
+// How Ann, Cy and Di rank the projects. The places are worth 6, 4, 2 and 0 points, so the roof gets
+// 14, the kitchen 10, the walls 8 and the loft 4.
+pub const farm_tastes = [
+  [roof, walls, loft, kitchen],
+  [kitchen, walls, roof, loft],
+  [roof, kitchen, loft, walls],
+]
+
 pub fn farm_with_jobs() -> Farm {
   farm = empty_farm()
   listed = [

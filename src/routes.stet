@@ -8,6 +8,7 @@ import ./family
 import ./houses
 import ./jobs
 import ./people
+import ./plan
 import ./reset
 import ./state { database }
 
@@ -26,6 +27,7 @@ pub fn add(edit router: backend.Router) {
   houses.add_routes(edit router)
   jobs.add_routes(edit router)
   people.add_routes(edit router)
+  plan.add_routes(edit router)
   reset.add_routes(edit router)
   backend.add_sign_out(edit router, database)
   router.background(() => account_mail.send_codes(database))
