@@ -33,9 +33,27 @@
 .notice .tile { font-size: 1.6rem }
 .notice p { max-width: 28rem }
 
+.prompt {
+  display: flex;
+  flex-wrap: wrap;
+  align-items: center;
+  justify-content: space-between;
+  gap: .5rem 1rem;
+  padding: .75rem 1rem;
+  border-radius: var(--radius);
+  background: var(--selected);
+}
+.prompt p { margin: 0 }
+
+.list > li { align-items: center; column-gap: .75rem }
+.list > li > div, .list small { white-space: normal; overflow-wrap: anywhere }
+nav .badge { background: var(--primary); color: var(--primary-foreground); border-radius: 1rem }
+
 .houses a { color: inherit; text-decoration: none; flex-wrap: nowrap; gap: 1rem }
 .houses a:hover { border-color: var(--primary) }
 
+.roomy { --gap: 2rem }
+.roomy > .stack:not(.tight) { --gap: 1rem }
 .tight { --gap: .375rem }
 footer > .apart { margin-inline-end: auto }
 .field-pair { display: grid; grid-template-columns: 1fr 1fr; gap: 1rem; align-items: start }
@@ -47,3 +65,7 @@ footer > .apart { margin-inline-end: auto }
 .sign-in-again > .row { order: -1 }
 .sign-in-again::backdrop { background: var(--background) }
 fieldset[name=code] { display: contents }
+
+@media print {
+  .no-print { display: none }
+}

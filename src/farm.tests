@@ -48,6 +48,12 @@ pub fn farm_with_jobs() -> Farm {
   farm
 }
 
+pub fn answered_farm() -> Farm {
+  farm = farm_with_jobs()
+  for i, name in ["Ann", "Cy", "Di"] { farm.answer_all(farm.relative(name), farm_tastes[i]) }
+  farm
+}
+
 // Bob's call to change the kitchen's first price.
 pub fn Farm.reprice_kitchen(self, cost: Money) -> ExportCall<Details> {
   was = Details { title: "Kitchen", cost: 14_000 }

@@ -10,6 +10,7 @@ import ./home_screen
 import ./jobs_screen
 import ./join_screen
 import ./people_screen
+import ./plan_screen
 import ./reset_screens
 import ./sign_in { SignInForm }
 

@@ -14,6 +14,9 @@ pub view HouseLayout(house_id: Text, children: view()) at "/houses/{house_id}" i
     <header>
       <a class="brand" href="/"><Icon name={icons.house}/>{@house.settings.name}</a>
       <nav>
+        <a href="/houses/{house_id}" aria-current={if @screen == "" { "page" }}>
+          <Icon name={icons.clipboard_list}/>"Plan"
+        </a>
         if @house.may_answer {
           <a href="/houses/{house_id}/choose" aria-current={if @screen == "choose" { "page" }}>
             <Icon name={icons.scale}/>"Choose"

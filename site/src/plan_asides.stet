@@ -1,0 +1,53 @@
+// What goes beside the family's ranking.
+import avatar { Avatar }
+import ../../share/funding { total_cost }
+import ../../share/job_list { Job }
+import ../../share/money { Currency }
+import ../../src/plan { Relative }
+import ../../src/tally { Progress }
+import ./wording { price }
+
+pub view OrderOfWork(work: [Job], currency: Currency) {
+  <div class="card stack">
+    <hgroup><h2>"Order of work"</h2><p>"Each job follows whatever it needs."</p></hgroup>
+    if work.is_empty() {
+      <p class="empty">"No project fits this budget."</p>
+    } else {
+      <ol class="list work">
+        for job in work {
+          sharers = work.count(other => other.needs.has(job.id))
+          <li>
+            <div>
+              <span class="title">{job.title}</span>
+              if sharers > 1 { <small>"Paid once, shared by {sharers} jobs"</small> }
+            </div>
+            <span class="number">{price(job.cost, currency)}</span>
+          </li>
+        }
+      </ol>
+      <p class="row"><strong>"Total"</strong><strong class="end number total">{price(total_cost(work), currency)}</strong></p>
+    }
+  </div>
+}
+
+pub view Turnout(relatives: [Relative]) {
+  <div class="card stack">
+    <h2>"Who has answered"</h2>
+    <ul class="list turnout">
+      for relative in relatives {
+        Progress { settled, pairs } = relative.progress
+        <li>
+          <Avatar name={relative.name}/>
+          <div>{relative.name}</div>
+          if settled == pairs {
+            <span class="status success">"Finished"</span>
+          } else if settled == 0 {
+            <span class="status">"Not started"</span>
+          } else {
+            <span class="status warning">"{settled} of {pairs} pairs"</span>
+          }
+        </li>
+      }
+    </ul>
+  </div>
+}

@@ -1,0 +1,58 @@
+// What the family's answers and its budget add up to.
+import icons { Icon }
+import ../../share/funding { Plan, total_cost }
+import ../../share/money { Currency }
+import ../../src/houses
+import ../../src/plan
+import ./house_layout { HouseLayout }
+import ./next_step { NextStep }
+import ./plan_asides { OrderOfWork, Turnout }
+import ./plan_ranking { BudgetBar, FamilyRanking }
+import ./wording { price }
+
+view PlanScreen(house_id: Text) at "/houses/{house_id}" in HouseLayout {
+  live house = await Server.houses.overview(house_id)
+  live report = await Server.plan.show(house_id)
+  live poll = @report.poll
+  live shown = @report.plan
+
+  <title>"The plan for {@house.settings.name}"</title>
+  <header>
+    <hgroup>
+      <h1>"The plan for {@house.settings.name}"</h1>
+      <p>"Funded from the family's favorite down, skipping whatever won't fit."</p>
+    </hgroup>
+    <button class="ghost wide-only no-print" on.click={Window.print()}><Icon name={icons.printer}/>"Print"</button>
+  </header>
+  <NextStep house_id={house_id} house={@house} report={@report}/>
+  <Totals shown={@shown} currency={@report.currency}/>
+  if @poll.ranking.is_empty() {
+    <div class="empty">
+      <Icon name={icons.clipboard_list}/>
+      <h2>"No plan yet"</h2>
+      <p>"It will take shape here with the family's first answer."</p>
+    </div>
+    return
+  }
+
+  <BudgetBar shown={@shown} currency={@report.currency}/>
+  <div class="with-aside">
+    <div class="stack roomy">
+      <FamilyRanking report={@report} shown={@shown}/>
+    </div>
+    <aside class="stack roomy">
+      <OrderOfWork work={@shown.work} currency={@report.currency}/>
+      <Turnout relatives={@poll.voters + @poll.yet_to_start}/>
+    </aside>
+  </div>
+}
+
+view Totals(shown: Plan, currency: Currency) {
+  live spent = total_cost(shown.work)
+
+  <dl class="stats">
+    <div><dt>"Budget"</dt><dd>{price(@spent + shown.left, currency)}</dd></div>
+    <div><dt>"The plan costs"</dt><dd>{price(@spent, currency)}</dd></div>
+    <div><dt>"Money left"</dt><dd class="success">{price(shown.left, currency)}</dd></div>
+  </dl>
+}
