@@ -71,6 +71,9 @@ view SoFar(house_id: Text, interview: Interview) {
 }
 
 view OwnRanking(house_id: Text, interview: Interview) {
+  live count = interview.ranking.size
+  live unplaced_last = interview.ranking.sorted_by(it => not wording.is_placed(it.place, @count))
+
   fn start_over() {
     if await dialog.confirm(
       "Take back all your answers?",
@@ -84,8 +87,8 @@ view OwnRanking(house_id: Text, interview: Interview) {
   <aside class="card stack" tabindex="-1">
     <hgroup><h2>"Your ranking"</h2><p>"The family and the builder can see it."</p></hgroup>
     <ol class="list ranking">
-      for ranked in interview.ranking key ranked.project.id {
-        <RankedRow house_id={house_id} ranked={ranked} project_count={interview.ranking.size}/>
+      for ranked in @unplaced_last key ranked.project.id {
+        <RankedRow house_id={house_id} ranked={ranked} project_count={@count}/>
       }
     </ol>
     if interview.answer_count > 0 {

@@ -19,7 +19,7 @@ test "four answers rank four projects, and the two that follow aren't asked" {
     expect offered(tab) == ["Kitchen", "Roof"]
     expect tab.texts(css(".choice .price")) == ["£14,000", "£15,000"]
     pick(tab, "Roof")
-    expect tab.texts(css(".ranking .place")) == ["1–3", "?", "?", "2–4"]
+    expect tab.texts(css(".ranking .place")) == ["1–3", "2–4", "?", "?"]
 
     expect offered(tab) == ["Walls", "Kitchen"]
     pick(tab, "Kitchen")
