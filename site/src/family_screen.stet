@@ -8,11 +8,14 @@ import widgets/toasts
 import ../../src/access { Person }
 import ../../src/family
 import ../../src/houses
+import ../../src/plan
 import ./house_layout { HouseLayout }
+import ./places_table { PlacesTable }
 
 view FamilyScreen(house_id: Text) at "/houses/{house_id}/family" in HouseLayout {
   live house = await Server.houses.overview(house_id)
   live people = await Server.family.everyone(house_id)
+  live report = await Server.plan.show(house_id)
 
   fn leave() {
     detail = "Your answers will be deleted, and the plan worked out without them."
@@ -45,6 +48,15 @@ view FamilyScreen(house_id: Text) at "/houses/{house_id}/family" in HouseLayout 
     </section>
     <JoiningLink house_id={house_id}/>
   </div>
+  if not @report.poll.voters.is_empty() {
+    <section>
+      <hgroup>
+        <h2>"Who put what where"</h2>
+        <p>"1 is a relative's favorite. A range means that they're still deciding."</p>
+      </hgroup>
+      <PlacesTable poll={@report.poll}/>
+    </section>
+  }
 }
 
 view PersonRow(house_id: Text, person: Person, may_manage: Bool) {

@@ -4,6 +4,7 @@ import ../../share/funding { Plan, total_cost }
 import ../../share/money { Currency }
 import ../../src/houses
 import ../../src/plan
+import ./disputes { Disputes }
 import ./house_layout { HouseLayout }
 import ./next_step { NextStep }
 import ./plan_asides { OrderOfWork, Turnout }
@@ -39,6 +40,7 @@ view PlanScreen(house_id: Text) at "/houses/{house_id}" in HouseLayout {
   <div class="with-aside">
     <div class="stack roomy">
       <FamilyRanking report={@report} shown={@shown}/>
+      <Disputes poll={@poll}/>
     </div>
     <aside class="stack roomy">
       <OrderOfWork work={@shown.work} currency={@report.currency}/>

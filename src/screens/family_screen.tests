@@ -1,7 +1,7 @@
 import test_tabs { css, open_tab }
 import server/scenarios { becomes_true, wait }
 import ../account { join_by_form }
-import ../farm { empty_farm }
+import ../farm { answered_farm, empty_farm }
 import ../main { play }
 
 with scenarios, test_tabs
@@ -47,5 +47,15 @@ test "the builder removes a relative, whose open screen then closes, and turns a
     office.click("Remove")
     expect office.texts(css(".people .name")) == ["Bob"]
     expect becomes_true(2s, () => home.is_visible("Go to your houses"))
+  })
+}
+
+test "each place is under the name of the relative who gave it" {
+  play(() => {
+    farm = answered_farm()
+    tab = farm.open(farm.relative("Bea"), "/family")  // She has no column until she answers.
+    expect tab.texts(css("thead th")) == ["Project", "Ann", "Cy", "Di", "Points"]
+    expect tab.texts(css("tbody td, tbody th")).join(" ").trim()
+      == "Roof 1 3 1 14 Kitchen 4 1 2 10 Walls 2 2 4 8 Loft 3 4 3 4"
   })
 }

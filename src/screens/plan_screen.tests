@@ -84,3 +84,31 @@ test "a new house leads its builder to the jobs, and then to the family" {
     expect tab.texts(css(".stats dd")) == ["£30,000", "£0", "£30,000"]
   })
 }
+
+test "the three widest disagreements are shown, with each relative's place" {
+  play(() => {
+    farm = answered_farm()
+    tab = farm.open(farm.relative("Bea"))
+    expect tab.texts(css(".dispute h3")) == ["Kitchen", "Roof", "Walls"]
+    expect tab.texts(css(".dispute p")) == ["3 places apart", "2 places apart", "2 places apart"]
+    expect tab.texts(css(".dispute:first-child dt")) == ["Ann", "Cy", "Di"]
+    expect tab.texts(css(".dispute .place")).join(" ") == "4 1 2 1 3 1 2 2 4"
+
+    // Di's second place, out of four, is a third of the way along.
+    expect tab.attribute(css(".dispute:first-child dd:last-child .mark"), "style") is some(style)
+      and style.contains("left: 33%")
+      and style.contains("right: 66%")
+  })
+}
+
+test "a family of one mind has no disagreements" {
+  play(() => {
+    farm = farm_with_jobs()
+    for name in ["Ann", "Cy"] {
+      farm.answer_all(farm.relative(name), [loft, kitchen, walls, roof])
+    }
+
+    tab = farm.open(farm.bob)
+    expect tab.is_visible("Nowhere that's certain, so far.") and tab.count(css(".dispute")) == 0
+  })
+}

@@ -1,0 +1,29 @@
+// Everyone's ranking side by side, so that the points can be checked.
+import fields
+import extra/data_table
+import ../../src/plan { Poll }
+import ./wording
+
+data Row { at: Int, title: Text, points: Int }
+
+Row is fields.Fields
+
+pub view PlacesTable(poll: Poll) {
+  live columns = [data_table.column("title", "Project")]
+    + poll.voters.map(voter => data_table.column(voter.id, voter.name, numeric: true, has_data: false))
+    + [data_table.column("points", "Points")]
+  live rows = List.filled_by(poll.ranking.size, at => Row { at, title: poll.ranking[at].project.title, points: poll.ranking[at].points })
+  live table = data_table.table(@rows, row => "{row.at}", @columns, is_paged: false)
+
+  <data_table.Table table={@table} label="Each relative's ranking" cards={false} class="pin-first">
+    view cell(row, field) {
+      {place_given(poll, row.at, field) else @table.cell_text(row, field)}
+    }
+  </data_table.Table>
+}
+
+fn place_given(poll: Poll, row: Int, voter_id: Str) -> Text? {
+  column = try poll.voters.find_where(voter => voter.id == voter_id)
+  score = try poll.ranking.get(row)
+  wording.place(try score.places.get(column), poll.ranking.size)
+}
