@@ -1,7 +1,7 @@
 // What the family's answers and its budget add up to.
 import icons { Icon }
 import ../../share/funding { Plan, total_cost }
-import ../../share/money { Currency }
+import ../../share/money { Currency, Money }
 import ../../src/houses
 import ../../src/plan
 import ./disputes { Disputes }
@@ -9,13 +9,17 @@ import ./house_layout { HouseLayout }
 import ./next_step { NextStep }
 import ./plan_asides { OrderOfWork, Turnout }
 import ./plan_ranking { BudgetBar, FamilyRanking }
+import ./what_if { WhatIf }
 import ./wording { price }
 
 view PlanScreen(house_id: Text) at "/houses/{house_id}" in HouseLayout {
   live house = await Server.houses.overview(house_id)
   live report = await Server.plan.show(house_id)
   live poll = @report.poll
-  live shown = @report.plan
+  var is_trying = false
+  var trial_budget: Money = 0
+  live wishes = @report.plan.turns.map(turn => turn.project)
+  live shown = if @is_trying { funding.fund(@report.jobs, @wishes, @trial_budget) } else { @report.plan }
 
   <title>"The plan for {@house.settings.name}"</title>
   <header>
@@ -23,9 +27,18 @@ view PlanScreen(house_id: Text) at "/houses/{house_id}" in HouseLayout {
       <h1>"The plan for {@house.settings.name}"</h1>
       <p>"Funded from the family's favorite down, skipping whatever won't fit."</p>
     </hgroup>
+    if not @is_trying and not @wishes.is_empty() {
+      <button class="no-print" on.click={(@is_trying, @trial_budget) = (true, @report.budget)}>
+        <Icon name={icons.sliders_horizontal}/>"Try another budget"
+      </button>
+    }
     <button class="ghost wide-only no-print" on.click={Window.print()}><Icon name={icons.printer}/>"Print"</button>
   </header>
-  <NextStep house_id={house_id} house={@house} report={@report}/>
+  if @is_trying {
+    <WhatIf budget={edit @trial_budget} report={@report} shown={@shown} on.close={@is_trying = false}/>
+  } else {
+    <NextStep house_id={house_id} house={@house} report={@report}/>
+  }
   <Totals shown={@shown} currency={@report.currency}/>
   if @poll.ranking.is_empty() {
     <div class="empty">

@@ -112,3 +112,17 @@ test "a family of one mind has no disagreements" {
     expect tab.is_visible("Nowhere that's certain, so far.") and tab.count(css(".dispute")) == 0
   })
 }
+
+test "a relative tries another budget, which changes nothing for anyone else" {
+  play(() => {
+    farm = answered_farm()
+    tab = farm.open(farm.relative("Flo"))
+    tab.click("Try another budget")
+    tab.type(each("If the budget were", "Slide the budget"), "32500")
+    expect tab.texts(css(".stats dd")) == ["£32,500", "£32,000", "£500"]
+    expect tab.is_visible("It adds Kitchen.") and tab.is_visible("It drops Walls.")
+    expect farm.open(farm.bob).texts(css(".stats dd")) == ["£30,000", "£23,000", "£7,000"]
+    tab.click("Back to £30,000")
+    expect tab.texts(css(".work .title")) == ["Scaffolding", "Roof", "Walls"]
+  })
+}
