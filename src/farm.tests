@@ -38,10 +38,10 @@ pub fn farm_with_jobs() -> Farm {
   farm = empty_farm()
   listed = [
     Details { title: "Scaffolding", cost: 3_000, kind: :preparation },
-    Details { title: "Roof", cost: 15_000, needs: [scaffolding] },
+    Details { title: "Roof", cost: 15_000, needs: [scaffolding], area: :roof },
     Details { title: "Kitchen", cost: 14_000 },
     Details { title: "Walls", cost: 5_000, needs: [scaffolding] },
-    Details { title: "Loft", cost: 9_000, needs: [roof] },
+    Details { title: "Loft", cost: 9_000, needs: [roof], area: :bedroom },
   ]
 
   for details in listed { _ = farm.bob.send(Server.jobs.add(farm.id, details)) }

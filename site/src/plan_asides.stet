@@ -5,10 +5,12 @@ import ../../share/job_list { Job }
 import ../../share/money { Currency }
 import ../../src/plan { Relative }
 import ../../src/tally { Progress }
+import ./farmhouse { Farmhouse }
 import ./wording { price }
 
 pub view OrderOfWork(work: [Job], currency: Currency) {
   <div class="card stack">
+    <Farmhouse colored={work.map(job => job.area)} aria-label="The house, with the parts that get work colored in"/>
     <hgroup><h2>"Order of work"</h2><p>"Each job follows whatever it needs."</p></hgroup>
     if work.is_empty() {
       <p class="empty">"No project fits this budget."</p>

@@ -26,6 +26,7 @@ test "the plan shows what's funded, what was skipped, and the money left" {
     expect tab.texts(css(".work .title")) == ["Scaffolding", "Roof", "Walls"]
     expect tab.texts(css(".work .number, .total")) == ["£3,000", "£15,000", "£5,000", "£23,000"]
     expect tab.texts(css(".work small")) == ["Paid once, shared by 2 jobs"]
+    expect tab.count(css(".colored")) == 1 and tab.attribute(css(".colored"), "data-area") == "roof"
     expect tab.count(css(".bar div")) == 4
     for (part, share) in [
       ("Scaffolding", 3_000), ("Roof", 15_000), ("Walls", 5_000), ("Left", 7_000),
