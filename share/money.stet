@@ -1,5 +1,7 @@
+pub const max_money = 100_000_000
+
 // Builders quote in whole pounds, euros or dollars, so there are no fractions to round.
-pub type Money = Int where 0 <= it <= 100_000_000, "Enter a whole amount from 0 to 100,000,000."
+pub type Money = Int where 0 <= it <= max_money, "Enter a whole amount from 0 to 100,000,000."
 
 pub table Currency | code: Str | label: Str {
   pounds           | "GBP"     | "Pounds (£)"

@@ -11,6 +11,7 @@
 
 /* A screen's main column, and a narrower one that goes below it on a small screen. */
 .with-aside { display: grid; grid-template-columns: minmax(0, 1fr); gap: 2.5rem; align-items: start }
+.with-aside:not(:first-of-type) { margin-top: 2rem }
 @media (min-width: 60rem) {
   .with-aside { grid-template-columns: minmax(0, 1fr) 23rem }
 }
@@ -65,6 +66,14 @@ footer > .apart { margin-inline-end: auto }
 .sign-in-again > .row { order: -1 }
 .sign-in-again::backdrop { background: var(--background) }
 fieldset[name=code] { display: contents }
+
+/* Three figures fit across a phone if they're smaller. */
+@media (max-width: 40rem) {
+  .stats { display: flex; flex-wrap: wrap; gap: .75rem }
+  .stats > div { flex: 1 1 auto }
+  .stats dt { font-size: .8rem }
+  .stats dd { font-size: 1.4rem }
+}
 
 @media print {
   .no-print { display: none }

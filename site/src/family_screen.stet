@@ -77,7 +77,7 @@ view PersonRow(house_id: Text, person: Person, may_manage: Bool) {
     <div><span class="name">{person.name}</span><small>{person.email}</small></div>
     match person.standing {
       :builder => <span class="badge">"Builder"</span>
-      :waiting => {
+      :waiting => <span class="row">
         <button
           class="ghost"
           aria-label="Turn {person.name} away"
@@ -92,7 +92,7 @@ view PersonRow(house_id: Text, person: Person, may_manage: Bool) {
         >
           "Let in"
         </button>
-      }
+      </span>
       :relative => if may_manage {
         <button class="ghost" aria-label="Remove {person.name}" on.click={await remove()}>
           "Remove…"
@@ -121,7 +121,7 @@ view JoiningLink(house_id: Text) {
     <p class="muted">
       "Send them this link. They make an account and ask to join, and then the builder lets them in."
     </p>
-    <input aria-label="Link to join" readonly value={@link}/>
+    <input aria-label="Link to join" readonly style.width="100%" value={@link}/>
     <div><button on.click={await copy_link()}><Icon name={icons.link}/>"Copy link"</button></div>
   </section>
 }

@@ -42,7 +42,7 @@ view JobsScreen(house_id: Text) at "/houses/{house_id}/jobs" in HouseLayout {
     }
   </header>
   <dl class="stats">
-    <div><dt>"The family's budget"</dt><dd>{price(@house.settings.budget, @currency)}</dd></div>
+    <div><dt>"Budget"</dt><dd>{price(@house.settings.budget, @currency)}</dd></div>
     <div><dt>"To do everything"</dt><dd>{price(total_cost(@sheet.jobs), @currency)}</dd></div>
     <div>
       <dt>"Projects to rank"</dt><dd>"{@sheet.jobs.count(job => job.kind == :project)}"</dd>

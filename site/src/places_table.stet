@@ -9,7 +9,7 @@ data Row { at: Int, title: Text, points: Int }
 Row is fields.Fields
 
 pub view PlacesTable(poll: Poll) {
-  live columns = [data_table.column("title", "Project")]
+  live columns = [data_table.column("title", "Project", cell_class: "wrap")]
     + poll.voters.map(voter => data_table.column(voter.id, voter.name, numeric: true, has_data: false))
     + [data_table.column("points", "Points")]
   live rows = List.filled_by(poll.ranking.size, at => Row { at, title: poll.ranking[at].project.title, points: poll.ranking[at].points })

@@ -1,4 +1,4 @@
-.bar { display: flex; gap: 2px; height: 2.5rem; margin-bottom: 1rem; overflow: hidden; border-radius: var(--radius); print-color-adjust: exact }
+.bar { display: flex; gap: 2px; height: 2.5rem; overflow: hidden; border-radius: var(--radius); print-color-adjust: exact }
 .bar div { flex-basis: 0; display: flex; align-items: center; container-type: inline-size; color: var(--background) }
 .bar span { overflow: hidden; padding-inline: .625rem; font-size: .85rem; font-weight: 600; white-space: nowrap; text-overflow: ellipsis }
 .bar .preparation { background-image: repeating-linear-gradient(135deg, #0000 0 6px, #0002 6px 12px) }

@@ -1,12 +1,12 @@
 // Lets anyone see what another budget would buy. It runs the server's own funding code in the page.
 import ../../share/funding { Plan, total_cost }
-import ../../share/money { Money }
+import ../../share/money { Money, max_money }
 import ../../src/plan { Report }
 import ./layout { Field }
 import ./wording { price, titles }
 
 pub view WhatIf(edit budget: Money, report: Report, shown: Plan, on.close) {
-  live most = max(report.budget, total_cost(report.jobs)).ceil_div(100) * 100
+  live most = total_cost(report.jobs).clamp(report.budget, max_money).ceil_div(100) * 100
   live gained = shown.work.filter(job => not report.plan.paid.has(job.id))
   live lost = report.plan.work.filter(job => not shown.paid.has(job.id))
 
