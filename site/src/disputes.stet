@@ -18,7 +18,9 @@ pub view Disputes(poll: Poll) {
       </p>
     </hgroup>
     <div class="disputes">
-      for dispute in poll.disputes key dispute.score.project.id { <DisputeCard dispute={dispute} poll={poll}/> }
+      for dispute in poll.disputes key dispute.score.project.id {
+        <DisputeCard dispute={dispute} poll={poll}/>
+      }
     </div>
   </div>
 }
@@ -28,7 +30,9 @@ view DisputeCard(dispute: Dispute, poll: Poll) {
   live count = poll.ranking.size
 
   <article class="card dispute">
-    <hgroup><h3>{@project.title}</h3><p>"{dispute.gap.with_noun("place", "places")} apart"</p></hgroup>
+    <hgroup>
+      <h3>{@project.title}</h3><p>"{dispute.gap.with_noun("place", "places")} apart"</p>
+    </hgroup>
     <dl>
       for at, voter in poll.voters {
         place = dispute.score.places.get(at) else continue

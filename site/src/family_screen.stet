@@ -103,7 +103,10 @@ view PersonRow(house_id: Text, person: Person, may_manage: Bool) {
 }
 
 view JoiningLink(house_id: Text) {
-  var link = "{window.origin}/join/{house_id}"
+  var link = ""
+
+  // Only the browser knows the site's address, and the server may draw this view first.
+  task find_link { @link = "{window.origin}/join/{house_id}" }
 
   fn copy_link() {
     if await Clipboard.write(@link) {

@@ -1,4 +1,5 @@
 import fields
+import icons { Icon }
 import extra/data_table
 import ../../share/job_list { Area, Job }
 import ../../share/money { Currency }
@@ -23,19 +24,20 @@ fn row_for(job: Job, jobs: [Job]) -> Row {
   Row { id, title, note, area, is_preparation: job.kind == :preparation, needs, cost }
 }
 
-// `buttons` is given a job's id and title.
+// Each handler is given a job's id.
 pub view JobTable(
   jobs: List<Job>,
   currency: Currency,
-  has_buttons: Bool = false,
-  buttons: view(Int, Text),
+  may_change: Bool,
+  on.change: Int,
+  on.remove: Int,
 ) {
   live columns = [
     data_table.column("title", "Job", cell_class: "wrap"),
     data_table.column("needs", "Comes after", width: 280, cell_class: "wrap"),
     data_table.column("cost", "Price", width: 140),
     data_table.actions_column("Change", width: 104),
-  ].filter(column => has_buttons or not column.is_actions)
+  ].filter(column => may_change or not column.is_actions)
   live rows = jobs.map(job => row_for(job, jobs))
   live table = data_table.table(@rows, row => "{row.id}", @columns, is_paged: false)
 
@@ -47,7 +49,14 @@ pub view JobTable(
           if row.needs.is_empty() { "—" } else { {row.needs} }
         </span>
         "cost" => <span class="price">{price(row.cost, currency)}</span>
-        else => <div class="buttons">buttons(row.id, row.title)</div>
+        else => <div class="buttons">
+          <button class="ghost icon" aria-label="Edit {row.title}" on.click={on.change(row.id)}>
+            <Icon name={icons.pencil}/>
+          </button>
+          <button class="ghost icon" aria-label="Remove {row.title}" on.click={on.remove(row.id)}>
+            <Icon name={icons.trash_2}/>
+          </button>
+        </div>
       }
     }
   </data_table.Table>

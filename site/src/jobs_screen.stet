@@ -19,9 +19,10 @@ view JobsScreen(house_id: Text) at "/houses/{house_id}/jobs" in HouseLayout {
   var is_adding = false
   var editing_id: Int? = none
 
-  action remove(id: Int, title: Text) {
+  action remove(id: Int) {
     overlap if running
 
+    title = @sheet.jobs.first_where(job => job.id == id)?.title else return
     await Server.jobs.remove(house_id, id)
     if await toasts.show_with_button("Removed “{title}”", "Undo") {
       await Server.jobs.put_back(house_id, id)
@@ -60,16 +61,13 @@ view JobsScreen(house_id: Text) at "/houses/{house_id}/jobs" in HouseLayout {
       }
     </div>
   } else {
-    <JobTable jobs={@sheet.jobs} currency={@currency} has_buttons={@house.may_manage}>
-      view buttons(id, title) {
-        <button class="ghost icon" aria-label="Edit {title}" on.click={@editing_id = id}>
-          <Icon name={icons.pencil}/>
-        </button>
-        <button class="ghost icon" aria-label="Remove {title}" on.click={remove(id, title)}>
-          <Icon name={icons.trash_2}/>
-        </button>
-      }
-    </JobTable>
+    <JobTable
+      jobs={@sheet.jobs}
+      currency={@currency}
+      may_change={@house.may_manage}
+      on.change={@editing_id = value}
+      on.remove={remove(value)}
+    />
   }
   if @house.may_manage and not @sheet.removed.is_empty() {
     <RemovedJobs house_id={house_id} removed={@sheet.removed}/>

@@ -10,9 +10,16 @@ Row is fields.Fields
 
 pub view PlacesTable(poll: Poll) {
   live columns = [data_table.column("title", "Project", cell_class: "wrap")]
-    + poll.voters.map(voter => data_table.column(voter.id, voter.name, numeric: true, has_data: false))
+    + poll.voters.map(
+      voter => data_table.column(voter.id, voter.name, numeric: true, has_data: false)
+    )
     + [data_table.column("points", "Points")]
-  live rows = List.filled_by(poll.ranking.size, at => Row { at, title: poll.ranking[at].project.title, points: poll.ranking[at].points })
+  live rows = List.filled_by(poll.ranking.size, at => Row {
+    at,
+    title: poll.ranking[at].project.title,
+    points: poll.ranking[at].points,
+  })
+
   live table = data_table.table(@rows, row => "{row.at}", @columns, is_paged: false)
 
   <data_table.Table table={@table} label="Each relative's ranking" cards={false} class="pin-first">

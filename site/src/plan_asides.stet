@@ -10,7 +10,10 @@ import ./wording { price }
 
 pub view OrderOfWork(work: [Job], currency: Currency) {
   <div class="card stack">
-    <Farmhouse colored={work.map(job => job.area)} aria-label="The house, with the parts that get work colored in"/>
+    <Farmhouse
+      colored={work.map(job => job.area)}
+      aria-label="The house, with the parts that get work colored in"
+    />
     <hgroup><h2>"Order of work"</h2><p>"Each job follows whatever it needs."</p></hgroup>
     if work.is_empty() {
       <p class="empty">"No project fits this budget."</p>
@@ -27,7 +30,10 @@ pub view OrderOfWork(work: [Job], currency: Currency) {
           </li>
         }
       </ol>
-      <p class="row"><strong>"Total"</strong><strong class="end number total">{price(total_cost(work), currency)}</strong></p>
+      <p class="row">
+        <strong>"Total"</strong>
+        <strong class="end number total">{price(total_cost(work), currency)}</strong>
+      </p>
     }
   </div>
 }

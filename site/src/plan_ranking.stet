@@ -19,7 +19,13 @@ pub view BudgetBar(shown: Plan, currency: Currency) {
       </div>
     }
     if shown.left > 0 {
-      <div class="left" style.flex-grow="{shown.left}" data-tip="Left: {price(shown.left, currency)}"><span>"Left"</span></div>
+      <div
+        class="left"
+        style.flex-grow="{shown.left}"
+        data-tip="Left: {price(shown.left, currency)}"
+      >
+        <span>"Left"</span>
+      </div>
     }
   </div>
 }
@@ -28,7 +34,9 @@ pub view FamilyRanking(report: Report, shown: Plan) {
   <div class="stack tight">
     <hgroup>
       <h2>"The family's ranking"</h2>
-      <p>"Each relative gives a project two points for every one that they put below it, and one for any that they haven't settled."</p>
+      <p>
+        "Each relative gives a project two points for every one that they put below it, and one for any that they haven't settled."
+      </p>
     </hgroup>
     <ol class="list ranking">
       for at, score in report.poll.ranking key score.project.id {
@@ -44,7 +52,11 @@ pub view FamilyRanking(report: Report, shown: Plan) {
           </div>
           <span class="outcome">
             <span class="price number">{price(turn.price(), report.currency)}</span>
-            if turn.is_funded() { <span class="badge success">"Funded"</span> } else { <span class="badge">"Won't fit"</span> }
+            if turn.is_funded() {
+              <span class="badge success">"Funded"</span>
+            } else {
+              <span class="badge">"Won't fit"</span>
+            }
           </span>
         </li>
       }
@@ -54,16 +66,18 @@ pub view FamilyRanking(report: Report, shown: Plan) {
 
 // Says what's in a project's price, and why it was skipped if it was.
 fn explain(turn: Turn, shown: Plan, report: Report) -> Text {
-  payer = shown.turns.first_where(other => other.is_funded() and has_job(other.unpaid, turn.project))
-  if payer is some(other) and other.project != turn.project {
-    return "Already paid for with {titles(report.jobs.filter(job => job.id == other.project))}, which needs it."
+  if turn.unpaid.is_empty() {
+    return "Already paid for with {payer_of(turn.project, shown)}, which needs it."
   }
 
   needed = with_prerequisites(report.jobs, turn.project)
   included = turn.unpaid.filter(job => job.id != turn.project)
   shared = report.jobs.filter(job => needed.has(job.id) and not has_job(turn.unpaid, job.id))
   var sentences = List<Text>()
-  if not included.is_empty() { sentences.push("Includes {priced(included, report.currency)}.") }
+  if not included.is_empty() {
+    sentences.push("Includes {priced(included, report.currency)}.")
+  }
+
   if not turn.is_funded() {
     shortfall = price(turn.price() - turn.available, report.currency)
     sentences.push("{shortfall} short when its turn came.")
@@ -76,4 +90,10 @@ fn explain(turn: Turn, shown: Plan, report: Report) -> Text {
 
 fn priced(jobs: [Job], currency: Currency) -> Text {
   jobs.map(job => "{job.title} ({price(job.cost, currency)})").join(", ")
+}
+
+// The title of the project whose turn paid for this job.
+fn payer_of(id: Int, shown: Plan) -> Text {
+  payers = shown.turns.filter(turn => turn.is_funded() and has_job(turn.unpaid, id))
+  titles(shown.work.filter(job => payers.any(turn => turn.project == job.id)))
 }

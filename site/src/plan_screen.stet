@@ -19,7 +19,11 @@ view PlanScreen(house_id: Text) at "/houses/{house_id}" in HouseLayout {
   var is_trying = false
   var trial_budget: Money = 0
   live wishes = @report.plan.turns.map(turn => turn.project)
-  live shown = if @is_trying { funding.fund(@report.jobs, @wishes, @trial_budget) } else { @report.plan }
+  live shown = if @is_trying {
+    funding.fund(@report.jobs, @wishes, @trial_budget)
+  } else {
+    @report.plan
+  }
 
   <title>"The plan for {@house.settings.name}"</title>
   <header>
@@ -32,10 +36,17 @@ view PlanScreen(house_id: Text) at "/houses/{house_id}" in HouseLayout {
         <Icon name={icons.sliders_horizontal}/>"Try another budget"
       </button>
     }
-    <button class="ghost wide-only no-print" on.click={Window.print()}><Icon name={icons.printer}/>"Print"</button>
+    <button class="ghost wide-only no-print" on.click={Window.print()}>
+      <Icon name={icons.printer}/>"Print"
+    </button>
   </header>
   if @is_trying {
-    <WhatIf budget={edit @trial_budget} report={@report} shown={@shown} on.close={@is_trying = false}/>
+    <WhatIf
+      budget={edit @trial_budget}
+      report={@report}
+      shown={@shown}
+      on.close={@is_trying = false}
+    />
   } else {
     <NextStep house_id={house_id} house={@house} report={@report}/>
   }

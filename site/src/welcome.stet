@@ -15,7 +15,9 @@ pub view Welcome() {
     </div>
     <div class="stack sign-in">
       if router.segments().first() == "join" {
-        <p class="prompt">"You've been invited to a house. Sign in, or create an account, to see it."</p>
+        <p class="prompt">
+          "You've been invited to a house. Sign in, or create an account, to see it."
+        </p>
       }
       <SignInForm/>
     </div>

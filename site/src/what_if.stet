@@ -12,7 +12,14 @@ pub view WhatIf(edit budget: Money, report: Report, shown: Plan, on.close) {
 
   <div class="prompt what-if">
     <Field label="If the budget were" inputmode="numeric" value={edit @budget} autofocus/>
-    <input type="range" aria-label="Slide the budget" min="0" max={@most} step="100" value={edit @budget}/>
+    <input
+      type="range"
+      aria-label="Slide the budget"
+      min="0"
+      max={@most}
+      step="100"
+      value={edit @budget}
+    />
     <button on.click={on.close()}>"Back to {price(report.budget, report.currency)}"</button>
     <p role="status">
       "This is only a trial, and nobody else sees it."
