@@ -140,5 +140,11 @@ pub State is saved_state.Stored {
 
     kept_answers = tx.keeps_rule("relatives can change only their own answers", only_own_answers)
     proved require kept_answers
+
+    leaves_nothing = houses.all_changes(before.houses, (id, _, new_house) => {
+      new_house is not none or (seats.count_under(id) == 0 and ballots.count_under(id) == 0)
+    })
+
+    tx.guard_rule("a deleted house leaves no people or answers behind", leaves_nothing)
   }
 }

@@ -79,3 +79,16 @@ test "relatives can change only their own answers" {
     expect not is_allowed(outsider, db => db.save_ballot("farm", outsider, []))
   }
 }
+
+test "a deleted house leaves no people or answers behind" {
+  (removes_people, removes_answers) = (each(true, false), each(true, false))
+  is_deleted = is_allowed("bob", db => {
+    db.houses.remove("farm")
+    if removes_answers { db.ballots.remove(("farm", "ann")) }
+    if removes_people {
+      for key in db.seats.all().under("farm").keys() { db.seats.remove(key) }
+    }
+  })
+
+  expect is_deleted == (removes_people and removes_answers)
+}
