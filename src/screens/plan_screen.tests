@@ -52,6 +52,7 @@ test "a project that a favorite needs is funded, however low it's ranked" {
     farm = farm_with_jobs()
     ann = farm.relative("Ann")
     farm.answer_all(ann, [loft, kitchen, walls, roof])
+    _ = farm.relative("Ed")  // His unanswered questions aren't Ann's.
     tab = farm.open(ann)
     expect tab.texts(css(".ranking .price")) == ["£27,000", "£14,000", "£5,000", "£0"]
     expect tab.is_visible("Already paid for with Loft, which needs it.")
@@ -122,6 +123,11 @@ test "a relative tries another budget, which changes nothing for anyone else" {
     tab.type(each("If the budget were", "Slide the budget"), "32500")
     expect tab.texts(css(".stats dd")) == ["£32,500", "£32,000", "£500"]
     expect tab.is_visible("It adds Kitchen.") and tab.is_visible("It drops Walls.")
+    expect tab.texts(css(".ranking .badge")) == ["Funded", "Funded", "Won't fit", "Won't fit"]
+    for listing in [css(".work .title"), css(".bar span")] {
+      expect tab.texts(listing) == ["Scaffolding", "Roof", "Kitchen"]
+    }
+
     expect farm.open(farm.bob).texts(css(".stats dd")) == ["£30,000", "£23,000", "£7,000"]
     tab.click("Back to £30,000")
     expect tab.texts(css(".work .title")) == ["Scaffolding", "Roof", "Walls"]
