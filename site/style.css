@@ -31,6 +31,7 @@
 
 /* A card with one thing to say, and what to do about it. */
 .notice { display: grid; gap: 1rem; justify-items: center; padding: 2.5rem 1.5rem; text-align: center }
+.notice > * { margin: 0 }
 .notice .tile { font-size: 1.6rem }
 .notice p { max-width: 28rem }
 

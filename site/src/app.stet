@@ -1,6 +1,7 @@
 // The page. Each screen is a view with an address. To add one, write it in a file of its own and
 // import that file here.
 import calls { CallError }
+import router
 import site
 import ./layout { Layout }
 import ./account_screen
@@ -27,6 +28,11 @@ view ErrorPage(error: CallError) at else in Layout {
     <div class="empty">
       <h1>{error.message}</h1>
       <a class="button" href="/">"Go to your houses"</a>
+
+      // People often pass on the address that they're looking at, and not the link for joining.
+      if error.kind is :not_found and router.segments() is ["houses", house_id, ..] {
+        <a href="/join/{house_id}">"Were you invited? Find the house"</a>
+      }
     </div>
   }
 }

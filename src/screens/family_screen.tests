@@ -1,6 +1,6 @@
 import test_tabs { css, open_tab }
 import server/scenarios { becomes_true, wait }
-import ../account { join_by_form }
+import ../account { join_by_form, joined }
 import ../farm { answered_farm, empty_farm }
 import ../main { play }
 
@@ -57,5 +57,18 @@ test "each place is under the name of the relative who gave it" {
     expect tab.texts(css("thead th")) == ["Project", "Ann", "Cy", "Di", "Points"]
     expect tab.texts(css("tbody td, tbody th")).join(" ").trim()
       == "Roof 1 3 1 14 Kitchen 4 1 2 10 Walls 2 2 4 8 Loft 3 4 3 4"
+  })
+}
+
+test "someone who was sent the plan's address can ask to join, and withdraw" {
+  play(() => {
+    farm = empty_farm()
+    tab = farm.open(joined("Ann"))
+    tab.click("Were you invited? Find the house")
+    tab.click("Ask to join")
+    tab.visit("/")
+    tab.click("Hill Farm")
+    tab.click("Withdraw")
+    expect tab.is_visible("Ask to join")
   })
 }
