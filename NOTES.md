@@ -46,5 +46,7 @@ Changes:
 - Answers about a job outlast its being renamed, repriced, removed or marked as preparation. So someone who put the roof over the porch, and the porch over the kitchen, isn't asked about the roof and the kitchen when the porch goes.
 - An answer is refused if either job has changed since the question was shown.
 - Nothing is funded until somebody has answered, unless there's only one project, and so nothing to ask.
-- A disagreement is the number of places between the relatives who put a project highest and lowest. For someone who hasn't finished, only the gap that's certain counts.
+- A disagreement is the number of places between the relatives who put a project highest and lowest. For someone who hasn't finished, only the gap that's certain counts. The three widest are shown.
 - A relative who leaves takes their answers with them. The answers of one whom the builder removes stop counting, and count again if they're let back in.
+- A relative changes their mind by undoing their latest answers, taking back all of those about one project, or starting over. An answer that contradicts their others is refused.
+- A trial budget stays in that person's page, and isn't saved.
