@@ -1,6 +1,6 @@
 // Spends a budget on the family's projects, from the top down.
 import ./job_list {
-  Job, JobList, has_job, is_complete, is_enough_for, is_needed, with_prerequisites,
+  Job, JobList, has_job, is_complete, is_enough_for, is_essential, is_needed, with_prerequisites,
 }
 import ./money { Money }
 
@@ -11,8 +11,18 @@ pub data Turn {
   available: Int,     // the money that those turns had left
 }
 
-pub fn Turn.price(self) -> Int { total_cost(@unpaid) }
-pub fn Turn.is_funded(self) -> Bool { @price() <= @available }
+// The screen shows these two, and `fund` shares them with its claims, so they have their own.
+pub fn Turn.price(self) -> Int {
+  claim result == @unpaid.sum(job => job.cost)
+
+  total_cost(@unpaid)
+}
+
+pub fn Turn.is_funded(self) -> Bool {
+  claim result == (@unpaid.sum(job => job.cost) <= @available)
+
+  @price() <= @available
+}
 
 pub fn Turn.spent(self) -> Int {
   if @is_funded() { @price() } else { 0 }
@@ -37,6 +47,11 @@ pub fn fund(jobs: JobList, wishes: [Int], budget: Money) -> Plan {
     jobs.has(job) and every need in job.needs { has_job(result.work, need) }
   }
 
+  // The work can be done in the order that it's listed.
+  claim every at, job in result.work {
+    every need in job.needs { has_job(result.work[..at], need) }
+  }
+
   // Shared work is listed once, and is charged to only one project.
   claim every i, job in result.work {
     every k in 0..i { result.work[k].id != job.id }
@@ -49,6 +64,17 @@ pub fn fund(jobs: JobList, wishes: [Int], budget: Money) -> Plan {
   claim every at, turn in result.turns {
     turn.project == wishes[at]
       and turn.available == budget - result.turns[..at].sum(above => above.spent())
+  }
+
+  // A turn is charged for its project and all that that needs, less what earlier turns paid for.
+  claim every at, turn in result.turns {
+    turn.unpaid == still_to_pay(jobs, turn.project, result.turns[..at])
+  }
+
+  // The plan has just what the funded turns paid for, and has a project just if its turn is funded.
+  claim every job in jobs { result.work.has(job) == have_paid_for(result.turns, job.id) }
+  claim every turn in result.turns {
+    if has_job(jobs, turn.project) { has_job(result.work, turn.project) == turn.is_funded() }
   }
 
   // Nothing is paid for unless the family wished for it, or something in the plan needs it.
@@ -72,12 +98,19 @@ pub fn fund(jobs: JobList, wishes: [Int], budget: Money) -> Plan {
     }
 
     invariant every id in paid { wishes.has(id) or is_needed(jobs, paid, id) }
-    invariant every wish in wishes[..at] {
-      paid.has(wish) or cannot_be_added(jobs, paid, wish, budget)
+    invariant every job in jobs { paid.has(job.id) == have_paid_for(turns, job.id) }
+    invariant every i, turn in turns { turn.unpaid == still_to_pay(jobs, turn.project, turns[..i]) }
+    invariant every turn in turns {
+      if turn.is_funded() {
+        paid.has(turn.project)
+      } else {
+        cannot_be_added(jobs, paid, turn.project, budget)
+      }
     }
 
     needed = with_prerequisites(jobs, project)
     unpaid = jobs.filter(job => needed.has(job.id) and not paid.has(job.id))
+    proof finds_what_is_unpaid(jobs, project, turns, needed, paid)
     turn = Turn { project, unpaid, available: left }
     if turn.is_funded() {
       left -= turn.price()
@@ -90,6 +123,16 @@ pub fn fund(jobs: JobList, wishes: [Int], budget: Money) -> Plan {
   }
 
   Plan { turns, paid, work: jobs.filter(job => paid.has(job.id)), left }
+}
+
+spec fn have_paid_for(turns: [Turn], id: Int) -> Bool {
+  any turn in turns { turn.is_funded() and has_job(turn.unpaid, id) }
+}
+
+spec fn still_to_pay(jobs: [Job], project: Int, earlier: [Turn]) -> [Job] {
+  opaque
+
+  jobs.filter(job => is_essential(jobs, job.id, project) and not have_paid_for(earlier, job.id))
 }
 
 // Whether every set of jobs that has those in `paid`, and gets `project` built, is over the budget.
@@ -114,4 +157,23 @@ proof fn more_jobs_cost_more(jobs: [Job], paid: Set<Int>, needed: Set<Int>) {
       cost_of(jobs, ids) >= cost_of(jobs, paid) + extra
     }
   }
+}
+
+proof fn finds_what_is_unpaid(
+  jobs: [Job],
+  project: Int,
+  earlier: [Turn],
+  needed: Set<Int>,
+  paid: Set<Int>,
+) {
+  require every job in jobs { needed.has(job.id) == is_essential(jobs, job.id, project) }
+  require every job in jobs { paid.has(job.id) == have_paid_for(earlier, job.id) }
+  claim jobs.filter(job => needed.has(job.id) and not paid.has(job.id))
+    == still_to_pay(jobs, project, earlier)
+
+  filter_same(
+    jobs,
+    job => needed.has(job.id) and not paid.has(job.id),
+    job => is_essential(jobs, job.id, project) and not have_paid_for(earlier, job.id),
+  )
 }

@@ -75,15 +75,17 @@ test "the plan is the same as from adding up the whole basket at each turn" (
 ) {
   jobs = drawn_jobs(drawn)
   wishes = drawn_wishes.filter(id => id < jobs.size).map(id => Int(id))
-  var basket = List<Int>()
+  var basket = List<Int>(), prices = List<Int>()
   for id in wishes {
     var fuller = copy basket
     add_with_needs(jobs, id, edit fuller)
+    prices.push(fuller[basket.size..].sum(it => jobs[it].cost))
     if fuller.sum(it => jobs[it].cost) <= budget { basket = fuller }
   }
 
   plan = fund(jobs, wishes, budget)
   expect plan.ids() == basket.sorted()
+  expect plan.turns.map(turn => turn.price()) == prices
   expect job_list.is_in_building_order(plan.work)
   expect plan.turns.all(turn => turn.is_funded() == basket.has(turn.project))
 }

@@ -85,6 +85,8 @@ pub fn with_prerequisites(jobs: JobList, wanted: Int) -> Set<Int> {
     }
   }
 
+  claim every job in jobs { result.has(job.id) == is_essential(jobs, job.id, wanted) }
+
   var ids = Set.of([wanted])
   for job in reverse jobs {
     invariant every id in ids { id == wanted or is_needed(jobs, ids, id) }
@@ -112,6 +114,16 @@ pub spec fn is_complete(jobs: [Job], ids: Set<Int>) -> Bool {
 // Whether `ids` has the job `wanted`, and is enough to get that built.
 pub spec fn is_enough_for(jobs: [Job], ids: Set<Int>, wanted: Int) -> Bool {
   ids.has(wanted) and is_complete(jobs, ids)
+}
+
+// Whether `wanted` can't be built without the job `id`. So `id` is that job, or one that it needs,
+// however indirectly.
+pub spec fn is_essential(jobs: [Job], id: Int, wanted: Int) -> Bool {
+  opaque
+
+  every ids: Set<Int> {
+    if is_enough_for(jobs, ids, wanted) { ids.has(id) }
+  }
 }
 
 // Whether one of the jobs in `ids` directly needs the job `id`.
