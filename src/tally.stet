@@ -7,26 +7,61 @@ import ./preferences { Preferences }
 pub data Place { best: Int, worst: Int }
 
 pub fn place_of(known: Preferences, projects: [Job], id: Int) -> Place {
+  claim is_place(result, known, projects, id)
+
   Place {
     best: 1 + projects.count(other => known.prefers(other.id, id)),
     worst: projects.size - projects.count(other => known.prefers(id, other.id)),
   }
 }
 
+// A project comes after all that the person likes more, and before all that they like less.
+pub spec fn is_place(place: Place, known: Preferences, projects: [Job], id: Int) -> Bool {
+  place.best - 1 == count_above(known, projects, id)
+    and projects.size - place.worst == count_below(known, projects, id)
+}
+
+spec fn count_above(known: Preferences, projects: [Job], id: Int) -> Int {
+  projects.count(other => known.prefers(other.id, id))
+}
+
+spec fn count_below(known: Preferences, projects: [Job], id: Int) -> Int {
+  projects.count(other => known.prefers(id, other.id))
+}
+
 // How many of the pairs of projects someone has settled, whether directly or not.
 pub data Progress { settled: Int, pairs: Int }
 
 pub fn progress(known: Preferences, projects: [Job]) -> Progress {
+  claim (result.settled != 0) == has_answered(known, projects)
+
   Progress {
     settled: projects.sum(upper => projects.count(lower => known.prefers(upper.id, lower.id))),
     pairs: projects.size * (projects.size - 1) / 2,
   }
 }
 
+// Answers that only concern jobs which have left the list don't count as a start.
+pub spec fn has_answered(known: Preferences, projects: [Job]) -> Bool {
+  any upper in projects {
+    any lower in projects { known.prefers(upper.id, lower.id) }
+  }
+}
+
 // This comes to two points for each project that it's above, and one for each that's unsettled.
 pub fn points_from(known: Preferences, projects: [Job], id: Int) -> Int {
+  claim if known.is_consistent() and projects.count(other => other.id == id) == 1 {
+    result == projects.sum(other => share_of_pair(known, id, other.id))
+  }
+
+  proof shares_add_up(known, projects, id)
   place = place_of(known, projects, id)
   (projects.size - place.best) + (projects.size - place.worst)
+}
+
+// A pair of projects is worth two points, which are split while it's unsettled.
+spec fn share_of_pair(known: Preferences, id: Int, other: Int) -> Int {
+  if known.prefers(id, other) { 2 } else if known.has_settled(id, other) { 0 } else { 1 }
 }
 
 fn total_points(voters: [Preferences], projects: [Job], id: Int) -> Int {
@@ -38,6 +73,7 @@ pub data Score { project: Job, points: Int, places: List<Place> }
 
 // The family's ranking. A tie goes to the cheaper project, and then to the one entered first.
 pub fn rank(voters: [Preferences], projects: [Job]) -> List<Score> {
+  claim is_permutation(result.map(score => score.project), projects)
   claim result.size == projects.size
   claim every project in projects { result.any(score => score.project == project) }
   claim every score in result {
@@ -46,6 +82,17 @@ pub fn rank(voters: [Preferences], projects: [Job]) -> List<Score> {
 
   claim every at, score in result {
     every above in 0..at { result[above].points >= score.points }
+  }
+
+  claim every at, score in result {
+    every above in 0..at {
+      if result[above].points == score.points { wins_a_tie(result[above].project, score.project) }
+    }
+  }
+
+  claim every score in result {
+    score.places.size == voters.size
+      and every i, known in voters { is_place(score.places[i], known, projects, score.project.id) }
   }
 
   var scores = projects.map(project => Score {
@@ -58,9 +105,22 @@ pub fn rank(voters: [Preferences], projects: [Job]) -> List<Score> {
   scores
 }
 
+spec fn wins_a_tie(first: Job, second: Job) -> Bool {
+  first.cost < second.cost or (first.cost == second.cost and first.id <= second.id)
+}
+
 // How many places apart the keenest and the least keen relative are sure to be. So someone who has
 // yet to place a project doesn't disagree with anyone about it.
 pub fn Score.gap(self) -> Int {
+  claim result >= 0
+  claim every keen in @places {
+    every cool in @places { cool.best - keen.worst <= result }
+  }
+
+  claim result == 0 or any keen in @places {
+    any cool in @places { cool.best - keen.worst == result }
+  }
+
   keenest = @places.map(place => place.worst).min() else return 0
   least_keen = @places.map(place => place.best).max() else return 0
   max(0, least_keen - keenest)
@@ -87,4 +147,42 @@ pub proof fn unanimous_choice_wins(
 proof fn preferred_gets_more(known: Preferences, projects: List<Job>, better: Job, worse: Job) {
   require projects.has(worse) and known.is_consistent() and known.prefers(better.id, worse.id)
   claim points_from(known, projects, better.id) > points_from(known, projects, worse.id)
+}
+
+// However much or little a relative has answered, they hand out two points for each pair.
+pub proof fn everyone_hands_out_the_same(known: Preferences, projects: List<Job>) {
+  claim projects.sum(project => points_from(known, projects, project.id))
+    == projects.size * (projects.size - 1)
+
+  // Each settled pair has one project above and one below.
+  sum_by_rows_or_columns(
+    projects,
+    projects,
+    (upper, lower) => Int(known.prefers(upper.id, lower.id)),
+    upper => count_below(known, projects, upper.id),
+    lower => count_above(known, projects, lower.id),
+  )
+
+  points_add_up(known, projects, projects)
+}
+
+proof fn points_add_up(known: Preferences, projects: List<Job>, given: [Job]) {
+  claim given.sum(project => points_from(known, projects, project.id))
+    == given.size * (projects.size - 1)
+      + given.sum(project => count_below(known, projects, project.id))
+      - given.sum(project => count_above(known, projects, project.id))
+
+  if given.size > 0 { points_add_up(known, projects, given[..given.size - 1]) }
+}
+
+proof fn shares_add_up(known: Preferences, projects: [Job], id: Int) {
+  claim if known.is_consistent() {
+    projects.sum(other => share_of_pair(known, id, other.id))
+      == projects.size
+        - projects.count(other => other.id == id)
+        + count_below(known, projects, id)
+        - count_above(known, projects, id)
+  }
+
+  if projects.size > 0 { shares_add_up(known, projects[..projects.size - 1], id) }
 }

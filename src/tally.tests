@@ -41,3 +41,30 @@ test "each relative hands out the same points, however much they've answered" (
   known = from_pairs(drawn.map(((winner, loser)) => (Int(winner), Int(loser))))
   expect rank([known], four_projects).sum(score => score.points) == 12
 }
+
+// What "certain" means, with no counting: it tries each way that the person might finish.
+test "a place is as wide as the rankings that the person could still end up with" (
+  drawn: List<(DrawnId, DrawnId)>,
+) {
+  var pairs = List<(Int, Int)>()
+  for (winner, loser) in drawn {
+    if not from_pairs(pairs).has_settled(winner, loser) { pairs.push((winner, loser)) }
+  }
+
+  endings = orders_of([1, 2, 3, 4, 5])
+    .filter(
+      order => pairs.all(((winner, loser)) => position(order, winner) < position(order, loser))
+    )
+    .map(order => order.filter(id => id != 5))
+  for score in rank([from_pairs(pairs)], four_projects) {
+    positions = endings.map(order => position(order, score.project.id))
+    expect positions.min() == score.places[0].best and positions.max() == score.places[0].worst
+  }
+}
+
+fn position(order: [Int], id: Int) -> Int { 1 + (order.find(id) else panic("it's listed")) }
+
+fn orders_of(ids: [Int]) -> List<List<Int>> {
+  if ids.is_empty() { return [[]] }
+  ids.flat_map(last => orders_of(ids.filter(id => id != last)).map(order => order + [last]))
+}
