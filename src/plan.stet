@@ -37,8 +37,33 @@ fn report_on(house: House, take poll: Poll) -> Report {
       and every need in job.needs { result.plan.work.any(other => other.id == need) }
   }
 
+  // The money left is right, and shared work is listed once and charged once.
+  claim result.plan.left == house.budget - result.plan.work.sum(job => job.cost)
+  claim result.plan.turns.sum(turn => turn.spent()) == result.plan.work.sum(job => job.cost)
+  claim every i, job in result.plan.work {
+    every k in 0..i { result.plan.work[k].id != job.id }
+  }
+
+  // The turns follow the family's ranking. The screen pairs the two lists by position.
+  claim result.plan.turns.size == result.poll.ranking.size
+  claim every at, turn in result.plan.turns { turn.project == result.poll.ranking[at].project.id }
+
+  claim result.is_for(house) and result.poll == old poll
+
   plan = funding.fund(house.jobs, poll.ranking.map(score => score.project.id), house.budget)
   Report { poll, jobs: house.jobs, budget: house.budget, currency: house.currency, plan }
+}
+
+// Whether this has the house's own figures, and the plan that `fund` makes of them and the ranking.
+// All that `fund` claims is then true of it.
+spec fn Report.is_for(self, house: House) -> Bool {
+  @jobs == house.jobs
+    and @budget == house.budget
+    and @currency == house.currency
+    and identical(
+      @plan,
+      funding.fund(house.jobs, @poll.ranking.map(score => score.project.id), house.budget),
+    )
 }
 
 fn take_poll(db: State, viewer: access.Viewer, house: House) -> Poll {
@@ -70,6 +95,25 @@ fn take_poll(db: State, viewer: access.Viewer, house: House) -> Poll {
 
 // Of two with the same gap, the one that's higher in the family's ranking comes first.
 fn widest_disputes(ranking: [Score]) -> List<Dispute> {
+  claim result.size == min(3, ranking.count(score => score.gap() > 0))
+  claim every dispute in result {
+    ranking.has(dispute.score) and dispute.gap == dispute.score.gap() and dispute.gap > 0
+  }
+
+  claim if ranking.all_distinct(score => score.project.id) {
+    result.all_distinct(dispute => dispute.score.project.id)
+  }
+
+  // The widest comes first, and none that's left out is wider than one that's shown.
+  claim every at, dispute in result {
+    every above in 0..at { result[above].gap >= dispute.gap }
+  }
+
+  claim every score in ranking {
+    result.any(dispute => dispute.score == score)
+      or every dispute in result { dispute.gap >= score.gap() }
+  }
+
   var disputes = ranking.map(score => Dispute { score, gap: score.gap() })
   disputes.retain(dispute => dispute.gap > 0)
   disputes.sort_by(dispute => -dispute.gap)
