@@ -23,6 +23,7 @@ pub check Viewer { reader: Reader, pub readonly id: Text, pub readonly standing:
 // Fails unless `user` may do `action` in this house. A stranger can't tell that the house exists.
 pub fn viewer(db: State, user: User, house_id: Str, action: Action) -> Viewer {
   claim if succeeds { result.reader.owner == house_id and result.id == user.id }
+  claim if succeeds { db.standing(house_id, user.id) == result.standing }
   claim succeeds == match action {
     :see => db.standing(house_id, user.id) is some(:builder | :relative)
     :manage => db.standing(house_id, user.id) == :builder
@@ -43,12 +44,16 @@ pub fn Viewer.house_id(self) -> Str { @reader.owner }
 pub fn Viewer.may(self, action: Action) -> Bool { refusal(@standing, action) is none }
 
 pub fn Viewer.house(self, db: State) -> House {
+  claim if succeeds { db.saved_house(@house_id()) == result } else { db.saved_house(@house_id()) is none }
+
   stored = db.houses.get(@house_id()) else fail no_such_house()
   stored.read(@reader) else fail no_such_house()
 }
 
 // Everyone in a house may see how each relative ranks its projects.
 pub fn Viewer.answers_of(self, db: State, person_id: Str) -> List<Answer> {
+  claim result == db.saved_answers(@house_id(), person_id)
+
   stored = db.ballots.get((@house_id(), person_id)) else return []
   stored.read(@reader) else panic("a ballot belongs to the house in its key")
 }
@@ -58,9 +63,34 @@ pub data Person { key id: Text, name: Text, standing: Standing, email: Text }
 
 // The people in the house, by name. Only the builder sees those who are waiting.
 pub fn Viewer.people(self, db: State) -> List<Person> {
+  claim result.all_distinct(person => person.id)
+  claim every person in result { db.standing(@house_id(), person.id) == person.standing }
+  claim every id: Text {
+    if db.standing(@house_id(), id) is some(:builder | :relative) {
+      result.any(person => person.id == id)
+    }
+  }
+
+  claim @standing == :builder or every person in result {
+    person.standing != :waiting and person.email.is_empty()
+  }
+
   is_builder = @standing == :builder
   var people = List<Person>()
   for row in db.seats.all().under(@house_id()) {
+    invariant people.all_distinct(person => person.id)
+    invariant every person in people {
+      db.standing(@house_id(), person.id) == person.standing
+        and not _rest.rows_left().has((@house_id(), person.id))
+        and (is_builder or (person.standing != :waiting and person.email.is_empty()))
+    }
+
+    invariant every id: Text {
+      if db.standing(@house_id(), id) is some(:builder | :relative) {
+        _rest.rows_left().has((@house_id(), id)) or people.any(person => person.id == id)
+      }
+    }
+
     ((_, id), seat) = (row.key(), row.value())
     if seat.standing == :waiting and not is_builder { continue }
     email = if is_builder { seat.email } else { "" }

@@ -1,7 +1,7 @@
 // The plan that a family's answers add up to.
 import server/backend { User }
 import ../share/funding { Plan }
-import ../share/job_list { JobList }
+import ../share/job_list { Job, JobList }
 import ../share/money { Currency, Money }
 import ./access
 import ./preferences { Preferences }
@@ -24,6 +24,15 @@ pub data Report { poll: Poll, jobs: JobList, budget: Money, currency: Currency, 
 const disputes_shown = 3
 
 export query show(user: User, db: State, house_id: Text) -> Report {
+  // Everyone in a house is sent the plan for its saved jobs, budget and answers.
+  claim succeeds
+    == (db.standing(house_id, user.id) is some(:builder | :relative)
+      and db.saved_house(house_id) is not none)
+  claim if succeeds and db.saved_house(house_id) is some(saved) {
+    result.is_for(saved)
+      and result.poll == take_poll(db, access.viewer(db, user, house_id, :see), saved)
+  }
+
   viewer = access.viewer(db, user, house_id, :see)
   house = viewer.house(db)
   report_on(house, take_poll(db, viewer, house))
@@ -67,9 +76,56 @@ spec fn Report.is_for(self, house: House) -> Bool {
 }
 
 fn take_poll(db: State, viewer: access.Viewer, house: House) -> Poll {
+  // Each relative who has answered is counted once, and nobody else is.
+  claim result.voters.all_distinct(voter => voter.id)
+  claim every id: Text {
+    result.voters.any(voter => voter.id == id)
+      == (db.standing(viewer.house_id(), id) == :relative
+        and tally.has_answered(
+          Preferences(db.saved_answers(viewer.house_id(), id)),
+          house.projects(),
+        ))
+  }
+
+  // The ranking is of all the house's projects, by those relatives' saved answers, in their order.
+  claim if result.voters.is_empty() and house.projects().size > 1 {
+    result.ranking.is_empty()
+  } else {
+    any counted: List<Preferences> {
+      result.ranking == tally.rank(counted, house.projects())
+        and counted.size == result.voters.size
+        and every i, voter in result.voters {
+          identical(counted[i], Preferences(db.saved_answers(viewer.house_id(), voter.id)))
+        }
+    }
+  }
+
+  claim result.disputes == widest_disputes(result.ranking)
+
   projects = house.projects()
   var voters = List<Relative>(), yet_to_start = List<Relative>(), tastes = List<Preferences>()
-  for person in viewer.people(db) {
+  people = viewer.people(db)
+  for at, person in people {
+    invariant voters.all_distinct(voter => voter.id)
+    invariant every voter in voters {
+      any earlier in people[..at] { earlier.id == voter.id and earlier.standing == :relative }
+    }
+
+    invariant every known in tastes { tally.has_answered(known, projects) }
+    invariant every earlier in people[..at] {
+      if earlier.standing == :relative
+          and tally.has_answered(
+            Preferences(db.saved_answers(viewer.house_id(), earlier.id)),
+            projects,
+          ) {
+        voters.any(voter => voter.id == earlier.id)
+      }
+    }
+
+    invariant tastes.size == voters.size and every i, voter in voters {
+      identical(tastes[i], Preferences(db.saved_answers(viewer.house_id(), voter.id)))
+    }
+
     if person.standing != :relative { continue }
     known = Preferences(viewer.answers_of(db, person.id))
     progress = tally.progress(known, projects)

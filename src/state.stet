@@ -29,6 +29,9 @@ pub fn House.job(self, id: Int) -> Job? { @jobs.first_where(job => job.id == id)
 
 // The jobs that the family ranks, in the order that they were entered.
 pub fn House.projects(self) -> List<Job> {
+  claim is_permutation(result, @jobs.filter(job => job.kind == :project))
+  claim result.all_distinct(job => job.id)
+
   @jobs.filter(job => job.kind == :project).sorted_by(job => job.id)
 }
 
@@ -61,7 +64,21 @@ pub type State {
 pub State is store.Tables
 
 pub fn State.standing(self, house_id: Str, user_id: Str) -> Standing? {
+  // The rules, the claims and the code all call this, so only this would notice a mistake in it.
+  claim result == @seats.row((house_id, user_id))?.standing
+
   @seats.get((house_id, user_id))?.standing
+}
+
+// Claims read the private rows by these two, which code can't call.
+pub spec fn State.saved_house(self, id: Str) -> House? {
+  stored = try @houses.row(id)
+  stored.read(private_rows.read_as(id))
+}
+
+pub spec fn State.saved_answers(self, house_id: Str, user_id: Str) -> List<Answer> {
+  stored = @ballots.row((house_id, user_id)) else return []
+  stored.read(private_rows.read_as(house_id)) else []
 }
 
 pub fn State.save_house(edit self, id: Str, take house: House) {
