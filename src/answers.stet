@@ -1,7 +1,7 @@
 // A relative's own questions and answers. No export here takes a person's id.
 import calls { Seen }
 import server/backend { User }
-import ../share/job_list { Job, with_prerequisites }
+import ../share/job_list { Job, is_essential, with_prerequisites }
 import ./access
 import ./preferences { Answer, Preferences }
 import ./questions { next_question }
@@ -25,9 +25,33 @@ pub data Interview {
 }
 
 export query mine(user: User, db: State, house_id: Text) -> Interview {
+  claim succeeds
+    == (db.standing(house_id, user.id) == :relative and db.saved_house(house_id) is not none)
+
+  // The question is one that the relative's saved answers leave open, and there's always one while
+  // any pair of projects is open.
+  spec implied = Preferences(db.saved_answers(house_id, user.id))
+  claim if succeeds and db.saved_house(house_id) is some(saved) {
+    match result.question {
+      some(asked) => asked.is_about(saved)
+        and not implied.has_settled(asked.left.project.id, asked.right.project.id)
+      none => every first in saved.projects() {
+        every second in saved.projects() { implied.has_settled(first.id, second.id) }
+      }
+    }
+  }
+
+  claim if succeeds and db.saved_house(house_id) is some(saved) {
+    is_permutation(result.ranking.map(ranked => ranked.project), saved.projects())
+      and every ranked in result.ranking {
+        tally.is_place(ranked.place, implied, saved.projects(), ranked.project.id)
+      }
+  }
+
   viewer = access.viewer(db, user, house_id, :answer)
   (house, answers) = (viewer.house(db), viewer.answers_of(db, viewer.id))
   (projects, known) = (house.projects(), Preferences(answers))
+  prove every project in projects { has_project(house, project.id) }
   pair = next_question(known, projects.map(project => project.id))
   Interview {
     question: if pair is some((left, right)) { question_about(house, left, right) } else { none },
@@ -92,12 +116,43 @@ fn save(edit db: State, viewer: access.Viewer, take answers: List<Answer>) {
   db.save_ballot(viewer.house_id(), viewer.id, ballot)
 }
 
+// Whether this compares two of the house's projects, as they now are.
+spec fn Question.is_about(self, house: House) -> Bool {
+  @left.project.id != @right.project.id and @left.is_in(house) and @right.is_in(house)
+}
+
+spec fn Choice.is_in(self, house: House) -> Bool {
+  opaque
+
+  house.jobs.has(@project) and @project.kind == :project and every job: Job {
+    @prerequisites.has(job)
+      == (house.jobs.has(job)
+        and job.id != @project.id
+        and is_essential(house.jobs, job.id, @project.id))
+  }
+}
+
+spec fn has_project(house: House, id: Int) -> Bool {
+  any job in house.jobs { job.id == id and job.kind == :project }
+}
+
 fn question_about(house: House, left: Int, right: Int) -> Question? {
+  claim match result {
+    some(asked) =>
+      asked.is_about(house) and asked.left.project.id == left and asked.right.project.id == right
+    none => left == right or not has_project(house, left) or not has_project(house, right)
+  }
+
   if left == right { return none }
   Question { left: try choice(house, left), right: try choice(house, right) }
 }
 
 fn choice(house: House, id: Int) -> Choice? {
+  claim match result {
+    some(found) => found.project.id == id and found.is_in(house)
+    none => not has_project(house, id)
+  }
+
   project = try house.job(id)
   if project.kind != :project { return none }
   needed = with_prerequisites(house.jobs, id)

@@ -29,11 +29,18 @@ pub fn Preferences.new(answers: [Answer]) -> Preferences {
 pub fn Preferences.prefers(self, first: Int, second: Int) -> Bool { @pairs.has((first, second)) }
 
 pub fn Preferences.has_settled(self, first: Int, second: Int) -> Bool {
+  // The questions and their claims both call this, so only this would notice a mistake in it.
+  claim result == (first == second or @pairs.has((first, second)) or @pairs.has((second, first)))
+
   first == second or @prefers(first, second) or @prefers(second, first)
 }
 
 // Answers that go round in a circle put a project above itself.
-pub fn Preferences.is_consistent(self) -> Bool { @pairs.all(pair => pair.0 != pair.1) }
+pub fn Preferences.is_consistent(self) -> Bool {
+  claim result == every pair in @pairs { not @pairs.has((pair.1, pair.0)) }
+
+  @pairs.all(pair => pair.0 != pair.1)
+}
 
 // The winner and all that's above it go above the loser and all that's below it.
 fn Preferences.add(edit self, answer: Answer) {

@@ -36,6 +36,9 @@ pub proof fn nothing_implied_is_asked(answers: List<Answer>, projects: List<Int>
     answers.has(Answer { winner: chain[i - 1], loser: chain[i] })
   }
 
+  claim Preferences(answers).has_settled(chain[0], chain[chain.size - 1])
+  claim Preferences(answers).has_settled(chain[chain.size - 1], chain[0])
+
   spec asked = next_question(Preferences(answers), projects)
   claim asked != some((chain[0], chain[chain.size - 1]))
   claim asked != some((chain[chain.size - 1], chain[0]))
