@@ -4,7 +4,7 @@ import calls
 import server/backend { User }
 import server/private_rows { Private, Reader }
 import ./account
-import ./preferences { Answer }
+import ./preferences { Answer, Preferences }
 import ./state { House, Standing, State }
 
 pub type Action = see | manage | answer
@@ -53,6 +53,7 @@ pub fn Viewer.house(self, db: State) -> House {
 // Everyone in a house may see how each relative ranks its projects.
 pub fn Viewer.answers_of(self, db: State, person_id: Str) -> List<Answer> {
   claim result == db.saved_answers(@house_id(), person_id)
+  claim result.is_empty() or Preferences(result).is_consistent()
 
   stored = db.ballots.get((@house_id(), person_id)) else return []
   stored.read(@reader) else panic("a ballot belongs to the house in its key")

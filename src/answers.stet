@@ -75,6 +75,27 @@ export mutation choose(
   seen: Seen<Question>,
   side: Side,
 ) {
+  spec given = answer_to(seen.value, side)
+  spec earlier = (old db).saved_answers(house_id, user.id)
+
+  // What's saved is the side that they picked, unless that follows from their other answers.
+  claim if succeeds {
+    db.saved_answers(house_id, user.id)
+      == if Preferences(earlier).prefers(given.winner, given.loser) {
+        earlier
+      } else {
+        earlier + [given]
+      }
+  }
+
+  // It's refused only if they aren't a relative, a job has changed, or it contradicts them.
+  claim succeeds
+    == ((old db).standing(house_id, user.id) == :relative
+      and (old db).saved_house(house_id) is some(saved)
+      and question_about(saved, seen.value.left.project.id, seen.value.right.project.id)
+        == seen.value
+      and not Preferences(earlier).prefers(given.loser, given.winner))
+
   viewer = access.viewer(db, user, house_id, :answer)
   (left, right) = (seen.value.left.project.id, seen.value.right.project.id)
   question = question_about(viewer.house(db), left, right)
@@ -87,26 +108,57 @@ export mutation choose(
   (winner, loser) = if side == :left { (left, right) } else { (right, left) }
   var answers = viewer.answers_of(db, viewer.id)
   if Preferences(answers).prefers(winner, loser) { return }
+  spec so_far = answers
   answers.push(Answer { winner, loser })
+  proof preferences.one_more_answer_agrees(so_far, Answer { winner, loser }, answers)
   save(edit db, viewer, answers)
 }
 
+spec fn answer_to(question: Question, side: Side) -> Answer {
+  match side {
+    :left => Answer { winner: question.left.project.id, loser: question.right.project.id }
+    :right => Answer { winner: question.right.project.id, loser: question.left.project.id }
+  }
+}
+
 export mutation take_back(user: User, edit db: State, house_id: Text, winner: Int, loser: Int) {
+  claim succeeds == ((old db).standing(house_id, user.id) == :relative)
+  claim if succeeds {
+    db.saved_answers(house_id, user.id)
+      == (old db).saved_answers(house_id, user.id).filter(kept => kept != Answer { winner, loser })
+  }
+
   forget(edit db, user, house_id, given => given == Answer { winner, loser })
 }
 
 // Takes back every answer about one project, so that the relative is asked about it afresh.
 export mutation rethink(user: User, edit db: State, house_id: Text, project: Int) {
+  claim succeeds == ((old db).standing(house_id, user.id) == :relative)
+  claim if succeeds {
+    db.saved_answers(house_id, user.id) == (old db).saved_answers(house_id, user.id)
+      .filter(kept => kept.winner != project and kept.loser != project)
+  }
+
   forget(edit db, user, house_id, given => given.winner == project or given.loser == project)
 }
 
 export mutation start_over(user: User, edit db: State, house_id: Text) {
+  claim succeeds == ((old db).standing(house_id, user.id) == :relative)
+  claim if succeeds { db.saved_answers(house_id, user.id).is_empty() }
+
   forget(edit db, user, house_id, _ => true)
 }
 
 fn forget(edit db: State, user: User, house_id: Str, is_taken_back: fn(Answer) -> Bool) {
+  claim succeeds == ((old db).standing(house_id, user.id) == :relative)
+  claim if succeeds {
+    db.saved_answers(house_id, user.id)
+      == (old db).saved_answers(house_id, user.id).filter(given => not is_taken_back(given))
+  }
+
   viewer = access.viewer(db, user, house_id, :answer)
   kept = viewer.answers_of(db, viewer.id).filter(given => not is_taken_back(given))
+  proof preferences.fewer_answers_agree(viewer.answers_of(db, viewer.id), kept)
   save(edit db, viewer, kept)
 }
 

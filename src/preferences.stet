@@ -21,6 +21,8 @@ pub fn Preferences.new(answers: [Answer]) -> Preferences {
     }
   }
 
+  claim result.is_just(answers)
+
   var preferences = Preferences {}
   for answer in answers { preferences.add(answer) }
   preferences
@@ -113,4 +115,45 @@ spec fn outscores(scores: Map<Int, Int>, first: Int, second: Int) -> Bool {
 
 spec fn Preferences.fits(self, scores: Map<Int, Int>) -> Bool {
   every pair in @pairs { outscores(scores, pair.0, pair.1) }
+}
+
+spec fn Preferences.is_just(self, answers: [Answer]) -> Bool {
+  every pair: (Int, Int) { @pairs.has(pair) == implies(answers, pair.0, pair.1) }
+}
+
+// Whether a chain of answers leads down from `upper` to `lower`, without the latest or through it.
+spec fn implies(answers: [Answer], upper: Int, lower: Int) -> Bool {
+  latest = answers.last() else return false
+  earlier = answers[..answers.size - 1]
+  implies(earlier, upper, lower)
+    or ((upper == latest.winner or implies(earlier, upper, latest.winner))
+      and (latest.loser == lower or implies(earlier, latest.loser, lower)))
+}
+
+// One more answer makes a contradiction just if the others imply its opposite.
+pub proof fn one_more_answer_agrees(earlier: List<Answer>, answer: Answer, answers: List<Answer>) {
+  require answers == earlier + [answer] and answer.winner != answer.loser
+  claim if Preferences(earlier).is_consistent() {
+    Preferences(answers).is_consistent()
+      == not Preferences(earlier).prefers(answer.loser, answer.winner)
+  }
+
+  prove answers[..answers.size - 1] == earlier
+}
+
+// Taking answers back never makes a contradiction.
+pub proof fn fewer_answers_agree(answers: List<Answer>, kept: List<Answer>) {
+  require every answer in kept { answers.has(answer) }
+  claim if Preferences(answers).is_consistent() { Preferences(kept).is_consistent() }
+
+  knows_what_is_implied(Preferences(answers), kept)
+}
+
+proof fn knows_what_is_implied(known: Preferences, answers: [Answer]) {
+  require every answer in answers { known.prefers(answer.winner, answer.loser) }
+  claim every pair: (Int, Int) {
+    if implies(answers, pair.0, pair.1) { known.pairs.has(pair) }
+  }
+
+  if answers.size > 0 { knows_what_is_implied(known, answers[..answers.size - 1]) }
 }
