@@ -66,8 +66,8 @@ export mutation update(
 export mutation delete(user: User, edit db: State, house_id: Text) {
   _ = access.viewer(db, user, house_id, :manage)
   db.houses.remove(house_id)
-  for key in db.seats.all().under(house_id).keys() { db.seats.remove(key) }
-  for key in db.ballots.all().under(house_id).keys() { db.ballots.remove(key) }
+  _ = db.seats.remove_range(:under(house_id))
+  _ = db.ballots.remove_range(:under(house_id))
 }
 
 fn settings_of(house: House) -> Settings {

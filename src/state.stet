@@ -162,6 +162,23 @@ pub State is saved_state.Stored {
       new_house is not none or (seats.count_under(id) == 0 and ballots.count_under(id) == 0)
     })
 
-    tx.guard_rule("a deleted house leaves no people or answers behind", leaves_nothing)
+    kept_tidy = tx.keeps_rule("a deleted house leaves no people or answers behind", leaves_nothing)
+    proved require kept_tidy
+
+    // Otherwise two people could each become the builder of a house that's started later.
+    joins_a_house = seats.all_changes(before.seats, ((house_id, _), old_seat, _) => {
+      old_seat is not none or houses.has(house_id)
+    })
+
+    kept_real = tx.keeps_rule("nobody joins a house that doesn't exist", joins_a_house)
+    proved require kept_real
+
+    // Otherwise it would open for another house's people, and not for its own.
+    has_right_owner = houses.all_changes(
+      before.houses,
+      (id, _, row) => row is none or row?.owner == id,
+    ) and ballots.all_changes(before.ballots, ((id, _), _, row) => row is none or row?.owner == id)
+    kept_owner = tx.keeps_rule("a private row belongs to the house in its key", has_right_owner)
+    proved require kept_owner
   }
 }

@@ -22,12 +22,17 @@ fn seat(edit db: State, house_id: Str, user_id: Str, standing: Standing) {
   db.seats.put((house_id, user_id), Seat { standing })
 }
 
-fn is_allowed(user_id: Str, role: Int = 0, make_edit: fn(edit State)) -> Bool {
+// Naming the rule matters, since another might refuse the change after this one was weakened.
+fn broken_rule(user_id: Str, role: Int = 0, make_edit: fn(edit State)) -> Text? {
   before = sample_state()
   var after = copy before, tx = saved_state.fake_tx(user_id, Moment.epoch(), role)
   make_edit(edit after)
   saved_state.run_rules(before, after, edit tx)
-  tx.broken_rule is none
+  "{try tx.broken_rule}"
+}
+
+fn is_allowed(user_id: Str, role: Int = 0, make_edit: fn(edit State)) -> Bool {
+  broken_rule(user_id, role, make_edit) is none
 }
 
 test "only staff can set someone else's name" {
@@ -37,24 +42,26 @@ test "only staff can set someone else's name" {
 }
 
 test "only the builder changes costs, jobs and the budget" {
+  rule = "only the builder changes costs, jobs and the budget"
   expect is_allowed("bob", db => set_budget(edit db, "farm", 5))
 
   other = each("ann", "wes", "eve", "")
-  expect not is_allowed(other, Role.admin.rank(), db => set_budget(edit db, "farm", 5))
-  expect not is_allowed(other, db => db.houses.remove("farm"))
-  expect not is_allowed(other, db => set_budget(edit db, "barn", 5))
+  expect broken_rule(other, Role.admin.rank(), db => set_budget(edit db, "farm", 5)) == rule
+  expect broken_rule(other, db => db.houses.remove("farm")) == rule
+  expect broken_rule(other, db => set_budget(edit db, "barn", 5)) == rule
 }
 
 test "a house keeps the one builder who started it" {
+  rule = "a house keeps the one builder who started it"
   expect is_allowed("ann", db => {
     set_budget(edit db, "barn", 5)
     seat(edit db, "barn", "ann", :builder)
   })
 
-  expect not is_allowed(each("ann", "bob"), db => seat(edit db, "farm", "ann", :builder))
-  expect not is_allowed("bob", db => seat(edit db, "barn", "ann", :builder))
-  expect not is_allowed("bob", db => seat(edit db, "farm", "bob", :relative))
-  expect not is_allowed("bob", db => db.seats.remove(("farm", "bob")))
+  expect broken_rule(each("ann", "bob"), db => seat(edit db, "farm", "ann", :builder)) == rule
+  expect broken_rule("bob", db => seat(edit db, "barn", "ann", :builder)) == rule
+  expect broken_rule("bob", db => seat(edit db, "farm", "bob", :relative)) == rule
+  expect broken_rule("bob", db => db.seats.remove(("farm", "bob"))) == rule
 }
 
 test "only the builder lets people in, or removes them" {
@@ -91,4 +98,18 @@ test "a deleted house leaves no people or answers behind" {
   })
 
   expect is_deleted == (removes_people and removes_answers)
+}
+
+test "nobody joins a house that doesn't exist" {
+  standing: Standing = each(:builder, :waiting)
+  expect broken_rule("di", db => seat(edit db, "barn", "di", standing))
+    == "nobody joins a house that doesn't exist"
+}
+
+test "a private row belongs to the house in its key" {
+  rule = "a private row belongs to the house in its key"
+  house = House { name: "A house", budget: 5, currency: :pounds }
+  ballot: Ballot = []
+  expect broken_rule("bob", db => db.houses.put("farm", Private("mill", house))) == rule
+  expect broken_rule("ann", db => db.ballots.put(("farm", "ann"), Private("mill", ballot))) == rule
 }
