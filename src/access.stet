@@ -3,15 +3,18 @@
 import calls
 import server/backend { User }
 import server/private_rows { Private, Reader }
+import server/store
 import ./account
 import ./preferences { Answer, Preferences }
-import ./state { House, Standing, State }
+import ./state { House, Seat, SeatIndexes, Standing, State }
 
 pub type Action = see | manage | answer
 
+pub const not_let_in_yet = "The builder hasn't let you in yet."
+
 // The first row that matches wins.
 table refusal(standing: Standing, action: Action) -> Str? {
-  :waiting  | _       => "The builder hasn't let you in yet."
+  :waiting  | _       => not_let_in_yet
   :relative | :manage => "Only the builder can change that."
   :builder  | :answer => "The choosing is for the family, so the builder has no questions."
   _         | _       => none
@@ -35,7 +38,7 @@ pub fn viewer(db: State, user: User, house_id: Str, action: Action) -> Viewer {
   Viewer { reader: private_rows.read_as(house_id), id: user.id, standing }
 }
 
-fn no_such_house() -> calls.CallError {
+pub fn no_such_house() -> calls.CallError {
   calls.not_found("That house has been deleted, or you aren't part of it.")
 }
 
@@ -44,7 +47,11 @@ pub fn Viewer.house_id(self) -> Str { @reader.owner }
 pub fn Viewer.may(self, action: Action) -> Bool { refusal(@standing, action) is none }
 
 pub fn Viewer.house(self, db: State) -> House {
-  claim if succeeds { db.saved_house(@house_id()) == result } else { db.saved_house(@house_id()) is none }
+  claim if succeeds {
+    db.saved_house(@house_id()) == result
+  } else {
+    db.saved_house(@house_id()) is none
+  }
 
   stored = db.houses.get(@house_id()) else fail no_such_house()
   stored.read(@reader) else fail no_such_house()
@@ -72,9 +79,8 @@ pub fn Viewer.people(self, db: State) -> List<Person> {
     }
   }
 
-  claim @standing == :builder or every person in result {
-    person.standing != :waiting and person.email.is_empty()
-  }
+  claim @standing == :builder
+    or every person in result { person.standing != :waiting and person.email.is_empty() }
 
   is_builder = @standing == :builder
   var people = List<Person>()
@@ -108,13 +114,19 @@ pub data Nameplate { house: Text, builder: Text }
 pub fn nameplate(db: State, house_id: Str) -> Nameplate {
   stored = db.houses.get(house_id) else fail no_such_house()
   house = stored.read(private_rows.read_as(house_id)) else fail no_such_house()
-  (_, builder_id) = db.seats.all()
-      .under(house_id)
-      .keys()
-      .first_where(((_, id)) => db.standing(house_id, id) == :builder)
-    else panic("a house keeps its builder")
+  Nameplate { house: house.name, builder: account.name_of(db, builder_of(db.seats, house_id)) }
+}
 
-  Nameplate { house: house.name, builder: account.name_of(db, builder_id) }
+// This is given only the seats, so that privacy.stet can prove that it reads nothing else.
+fn builder_of(
+  seats: store.Table<(Text, Text), Seat, store.InMemory, SeatIndexes>,
+  house_id: Str,
+) -> Text {
+  for row in seats.all().under(house_id) {
+    if row.value().standing == :builder { return row.key().1 }
+  }
+
+  panic("a house keeps its builder")
 }
 
 // The key of the user's own seat, if they may give that up.

@@ -1,17 +1,17 @@
 import calls { Edit, Seen }
 import server/access_test { Customer }
-import server/scenarios { TestClient, anonymous }
+import server/scenarios { Reply, TestClient, anonymous }
 import server/two_worlds
 import ../share/job_details { Details }
-import ../share/money { Money }
 import ./account { joined, signed_in }
-import ./farm { Farm, empty_farm, farm_with_jobs }
+import ./farm { Farm, empty_farm, farm_with_jobs, hill_farm, loft, walls }
 import ./houses { Settings }
 import ./jobs
 import ./main { play }
 import ./people { invited }
 import ./answers
 import ./family
+import ./reset
 
 // This fails if a user can see or change what's another's, or use what's only for staff. It finds
 // each export by itself, and lets through only what's listed as shared.
@@ -51,29 +51,77 @@ test "only staff can tell what a member's email address is" with scenarios {
   })
 }
 
-test "nobody outside a house can tell its costs or its answers" with scenarios {
-  set_time_limit(5m)
+test "nobody outside a house can tell its jobs, money or answers" with scenarios {
+  set_time_limit(10m)
   two_worlds.run(play, worlds => {
     farm = farm_with_jobs()
-    ann = farm.relative("Ann")
+    (ann, lee, rex) = (farm.relative("Ann"), farm.relative("Lee"), farm.relative("Rex"))
+    for relative in [copy lee, copy rex] { _ = answer(farm, relative, :left) }
+    lee.send(Server.family.leave(farm.id))
+    farm.bob.send(Server.family.remove(farm.id, farm.id_of("Rex")))
+
+    // Eve builds another house, where Ann is a relative too.
+    mill = empty_farm("Eve")
+    let_in(mill.bob, mill.id, ann, farm.id_of("Ann"))
+    outsiders = [lee, rex, farm.newcomer("Wes"), mill.bob, signed_in("admin"), anonymous()]
+    question = farm.question_for(ann) else panic("she has answered nothing")
     _ = worlds.secretly_either(
       owner: ann,
-      outsiders: [farm.newcomer("Wes"), empty_farm("Eve").bob, signed_in("admin"), anonymous()],
-      () => answer_and_reprice(farm, ann, :left, 11_111),
-      () => answer_and_reprice(farm, ann, :right, 22_222),
+      outsiders: outsiders,
+      () => plan_grandly(farm, ann),
+      () => plan_modestly(farm, ann),
     )
+
+    // An old tab sends what it last saw, which is still true in just one of the worlds.
+    for outsider in outsiders {
+      _ = outsider.post_call(farm.reprice_kitchen(1))
+      _ = outsider.post_call(Server.houses.update(farm.id, Edit.of(hill_farm, Settings {
+        ..hill_farm,
+        budget: 1,
+      })))
+
+      _ = outsider.post_call(Server.answers.choose(farm.id, Seen.of(question), :left))
+      _ = outsider.post_call(Server.jobs.add(farm.id, Details { title: "Pool", cost: 1 }))
+    }
   })
 }
 
-fn answer_and_reprice(
-  farm: Farm,
-  ann: TestClient,
-  side: answers.Side,
-  cost: Money,
-) -> scenarios.Reply {
-  question = farm.question_for(ann) else panic("she has answered nothing")
-  ann.send(Server.answers.choose(farm.id, Seen.of(question), side))
-  farm.bob.post_call(farm.reprice_kitchen(cost))
+// These two differ in the budget, the currency, a cost, which jobs there are and how many, which
+// have been removed, and Ann's answers and how many.
+fn plan_grandly(farm: Farm, ann: TestClient) -> Reply {
+  richer = Settings { ..hill_farm, budget: 90_000, currency: :euros }
+  _ = farm.bob.send(Server.houses.update(farm.id, Edit.of(hill_farm, richer)))
+  _ = farm.bob.send(farm.reprice_kitchen(22_222))
+  _ = farm.bob.send(Server.jobs.add(farm.id, Details { title: "Pool", cost: 777, needs: [walls] }))
+  _ = answer(farm, ann, :left)
+  answer(farm, ann, :left)
+}
+
+fn plan_modestly(farm: Farm, ann: TestClient) -> Reply {
+  farm.bob.send(Server.jobs.remove(farm.id, loft))
+  answer(farm, ann, :right)
+}
+
+fn answer(farm: Farm, relative: TestClient, side: answers.Side) -> Reply {
+  question = farm.question_for(relative) else panic("they haven't finished")
+  reply = relative.post_call(Server.answers.choose(farm.id, Seen.of(question), side))
+  expect reply.status() == 200
+  reply
+}
+
+test "a relative can't tell who is waiting to join, or that anyone is" with scenarios {
+  set_time_limit(5m)
+  two_worlds.run(play, worlds => {
+    farm = farm_with_jobs()
+    (ann, wes) = (farm.relative("Ann"), joined("Wes"))
+    _ = worlds.secretly(
+      owner: farm.bob,
+      outsiders: [ann],
+      () => wes.post_call(Server.family.ask_to_join(farm.id)),
+    )
+
+    _ = answer(farm, ann, :left)
+  })
 }
 
 // List what a lower role may use after `except`, so that a route that's added later is refused too.
