@@ -1,0 +1,296 @@
+// Runs generated steps on the server and on a plain model of NOTES.md, and compares what everyone
+// is sent after each. The model shares the server's types, but calls none of its logic.
+import calls { Edit, Seen }
+import server/scenarios { TestClient, kill, start }
+import ../share/job_details { Details }
+import ../share/job_list { Kind }
+import ./answers { Side }
+import ./family
+import ./farm { Farm, empty_farm, hill_farm }
+import ./houses { Settings }
+import ./jobs
+import ./main { play }
+import ./plan { Report }
+
+// The numbers are small, so that ties, exact fits and repeated names are common.
+type JobId = Int where 1 <= it <= 7
+type Cost = Int where 0 <= it <= 4
+type Budget = Int where 0 <= it <= 12
+type Cousin = ann | cy | di
+
+type JobEdit = reprice(Cost) | rename(JobId) | mark(Kind) | need(JobId) | need_nothing
+
+type Step =
+  | add_job(Cost)
+  | edit_job(JobId, JobEdit)
+  | remove_or_put_back(JobId)
+  | set_budget(Budget)
+  | answer(Cousin, List<Side>)
+  | undo(Cousin)
+  | rethink(Cousin, JobId)
+  | leave_or_ask_to_join(Cousin)
+  | remove_or_let_in(Cousin)
+  | restart
+
+type Steps = List<Step> where 15 <= it.size <= 40
+
+data ModelJob { details: Details, is_removed: Bool = false }
+type Seat = outside | waiting | inside
+data ModelCousin { client: TestClient, name: Text, id: Text, seat: Seat, answers: List<(Int, Int)> }
+
+// A job's id is one more than its position.
+data Model { settings: Settings, jobs: List<ModelJob>, cousins: List<ModelCousin> }
+
+test "the server agrees with a plain model of a house" (steps: Steps) with scenarios {
+  set_time_limit(5m)
+  opening: List<Step> = [
+    :set_budget(7), :add_job(3), :add_job(2), :add_job(2), :add_job(4), :add_job(1), :add_job(1),
+    :edit_job(6, :mark(:preparation)), :edit_job(1, :need(6)), :edit_job(3, :need(6)),
+    :answer(:ann, List.filled(9, Side.left)), :answer(:cy, List.filled(5, Side.right)),
+  ]
+
+  play(() => {
+    farm = empty_farm()
+    cousins = Cousin.all.map(cousin => {
+      client = farm.relative(cousin.name)
+      ModelCousin {
+        client,
+        name: cousin.name,
+        id: farm.id_of(cousin.name),
+        seat: :inside,
+        answers: [],
+      }
+    })
+
+    var model = Model { settings: hill_farm, jobs: [], cousins }
+    for step in opening + steps {
+      model.take_step(farm, step)
+      model.expect_same_jobs(farm)
+      model.expect_same_report(farm.bob.send(Server.plan.show(farm.id)))
+      for cousin in model.cousins { model.expect_fair_question(farm, cousin) }
+    }
+  })
+}
+
+// ## Taking a step in both
+
+fn Model.take_step(edit self, farm: Farm, step: Step) {
+  match step {
+    :add_job(cost) => {
+      (id, details) = (@jobs.size + 1, Details { title: title(@jobs.size + 1), cost })
+      @try_job(id, ModelJob { details }, farm.bob.post_call(Server.jobs.add(farm.id, details)))
+    }
+    :edit_job(id, change) => {
+      job = copy @jobs.get(id - 1) else return
+      details = edited(job.details, change)
+      reply = farm.bob.post_call(Server.jobs.update(farm.id, id, Edit.of(job.details, details)))
+      if job.is_removed {
+        expect reply.status() == 404
+      } else {
+        @try_job(id, ModelJob { details }, reply)
+      }
+    }
+    :remove_or_put_back(id) => {
+      job = copy @jobs.get(id - 1) else return
+      call = if job.is_removed {
+        Server.jobs.put_back(farm.id, id)
+      } else {
+        Server.jobs.remove(farm.id, id)
+      }
+
+      @try_job(id, ModelJob { ..job, is_removed: not job.is_removed }, farm.bob.post_call(call))
+    }
+    :set_budget(budget) => {
+      settings = Settings { ..@settings, budget }
+      _ = farm.bob.send(Server.houses.update(farm.id, Edit.of(@settings, settings)))
+      @settings = settings
+    }
+    :answer(who, sides) => for side in sides { @cousins[Int(who)].answer(farm, side) }
+    :undo(who) => {
+      edit cousin = @cousins[Int(who)]
+      if cousin.seat != :inside { return }
+      (winner, loser) = cousin.answers.pop() else return
+      cousin.client.send(Server.answers.take_back(farm.id, winner, loser))
+    }
+    :rethink(who, id) => {
+      edit cousin = @cousins[Int(who)]
+      if cousin.seat != :inside { return }
+      cousin.answers.retain(((winner, loser)) => winner != id and loser != id)
+      cousin.client.send(Server.answers.rethink(farm.id, id))
+    }
+    :leave_or_ask_to_join(who) => @cousins[Int(who)].leave_or_ask_to_join(farm)
+    :remove_or_let_in(who) => @cousins[Int(who)].remove_or_let_in(farm)
+    :restart => {
+      kill()
+      start([])
+    }
+  }
+}
+
+fn title(number: Int) -> job_list.Title {
+  job_list.Title.of("Job {number}") else panic("it's short")
+}
+
+fn edited(take details: Details, change: JobEdit) -> Details {
+  match change {
+    :reprice(cost) => details.cost = cost
+    :rename(number) => details.title = title(number + 3)
+    :mark(kind) => details.kind = kind
+    :need(id) => if not details.needs.has(id) { details.needs.push(id) }
+    :need_nothing => details.needs.clear()
+  }
+
+  details
+}
+
+// The builder's change is accepted just if it leaves a list that makes sense.
+fn Model.try_job(edit self, id: Int, job: ModelJob, reply: scenarios.Reply) {
+  before = copy @jobs
+  if id > @jobs.size { @jobs.push(job) } else { @jobs[id - 1] = job }
+  listed = @listed()
+  makes_sense = listed.all(it => {
+    listed.count(other => @job(other).title == @job(it).title) == 1
+      and @job(it).needs.all(need => listed.has(need))
+      and not reachable(@needs(), it).has(it)
+  })
+
+  expect reply.status() == if makes_sense { 200 } else { 400 }
+  if not makes_sense { @jobs = before }
+}
+
+fn ModelCousin.answer(edit self, farm: Farm, side: Side) {
+  if @seat != :inside { return }
+  question = farm.question_for(@client) else return
+  (left, right) = (question.left.project.id, question.right.project.id)
+  @answers.push(if side == :left { (left, right) } else { (right, left) })
+  @client.send(Server.answers.choose(farm.id, Seen.of(question), side))
+}
+
+fn ModelCousin.leave_or_ask_to_join(edit self, farm: Farm) {
+  if @seat == :outside {
+    @client.send(Server.family.ask_to_join(farm.id))
+    @seat = :waiting
+  } else {
+    @client.send(Server.family.leave(farm.id))
+    @seat = :outside
+    @answers.clear()
+  }
+}
+
+fn ModelCousin.remove_or_let_in(edit self, farm: Farm) {
+  if @seat == :inside {
+    farm.bob.send(Server.family.remove(farm.id, @id))
+    @seat = :outside
+  } else {
+    @client.send(Server.family.ask_to_join(farm.id))
+    farm.bob.send(Server.family.let_in(farm.id, @id))
+    @seat = :inside
+  }
+}
+
+// ## What the model works out
+
+fn Model.job(self, id: Int) -> Details { @jobs[id - 1].details }
+fn Model.ids(self) -> List<Int> { List.filled_by(@jobs.size, at => at + 1) }
+fn Model.listed(self) -> List<Int> { @ids().filter(id => not @jobs[id - 1].is_removed) }
+fn Model.projects(self) -> List<Int> { @listed().filter(id => @job(id).kind == :project) }
+fn Model.cost(self, ids: [Int]) -> Int { ids.sum(id => @job(id).cost) }
+
+fn Model.needs(self) -> List<(Int, Int)> {
+  @listed().flat_map(id => @job(id).needs.map(need => (id, need)))
+}
+
+// Everywhere that one or more of the arrows lead from `first`.
+fn reachable(arrows: [(Int, Int)], first: Int) -> List<Int> {
+  var found = List<Int>()
+  while arrows.first_where(
+    ((tail, head)) => (tail == first or found.has(tail)) and not found.has(head)
+  ) is some((_, next)) {
+    found.push(next)
+  }
+
+  found
+}
+
+fn ModelCousin.prefers(self, first: Int, second: Int) -> Bool {
+  reachable(@answers, first).has(second)
+}
+
+fn ModelCousin.is_unsure(self, first: Int, second: Int) -> Bool {
+  first != second and not @prefers(first, second) and not @prefers(second, first)
+}
+
+fn ModelCousin.points_for(self, id: Int, projects: [Int]) -> Int {
+  2 * projects.count(other => @prefers(id, other)) + projects.count(other => @is_unsure(id, other))
+}
+
+fn gap(voters: [ModelCousin], id: Int, projects: [Int]) -> Int {
+  var widest = 0
+  for keen in voters {
+    for cool in voters {
+      may_be_above = projects.count(other => other != id and not keen.prefers(id, other))
+      widest = max(widest, projects.count(other => cool.prefers(other, id)) - may_be_above)
+    }
+  }
+
+  widest
+}
+
+// ## Comparing them
+
+fn Model.expect_same_jobs(self, farm: Farm) {
+  sheet = farm.bob.send(Server.jobs.list(farm.id))
+  all_jobs = (sheet.jobs + sheet.removed).sorted_by(job => job.id)
+  expect sheet.jobs.map(job => job.id).sorted() == @listed()
+  expect all_jobs.map(job => (job.id, Details(job))) == @ids().map(id => (id, @job(id)))
+}
+
+fn Model.expect_same_report(self, report: Report) {
+  projects = @projects()
+  voters = @cousins.filter(cousin => {
+    cousin.seat == :inside and projects.any(id => projects.any(other => cousin.prefers(id, other)))
+  })
+
+  expect report.poll.voters.map(voter => voter.name) == voters.map(voter => voter.name)
+  expect report.poll.yet_to_start.size == @cousins.count(it => it.seat == :inside) - voters.size
+
+  var ranking = projects.map(id => (id, voters.sum(voter => voter.points_for(id, projects))))
+  ranking.sort_by(((id, points)) => (-points, @job(id).cost, id))
+  if voters.is_empty() and projects.size > 1 { ranking.clear() }
+  expect report.poll.ranking.map(score => (score.project.id, score.points)) == ranking
+
+  var disputes = ranking.map(((id, _)) => (id, gap(voters, id, projects))).filter(it => it.1 > 0)
+  disputes.sort_by(it => -it.1)
+  disputes.truncate(3)
+  expect report.poll.disputes.map(dispute => (dispute.score.project.id, dispute.gap)) == disputes
+
+  var basket = List<Int>()
+  for at, (id, _) in ranking {
+    fuller = @ids().filter(it => it == id or basket.has(it) or reachable(@needs(), id).has(it))
+    expect report.plan.turns[at].price() == @cost(fuller) - @cost(basket)
+    if @cost(fuller) <= @settings.budget { basket = fuller }
+  }
+
+  expect report.plan.work.map(job => job.id).sorted() == basket
+  expect report.plan.left == @settings.budget - @cost(basket)
+}
+
+fn Model.expect_fair_question(self, farm: Farm, cousin: ModelCousin) {
+  asking = Server.answers.mine(farm.id)
+  if cousin.seat != :inside {
+    expect cousin.client.post_call(asking).status()
+      == if cousin.seat == :waiting { 403 } else { 404 }
+    return
+  }
+
+  (interview, projects) = (cousin.client.send(asking), @projects())
+  open = projects.flat_map(
+    id => projects.filter(other => cousin.is_unsure(id, other)).map(other => (id, other))
+  )
+  expect interview.progress.pairs - interview.progress.settled == open.size / 2
+  expect interview.latest.map(latest => (latest.winner, latest.loser)) == cousin.answers.last()
+  match interview.question {
+    some(question) => expect open.has((question.left.project.id, question.right.project.id))
+    none => expect open.is_empty()
+  }
+}
