@@ -1,7 +1,8 @@
 import test_tabs { css, open_tab }
 import server/scenarios { anonymous, becomes_true, kill }
 import ./account { join_by_form, joined }
-import ./farm { farm_with_jobs, hill_farm }
+import ./family
+import ./farm { empty_farm, farm_with_jobs, hill_farm }
 import ./main { play }
 
 test "a builder starts a house, which only they see listed" with scenarios, test_tabs {
@@ -41,6 +42,8 @@ test "nobody is in more than 100 houses" with scenarios {
     bob = joined("bob")
     for _ in 0..100 { _ = bob.send(Server.houses.start(hill_farm)) }
     expect bob.send(Server.houses.start(hill_farm)) fails e and e.message.contains("100 houses")
+    expect bob.send(Server.family.ask_to_join(empty_farm("Eve").id)) fails e
+      and e.message.contains("100 houses")
   })
 }
 
@@ -68,5 +71,17 @@ test "only the builder changes the budget or deletes the house" with scenarios, 
       2s,
       () => home.is_visible("That house has been deleted, or you aren't part of it."),
     )
+  })
+}
+
+test "a form that's out of date can't undo a new budget" with scenarios {
+  play(() => {
+    farm = empty_farm()
+    richer = Edit.of(hill_farm, Settings { ..hill_farm, budget: 90_000 })
+    renamed = Edit.of(hill_farm, Settings { ..hill_farm, name: "High Farm" })
+    _ = farm.bob.send(Server.houses.update(farm.id, richer))
+    expect farm.bob.send(Server.houses.update(farm.id, renamed)) fails e
+      and e.code == "changed_elsewhere"
+    expect farm.bob.send(Server.houses.overview(farm.id)).settings.budget == 90_000
   })
 }

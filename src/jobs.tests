@@ -1,7 +1,10 @@
 import tasks
 import server/scenarios
 import ./account { signed_in }
-import ./farm { Farm, empty_farm, farm_with_jobs, kitchen, loft, roof, scaffolding, walls }
+import ./farm {
+  Farm, empty_farm, farm_with_jobs, hill_farm, kitchen, loft, roof, scaffolding, walls,
+}
+import ./houses { Settings }
 import ./main { play }
 
 with scenarios
@@ -95,8 +98,10 @@ test "a house has at most 60 jobs, with different names" {
       _ = farm.bob.send(Server.jobs.add(farm.id, Details { title: "Job {number}", cost: 1 }))
     }
 
-    expect farm.bob.send(Server.jobs.add(farm.id, Details { title: "Pool", cost: 1 })) fails e
-      and e.message.contains("60 jobs")
+    one_more = Server.jobs.add(farm.id, Details { title: "Pool", cost: 1 })
+    expect farm.bob.send(one_more) fails e and e.message.contains("60 jobs")
+    farm.bob.send(Server.jobs.remove(farm.id, loft))
+    expect farm.bob.send(one_more) fails e and e.message.contains("60 jobs")
   })
 }
 
@@ -109,5 +114,35 @@ test "the typical jobs can start a builder's list, but never replace one" {
     expect titles(farm).size == 11
     expect farm.bob.send(Server.jobs.add(farm.id, Details { title: "Porch", cost: 1 })) == 12
     expect farm.bob.send(adding) fails e and e.message.contains("already has jobs")
+  })
+}
+
+test "the typical jobs can't take the place of a removed one, whose answers they'd inherit" {
+  play(() => {
+    farm = empty_farm()
+    porch = farm.bob.send(Server.jobs.add(farm.id, Details { title: "Porch", cost: 1 }))
+    farm.bob.send(Server.jobs.remove(farm.id, porch))
+    expect farm.bob.send(Server.jobs.add_typical(farm.id)) fails e
+      and e.message.contains("already has jobs")
+  })
+}
+
+test "a job comes back whole after a change of budget, unless another has taken its name" {
+  play(() => {
+    farm = empty_farm()
+    skip = Details { title: "Skip", cost: 250, kind: :preparation, area: :outside, note: "8 yards" }
+    id = farm.bob.send(Server.jobs.add(farm.id, skip))
+    farm.bob.send(Server.jobs.remove(farm.id, id))
+    poorer = Edit.of(hill_farm, Settings { ..hill_farm, budget: 5 })
+    _ = farm.bob.send(Server.houses.update(farm.id, poorer))
+
+    namesake = farm.bob.send(Server.jobs.add(farm.id, Details { title: "skip", cost: 1 }))
+    expect farm.bob.send(Server.jobs.put_back(farm.id, id)) fails e
+      and e.message.contains("already a job")
+
+    farm.bob.send(Server.jobs.remove(farm.id, namesake))
+    farm.bob.send(Server.jobs.put_back(farm.id, id))
+    expect farm.bob.send(Server.jobs.list(farm.id)).jobs
+      == [Job { id, title: "Skip", cost: 250, kind: :preparation, area: :outside, note: "8 yards" }]
   })
 }
