@@ -11,7 +11,6 @@ import ./main { play }
 import ./people { invited }
 import ./answers
 import ./family
-import ./reset
 
 // This fails if a user can see or change what's another's, or use what's only for staff. It finds
 // each export by itself, and lets through only what's listed as shared.

@@ -42,6 +42,10 @@ export query overview(user: User, db: State, house_id: Text) -> Overview {
 
 // Makes the user the builder of a new house, and returns its id.
 export mutation start(user: User, edit db: State, edit tx: Tx, settings: Settings) -> Text {
+  claim if succeeds {
+    db.saved_house(result) is some(started) and started.job_count() == 0
+  }
+
   check_room_for_another(db, user)
   Settings { name, budget, currency } = settings
   id = tx.new_id()

@@ -13,6 +13,9 @@ pub data JobSheet { jobs: JobList, removed: List<Job> }
 // Removed jobs count too, since answers about them are kept, and this limits the work on those.
 const max_jobs = 60
 
+const typical_jobs_are_numbered: Bool =
+  typical_jobs.size <= max_jobs and typical_jobs.all(job => 1 <= job.id <= typical_jobs.size)
+
 export query list(user: User, db: State, house_id: Text) -> JobSheet {
   house = access.viewer(db, user, house_id, :see).house(db)
   JobSheet { jobs: house.jobs, removed: house.removed_jobs }
@@ -20,6 +23,8 @@ export query list(user: User, db: State, house_id: Text) -> JobSheet {
 
 // Returns the job's id.
 export mutation add(user: User, edit db: State, house_id: Text, details: Details) -> Int {
+  claim if succeeds and (old db).saved_house(house_id) is some(was) { result > was.job_count() }
+
   var house = access.viewer(db, user, house_id, :manage).house(db)
   id = house.jobs.size + house.removed_jobs.size + 1
   if id > max_jobs {
@@ -32,11 +37,14 @@ export mutation add(user: User, edit db: State, house_id: Text, details: Details
 }
 
 export mutation add_typical(user: User, edit db: State, house_id: Text) {
+  claim if succeeds and (old db).saved_house(house_id) is some(was) { was.job_count() == 0 }
+
   var house = access.viewer(db, user, house_id, :manage).house(db)
   if not house.jobs.is_empty() or not house.removed_jobs.is_empty() {
     fail calls.invalid("This house already has jobs of its own.")
   }
 
+  prove typical_jobs_are_numbered
   set_jobs(edit house, typical_jobs)
   db.save_house(house_id, house)
 }
@@ -65,6 +73,7 @@ export mutation remove(user: User, edit db: State, house_id: Text, id: Int) {
     )
   }
 
+  proof only_one_has_id(house.jobs, id)
   set_jobs(edit house, house.jobs.filter(other => other.id != id))
   house.removed_jobs.push(job)
   db.save_house(house_id, house)
@@ -80,6 +89,15 @@ export mutation put_back(user: User, edit db: State, house_id: Text, id: Int) {
 
 // Adds a job to the list, or replaces the one that has its id.
 fn put_job(edit house: House, job: Job) {
+  claim house == House { ..old house, jobs: house.jobs }
+  claim if succeeds {
+    is_permutation(house.jobs, (old house.jobs).filter(other => other.id != job.id) + [job])
+  }
+
+  claim if succeeds {
+    house.jobs.size == (old house.jobs).size + Int(not has_job(old house.jobs, job.id))
+  }
+
   var jobs = house.jobs.filter(other => other.id != job.id)
   if jobs.any(other => unicode.name_key(other.title) == unicode.name_key(job.title)) {
     fail calls.invalid("There's already a job called “{job.title}”.", field: "title")
@@ -96,6 +114,16 @@ fn put_job(edit house: House, job: Job) {
 }
 
 fn set_jobs(edit house: House, jobs: [Job]) {
+  claim house == House { ..old house, jobs: house.jobs }
+  claim if succeeds { is_permutation(house.jobs, jobs) }
+
   house.jobs = in_building_order(jobs.sorted_by(job => job.id))
     else fail calls.invalid("That would make a loop, in which a job has to come before itself.")
+}
+
+proof fn only_one_has_id(jobs: [Job], id: Int) {
+  require jobs.all_distinct(job => job.id)
+  claim jobs.filter(other => other.id != id).size == jobs.size - Int(jobs.any(job => job.id == id))
+
+  if jobs.size > 0 { only_one_has_id(jobs[..jobs.size - 1], id) }
 }

@@ -2,6 +2,7 @@
 // Nothing calls this code. Each export that takes a house's id needs a case in `Call` or `Knock`.
 import calls { CallError, Edit, Seen }
 import server/backend { Tx, User }
+import server/private_rows { Private }
 import ../share/job_details { Details }
 import ./access
 import ./answers { Question, Side }
@@ -35,7 +36,12 @@ pub type Call =
 
 // An outsider always gets one of two fixed refusals. Someone who has left or been removed has no
 // seat, and so gets the same as a stranger.
-pub fn outsiders_are_refused(edit db: State, user: User, house_id: Text, call: Call) -> ProofOnly<Bool> fails nothing {
+pub fn outsiders_are_refused(
+  edit db: State,
+  user: User,
+  house_id: Text,
+  call: Call,
+) -> ProofOnly<Bool> fails nothing {
   claim result
 
   expected = match db.seats.get((house_id, user.id))?.standing {
@@ -104,7 +110,7 @@ pub fn only_the_name_shows(
 }
 
 fn set_secrets(edit db: State, house_id: Str, secrets: Secrets) {
-  db.save_house(house_id, secrets.house)
+  db.houses.put(house_id, Private(house_id, secrets.house))
   if secrets.ballot is some(ballot) {
     db.save_ballot(house_id, secrets.relative_id, ballot)
   } else {

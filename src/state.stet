@@ -4,7 +4,7 @@ import server/members
 import server/private_rows { Private }
 import server/saved_state
 import server/store
-import ../share/job_list { Job, JobList }
+import ../share/job_list { Job, JobList, has_job }
 import ../share/money { Currency, Money }
 import ./preferences { Answer, Preferences }
 import ./roles { Role }
@@ -34,6 +34,17 @@ pub fn House.projects(self) -> List<Job> {
 
   @jobs.filter(job => job.kind == :project).sorted_by(job => job.id)
 }
+
+// Whether its jobs, counting removed ones, are numbered from 1 to at most 60. So the next number
+// has never been used.
+pub spec fn House.is_numbered(self) -> Bool {
+  @job_count() <= 60
+    and @removed_jobs.all_distinct(job => job.id)
+    and (every job in @removed_jobs { 1 <= job.id <= @job_count() and not has_job(@jobs, job.id) })
+    and every job in @jobs { 1 <= job.id <= @job_count() }
+}
+
+pub spec fn House.job_count(self) -> Int { @jobs.size + @removed_jobs.size }
 
 // One relative's answers, oldest first. They never contradict each other.
 pub type Ballot = List<Answer> where Preferences(it).is_consistent()
@@ -82,6 +93,14 @@ pub spec fn State.saved_answers(self, house_id: Str, user_id: Str) -> List<Answe
 }
 
 pub fn State.save_house(edit self, id: Str, take house: House) {
+  // Answers name jobs by id, so a new job that got an old one's id would inherit its answers.
+  proved require match @saved_house(id) {
+    none => house.is_numbered()
+    some(was) => if was.is_numbered() {
+      house.is_numbered() and house.job_count() >= was.job_count()
+    }
+  }
+
   @houses.put(id, Private(id, house))
 }
 
