@@ -147,6 +147,15 @@ pub proof fn unanimous_choice_wins(
 proof fn preferred_gets_more(known: Preferences, projects: List<Job>, better: Job, worse: Job) {
   require projects.has(worse) and known.is_consistent() and known.prefers(better.id, worse.id)
   claim points_from(known, projects, better.id) > points_from(known, projects, worse.id)
+
+  preferred_is_higher(known, projects, better, worse)
+}
+
+proof fn preferred_is_higher(known: Preferences, projects: [Job], better: Job, worse: Job) {
+  require projects.has(worse) and known.prefers(better.id, worse.id)
+  require not known.prefers(worse.id, worse.id)
+  claim count_above(known, projects, better.id) <= count_above(known, projects, worse.id)
+  claim count_below(known, projects, better.id) > count_below(known, projects, worse.id)
 }
 
 // However much or little a relative has answered, they hand out two points for each pair.
