@@ -65,6 +65,11 @@ spec fn share_of_pair(known: Preferences, id: Int, other: Int) -> Int {
 }
 
 fn total_points(voters: [Preferences], projects: [Job], id: Int) -> Int {
+  // `rank` shares this with its claims, so only this would notice a voter who counted for more.
+  claim result == voters.sum(
+    known => projects.size - 1 + count_below(known, projects, id) - count_above(known, projects, id)
+  )
+
   voters.sum(known => points_from(known, projects, id))
 }
 
