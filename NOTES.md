@@ -36,7 +36,9 @@ Changes:
 - Relatives can change only their own answers, and nobody else can change them, short of deleting the house.
 - Only the builder changes costs, jobs and the budget.
 - Only the builder lets someone in, and a house always keeps its one builder.
-- Nobody outside a house learns its jobs, money or answers.
+- A job's id is never given to another job, since answers refer to it.
+- A deleted house leaves no people or answers behind.
+- Nobody outside a house learns its jobs, money or answers. That includes someone who is waiting, has left or was removed.
 
 ## Other rules
 - Money is in whole pounds, euros or dollars, up to 100,000,000. Changing the currency converts nothing.
@@ -46,7 +48,9 @@ Changes:
 - Answers about a job outlast its being renamed, repriced, removed or marked as preparation. So someone who put the roof over the porch, and the porch over the kitchen, isn't asked about the roof and the kitchen when the porch goes.
 - An answer is refused if either job has changed since the question was shown.
 - Nothing is funded until somebody has answered, unless there's only one project, and so nothing to ask.
-- A disagreement is the number of places between the relatives who put a project highest and lowest. For someone who hasn't finished, only the gap that's certain counts. The three widest are shown.
+- A relative counts as having answered only while their answers settle some pair of the projects that are now on the list.
+- Only the builder sees who is waiting to join.
+- A disagreement is the number of places between the relatives who put a project highest and lowest. For someone who hasn't finished, only the gap that's certain counts. The three widest are shown, and a tie goes to the project that's higher in the family's ranking.
 - A relative who leaves takes their answers with them. The answers of one whom the builder removes stop counting, and count again if they're let back in.
 - A relative changes their mind by undoing their latest answers, taking back all of those about one project, or starting over. An answer that contradicts their others is refused.
 - A trial budget stays in that person's page, and isn't saved.

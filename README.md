@@ -15,35 +15,60 @@ It needs no settings or data, and prints the mail that it would send. Create an 
 
 ## What's proved
 
-For any jobs, ranking and budget (share/funding.stet):
+**Funding,** for any jobs, ranking and budget (share/funding.stet):
 - The plan never costs more than the budget, and its cost and the money left add up to that budget.
-- No job is in the plan without its prerequisites, and none is listed or paid for twice.
-- A project is left out only if there's no way to add it to the plan within the budget.
-- Nothing is paid for unless it was ranked, or something in the plan needs it.
+- Each job in the plan comes after all its prerequisites, and none is listed or paid for twice.
+- Projects take their turns from the top down. A turn's price is its project and all that that needs, less what earlier turns paid for. It's funded just if that fits in the money that they left.
+- The plan has just what the funded turns paid for, and has a project just if its turn was funded. A project is left out only if there's no way to add it within the budget.
 
-For any answers (src/questions.stet, src/preferences.stet and src/tally.stet):
-- The next question is never one that a chain of the person's answers has already settled. The questions stop only when every pair is settled, and no preference is made up.
-- Of two projects, one that every relative who has answered prefers gets more points, and the family's ranking is in order of points.
+**Points** (src/tally.stet):
+- A relative gives a project two points for each that they put below it, and one for each that's unsettled. So everyone who has answered hands out the same number, for any number of projects.
+- A project's best and worst place for a relative come from how many projects they put above and below it.
+- The ranking has each project once, in order of points, then of cost, then of entry. Of two projects, one that every voter prefers gets more points.
 
-For every change that the server can make (src/state.stet):
+**The plan that the server sends** (src/plan.stet):
+- Everyone in a house can get it. It's that funding of that ranking, with the house's saved jobs and budget.
+- It counts each relative who has answered, once and by their own saved answers, and counts nobody else.
+- Its disagreements are the three widest, or all of them if there are fewer, with the widest first. Each is the most places by which two relatives' rankings are sure to be apart.
+
+**Questions and answers** (src/answers.stet, src/questions.stet and src/preferences.stet):
+- The question that a relative is sent is about two of the house's projects, and no chain of their saved answers settles it. There's always a question while any pair is unsettled, and no preference is made up.
+- A relative's answer is refused just if a job in it has changed, or it contradicts their others. Otherwise it's saved as they gave it, unless it already follows from those.
+- A relative can always undo, rethink or start over, and that takes back just the answers that it should.
+
+**Every change that the server can make,** including one that's added later (src/state.stet):
 - Only a house's builder changes its costs, jobs and budget, lets people in, or removes someone else. Nobody takes the builder's place.
 - A relative's answers are changed by nobody else, unless the whole house is deleted.
+- A deleted house leaves no people or answers, and nobody joins a house that doesn't exist.
 
-These are checked on every save, and not proved: that no job comes before itself or needs one that's missing, that nobody's answers contradict each other, and that a deleted house leaves no people or answers.
+**Job ids** (`save_house` in src/state.stet, and src/jobs.stet): a house has at most 60 jobs, and an added job never gets an earlier one's id, so it can't inherit that job's answers. This wouldn't cover new code that wrote to the table without `save_house`.
+
+**Privacy** (src/privacy.stet and src/access.stet):
+- Someone who is a stranger, is waiting, has left or was removed gets a fixed refusal from every call about that house, apart from reading its invitation, asking to join and withdrawing. The replies to those three don't depend on its jobs, money or answers. This covers the calls that privacy.stet lists, which today are all those that take a house's id.
+- The list of people that a relative gets has no email address, and nobody who is waiting.
+- The compiler lets nothing open a house's private rows but the test of who is in it, and the code that reads its name.
+
+### Where the proofs stop
+- They end at what an export returns. Nothing is proved about signing in, sending a reply or the screens.
+- They cover the calls that return, and not one that panics or runs out of time.
+- They trust Stet's store, and say nothing of rows that another release saved.
+
+## What's checked on every save
+That no job comes before itself or needs one that's missing, that nobody's answers contradict each other, that amounts and texts are within their limits, and that only staff set someone else's name.
 
 ## What's only tested
-
-- That the queries give the proved functions the right jobs and answers, and that the screens show the results correctly. Nothing about the screens is proved.
-- That the plan is exactly what going down the ranking gives, and that its order of work can be followed. It's compared with a plain model.
-- The number of points, the tie-break, the disagreements, and how few questions it takes.
-- That outsiders learn nothing of a house but its name and its builder's. The test for who is in a house is proved, and the compiler lets nothing but that and the joining link open its private rows. But that no reply leaks is only tested.
+- That the screens show what they're sent, and give `fund` the right figures for a trial budget.
+- That editing, removing and putting back a job, changing the budget, and joining and leaving do what was asked, and are accepted when they should be. src/model.tests compares the whole server with a plain model on generated steps.
+- That jobs have different names, and the limits on people and houses.
+- The count of pairs settled, the list of who has yet to start, the order of equally wide disagreements, and how few questions it takes. Also that a place's range is just the places that the relative could still end up giving.
+- That nothing of a house leaks through any other call, such as the list of someone's houses or another house's plan, and that a relative can't tell in any way that someone is waiting. src/access.tests plays each scene in two worlds and compares the replies. It doesn't compare timing or mail, or reach the call that sets a password from a link.
 - Screens that are out of date, people acting at once, lost replies, crashes and restarts.
 - The largest house, with 60 jobs and 24 relatives, on the built server. Its plan takes about 0.2 seconds.
 
 ## Finding your way
 
 - share/ has the job list and the funding, which the server and the page both run.
-- src/ is the server. state.stet has what's saved and its rules, and access.stet says who may do what. houses, family, jobs, answers and plan export what the page calls.
+- src/ is the server. state.stet has what's saved and its rules, and access.stet says who may do what. houses, family, jobs, answers and plan export what the page calls. privacy.stet is only there to be proved.
 - site/src/ is the page, which starts in app.stet. Its tests are in src/screens/.
 - Anyone can create an account, with a code that's mailed to them. The site's staff and admins only look after accounts, and have no say in a house. Staff invite and disable members. Admins also give roles, and can demote or disable each other.
 
