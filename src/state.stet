@@ -168,10 +168,12 @@ pub State is saved_state.Stored {
     kept_door = tx.keeps_rule("only the builder lets people in, or removes them", let_in_by_builder)
     proved require kept_door
 
+    // Reading a ballot checks it for contradictions, which is slow, so this one pass tests its
+    // private row's owner too.
     only_own_answers = ballots.all_changes(before.ballots, ((house_id, user_id), _, new_ballot) => {
       is_own = user_id == tx.user_id
       if new_ballot is none { return is_own or not houses.has(house_id) }
-      is_own and before.standing(house_id, user_id) == :relative
+      is_own and before.standing(house_id, user_id) == :relative and new_ballot?.owner == house_id
     })
 
     kept_answers = tx.keeps_rule("relatives can change only their own answers", only_own_answers)
@@ -193,11 +195,9 @@ pub State is saved_state.Stored {
     proved require kept_real
 
     // Otherwise it would open for another house's people, and not for its own.
-    has_right_owner = houses.all_changes(
-      before.houses,
-      (id, _, row) => row is none or row?.owner == id,
-    ) and ballots.all_changes(before.ballots, ((id, _), _, row) => row is none or row?.owner == id)
-    kept_owner = tx.keeps_rule("a private row belongs to the house in its key", has_right_owner)
+    has_right_owner =
+      houses.all_changes(before.houses, (id, _, row) => row is none or row?.owner == id)
+    kept_owner = tx.keeps_rule("a house's private row belongs to that house", has_right_owner)
     proved require kept_owner
   }
 }

@@ -107,9 +107,10 @@ test "nobody joins a house that doesn't exist" {
 }
 
 test "a private row belongs to the house in its key" {
-  rule = "a private row belongs to the house in its key"
   house = House { name: "A house", budget: 5, currency: :pounds }
   ballot: Ballot = []
-  expect broken_rule("bob", db => db.houses.put("farm", Private("mill", house))) == rule
-  expect broken_rule("ann", db => db.ballots.put(("farm", "ann"), Private("mill", ballot))) == rule
+  expect broken_rule("bob", db => db.houses.put("farm", Private("mill", house)))
+    == "a house's private row belongs to that house"
+  expect broken_rule("ann", db => db.ballots.put(("farm", "ann"), Private("mill", ballot)))
+    == "relatives can change only their own answers"
 }
