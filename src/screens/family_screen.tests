@@ -1,7 +1,9 @@
 import test_tabs { css, open_tab }
 import server/scenarios { becomes_true, wait }
 import ../account { join_by_form, joined }
-import ../farm { answered_farm, empty_farm }
+import ../answers
+import ../family
+import ../farm { answered_farm, empty_farm, farm_with_jobs, kitchen, loft, roof, walls }
 import ../main { play }
 
 with scenarios, test_tabs
@@ -70,5 +72,28 @@ test "someone who was sent the plan's address can ask to join, and withdraw" {
     tab.click("Hill Farm")
     tab.click("Withdraw")
     expect tab.is_visible("Ask to join")
+  })
+}
+
+test "someone who was removed keeps their answers if they ask again and withdraw" {
+  play(() => {
+    farm = farm_with_jobs()
+    (ann, ann_id) = (farm.relative("Ann"), farm.id_of("Ann"))
+    farm.answer_all(ann, [roof, loft, kitchen, walls])
+    farm.bob.send(Server.family.remove(farm.id, ann_id))
+
+    tab = ann.open_tab("/join/{farm.id}")
+    tab.click("Ask to join")
+    wait(1s)
+    tab.set_network(:late_request(3s))
+    tab.click("Withdraw")
+    is_let_in_meanwhile = each(false, true)
+    if is_let_in_meanwhile { farm.bob.send(Server.family.let_in(farm.id, ann_id)) }
+    tab.set_network(:ok)
+    wait(5s)
+
+    tab.click("Ask to join")
+    farm.bob.send(Server.family.let_in(farm.id, ann_id))
+    expect ann.send(Server.answers.mine(farm.id)).answer_count == 4
   })
 }
