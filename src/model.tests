@@ -172,8 +172,8 @@ fn ModelCousin.leave_or_ask_to_join(edit self, farm: Farm) {
     @seat = :waiting
   } else {
     @client.send(Server.family.leave(farm.id))
+    if @seat == :inside { @answers.clear() }
     @seat = :outside
-    @answers.clear()
   }
 }
 

@@ -168,12 +168,13 @@ pub State is saved_state.Stored {
     kept_door = tx.keeps_rule("only the builder lets people in, or removes them", let_in_by_builder)
     proved require kept_door
 
+    // Nothing changes the answers of someone who is outside, since they count again on a return.
     // Reading a ballot checks it for contradictions, which is slow, so this one pass tests its
     // private row's owner too.
     only_own_answers = ballots.all_changes(before.ballots, ((house_id, user_id), _, new_ballot) => {
-      is_own = user_id == tx.user_id
+      is_own = user_id == tx.user_id and before.standing(house_id, user_id) == :relative
       if new_ballot is none { return is_own or not houses.has(house_id) }
-      is_own and before.standing(house_id, user_id) == :relative and new_ballot?.owner == house_id
+      is_own and new_ballot?.owner == house_id
     })
 
     kept_answers = tx.keeps_rule("relatives can change only their own answers", only_own_answers)

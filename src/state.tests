@@ -2,6 +2,7 @@
 // would notice if a rule were weakened or removed.
 
 // Bob is the farm's builder, Ann and Cy are relatives, and Wes is waiting. Eve builds the mill.
+// Wes and Rex were once removed, and so have answers too.
 fn sample_state() -> State {
   var sample = State {}
   for id in ["farm", "mill"] { set_budget(edit sample, id, 1000) }
@@ -10,7 +11,10 @@ fn sample_state() -> State {
   seat(edit sample, "farm", "cy", :relative)
   seat(edit sample, "farm", "wes", :waiting)
   seat(edit sample, "mill", "eve", :builder)
-  sample.save_ballot("farm", "ann", [Answer { winner: 1, loser: 2 }])
+  for id in ["ann", "wes", "rex"] {
+    sample.save_ballot("farm", id, [Answer { winner: 1, loser: 2 }])
+  }
+
   sample
 }
 
@@ -87,11 +91,20 @@ test "relatives can change only their own answers" {
   }
 }
 
+test "the answers of someone who is outside a house are kept for their return" {
+  outsider = each("wes", "rex")
+  expect broken_rule(each(outsider, "bob"), db => db.ballots.remove(("farm", outsider)))
+    == "relatives can change only their own answers"
+}
+
 test "a deleted house leaves no people or answers behind" {
   (removes_people, removes_answers) = (each(true, false), each(true, false))
   is_deleted = is_allowed("bob", db => {
     db.houses.remove("farm")
-    if removes_answers { db.ballots.remove(("farm", "ann")) }
+    if removes_answers {
+      for key in db.ballots.all().under("farm").keys() { db.ballots.remove(key) }
+    }
+
     if removes_people {
       for key in db.seats.all().under("farm").keys() { db.seats.remove(key) }
     }
