@@ -34,6 +34,7 @@ The questions:
 
 Changes:
 - Relatives can change only their own answers, and nobody else can change them, short of deleting the house.
+- The answers of someone who has been removed stay as they are until they're back.
 - Only the builder changes costs, jobs and the budget.
 - Only the builder lets someone in, and a house always keeps its one builder.
 - A job's id is never given to another job, since answers refer to it.
@@ -51,6 +52,6 @@ Changes:
 - A relative counts as having answered only while their answers settle some pair of the projects that are now on the list.
 - Only the builder sees who is waiting to join.
 - A disagreement is the number of places between the relatives who put a project highest and lowest. For someone who hasn't finished, only the gap that's certain counts. The three widest are shown, and a tie goes to the project that's higher in the family's ranking.
-- A relative who leaves takes their answers with them. The answers of one whom the builder removes stop counting, and count again if they're let back in.
+- A relative who leaves takes their answers with them. The answers of one whom the builder removes stop counting, and count again if they're let back in. Withdrawing a request to join deletes nothing.
 - A relative changes their mind by undoing their latest answers, taking back all of those about one project, or starting over. An answer that contradicts their others is refused.
 - A trial budget stays in that person's page, and isn't saved.

@@ -35,10 +35,11 @@ It needs no settings or data, and prints the mail that it would send. Create an 
 - The question that a relative is sent is about two of the house's projects, and no chain of their saved answers settles it. There's always a question while any pair is unsettled, and no preference is made up.
 - A relative's answer is refused just if a job in it has changed, or it contradicts their others. Otherwise it's saved as they gave it, unless it already follows from those.
 - A relative can always undo, rethink or start over, and that takes back just the answers that it should.
+- Withdrawing a request to join leaves that person's answers as they were (src/family.stet).
 
 **Every change that the server can make,** including one that's added later (src/state.stet):
 - Only a house's builder changes its costs, jobs and budget, lets people in, or removes someone else. Nobody takes the builder's place.
-- A relative's answers are changed by nobody else, unless the whole house is deleted.
+- A relative's saved answers are changed by nobody else, and by nobody at all while they're outside the house, unless the whole house is deleted.
 - A deleted house leaves no people or answers, and nobody joins a house that doesn't exist.
 
 **Job ids** (`save_house` in src/state.stet, and src/jobs.stet): a house has at most 60 jobs, and an added job never gets an earlier one's id, so it can't inherit that job's answers. This wouldn't cover new code that wrote to the table without `save_house`.

@@ -8,15 +8,17 @@ import ./account
 import ./preferences { Answer, Preferences }
 import ./state { House, Seat, SeatIndexes, Standing, State }
 
-pub type Action = see | manage | answer
+pub type Action = see | manage | answer | leave
 
 pub const not_let_in_yet = "The builder hasn't let you in yet."
+const builder_stays = "A builder can delete their house, but can't leave it."
 
 // The first row that matches wins.
 table refusal(standing: Standing, action: Action) -> Str? {
   :waiting  | _       => not_let_in_yet
   :relative | :manage => "Only the builder can change that."
   :builder  | :answer => "The choosing is for the family, so the builder has no questions."
+  :builder  | :leave  => builder_stays
   _         | _       => none
 }
 
@@ -30,7 +32,7 @@ pub fn viewer(db: State, user: User, house_id: Str, action: Action) -> Viewer {
   claim succeeds == match action {
     :see => db.standing(house_id, user.id) is some(:builder | :relative)
     :manage => db.standing(house_id, user.id) == :builder
-    :answer => db.standing(house_id, user.id) == :relative
+    :answer | :leave => db.standing(house_id, user.id) == :relative
   }
 
   standing = db.standing(house_id, user.id) else fail no_such_house()
@@ -130,11 +132,8 @@ fn builder_of(
 }
 
 // The key of the user's own seat, if they may give that up.
-pub fn seat_to_leave(db: State, user: User, house_id: Str) -> (Text, Text) {
+pub fn seat_to_give_up(db: State, user: User, house_id: Str) -> (Text, Text) {
   standing = db.standing(house_id, user.id) else fail no_such_house()
-  if standing == :builder {
-    fail calls.forbidden("A builder can delete their house, but can't leave it.")
-  }
-
+  if standing == :builder { fail calls.forbidden(builder_stays) }
   (house_id, user.id)
 }

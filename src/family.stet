@@ -51,8 +51,16 @@ export mutation remove(user: User, edit db: State, house_id: Text, person_id: Te
   db.seats.remove((house_id, person_id))
 }
 
+// Takes back a request to join, even if the builder has just granted it. Unlike leaving, this comes
+// with no warning, so it keeps any answers from before they were removed.
+export mutation withdraw(user: User, edit db: State, house_id: Text) {
+  claim db.saved_answers(house_id, user.id) == (old db).saved_answers(house_id, user.id)
+
+  db.seats.remove(access.seat_to_give_up(db, user, house_id))
+}
+
 export mutation leave(user: User, edit db: State, house_id: Text) {
-  key = access.seat_to_leave(db, user, house_id)
-  db.seats.remove(key)
-  db.ballots.remove(key)
+  viewer = access.viewer(db, user, house_id, :leave)
+  db.seats.remove((house_id, viewer.id))
+  db.ballots.remove((house_id, viewer.id))
 }

@@ -41,6 +41,7 @@ test "a builder can't leave, be removed or become a relative" {
   play(() => {
     farm = empty_farm()
     expect farm.bob.send(Server.family.leave(farm.id)) fails e and e.kind is :forbidden
+    expect farm.bob.send(Server.family.withdraw(farm.id)) fails e and e.kind is :forbidden
     expect farm.bob.send(Server.family.remove(farm.id, farm.id_of("Bob"))) fails e
       and e.kind is :forbidden
     farm.bob.send(Server.family.ask_to_join(farm.id))
@@ -55,7 +56,7 @@ test "someone who withdraws just as the builder lets them in ends up outside" {
       farm = empty_farm()
       (ann, ann_id) = (farm.newcomer("Ann"), farm.id_of("Ann"))
       _ = tasks.map_index(2, i => if i == 0 {
-        ann.post_call(Server.family.leave(farm.id))
+        ann.post_call(Server.family.withdraw(farm.id))
       } else {
         farm.bob.post_call(Server.family.let_in(farm.id, ann_id))
       })

@@ -29,6 +29,7 @@ type Step =
   | undo(Cousin)
   | rethink(Cousin, JobId)
   | leave_or_ask_to_join(Cousin)
+  | withdraw(Cousin)
   | remove_or_let_in(Cousin)
   | restart
 
@@ -119,6 +120,7 @@ fn Model.take_step(edit self, farm: Farm, step: Step) {
       cousin.client.send(Server.answers.rethink(farm.id, id))
     }
     :leave_or_ask_to_join(who) => @cousins[Int(who)].leave_or_ask_to_join(farm)
+    :withdraw(who) => @cousins[Int(who)].withdraw(farm)
     :remove_or_let_in(who) => @cousins[Int(who)].remove_or_let_in(farm)
     :restart => {
       kill()
@@ -167,14 +169,25 @@ fn ModelCousin.answer(edit self, farm: Farm, side: Side) {
 }
 
 fn ModelCousin.leave_or_ask_to_join(edit self, farm: Farm) {
-  if @seat == :outside {
-    @client.send(Server.family.ask_to_join(farm.id))
-    @seat = :waiting
-  } else {
-    @client.send(Server.family.leave(farm.id))
-    if @seat == :inside { @answers.clear() }
-    @seat = :outside
+  match @seat {
+    :outside => {
+      @client.send(Server.family.ask_to_join(farm.id))
+      @seat = :waiting
+    }
+    :waiting => expect @client.post_call(Server.family.leave(farm.id)).status() == 403
+    :inside => {
+      @client.send(Server.family.leave(farm.id))
+      @seat = :outside
+      @answers.clear()
+    }
   }
+}
+
+// Someone who is inside can press this too, on a screen that's out of date.
+fn ModelCousin.withdraw(edit self, farm: Farm) {
+  reply = @client.post_call(Server.family.withdraw(farm.id))
+  expect reply.status() == if @seat == :outside { 404 } else { 200 }
+  @seat = :outside
 }
 
 fn ModelCousin.remove_or_let_in(edit self, farm: Farm) {

@@ -21,6 +21,7 @@ pub type Call =
   | everyone
   | let_in(person_id: Text)
   | remove_person(person_id: Text)
+  | leave
   | list_jobs
   | add_job(Details)
   | add_typical_jobs
@@ -65,6 +66,7 @@ fn send(edit db: State, user: User, house: Text, call: Call) {
     :everyone => _ = family.everyone(user, db, house)
     :let_in(person_id) => family.let_in(user, edit db, house, person_id)
     :remove_person(person_id) => family.remove(user, edit db, house, person_id)
+    :leave => family.leave(user, edit db, house)
     :list_jobs => _ = jobs.list(user, db, house)
     :add_job(details) => _ = jobs.add(user, edit db, house, details)
     :add_typical_jobs => jobs.add_typical(user, edit db, house)
@@ -82,7 +84,7 @@ fn send(edit db: State, user: User, house: Text, call: Call) {
 
 // ## The calls that an outsider may make
 
-pub type Knock = read_invitation | ask_to_join | leave
+pub type Knock = read_invitation | ask_to_join | withdraw
 
 // A house, and one relative's answers, if they have any. Any two versions of a house are a series
 // of such changes apart.
@@ -122,7 +124,7 @@ fn reply_to(edit db: State, edit tx: Tx, user: User, house_id: Text, knock: Knoc
   match knock {
     :read_invitation => return family.invitation(user, db, house_id)
     :ask_to_join => family.ask_to_join(user, edit db, edit tx, house_id)
-    :leave => family.leave(user, edit db, house_id)
+    :withdraw => family.withdraw(user, edit db, house_id)
   }
 
   none

@@ -25,7 +25,7 @@ view JoinScreen(house_id: Text) at "/join/{house_id}" in MemberLayout {
         <p role="status">
           "You've knocked. This page will change once {@names.builder} lets you in."
         </p>
-        <button on.click={await Server.family.leave(house_id)}>"Withdraw"</button>
+        <button on.click={await Server.family.withdraw(house_id)}>"Withdraw"</button>
       }
       some(:relative) => {
         <p role="status">"You're in."</p>
