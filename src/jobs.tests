@@ -146,3 +146,12 @@ test "a job comes back whole after a change of budget, unless another has taken 
       == [Job { id, title: "Skip", cost: 250, kind: :preparation, area: :outside, note: "8 yards" }]
   })
 }
+
+test "a doubled space doesn't get a second job of the same name onto the list" {
+  play(() => {
+    farm = empty_farm()
+    _ = farm.bob.send(Server.jobs.add(farm.id, Details { title: "Big barn", cost: 1 }))
+    expect farm.bob.send(Server.jobs.add(farm.id, Details { title: "Big  barn", cost: 1 })) fails e
+      and e.message.contains("already a job")
+  })
+}
