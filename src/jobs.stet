@@ -103,7 +103,7 @@ fn put_job(edit house: House, job: Job) {
   }
 
   var jobs = house.jobs.filter(other => other.id != job.id)
-  if jobs.any(other => unicode.name_key(other.title) == unicode.name_key(job.title)) {
+  if jobs.any(other => as_read(other.title) == as_read(job.title)) {
     fail calls.invalid("There's already a job called “{job.title}”.", field: "title")
   }
 
@@ -115,6 +115,16 @@ fn put_job(edit house: House, job: Job) {
   }
 
   set_jobs(edit house, jobs)
+}
+
+// What a person reads in a title, whatever its case, its spacing and its invisible characters.
+fn as_read(title: Str) -> Text {
+  var visible = ""
+  for letter in title.chars {
+    if not unicode.is_default_ignorable(letter) { visible.push_char(letter) }
+  }
+
+  unicode.name_key(unicode.words(visible).join(" "))
 }
 
 fn set_jobs(edit house: House, jobs: [Job]) {
