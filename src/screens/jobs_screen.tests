@@ -1,7 +1,7 @@
 import test_tabs { css }
 import server/scenarios { wait }
 import ../../share/job_list
-import ../farm { farm_with_jobs, scaffolding }
+import ../farm { farm_with_jobs, kitchen, scaffolding }
 import ../jobs
 import ../main { play }
 
@@ -74,5 +74,24 @@ test "a job that another needs can't be removed, and a removal can be undone" {
     }
 
     expect tab.is_visible("£46,000")
+  })
+}
+
+test "an edit outlasts its job's removal on another device, and is saved once that's undone" {
+  play(() => {
+    farm = farm_with_jobs()
+    tab = farm.open(farm.bob, "/jobs")
+    tab.click("Edit Kitchen")
+    tab.type("Cost", "12500")
+    farm.bob.send(Server.jobs.remove(farm.id, kitchen))
+    wait(2s)
+    expect tab.is_visible("Edit a job")
+    tab.click("Save")
+    expect tab.is_visible("That job has been removed.")
+
+    farm.bob.send(Server.jobs.put_back(farm.id, kitchen))
+    wait(2s)
+    tab.click("Save")
+    expect tab.texts(css(".price"))[2] == "£12,500"
   })
 }
