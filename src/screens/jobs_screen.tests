@@ -1,7 +1,10 @@
+import calls { Edit }
 import test_tabs { css }
 import server/scenarios { wait }
+import ../../share/job_details { Details }
 import ../../share/job_list
-import ../farm { farm_with_jobs, kitchen, scaffolding }
+import ../farm { Farm, farm_with_jobs, kitchen, loft, scaffolding, walls }
+import ../houses { Settings }
 import ../jobs
 import ../main { play }
 
@@ -93,5 +96,61 @@ test "an edit outlasts its job's removal on another device, and is saved once th
     wait(2s)
     tab.click("Save")
     expect tab.texts(css(".price"))[2] == "£12,500"
+  })
+}
+
+table Form | button: Str     | field: Str {
+  new_job  | "Add a job"     | "Name of the job"
+  edit_job | "Edit Kitchen"  | "What it involves"
+  settings | "Change budget" | "Name of the house"
+}
+
+// Nothing needs these jobs, so they can always be removed.
+table Spare   | id: Int {
+  the_kitchen | kitchen
+  the_walls   | walls
+  the_loft    | loft
+}
+
+type Elsewhere = remove(Spare) | put_back(Spare) | raise_price(Spare) | raise_budget
+type Changes = List<Elsewhere> where 4 <= it.size <= 8
+
+fn change_elsewhere(farm: Farm, change: Elsewhere) {
+  match change {
+    :remove(spare) => farm.bob.send(Server.jobs.remove(farm.id, spare.id))
+    :put_back(spare) => farm.bob.send(Server.jobs.put_back(farm.id, spare.id))
+    :raise_price(spare) => {
+      listed = farm.bob.send(Server.jobs.list(farm.id)).jobs
+      was = Details(listed.first_where(job => job.id == spare.id) else return)
+      dearer = Edit.of(was, Details { ..was, cost: was.cost + 1 })
+      _ = farm.bob.send(Server.jobs.update(farm.id, spare.id, dearer))
+    }
+    :raise_budget => {
+      was = farm.bob.send(Server.houses.overview(farm.id)).settings
+      richer = Edit.of(was, Settings { ..was, budget: was.budget + 1 })
+      _ = farm.bob.send(Server.houses.update(farm.id, richer))
+    }
+  }
+
+  wait(1s)
+}
+
+test "a form keeps its typing until it's closed, whatever is changed elsewhere" (changes: Changes) {
+  set_time_limit(5m)
+  play(() => {
+    farm = farm_with_jobs()
+    tab = farm.open(farm.bob, "/jobs")
+    for form in Form.all {
+      change_elsewhere(farm, :put_back(:the_kitchen))
+      tab.click(form.button)
+      tab.type(form.field, "Half typed")
+      for change in changes {
+        change_elsewhere(farm, change)
+        expect tab.count(css("dialog")) == 1 and tab.value(form.field) == "Half typed"
+      }
+
+      tab.click("Cancel")
+      expect tab.count(css("dialog")) == 0
+    }
   })
 }
