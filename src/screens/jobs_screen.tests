@@ -3,7 +3,7 @@ import test_tabs { css }
 import server/scenarios { wait }
 import ../../share/job_details { Details }
 import ../../share/job_list
-import ../farm { Farm, farm_with_jobs, kitchen, loft, scaffolding, walls }
+import ../farm { Farm, farm_with_jobs, hill_farm, kitchen, loft, scaffolding, walls }
 import ../houses { Settings }
 import ../jobs
 import ../main { play }
@@ -105,52 +105,43 @@ table Form | button: Str     | field: Str {
   settings | "Change budget" | "Name of the house"
 }
 
-// Nothing needs these jobs, so they can always be removed.
-table Spare   | id: Int {
-  the_kitchen | kitchen
-  the_walls   | walls
-  the_loft    | loft
-}
-
-type Elsewhere = remove(Spare) | put_back(Spare) | raise_price(Spare) | raise_budget
-type Changes = List<Elsewhere> where 4 <= it.size <= 8
+type Elsewhere = raise_price(Int) | remove(Int) | put_back(Int) | raise_budget
 
 fn change_elsewhere(farm: Farm, change: Elsewhere) {
   match change {
-    :remove(spare) => farm.bob.send(Server.jobs.remove(farm.id, spare.id))
-    :put_back(spare) => farm.bob.send(Server.jobs.put_back(farm.id, spare.id))
-    :raise_price(spare) => {
+    :raise_price(id) => {
       listed = farm.bob.send(Server.jobs.list(farm.id)).jobs
-      was = Details(listed.first_where(job => job.id == spare.id) else return)
+      was = Details(listed.first_where(job => job.id == id) else panic("it's listed"))
       dearer = Edit.of(was, Details { ..was, cost: was.cost + 1 })
-      _ = farm.bob.send(Server.jobs.update(farm.id, spare.id, dearer))
+      _ = farm.bob.send(Server.jobs.update(farm.id, id, dearer))
     }
+    :remove(id) => farm.bob.send(Server.jobs.remove(farm.id, id))
+    :put_back(id) => farm.bob.send(Server.jobs.put_back(farm.id, id))
     :raise_budget => {
-      was = farm.bob.send(Server.houses.overview(farm.id)).settings
-      richer = Edit.of(was, Settings { ..was, budget: was.budget + 1 })
+      richer = Edit.of(hill_farm, Settings { ..hill_farm, budget: 90_000 })
       _ = farm.bob.send(Server.houses.update(farm.id, richer))
     }
   }
-
-  wait(1s)
 }
 
-test "a form keeps its typing until it's closed, whatever is changed elsewhere" (changes: Changes) {
-  set_time_limit(5m)
-  play(() => {
-    farm = farm_with_jobs()
-    tab = farm.open(farm.bob, "/jobs")
-    for form in Form.all {
-      change_elsewhere(farm, :put_back(:the_kitchen))
-      tab.click(form.button)
-      tab.type(form.field, "Half typed")
-      for change in changes {
-        change_elsewhere(farm, change)
-        expect tab.count(css("dialog")) == 1 and tab.value(form.field) == "Half typed"
-      }
+test "a form keeps its typing until it's closed, whatever is changed elsewhere" {
+  set_time_limit(2m)
+  var changes: List<Elsewhere> = [:raise_budget]
+  for id in [kitchen, walls, loft] { changes.extend([:raise_price(id), :remove(id)]) }
+  for id in [kitchen, walls, loft] { changes.push(:put_back(id)) }
 
-      tab.click("Cancel")
-      expect tab.count(css("dialog")) == 0
+  play(() => {
+    (farm, form) = (farm_with_jobs(), each(Form.all))
+    tab = farm.open(farm.bob, "/jobs")
+    tab.click(form.button)
+    tab.type(form.field, "Half typed")
+    for change in changes {
+      change_elsewhere(farm, change)
+      wait(1s)
+      expect tab.count(css("dialog")) == 1 and tab.value(form.field) == "Half typed"
     }
+
+    tab.click("Cancel")
+    expect tab.count(css("dialog")) == 0
   })
 }
