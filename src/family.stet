@@ -10,6 +10,13 @@ pub data Invitation { nameplate: Nameplate, standing: Standing? }
 const max_people = 25
 
 export query everyone(user: User, db: State, house_id: Text) -> List<Person> {
+  // Seats aren't private rows, so nothing else would stop this from showing a relative all of them.
+  claim if succeeds and db.standing(house_id, user.id) != :builder {
+    every person in result {
+      db.standing(house_id, person.id) is some(:builder | :relative) and person.email.is_empty()
+    }
+  }
+
   access.viewer(db, user, house_id, :see).people(db)
 }
 
