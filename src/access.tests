@@ -1,9 +1,9 @@
 import calls { Edit, Seen }
 import server/access_test { Customer }
-import server/scenarios { Reply, TestClient, anonymous }
+import server/scenarios { Reply, TestClient, anonymous, checkpoint }
 import server/two_worlds
 import ../share/job_details { Details }
-import ./account { joined, signed_in }
+import ./account { joined, mailed_code, signed_in }
 import ./farm { Farm, empty_farm, farm_with_jobs, hill_farm, loft, walls }
 import ./houses { Settings }
 import ./jobs
@@ -11,6 +11,7 @@ import ./main { play }
 import ./people { invited }
 import ./answers
 import ./family
+import ./reset
 
 // This fails if a user can see or change what's another's, or use what's only for staff. It finds
 // each export by itself, and lets through only what's listed as shared.
@@ -82,7 +83,17 @@ test "nobody outside a house can tell its jobs, money or answers" with scenarios
       _ = outsider.post_call(Server.answers.choose(farm.id, Seen.of(question), :left))
       _ = outsider.post_call(Server.jobs.add(farm.id, Details { title: "Pool", cost: 1 }))
     }
+
+    reset_a_password(outsiders[0])
   })
+}
+
+// two_worlds can't make this call by itself, since it takes a code from a mail.
+fn reset_a_password(outsider: TestClient) {
+  _ = joined("pat")
+  since = checkpoint()
+  outsider.send(Server.reset.send_link("pat@example.com"))
+  outsider.send(Server.reset.set_password(mailed_code("pat", since), "another-password"))
 }
 
 // These two differ in the budget, the currency, a cost, which jobs there are and how many, which
@@ -120,6 +131,7 @@ test "a relative can't tell who is waiting to join, or that anyone is" with scen
     )
 
     _ = answer(farm, ann, :left)
+    reset_a_password(ann)
   })
 }
 
