@@ -42,7 +42,7 @@ It needs no settings or data, and prints the mail that it would send. Create an 
 - A relative's saved answers are changed by nobody else, and by nobody at all while they're outside the house, unless the whole house is deleted.
 - A deleted house leaves no people or answers, and nobody joins a house that doesn't exist.
 
-**Job ids** (`save_house` in src/state.stet, and src/jobs.stet): a house has at most 60 jobs, and an added job never gets an earlier one's id, so it can't inherit that job's answers. This wouldn't cover new code that wrote to the table without `save_house`.
+**Job ids** (`save_house` in src/state.stet, and src/jobs.stet): a house has at most 60 jobs, and an added job never gets an earlier one's id, so it can't inherit that job's answers. The compiler lets a house's row be written only by `save_house`, or as the house is started with no jobs.
 
 **Privacy** (src/privacy.stet and src/access.stet):
 - Someone who is a stranger, is waiting, has left or was removed gets a fixed refusal from every call about that house, apart from reading its invitation, asking to join and withdrawing. The replies to those three don't depend on its jobs, money or answers. This covers the calls that privacy.stet lists, which today are all those that take a house's id.

@@ -13,6 +13,7 @@ import server/http
 import server/private_rows
 import server/saved_state
 import ./access
+import ./houses
 import ./people
 import ./privacy
 import ./routes
@@ -20,6 +21,13 @@ import ./state { database }
 
 // These are the only two ways to look inside a house's private rows.
 claim never uses private_rows.read_as except [access.viewer, access.nameplate]
+
+// And these are the only ways to make one, so no change to a house's jobs can skip `save_house`.
+claim never uses private_rows.Private.new except [
+  houses.start,
+  state.State.save_house,
+  state.State.save_ballot,
+]
 
 fn main() {
   system.private_file_modes()  // so that this machine's other users can't read what it saves

@@ -76,6 +76,7 @@ view JobsScreen(house_id: Text) at "/houses/{house_id}/jobs" in HouseLayout {
   if @is_adding {
     <NewJobDialog house_id={house_id} sheet={@sheet} on.close={@is_adding = false}/>
   }
+
   // The form stays open if its job is removed on another device, so that no typing is lost.
   if (@sheet.jobs + @sheet.removed).first_where(job => job.id == @editing_id) is some(job) {
     <EditJobDialog house_id={house_id} sheet={@sheet} job={job} on.close={@editing_id = none}/>
