@@ -3,6 +3,13 @@
 ## Open questions about the spec
 Each has the answer that the app gives today.
 
+- **Should answers outlast a job's being rewritten?** They do, so that mending a name or a price costs nobody their answers. But a builder can turn "Kitchen, £14,000" into "Swimming pool, £30,000", and whoever put the kitchen first is then shown, and counted, as putting the pool first. The alternative is to tell each relative what has changed, or ask them again.
+- **May a project be funded before anyone has been asked about it?** Yes. A new one starts with middling points, so it can push out one that the family chose, until they answer again. The alternative is to rank it last until then.
+- **Should the builder alone decide who votes?** They do. So a builder can sway the plan by removing a relative who disagrees, or by letting in a second account of their own, and only the list of people shows it. The alternative is for a relative to look after that list.
+- **Should people who are waiting fill a house?** They do. Anyone who has the link can make 24 accounts and keep the family out, and can ask again when turned away. The alternative is a link that the builder can replace.
+- **Should removed jobs count toward the 60?** They do. At the limit, a builder's only way to list something new is to rewrite an old job, which keeps its answers. The alternative is deleting a job for good.
+- **What does disabling an account do to its houses?** Nothing. A disabled relative's answers still count, and nobody can change or delete a disabled builder's house. The alternative is to drop those answers, and let a house be handed over.
+- **May someone who was removed erase their answers?** Not until they're let back in, though nobody is shown those meanwhile. The alternative is a button for it on the screen for joining.
 - **Who is "the builder"?** Whoever starts a house. One server holds many houses, and a person can be the builder of one and a relative in another. A builder has no vote in their own house.
 - **Do half-finished answers count?** Yes, or adding one job would wipe out the plan until everyone had answered again. Each pair of projects is worth two points to each relative: both go to the one that they prefer, or one to each while they haven't settled it.
 - **Is a ranking secret from the family?** No. The brief has everyone see what they disagree about, which is of little use without names. The question screen says so.

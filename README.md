@@ -44,13 +44,15 @@ It needs no settings or data, and prints the mail that it would send. Create an 
 
 **Job ids** (`save_house` in src/state.stet, and src/jobs.stet): a house has at most 60 jobs, and an added job never gets an earlier one's id, so it can't inherit that job's answers. The compiler lets a house's row be written only by `save_house`, or as the house is started with no jobs.
 
-**Privacy** (src/privacy.stet and src/access.stet):
+**Privacy** (src/privacy.stet, src/access.stet and src/family.stet):
 - Someone who is a stranger, is waiting, has left or was removed gets a fixed refusal from every call about that house, apart from reading its invitation, asking to join and withdrawing. The replies to those three don't depend on its jobs, money or answers. This covers the calls that privacy.stet lists, which today are all those that take a house's id.
 - The list of people that a relative gets has no email address, and nobody who is waiting.
 - The compiler lets nothing open a house's private rows but the test of who is in it, and the code that reads its name.
 
 ### Where the proofs stop
 - They end at what an export returns. Nothing is proved about signing in, sending a reply or the screens.
+- An answer is saved as two job ids. So the builder can't change it, but can change what it's about, by rewriting one of those jobs.
+- They're about the store's rows. What's deleted from those stays in backups, and for a while in the log on disk.
 - They cover the calls that return, and not one that panics or runs out of time.
 - They trust Stet's store, and say nothing of rows that another release saved.
 
@@ -59,12 +61,12 @@ That no job comes before itself or needs one that's missing, that nobody's answe
 
 ## What's only tested
 - That the screens show what they're sent, and give `fund` the right figures for a trial budget.
-- That editing, removing and putting back a job, changing the budget, and joining and leaving do what was asked, and are accepted when they should be. src/model.tests compares the whole server with a plain model on generated steps.
+- That editing, removing and putting back a job, changing the budget, and joining, withdrawing and leaving do what was asked, and are accepted when they should be. src/model.tests compares the whole server with a plain model on generated steps.
 - That jobs have different names, and the limits on people and houses.
 - The count of pairs settled, the list of who has yet to start, the order of equally wide disagreements, and how few questions it takes. Also that a place's range is just the places that the relative could still end up giving.
-- That nothing of a house leaks through any other call, such as the list of someone's houses or another house's plan, and that a relative can't tell in any way that someone is waiting. src/access.tests plays each scene in two worlds and compares the replies. It doesn't compare timing or mail, or reach the call that sets a password from a link.
+- That nothing of a house leaks through any other call, such as the list of someone's houses or another house's plan, and that no reply to a relative shows that someone is waiting. (With a second account, they can find out that a house is full.) src/access.tests plays each scene in two worlds and compares the replies. It doesn't compare timing or mail.
 - Screens that are out of date, people acting at once, lost replies, crashes and restarts.
-- The largest house, with 60 jobs and 24 relatives, on the built server. Its plan takes about 0.2 seconds.
+- The largest house, with 60 jobs and 24 relatives, on the built server. Its plan takes about 0.2 seconds, or 0.5 if a script has had each relative answer every pair.
 
 ## Finding your way
 
