@@ -1,20 +1,7 @@
 # Notes
 
 ## Open questions about the spec
-Each has the answer that the app gives today.
-
-- **Should answers outlast a job's being rewritten?** They do, so that mending a name or a price costs nobody their answers. But a builder can turn "Kitchen, £14,000" into "Swimming pool, £30,000", and whoever put the kitchen first is then shown, and counted, as putting the pool first. The alternative is to tell each relative what has changed, or ask them again.
-- **May a project be funded before anyone has been asked about it?** Yes. A new one starts with middling points, so it can push out one that the family chose, until they answer again. The alternative is to rank it last until then.
-- **Should the builder alone decide who votes?** They do. So a builder can sway the plan by removing a relative who disagrees, or by letting in a second account of their own, and only the list of people shows it. The alternative is for a relative to look after that list.
-- **Should people who are waiting fill a house?** They do. Anyone who has the link can make 24 accounts and keep the family out, and can ask again when turned away. The alternative is a link that the builder can replace.
-- **Should removed jobs count toward the 60?** They do. At the limit, a builder's only way to list something new is to rewrite an old job, which keeps its answers. The alternative is deleting a job for good.
-- **What does disabling an account do to its houses?** Nothing. A disabled relative's answers still count, and nobody can change or delete a disabled builder's house. The alternative is to drop those answers, and let a house be handed over.
-- **May someone who was removed erase their answers?** Not until they're let back in, though nobody is shown those meanwhile. The alternative is a button for it on the screen for joining.
-- **Who is "the builder"?** Whoever starts a house. One server holds many houses, and a person can be the builder of one and a relative in another. A builder has no vote in their own house.
-- **Do half-finished answers count?** Yes, or adding one job would wipe out the plan until everyone had answered again. Each pair of projects is worth two points to each relative: both go to the one that they prefer, or one to each while they haven't settled it.
-- **Is a ranking secret from the family?** No. The brief has everyone see what they disagree about, which is of little use without names. The question screen says so.
-- **Is preparatory work ranked?** No. Nobody wants scaffolding for its own sake, so a job that's marked as preparation is only funded when a funded job needs it. A project can be another's prerequisite too, and is then funded with it, however few points it has.
-- **What breaks a tie on points?** The job with the lower cost of its own goes first, and then the one that was entered first.
+There are none. What the owner has decided is at the end.
 
 ## Rules that must always hold
 Who may see and do what:
@@ -23,7 +10,7 @@ Who may see and do what:
 |-|-|-|
 | A visitor | Nothing | Create an account, and sign in |
 | Anyone who is signed in | The name of a house and of its builder, if they have its link | Start a house, and ask to join one |
-| A relative who has been let in | The house's jobs, costs, budget, plan, people and rankings | Give and take back their own answers, and leave |
+| A relative who has been let in | The house's jobs, costs, budget, plan, people and rankings | Give, keep and take back their own answers, and leave |
 | The house's builder | The same, and the email address of each person who has asked to join | Change the jobs, costs and budget, let people in, remove them, and delete the house |
 | The site's staff and admins | Everyone's name and email address, but no house that they aren't in | Invite and disable accounts |
 
@@ -31,7 +18,9 @@ The plan:
 - The plan never costs more than the budget.
 - No job is in the plan without everything that has to come before it.
 - Work that several jobs need is paid for once.
-- Projects are funded from the most points down, and one is skipped only if it won't fit, together with the unpaid work that it needs.
+- Projects are funded from the top of the family's ranking down, and one is skipped only if it won't fit, together with the unpaid work that it needs.
+- Adding a project never pushes a compared project out of the plan.
+- A relative's answers never count for a project under a name or cost that they haven't accepted, unless the plan says so. Answers that were saved without names and costs, by the first release, are excepted.
 - No job has to come before itself, or needs a job that isn't on the list.
 
 The questions:
@@ -40,7 +29,7 @@ The questions:
 - Every relative who has answered hands out the same number of points.
 
 Changes:
-- Relatives can change only their own answers, and nobody else can change them, short of deleting the house.
+- Only a relative can give, keep or take back their own answers. Nobody else can change them, short of deleting the house.
 - The answers of someone who has been removed stay as they are until they're back.
 - Only the builder changes costs, jobs and the budget.
 - Only the builder lets someone in, and a house always keeps its one builder.
@@ -62,3 +51,27 @@ Changes:
 - A relative who leaves takes their answers with them. The answers of one whom the builder removes stop counting, and count again if they're let back in. Withdrawing a request to join deletes nothing.
 - A relative changes their mind by undoing their latest answers, taking back all of those about one project, or starting over. An answer that contradicts their others is refused.
 - A trial budget stays in that person's page, and isn't saved.
+
+Projects that nobody has compared:
+- A project is *compared* when some counted relative's answers settle it against another project that's now on the list. A removed project that's put back brings its answers with it, and so may be compared at once.
+- Compared projects come first in the family's ranking, by points. The rest follow, cheapest first and then by entry, and show "Not compared yet" in place of points. Trial budgets use the same order.
+- They still take their turn at what's left, are funded as prerequisites, and count as unsettled in the other projects' points.
+- A house's only project has nothing to be compared with, and shows 0 points.
+
+Projects that changed after someone answered:
+- While a listed project's name or own cost differs from what a relative was shown for any answer of theirs that still stands, their Choose screen gives the old name and cost beside today's, even if they have no questions. If several differ, it gives the oldest. Any difference in a name counts, even one of case.
+- Meanwhile the plan and the table of who put what where mark the project for everyone, and name that relative if they're counted. The plan gives the old name and cost.
+- "Keep my answers" accepts that project as shown, for that relative alone. It's refused if the name or cost has changed again, or the project has left the list. It covers answers from the first release too, so those give a notice from then on.
+- "Ask me again" takes back their answers about the project, as rethinking does, but without asking first. Answering more questions clears nothing.
+
+## Decided by the owner
+- **The builder is whoever starts a house.** One server holds many houses, and a person can be the builder of one and a relative in another. A builder has no vote in their own house.
+- **The builder alone decides who votes.** So a builder can sway the plan by removing a relative who disagrees, or by letting in a second account of their own, and only the list of people shows it.
+- **People who are waiting count toward the 25.** Anyone who has the link can fill a house with accounts, and can ask again when turned away. The link can't be replaced.
+- **Removed jobs count toward the 60.** At the limit, a builder's only way to list something new is to rewrite an old job, which keeps its answers and is marked as changed.
+- **Disabling an account does nothing to its houses.** A disabled relative's answers still count, and nobody can change or delete a disabled builder's house.
+- **Someone who was removed can't erase their answers** until they're let back in, though nobody is shown those meanwhile.
+- **Half-finished answers count.** Each pair of projects is worth two points to each relative: both go to the one that they prefer, or one to each while they haven't settled it.
+- **A ranking isn't secret from the family.** The question screen says so.
+- **Preparatory work isn't ranked,** and is only funded when a funded job needs it. A project can be another's prerequisite too, and is then funded with it, however few points it has.
+- **A tie on points** goes to the job with the lower cost of its own, and then to the one that was entered first.
