@@ -79,7 +79,12 @@ fn Model.take_step(edit self, farm: Farm, step: Step) {
   match step {
     :add_job(cost) => {
       (id, details) = (@jobs.size + 1, Details { title: title(@jobs.size + 1), cost })
+      before = farm.bob.send(Server.plan.show(farm.id)).plan
       @try_job(id, ModelJob { details }, farm.bob.post_call(Server.jobs.add(farm.id, details)))
+
+      // Whatever the ranking's rules are, a new project mustn't push out what the family chose.
+      after = farm.bob.send(Server.plan.show(farm.id)).plan
+      expect @compared().all(chosen => after.paid.has(chosen) == before.paid.has(chosen))
     }
     :edit_job(id, change) => {
       job = copy @jobs.get(id - 1) else return
@@ -237,6 +242,13 @@ fn ModelCousin.points_for(self, id: Int, projects: [Int]) -> Int {
   2 * projects.count(other => @prefers(id, other)) + projects.count(other => @is_unsure(id, other))
 }
 
+fn Model.compared(self) -> List<Int> {
+  (projects, inside) = (@projects(), @cousins.filter(cousin => cousin.seat == :inside))
+  projects.filter(id => inside.any(cousin => {
+    projects.any(other => cousin.prefers(id, other) or cousin.prefers(other, id))
+  }))
+}
+
 fn gap(voters: [ModelCousin], id: Int, projects: [Int]) -> Int {
   var widest = 0
   for keen in voters {
@@ -267,10 +279,17 @@ fn Model.expect_same_report(self, report: Report) {
   expect report.poll.voters.map(voter => voter.name) == voters.map(voter => voter.name)
   expect report.poll.yet_to_start.size == @cousins.count(it => it.seat == :inside) - voters.size
 
-  var ranking = projects.map(id => (id, voters.sum(voter => voter.points_for(id, projects))))
-  ranking.sort_by(((id, points)) => (-points, @job(id).cost, id))
+  compared = @compared()
+  scores = projects.map(id => (id, voters.sum(voter => voter.points_for(id, projects))))
+  var ranking = scores
+    .filter(((id, _)) => compared.has(id))
+    .sorted_by(((id, points)) => (-points, @job(id).cost, id))
+  ranking.extend(
+    scores.filter(((id, _)) => not compared.has(id)).sorted_by(((id, _)) => (@job(id).cost, id))
+  )
   if voters.is_empty() and projects.size > 1 { ranking.clear() }
   expect report.poll.ranking.map(score => (score.project.id, score.points)) == ranking
+  expect report.poll.ranking.all(score => score.is_compared == compared.has(score.project.id))
 
   var disputes = ranking.map(((id, _)) => (id, gap(voters, id, projects))).filter(it => it.1 > 0)
   disputes.sort_by(it => -it.1)

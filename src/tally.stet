@@ -73,26 +73,34 @@ fn total_points(voters: [Preferences], projects: [Job], id: Int) -> Int {
   voters.sum(known => points_from(known, projects, id))
 }
 
-// `places` has one for each voter, in their order.
-pub data Score { project: Job, points: Int, places: List<Place> }
+// Whether any voter has settled a project against another that's on the list.
+pub fn is_compared(voters: [Preferences], projects: [Job], id: Int) -> Bool {
+  // `rank` shares this with its claims, so it has its own.
+  claim result == any known in voters {
+    any other in projects {
+      other.id != id and (known.prefers(id, other.id) or known.prefers(other.id, id))
+    }
+  }
 
-// The family's ranking. A tie goes to the cheaper project, and then to the one entered first.
+  voters.any(known => projects.any(other => other.id != id and known.has_settled(id, other.id)))
+}
+
+// `places` has one for each voter, in their order.
+pub data Score { project: Job, is_compared: Bool, points: Int, places: List<Place> }
+
+// The family's ranking. Compared projects come first, by points, and then the rest, whose points
+// are nobody's choice. A tie goes to the cheaper project, and then to the one entered first.
 pub fn rank(voters: [Preferences], projects: [Job]) -> List<Score> {
   claim is_permutation(result.map(score => score.project), projects)
   claim result.size == projects.size
   claim every project in projects { result.any(score => score.project == project) }
   claim every score in result {
     score.points == total_points(voters, projects, score.project.id)
+      and score.is_compared == is_compared(voters, projects, score.project.id)
   }
 
   claim every at, score in result {
-    every above in 0..at { result[above].points >= score.points }
-  }
-
-  claim every at, score in result {
-    every above in 0..at {
-      if result[above].points == score.points { wins_a_tie(result[above].project, score.project) }
-    }
+    every above in 0..at { goes_before(result[above], score) }
   }
 
   claim every score in result {
@@ -102,12 +110,27 @@ pub fn rank(voters: [Preferences], projects: [Job]) -> List<Score> {
 
   var scores = projects.map(project => Score {
     project,
+    is_compared: is_compared(voters, projects, project.id),
     points: total_points(voters, projects, project.id),
     places: voters.map(known => place_of(known, projects, project.id)),
   })
 
-  scores.sort_by(score => (-score.points, score.project.cost, score.project.id))
+  scores.sort_by(score => {
+    points = if score.is_compared { score.points } else { 0 }
+    (not score.is_compared, -points, score.project.cost, score.project.id)
+  })
+
   scores
+}
+
+spec fn goes_before(first: Score, second: Score) -> Bool {
+  match (first.is_compared, second.is_compared) {
+    (true, true) => first.points > second.points
+      or (first.points == second.points and wins_a_tie(first.project, second.project))
+    (true, false) => true
+    (false, true) => false
+    (false, false) => wins_a_tie(first.project, second.project)
+  }
 }
 
 spec fn wins_a_tie(first: Job, second: Job) -> Bool {

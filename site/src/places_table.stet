@@ -4,7 +4,8 @@ import extra/data_table
 import ../../src/plan { Poll }
 import ./wording
 
-data Row { at: Int, title: Text, points: Int }
+// `points` is none for a project that nobody has compared.
+data Row { at: Int, title: Text, points: Int? }
 
 Row is fields.Fields
 
@@ -17,14 +18,18 @@ pub view PlacesTable(poll: Poll) {
   live rows = List.filled_by(poll.ranking.size, at => Row {
     at,
     title: poll.ranking[at].project.title,
-    points: poll.ranking[at].points,
+    points: if poll.ranking[at].is_compared { poll.ranking[at].points } else { none },
   })
 
   live table = data_table.table(@rows, row => "{row.at}", @columns, is_paged: false)
 
   <data_table.Table table={@table} label="Each relative's ranking" cards={false} class="pin-first">
     view cell(row, field) {
-      {place_given(poll, row.at, field) else @table.cell_text(row, field)}
+      if field == "points" and row.points is none {
+        <span class="muted">{wording.not_compared}</span>
+      } else {
+        {place_given(poll, row.at, field) else @table.cell_text(row, field)}
+      }
     }
   </data_table.Table>
 }

@@ -4,7 +4,7 @@ import ../../share/job_list { Job, has_job, with_prerequisites }
 import ../../share/money { Currency }
 import ../../src/plan { Report }
 import ./area_icon { AreaIcon, color_of }
-import ./wording { price, titles }
+import ./wording { not_compared, price, titles }
 
 pub view BudgetBar(shown: Plan, currency: Currency) {
   <div class="bar" role="img" aria-label="How the budget is shared among the jobs">
@@ -47,7 +47,14 @@ pub view FamilyRanking(report: Report, shown: Plan) {
           <div>
             <strong>{score.project.title}</strong>
             " "
-            <span class="points muted">{score.points.with_noun("point", "points")}</span>
+            <span class="points muted">
+              // A house's only project has no voters, and no comparison to wait for.
+              if score.is_compared or report.poll.voters.is_empty() {
+                {score.points.with_noun("point", "points")}
+              } else {
+                {not_compared}
+              }
+            </span>
             <small class="reason">{explain(turn, shown, report)}</small>
           </div>
           <span class="outcome">

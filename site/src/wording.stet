@@ -10,6 +10,8 @@ pub fn price(amount: Int, currency: Currency) -> Text {
 
 pub fn titles(jobs: [Job]) -> Text { jobs.map(job => Text(job.title)).join(", ") }
 
+pub const not_compared = "Not compared yet"
+
 // Whether the person's answers say anything about where the project goes.
 pub fn is_placed(at: Place, project_count: Int) -> Bool { at.best > 1 or at.worst < project_count }
 
