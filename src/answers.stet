@@ -3,7 +3,8 @@ import calls { Seen }
 import server/backend { User }
 import ../share/job_list { Job, is_essential, with_prerequisites }
 import ./access
-import ./preferences { Answer, Preferences }
+import ./changes { Change, are_the_changes, changes_since }
+import ./preferences { Answer, Preferences, Terms }
 import ./questions { next_question }
 import ./state { Ballot, House, State }
 import ./tally { Place, Progress }
@@ -22,6 +23,7 @@ pub data Interview {
   progress: Progress,
   answer_count: Int,
   latest: GivenAnswer?,
+  changes: List<Change>,
 }
 
 export query mine(user: User, db: State, house_id: Text) -> Interview {
@@ -46,6 +48,7 @@ export query mine(user: User, db: State, house_id: Text) -> Interview {
       and every ranked in result.ranking {
         tally.is_place(ranked.place, implied, saved.projects(), ranked.project.id)
       }
+      and are_the_changes(result.changes, db.saved_answers(house_id, user.id), saved.projects())
   }
 
   viewer = access.viewer(db, user, house_id, :answer)
@@ -65,6 +68,7 @@ export query mine(user: User, db: State, house_id: Text) -> Interview {
       winner_title: house.job(answer.winner)?.title else "a removed job",
       loser_title: house.job(answer.loser)?.title else "a removed job",
     }),
+    changes: changes_since(answers, projects),
   }
 }
 
@@ -78,7 +82,8 @@ export mutation choose(
   spec given = answer_to(seen.value, side)
   spec earlier = (old db).saved_answers(house_id, user.id)
 
-  // What's saved is the side that they picked, unless that follows from their other answers.
+  // What's saved is the side that they picked, with the names and costs that they saw, unless that
+  // follows from their other answers.
   claim if succeeds {
     db.saved_answers(house_id, user.id)
       == if Preferences(earlier).prefers(given.winner, given.loser) {
@@ -105,30 +110,38 @@ export mutation choose(
     message: "The builder has just changed one of these jobs. Have another look.",
   )
 
-  (winner, loser) = if side == :left { (left, right) } else { (right, left) }
+  (first, second) = (question.left.project, question.right.project)
+  answer = if side == :left { Answer(first, second) } else { Answer(second, first) }
   var answers = viewer.answers_of(db, viewer.id)
-  if Preferences(answers).prefers(winner, loser) { return }
+  if Preferences(answers).prefers(answer.winner, answer.loser) { return }
   spec so_far = answers
-  answers.push(Answer { winner, loser })
-  proof preferences.one_more_answer_agrees(so_far, Answer { winner, loser }, answers)
+  answers.push(answer)
+  proof preferences.one_more_answer_agrees(so_far, given, answers)
   save(edit db, viewer, answers)
 }
 
 spec fn answer_to(question: Question, side: Side) -> Answer {
-  match side {
-    :left => Answer { winner: question.left.project.id, loser: question.right.project.id }
-    :right => Answer { winner: question.right.project.id, loser: question.left.project.id }
+  (winner, loser) = match side {
+    :left => (question.left.project, question.right.project)
+    :right => (question.right.project, question.left.project)
+  }
+
+  Answer {
+    winner: winner.id,
+    loser: loser.id,
+    winner_terms: Terms { title: winner.title, cost: winner.cost },
+    loser_terms: Terms { title: loser.title, cost: loser.cost },
   }
 }
 
 export mutation take_back(user: User, edit db: State, house_id: Text, winner: Int, loser: Int) {
   claim succeeds == ((old db).standing(house_id, user.id) == :relative)
   claim if succeeds {
-    db.saved_answers(house_id, user.id)
-      == (old db).saved_answers(house_id, user.id).filter(kept => kept != Answer { winner, loser })
+    db.saved_answers(house_id, user.id) == (old db).saved_answers(house_id, user.id)
+      .filter(kept => kept.winner != winner or kept.loser != loser)
   }
 
-  forget(edit db, user, house_id, given => given == Answer { winner, loser })
+  forget(edit db, user, house_id, given => given.winner == winner and given.loser == loser)
 }
 
 // Takes back every answer about one project, so that the relative is asked about it afresh.

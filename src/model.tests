@@ -5,6 +5,7 @@ import server/scenarios { TestClient, kill, start }
 import ../share/job_details { Details }
 import ../share/job_list { Kind }
 import ./answers { Side }
+import ./changes { Change }
 import ./family
 import ./farm { Farm, empty_farm, hill_farm }
 import ./houses { Settings }
@@ -37,7 +38,16 @@ type Steps = List<Step> where 15 <= it.size <= 40
 
 data ModelJob { details: Details, is_removed: Bool = false }
 type Seat = outside | waiting | inside
-data ModelCousin { client: TestClient, name: Text, id: Text, seat: Seat, answers: List<(Int, Int)> }
+type NameAndCost = (Text, Int)
+
+data ModelCousin {
+  client: TestClient,
+  name: Text,
+  id: Text,
+  seat: Seat,
+  answers: List<(Int, Int)>,
+  shown: Map<(Int, Int), Map<Int, NameAndCost>> = Map(),  // by answer, and then by project
+}
 
 // A job's id is one more than its position.
 data Model { settings: Settings, jobs: List<ModelJob>, cousins: List<ModelCousin> }
@@ -169,7 +179,12 @@ fn ModelCousin.answer(edit self, farm: Farm, side: Side) {
   if @seat != :inside { return }
   question = farm.question_for(@client) else return
   (left, right) = (question.left.project.id, question.right.project.id)
-  @answers.push(if side == :left { (left, right) } else { (right, left) })
+  answer = if side == :left { (left, right) } else { (right, left) }
+  @answers.push(answer)
+  @shown[answer] = Map.of(
+    [question.left.project, question.right.project],
+    job => (job.id, (Text(job.title), Int(job.cost))),
+  )
   @client.send(Server.answers.choose(farm.id, Seen.of(question), side))
 }
 
@@ -249,6 +264,16 @@ fn Model.compared(self) -> List<Int> {
   }))
 }
 
+fn Model.name_and_cost(self, id: Int) -> NameAndCost { (@job(id).title, @job(id).cost) }
+
+// Each project that has changed for this cousin, with what it was and what it is.
+fn Model.changes_for(self, cousin: ModelCousin) -> List<(Int, NameAndCost, NameAndCost)> {
+  @projects().filter_map(id => {
+    shown = cousin.answers.filter_map(answer => copy cousin.shown.get(answer)?.get(id))
+    (id, try shown.first_where(was => was != @name_and_cost(id)), @name_and_cost(id))
+  })
+}
+
 fn gap(voters: [ModelCousin], id: Int, projects: [Int]) -> Int {
   var widest = 0
   for keen in voters {
@@ -307,6 +332,16 @@ fn Model.expect_same_report(self, report: Report) {
   expect report.plan.left == @settings.budget - @cost(basket)
 }
 
+fn Model.expect_same_changes(self, sent: [Change], cousin: ModelCousin) {
+  expect @changes_for(cousin) == sent.map(
+    change => (
+      change.project,
+      (Text(change.was.title), Int(change.was.cost)),
+      (Text(change.now.title), Int(change.now.cost)),
+    )
+  )
+}
+
 fn Model.expect_fair_question(self, farm: Farm, cousin: ModelCousin) {
   asking = Server.answers.mine(farm.id)
   if cousin.seat != :inside {
@@ -321,6 +356,7 @@ fn Model.expect_fair_question(self, farm: Farm, cousin: ModelCousin) {
   )
   expect interview.progress.pairs - interview.progress.settled == open.size / 2
   expect interview.latest.map(latest => (latest.winner, latest.loser)) == cousin.answers.last()
+  @expect_same_changes(interview.changes, cousin)
   match interview.question {
     some(question) => expect open.has((question.left.project.id, question.right.project.id))
     none => expect open.is_empty()

@@ -1,7 +1,28 @@
 // Everything that follows from one person's answers.
+import ../share/job_list { Job, Title }
+import ../share/money { Money }
 
-// The ids of two projects, of which the person would rather have the first.
-pub data Answer { winner: Int, loser: Int }
+// A project's name and its own cost.
+pub data Terms { title: Title, cost: Money }
+
+pub fn Terms.new(project: Job) -> Terms { Terms { title: project.title, cost: project.cost } }
+
+// The ids of two projects, of which the person would rather have the first, and the terms that they
+// were shown for each or have since accepted. The first release saved no terms.
+pub data Answer { winner: Int, loser: Int, winner_terms: Terms? = none, loser_terms: Terms? = none }
+
+pub fn Answer.new(winner: Job, loser: Job) -> Answer {
+  Answer {
+    winner: winner.id,
+    loser: loser.id,
+    winner_terms: Terms(winner),
+    loser_terms: Terms(loser),
+  }
+}
+
+pub fn Answer.terms_of(self, project: Int) -> Terms? {
+  if project == @winner { @winner_terms } else if project == @loser { @loser_terms } else { none }
+}
 
 // Each pair is a project, and one that the person likes less.
 pub type Preferences { pairs: Set<(Int, Int)> = Set() }

@@ -33,7 +33,7 @@ pub fn next_question(known: Preferences, projects: [Int]) -> (Int, Int)? {
 pub proof fn nothing_implied_is_asked(answers: List<Answer>, projects: List<Int>, chain: [Int]) {
   require chain.size >= 2
   require every i in 1..chain.size {
-    answers.has(Answer { winner: chain[i - 1], loser: chain[i] })
+    any answer in answers { answer.winner == chain[i - 1] and answer.loser == chain[i] }
   }
 
   claim Preferences(answers).has_settled(chain[0], chain[chain.size - 1])
