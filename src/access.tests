@@ -4,11 +4,12 @@ import server/scenarios { Reply, TestClient, anonymous, checkpoint }
 import server/two_worlds
 import ../share/job_details { Details }
 import ./account { joined, mailed_code, signed_in }
-import ./farm { Farm, empty_farm, farm_with_jobs, hill_farm, loft, walls }
+import ./farm { Farm, empty_farm, farm_with_jobs, hill_farm, kitchen, loft, walls }
 import ./houses { Settings }
 import ./jobs
 import ./main { play }
 import ./people { invited }
+import ./preferences { Terms }
 import ./answers
 import ./family
 import ./reset
@@ -51,6 +52,8 @@ test "only staff can tell what a member's email address is" with scenarios {
   })
 }
 
+const first_kitchen = Terms { title: "Kitchen", cost: 14_000 }
+
 test "nobody outside a house can tell its jobs, money or answers" with scenarios {
   set_time_limit(10m)
   two_worlds.run(play, worlds => {
@@ -81,6 +84,7 @@ test "nobody outside a house can tell its jobs, money or answers" with scenarios
       })))
 
       _ = outsider.post_call(Server.answers.choose(farm.id, Seen.of(question), :left))
+      _ = outsider.post_call(Server.answers.keep(farm.id, kitchen, Seen.of(first_kitchen)))
       _ = outsider.post_call(Server.jobs.add(farm.id, Details { title: "Pool", cost: 1 }))
     }
 
@@ -131,6 +135,7 @@ test "a relative can't tell who is waiting to join, or that anyone is" with scen
     )
 
     _ = answer(farm, ann, :left)
+    ann.send(Server.answers.keep(farm.id, kitchen, Seen.of(first_kitchen)))
     reset_a_password(ann)
   })
 }
@@ -181,6 +186,8 @@ fn set_up_relative(builder: TestClient, house: Str, name: Str) -> (TestClient, T
   for side in answers.Side.all {
     question = relative.send(Server.answers.mine(house)).question else panic("more are needed")
     relative.send(Server.answers.choose(house, Seen.of(question), side))
+    project = question.left.project
+    relative.send(Server.answers.keep(house, project.id, Seen.of(Terms(project))))
   }
 
   (relative, id)

@@ -134,6 +134,35 @@ spec fn answer_to(question: Question, side: Side) -> Answer {
   }
 }
 
+// Lets the relative's answers about a project stand for the name and cost that they've been shown.
+export mutation keep(user: User, edit db: State, house_id: Text, project: Int, seen: Seen<Terms>) {
+  claim succeeds
+    == ((old db).standing(house_id, user.id) == :relative
+      and (old db).saved_house(house_id) is some(saved)
+      and any job in saved.jobs {
+        job.id == project
+          and job.kind == :project
+          and job.title == seen.value.title
+          and job.cost == seen.value.cost
+      })
+  claim if succeeds {
+    db.saved_answers(house_id, user.id)
+      == (old db).saved_answers(house_id, user.id).map(given => given.accepting(project, seen.value))
+  }
+
+  viewer = access.viewer(db, user, house_id, :answer)
+  listed = viewer.house(db).projects().first_where(job => job.id == project)
+    else fail calls.invalid("That project is no longer on the list.")
+  seen.check_unchanged(
+    Terms(listed),
+    message: "The builder has just changed this project again. Have another look.",
+  )
+
+  kept = viewer.answers_of(db, viewer.id).map(given => given.accepting(project, seen.value))
+  proof preferences.fewer_answers_agree(viewer.answers_of(db, viewer.id), kept)
+  save(edit db, viewer, kept)
+}
+
 export mutation take_back(user: User, edit db: State, house_id: Text, winner: Int, loser: Int) {
   claim succeeds == ((old db).standing(house_id, user.id) == :relative)
   claim if succeeds {

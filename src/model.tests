@@ -12,6 +12,7 @@ import ./houses { Settings }
 import ./jobs
 import ./main { play }
 import ./plan { Report }
+import ./preferences { Terms }
 
 // The numbers are small, so that ties, exact fits and repeated names are common.
 type JobId = Int where 1 <= it <= 7
@@ -29,6 +30,7 @@ type Step =
   | answer(Cousin, List<Side>)
   | undo(Cousin)
   | rethink(Cousin, JobId)
+  | keep(Cousin, JobId, is_out_of_date: Bool)
   | leave_or_ask_to_join(Cousin)
   | withdraw(Cousin)
   | remove_or_let_in(Cousin)
@@ -134,6 +136,7 @@ fn Model.take_step(edit self, farm: Farm, step: Step) {
       cousin.answers.retain(((winner, loser)) => winner != id and loser != id)
       cousin.client.send(Server.answers.rethink(farm.id, id))
     }
+    :keep(who, id, is_out_of_date) => @keep(farm, who, id, is_out_of_date)
     :leave_or_ask_to_join(who) => @cousins[Int(who)].leave_or_ask_to_join(farm)
     :withdraw(who) => @cousins[Int(who)].withdraw(farm)
     :remove_or_let_in(who) => @cousins[Int(who)].remove_or_let_in(farm)
@@ -173,6 +176,24 @@ fn Model.try_job(edit self, id: Int, job: ModelJob, reply: scenarios.Reply) {
 
   expect reply.status() == if makes_sense { 200 } else { 400 }
   if not makes_sense { @jobs = before }
+}
+
+fn Model.keep(edit self, farm: Farm, who: Cousin, id: Int, is_out_of_date: Bool) {
+  if id > @jobs.size { return }
+  (now, is_listed) = (@name_and_cost(id), @projects().has(id))
+  seen = Terms { title: @job(id).title, cost: @job(id).cost + Int(is_out_of_date) }
+  edit cousin = @cousins[Int(who)]
+  reply = cousin.client.post_call(Server.answers.keep(farm.id, id, Seen.of(seen)))
+  expect reply.status() == match cousin.seat {
+    :outside => 404
+    :waiting => 403
+    :inside => if is_listed and not is_out_of_date { 200 } else { 400 }
+  }
+
+  if reply.status() != 200 { return }
+  for answer in cousin.answers.filter(((winner, loser)) => winner == id or loser == id) {
+    cousin.shown.get_or_insert(answer, Map())[id] = now
+  }
 }
 
 fn ModelCousin.answer(edit self, farm: Farm, side: Side) {

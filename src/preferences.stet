@@ -24,6 +24,19 @@ pub fn Answer.terms_of(self, project: Int) -> Terms? {
   if project == @winner { @winner_terms } else if project == @loser { @loser_terms } else { none }
 }
 
+// The same answer, with new terms for one project if it's about that.
+pub fn Answer.accepting(self, project: Int, terms: Terms) -> Answer {
+  claim result.winner == @winner and result.loser == @loser
+  claim every id: Int {
+    result.terms_of(id)
+      == if id == project and (id == @winner or id == @loser) { some(terms) } else { @terms_of(id) }
+  }
+
+  if project == @winner { return Answer { ..self, winner_terms: terms } }
+  if project == @loser { return Answer { ..self, loser_terms: terms } }
+  self
+}
+
 // Each pair is a project, and one that the person likes less.
 pub type Preferences { pairs: Set<(Int, Int)> = Set() }
   claim every upper in @pairs {
@@ -162,9 +175,12 @@ pub proof fn one_more_answer_agrees(earlier: List<Answer>, answer: Answer, answe
   prove answers[..answers.size - 1] == earlier
 }
 
-// Taking answers back never makes a contradiction.
+// Taking answers back never makes a contradiction, and nor does changing their terms.
 pub proof fn fewer_answers_agree(answers: List<Answer>, kept: List<Answer>) {
-  require every answer in kept { answers.has(answer) }
+  require every answer in kept {
+    any given in answers { given.winner == answer.winner and given.loser == answer.loser }
+  }
+
   claim if Preferences(answers).is_consistent() { Preferences(kept).is_consistent() }
 
   knows_what_is_implied(Preferences(answers), kept)

@@ -10,6 +10,7 @@ import ./family { Invitation }
 import ./houses { Settings }
 import ./jobs
 import ./plan
+import ./preferences { Terms }
 import ./state { Ballot, House, State }
 
 // ## The calls that are only for those inside
@@ -30,6 +31,7 @@ pub type Call =
   | put_back_job(id: Int)
   | my_answers
   | choose(seen: Seen<Question>, side: Side)
+  | keep(project: Int, seen: Seen<Terms>)
   | take_back(winner: Int, loser: Int)
   | rethink(project: Int)
   | start_over
@@ -75,6 +77,7 @@ fn send(edit db: State, user: User, house: Text, call: Call) {
     :put_back_job(id) => jobs.put_back(user, edit db, house, id)
     :my_answers => _ = answers.mine(user, db, house)
     :choose(seen, side) => answers.choose(user, edit db, house, seen, side)
+    :keep(project, seen) => answers.keep(user, edit db, house, project, seen)
     :take_back(winner, loser) => answers.take_back(user, edit db, house, winner, loser)
     :rethink(project) => answers.rethink(user, edit db, house, project)
     :start_over => answers.start_over(user, edit db, house)
