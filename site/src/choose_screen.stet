@@ -4,6 +4,7 @@ import widgets/dialog
 import ../../src/answers { Interview, Ranked }
 import ../../src/houses
 import ./area_icon { AreaIcon }
+import ./change_notices { ChangeNotices }
 import ./house_layout { HouseLayout }
 import ./question_cards { QuestionCards }
 import ./wording
@@ -13,6 +14,9 @@ view ChooseScreen(house_id: Text) at "/houses/{house_id}/choose" in HouseLayout 
   live interview = await Server.answers.mine(house_id)
 
   <title>"Your choices for {@house.settings.name}"</title>
+  if not @interview.changes.is_empty() {
+    <ChangeNotices house_id={house_id} changes={@interview.changes} currency={@house.settings.currency}/>
+  }
   if @interview.ranking.size < 2 {
     <div class="empty">
       <Icon name={icons.scale}/>
