@@ -323,6 +323,8 @@ fn Model.expect_same_report(self, report: Report) {
   })
 
   expect report.poll.voters.map(voter => voter.name) == voters.map(voter => voter.name)
+  for at, voter in voters { @expect_same_changes(report.poll.voters[at].changes, voter) }
+  expect report.poll.yet_to_start.all(relative => relative.changes.is_empty())
   expect report.poll.yet_to_start.size == @cousins.count(it => it.seat == :inside) - voters.size
 
   compared = @compared()

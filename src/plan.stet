@@ -4,11 +4,19 @@ import ../share/funding { Plan }
 import ../share/job_list { Job, JobList }
 import ../share/money { Currency, Money }
 import ./access
+import ./changes { Change, are_the_changes, changes_since }
 import ./preferences { Preferences }
 import ./state { House, State }
 import ./tally { Progress, Score }
 
-pub data Relative { key id: Text, name: Text, progress: Progress, is_you: Bool }
+pub data Relative {
+  key id: Text,
+  name: Text,
+  progress: Progress,
+  is_you: Bool,
+  changes: List<Change> = [],  // since they answered, if they're counted
+}
+
 pub data Dispute { score: Score, gap: Int }
 
 // What the family thinks, before money comes into it.
@@ -100,6 +108,10 @@ fn take_poll(db: State, viewer: access.Viewer, house: House) -> Poll {
     }
   }
 
+  claim every voter in result.voters {
+    are_the_changes(voter.changes, db.saved_answers(viewer.house_id(), voter.id), house.projects())
+  }
+
   claim result.disputes == widest_disputes(result.ranking)
 
   projects = house.projects()
@@ -126,8 +138,13 @@ fn take_poll(db: State, viewer: access.Viewer, house: House) -> Poll {
       identical(tastes[i], Preferences(db.saved_answers(viewer.house_id(), voter.id)))
     }
 
+    invariant every voter in voters {
+      are_the_changes(voter.changes, db.saved_answers(viewer.house_id(), voter.id), projects)
+    }
+
     if person.standing != :relative { continue }
-    known = Preferences(viewer.answers_of(db, person.id))
+    answers = viewer.answers_of(db, person.id)
+    known = Preferences(answers)
     progress = tally.progress(known, projects)
     relative = Relative {
       id: person.id,
@@ -139,7 +156,7 @@ fn take_poll(db: State, viewer: access.Viewer, house: House) -> Poll {
     if progress.settled == 0 {
       yet_to_start.push(relative)
     } else {
-      voters.push(relative)
+      voters.push(Relative { ..relative, changes: changes_since(answers, projects) })
       tastes.push(known)
     }
   }

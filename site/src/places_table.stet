@@ -2,10 +2,11 @@
 import fields
 import extra/data_table
 import ../../src/plan { Poll }
+import ./change_marks { ShortChangeMark }
 import ./wording
 
 // `points` is none for a project that nobody has compared.
-data Row { at: Int, title: Text, points: Int? }
+data Row { at: Int, id: Int, title: Text, points: Int? }
 
 Row is fields.Fields
 
@@ -17,6 +18,7 @@ pub view PlacesTable(poll: Poll) {
     + [data_table.column("points", "Points")]
   live rows = List.filled_by(poll.ranking.size, at => Row {
     at,
+    id: poll.ranking[at].project.id,
     title: poll.ranking[at].project.title,
     points: if poll.ranking[at].is_compared { poll.ranking[at].points } else { none },
   })
@@ -25,7 +27,9 @@ pub view PlacesTable(poll: Poll) {
 
   <data_table.Table table={@table} label="Each relative's ranking" cards={false} class="pin-first">
     view cell(row, field) {
-      if field == "points" and row.points is none {
+      if field == "title" {
+        {row.title} " " <ShortChangeMark poll={poll} project={row.id}/>
+      } else if field == "points" and row.points is none {
         <span class="muted">{wording.not_compared}</span>
       } else {
         {place_given(poll, row.at, field) else @table.cell_text(row, field)}

@@ -4,6 +4,7 @@ import ../../share/job_list { Job, has_job, with_prerequisites }
 import ../../share/money { Currency }
 import ../../src/plan { Report }
 import ./area_icon { AreaIcon, color_of }
+import ./change_marks { ChangeMarks }
 import ./wording { not_compared, price, titles }
 
 pub view BudgetBar(shown: Plan, currency: Currency) {
@@ -55,6 +56,7 @@ pub view FamilyRanking(report: Report, shown: Plan) {
                 {not_compared}
               }
             </span>
+            <ChangeMarks poll={report.poll} project={score.project.id} currency={report.currency}/>
             <small class="reason">{explain(turn, shown, report)}</small>
           </div>
           <span class="outcome">

@@ -1,9 +1,10 @@
 // A project whose name or cost has changed since someone answered.
 import test_tabs { BrowserTab, css }
-import server/scenarios { wait }
+import server/scenarios { kill, start, wait }
 import ../../share/job_details { Details }
 import ../../share/money { Money }
 import ../cottage { add, cottage, edit_job, kitchen, read_plan, roof, walls }
+import ../family
 import ../farm { Farm }
 import ../jobs
 import ../main { play }
@@ -22,11 +23,21 @@ fn reprice_kitchen(farm: Farm, cost: Money) {
 // What each notice says that a project was, and then what it is.
 fn notices(tab: BrowserTab) -> List<Text> { tab.texts(css(".change dd")) }
 
+fn marks(tab: BrowserTab) -> List<Text> { tab.texts(css(".changed")) }
+
 test "a relative who has finished is told of a rewritten project, and keeps her answers" {
   play(() => {
     (farm, ann) = cottage()
     rewrite_kitchen(farm)
-    (office, home) = (farm.open(farm.bob), farm.open(ann, "/choose"))
+    kill()
+    start([])
+    (office, home) = (farm.open(farm.bob), farm.open(ann))
+    for tab in [office, home] {
+      expect tab.texts(css(".ranking li:first-child .changed"))
+        == ["Changed since Ann answered, when it was Kitchen, £14,000."]
+    }
+
+    home.click("Choose")
     pool_alone: List<Text> = [
       "Swimming pool, 4 points: Funded",
       "Roof, 2 points: Won't fit",
@@ -40,7 +51,7 @@ test "a relative who has finished is told of a rewritten project, and keeps her 
     home.click("Keep my answers")
     wait(2s)
     expect notices(home).is_empty() and home.is_visible("That's your ranking done")
-    expect read_plan(office) == pool_alone
+    expect read_plan(office) == pool_alone and marks(office).is_empty()
   })
 }
 
@@ -52,6 +63,7 @@ test "a relative asks to be asked again, and the rewritten project waits for tha
     home.click("Ask me again")
     wait(2s)
     expect notices(home).is_empty() and home.texts(css(".choice strong")).has("Swimming pool")
+    expect marks(office).is_empty()
     expect read_plan(office) == [
       "Roof, 3 points: Funded",
       "Walls, 1 point: Funded",
@@ -76,8 +88,10 @@ test "keeping is refused if another price overtakes it, and the first price need
     expect home.screen().contains("The builder has just changed this project again.")
     expect notices(home) == ["Kitchen, £14,000", "Kitchen, £16,000"]
 
+    office = farm.open(farm.bob)
+    expect marks(office) == ["Changed since Ann answered, when it was Kitchen, £14,000."]
     reprice_kitchen(farm, 14_000)
-    expect notices(home).is_empty()
+    expect notices(home).is_empty() and marks(office).is_empty()
   })
 }
 
@@ -89,6 +103,9 @@ test "a relative is told of a change even when there's nothing left to choose be
     home = farm.open(ann, "/choose")
     expect home.is_visible("Nothing to choose between yet")
     expect notices(home) == ["Kitchen, £14,000", "Swimming pool, £30,000"]
+
+    // Her answers settle nothing now, so she isn't counted or named.
+    expect marks(farm.open(farm.bob)).is_empty()
   })
 }
 
@@ -105,5 +122,48 @@ test "a phone opens at the notices, and a double press there keeps only one proj
     phone.double_click(css(".change:first-child button", text: "Keep my answers"))
     wait(2s)
     expect notices(phone) == ["Kitchen, £14,000", "Kitchen, £1", "Walls, £4,000", "Walls, £1"]
+  })
+}
+
+test "the marks name those who answered before the change, for as long as they're counted" {
+  play(() => {
+    (farm, ann) = cottage()
+    reprice_kitchen(farm, 15_000)
+    (cy, ann_id) = (farm.relative("Cy"), farm.id_of("Ann"))
+    farm.answer_all(cy, [roof, kitchen, walls])
+    expect notices(farm.open(cy, "/choose")).is_empty()
+
+    (plan, table) = (farm.open(cy), farm.open(farm.bob, "/family"))
+    on_plan: List<Text> = ["Changed since Ann answered, when it was Kitchen, £14,000."]
+    expect marks(plan) == on_plan
+    expect table.texts(css("tbody tr > :has(.changed)")) == ["Kitchen Changed since Ann answered"]
+
+    farm.bob.send(Server.family.remove(farm.id, ann_id))
+    wait(2s)
+    expect marks(plan).is_empty() and marks(table).is_empty()
+
+    ann.send(Server.family.ask_to_join(farm.id))
+    farm.bob.send(Server.family.let_in(farm.id, ann_id))
+    wait(2s)
+    expect marks(plan) == on_plan and marks(table) == ["Changed since Ann answered"]
+  })
+}
+
+test "the plan gives each relative's own old price, under a trial budget too" {
+  play(() => {
+    (farm, _) = cottage()
+    farm.answer_all(farm.relative("Di"), [roof, kitchen, walls])
+    reprice_kitchen(farm, 15_000)
+    farm.answer_all(farm.relative("Cy"), [roof, kitchen, walls])
+    reprice_kitchen(farm, 16_000)
+    tab = farm.open(farm.bob)
+    tab.click("Try another budget")
+    expect marks(tab) == [
+      "Changed since Ann and Di answered, when it was Kitchen, £14,000.",
+      "Changed since Cy answered, when it was Kitchen, £15,000.",
+    ]
+
+    tab.click("Family")
+    expect marks(tab) == ["Changed since Ann, Cy, and Di answered"]
   })
 }

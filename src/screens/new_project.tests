@@ -62,7 +62,9 @@ test "a project that nobody has compared is still funded as a prerequisite" {
     (farm, _) = cottage()
     gazebo = add(farm, "Gazebo", 3_000)
     edit_job(farm, kitchen, was => Details { ..was, needs: [gazebo] })
-    expect read_plan(farm.open(farm.bob)) == [
+    tab = farm.open(farm.bob)
+    expect tab.count(css(".changed")) == 0
+    expect read_plan(tab) == [
       "Kitchen, 5 points: Funded",
       "Roof, 3 points: Funded",
       "Walls, 1 point: Won't fit",

@@ -1,0 +1,1 @@
+.changed { display: block; font-weight: 500 }

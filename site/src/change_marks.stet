@@ -1,0 +1,40 @@
+// Shows everyone whose answers were given for another name or cost than a project has now.
+import locale
+import ../../share/money { Currency }
+import ../../src/plan { Poll }
+import ../../src/preferences { Terms }
+import ./change_notices { NameAndCost }
+
+// For the plan, which has a line for each thing that the project used to be.
+pub view ChangeMarks(poll: Poll, project: Int, currency: Currency) {
+  live outdated = outdated_voters(poll, project)
+
+  for at, was in Set.of(@outdated.map(voter => voter.was)).into_list() key at {
+    <small class="warning changed">
+      <ChangedSince voters={@outdated.filter(voter => voter.was == was)}/>
+      ", when it was "<NameAndCost terms={was} currency={currency}/>"."
+    </small>
+  }
+}
+
+// For a table, which only has room for the names.
+pub view ShortChangeMark(poll: Poll, project: Int) {
+  live outdated = outdated_voters(poll, project)
+
+  if not @outdated.is_empty() {
+    <small class="warning changed"><ChangedSince voters={@outdated}/></small>
+  }
+}
+
+view ChangedSince(voters: [OutdatedVoter]) {
+  "Changed since "<bdi>{locale.list(voters.map(voter => voter.name))}</bdi>" answered"
+}
+
+data OutdatedVoter { name: Text, was: Terms }
+
+fn outdated_voters(poll: Poll, project: Int) -> List<OutdatedVoter> {
+  poll.voters.filter_map(voter => {
+    change = try voter.changes.first_where(it => it.project == project)
+    OutdatedVoter { name: voter.name, was: change.was }
+  })
+}
