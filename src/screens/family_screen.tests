@@ -97,3 +97,22 @@ test "someone who was removed keeps their answers if they ask again and withdraw
     expect ann.send(Server.answers.mine(farm.id)).answer_count == 4
   })
 }
+
+test "a late \"Turn away\" is refused for someone who has been let in, but \"Remove…\" isn't" {
+  play(() => {
+    farm = empty_farm()
+    cy = farm.newcomer("Cy")
+    office = farm.open(farm.bob, "/family")
+    office.set_network(:late_request(3s))
+    office.click("Turn Cy away")
+    farm.bob.send(Server.family.let_in(farm.id, farm.id_of("Cy")))
+    office.set_network(:ok)
+    wait(4s)
+    expect cy.send(Server.family.invitation(farm.id)).standing == :relative
+    expect office.screen().contains("Cy has already been let in.")
+
+    office.click("Remove Cy")
+    office.click("Remove")
+    expect cy.send(Server.family.invitation(farm.id)).standing is none
+  })
+}
