@@ -46,7 +46,7 @@ Changes:
 - An answer is refused if either job has changed since the question was shown.
 - Nothing is funded until somebody has answered, unless there's only one project, and so nothing to ask.
 - A relative counts as having answered only while their answers settle some pair of the projects that are now on the list.
-- Only the builder sees who is waiting to join.
+- Only the builder sees who is waiting to join. "Turn away" is refused for someone who has already been let in, and only "Remove…", which warns first, removes a relative.
 - A disagreement is the number of places between the relatives who put a project highest and lowest. For someone who hasn't finished, only the gap that's certain counts. The three widest are shown, and a tie goes to the project that's higher in the family's ranking.
 - A relative who leaves takes their answers with them. The answers of one whom the builder removes stop counting, and count again if they're let back in. Withdrawing a request to join deletes nothing.
 - A relative changes their mind by undoing their latest answers, taking back all of those about one project, or starting over. An answer that contradicts their others is refused.

@@ -2,6 +2,7 @@
 import calls
 import server/backend { Tx, User }
 import ./access { Nameplate, Person }
+import ./account
 import ./houses
 import ./state { Seat, Standing, State }
 
@@ -47,8 +48,23 @@ export mutation let_in(user: User, edit db: State, house_id: Text, person_id: Te
   db.seats.put((house_id, person_id), seat)
 }
 
-// Removes a relative, or turns away someone who is waiting. Their answers aren't the builder's to
-// delete, so those stay, but no longer count.
+// Unlike removing someone, this comes with no warning, so it mustn't catch a person who has just
+// been let in on another device.
+export mutation turn_away(user: User, edit db: State, house_id: Text, person_id: Text) {
+  spec was = (old db).standing(house_id, person_id)
+  claim succeeds
+    == ((old db).standing(house_id, user.id) == :builder and was != :builder and was != :relative)
+  claim db.standing(house_id, person_id) == if succeeds { none } else { was }
+
+  _ = access.viewer(db, user, house_id, :manage)
+  if db.standing(house_id, person_id) == :relative {
+    fail calls.invalid("{account.name_of(db, person_id)} has already been let in.")
+  }
+
+  remove(user, edit db, house_id, person_id)
+}
+
+// Their answers aren't the builder's to delete, so those stay, but no longer count.
 export mutation remove(user: User, edit db: State, house_id: Text, person_id: Text) {
   _ = access.viewer(db, user, house_id, :manage)
   if db.standing(house_id, person_id) == :builder {

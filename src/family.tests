@@ -31,6 +31,8 @@ test "nobody but the builder lets people in or removes them, not even the site's
     for other in others {
       expect other.send(Server.family.let_in(farm.id, farm.id_of("Wes"))) fails e
         and e.kind is :forbidden | :not_found
+      expect other.send(Server.family.turn_away(farm.id, farm.id_of("Wes"))) fails e
+        and e.kind is :forbidden | :not_found
       expect other.send(Server.family.remove(farm.id, farm.id_of("Ann"))) fails e
         and e.kind is :forbidden | :not_found
     }
@@ -43,6 +45,8 @@ test "a builder can't leave, be removed or become a relative" {
     expect farm.bob.send(Server.family.leave(farm.id)) fails e and e.kind is :forbidden
     expect farm.bob.send(Server.family.withdraw(farm.id)) fails e and e.kind is :forbidden
     expect farm.bob.send(Server.family.remove(farm.id, farm.id_of("Bob"))) fails e
+      and e.kind is :forbidden
+    expect farm.bob.send(Server.family.turn_away(farm.id, farm.id_of("Bob"))) fails e
       and e.kind is :forbidden
     farm.bob.send(Server.family.ask_to_join(farm.id))
     farm.bob.send(Server.family.let_in(farm.id, farm.id_of("Bob")))
@@ -62,6 +66,19 @@ test "someone who withdraws just as the builder lets them in ends up outside" {
       })
 
       expect ann.send(Server.houses.mine()).is_empty()
+    })
+  })
+}
+
+test "of letting someone in and turning them away at once, just one is done" {
+  play(() => {
+    simulate(only: [], () => {
+      farm = empty_farm()
+      (cy, cy_id) = (farm.newcomer("Cy"), farm.id_of("Cy"))
+      presses = [Server.family.let_in(farm.id, cy_id), Server.family.turn_away(farm.id, cy_id)]
+      were_done = tasks.map_index(2, i => farm.bob.post_call(presses[i]).status() == 200)
+      is_in = cy.send(Server.family.invitation(farm.id)).standing == :relative
+      expect were_done == [is_in, not is_in]
     })
   })
 }

@@ -33,6 +33,7 @@ type Step =
   | keep(Cousin, JobId, is_out_of_date: Bool)
   | leave_or_ask_to_join(Cousin)
   | withdraw(Cousin)
+  | turn_away(Cousin)
   | remove_or_let_in(Cousin)
   | restart
 
@@ -139,6 +140,7 @@ fn Model.take_step(edit self, farm: Farm, step: Step) {
     :keep(who, id, is_out_of_date) => @keep(farm, who, id, is_out_of_date)
     :leave_or_ask_to_join(who) => @cousins[Int(who)].leave_or_ask_to_join(farm)
     :withdraw(who) => @cousins[Int(who)].withdraw(farm)
+    :turn_away(who) => @cousins[Int(who)].turn_away(farm)
     :remove_or_let_in(who) => @cousins[Int(who)].remove_or_let_in(farm)
     :restart => {
       kill()
@@ -229,6 +231,12 @@ fn ModelCousin.withdraw(edit self, farm: Farm) {
   reply = @client.post_call(Server.family.withdraw(farm.id))
   expect reply.status() == if @seat == :outside { 404 } else { 200 }
   @seat = :outside
+}
+
+fn ModelCousin.turn_away(edit self, farm: Farm) {
+  reply = farm.bob.post_call(Server.family.turn_away(farm.id, @id))
+  expect reply.status() == if @seat == :inside { 400 } else { 200 }
+  if @seat == :waiting { @seat = :outside }
 }
 
 fn ModelCousin.remove_or_let_in(edit self, farm: Farm) {

@@ -21,6 +21,7 @@ pub type Call =
   | delete_house
   | everyone
   | let_in(person_id: Text)
+  | turn_away(person_id: Text)
   | remove_person(person_id: Text)
   | leave
   | list_jobs
@@ -67,6 +68,7 @@ fn send(edit db: State, user: User, house: Text, call: Call) {
     :delete_house => houses.delete(user, edit db, house)
     :everyone => _ = family.everyone(user, db, house)
     :let_in(person_id) => family.let_in(user, edit db, house, person_id)
+    :turn_away(person_id) => family.turn_away(user, edit db, house, person_id)
     :remove_person(person_id) => family.remove(user, edit db, house, person_id)
     :leave => family.leave(user, edit db, house)
     :list_jobs => _ = jobs.list(user, db, house)

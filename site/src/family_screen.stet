@@ -81,7 +81,7 @@ view PersonRow(house_id: Text, person: Person, may_manage: Bool) {
         <button
           class="ghost"
           aria-label="Turn {person.name} away"
-          on.click={await Server.family.remove(house_id, person.id)}
+          on.click={await Server.family.turn_away(house_id, person.id)}
         >
           "Turn away"
         </button>
