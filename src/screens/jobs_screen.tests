@@ -145,3 +145,22 @@ test "a form keeps its typing until it's closed, whatever is changed elsewhere" 
     expect tab.count(css("dialog")) == 0
   })
 }
+
+test "a job or a house that's named only with a direction mark is refused, as a blank one is" {
+  (form, message) = each(
+    (Form.new_job, "Name the job, in up to 60 characters."),
+    (Form.settings, "Enter a name of up to 60 characters."),
+  )
+
+  play(() => {
+    farm = farm_with_jobs()
+    tab = farm.open(farm.bob, "/jobs")
+    tab.click(form.button)
+    tab.type(form.field, "\u{200e}")
+    if form == :new_job { tab.type("Cost", "650") }
+    tab.click("Save")
+    expect tab.is_visible(message) and tab.attribute(form.field, "aria-invalid") == "true"
+    expect farm.bob.send(Server.jobs.list(farm.id)).jobs.size == 5
+    expect farm.bob.send(Server.houses.overview(farm.id)).settings == hill_farm
+  })
+}
