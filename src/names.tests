@@ -1,0 +1,105 @@
+// A name is refused just if there's nothing to see in it, wherever it's given.
+import calls { Edit }
+import server/scenarios { Reply, TestClient, anonymous }
+import ../share/job_details { Details }
+import ../share/job_list { Title }
+import ./account { UserName, joined, signed_in }
+import ./farm { hill_farm }
+import ./houses { HouseName, Settings }
+import ./jobs
+import ./main { play }
+import ./people
+
+table Unseen         | typed: Str {
+  space              | " "
+  wide_space         | "\u{3000}"
+  zero_width         | "\u{200b}"
+  left_to_right      | "\u{200e}"
+  right_to_left      | "\u{200f}"
+  direction_override | "\u{202e}"
+  soft_hyphen        | "\u{ad}"
+  variation_selector | "\u{fe0f}"
+  tag                | "\u{e0041}"
+  hangul_filler      | "\u{3164}"
+  control            | "\u{7}"
+  later_control      | "\u{9b}"
+  blank_braille      | "\u{2800}"
+  annotation_anchor  | "\u{fff9}"
+  lost_picture       | "\u{fffc}"
+  null_notehead      | "\u{1d159}"
+}
+
+table Visible | typed: Str {
+  letter      | "a"
+  digit       | "7"
+  punctuation | "?"
+  hebrew      | "ג"
+  chinese     | "家"
+  emoji       | "🏠"
+  braille     | "⠁"
+}
+
+type Padding = List<Unseen> where 1 <= it.size <= 4
+
+table Way      | refusal: Str {
+  add_job      | "Name the job, in up to 60 characters."
+  rename_job   | "Name the job, in up to 60 characters."
+  start_house  | "Enter a name of up to 60 characters."
+  rename_house | "Enter a name of up to 60 characters."
+  join         | "Enter a name of up to 100 characters."
+  invite       | "Enter a name of up to 100 characters."
+}
+
+// Returns none if the name's type refuses it, as the page then does without making the call.
+fn give_name(bob: TestClient, admin: TestClient, name: Str, way: Way, email: Str) -> Reply? {
+  shed = Details { title: "Shed", cost: 1 }
+  job = Details { title: try Title.of(name), cost: 1 }
+  settings = Settings { ..hill_farm, name: try HouseName.of(name) }
+  person = try UserName.of(name)
+  house = bob.send(Server.houses.start(hill_farm))
+  id = bob.send(Server.jobs.add(house, shed))
+  reply = match way {
+    :add_job => bob.post_call(Server.jobs.add(house, job))
+    :rename_job => bob.post_call(Server.jobs.update(house, id, Edit.of(shed, job)))
+    :start_house => bob.post_call(Server.houses.start(settings))
+    :rename_house => bob.post_call(Server.houses.update(house, Edit.of(hill_farm, settings)))
+    :join => anonymous().post_call(Server.account.join(person, email, "a-password", none))
+    :invite => admin.post_call(Server.people.invite(person, email, :member))
+  }
+
+  bob.send(Server.houses.delete(house))
+  reply
+}
+
+// Each name comes with whether there's anything to see in it.
+fn try_names(names: [(Text, Bool)], ways: [Way]) {
+  play(() => {
+    (bob, admin) = (joined("Bob"), signed_in("admin"))
+    for way in ways {
+      for at, (name, is_visible) in names {
+        reply = give_name(bob, admin, name, way, "{way.name}{at}@example.com")
+        if is_visible {
+          expect reply?.status() == 200
+        } else if reply is some(refused) {
+          expect refused.status() == 400 and refused.text_at("message") == way.refusal
+        }
+      }
+    }
+  })
+}
+
+test "no invisible character makes a name, and any visible one does" with scenarios {
+  names =
+    Unseen.all.map(it => (Text(it.typed), false)) + Visible.all.map(it => (Text(it.typed), true))
+  try_names(names, [each(Way.all)])
+}
+
+test "a mix of invisible characters is refused, unless something visible is among them" (
+  before: Padding,
+  visible: Visible,
+  after: Padding,
+) with scenarios {
+  set_time_limit(2m)
+  (first, last) = (before.map(it => it.typed).join(""), after.map(it => it.typed).join(""))
+  try_names([("{first}{last}", false), ("{first}{visible.typed}{last}", true)], Way.all)
+}
