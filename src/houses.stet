@@ -4,6 +4,7 @@ import server/backend { Tx, User }
 import server/private_rows { Private }
 import ../share/money { Currency, Money }
 import ./access
+import ./names
 import ./state { House, Seat, State }
 
 pub type HouseName = state.HouseName
@@ -48,6 +49,7 @@ export mutation start(user: User, edit db: State, edit tx: Tx, settings: Setting
 
   check_room_for_another(db, user)
   Settings { name, budget, currency } = settings
+  check_name(name)
   id = tx.new_id()
   db.houses.insert(id, Private(id, House { name, budget, currency }))
   db.seats.insert((id, user.id), Seat { standing: :builder })
@@ -63,6 +65,7 @@ export mutation update(
   house = access.viewer(db, user, house_id, :manage).house(db)
   settings = change.over(settings_of(house))
   Settings { name, budget, currency } = settings
+  check_name(name)
   db.save_house(house_id, House { ..house, name, budget, currency })
   settings
 }
@@ -72,6 +75,10 @@ export mutation delete(user: User, edit db: State, house_id: Text) {
   db.houses.remove(house_id)
   _ = db.seats.remove_range(:under(house_id))
   _ = db.ballots.remove_range(:under(house_id))
+}
+
+fn check_name(name: Str) {
+  names.check_visible(name, "Enter a name of up to 60 characters.", "name")
 }
 
 fn settings_of(house: House) -> Settings {

@@ -5,6 +5,7 @@ import server/backend { User }
 import ../share/job_details { Details }
 import ../share/job_list { Job, JobList, has_job, in_building_order }
 import ./access
+import ./names
 import ./state { House, State }
 import ./typical_jobs { typical_jobs }
 
@@ -30,6 +31,7 @@ export mutation add(user: User, edit db: State, house_id: Text, details: Details
   }
 
   var house = access.viewer(db, user, house_id, :manage).house(db)
+  check_title(details.title)
   id = house.jobs.size + house.removed_jobs.size + 1
   if id > max_jobs {
     fail calls.invalid("A house can have {max_jobs} jobs, counting the removed ones.")
@@ -63,6 +65,7 @@ export mutation update(
   var house = access.viewer(db, user, house_id, :manage).house(db)
   saved = house.job(id) else fail calls.not_found("That job has been removed.")
   edited = change.over(Details(saved)).as_job(id)
+  check_title(edited.title)
   put_job(edit house, edited)
   db.save_house(house_id, house)
   Details(edited)
@@ -89,6 +92,11 @@ export mutation put_back(user: User, edit db: State, house_id: Text, id: Int) {
   job = house.removed_jobs.remove(at)
   put_job(edit house, job)
   db.save_house(house_id, house)
+}
+
+// A job that's put back skips this, since it can't be renamed until it's on the list.
+fn check_title(title: Str) {
+  names.check_visible(title, "Name the job, in up to 60 characters.", "title")
 }
 
 // Adds a job to the list, or replaces the one that has its id.

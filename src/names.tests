@@ -1,5 +1,7 @@
 // A name is refused just if there's nothing to see in it, wherever it's given.
 import calls { Edit }
+import server/backend { fake_user }
+import server/private_rows { Private }
 import server/scenarios { Reply, TestClient, anonymous }
 import ../share/job_details { Details }
 import ../share/job_list { Title }
@@ -9,6 +11,7 @@ import ./houses { HouseName, Settings }
 import ./jobs
 import ./main { play }
 import ./people
+import ./state { House, Seat, State }
 
 table Unseen         | typed: Str {
   space              | " "
@@ -102,4 +105,22 @@ test "a mix of invisible characters is refused, unless something visible is amon
   set_time_limit(2m)
   (first, last) = (before.map(it => it.typed).join(""), after.map(it => it.typed).join(""))
   try_names([("{first}{last}", false), ("{first}{visible.typed}{last}", true)], Way.all)
+}
+
+test "a house and a job that were saved with invisible names can be read, put back and renamed" {
+  bob = fake_user("bob")
+  (job, settings) =
+    (Details { title: "\u{200e}", cost: 1 }, Settings { name: "\u{200e}", budget: 5 })
+  house = House { name: settings.name, budget: 5, currency: :pounds, removed_jobs: [job.as_job(1)] }
+  var db = State {}
+  db.houses.put("farm", Private("farm", house))
+  db.seats.put(("farm", "bob"), Seat { standing: :builder })
+  expect houses.overview(bob, db, "farm").settings == settings
+
+  jobs.put_back(bob, edit db, "farm", 1)
+  _ = jobs.add(bob, edit db, "farm", Details { title: "Shed", cost: 1 })
+  _ = jobs.update(bob, edit db, "farm", 1, Edit.of(job, Details { ..job, title: "Roof" }))
+  _ = houses.update(bob, edit db, "farm", Edit.of(settings, hill_farm))
+  expect jobs.list(bob, db, "farm").jobs.map(it => it.title) == ["Roof", "Shed"]
+  expect houses.overview(bob, db, "farm").settings == hill_farm
 }
