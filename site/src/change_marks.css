@@ -1,1 +1,1 @@
-.changed { display: block; font-weight: 500 }
+.changed { font-size: .875rem }

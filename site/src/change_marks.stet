@@ -10,10 +10,10 @@ pub view ChangeMarks(poll: Poll, project: Int, currency: Currency) {
   live outdated = outdated_voters(poll, project)
 
   for at, was in Set.of(@outdated.map(voter => voter.was)).into_list() key at {
-    <small class="warning changed">
+    <div class="warning changed">
       <ChangedSince voters={@outdated.filter(voter => voter.was == was)}/>
       ", when it was "<NameAndCost terms={was} currency={currency}/>"."
-    </small>
+    </div>
   }
 }
 
@@ -22,7 +22,7 @@ pub view ShortChangeMark(poll: Poll, project: Int) {
   live outdated = outdated_voters(poll, project)
 
   if not @outdated.is_empty() {
-    <small class="warning changed"><ChangedSince voters={@outdated}/></small>
+    <div class="warning changed"><ChangedSince voters={@outdated}/></div>
   }
 }
 

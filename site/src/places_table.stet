@@ -15,7 +15,7 @@ pub view PlacesTable(poll: Poll) {
     + poll.voters.map(
       voter => data_table.column(voter.id, voter.name, numeric: true, has_data: false)
     )
-    + [data_table.column("points", "Points")]
+    + [data_table.column("points", "Points", cell_class: "wrap")]
   live rows = List.filled_by(poll.ranking.size, at => Row {
     at,
     id: poll.ranking[at].project.id,
