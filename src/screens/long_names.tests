@@ -1,9 +1,15 @@
 // Every name that's allowed has to wrap or be shortened to fit a phone.
-import test_tabs { css }
-import server/scenarios
-import ../account { joined }
+import test_tabs { BrowserTab, css }
+import server/scenarios { TestClient, anonymous, as_user, checkpoint, wait }
+import ../../share/job_details { Details }
+import ../../share/job_list { Title }
+import ../../share/money { max_money }
+import ../account { UserName, joined, mailed_code, signed_in }
+import ../cottage { add, edit_job }
+import ../family
 import ../farm { Farm, hill_farm }
-import ../houses { Settings }
+import ../houses { HouseName, Settings }
+import ../jobs
 import ../main { play }
 
 with scenarios, test_tabs
@@ -13,7 +19,7 @@ const phone_width = 375
 test "a house name that's one long word fits the header and the plan's heading" {
   play(() => {
     bob = joined("Bob")
-    name: houses.HouseName = "Llanfairpwllgwyngyllgogerychwyrndrobwllllantysiliogogogoch"
+    name: HouseName = "Llanfairpwllgwyngyllgogerychwyrndrobwllllantysiliogogogoch"
     farm = Farm { id: bob.send(Server.houses.start(Settings { ..hill_farm, name })), bob }
     phone = farm.open(bob)
     phone.resize(phone_width, 700)
@@ -24,4 +30,130 @@ test "a house name that's one long word fits the header and the plan's heading" 
 
     expect not phone.overflows_horizontally(css("html, h1"))
   })
+}
+
+// ## Every screen, with every name as long as it can be
+
+table Spelling | filler: Str {
+  one_word     | "W"
+  short_words  | "Wm "
+  wide_signs   | "⸻"
+}
+
+fn Spelling.name(self, initial: Str, length: Int) -> Text {
+  var name = Text(initial)
+  for letter in @filler.repeat(length).chars.list()[..length - 2] { name.push_char(letter) }
+  name + "W"
+}
+
+fn Spelling.title(self, initial: Str) -> Title {
+  Title.of(@name(initial, 60)) else panic("it's within the limit")
+}
+
+fn Spelling.person(self, initial: Str) -> TestClient {
+  name = UserName.of(@name(initial, 100)) else panic("it's within the limit")
+  (login, since) = (initial.repeat(60), checkpoint())
+  email: Text = "{login}@example.com"
+  anonymous().send(Server.account.join(name, email, "a-password", none))
+  joining = Server.account.join(name, email, "a-password", mailed_code(login, since))
+  as_user(initial).with_login(anonymous().post_call(joining))
+}
+
+// The table of places scrolls by itself, but no name may spill out of one of its cells. A heading's
+// sort button has no name in it, and overhangs on purpose.
+const holders = [
+  "html", "dialog", "header", "hgroup", "h1", "h2", "h3", "p", "a", "li", "dd",
+  "th:not(:has(button))", "td", "button", "form", ".card", ".prompt", "[role=alert]",
+  "[role=listbox]",
+]
+
+fn expect_fit(tab: BrowserTab) {
+  wait(1s)
+  for holder in holders {
+    expect not tab.is_visible(css(holder)) or not tab.overflows_horizontally(css(holder))
+  }
+
+  for box in tab.bounding_boxes(css("body, dialog, [role=status], [role=alert]")) {
+    expect box.x >= -1.0 and box.x + box.width <= F64(phone_width) + 1.0
+  }
+}
+
+fn on_a_phone(person: TestClient, address: Str) -> BrowserTab {
+  tab = person.open_tab(address)
+  tab.resize(phone_width, 700)
+  expect_fit(tab)
+  tab
+}
+
+fn press(tab: BrowserTab, target: Str) {
+  tab.click(target)
+  expect_fit(tab)
+}
+
+test "every screen and dialog fits a phone, however long the names are" {
+  set_time_limit(5m)
+  spelling = each(Spelling.all)
+  play(() => {
+    [bob, ann, cy, wes] = ["b", "a", "c", "w"].map(it => spelling.person(it)) else never
+    name = HouseName.of(spelling.name("H", 60)) else panic("it's within the limit")
+    farm = Farm { id: bob.send(Server.houses.start(Settings { name, budget: max_money })), bob }
+    (plan, link): (Text, Text) = ("/houses/{farm.id}", "/join/{farm.id}")
+    _ = on_a_phone(wes, link)
+    for newcomer in [copy ann, copy cy, copy wes] {
+      newcomer.send(Server.family.ask_to_join(farm.id))
+    }
+
+    for initial in ["a", "c"] {
+      farm.bob.send(Server.family.let_in(farm.id, farm.id_of(spelling.name(initial, 100))))
+    }
+
+    _ = on_a_phone(ann, "{plan}/choose")
+
+    // These make a prerequisite, a disagreement, a change, a new project and a removed one.
+    [first, second, third] =
+      ["1", "2", "3"].map(it => add(farm, spelling.title(it), 30_000_000)) else never
+    farm.answer_all(ann, [first, second, third])
+    farm.answer_all(cy, [third, second, first])
+    edit_job(farm, second, was => Details { ..was, title: spelling.title("4"), needs: [first] })
+    _ = add(farm, spelling.title("5"), max_money)
+    farm.bob.send(Server.jobs.remove(farm.id, add(farm, spelling.title("6"), 1)))
+
+    _ = [on_a_phone(wes, link), on_a_phone(wes, "/"), on_a_phone(signed_in("admin"), "/people")]
+    walk_as_relative(on_a_phone(ann, plan), spelling)
+    walk_as_builder(on_a_phone(farm.bob, "{plan}/jobs"), spelling)
+
+    // Only a wider screen has the person's own name in its header.
+    expect not farm.open(ann).overflows_horizontally(css("html, header, nav"))
+  })
+}
+
+fn walk_as_relative(tab: BrowserTab, spelling: Spelling) {
+  press(tab, "Try another budget")
+  tab.type("If the budget were", "1")
+  expect_fit(tab)
+  for target in [
+    "Choose",
+    "Rethink {spelling.title("1")}",
+    "Cancel",
+    "Family",
+    "Leave this house",
+  ] {
+    press(tab, target)
+  }
+}
+
+fn walk_as_builder(tab: BrowserTab, spelling: Spelling) {
+  (needed, needing) = (spelling.title("1"), spelling.title("4"))
+  for target in ["1 removed job", "Edit {needing}"] { press(tab, target) }
+  tab.type("Name of the job", needed)
+  press(tab, "Save")  // This is refused, in words that have the name.
+  tab.press_in("Has to come after", "down")
+  expect_fit(tab)
+  tab.press("escape")
+  for target in ["Cancel", "Remove {needed}", "Remove {needing}", "Change budget", "Delete house"] {
+    press(tab, target)
+  }
+
+  tab.visit(tab.address().replace("/jobs", "/family"))
+  press(tab, "Remove {spelling.name("a", 100)}")
 }
