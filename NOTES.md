@@ -41,6 +41,7 @@ Changes:
 - Money is in whole pounds, euros or dollars, up to 100,000,000. Changing the currency converts nothing.
 - A house has at most 60 jobs, counting removed ones, and 25 people, counting those who are waiting. A person is in at most 100 houses.
 - The name of a job, a house or a person has to have something visible in it. One that was saved without still loads, and such a job can be put back, but an edit of that job or of that house's budget has to give it a name.
+- Every name wraps or is shortened to fit a phone that's 375 pixels wide.
 - Two jobs on a list can't have the same name, or names that differ only in case, in the width of a space or in invisible characters.
 - A job can't be removed while another needs it. A removed job can be put back, once what it needs is on the list.
 - Answers about a job outlast its being renamed, repriced, removed or marked as preparation. So someone who put the roof over the porch, and the porch over the kitchen, isn't asked about the roof and the kitchen when the porch goes.

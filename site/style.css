@@ -9,6 +9,16 @@
   --radius: 10px;
 }
 
+/* A name may be one long word, so any text can break where it has to. */
+body { overflow-wrap: anywhere }
+[role=option], .pin-first th { white-space: normal; overflow-wrap: anywhere }
+
+/* The header has room for one line. */
+.shell > header > .brand { min-width: 0 }
+.shell > header > nav { flex: none }
+.brand span, .own-name { overflow: hidden; white-space: nowrap; text-overflow: ellipsis }
+.own-name { max-width: 10rem }
+
 /* A screen's main column, and a narrower one that goes below it on a small screen. */
 .with-aside { display: grid; grid-template-columns: minmax(0, 1fr); gap: 2.5rem; align-items: start }
 .with-aside:not(:first-of-type) { margin-top: 2rem }

@@ -12,7 +12,7 @@ pub view HouseLayout(house_id: Text, children: view()) at "/houses/{house_id}" i
 
   <div class="shell">
     <header>
-      <a class="brand" href="/"><Icon name={icons.house}/>{@house.settings.name}</a>
+      <a class="brand" href="/"><Icon name={icons.house}/><span>{@house.settings.name}</span></a>
       <nav>
         <a href="/houses/{house_id}" aria-current={if @screen == "" { "page" }}>
           <Icon name={icons.clipboard_list}/>"Plan"

@@ -50,7 +50,7 @@ pub view AccountMenu(name: Str) {
   <div class="row end">
     <menus.Menu class="ghost" aria-label="Your menu">
       view label() {
-        <Avatar name={name}/><span class="wide-only">{name}</span>
+        <Avatar name={name}/><span class="wide-only own-name">{name}</span>
       }
       <menus.MenuLink href="/">"Your houses"</menus.MenuLink>
       <menus.MenuLink href="/account">"Your account"</menus.MenuLink>
