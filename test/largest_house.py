@@ -75,23 +75,45 @@ def answer_all(relative, house, taste):
         relative.call("answers/choose", house_id=house, seen=question, side=side)
 
 
+def reprice_all(builder, house, jobs):
+    for job in jobs:
+        was = {field: value for field, value in job.items() if field != "id"}
+        change = dict(was=was, now={**was, "cost": 1})
+        builder.call("jobs/update", house_id=house, id=job["id"], change=change)
+
+
+def timed_plan(person, house):
+    started = time.monotonic()
+    report = person.call("plan/show", house_id=house)
+    print(f"The plan took {time.monotonic() - started:.3f} s.")
+    return report
+
+
 def main():
     builder = Person("builder")
     house = builder.call("houses/start", settings=dict(name="The Hall", budget=BUDGET))
-    ids = [job["id"] for job in add_jobs(builder, house)]
+    jobs = add_jobs(builder, house)
+    ids = [job["id"] for job in jobs]
     tastes = [random.Random(seed).sample(ids, JOBS) for seed in range(RELATIVES)]
     relatives = [add_relative(builder, house, f"cousin{number}") for number in range(RELATIVES)]
     with ThreadPoolExecutor(6) as pool:
         list(pool.map(answer_all, relatives, [house] * RELATIVES, tastes))
 
-    started = time.monotonic()
-    report = builder.call("plan/show", house_id=house)
-    print(f"The plan took {time.monotonic() - started:.3f} s.")
-
+    report = timed_plan(builder, house)
     points = {id: sum(2 * (JOBS - 1 - taste.index(id)) for taste in tastes) for id in ids}
     affordable = sorted(ids, key=lambda id: (-points[id], id))[:33]
     assert [job["id"] for job in report["plan"]["work"]] == sorted(affordable)
     assert report["plan"]["left"] == 1_000_000
+
+    reprice_all(builder, house, jobs)
+    for job in jobs:
+        seen = dict(title=job["title"], cost=1)
+        relatives[0].call("answers/keep", house_id=house, project=job["id"], seen=seen)
+    voters = timed_plan(builder, house)["poll"]["voters"]
+    assert len(voters) == RELATIVES
+    for voter in voters:
+        old_costs = [change["was"]["cost"] for change in voter["changes"]]
+        assert old_costs == ([] if voter["name"] == "cousin0" else [3_000_000] * JOBS)
 
 
 with open("server.log", "w") as output:
