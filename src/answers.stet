@@ -199,12 +199,16 @@ fn forget(edit db: State, user: User, house_id: Str, is_taken_back: fn(Answer) -
   }
 
   viewer = access.viewer(db, user, house_id, :answer)
-  kept = viewer.answers_of(db, viewer.id).filter(given => not is_taken_back(given))
-  proof preferences.fewer_answers_agree(viewer.answers_of(db, viewer.id), kept)
+  answers = viewer.answers_of(db, viewer.id)
+  kept = answers.filter(given => not is_taken_back(given))
+  proof preferences.fewer_answers_agree(answers, kept)
   save(edit db, viewer, kept)
 }
 
 fn save(edit db: State, viewer: access.Viewer, take answers: List<Answer>) {
+  claim succeeds == Preferences(old answers).is_consistent()
+  claim if succeeds { db.saved_answers(viewer.house_id(), viewer.id) == old answers }
+
   ballot = Ballot.of(answers)
     else fail calls.invalid("Your other answers already put these two the other way round.")
   db.save_ballot(viewer.house_id(), viewer.id, ballot)

@@ -4,7 +4,7 @@ import ../share/funding { Plan }
 import ../share/job_list { Job, JobList }
 import ../share/money { Currency, Money }
 import ./access
-import ./changes { Change, are_the_changes, changes_since }
+import ./changes { Change, are_the_changes, changes_since, is_outdated }
 import ./preferences { Preferences }
 import ./state { House, State }
 import ./tally { Progress, Score }
@@ -39,6 +39,20 @@ export query show(user: User, db: State, house_id: Text) -> Report {
   claim if succeeds and db.saved_house(house_id) is some(saved) {
     result.is_for(saved)
       and result.poll == take_poll(db, access.viewer(db, user, house_id, :see), saved)
+  }
+
+  // No answer counts for a project under a name or cost that its relative hasn't accepted, unless
+  // this says so.
+  claim if succeeds and db.saved_house(house_id) is some(saved) {
+    every voter in result.poll.voters {
+      every answer in db.saved_answers(house_id, voter.id) {
+        every project in saved.projects() {
+          if is_outdated(answer, project) {
+            voter.changes.any(change => change.project == project.id)
+          }
+        }
+      }
+    }
   }
 
   viewer = access.viewer(db, user, house_id, :see)

@@ -21,6 +21,11 @@ pub fn Answer.new(winner: Job, loser: Job) -> Answer {
 }
 
 pub fn Answer.terms_of(self, project: Int) -> Terms? {
+  // The code that finds changes shares this with its claims, so it has its own.
+  claim if project == @winner { result == @winner_terms }
+  claim if project == @loser and @loser != @winner { result == @loser_terms }
+  claim if project != @winner and project != @loser { result is none }
+
   if project == @winner { @winner_terms } else if project == @loser { @loser_terms } else { none }
 }
 
