@@ -145,9 +145,10 @@ export mutation keep(user: User, edit db: State, house_id: Text, project: Int, s
           and job.title == seen.value.title
           and job.cost == seen.value.cost
       })
+
   claim if succeeds {
-    db.saved_answers(house_id, user.id)
-      == (old db).saved_answers(house_id, user.id).map(given => given.accepting(project, seen.value))
+    db.saved_answers(house_id, user.id) == (old db).saved_answers(house_id, user.id)
+      .map(given => given.accepting(project, seen.value))
   }
 
   viewer = access.viewer(db, user, house_id, :answer)
@@ -207,7 +208,9 @@ fn forget(edit db: State, user: User, house_id: Str, is_taken_back: fn(Answer) -
 
 fn save(edit db: State, viewer: access.Viewer, take answers: List<Answer>) {
   claim succeeds == Preferences(old answers).is_consistent()
-  claim if succeeds { db.saved_answers(viewer.house_id(), viewer.id) == old answers }
+  claim if succeeds {
+    db.saved_answers(viewer.house_id(), viewer.id) == old answers
+  }
 
   ballot = Ballot.of(answers)
     else fail calls.invalid("Your other answers already put these two the other way round.")

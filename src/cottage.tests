@@ -1,5 +1,5 @@
-// A house whose Roof, Kitchen and Walls cost just its budget of £30,000. Ann, its only relative, has
-// put Kitchen over Roof, and Roof over Walls.
+// A house whose Roof, Kitchen and Walls cost just its budget of £30,000. Ann, its only relative,
+// has put Kitchen over Roof, and Roof over Walls.
 import calls { Edit }
 import test_tabs { BrowserTab, css }
 import server/scenarios { TestClient }
@@ -35,8 +35,9 @@ pub fn edit_job(farm: Farm, id: Int, change: fn(Details) -> Details) {
 
 // Each line of the family's ranking on the plan's screen, and then the money left.
 pub fn read_plan(tab: BrowserTab) -> List<Text> {
-  [titles, points, outcomes] =
-    [".ranking strong", ".ranking .points", ".outcome .badge"].map(it => tab.texts(css(it))) else never
+  [titles, points, outcomes] = [".ranking strong", ".ranking .points", ".outcome .badge"].map(
+    it => tab.texts(css(it))
+  ) else never
   List.filled_by(titles.size, at => "{titles[at]}, {points[at]}: {outcomes[at]}")
     + [tab.texts(css(".stats dd"))[2]]
 }

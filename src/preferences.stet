@@ -183,7 +183,9 @@ pub proof fn one_more_answer_agrees(earlier: List<Answer>, answer: Answer, answe
 // Taking answers back never makes a contradiction, and nor does changing their terms.
 pub proof fn fewer_answers_agree(answers: List<Answer>, kept: List<Answer>) {
   require every answer in kept {
-    any given in answers { given.winner == answer.winner and given.loser == answer.loser }
+    any given in answers {
+      given.winner == answer.winner and given.loser == answer.loser
+    }
   }
 
   claim if Preferences(answers).is_consistent() { Preferences(kept).is_consistent() }

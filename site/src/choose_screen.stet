@@ -15,7 +15,11 @@ view ChooseScreen(house_id: Text) at "/houses/{house_id}/choose" in HouseLayout 
 
   <title>"Your choices for {@house.settings.name}"</title>
   if not @interview.changes.is_empty() {
-    <ChangeNotices house_id={house_id} changes={@interview.changes} currency={@house.settings.currency}/>
+    <ChangeNotices
+      house_id={house_id}
+      changes={@interview.changes}
+      currency={@house.settings.currency}
+    />
   }
   if @interview.ranking.size < 2 {
     <div class="empty">
