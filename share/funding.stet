@@ -177,3 +177,55 @@ proof fn finds_what_is_unpaid(
     job => is_essential(jobs, job.id, project) and not have_paid_for(earlier, job.id),
   )
 }
+
+// A new job, and whatever is wished for further down, changes none of the first `count` turns.
+pub proof fn keeps_the_first_turns(
+  jobs: JobList,
+  more: JobList,
+  added: Job,
+  wishes: List<Int>,
+  new_wishes: List<Int>,
+  budget: Money,
+  count: Int,
+) {
+  require more == jobs + [added] and 0 <= count <= wishes.size and count <= new_wishes.size
+  require every at in 0..count { new_wishes[at] == wishes[at] and has_job(jobs, wishes[at]) }
+  require every job in jobs { with_prerequisites(jobs, job.id) returns _ }
+  require fund(jobs, wishes, budget) returns _ and fund(more, new_wishes, budget) returns _
+
+  spec before = fund(jobs, wishes, budget).turns
+  spec after = fund(more, new_wishes, budget).turns
+  claim after[..count] == before[..count]
+
+  if count > 0 {
+    keeps_the_first_turns(jobs, more, added, wishes, new_wishes, budget, count - 1)
+    needs_the_same(jobs, more, added, wishes[count - 1], before[..count - 1])
+    prove after[count - 1] == before[count - 1]
+  }
+}
+
+proof fn needs_the_same(jobs: JobList, more: JobList, added: Job, project: Int, earlier: [Turn]) {
+  require more == jobs + [added] and has_job(jobs, project)
+  require with_prerequisites(jobs, project) returns _
+  claim still_to_pay(more, project, earlier) == still_to_pay(jobs, project, earlier)
+
+  // What was enough to build the project still is, and it doesn't have the new job.
+  spec needed = with_prerequisites(jobs, project)
+  prove not has_job(jobs, added.id)
+  prove not needed.has(added.id)
+  prove is_enough_for(more, needed, project)
+  prove not is_essential(more, added.id, project)
+  prove every ids: Set<Int> {
+    if is_enough_for(more, ids, project) { is_enough_for(jobs, ids, project) }
+  }
+
+  prove every job in jobs {
+    is_essential(more, job.id, project) == is_essential(jobs, job.id, project)
+  }
+
+  filter_same(
+    jobs,
+    job => is_essential(more, job.id, project) and not have_paid_for(earlier, job.id),
+    job => is_essential(jobs, job.id, project) and not have_paid_for(earlier, job.id),
+  )
+}

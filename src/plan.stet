@@ -1,7 +1,7 @@
 // The plan that a family's answers add up to.
 import server/backend { User }
 import ../share/funding { Plan }
-import ../share/job_list { Job, JobList }
+import ../share/job_list { Job, JobList, has_job, with_prerequisites }
 import ../share/money { Currency, Money }
 import ./access
 import ./changes { Change, are_the_changes, changes_since, is_outdated }
@@ -206,4 +206,46 @@ fn widest_disputes(ranking: [Score]) -> List<Dispute> {
   disputes.sort_by(dispute => -dispute.gap)
   disputes.truncate(disputes_shown)
   disputes
+}
+
+// Adding a project never pushes a compared one out of the plan, whatever it costs or needs.
+pub proof fn a_new_project_pushes_nothing_out(
+  voters: List<Preferences>,
+  jobs: JobList,
+  more_jobs: JobList,
+  projects: List<Job>,
+  more_projects: List<Job>,
+  added: Job,
+  budget: Money,
+  place: Int,
+) {
+  require more_jobs == jobs + [added] and more_projects == projects + [added]
+  require more_projects.all_distinct(project => project.id)
+  require every project in projects { jobs.has(project) }
+  require tally.is_unasked(voters, more_projects, added.id)
+  require every job in jobs { with_prerequisites(jobs, job.id) returns _ }
+  require tally.rank(voters, projects) returns _ and tally.rank(voters, more_projects) returns _
+
+  spec ranking = tally.rank(voters, projects)
+
+  require 0 <= place < ranking.size and ranking[place].is_compared
+
+  spec wishes = ranking.map(score => score.project.id)
+  spec new_wishes = tally.rank(voters, more_projects).map(score => score.project.id)
+
+  require funding.fund(jobs, wishes, budget) returns _
+  require funding.fund(more_jobs, new_wishes, budget) returns _
+
+  spec before = funding.fund(jobs, wishes, budget)
+  spec after = funding.fund(more_jobs, new_wishes, budget)
+  claim has_job(after.work, wishes[place]) == has_job(before.work, wishes[place])
+
+  tally.keeps_its_place(voters, projects, more_projects, added, place)
+  prove every at, score in ranking {
+    ranking.map(it => it.project)[at] == score.project and projects.has(score.project)
+  }
+
+  funding.keeps_the_first_turns(jobs, more_jobs, added, wishes, new_wishes, budget, place + 1)
+  prove has_job(jobs, wishes[place]) and has_job(more_jobs, wishes[place])
+  prove after.turns[place] == before.turns[place]
 }
