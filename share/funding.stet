@@ -200,7 +200,6 @@ pub proof fn keeps_the_first_turns(
   if count > 0 {
     keeps_the_first_turns(jobs, more, added, wishes, new_wishes, budget, count - 1)
     needs_the_same(jobs, more, added, wishes[count - 1], before[..count - 1])
-    prove after[count - 1] == before[count - 1]
   }
 }
 
@@ -211,17 +210,8 @@ proof fn needs_the_same(jobs: JobList, more: JobList, added: Job, project: Int, 
 
   // What was enough to build the project still is, and it doesn't have the new job.
   spec needed = with_prerequisites(jobs, project)
-  prove not has_job(jobs, added.id)
   prove not needed.has(added.id)
   prove is_enough_for(more, needed, project)
-  prove not is_essential(more, added.id, project)
-  prove every ids: Set<Int> {
-    if is_enough_for(more, ids, project) { is_enough_for(jobs, ids, project) }
-  }
-
-  prove every job in jobs {
-    is_essential(more, job.id, project) == is_essential(jobs, job.id, project)
-  }
 
   filter_same(
     jobs,

@@ -48,7 +48,10 @@ export query mine(user: User, db: State, house_id: Text) -> Interview {
       and every ranked in result.ranking {
         tally.is_place(ranked.place, implied, saved.projects(), ranked.project.id)
       }
-      and are_the_changes(result.changes, db.saved_answers(house_id, user.id), saved.projects())
+  }
+
+  claim if succeeds and db.saved_house(house_id) is some(saved) {
+    are_the_changes(result.changes, db.saved_answers(house_id, user.id), saved.projects())
   }
 
   viewer = access.viewer(db, user, house_id, :answer)

@@ -294,27 +294,6 @@ proof fn gains_a_point_from_each(
     count_above(known, more, project.id) == count_above(known, projects, project.id)
       and count_below(known, more, project.id) == count_below(known, projects, project.id)
   }
-
-  one_more_each(voters, projects, more, project.id)
-}
-
-proof fn one_more_each(voters: [Preferences], projects: List<Job>, more: List<Job>, id: Int) {
-  require more.size == projects.size + 1 and every known in voters {
-    count_above(known, more, id) == count_above(known, projects, id)
-      and count_below(known, more, id) == count_below(known, projects, id)
-  }
-
-  claim voters.sum(
-    known => more.size - 1 + count_below(known, more, id) - count_above(known, more, id)
-  )
-    == voters.size + voters.sum(
-      known => projects.size
-        - 1
-        + count_below(known, projects, id)
-        - count_above(known, projects, id)
-    )
-
-  if voters.size > 0 { one_more_each(voters[..voters.size - 1], projects, more, id) }
 }
 
 proof fn ranks_each_once(voters: List<Preferences>, projects: List<Job>) {
