@@ -61,7 +61,7 @@ Projects that nobody has compared:
 - A house's only project has nothing to be compared with, and shows 0 points.
 
 Projects that changed after someone answered:
-- While a listed project's name or own cost differs from what a relative was shown for any answer of theirs that still stands, their Choose screen gives the old name and cost beside today's, even if they have no questions. If several differ, it gives the oldest. Any difference in a name counts, even one of case.
+- While a listed project's name or own cost differs from what a relative was shown for any answer of theirs that still stands, their Choose screen gives the old name and cost beside today's, even if they have no questions. If several differ, it gives the oldest. Any difference in a name counts, even one of case. An old cost is shown in today's currency.
 - Meanwhile the plan and the table of who put what where mark the project for everyone, and name that relative if they're counted. The plan gives the old name and cost.
 - "Keep my answers" accepts that project as shown, for that relative alone. It's refused if the name or cost has changed again, or the project has left the list. It covers answers from the first release too, so those give a notice from then on.
 - "Ask me again" takes back their answers about the project, as rethinking does, but without asking first. Answering more questions clears nothing.

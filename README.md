@@ -2,6 +2,10 @@
 
 A renovation planner for a family and its builder. The builder lists a house's jobs, their costs, what has to come first, and the budget. Each relative answers either-or questions, which the app turns into their ranking. It adds up the rankings by points, and funds projects from the top down, skipping any that won't fit. Everyone sees the plan, the money left and what they disagree about most, and can try what another budget would buy.
 
+A project that nobody has compared yet comes last, and gets only what's left unless a funded project needs it. If a project's name or own cost changes after someone has answered about it, their answers still count, but the plan says so until they keep those answers or ask to be asked again. **No other change gives a notice,** such as one to a description, a prerequisite, a prerequisite's cost or the currency. Nor do answers that the first release saved.
+
+**The family trusts the builder with who votes.** The builder alone lets people in and removes them, and so could remove a relative who disagrees or let in a second account. A house has room for 25 people, and **those who are waiting to be let in count toward the 25.**
+
 ## Starting it
 
     stet run --watch    # serves it at http://127.0.0.1:8081, and needs Node 22.15 or later
@@ -24,22 +28,27 @@ It needs no settings or data, and prints the mail that it would send. Create an 
 **Points** (src/tally.stet):
 - A relative gives a project two points for each that they put below it, and one for each that's unsettled. So everyone who has answered hands out the same number, for any number of projects.
 - A project's best and worst place for a relative come from how many projects they put above and below it.
-- The ranking has each project once, in order of points, then of cost, then of entry. Of two projects, one that every voter prefers gets more points.
+- The ranking has each project once. Those that some voter has settled against another on the list come first, in order of points, then of cost, then of entry. The rest follow, by cost and then by entry.
+- Of two projects, one that every voter prefers gets more points.
+- Adding a project that no answer is about to the end of the list never pushes a compared project out of the plan, whatever it costs or needs (src/plan.stet). That "Add a job" adds one in just that way is only tested.
 
 **The plan that the server sends** (src/plan.stet):
 - Everyone in a house can get it. It's that funding of that ranking, with the house's saved jobs and budget.
 - It counts each relative who has answered, once and by their own saved answers, and counts nobody else.
+- It lists, for each counted relative, just the projects whose name or cost differs from what's saved with any answer of theirs, with the oldest that differs.
 - Its disagreements are the three widest, or all of them if there are fewer, with the widest first. Each is the most places by which two relatives' rankings are sure to be apart.
 
 **Questions and answers** (src/answers.stet, src/questions.stet and src/preferences.stet):
 - The question that a relative is sent is about two of the house's projects, and no chain of their saved answers settles it. There's always a question while any pair is unsettled, and no preference is made up.
-- A relative's answer is refused just if a job in it has changed, or it contradicts their others. Otherwise it's saved as they gave it, unless it already follows from those.
+- A relative's answer is refused just if a job in it has changed, or it contradicts their others. Otherwise it's saved as they gave it, with the names and costs that they were shown, unless it already follows from those.
+- A relative is sent the same list of changed projects, whether or not they're counted or have finished (src/changes.stet).
+- Keeping their answers is refused just if the project is off the list, or its name or cost isn't what they were shown. Otherwise it saves that name and cost with each of their answers about it, and changes nothing else in their answers.
 - A relative can always undo, rethink or start over, and that takes back just the answers that it should.
-- Withdrawing a request to join leaves that person's answers as they were (src/family.stet).
+- Withdrawing a request to join leaves that person's answers as they were. Turning someone away works just if they haven't been let in, so it never removes a relative (src/family.stet).
 
 **Every change that the server can make,** including one that's added later (src/state.stet):
 - Only a house's builder changes its costs, jobs and budget, lets people in, or removes someone else. Nobody takes the builder's place.
-- A relative's saved answers are changed by nobody else, and by nobody at all while they're outside the house, unless the whole house is deleted.
+- A relative's saved answers, and the names and costs that they've accepted, are changed by nobody else, and by nobody at all while they're outside the house, unless the whole house is deleted.
 - A deleted house leaves no people or answers, and nobody joins a house that doesn't exist.
 
 **Job ids** (`save_house` in src/state.stet, and src/jobs.stet): a house has at most 60 jobs, and an added job never gets an earlier one's id, so it can't inherit that job's answers. The compiler lets a house's row be written only by `save_house`, or as the house is started with no jobs.
@@ -51,7 +60,7 @@ It needs no settings or data, and prints the mail that it would send. Create an 
 
 ### Where the proofs stop
 - They end at what an export returns. Nothing is proved about signing in, sending a reply or the screens.
-- An answer is saved as two job ids. So the builder can't change it, but can change what it's about, by rewriting one of those jobs.
+- An answer holds only the two projects' ids, names and costs. So the builder can still change what one involves or needs, with no notice.
 - They're about the store's rows. What's deleted from those stays in backups, and for a while in the log on disk.
 - They cover the calls that return, and not one that panics or runs out of time.
 - They trust Stet's store, and say nothing of rows that another release saved.
@@ -60,18 +69,20 @@ It needs no settings or data, and prints the mail that it would send. Create an 
 That no job comes before itself or needs one that's missing, that nobody's answers contradict each other, that amounts and texts are within their limits, and that only staff set someone else's name.
 
 ## What's only tested
-- That the screens show what they're sent, and give `fund` the right figures for a trial budget.
+- That the screens show what they're sent, including each notice and mark, and give `fund` the right figures for a trial budget.
+- That every name fits a phone that's 375 pixels wide, in Chromium.
 - That editing, removing and putting back a job, changing the budget, and joining, withdrawing and leaving do what was asked, and are accepted when they should be. src/model.tests compares the whole server with a plain model on generated steps.
-- That jobs have different names, and the limits on people and houses.
+- That jobs have different names, that each new name has something visible in it, and the limits on people and houses.
+- That answers with no names and costs still count, and that rows with an invisible name can still be read and renamed.
 - The count of pairs settled, the list of who has yet to start, the order of equally wide disagreements, and how few questions it takes. Also that a place's range is just the places that the relative could still end up giving.
 - That nothing of a house leaks through any other call, such as the list of someone's houses or another house's plan, and that no reply to a relative shows that someone is waiting. (With a second account, they can find out that a house is full.) src/access.tests plays each scene in two worlds and compares the replies. It doesn't compare timing or mail.
 - Screens that are out of date, people acting at once, lost replies, crashes and restarts.
-- The largest house, with 60 jobs and 24 relatives, on the built server. Its plan takes about 0.2 seconds, or 0.5 if a script has had each relative answer every pair.
+- The largest house, with 60 jobs and 24 relatives, on the built server. Its plan takes about 0.2 seconds, even with every project changed, or 0.5 if a script has had each relative answer every pair.
 
 ## Finding your way
 
 - share/ has the job list and the funding, which the server and the page both run.
-- src/ is the server. state.stet has what's saved and its rules, and access.stet says who may do what. houses, family, jobs, answers and plan export what the page calls. privacy.stet is only there to be proved.
+- src/ is the server. state.stet has what's saved and its rules, access.stet says who may do what, and changes.stet finds what has changed since an answer. houses, family, jobs, answers and plan export what the page calls. privacy.stet is only there to be proved.
 - site/src/ is the page, which starts in app.stet. Its tests are in src/screens/.
 - Anyone can create an account, with a code that's mailed to them. The site's staff and admins only look after accounts, and have no say in a house. Staff invite and disable members. Admins also give roles, and can demote or disable each other.
 
@@ -80,7 +91,7 @@ The page uses Stet's look, data table, dialogs, toasts, menus, tooltips, shortcu
 ## Putting it online
 Stet's pages are experimental, and `stet doc KNOWN.pages` lists their known bugs.
 
-For a hosting service, run `stet release --verify --target x86_64-linux-gnu` and then `stet deploy docker`, which adds a Dockerfile and out/backup. Ship everything in out/, and give it these settings. `stet doc DEPLOY BACKUPS` has the rest.
+For a hosting service, run `stet release --verify --target x86_64-linux-gnu` and then `stet deploy docker`, which adds a Dockerfile and out/backup. Ship everything in out/, and give it these settings. `stet doc DEPLOY BACKUPS` has the rest. Back up before upgrading from the first release, which won't start on answers that this one has saved.
 - HOST=0.0.0.0 serves other machines, and PORT is 8080 by default. HOSTS lists the names that people call it by, separated by commas, such as notes.example.com or a router's nas.lan or nas.fritz.box. The server refuses any other, apart from an address or a local name such as localhost.
 - STET_BEHIND_PROXY=https says that a proxy in front of it handles TLS. With no proxy, as on a local network, set it to `none`. Passwords and cookies then travel unencrypted.
 - DATA is the folder that it saves in, which has to be on a disk that lasts. After the first start, set DATA_THERE=1, so that it won't start empty if that disk is missing. Back it up with `out/backup --from FOLDER --to NEW_FOLDER`, and never with cp.
