@@ -10,18 +10,21 @@ Who may see and do what:
 |-|-|-|
 | A visitor | Nothing | Create an account, and sign in |
 | Anyone who is signed in | The name of a house and of its builder, if they have its link | Start a house, and ask to join one |
-| A relative who has been let in | The house's jobs, costs, budget, plan, people and rankings | Give, keep and take back their own answers, and leave |
-| The house's builder | The same, and the email address of each person who has asked to join | Change the jobs, costs and budget, let people in, remove them, and delete the house |
+| A relative who has been let in | The house's jobs, costs, bookings, budget, plan, people and rankings | Give, keep and take back their own answers, and leave |
+| The house's builder | The same, and the email address of each person who has asked to join | Change the jobs, costs, bookings and budget, let people in, remove them, and delete the house |
 | The site's staff and admins | Everyone's name and email address, but no house that they aren't in | Invite and disable accounts |
 
 The plan:
 - The plan never costs more than the budget.
 - No job is in the plan without everything that has to come before it.
 - Work that several jobs need is paid for once.
-- Projects are funded from the top of the family's ranking down, and one is skipped only if it won't fit, together with the unpaid work that it needs.
+- Booked work stays in the plan until the builder cancels it, whatever anyone answers.
+- Booked work is paid for first. The other projects are funded from the top of the family's ranking down, and one is skipped only if it won't fit, together with the unpaid work that it needs.
+- Booking a job that's in the plan changes neither which jobs are in it nor the money left.
 - Adding a project never pushes a compared project out of the plan.
-- A relative's answers never count for a project under a name or cost that they haven't accepted, unless the plan says so. Answers that were saved without names and costs, by the first release, are excepted.
+- A relative's answers never count for a project under a name or cost that they haven't accepted, unless the plan says so. Answers that were saved without names and costs, by the first release, are excepted. A booked job's cost here is its quote.
 - No job has to come before itself, or needs a job that isn't on the list.
+- All that a booked job needs is booked, and all that a done job needs is done.
 
 The questions:
 - Nobody is asked a comparison that their earlier answers imply.
@@ -32,6 +35,9 @@ Changes:
 - Only a relative can give, keep or take back their own answers. Nobody else can change them, short of deleting the house.
 - The answers of someone who has been removed stay as they are until they're back.
 - Only the builder changes costs, jobs and the budget.
+- Only the builder books, cancels, marks done or gives an actual cost.
+- A booked job stays on the list, with the same name, kind, prerequisites and quote.
+- No change puts the booked work over the budget.
 - Only the builder lets someone in, and a house always keeps its one builder.
 - A job's id is never given to another job, since answers refer to it.
 - A deleted house leaves no people or answers behind.
@@ -45,8 +51,8 @@ Changes:
 - Two jobs on a list can't have the same name, or names that differ only in case, in the width of a space or in invisible characters.
 - A job can't be removed while another needs it. A removed job can be put back, once what it needs is on the list.
 - Answers about a job outlast its being renamed, repriced, removed or marked as preparation. So someone who put the roof over the porch, and the porch over the kitchen, isn't asked about the roof and the kitchen when the porch goes.
-- An answer is refused if either job has changed since the question was shown.
-- Nothing is funded until somebody has answered, unless there's only one project, and so nothing to ask.
+- An answer is refused if either job has changed or been booked since the question was shown, or its other work has.
+- Until somebody has answered, a project gets a turn only if it's the only unbooked one, so that there's nothing to ask.
 - A relative counts as having answered only while their answers settle some pair of the projects that are now on the list.
 - Only the builder sees who is waiting to join. "Turn away" is refused for someone who has already been let in, and only "Remove…", which warns first, removes a relative.
 - A disagreement is the number of places between the relatives who put a project highest and lowest. For someone who hasn't finished, only the gap that's certain counts. The three widest are shown, and a tie goes to the project that's higher in the family's ranking.
@@ -58,13 +64,30 @@ Projects that nobody has compared:
 - A project is *compared* when some counted relative's answers settle it against another project that's now on the list. A removed project that's put back brings its answers with it, and so may be compared at once.
 - Compared projects come first in the family's ranking, by points. The rest follow, cheapest first and then by entry, and show "Not compared yet" in place of points. Trial budgets use the same order.
 - They still take their turn at what's left, are funded as prerequisites, and count as unsettled in the other projects' points.
-- A house's only project has nothing to be compared with, and shows 0 points.
+- Before any answer, a house's only unbooked project has nothing to be compared with, and shows 0 points.
 
 Projects that changed after someone answered:
-- While a listed project's name or own cost differs from what a relative was shown for any answer of theirs that still stands, their Choose screen gives the old name and cost beside today's, even if they have no questions. If several differ, it gives the oldest. Any difference in a name counts, even one of case. An old cost is shown in today's currency.
-- Meanwhile the plan and the table of who put what where mark the project for everyone, and name that relative if they're counted. The plan gives the old name and cost.
+- While an unbooked project's name or own cost differs from what a relative was shown for any answer of theirs that still stands, their Choose screen gives the old name and cost beside today's, even if they have no questions. If several differ, it gives the oldest. Any difference in a name counts, even one of case. An old cost is shown in today's currency.
+- Meanwhile the plan and the table of who put what where mark the project for everyone, and name that relative if they're counted. The plan gives the old name and cost, and goes on marking a project that's booked. An actual cost gives neither a notice nor a mark.
 - "Keep my answers" accepts that project as shown, for that relative alone. It's refused if the name or cost has changed again, or the project has left the list. It covers answers from the first release too, so those give a notice from then on.
 - "Ask me again" takes back their answers about the project, as rethinking does, but without asking first. Answering more questions clears nothing.
+
+Booking:
+- Booking a job books all that it needs. The confirmation lists the jobs that it would book, with their prices, and so leaves out those that are booked already.
+- A job that isn't in the real plan can be booked only as *essential*, with a reason of up to 300 characters that has something visible in it. Only that job carries the reason, and not what's booked with it. A job that's in the plan gets none.
+- An essential booking's confirmation names the projects that it pushes out of the plan, or else says how far over the budget it is.
+- A booking is refused if anything in its confirmation has changed: the jobs, their names or prices, whether the job is in the plan, or what it pushes out.
+- A booked job's description and part of the house can still be edited, even if its name is invisible.
+- An actual cost takes the quote's place in the plan and in every total. It can be given, corrected or cleared, even when the job is done.
+- A job can be marked done once all that it needs is done, and marked not done unless a done job needs it.
+- A booking can be cancelled unless the job is done or a booked job needs it. The job loses its actual cost and reason, and its prerequisites stay booked.
+- A booking, a budget or an actual cost that would put the booked work over the budget is refused, saying by how much. So is clearing an actual cost, if the quote no longer fits. A trial budget that's too small gives the shortfall, and no plan.
+- Once anything is booked, the plan splits the budget into done, booked, planned and left. Its total for actual costs sets those that are under their quotes against those that are over.
+
+Booked projects and the family:
+- They leave the questions, a question's other work, the count of pairs, the rankings on screen and the disagreements. Places are counted among the unbooked projects.
+- Points, who is counted and what's compared are worked out over all listed projects, so booking reorders no ranking. Someone who is counted only for answers about booked projects shows as "0 of 3 pairs", say, and not as "Not started".
+- Answers about them stay saved, are in a relative's count of answers, and can still be undone.
 
 ## Decided by the owner
 - **The builder is whoever starts a house.** One server holds many houses, and a person can be the builder of one and a relative in another. A builder has no vote in their own house.
