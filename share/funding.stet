@@ -1,6 +1,6 @@
 // Spends a budget on the family's projects, from the top down.
 import ./job_list {
-  Job, JobList, has_job, is_complete, is_enough_for, is_essential, is_needed, with_prerequisites,
+  Job, JobList, has_job, is_complete, is_enough_for, is_required, is_needed, with_prerequisites,
 }
 import ./money { Money }
 
@@ -132,7 +132,7 @@ spec fn have_paid_for(turns: [Turn], id: Int) -> Bool {
 spec fn still_to_pay(jobs: [Job], project: Int, earlier: [Turn]) -> [Job] {
   opaque
 
-  jobs.filter(job => is_essential(jobs, job.id, project) and not have_paid_for(earlier, job.id))
+  jobs.filter(job => is_required(jobs, job.id, project) and not have_paid_for(earlier, job.id))
 }
 
 // Whether every set of jobs that has those in `paid`, and gets `project` built, is over the budget.
@@ -166,7 +166,7 @@ proof fn finds_what_is_unpaid(
   needed: Set<Int>,
   paid: Set<Int>,
 ) {
-  require every job in jobs { needed.has(job.id) == is_essential(jobs, job.id, project) }
+  require every job in jobs { needed.has(job.id) == is_required(jobs, job.id, project) }
   require every job in jobs { paid.has(job.id) == have_paid_for(earlier, job.id) }
   claim jobs.filter(job => needed.has(job.id) and not paid.has(job.id))
     == still_to_pay(jobs, project, earlier)
@@ -174,7 +174,7 @@ proof fn finds_what_is_unpaid(
   filter_same(
     jobs,
     job => needed.has(job.id) and not paid.has(job.id),
-    job => is_essential(jobs, job.id, project) and not have_paid_for(earlier, job.id),
+    job => is_required(jobs, job.id, project) and not have_paid_for(earlier, job.id),
   )
 }
 
@@ -215,7 +215,7 @@ proof fn needs_the_same(jobs: JobList, more: JobList, added: Job, project: Int, 
 
   filter_same(
     jobs,
-    job => is_essential(more, job.id, project) and not have_paid_for(earlier, job.id),
-    job => is_essential(jobs, job.id, project) and not have_paid_for(earlier, job.id),
+    job => is_required(more, job.id, project) and not have_paid_for(earlier, job.id),
+    job => is_required(jobs, job.id, project) and not have_paid_for(earlier, job.id),
   )
 }

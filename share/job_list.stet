@@ -85,7 +85,7 @@ pub fn with_prerequisites(jobs: JobList, wanted: Int) -> Set<Int> {
     }
   }
 
-  claim every job in jobs { result.has(job.id) == is_essential(jobs, job.id, wanted) }
+  claim every job in jobs { result.has(job.id) == is_required(jobs, job.id, wanted) }
 
   var ids = Set.of([wanted])
   for job in reverse jobs {
@@ -118,7 +118,7 @@ pub spec fn is_enough_for(jobs: [Job], ids: Set<Int>, wanted: Int) -> Bool {
 
 // Whether `wanted` can't be built without the job `id`. So `id` is that job, or one that it needs,
 // however indirectly.
-pub spec fn is_essential(jobs: [Job], id: Int, wanted: Int) -> Bool {
+pub spec fn is_required(jobs: [Job], id: Int, wanted: Int) -> Bool {
   opaque
 
   every ids: Set<Int> {

@@ -1,7 +1,7 @@
 // A relative's own questions and answers. No export here takes a person's id.
 import calls { Seen }
 import server/backend { User }
-import ../share/job_list { Job, is_essential, with_prerequisites }
+import ../share/job_list { Job, is_required, with_prerequisites }
 import ./access
 import ./changes { Change, are_the_changes, changes_since }
 import ./preferences { Answer, Preferences, Terms }
@@ -232,7 +232,7 @@ spec fn Choice.is_in(self, house: House) -> Bool {
     @prerequisites.has(job)
       == (house.jobs.has(job)
         and job.id != @project.id
-        and is_essential(house.jobs, job.id, @project.id))
+        and is_required(house.jobs, job.id, @project.id))
   }
 }
 
