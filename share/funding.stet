@@ -1,4 +1,4 @@
-// Spends a budget on the family's projects, from the top down.
+// Spends a budget on the booked work, and then on the family's projects, from the top down.
 import ./job_list {
   Job, JobList, has_job, is_complete, is_enough_for, is_required, is_needed, with_prerequisites,
 }
@@ -7,19 +7,20 @@ import ./money { Money }
 // What happened when a project's turn came.
 pub data Turn {
   key project: Int,
-  unpaid: List<Job>,  // the project and what it needs, less whatever earlier turns had paid for
-  available: Int,     // the money that those turns had left
+  // the project and what it needs, less what's booked or earlier turns had paid for
+  unpaid: List<Job>,
+  available: Int,  // the money that those had left
 }
 
 // The screen shows these two, and `fund` shares them with its claims, so they have their own.
 pub fn Turn.price(self) -> Int {
-  claim result == @unpaid.sum(job => job.cost)
+  claim result == @unpaid.sum(job => job.charge())
 
   total_cost(@unpaid)
 }
 
 pub fn Turn.is_funded(self) -> Bool {
-  claim result == (@unpaid.sum(job => job.cost) <= @available)
+  claim result == (@unpaid.sum(job => job.charge()) <= @available)
 
   @price() <= @available
 }
@@ -30,17 +31,31 @@ pub fn Turn.spent(self) -> Int {
 
 pub data Plan {
   turns: List<Turn>,
-  paid: Set<Int>,   // the ids of the jobs that are funded
+  paid: Set<Int>,   // the ids of the jobs that are booked or funded
   work: List<Job>,  // those jobs, in an order that they can be built in
   left: Int,
 }
 
-pub fn total_cost(jobs: [Job]) -> Int { jobs.sum(job => job.cost) }
+pub fn total_cost(jobs: [Job]) -> Int { jobs.sum(job => job.charge()) }
+
+pub fn booked_cost(jobs: [Job]) -> Int {
+  // `fund` and the refusals share this with their claims, so it has its own.
+  claim result == jobs.filter(job => job.booking is not none).sum(job => job.charge())
+
+  total_cost(jobs.filter(job => job.is_booked()))
+}
 
 // `wishes` has the ids of projects, with the family's favorite first.
 pub fn fund(jobs: JobList, wishes: [Int], budget: Money) -> Plan {
+  require booked_cost(jobs) <= budget
+
+  // Booked work is in the plan, whatever is wished for.
+  claim every job in jobs {
+    if job.is_booked() { result.work.has(job) }
+  }
+
   // The plan never costs more than the budget, and the rest of that is left.
-  claim result.work.sum(job => job.cost) + result.left == budget and result.left >= 0
+  claim result.work.sum(job => job.charge()) + result.left == budget and result.left >= 0
 
   // No job is in the plan without what it needs.
   claim every job in result.work {
@@ -52,34 +67,38 @@ pub fn fund(jobs: JobList, wishes: [Int], budget: Money) -> Plan {
     every need in job.needs { has_job(result.work[..at], need) }
   }
 
-  // Shared work is listed once, and is charged to only one project.
+  // Shared work is listed once, and is charged only once, as booked or to one project.
   claim every i, job in result.work {
     every k in 0..i { result.work[k].id != job.id }
   }
 
-  claim result.turns.sum(turn => turn.spent()) == result.work.sum(job => job.cost)
+  claim booked_cost(jobs) + result.turns.sum(turn => turn.spent())
+    == result.work.sum(job => job.charge())
 
-  // Each project has its turn in order, with all the money that those above it didn't spend.
+  // Each project has its turn in order, with all that the booked work and those above it left.
   claim result.turns.size == wishes.size
   claim every at, turn in result.turns {
     turn.project == wishes[at]
-      and turn.available == budget - result.turns[..at].sum(above => above.spent())
+      and turn.available
+        == budget - booked_cost(jobs) - result.turns[..at].sum(above => above.spent())
   }
 
-  // A turn is charged for its project and all that that needs, less what earlier turns paid for.
+  // A turn is charged for its project and all that that needs, less what's booked or paid for.
   claim every at, turn in result.turns {
     turn.unpaid == still_to_pay(jobs, turn.project, result.turns[..at])
   }
 
-  // The plan has just what the funded turns paid for, and has a project just if its turn is funded.
-  claim every job in jobs { result.work.has(job) == have_paid_for(result.turns, job.id) }
+  // The plan has just what's booked and what the funded turns paid for, and has a project just if
+  // its turn is funded.
+  claim every job in jobs { result.work.has(job) == is_paid_for(job, result.turns) }
   claim every turn in result.turns {
     if has_job(jobs, turn.project) { has_job(result.work, turn.project) == turn.is_funded() }
   }
 
-  // Nothing is paid for unless the family wished for it, or something in the plan needs it.
+  // Nothing is paid for unless it's booked, the family wished for it, or something in the plan
+  // needs it.
   claim every job in result.work {
-    wishes.has(job.id) or any other in result.work { other.needs.has(job.id) }
+    job.is_booked() or wishes.has(job.id) or any other in result.work { other.needs.has(job.id) }
   }
 
   // A project is only left out if there's no way to add it to the plan within the budget.
@@ -88,17 +107,24 @@ pub fn fund(jobs: JobList, wishes: [Int], budget: Money) -> Plan {
     result.paid.has(wish) or cannot_be_added(jobs, result.paid, wish, budget)
   }
 
-  var paid = Set<Int>(), turns = List<Turn>(), left: Int = budget
+  var paid = Set.of(jobs.filter(job => job.is_booked()).map(job => job.id))
+  var turns = List<Turn>(), left = budget - booked_cost(jobs)
   for at, project in wishes {
     invariant cost_of(jobs, paid) + left == budget and is_complete(jobs, paid)
-    invariant turns.size == at and left == budget - turns.sum(turn => turn.spent())
+    invariant turns.size == at
+      and left == budget - booked_cost(jobs) - turns.sum(turn => turn.spent())
     invariant every i, turn in turns {
       turn.project == wishes[i]
-        and turn.available == budget - turns[..i].sum(above => above.spent())
+        and turn.available == budget - booked_cost(jobs) - turns[..i].sum(above => above.spent())
     }
 
-    invariant every id in paid { wishes.has(id) or is_needed(jobs, paid, id) }
-    invariant every job in jobs { paid.has(job.id) == have_paid_for(turns, job.id) }
+    invariant every job in jobs {
+      if paid.has(job.id) {
+        job.is_booked() or wishes.has(job.id) or is_needed(jobs, paid, job.id)
+      }
+    }
+
+    invariant every job in jobs { paid.has(job.id) == is_paid_for(job, turns) }
     invariant every i, turn in turns { turn.unpaid == still_to_pay(jobs, turn.project, turns[..i]) }
     invariant every turn in turns {
       if turn.is_funded() {
@@ -125,14 +151,14 @@ pub fn fund(jobs: JobList, wishes: [Int], budget: Money) -> Plan {
   Plan { turns, paid, work: jobs.filter(job => paid.has(job.id)), left }
 }
 
-spec fn have_paid_for(turns: [Turn], id: Int) -> Bool {
-  any turn in turns { turn.is_funded() and has_job(turn.unpaid, id) }
+spec fn is_paid_for(job: Job, turns: [Turn]) -> Bool {
+  job.is_booked() or any turn in turns { turn.is_funded() and has_job(turn.unpaid, job.id) }
 }
 
 spec fn still_to_pay(jobs: [Job], project: Int, earlier: [Turn]) -> [Job] {
   opaque
 
-  jobs.filter(job => is_required(jobs, job.id, project) and not have_paid_for(earlier, job.id))
+  jobs.filter(job => is_required(jobs, job.id, project) and not is_paid_for(job, earlier))
 }
 
 // Whether every set of jobs that has those in `paid`, and gets `project` built, is over the budget.
@@ -147,11 +173,12 @@ spec fn covers(jobs: [Job], more: Set<Int>, fewer: Set<Int>) -> Bool {
 }
 
 spec fn cost_of(jobs: [Job], ids: Set<Int>) -> Int {
-  jobs.filter(job => ids.has(job.id)).sum(job => job.cost)
+  jobs.filter(job => ids.has(job.id)).sum(job => job.charge())
 }
 
 proof fn more_jobs_cost_more(jobs: [Job], paid: Set<Int>, needed: Set<Int>) {
-  spec extra = jobs.filter(job => needed.has(job.id) and not paid.has(job.id)).sum(job => job.cost)
+  spec extra =
+    jobs.filter(job => needed.has(job.id) and not paid.has(job.id)).sum(job => job.charge())
   claim every ids: Set<Int> {
     if covers(jobs, ids, paid) and covers(jobs, ids, needed) {
       cost_of(jobs, ids) >= cost_of(jobs, paid) + extra
@@ -167,14 +194,14 @@ proof fn finds_what_is_unpaid(
   paid: Set<Int>,
 ) {
   require every job in jobs { needed.has(job.id) == is_required(jobs, job.id, project) }
-  require every job in jobs { paid.has(job.id) == have_paid_for(earlier, job.id) }
+  require every job in jobs { paid.has(job.id) == is_paid_for(job, earlier) }
   claim jobs.filter(job => needed.has(job.id) and not paid.has(job.id))
     == still_to_pay(jobs, project, earlier)
 
   filter_same(
     jobs,
     job => needed.has(job.id) and not paid.has(job.id),
-    job => is_required(jobs, job.id, project) and not have_paid_for(earlier, job.id),
+    job => is_required(jobs, job.id, project) and not is_paid_for(job, earlier),
   )
 }
 
@@ -188,7 +215,8 @@ pub proof fn keeps_the_first_turns(
   budget: Money,
   count: Int,
 ) {
-  require more == jobs + [added] and 0 <= count <= wishes.size and count <= new_wishes.size
+  require more == jobs + [added] and not added.is_booked() and booked_cost(jobs) <= budget
+  require 0 <= count <= wishes.size and count <= new_wishes.size
   require every at in 0..count { new_wishes[at] == wishes[at] and has_job(jobs, wishes[at]) }
   require every job in jobs { with_prerequisites(jobs, job.id) returns _ }
   require fund(jobs, wishes, budget) returns _ and fund(more, new_wishes, budget) returns _
@@ -215,7 +243,7 @@ proof fn needs_the_same(jobs: JobList, more: JobList, added: Job, project: Int, 
 
   filter_same(
     jobs,
-    job => is_required(more, job.id, project) and not have_paid_for(earlier, job.id),
-    job => is_required(jobs, job.id, project) and not have_paid_for(earlier, job.id),
+    job => is_required(more, job.id, project) and not is_paid_for(job, earlier),
+    job => is_required(jobs, job.id, project) and not is_paid_for(job, earlier),
   )
 }

@@ -1,4 +1,4 @@
-import ./job_list { job }
+import ./job_list { Booking, job }
 
 const scaffolding = 1
 const roof = 2
@@ -43,6 +43,26 @@ test "nothing is spent with no wishes or no money" {
   expect fund(farm, [porch], 0).work.is_empty()
 }
 
+fn farm_with_roof_booked(actual_cost: Money?) -> JobList {
+  var jobs: List<Job> = copy farm
+  jobs[0].booking = Booking {}
+  jobs[1].booking = Booking { actual_cost }
+  JobList.of(jobs) else panic("the scaffolding is booked too")
+}
+
+test "booked work is paid for first, and a project pays nothing for a booked prerequisite" {
+  jobs = farm_with_roof_booked(none)
+  expect fund(jobs, [], 230).ids() == [scaffolding, roof]
+  plan = fund(jobs, [loft, walls, porch], 310)
+  expect plan.turns.map(turn => turn.price()) == [150, 80, 20]
+  expect plan.ids() == [scaffolding, roof, walls] and plan.left == 0
+}
+
+test "an actual cost takes the place of a quote, even if it's nothing" {
+  expect fund(farm_with_roof_booked(270), [walls, porch], 310).left == 10
+  expect fund(farm_with_roof_booked(0), [], 30).left == 0
+}
+
 // ## Against a plain model
 
 type Small = Int where 0 <= it < 8
@@ -71,20 +91,37 @@ fn add_with_needs(jobs: [Job], id: Int, edit basket: List<Int>) {
 test "the plan is the same as from adding up the whole basket at each turn" (
   drawn: List<DrawnJob>,
   drawn_wishes: List<Small>,
+  drawn_bookings: List<(Small, Small?)>,
   budget: Budget,
 ) {
-  jobs = drawn_jobs(drawn)
+  var jobs = drawn_jobs(drawn), basket = List<Int>(), prices = List<Int>()
+  var costs = jobs.map(it => Int(it.cost))
+  for (id, actual_cost) in drawn_bookings {
+    if id >= jobs.size { continue }
+    var fuller = copy basket, new_costs = copy costs
+    add_with_needs(jobs, id, edit fuller)
+    new_costs[id] = actual_cost else jobs[id].cost
+    if fuller.sum(it => new_costs[it]) > budget { continue }
+    var booked = jobs.map(it => Job {
+      ..it,
+      booking: if fuller.has(it.id) { it.booking else Booking {} } else { none },
+    })
+
+    booked[id].booking = Booking { actual_cost: actual_cost.map(it => Money(it)) }
+    (jobs, basket, costs) =
+      (JobList.of(booked) else panic("its needs are booked"), fuller, new_costs)
+  }
+
   wishes = drawn_wishes.filter(id => id < jobs.size).map(id => Int(id))
-  var basket = List<Int>(), prices = List<Int>()
   for id in wishes {
     var fuller = copy basket
     add_with_needs(jobs, id, edit fuller)
-    prices.push(fuller[basket.size..].sum(it => jobs[it].cost))
-    if fuller.sum(it => jobs[it].cost) <= budget { basket = fuller }
+    prices.push(fuller[basket.size..].sum(it => costs[it]))
+    if fuller.sum(it => costs[it]) <= budget { basket = fuller }
   }
 
   plan = fund(jobs, wishes, budget)
-  expect plan.ids() == basket.sorted()
+  expect plan.ids() == basket.sorted() and plan.left == budget - basket.sum(it => costs[it])
   expect plan.turns.map(turn => turn.price()) == prices
   expect job_list.is_in_building_order(plan.work)
   expect plan.turns.all(turn => turn.is_funded() == basket.has(turn.project))

@@ -6,6 +6,8 @@ pub type Title = Text
 
 pub type Note = Text where it.char_count() <= 300, "Keep the description to 300 characters."
 
+pub type Reason = Text where it.char_count() <= 300, "Give the reason, in up to 300 characters."
+
 // The family ranks the projects. Preparation is only paid for when a project needs it.
 pub type Kind = project | preparation
 
@@ -24,18 +26,45 @@ pub table Area | label: Str {
   outside      | "Outside"
 }
 
+// The builder's commitment to a job. It has a `reason` just if the job was booked as essential.
+pub data Booking { reason: Reason? = none, actual_cost: Money? = none, is_done: Bool = false }
+
 pub data Job {
   key id: Int,
   title: Title,
-  cost: Money,
+  cost: Money,            // its quote, once it's booked
   needs: List<Int> = [],  // the ids of the jobs that have to come directly before it
   kind: Kind = :project,
   area: Area = :other,
   note: Note = "",
+  booking: Booking? = none,
+}
+
+pub fn Job.is_booked(self) -> Bool { @booking is not none }
+pub fn Job.is_done(self) -> Bool { @booking?.is_done == true }
+
+// What the job takes from the budget.
+pub fn Job.charge(self) -> Money {
+  // The funding shares this with its claims, so it has its own.
+  claim match @booking {
+    some(Booking { actual_cost: some(actual), .. }) => result == actual
+    else => result == @cost
+  }
+
+  @booking?.actual_cost else @cost
 }
 
 // Keeping jobs in this order rules out a loop of prerequisites, and one that isn't on the list.
-pub type JobList = List<Job> where is_in_building_order(it)
+pub type JobList = List<Job> where is_in_building_order(it) and is_booked_in_order(it)
+
+// Whether all that a booked job needs is booked, and all that a done job needs is done.
+pub fn is_booked_in_order(jobs: [Job]) -> Bool {
+  jobs.all(job => {
+    not job.is_booked() or jobs.all(other => {
+      not job.needs.has(other.id) or (other.is_booked() and (other.is_done() or not job.is_done()))
+    })
+  })
+}
 
 // Whether each job is listed once, and after everything that it needs.
 pub fn is_in_building_order(jobs: [Job]) -> Bool {

@@ -1,6 +1,6 @@
 // The plan that a family's answers add up to.
 import server/backend { User }
-import ../share/funding { Plan }
+import ../share/funding { Plan, booked_cost }
 import ../share/job_list { Job, JobList, has_job, with_prerequisites }
 import ../share/money { Currency, Money }
 import ./access
@@ -62,15 +62,21 @@ export query show(user: User, db: State, house_id: Text) -> Report {
 
 fn report_on(house: House, take poll: Poll) -> Report {
   // Whatever the family says, it's never shown a plan that it can't pay for or can't build.
-  claim result.plan.work.sum(job => job.cost) <= house.budget
+  claim result.plan.work.sum(job => job.charge()) <= house.budget
   claim every job in result.plan.work {
     house.jobs.has(job)
       and every need in job.needs { result.plan.work.any(other => other.id == need) }
   }
 
+  // Whatever the family says, booked work is in the plan.
+  claim every job in house.jobs {
+    if job.is_booked() { result.plan.work.has(job) }
+  }
+
   // The money left is right, and shared work is listed once and charged once.
-  claim result.plan.left == house.budget - result.plan.work.sum(job => job.cost)
-  claim result.plan.turns.sum(turn => turn.spent()) == result.plan.work.sum(job => job.cost)
+  claim result.plan.left == house.budget - result.plan.work.sum(job => job.charge())
+  claim booked_cost(house.jobs) + result.plan.turns.sum(turn => turn.spent())
+    == result.plan.work.sum(job => job.charge())
   claim every i, job in result.plan.work {
     every k in 0..i { result.plan.work[k].id != job.id }
   }
@@ -220,6 +226,7 @@ pub proof fn a_new_project_pushes_nothing_out(
   place: Int,
 ) {
   require more_jobs == jobs + [added] and more_projects == projects + [added]
+  require not added.is_booked() and booked_cost(jobs) <= budget
   require more_projects.all_distinct(project => project.id)
   require every project in projects { jobs.has(project) }
   require tally.is_unasked(voters, more_projects, added.id)
