@@ -8,3 +8,14 @@ pub table Currency | code: Str | label: Str {
   euros            | "EUR"     | "Euros (€)"
   dollars          | "USD"     | "Dollars ($)"
 }
+
+// For the server's refusals. The page writes amounts in its reader's own way.
+pub fn Currency.written(self, amount: Int) -> Text {
+  sign = match self {
+    :pounds => "£"
+    :euros => "€"
+    :dollars => "$"
+  }
+
+  "{sign}{amount.with_commas()}"
+}

@@ -4,7 +4,7 @@ import server/scenarios { Reply, TestClient, anonymous, checkpoint }
 import server/two_worlds
 import ../share/job_details { Details }
 import ./account { joined, mailed_code, signed_in }
-import ./farm { Farm, empty_farm, farm_with_jobs, hill_farm, kitchen, loft, walls }
+import ./farm { Farm, empty_farm, farm_with_jobs, hill_farm, kitchen, loft, scaffolding, walls }
 import ./houses { Settings }
 import ./jobs
 import ./main { play }
@@ -68,6 +68,7 @@ test "nobody outside a house can tell its jobs, money or answers" with scenarios
     let_in(mill.bob, mill.id, ann, farm.id_of("Ann"))
     outsiders = [lee, rex, farm.newcomer("Wes"), mill.bob, signed_in("admin"), anonymous()]
     question = farm.question_for(ann) else panic("she has answered nothing")
+    booking = farm.booking(walls, "They're bulging")
     _ = worlds.secretly_either(
       owner: ann,
       outsiders: outsiders,
@@ -85,6 +86,7 @@ test "nobody outside a house can tell its jobs, money or answers" with scenarios
 
       _ = outsider.post_call(Server.answers.choose(farm.id, Seen.of(question), :left))
       _ = outsider.post_call(Server.answers.keep(farm.id, kitchen, Seen.of(first_kitchen)))
+      _ = outsider.post_call(booking)
       _ = outsider.post_call(Server.jobs.add(farm.id, Details { title: "Pool", cost: 1 }))
     }
 
@@ -101,12 +103,13 @@ fn reset_a_password(outsider: TestClient) {
 }
 
 // These two differ in the budget, the currency, a cost, which jobs there are and how many, which
-// have been removed, and Ann's answers and how many.
+// have been removed or booked, and Ann's answers and how many.
 fn plan_grandly(farm: Farm, ann: TestClient) -> Reply {
   richer = Settings { ..hill_farm, budget: 90_000, currency: :euros }
   _ = farm.bob.send(Server.houses.update(farm.id, Edit.of(hill_farm, richer)))
   _ = farm.bob.send(farm.reprice_kitchen(22_222))
   _ = farm.bob.send(Server.jobs.add(farm.id, Details { title: "Pool", cost: 777, needs: [walls] }))
+  farm.bob.send(farm.booking(scaffolding, "It's on offer"))
   _ = answer(farm, ann, :left)
   answer(farm, ann, :left)
 }
@@ -155,8 +158,10 @@ fn set_up_users(name: Str) -> Customer {
     (invited("clerk-{name}", :staff), invited("left-{name}", :staff))
   house = set_up_house(user, name)
   let_in(user, house, leaver, leaver_id)
+  (aunt, _) = set_up_relative(user, house, "aunt-{name}")
+  set_up_booking(user, house, name)
   Customer {
-    people: [copy user, set_up_relative(user, house, "aunt-{name}").0],
+    people: [copy user, aunt],
     staff: [copy admin, copy clerk],  // They may see every account.
     staff_only: ["/_calls/people/*"],
     refused: [(signed_out, "/_calls/account/my_name"), (clerk, only_for_admins)],
@@ -174,8 +179,10 @@ fn set_up_family(name: Str) -> Customer {
   builder = joined(name)
   house = set_up_house(builder, name)
   (cousin, cousin_id) = set_up_relative(builder, house, "cousin-{name}")
+  (aunt, _) = set_up_relative(builder, house, "aunt-{name}")
+  set_up_booking(builder, house, name)
   Customer {
-    people: [copy builder, set_up_relative(builder, house, "aunt-{name}").0],
+    people: [copy builder, aunt],
     leavers: [(cousin, builder.new_call(Server.family.remove(house, cousin_id)))],
   }
 }
@@ -209,4 +216,12 @@ fn set_up_house(builder: TestClient, name: Str) -> Text {
   }
 
   house
+}
+
+// A job can only be booked once, so this comes after everyone has been let in.
+fn set_up_booking(builder: TestClient, house: Str, name: Str) {
+  farm = Farm { id: house, bob: copy builder }
+  _ = farm.confirmation(1)
+  barn = builder.send(Server.jobs.add(house, Details { title: "{name} barn", cost: 100 }))
+  builder.send(farm.booking(barn, "{name} insists"))
 }

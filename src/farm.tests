@@ -3,12 +3,15 @@ import calls { Edit, ExportCall, Seen }
 import test_tabs { BrowserTab }
 import server/scenarios { TestClient }
 import ../share/job_details { Details }
+import ../share/job_list { Reason }
 import ../share/money { Money }
 import ./account { joined }
 import ./answers { Question, Side }
+import ./bookings { Confirmation }
 import ./family
 import ./houses { Settings }
 import ./jobs
+import ./plan
 
 pub const hill_farm = Settings { name: "Hill Farm", budget: 30_000 }
 
@@ -48,10 +51,37 @@ pub fn farm_with_jobs() -> Farm {
   farm
 }
 
-pub fn answered_farm() -> Farm {
+pub fn answered_farm() -> Farm { farm_and_family().0 }
+
+// Returns Ann, Cy and Di too.
+pub fn farm_and_family() -> (Farm, [TestClient; 3]) {
   farm = farm_with_jobs()
-  for i, name in ["Ann", "Cy", "Di"] { farm.answer_all(farm.relative(name), farm_tastes[i]) }
-  farm
+  relatives = ["Ann", "Cy", "Di"].map(name => farm.relative(name))
+  for i, relative in relatives { farm.answer_all(relative, farm_tastes[i]) }
+  [ann, cy, di] = relatives else never
+  (farm, [ann, cy, di])
+}
+
+// The same, once Bob has booked the roof and its scaffolding.
+pub fn booked_farm() -> (Farm, [TestClient; 3]) {
+  (farm, relatives) = farm_and_family()
+  farm.bob.send(farm.booking(roof))
+  (farm, relatives)
+}
+
+pub fn Farm.confirmation(self, job: Int) -> Confirmation {
+  @bob.send(Server.bookings.preview(@id, job)) else panic("it's listed, and isn't booked")
+}
+
+// Bob's call to book a job, as its confirmation reads now.
+pub fn Farm.booking(self, job: Int, reason: Reason = "") -> ExportCall<()> {
+  Server.bookings.book(@id, job, Seen.of(@confirmation(job)), reason)
+}
+
+// The ids of the jobs in the plan, and the money left.
+pub fn Farm.funded(self) -> (List<Int>, Int) {
+  report = @bob.send(Server.plan.show(@id))
+  (report.plan.work.map(job => job.id), report.plan.left)
 }
 
 // Bob's call to change the kitchen's first price.

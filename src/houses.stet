@@ -2,6 +2,7 @@
 import calls { Edit }
 import server/backend { Tx, User }
 import server/private_rows { Private }
+import ../share/funding { booked_cost }
 import ../share/money { Currency, Money }
 import ./access
 import ./names
@@ -66,6 +67,12 @@ export mutation update(
   settings = change.over(settings_of(house))
   Settings { name, budget, currency } = settings
   check_name(name)
+  booked = booked_cost(house.jobs)
+  if budget < booked {
+    (short, cost) = (currency.written(booked - budget), currency.written(booked))
+    fail calls.invalid("That's {short} short of the booked work, which costs {cost}.", field: "budget")
+  }
+
   db.save_house(house_id, House { ..house, name, budget, currency })
   settings
 }

@@ -63,9 +63,15 @@ export mutation update(
   change: Edit<Details>,
 ) -> Details {
   var house = access.viewer(db, user, house_id, :manage).house(db)
-  saved = house.job(id) else fail calls.not_found("That job has been removed.")
-  edited = change.over(Details(saved)).as_job(id)
-  check_title(edited.title)
+  saved = house.listed_job(id)
+  var edited = change.over(Details(saved)).as_job(id)
+  if saved.is_booked() {
+    check_same_terms(saved, edited)
+    edited = Job { ..saved, area: edited.area, note: edited.note }
+  } else {
+    check_title(edited.title)
+  }
+
   put_job(edit house, edited)
   db.save_house(house_id, house)
   Details(edited)
@@ -74,6 +80,10 @@ export mutation update(
 export mutation remove(user: User, edit db: State, house_id: Text, id: Int) {
   var house = access.viewer(db, user, house_id, :manage).house(db)
   job = house.job(id) else return
+  if job.is_booked() {
+    fail calls.invalid("“{job.title}” is booked, so it can't be removed.")
+  }
+
   if house.jobs.first_where(other => other.needs.has(id)) is some(other) {
     fail calls.invalid(
       "“{other.title}” needs “{job.title}” first, so change or remove that job before this one."
@@ -94,7 +104,16 @@ export mutation put_back(user: User, edit db: State, house_id: Text, id: Int) {
   db.save_house(house_id, house)
 }
 
-// A job that's put back skips this, since it can't be renamed until it's on the list.
+fn check_same_terms(booked: Job, edited: Job) {
+  if (edited.title, edited.kind, edited.cost) != (booked.title, booked.kind, booked.cost)
+      or Set.of(edited.needs) != Set.of(booked.needs) {
+    fail calls.invalid(
+      "“{booked.title}” is booked, so its name, kind, prerequisites and price are fixed."
+    )
+  }
+}
+
+// A job that's booked or being put back skips this, since it can't be renamed.
 fn check_title(title: Str) {
   names.check_visible(title, "Name the job, in up to 60 characters.", "title")
 }

@@ -56,7 +56,10 @@ export query show(user: User, db: State, house_id: Text) -> Report {
   }
 
   viewer = access.viewer(db, user, house_id, :see)
-  house = viewer.house(db)
+  report_for(db, viewer, viewer.house(db))
+}
+
+pub fn report_for(db: State, viewer: access.Viewer, house: House) -> Report {
   report_on(house, take_poll(db, viewer, house))
 }
 

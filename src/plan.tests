@@ -7,11 +7,6 @@ import ./main { play }
 
 with scenarios
 
-fn funded(farm: Farm) -> (List<Int>, Int) {
-  report = farm.bob.send(Server.plan.show(farm.id))
-  (report.plan.work.map(job => job.id), report.plan.left)
-}
-
 test "everyone is sent the same plan, after answering at the same time" {
   set_time_limit(2m)
   play(() => {
@@ -21,7 +16,7 @@ test "everyone is sent the same plan, after answering at the same time" {
       _ = tasks.map_index(3, i => farm.answer_all(relatives[i], farm_tastes[i]))
     })
 
-    expect funded(farm) == ([scaffolding, roof, walls], 7_000)
+    expect farm.funded() == ([scaffolding, roof, walls], 7_000)
     for relative in relatives {
       report = relative.send(Server.plan.show(farm.id))
       expect report.plan == farm.bob.send(Server.plan.show(farm.id)).plan
@@ -35,14 +30,14 @@ test "the plan follows the costs, and whose answers count" {
   play(() => {
     farm = farm_with_jobs()
     ann = farm.relative("Ann")
-    expect funded(farm) == ([], 30_000)
+    expect farm.funded() == ([], 30_000)
     farm.answer_all(ann, [kitchen, roof, walls, loft])
-    expect funded(farm) == ([scaffolding, kitchen, walls], 8_000)
+    expect farm.funded() == ([scaffolding, kitchen, walls], 8_000)
     _ = farm.bob.send(farm.reprice_kitchen(12_000))
-    expect funded(farm) == ([scaffolding, roof, kitchen], 0)
+    expect farm.funded() == ([scaffolding, roof, kitchen], 0)
     farm.bob.send(Server.family.remove(farm.id, farm.id_of("Ann")))
     ann.send(Server.family.ask_to_join(farm.id))
-    expect funded(farm) == ([], 30_000)
+    expect farm.funded() == ([], 30_000)
   })
 }
 
@@ -50,6 +45,6 @@ test "a house's only project is funded with no questions" {
   play(() => {
     farm = farm_with_jobs()
     for id in [loft, kitchen, walls] { farm.bob.send(Server.jobs.remove(farm.id, id)) }
-    expect funded(farm) == ([scaffolding, roof], 12_000)
+    expect farm.funded() == ([scaffolding, roof], 12_000)
   })
 }

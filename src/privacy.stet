@@ -4,8 +4,10 @@ import calls { CallError, Edit, Seen }
 import server/backend { Tx, User }
 import server/private_rows { Private }
 import ../share/job_details { Details }
+import ../share/job_list { Reason }
 import ./access
 import ./answers { Question, Side }
+import ./bookings { Confirmation }
 import ./family { Invitation }
 import ./houses { Settings }
 import ./jobs
@@ -30,6 +32,8 @@ pub type Call =
   | update_job(id: Int, change: Edit<Details>)
   | remove_job(id: Int)
   | put_back_job(id: Int)
+  | preview_booking(id: Int)
+  | book(id: Int, seen: Seen<Confirmation>, reason: Reason)
   | my_answers
   | choose(seen: Seen<Question>, side: Side)
   | keep(project: Int, seen: Seen<Terms>)
@@ -77,6 +81,8 @@ fn send(edit db: State, user: User, house: Text, call: Call) {
     :update_job(id, change) => _ = jobs.update(user, edit db, house, id, change)
     :remove_job(id) => jobs.remove(user, edit db, house, id)
     :put_back_job(id) => jobs.put_back(user, edit db, house, id)
+    :preview_booking(id) => _ = bookings.preview(user, db, house, id)
+    :book(id, seen, reason) => bookings.book(user, edit db, house, id, seen, reason)
     :my_answers => _ = answers.mine(user, db, house)
     :choose(seen, side) => answers.choose(user, edit db, house, seen, side)
     :keep(project, seen) => answers.keep(user, edit db, house, project, seen)

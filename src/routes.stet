@@ -4,6 +4,7 @@ import server/http
 import ./account
 import ./account_mail
 import ./answers
+import ./bookings
 import ./family
 import ./houses
 import ./jobs
@@ -23,6 +24,7 @@ pub fn config() -> http.Config {
 pub fn add(edit router: backend.Router) {
   account.add_routes(edit router)
   answers.add_routes(edit router)
+  bookings.add_routes(edit router)
   family.add_routes(edit router)
   houses.add_routes(edit router)
   jobs.add_routes(edit router)

@@ -1,9 +1,11 @@
 // What the server saves, and the rules that it follows. Rows are held in memory, and each change is
 // synced to a log on disk before the reply is sent.
+import calls
 import server/members
 import server/private_rows { Private }
 import server/saved_state
 import server/store
+import ../share/funding { booked_cost }
 import ../share/job_list { Job, JobList, has_job }
 import ../share/money { Currency, Money }
 import ./preferences { Answer, Preferences }
@@ -26,6 +28,10 @@ pub data House {
 }
 
 pub fn House.job(self, id: Int) -> Job? { @jobs.first_where(job => job.id == id) }
+
+pub fn House.listed_job(self, id: Int) -> Job {
+  @job(id) else fail calls.not_found("That job has been removed.")
+}
 
 // The jobs that the family ranks, in the order that they were entered.
 pub fn House.projects(self) -> List<Job> {
@@ -99,6 +105,13 @@ pub fn State.save_house(edit self, id: Str, take house: House) {
     some(was) => if was.is_numbered() {
       house.is_numbered() and house.job_count() >= was.job_count()
     }
+  }
+
+  claim succeeds == (booked_cost(old house.jobs) <= old house.budget)
+
+  excess = booked_cost(house.jobs) - house.budget
+  if excess > 0 {
+    fail calls.invalid("That would put the booked work {house.currency.written(excess)} over the budget.")
   }
 
   @houses.put(id, Private(id, house))

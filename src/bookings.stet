@@ -1,0 +1,86 @@
+// The builder books jobs, and follows them until they're done.
+import calls { Seen }
+import server/backend { User }
+import ../share/funding { booked_cost }
+import ../share/job_list { Booking, Job, JobList, Reason, has_job, is_required, with_prerequisites }
+import ./access
+import ./names
+import ./plan
+import ./preferences { Terms }
+import ./state { House, State }
+
+// All that the builder's decision depends on, so a booking is refused if any of it has changed.
+pub data Confirmation {
+  is_essential: Bool,      // whether the job is outside the plan
+  jobs: List<Quote>,       // the job and all that it needs, less what's booked already
+  pushed_out: List<Text>,  // the names of the projects that would leave the plan
+  over_budget: Int,
+}
+
+pub data Quote { key job: Int, terms: Terms }
+
+// Returns none if the job is booked already, or isn't on the list.
+export query preview(user: User, db: State, house_id: Text, id: Int) -> Confirmation? {
+  viewer = access.viewer(db, user, house_id, :manage)
+  house = viewer.house(db)
+  if house.job(id)?.is_booked() != false { return none }
+  confirmation_for(plan.report_for(db, viewer, house), id)
+}
+
+// `reason` is only used if the job is outside the plan.
+export mutation book(
+  user: User,
+  edit db: State,
+  house_id: Text,
+  id: Int,
+  seen: Seen<Confirmation>,
+  reason: Reason,
+) {
+  viewer = access.viewer(db, user, house_id, :manage)
+  house = viewer.house(db)
+  job = house.listed_job(id)
+  if job.is_booked() { fail calls.invalid("“{job.title}” has already been booked.") }
+  now = confirmation_for(plan.report_for(db, viewer, house), id)
+  message = if now.is_essential and not seen.value.is_essential {
+    "“{job.title}” has left the plan, so it wasn't booked."
+  } else {
+    "This booking has changed since you opened it. Have another look."
+  }
+
+  seen.check_unchanged(now, message: message)
+  if now.is_essential {
+    names.check_visible(reason, "Give the reason, in up to 300 characters.", "reason")
+  }
+
+  jobs = with_booked(house.jobs, id, if now.is_essential { reason } else { none })
+  db.save_house(house_id, House { ..house, jobs })
+}
+
+fn confirmation_for(report: plan.Report, id: Int) -> Confirmation {
+  booked = with_booked(report.jobs, id, none)
+  over_budget = max(0, booked_cost(booked) - report.budget)
+  var pushed_out = List<Job>()
+  if over_budget == 0 {
+    after = funding.fund(booked, report.plan.turns.map(turn => turn.project), report.budget)
+    pushed_out = report.plan.work.filter(job => job.kind == :project and not after.paid.has(job.id))
+  }
+
+  needed = with_prerequisites(report.jobs, id)
+  Confirmation {
+    is_essential: not report.plan.paid.has(id),
+    jobs: report.jobs
+      .filter(job => needed.has(job.id) and not job.is_booked())
+      .map(job => Quote { job: job.id, terms: Terms(job) }),
+    pushed_out: pushed_out.map(job => Text(job.title)),
+    over_budget,
+  }
+}
+
+// Books the job `id`, and whatever it needs that isn't booked yet.
+fn with_booked(jobs: JobList, id: Int, reason: Reason?) -> JobList {
+  needed = with_prerequisites(jobs, id)
+  jobs.map(job => {
+    if job.is_booked() or not needed.has(job.id) { return job }
+    Job { ..job, booking: Booking { reason: if job.id == id { reason } else { none } } }
+  })
+}
