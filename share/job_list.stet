@@ -87,6 +87,13 @@ fn can_follow(done: [Job], job: Job) -> Bool {
 
 pub fn has_job(jobs: [Job], id: Int) -> Bool { jobs.any(job => job.id == id) }
 
+pub fn unbooked(jobs: [Job]) -> List<Job> {
+  // The questions and the rankings share this with their claims, so it has its own.
+  claim result == jobs.filter(job => job.booking is none)
+
+  jobs.filter(job => not job.is_booked())
+}
+
 // Moves each job after those that it needs. Returns none if there's no such order.
 pub fn in_building_order(take jobs: List<Job>) -> JobList? {
   claim if result is some(ordered) { is_permutation(ordered, old jobs) }

@@ -1,7 +1,7 @@
 // A relative's own questions and answers. No export here takes a person's id.
 import calls { Seen }
 import server/backend { User }
-import ../share/job_list { Job, is_required, with_prerequisites }
+import ../share/job_list { Job, is_required, unbooked, with_prerequisites }
 import ./access
 import ./changes { Change, are_the_changes, changes_since }
 import ./preferences { Answer, Preferences, Terms }
@@ -9,7 +9,7 @@ import ./questions { next_question }
 import ./state { Ballot, House, State }
 import ./tally { Place, Progress }
 
-// One side of a question, with everything that would have to be done before it.
+// One side of a question, with all the unbooked work that would have to be done before it.
 pub data Choice { project: Job, prerequisites: List<Job> }
 pub data Question { left: Choice, right: Choice }
 pub type Side = left | right
@@ -24,6 +24,7 @@ pub data Interview {
   answer_count: Int,
   latest: GivenAnswer?,
   changes: List<Change>,
+  booked_count: Int,  // how many projects all of that leaves out, apart from the answers
 }
 
 export query mine(user: User, db: State, house_id: Text) -> Interview {
@@ -31,37 +32,38 @@ export query mine(user: User, db: State, house_id: Text) -> Interview {
     == (db.standing(house_id, user.id) == :relative and db.saved_house(house_id) is not none)
 
   // The question is one that the relative's saved answers leave open, and there's always one while
-  // any pair of projects is open.
+  // any pair of unbooked projects is open.
   spec implied = Preferences(db.saved_answers(house_id, user.id))
   claim if succeeds and db.saved_house(house_id) is some(saved) {
     match result.question {
       some(asked) => asked.is_about(saved)
         and not implied.has_settled(asked.left.project.id, asked.right.project.id)
-      none => every first in saved.projects() {
-        every second in saved.projects() { implied.has_settled(first.id, second.id) }
+      none => every first in unbooked(saved.projects()) {
+        every second in unbooked(saved.projects()) { implied.has_settled(first.id, second.id) }
       }
     }
   }
 
   claim if succeeds and db.saved_house(house_id) is some(saved) {
-    is_permutation(result.ranking.map(ranked => ranked.project), saved.projects())
+    is_permutation(result.ranking.map(ranked => ranked.project), unbooked(saved.projects()))
       and every ranked in result.ranking {
-        tally.is_place(ranked.place, implied, saved.projects(), ranked.project.id)
+        tally.is_place(ranked.place, implied, unbooked(saved.projects()), ranked.project.id)
       }
   }
 
   claim if succeeds and db.saved_house(house_id) is some(saved) {
-    are_the_changes(result.changes, db.saved_answers(house_id, user.id), saved.projects())
+    are_the_changes(result.changes, db.saved_answers(house_id, user.id), unbooked(saved.projects()))
   }
 
   viewer = access.viewer(db, user, house_id, :answer)
   (house, answers) = (viewer.house(db), viewer.answers_of(db, viewer.id))
-  (projects, known) = (house.projects(), Preferences(answers))
-  prove every project in projects { has_project(house, project.id) }
+  (listed, known) = (house.projects(), Preferences(answers))
+  projects = unbooked(listed)
+  prove every project in projects { can_ask_about(house, project.id) }
   pair = next_question(known, projects.map(project => project.id))
   Interview {
     question: if pair is some((left, right)) { question_about(house, left, right) } else { none },
-    ranking: tally.rank([known], projects)
+    ranking: tally.rank_unbooked([known], listed)
       .map(score => Ranked { project: score.project, place: score.places[0] }),
     progress: tally.progress(known, projects),
     answer_count: answers.size,
@@ -72,6 +74,7 @@ export query mine(user: User, db: State, house_id: Text) -> Interview {
       loser_title: house.job(answer.loser)?.title else "a removed job",
     }),
     changes: changes_since(answers, projects),
+    booked_count: listed.size - projects.size,
   }
 }
 
@@ -96,7 +99,8 @@ export mutation choose(
       }
   }
 
-  // It's refused only if they aren't a relative, a job has changed, or it contradicts them.
+  // It's refused only if they aren't a relative, a job has changed or been booked, or it
+  // contradicts them.
   claim succeeds
     == ((old db).standing(house_id, user.id) == :relative
       and (old db).saved_house(house_id) is some(saved)
@@ -220,7 +224,7 @@ fn save(edit db: State, viewer: access.Viewer, take answers: List<Answer>) {
   db.save_ballot(viewer.house_id(), viewer.id, ballot)
 }
 
-// Whether this compares two of the house's projects, as they now are.
+// Whether this compares two of the house's unbooked projects, as they now are.
 spec fn Question.is_about(self, house: House) -> Bool {
   @left.project.id != @right.project.id and @left.is_in(house) and @right.is_in(house)
 }
@@ -228,23 +232,29 @@ spec fn Question.is_about(self, house: House) -> Bool {
 spec fn Choice.is_in(self, house: House) -> Bool {
   opaque
 
-  house.jobs.has(@project) and @project.kind == :project and every job: Job {
-    @prerequisites.has(job)
-      == (house.jobs.has(job)
-        and job.id != @project.id
-        and is_required(house.jobs, job.id, @project.id))
-  }
+  house.jobs.has(@project)
+    and @project.kind == :project
+    and not @project.is_booked()
+    and every job: Job {
+      @prerequisites.has(job)
+        == (house.jobs.has(job)
+          and job.id != @project.id
+          and not job.is_booked()
+          and is_required(house.jobs, job.id, @project.id))
+    }
 }
 
-spec fn has_project(house: House, id: Int) -> Bool {
-  any job in house.jobs { job.id == id and job.kind == :project }
+spec fn can_ask_about(house: House, id: Int) -> Bool {
+  any job in house.jobs {
+    job.id == id and job.kind == :project and not job.is_booked()
+  }
 }
 
 fn question_about(house: House, left: Int, right: Int) -> Question? {
   claim match result {
     some(asked) =>
       asked.is_about(house) and asked.left.project.id == left and asked.right.project.id == right
-    none => left == right or not has_project(house, left) or not has_project(house, right)
+    none => left == right or not can_ask_about(house, left) or not can_ask_about(house, right)
   }
 
   if left == right { return none }
@@ -254,11 +264,16 @@ fn question_about(house: House, left: Int, right: Int) -> Question? {
 fn choice(house: House, id: Int) -> Choice? {
   claim match result {
     some(found) => found.project.id == id and found.is_in(house)
-    none => not has_project(house, id)
+    none => not can_ask_about(house, id)
   }
 
   project = try house.job(id)
-  if project.kind != :project { return none }
+  if project.kind != :project or project.is_booked() { return none }
   needed = with_prerequisites(house.jobs, id)
-  Choice { project, prerequisites: house.jobs.filter(job => job.id != id and needed.has(job.id)) }
+  Choice {
+    project,
+    prerequisites: house.jobs.filter(
+      job => job.id != id and needed.has(job.id) and not job.is_booked()
+    ),
+  }
 }

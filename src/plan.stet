@@ -1,7 +1,7 @@
 // The plan that a family's answers add up to.
 import server/backend { User }
 import ../share/funding { Plan, booked_cost }
-import ../share/job_list { Job, JobList, has_job, with_prerequisites }
+import ../share/job_list { Job, JobList, has_job, unbooked, with_prerequisites }
 import ../share/money { Currency, Money }
 import ./access
 import ./changes { Change, are_the_changes, changes_since, is_outdated }
@@ -12,7 +12,7 @@ import ./tally { Progress, Score }
 pub data Relative {
   key id: Text,
   name: Text,
-  progress: Progress,
+  progress: Progress,  // among the unbooked projects
   is_you: Bool,
   changes: List<Change> = [],  // since they answered, if they're counted
 }
@@ -23,7 +23,7 @@ pub data Dispute { score: Score, gap: Int }
 pub data Poll {
   voters: List<Relative>,  // in the same order as each score's places
   yet_to_start: List<Relative>,
-  ranking: List<Score>,  // This is empty until there's an answer to go on.
+  ranking: List<Score>,  // the unbooked projects, once there's an answer to go on
   disputes: List<Dispute>,
 }
 
@@ -118,12 +118,12 @@ fn take_poll(db: State, viewer: access.Viewer, house: House) -> Poll {
         ))
   }
 
-  // The ranking is of all the house's projects, by those relatives' saved answers, in their order.
-  claim if result.voters.is_empty() and house.projects().size > 1 {
+  // The ranking is of the house's projects, by those relatives' saved answers, in their order.
+  claim if result.voters.is_empty() and unbooked(house.projects()).size > 1 {
     result.ranking.is_empty()
   } else {
     any counted: List<Preferences> {
-      result.ranking == tally.rank(counted, house.projects())
+      result.ranking == tally.rank_unbooked(counted, house.projects())
         and counted.size == result.voters.size
         and every i, voter in result.voters {
           identical(counted[i], Preferences(db.saved_answers(viewer.house_id(), voter.id)))
@@ -138,6 +138,7 @@ fn take_poll(db: State, viewer: access.Viewer, house: House) -> Poll {
   claim result.disputes == widest_disputes(result.ranking)
 
   projects = house.projects()
+  open = unbooked(projects)
   var voters = List<Relative>(), yet_to_start = List<Relative>(), tastes = List<Preferences>()
   people = viewer.people(db)
   for at, person in people {
@@ -168,15 +169,14 @@ fn take_poll(db: State, viewer: access.Viewer, house: House) -> Poll {
     if person.standing != :relative { continue }
     answers = viewer.answers_of(db, person.id)
     known = Preferences(answers)
-    progress = tally.progress(known, projects)
     relative = Relative {
       id: person.id,
       name: person.name,
-      progress,
+      progress: tally.progress(known, open),
       is_you: person.id == viewer.id,
     }
 
-    if progress.settled == 0 {
+    if tally.progress(known, projects).settled == 0 {
       yet_to_start.push(relative)
     } else {
       voters.push(Relative { ..relative, changes: changes_since(answers, projects) })
@@ -184,8 +184,8 @@ fn take_poll(db: State, viewer: access.Viewer, house: House) -> Poll {
     }
   }
 
-  is_waiting = voters.is_empty() and projects.size > 1
-  ranking: List<Score> = if is_waiting { [] } else { tally.rank(tastes, projects) }
+  is_waiting = voters.is_empty() and open.size > 1
+  ranking: List<Score> = if is_waiting { [] } else { tally.rank_unbooked(tastes, projects) }
   Poll { voters, yet_to_start, ranking, disputes: widest_disputes(ranking) }
 }
 

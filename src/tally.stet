@@ -1,5 +1,5 @@
 // Combines the relatives' rankings by points, and measures how far apart they are.
-import ../share/job_list { Job }
+import ../share/job_list { Job, unbooked }
 import ./preferences { Preferences }
 
 // The highest and lowest place that a project can still have in someone's ranking, counting from 1.
@@ -121,6 +121,28 @@ pub fn rank(voters: [Preferences], projects: [Job]) -> List<Score> {
   })
 
   scores
+}
+
+// The ranking that's shown. Booked projects leave it, and places are counted without them. But they
+// still count toward the others' points, so booking reorders nothing.
+pub fn rank_unbooked(voters: [Preferences], projects: [Job]) -> List<Score> {
+  spec kept = rank(voters, projects).filter(score => not score.project.is_booked())
+  claim result.size == kept.size
+  claim every at, score in result {
+    score.project == kept[at].project and score.points == kept[at].points and score.is_compared == kept[at].is_compared
+  }
+
+  claim is_permutation(result.map(score => score.project), unbooked(projects))
+  claim every score in result {
+    score.places.size == voters.size
+      and every i, known in voters { is_place(score.places[i], known, unbooked(projects), score.project.id) }
+  }
+
+  open = unbooked(projects)
+  rank(voters, projects).filter(score => not score.project.is_booked()).map(score => Score {
+    ..score,
+    places: voters.map(known => place_of(known, open, score.project.id)),
+  })
 }
 
 spec fn goes_before(first: Score, second: Score) -> Bool {

@@ -24,8 +24,13 @@ view ChooseScreen(house_id: Text) at "/houses/{house_id}/choose" in HouseLayout 
   if @interview.ranking.size < 2 {
     <div class="empty">
       <Icon name={icons.scale}/>
-      <h1>"Nothing to choose between yet"</h1>
-      <p>"Your questions will appear once {@house.builder} has listed two projects."</p>
+      if @interview.booked_count == 0 {
+        <h1>"Nothing to choose between yet"</h1>
+        <p>"Your questions will appear once {@house.builder} has listed two projects."</p>
+      } else {
+        <h1>"Nothing left to choose between"</h1>
+        <p>"A question takes two projects that {@house.builder} hasn't booked."</p>
+      }
     </div>
     return
   }

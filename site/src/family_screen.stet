@@ -48,7 +48,7 @@ view FamilyScreen(house_id: Text) at "/houses/{house_id}/family" in HouseLayout 
     </section>
     <JoiningLink house_id={house_id}/>
   </div>
-  if not @report.poll.voters.is_empty() {
+  if not @report.poll.voters.is_empty() and not @report.poll.ranking.is_empty() {
     <section>
       <hgroup>
         <h2>"Who put what where"</h2>

@@ -3,7 +3,7 @@ import avatar { Avatar }
 import ../../share/funding { total_cost }
 import ../../share/job_list { Job }
 import ../../share/money { Currency }
-import ../../src/plan { Relative }
+import ../../src/plan { Poll }
 import ../../src/tally { Progress }
 import ./farmhouse { Farmhouse }
 import ./wording { price }
@@ -38,18 +38,18 @@ pub view OrderOfWork(work: [Job], currency: Currency) {
   </div>
 }
 
-pub view Turnout(relatives: [Relative]) {
+pub view Turnout(poll: Poll) {
   <div class="card stack">
     <h2>"Who has answered"</h2>
     <ul class="list turnout">
-      for relative in relatives {
+      for at, relative in poll.voters + poll.yet_to_start {
         Progress { settled, pairs } = relative.progress
         <li>
           <Avatar name={relative.name}/>
           <div>{relative.name}</div>
           if settled == pairs {
             <span class="status success">"Finished"</span>
-          } else if settled == 0 {
+          } else if at >= poll.voters.size {
             <span class="status">"Not started"</span>
           } else {
             <span class="status warning">"{settled} of {pairs} pairs"</span>

@@ -49,7 +49,7 @@ pub view FamilyRanking(report: Report, shown: Plan) {
             <strong>{score.project.title}</strong>
             " "
             <span class="points muted">
-              // A house's only project has no voters, and no comparison to wait for.
+              // With no voters this is the only unbooked project, so it has no comparison to wait for.
               if score.is_compared or report.poll.voters.is_empty() {
                 {score.points.with_noun("point", "points")}
               } else {

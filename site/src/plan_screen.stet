@@ -68,7 +68,7 @@ view PlanScreen(house_id: Text) at "/houses/{house_id}" in HouseLayout {
     </div>
     <aside class="stack roomy">
       <OrderOfWork work={@shown.work} currency={@report.currency}/>
-      <Turnout relatives={@poll.voters + @poll.yet_to_start}/>
+      <Turnout poll={@poll}/>
     </aside>
   </div>
 }

@@ -59,8 +59,10 @@ view ChoiceCard(choice: Choice, currency: Currency, keys: shortcuts.Keys, ...but
     <span class="muted note">{@project.note}</span>
     <span class="price">{price(@project.cost, currency)}</span>
     <small class="muted needs">
-      if choice.prerequisites.is_empty() {
+      if @project.needs.is_empty() {
         "Nothing has to come first"
+      } else if choice.prerequisites.is_empty() {
+        "All that has to come first is booked"
       } else {
         "After {price(total_cost(choice.prerequisites), currency)} of other work: {titles(choice.prerequisites)}"
       }
