@@ -3,7 +3,9 @@ import server/access_test { Customer }
 import server/scenarios { Reply, TestClient, anonymous, checkpoint }
 import server/two_worlds
 import ../share/job_details { Details }
+import ../share/job_list { Booking }
 import ./account { joined, mailed_code, signed_in }
+import ./bookings { Outcome }
 import ./farm { Farm, empty_farm, farm_with_jobs, hill_farm, kitchen, loft, scaffolding, walls }
 import ./houses { Settings }
 import ./jobs
@@ -52,6 +54,7 @@ test "only staff can tell what a member's email address is" with scenarios {
   })
 }
 
+const offer = Booking { reason: "It's on offer" }
 const first_kitchen = Terms { title: "Kitchen", cost: 14_000 }
 
 test "nobody outside a house can tell its jobs, money or answers" with scenarios {
@@ -87,6 +90,10 @@ test "nobody outside a house can tell its jobs, money or answers" with scenarios
       _ = outsider.post_call(Server.answers.choose(farm.id, Seen.of(question), :left))
       _ = outsider.post_call(Server.answers.keep(farm.id, kitchen, Seen.of(first_kitchen)))
       _ = outsider.post_call(booking)
+      _ = outsider.post_call(
+        Server.bookings.update(farm.id, scaffolding, Edit.of(Outcome {}, Outcome { is_done: true }))
+      )
+      _ = outsider.post_call(Server.bookings.cancel(farm.id, scaffolding, Seen.of(offer)))
       _ = outsider.post_call(Server.jobs.add(farm.id, Details { title: "Pool", cost: 1 }))
     }
 
@@ -109,7 +116,9 @@ fn plan_grandly(farm: Farm, ann: TestClient) -> Reply {
   _ = farm.bob.send(Server.houses.update(farm.id, Edit.of(hill_farm, richer)))
   _ = farm.bob.send(farm.reprice_kitchen(22_222))
   _ = farm.bob.send(Server.jobs.add(farm.id, Details { title: "Pool", cost: 777, needs: [walls] }))
-  farm.bob.send(farm.booking(scaffolding, "It's on offer"))
+  for id in [scaffolding, walls] { farm.bob.send(farm.booking(id, "It's on offer")) }
+  _ = farm.bob.send(farm.recording(walls, Outcome { actual_cost: 4_444 }))
+  farm.bob.send(farm.cancelling(walls))
   _ = answer(farm, ann, :left)
   answer(farm, ann, :left)
 }
@@ -139,6 +148,9 @@ test "a relative can't tell who is waiting to join, or that anyone is" with scen
 
     _ = answer(farm, ann, :left)
     ann.send(Server.answers.keep(farm.id, kitchen, Seen.of(first_kitchen)))
+    farm.bob.send(farm.booking(walls, "They're bulging"))
+    _ = ann.post_call(farm.recording(walls, Outcome { actual_cost: 1 }))
+    _ = ann.post_call(farm.cancelling(walls))
     reset_a_password(ann)
   })
 }
@@ -224,4 +236,7 @@ fn set_up_booking(builder: TestClient, house: Str, name: Str) {
   _ = farm.confirmation(1)
   barn = builder.send(Server.jobs.add(house, Details { title: "{name} barn", cost: 100 }))
   builder.send(farm.booking(barn, "{name} insists"))
+  _ = builder.send(farm.recording(barn, Outcome { actual_cost: 90 }))
+  builder.send(farm.cancelling(barn))
+  builder.send(farm.booking(barn, "{name} insists again"))
 }

@@ -1,8 +1,9 @@
 // The builder books jobs, and follows them until they're done.
-import calls { Seen }
+import calls { Edit, Seen }
 import server/backend { User }
 import ../share/funding { booked_cost }
 import ../share/job_list { Booking, Job, JobList, Reason, has_job, is_required, with_prerequisites }
+import ../share/money { Money }
 import ./access
 import ./names
 import ./plan
@@ -18,6 +19,9 @@ pub data Confirmation {
 }
 
 pub data Quote { key job: Int, terms: Terms }
+
+// All of a booking that its builder can change.
+pub data Outcome { actual_cost: Money? = none, is_done: Bool = false }
 
 // Returns none if the job is booked already, or isn't on the list.
 export query preview(user: User, db: State, house_id: Text, id: Int) -> Confirmation? {
@@ -52,12 +56,57 @@ export mutation book(
     names.check_visible(reason, "Give the reason, in up to 300 characters.", "reason")
   }
 
-  jobs = with_booked(house.jobs, id, if now.is_essential { reason } else { none })
+  jobs = booked_with_needs(house.jobs, id, if now.is_essential { reason } else { none })
   db.save_house(house_id, House { ..house, jobs })
 }
 
+export mutation update(
+  user: User,
+  edit db: State,
+  house_id: Text,
+  id: Int,
+  change: Edit<Outcome>,
+) -> Outcome {
+  house = access.viewer(db, user, house_id, :manage).house(db)
+  job = house.listed_job(id)
+  booking = job.booking else fail calls.invalid("“{job.title}” isn't booked.")
+  outcome = change.over(Outcome { actual_cost: booking.actual_cost, is_done: booking.is_done })
+  if outcome.is_done {
+    if house.jobs.first_where(it => job.needs.has(it.id) and not it.is_done()) is some(needed) {
+      fail calls.invalid("“{job.title}” needs “{needed.title}”, which isn't done yet.")
+    }
+  } else if house.jobs.first_where(it => it.needs.has(id) and it.is_done()) is some(later) {
+    fail calls.invalid("“{later.title}” is done and needs “{job.title}”, so undo that first.")
+  }
+
+  updated = Booking { ..booking, actual_cost: outcome.actual_cost, is_done: outcome.is_done }
+  db.save_house(house_id, House { ..house, jobs: with_booking(house.jobs, id, updated) })
+  outcome
+}
+
+// This takes what was `seen`, since the job's actual cost and reason are lost.
+export mutation cancel(user: User, edit db: State, house_id: Text, id: Int, seen: Seen<Booking>) {
+  house = access.viewer(db, user, house_id, :manage).house(db)
+  job = house.listed_job(id)
+  booking = job.booking else fail calls.invalid("“{job.title}” isn't booked.")
+  if booking.is_done {
+    fail calls.invalid("“{job.title}” is done, so its booking can't be cancelled.")
+  }
+
+  if house.jobs.first_where(it => it.needs.has(id) and it.is_booked()) is some(later) {
+    fail calls.invalid("“{later.title}” is booked and needs “{job.title}”, so cancel that first.")
+  }
+
+  seen.check_unchanged(booking, message: "This booking has just been changed. Have another look.")
+  db.save_house(house_id, House { ..house, jobs: with_booking(house.jobs, id, none) })
+}
+
+fn with_booking(jobs: [Job], id: Int, booking: Booking?) -> List<Job> {
+  jobs.map(job => if job.id == id { Job { ..job, booking } } else { job })
+}
+
 fn confirmation_for(report: plan.Report, id: Int) -> Confirmation {
-  booked = with_booked(report.jobs, id, none)
+  booked = booked_with_needs(report.jobs, id, none)
   over_budget = max(0, booked_cost(booked) - report.budget)
   var pushed_out = List<Job>()
   if over_budget == 0 {
@@ -77,7 +126,7 @@ fn confirmation_for(report: plan.Report, id: Int) -> Confirmation {
 }
 
 // Books the job `id`, and whatever it needs that isn't booked yet.
-fn with_booked(jobs: JobList, id: Int, reason: Reason?) -> JobList {
+fn booked_with_needs(jobs: JobList, id: Int, reason: Reason?) -> JobList {
   needed = with_prerequisites(jobs, id)
   jobs.map(job => {
     if job.is_booked() or not needed.has(job.id) { return job }

@@ -12,6 +12,7 @@ import ./farm {
 import ./houses { Settings }
 import ./jobs
 import ./main { play }
+import ./plan
 import ./answers
 import ../share/money
 
@@ -195,6 +196,113 @@ test "of a booking and a cut in the budget that can't both hold, one is refused"
         } else {
           ([kitchen], 3_999)
         }
+    })
+  })
+}
+
+// ## Following a booking
+
+const done = Outcome { is_done: true }
+
+test "only the builder gives an actual cost, marks a job done or cancels" {
+  play(() => {
+    (farm, [ann, _, _]) = booked_farm()
+    for other in [ann, farm.newcomer("Wes"), empty_farm("Eve").bob, signed_in("admin")] {
+      for call in [
+        farm.recording(roof, Outcome { actual_cost: 1 }),
+        farm.recording(scaffolding, done),
+      ] {
+        expect other.send(call) fails e and e.kind is :forbidden | :not_found
+      }
+
+      expect other.send(farm.cancelling(roof)) fails e and e.kind is :forbidden | :not_found
+    }
+
+    expect booked(farm) == [(scaffolding, Booking {}), (roof, Booking {})]
+  })
+}
+
+test "the plan follows an actual cost, up to the budget, and nobody gets a notice" {
+  play(() => {
+    (farm, [ann, _, _]) = booked_farm()
+    _ = farm.bob.send(farm.recording(roof, Outcome { actual_cost: 23_000 }))
+    expect farm.funded() == ([scaffolding, roof], 4_000)
+    expect ann.send(Server.answers.mine(farm.id)).changes.is_empty()
+    expect ann.send(Server.plan.show(farm.id)).poll.voters.all(voter => voter.changes.is_empty())
+    expect farm.bob.send(farm.recording(roof, Outcome { actual_cost: 27_001 })) fails e
+      and e.message == "That would put the booked work £1 over the budget."
+    _ = farm.bob.send(farm.recording(roof, Outcome { actual_cost: 27_000 }))
+    expect farm.funded() == ([scaffolding, roof], 0)
+    _ = farm.bob.send(farm.recording(roof, Outcome { actual_cost: 13_000 }))
+    expect farm.funded() == ([scaffolding, roof, kitchen], 0)
+    _ = farm.bob.send(farm.recording(roof, Outcome {}))
+    expect farm.funded() == ([scaffolding, roof, walls], 7_000)
+  })
+}
+
+test "an actual cost can't be cleared once the saving has been booked for something else" {
+  play(() => {
+    (farm, _) = booked_farm()
+    _ = farm.bob.send(farm.recording(roof, Outcome { actual_cost: 13_000 }))
+    farm.bob.send(farm.booking(kitchen))
+    expect farm.bob.send(farm.recording(roof, Outcome {})) fails e
+      and e.message == "That would put the booked work £2,000 over the budget."
+  })
+}
+
+test "jobs are done in building order, and are undone and cancelled in the other" {
+  play(() => {
+    (farm, _) = booked_farm()
+    expect farm.bob.send(farm.cancelling(scaffolding)) fails e
+      and e.message == "“Roof” is booked and needs “Scaffolding”, so cancel that first."
+    expect farm.bob.send(farm.recording(roof, done)) fails e
+      and e.message == "“Roof” needs “Scaffolding”, which isn't done yet."
+    for id in [scaffolding, roof] { _ = farm.bob.send(farm.recording(id, done)) }
+    _ = farm.bob.send(farm.recording(roof, Outcome { ..done, actual_cost: 16_000 }))
+    expect farm.bob.send(farm.recording(scaffolding, Outcome {})) fails e
+      and e.message == "“Roof” is done and needs “Scaffolding”, so undo that first."
+    expect farm.bob.send(farm.cancelling(roof)) fails e
+      and e.message == "“Roof” is done, so its booking can't be cancelled."
+
+    _ = farm.bob.send(farm.recording(roof, Outcome { actual_cost: 16_000 }))
+    farm.bob.send(farm.cancelling(roof))
+    expect booked(farm) == [(scaffolding, Booking { is_done: true })]
+    expect farm.funded() == ([scaffolding, roof, walls], 7_000)
+  })
+}
+
+test "an essential job keeps its reason until it's cancelled" {
+  play(() => {
+    farm = answered_farm()
+    farm.bob.send(farm.booking(kitchen, "We have to eat"))
+    _ = farm.bob.send(farm.recording(kitchen, Outcome { actual_cost: 1 }))
+    expect booked(farm) == [(kitchen, Booking { reason: "We have to eat", actual_cost: 1 })]
+    farm.bob.send(farm.cancelling(kitchen))
+    expect booked(farm).is_empty() and farm.funded() == ([scaffolding, roof, walls], 7_000)
+  })
+}
+
+test "a screen that's out of date can't overwrite or cancel away a new actual cost" {
+  play(() => {
+    (farm, _) = booked_farm()
+    (recording, cancelling) =
+      (farm.recording(roof, Outcome { actual_cost: 1 }), farm.cancelling(roof))
+    _ = farm.bob.send(farm.recording(roof, Outcome { actual_cost: 16_000 }))
+    expect farm.bob.send(recording) fails e and e.code == "changed_elsewhere"
+    expect farm.bob.send(cancelling) fails e and e.code == "changed_elsewhere"
+  })
+}
+
+test "a job isn't booked while what it needs is being cancelled" {
+  set_time_limit(2m)
+  play(() => {
+    farm = answered_farm()
+    farm.bob.send(farm.booking(scaffolding))
+    both = [farm.booking(roof), farm.cancelling(scaffolding)]
+    simulate(only: [], () => {
+      replies = tasks.map_index(2, i => farm.bob.post_call(both[i]))
+      expect replies.count(reply => reply.status() == 200) == 1
+      expect booked(farm).size == if replies[0].status() == 200 { 2 } else { 0 }
     })
   })
 }

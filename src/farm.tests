@@ -3,11 +3,11 @@ import calls { Edit, ExportCall, Seen }
 import test_tabs { BrowserTab }
 import server/scenarios { TestClient }
 import ../share/job_details { Details }
-import ../share/job_list { Reason }
+import ../share/job_list { Booking, Reason }
 import ../share/money { Money }
 import ./account { joined }
 import ./answers { Question, Side }
-import ./bookings { Confirmation }
+import ./bookings { Confirmation, Outcome }
 import ./family
 import ./houses { Settings }
 import ./jobs
@@ -76,6 +76,21 @@ pub fn Farm.confirmation(self, job: Int) -> Confirmation {
 // Bob's call to book a job, as its confirmation reads now.
 pub fn Farm.booking(self, job: Int, reason: Reason = "") -> ExportCall<()> {
   Server.bookings.book(@id, job, Seen.of(@confirmation(job)), reason)
+}
+
+// Bob's call to replace a booked job's actual cost and whether it's done.
+pub fn Farm.recording(self, job: Int, outcome: Outcome) -> ExportCall<Outcome> {
+  Booking { actual_cost, is_done, .. } = @saved_booking(job)
+  Server.bookings.update(@id, job, Edit.of(Outcome { actual_cost, is_done }, outcome))
+}
+
+pub fn Farm.cancelling(self, job: Int) -> ExportCall<()> {
+  Server.bookings.cancel(@id, job, Seen.of(@saved_booking(job)))
+}
+
+fn Farm.saved_booking(self, id: Int) -> Booking {
+  listed = @bob.send(Server.jobs.list(@id)).jobs
+  listed.first_where(job => job.id == id)?.booking else panic("it's booked")
 }
 
 // The ids of the jobs in the plan, and the money left.

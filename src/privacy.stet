@@ -4,7 +4,7 @@ import calls { CallError, Edit, Seen }
 import server/backend { Tx, User }
 import server/private_rows { Private }
 import ../share/job_details { Details }
-import ../share/job_list { Reason }
+import ../share/job_list { Booking, Reason }
 import ./access
 import ./answers { Question, Side }
 import ./bookings { Confirmation }
@@ -34,6 +34,8 @@ pub type Call =
   | put_back_job(id: Int)
   | preview_booking(id: Int)
   | book(id: Int, seen: Seen<Confirmation>, reason: Reason)
+  | update_booking(id: Int, change: Edit<bookings.Outcome>)
+  | cancel_booking(id: Int, seen: Seen<Booking>)
   | my_answers
   | choose(seen: Seen<Question>, side: Side)
   | keep(project: Int, seen: Seen<Terms>)
@@ -83,6 +85,8 @@ fn send(edit db: State, user: User, house: Text, call: Call) {
     :put_back_job(id) => jobs.put_back(user, edit db, house, id)
     :preview_booking(id) => _ = bookings.preview(user, db, house, id)
     :book(id, seen, reason) => bookings.book(user, edit db, house, id, seen, reason)
+    :update_booking(id, change) => _ = bookings.update(user, edit db, house, id, change)
+    :cancel_booking(id, seen) => bookings.cancel(user, edit db, house, id, seen)
     :my_answers => _ = answers.mine(user, db, house)
     :choose(seen, side) => answers.choose(user, edit db, house, seen, side)
     :keep(project, seen) => answers.keep(user, edit db, house, project, seen)
