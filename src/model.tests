@@ -3,8 +3,10 @@
 import calls { Edit, Seen }
 import server/scenarios { TestClient, kill, start }
 import ../share/job_details { Details }
-import ../share/job_list { Kind }
+import ../share/job_list { Booking, Kind }
+import ../share/money { Money }
 import ./answers { Side }
+import ./bookings { Outcome }
 import ./changes { Change }
 import ./family
 import ./farm { Farm, empty_farm, hill_farm }
@@ -18,6 +20,7 @@ import ./preferences { Terms }
 type JobId = Int where 1 <= it <= 7
 type Cost = Int where 0 <= it <= 4
 type Budget = Int where 0 <= it <= 12
+type Pick = Int where 0 <= it <= 5  // one of the booked jobs
 type Cousin = ann | cy | di
 
 type JobEdit = reprice(Cost) | rename(JobId) | mark(Kind) | need(JobId) | need_nothing
@@ -27,6 +30,10 @@ type Step =
   | edit_job(JobId, JobEdit)
   | remove_or_put_back(JobId)
   | set_budget(Budget)
+  | book(JobId, has_reason: Bool)
+  | set_actual_cost(Pick, Cost?)
+  | mark_or_unmark_done(Pick)
+  | cancel(Pick)
   | answer(Cousin, List<Side>)
   | undo(Cousin)
   | rethink(Cousin, JobId)
@@ -39,7 +46,7 @@ type Step =
 
 type Steps = List<Step> where 15 <= it.size <= 40
 
-data ModelJob { details: Details, is_removed: Bool = false }
+data ModelJob { details: Details, is_removed: Bool = false, booking: Booking? = none }
 type Seat = outside | waiting | inside
 type NameAndCost = (Text, Int)
 
@@ -106,7 +113,7 @@ fn Model.take_step(edit self, farm: Farm, step: Step) {
       if job.is_removed {
         expect reply.status() == 404
       } else {
-        @try_job(id, ModelJob { details }, reply)
+        @try_job(id, ModelJob { ..job, details }, reply)
       }
     }
     :remove_or_put_back(id) => {
@@ -121,8 +128,25 @@ fn Model.take_step(edit self, farm: Farm, step: Step) {
     }
     :set_budget(budget) => {
       settings = Settings { ..@settings, budget }
-      _ = farm.bob.send(Server.houses.update(farm.id, Edit.of(@settings, settings)))
-      @settings = settings
+      reply = farm.bob.post_call(Server.houses.update(farm.id, Edit.of(@settings, settings)))
+      expect reply.status() == if @cost(@booked()) <= budget { 200 } else { 400 }
+      if reply.status() == 200 { @settings = settings }
+    }
+    :book(id, has_reason) => @book(farm, id, has_reason)
+    :set_actual_cost(pick, cost) => {
+      (id, booking) = @picked(pick) else return
+      @record(farm, id, Booking { ..booking, actual_cost: cost.map(it => Money(it)) })
+    }
+    :mark_or_unmark_done(pick) => {
+      (id, booking) = @picked(pick) else return
+      @record(farm, id, Booking { ..booking, is_done: not booking.is_done })
+    }
+    :cancel(pick) => {
+      (id, booking) = @picked(pick) else return
+      reply = farm.bob.post_call(farm.cancelling(id))
+      is_free = not booking.is_done and not @booked().any(other => @job(other).needs.has(id))
+      expect reply.status() == if is_free { 200 } else { 400 }
+      if is_free { @jobs[id - 1].booking = none }
     }
     :answer(who, sides) => for side in sides { @cousins[Int(who)].answer(farm, side) }
     :undo(who) => {
@@ -170,7 +194,9 @@ fn Model.try_job(edit self, id: Int, job: ModelJob, reply: scenarios.Reply) {
   before = copy @jobs
   if id > @jobs.size { @jobs.push(job) } else { @jobs[id - 1] = job }
   listed = @listed()
-  makes_sense = listed.all(it => {
+  keeps_its_terms =
+    job.booking is none or (not job.is_removed and job.details == before[id - 1].details)
+  makes_sense = keeps_its_terms and listed.all(it => {
     listed.count(other => @job(other).title == @job(it).title) == 1
       and @job(it).needs.all(need => listed.has(need))
       and not reachable(@needs(), it).has(it)
@@ -178,6 +204,53 @@ fn Model.try_job(edit self, id: Int, job: ModelJob, reply: scenarios.Reply) {
 
   expect reply.status() == if makes_sense { 200 } else { 400 }
   if not makes_sense { @jobs = before }
+}
+
+fn Model.book(edit self, farm: Farm, id: Int, has_reason: Bool) {
+  shown = farm.bob.send(Server.bookings.preview(farm.id, id))
+  expect (shown is not none) == (@listed().has(id) and not @booked().has(id))
+  confirmation = shown else return
+  (before, planned, sent) = (copy @jobs, @planned(), farm.funded())
+  added = @with_needs(id).filter(it => not @booked().has(it))
+  expect confirmation.is_essential == not planned.has(id)
+  expect confirmation.jobs.map(it => (it.job, (Text(it.terms.title), Int(it.terms.cost)))).sorted()
+    == added.map(it => (it, @name_and_cost(it)))
+
+  for it in added { @jobs[it - 1].booking = Booking {} }
+  if not planned.has(id) { @jobs[id - 1].booking = Booking { reason: "It's urgent" } }
+  excess = max(0, @cost(@booked()) - @settings.budget)
+  expect confirmation.over_budget == excess
+  if excess == 0 {
+    lost = @projects().filter(it => planned.has(it) and not @planned().has(it))
+    expect confirmation.pushed_out.sorted() == lost.map(it => Text(@job(it).title)).sorted()
+  }
+
+  reply = farm.bob.post_call(farm.booking(id, if has_reason { "It's urgent" } else { "" }))
+  is_allowed = excess == 0 and (planned.has(id) or has_reason)
+  expect reply.status() == if is_allowed { 200 } else { 400 }
+  if not is_allowed { @jobs = before }
+
+  // Whatever the funding's rules are, booking what's in the plan mustn't change the plan.
+  if planned.has(id) { expect farm.funded() == sent }
+}
+
+fn Model.picked(self, pick: Pick) -> (Int, Booking)? {
+  booked = @booked()
+  id = try booked.get(pick % max(1, booked.size))
+  (id, try @jobs[id - 1].booking)
+}
+
+// This is accepted just if the booked work still fits, and nothing is done before what it needs.
+fn Model.record(edit self, farm: Farm, id: Int, booking: Booking) {
+  before = copy @jobs
+  @jobs[id - 1].booking = booking
+  done = @booked().filter(it => @jobs[it - 1].booking?.is_done == true)
+  is_allowed = @cost(@booked()) <= @settings.budget
+    and done.all(it => @with_needs(it).all(need => done.has(need)))
+  outcome = Outcome { actual_cost: booking.actual_cost, is_done: booking.is_done }
+  expect farm.bob.post_call(farm.recording(id, outcome)).status()
+    == if is_allowed { 200 } else { 400 }
+  if not is_allowed { @jobs = before }
 }
 
 fn Model.keep(edit self, farm: Farm, who: Cousin, id: Int, is_out_of_date: Bool) {
@@ -256,7 +329,16 @@ fn Model.job(self, id: Int) -> Details { @jobs[id - 1].details }
 fn Model.ids(self) -> List<Int> { List.filled_by(@jobs.size, at => at + 1) }
 fn Model.listed(self) -> List<Int> { @ids().filter(id => not @jobs[id - 1].is_removed) }
 fn Model.projects(self) -> List<Int> { @listed().filter(id => @job(id).kind == :project) }
-fn Model.cost(self, ids: [Int]) -> Int { ids.sum(id => @job(id).cost) }
+fn Model.booked(self) -> List<Int> { @ids().filter(id => @jobs[id - 1].booking is not none) }
+fn Model.unbooked(self) -> List<Int> { @projects().filter(id => not @booked().has(id)) }
+
+fn Model.cost(self, ids: [Int]) -> Int {
+  ids.sum(id => @jobs[id - 1].booking?.actual_cost else @job(id).cost)
+}
+
+fn Model.with_needs(self, id: Int) -> List<Int> {
+  @ids().filter(it => it == id or reachable(@needs(), id).has(it))
+}
 
 fn Model.needs(self) -> List<(Int, Int)> {
   @listed().flat_map(id => @job(id).needs.map(need => (id, need)))
@@ -293,6 +375,41 @@ fn Model.compared(self) -> List<Int> {
   }))
 }
 
+fn Model.voters(self) -> List<ModelCousin> {
+  projects = @projects()
+  @cousins.filter(cousin => {
+    cousin.seat == :inside and projects.any(id => projects.any(other => cousin.prefers(id, other)))
+  })
+}
+
+// Each unbooked project that gets a turn, with its points.
+fn Model.ranking(self) -> List<(Int, Int)> {
+  (projects, voters, compared) = (@projects(), @voters(), @compared())
+  scores = @unbooked().map(id => (id, voters.sum(voter => voter.points_for(id, projects))))
+  if voters.is_empty() and scores.size > 1 { return [] }
+  var ranking = scores
+    .filter(((id, _)) => compared.has(id))
+    .sorted_by(((id, points)) => (-points, @job(id).cost, id))
+  ranking.extend(
+    scores.filter(((id, _)) => not compared.has(id)).sorted_by(((id, _)) => (@job(id).cost, id))
+  )
+  ranking
+}
+
+// The jobs in the plan, and the price of each turn.
+fn Model.spend(self) -> (List<Int>, List<Int>) {
+  var basket = @booked(), prices = List<Int>()
+  for (id, _) in @ranking() {
+    fuller = @ids().filter(it => it == id or basket.has(it) or reachable(@needs(), id).has(it))
+    prices.push(@cost(fuller) - @cost(basket))
+    if @cost(fuller) <= @settings.budget { basket = fuller }
+  }
+
+  (basket, prices)
+}
+
+fn Model.planned(self) -> List<Int> { @spend().0 }
+
 fn Model.name_and_cost(self, id: Int) -> NameAndCost { (@job(id).title, @job(id).cost) }
 
 // Each project that has changed for this cousin, with what it was and what it is.
@@ -322,49 +439,36 @@ fn Model.expect_same_jobs(self, farm: Farm) {
   all_jobs = (sheet.jobs + sheet.removed).sorted_by(job => job.id)
   expect sheet.jobs.map(job => job.id).sorted() == @listed()
   expect all_jobs.map(job => (job.id, Details(job))) == @ids().map(id => (id, @job(id)))
+  expect all_jobs.map(job => job.booking) == @jobs.map(job => job.booking)
 }
 
 fn Model.expect_same_report(self, report: Report) {
-  projects = @projects()
-  voters = @cousins.filter(cousin => {
-    cousin.seat == :inside and projects.any(id => projects.any(other => cousin.prefers(id, other)))
-  })
-
+  voters = @voters()
   expect report.poll.voters.map(voter => voter.name) == voters.map(voter => voter.name)
-  for at, voter in voters { @expect_same_changes(report.poll.voters[at].changes, voter) }
+  for at, voter in voters {
+    @expect_same_changes(report.poll.voters[at].changes, voter, @projects())
+  }
+
   expect report.poll.yet_to_start.all(relative => relative.changes.is_empty())
   expect report.poll.yet_to_start.size == @cousins.count(it => it.seat == :inside) - voters.size
 
-  compared = @compared()
-  scores = projects.map(id => (id, voters.sum(voter => voter.points_for(id, projects))))
-  var ranking = scores
-    .filter(((id, _)) => compared.has(id))
-    .sorted_by(((id, points)) => (-points, @job(id).cost, id))
-  ranking.extend(
-    scores.filter(((id, _)) => not compared.has(id)).sorted_by(((id, _)) => (@job(id).cost, id))
-  )
-  if voters.is_empty() and projects.size > 1 { ranking.clear() }
+  (compared, ranking) = (@compared(), @ranking())
   expect report.poll.ranking.map(score => (score.project.id, score.points)) == ranking
   expect report.poll.ranking.all(score => score.is_compared == compared.has(score.project.id))
 
-  var disputes = ranking.map(((id, _)) => (id, gap(voters, id, projects))).filter(it => it.1 > 0)
+  var disputes = ranking.map(((id, _)) => (id, gap(voters, id, @unbooked()))).filter(it => it.1 > 0)
   disputes.sort_by(it => -it.1)
   disputes.truncate(3)
   expect report.poll.disputes.map(dispute => (dispute.score.project.id, dispute.gap)) == disputes
 
-  var basket = List<Int>()
-  for at, (id, _) in ranking {
-    fuller = @ids().filter(it => it == id or basket.has(it) or reachable(@needs(), id).has(it))
-    expect report.plan.turns[at].price() == @cost(fuller) - @cost(basket)
-    if @cost(fuller) <= @settings.budget { basket = fuller }
-  }
-
+  (basket, prices) = @spend()
+  expect report.plan.turns.map(turn => turn.price()) == prices
   expect report.plan.work.map(job => job.id).sorted() == basket
   expect report.plan.left == @settings.budget - @cost(basket)
 }
 
-fn Model.expect_same_changes(self, sent: [Change], cousin: ModelCousin) {
-  expect @changes_for(cousin) == sent.map(
+fn Model.expect_same_changes(self, sent: [Change], cousin: ModelCousin, projects: [Int]) {
+  expect @changes_for(cousin).filter(it => projects.has(it.0)) == sent.map(
     change => (
       change.project,
       (Text(change.was.title), Int(change.was.cost)),
@@ -381,15 +485,23 @@ fn Model.expect_fair_question(self, farm: Farm, cousin: ModelCousin) {
     return
   }
 
-  (interview, projects) = (cousin.client.send(asking), @projects())
+  (interview, projects) = (cousin.client.send(asking), @unbooked())
   open = projects.flat_map(
     id => projects.filter(other => cousin.is_unsure(id, other)).map(other => (id, other))
   )
   expect interview.progress.pairs - interview.progress.settled == open.size / 2
+  expect interview.progress.pairs == projects.size * (projects.size - 1) / 2
+  expect interview.ranking.map(ranked => ranked.project.id).sorted() == projects
   expect interview.latest.map(latest => (latest.winner, latest.loser)) == cousin.answers.last()
-  @expect_same_changes(interview.changes, cousin)
+  @expect_same_changes(interview.changes, cousin, projects)
   match interview.question {
-    some(question) => expect open.has((question.left.project.id, question.right.project.id))
+    some(question) => {
+      expect open.has((question.left.project.id, question.right.project.id))
+      for choice in [question.left, question.right] {
+        expect choice.prerequisites.map(job => job.id).sorted()
+          == reachable(@needs(), choice.project.id).filter(id => not @booked().has(id)).sorted()
+      }
+    }
     none => expect open.is_empty()
   }
 }
