@@ -5,6 +5,7 @@ import ../../share/job_list { Job }
 import ../../share/money { Currency }
 import ../../src/plan { Poll }
 import ../../src/tally { Progress }
+import ./booking_marks { Stage }
 import ./farmhouse { Farmhouse }
 import ./wording { price }
 
@@ -24,9 +25,10 @@ pub view OrderOfWork(work: [Job], currency: Currency) {
           <li>
             <div>
               <span class="title">{job.title}</span>
+              if job.booking is some(booking) { " " <Stage booking={booking}/> }
               if sharers > 1 { <small>"Paid once, shared by {sharers} jobs"</small> }
             </div>
-            <span class="number">{price(job.cost, currency)}</span>
+            <span class="number">{price(job.charge(), currency)}</span>
           </li>
         }
       </ol>

@@ -9,12 +9,12 @@ import ./wording { not_compared, price, titles }
 
 pub view BudgetBar(shown: Plan, currency: Currency) {
   <div class="bar" role="img" aria-label="How the budget is shared among the jobs">
-    for job in shown.work if job.cost > 0 {
+    for job in shown.work if job.charge() > 0 {
       <div
-        style.flex-grow="{job.cost}"
+        style.flex-grow="{job.charge()}"
         style.background-color={color_of(job.area)}
         class.preparation={job.kind == :preparation}
-        data-tip="{job.title}: {price(job.cost, currency)}"
+        data-tip="{job.title}: {price(job.charge(), currency)}"
       >
         <span>{job.title}</span>
       </div>

@@ -1,9 +1,10 @@
 // What the family's answers and its budget add up to.
 import icons { Icon }
-import ../../share/funding { Plan, total_cost }
+import ../../share/funding { Plan, booked_cost, total_cost }
 import ../../share/money { Currency, Money }
 import ../../src/houses
 import ../../src/plan
+import ./booked_work { BookedWork }
 import ./disputes { Disputes }
 import ./house_layout { HouseLayout }
 import ./next_step { NextStep }
@@ -19,10 +20,14 @@ view PlanScreen(house_id: Text) at "/houses/{house_id}" in HouseLayout {
   var is_trying = false
   var trial_budget: Money = 0
   live wishes = @report.plan.turns.map(turn => turn.project)
-  live shown = if @is_trying {
+  live has_bookings = @report.jobs.any(job => job.is_booked())
+  live has_plan = @has_bookings or not @wishes.is_empty()
+  live tried: Plan? = if not @is_trying {
+    @report.plan
+  } else if booked_cost(@report.jobs) <= @trial_budget {
     funding.fund(@report.jobs, @wishes, @trial_budget)
   } else {
-    @report.plan
+    none
   }
 
   <title>"The plan for {@house.settings.name}"</title>
@@ -31,7 +36,7 @@ view PlanScreen(house_id: Text) at "/houses/{house_id}" in HouseLayout {
       <h1>"The plan for {@house.settings.name}"</h1>
       <p>"Funded from the family's favorite down, skipping whatever won't fit."</p>
     </hgroup>
-    if not @is_trying and not @wishes.is_empty() {
+    if not @is_trying and @has_plan {
       <button class="no-print" on.click={(@is_trying, @trial_budget) = (true, @report.budget)}>
         <Icon name={icons.sliders_horizontal}/>"Try another budget"
       </button>
@@ -44,14 +49,15 @@ view PlanScreen(house_id: Text) at "/houses/{house_id}" in HouseLayout {
     <WhatIf
       budget={edit @trial_budget}
       report={@report}
-      shown={@shown}
+      shown={@tried}
       on.close={@is_trying = false}
     />
   } else {
     <NextStep house_id={house_id} house={@house} report={@report}/>
   }
-  <Totals shown={@shown} currency={@report.currency}/>
-  if @poll.ranking.is_empty() {
+  shown = @tried else return
+  <Totals shown={shown} currency={@report.currency}/>
+  if not @has_plan {
     <div class="empty">
       <Icon name={icons.clipboard_list}/>
       <h2>"No plan yet"</h2>
@@ -60,25 +66,38 @@ view PlanScreen(house_id: Text) at "/houses/{house_id}" in HouseLayout {
     return
   }
 
-  <BudgetBar shown={@shown} currency={@report.currency}/>
+  <BudgetBar shown={shown} currency={@report.currency}/>
   <div class="with-aside">
     <div class="stack roomy">
-      <FamilyRanking report={@report} shown={@shown}/>
-      <Disputes poll={@poll}/>
+      if @has_bookings { <BookedWork report={@report}/> }
+      if not @poll.ranking.is_empty() {
+        <FamilyRanking report={@report} shown={shown}/>
+        <Disputes poll={@poll}/>
+      } else if @report.jobs.any(job => job.kind == :project and not job.is_booked()) {
+        <p class="empty">"The rest of the plan will take shape with the family's first answer."</p>
+      }
     </div>
     <aside class="stack roomy">
-      <OrderOfWork work={@shown.work} currency={@report.currency}/>
-      <Turnout poll={@poll}/>
+      <OrderOfWork work={shown.work} currency={@report.currency}/>
+      if not @poll.ranking.is_empty() { <Turnout poll={@poll}/> }
     </aside>
   </div>
 }
 
 view Totals(shown: Plan, currency: Currency) {
   live spent = total_cost(shown.work)
+  live booked = booked_cost(shown.work)
+  live done = total_cost(shown.work.filter(job => job.is_done()))
 
   <dl class="stats">
     <div><dt>"Budget"</dt><dd>{price(@spent + shown.left, currency)}</dd></div>
-    <div><dt>"The plan costs"</dt><dd>{price(@spent, currency)}</dd></div>
+    if shown.work.any(job => job.is_booked()) {
+      <div><dt>"Done"</dt><dd>{price(@done, currency)}</dd></div>
+      <div><dt>"Booked, not done"</dt><dd>{price(@booked - @done, currency)}</dd></div>
+      <div><dt>"Planned"</dt><dd>{price(@spent - @booked, currency)}</dd></div>
+    } else {
+      <div><dt>"The plan costs"</dt><dd>{price(@spent, currency)}</dd></div>
+    }
     <div><dt>"Money left"</dt><dd class="success">{price(shown.left, currency)}</dd></div>
   </dl>
 }

@@ -8,6 +8,12 @@ pub fn price(amount: Int, currency: Currency) -> Text {
   locale.money(amount, currency.code, decimals: 0)
 }
 
+// How an actual cost compares with a quote, given how much more it is.
+pub fn over_or_under(excess: Int, currency: Currency) -> Text {
+  if excess == 0 { return "the same as" }
+  if excess > 0 { "{price(excess, currency)} over" } else { "{price(-excess, currency)} under" }
+}
+
 pub fn titles(jobs: [Job]) -> Text { jobs.map(job => Text(job.title)).join(", ") }
 
 pub const not_compared = "Not compared yet"

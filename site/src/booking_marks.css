@@ -1,0 +1,3 @@
+small { display: block; font-weight: 400 }
+.essential span { font-weight: 600 }
+.stage { white-space: nowrap }
