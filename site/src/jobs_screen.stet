@@ -2,9 +2,10 @@
 import icons { Icon }
 import widgets/toasts
 import ../../share/funding { total_cost }
-import ../../share/job_list { Job }
+import ../../share/job_list { Job, unbooked }
 import ../../src/houses
 import ../../src/jobs
+import ./booking_controls { BookingDialog, BookingTask }
 import ./house_forms { SettingsDialog }
 import ./house_layout { HouseLayout }
 import ./job_form { EditJobDialog, NewJobDialog }
@@ -18,6 +19,7 @@ view JobsScreen(house_id: Text) at "/houses/{house_id}/jobs" in HouseLayout {
   var is_changing_budget = false
   var is_adding = false
   var editing_id: Int? = none
+  var opened: BookingTask? = none
 
   action remove(id: Int) {
     overlap if running
@@ -46,7 +48,7 @@ view JobsScreen(house_id: Text) at "/houses/{house_id}/jobs" in HouseLayout {
     <div><dt>"Budget"</dt><dd>{price(@house.settings.budget, @currency)}</dd></div>
     <div><dt>"To do everything"</dt><dd>{price(total_cost(@sheet.jobs), @currency)}</dd></div>
     <div>
-      <dt>"Projects to rank"</dt><dd>"{@sheet.jobs.count(job => job.kind == :project)}"</dd>
+      <dt>"Projects to rank"</dt><dd>"{unbooked(@sheet.jobs).count(job => job.kind == :project)}"</dd>
     </div>
   </dl>
   if @sheet.jobs.is_empty() {
@@ -67,6 +69,7 @@ view JobsScreen(house_id: Text) at "/houses/{house_id}/jobs" in HouseLayout {
       may_change={@house.may_manage}
       on.change={@editing_id = value}
       on.remove={remove(value)}
+      on.open={@opened = value}
     />
   }
   if @house.may_manage and not @sheet.removed.is_empty() {
@@ -80,6 +83,9 @@ view JobsScreen(house_id: Text) at "/houses/{house_id}/jobs" in HouseLayout {
   // The form stays open if its job is removed on another device, so that no typing is lost.
   if (@sheet.jobs + @sheet.removed).first_where(job => job.id == @editing_id) is some(job) {
     <EditJobDialog house_id={house_id} sheet={@sheet} job={job} on.close={@editing_id = none}/>
+  }
+  if @opened is some(opened) {
+    <BookingDialog house_id={house_id} opened={opened} currency={@currency} on.close={@opened = none}/>
   }
   if @is_changing_budget {
     <SettingsDialog

@@ -4,6 +4,7 @@ import ../../share/job_list { Job, has_job, with_prerequisites }
 import ../../share/money { Currency }
 import ../../src/plan { Report }
 import ./area_icon { AreaIcon, color_of }
+import ./booking_controls { BookingButton, BookingTask }
 import ./change_marks { ChangeMarks }
 import ./wording { not_compared, price, titles }
 
@@ -31,7 +32,7 @@ pub view BudgetBar(shown: Plan, currency: Currency) {
   </div>
 }
 
-pub view FamilyRanking(report: Report, shown: Plan) {
+pub view FamilyRanking(report: Report, shown: Plan, may_book: Bool, on.open: BookingTask) {
   <div class="stack tight">
     <hgroup>
       <h2>"The family's ranking"</h2>
@@ -66,6 +67,7 @@ pub view FamilyRanking(report: Report, shown: Plan) {
             } else {
               <span class="badge">"Won't fit"</span>
             }
+            if may_book { <BookingButton job={score.project} on.open={on.open(value)}/> }
           </span>
         </li>
       }

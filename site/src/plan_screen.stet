@@ -5,6 +5,7 @@ import ../../share/money { Currency, Money }
 import ../../src/houses
 import ../../src/plan
 import ./booked_work { BookedWork }
+import ./booking_controls { BookingDialog, BookingTask }
 import ./disputes { Disputes }
 import ./house_layout { HouseLayout }
 import ./next_step { NextStep }
@@ -19,6 +20,8 @@ view PlanScreen(house_id: Text) at "/houses/{house_id}" in HouseLayout {
   live poll = @report.poll
   var is_trying = false
   var trial_budget: Money = 0
+  var opened: BookingTask? = none
+  live may_book = @house.may_manage and not @is_trying
   live wishes = @report.plan.turns.map(turn => turn.project)
   live has_bookings = @report.jobs.any(job => job.is_booked())
   live has_plan = @has_bookings or not @wishes.is_empty()
@@ -55,6 +58,9 @@ view PlanScreen(house_id: Text) at "/houses/{house_id}" in HouseLayout {
   } else {
     <NextStep house_id={house_id} house={@house} report={@report}/>
   }
+  if @opened is some(opened) {
+    <BookingDialog house_id={house_id} opened={opened} currency={@report.currency} on.close={@opened = none}/>
+  }
   shown = @tried else return
   <Totals shown={shown} currency={@report.currency}/>
   if not @has_plan {
@@ -71,7 +77,7 @@ view PlanScreen(house_id: Text) at "/houses/{house_id}" in HouseLayout {
     <div class="stack roomy">
       if @has_bookings { <BookedWork report={@report}/> }
       if not @poll.ranking.is_empty() {
-        <FamilyRanking report={@report} shown={shown}/>
+        <FamilyRanking report={@report} shown={shown} may_book={@may_book} on.open={@opened = value}/>
         <Disputes poll={@poll}/>
       } else if @report.jobs.any(job => job.kind == :project and not job.is_booked()) {
         <p class="empty">"The rest of the plan will take shape with the family's first answer."</p>

@@ -1,0 +1,2 @@
+.quotes li { flex-wrap: nowrap }
+.quotes .number { flex: none }
