@@ -70,7 +70,10 @@ export mutation update(
   booked = booked_cost(house.jobs)
   if budget < booked {
     (short, cost) = (currency.written(booked - budget), currency.written(booked))
-    fail calls.invalid("That's {short} short of the booked work, which costs {cost}.", field: "budget")
+    fail calls.invalid(
+      "That's {short} short of the booked work, which costs {cost}.",
+      field: "budget",
+    )
   }
 
   db.save_house(house_id, House { ..house, name, budget, currency })

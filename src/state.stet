@@ -111,7 +111,9 @@ pub fn State.save_house(edit self, id: Str, take house: House) {
 
   excess = booked_cost(house.jobs) - house.budget
   if excess > 0 {
-    fail calls.invalid("That would put the booked work {house.currency.written(excess)} over the budget.")
+    fail calls.invalid(
+      "That would put the booked work {house.currency.written(excess)} over the budget."
+    )
   }
 
   @houses.put(id, Private(id, house))

@@ -129,13 +129,16 @@ pub fn rank_unbooked(voters: [Preferences], projects: [Job]) -> List<Score> {
   spec kept = rank(voters, projects).filter(score => not score.project.is_booked())
   claim result.size == kept.size
   claim every at, score in result {
-    score.project == kept[at].project and score.points == kept[at].points and score.is_compared == kept[at].is_compared
+    score.project == kept[at].project
+      and score.points == kept[at].points
+      and score.is_compared == kept[at].is_compared
   }
 
   claim is_permutation(result.map(score => score.project), unbooked(projects))
   claim every score in result {
-    score.places.size == voters.size
-      and every i, known in voters { is_place(score.places[i], known, unbooked(projects), score.project.id) }
+    score.places.size == voters.size and every i, known in voters {
+      is_place(score.places[i], known, unbooked(projects), score.project.id)
+    }
   }
 
   open = unbooked(projects)

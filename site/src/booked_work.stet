@@ -1,12 +1,12 @@
 // The part of the plan that no answer can change.
-import ../../share/job_list { Job }
 import ../../src/plan { Report }
 import ./area_icon { AreaIcon }
+import ./booking_controls { BookingButton, BookingTask }
 import ./booking_marks { BookingNotes, Stage }
 import ./change_marks { ChangeMarks }
 import ./wording { over_or_under, price }
 
-pub view BookedWork(report: Report) {
+pub view BookedWork(report: Report, may_book: Bool, on.open: BookingTask) {
   live billed = report.jobs.filter(job => job.booking?.actual_cost is not none)
   live overrun = @billed.sum(job => job.charge() - job.cost)
 
@@ -25,6 +25,7 @@ pub view BookedWork(report: Report) {
           <span class="standing">
             <span class="charge number">{price(job.charge(), report.currency)}</span>
             <Stage booking={booking}/>
+            if may_book { <BookingButton job={job} on.open={on.open(value)}/> }
           </span>
         </li>
       }

@@ -9,9 +9,16 @@ pub view ConfirmationDialog(house_id: Text, id: Int, currency: Currency, on.clos
   live preview = Server.bookings.preview(house_id, id)
 
   answer = @preview else return
+
   <dialog.Dialog aria-label="Book a job" on.close={on.close()}>
     if answer is some(confirmation) {
-      <ConfirmationForm house_id={house_id} id={id} shown={confirmation} currency={currency} on.close={on.close()}/>
+      <ConfirmationForm
+        house_id={house_id}
+        id={id}
+        shown={confirmation}
+        currency={currency}
+        on.close={on.close()}
+      />
     } else {
       <div class="stack">
         <p>"That job has just been booked or removed."</p>
@@ -41,12 +48,17 @@ view ConfirmationForm(house_id: Text, id: Int, shown: Confirmation, currency: Cu
     </hgroup>
     <ul class="list quotes">
       for quote in shown.jobs {
-        <li><div>{quote.terms.title}</div><span class="number">{price(quote.terms.cost, currency)}</span></li>
+        <li>
+          <div>{quote.terms.title}</div>
+          <span class="number">{price(quote.terms.cost, currency)}</span>
+        </li>
       }
       if shown.jobs.size > 1 {
         <li>
           <div><strong>"Total"</strong></div>
-          <strong class="number">{price(shown.jobs.sum(quote => quote.terms.cost), currency)}</strong>
+          <strong class="number">
+            {price(shown.jobs.sum(quote => quote.terms.cost), currency)}
+          </strong>
         </li>
       }
     </ul>
@@ -73,5 +85,9 @@ fn consequence(shown: Confirmation, currency: Currency) -> Text {
     return "The booked work would then be {price(shown.over_budget, currency)} over the budget."
   }
 
-  if shown.pushed_out.is_empty() { "It pushes nothing out." } else { "It pushes out {shown.pushed_out.join(", ")}." }
+  if shown.pushed_out.is_empty() {
+    "It pushes nothing out."
+  } else {
+    "It pushes out {shown.pushed_out.join(", ")}."
+  }
 }

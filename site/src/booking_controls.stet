@@ -2,19 +2,44 @@
 import ../../share/job_list { Job }
 import ../../share/money { Currency }
 import ./booking_confirmation { ConfirmationDialog }
+import ./booking_form { OutcomeDialog }
 
 // Each case has a job's id.
-pub type BookingTask = book(Int)
+pub type BookingTask = book(Int) | update(Int)
 
 pub view BookingButton(job: Job, on.open: BookingTask) {
-  if not job.is_booked() {
-    <button class="small no-print" aria-label="Book {job.title}" on.click={on.open(:book(job.id))}>"Book…"</button>
+  if job.is_booked() {
+    <button
+      class="small no-print"
+      aria-label="Update {job.title}"
+      on.click={on.open(:update(job.id))}
+    >
+      "Update…"
+    </button>
+  } else {
+    <button class="small no-print" aria-label="Book {job.title}" on.click={on.open(:book(job.id))}>
+      "Book…"
+    </button>
   }
 }
 
 // A screen draws this, and not a row, so that it stays open wherever its job goes.
-pub view BookingDialog(house_id: Text, opened: BookingTask, currency: Currency, on.close) {
+pub view BookingDialog(
+  house_id: Text,
+  jobs: [Job],
+  opened: BookingTask,
+  currency: Currency,
+  on.close,
+) {
   match opened {
-    :book(id) => <ConfirmationDialog house_id={house_id} id={id} currency={currency} on.close={on.close()}/>
+    :update(id) => if jobs.first_where(job => job.id == id) is some(job) {
+      <OutcomeDialog house_id={house_id} job={job} currency={currency} on.close={on.close()}/>
+    }
+    :book(id) => <ConfirmationDialog
+      house_id={house_id}
+      id={id}
+      currency={currency}
+      on.close={on.close()}
+    />
   }
 }

@@ -29,6 +29,17 @@ pub view NewJobDialog(house_id: Text, sheet: JobSheet, on.close) {
 pub view EditJobDialog(house_id: Text, sheet: JobSheet, job: Job, on.close) {
   var draft = Draft.of(Details(job))
 
+  // If the job is booked on another device, what was typed in a locked field could never be saved.
+  task restore_terms {
+    run while job.is_booked()
+    restart on job.id
+
+    @draft.title.set(job.title)
+    @draft.cost.set(job.cost)
+    @draft.needs.set(job.needs)
+    @draft.kind.set(job.kind)
+  }
+
   <dialog.Dialog aria-label="Edit job" on.close={on.close()}>
     <form
       edits={edit @draft}
@@ -39,10 +50,14 @@ pub view EditJobDialog(house_id: Text, sheet: JobSheet, job: Job, on.close) {
       }
     >
       <h2>"Edit a job"</h2>
+      if job.is_booked() {
+        <p class="muted">"It's booked, so its name, price, prerequisites and kind are fixed."</p>
+      }
       <JobFields
         job={edit @draft}
         sheet={sheet}
         may_need={could_come_before(sheet.jobs, job.id)}
+        is_booked={job.is_booked()}
         on.cancel={on.close()}
       />
     </form>
@@ -54,10 +69,22 @@ fn could_come_before(jobs: JobList, id: Int) -> List<Job> {
   jobs.filter(other => not with_prerequisites(jobs, other.id).has(id))
 }
 
-view JobFields(edit job: Draft<Details>, sheet: JobSheet, may_need: [Job], on.cancel) {
-  <Field label="Name of the job" value={edit @job.title} required autocomplete="off"/>
+view JobFields(
+  edit job: Draft<Details>,
+  sheet: JobSheet,
+  may_need: [Job],
+  is_booked: Bool = false,
+  on.cancel,
+) {
+  <Field
+    label="Name of the job"
+    value={edit @job.title}
+    required
+    autocomplete="off"
+    disabled={is_booked}
+  />
   <div class="field-pair">
-    <Field label="Cost" inputmode="numeric" value={edit @job.cost} required/>
+    <Field label="Cost" inputmode="numeric" value={edit @job.cost} required disabled={is_booked}/>
     <label>
       "Part of the house"
       <select value={edit @job.area}>
@@ -66,8 +93,10 @@ view JobFields(edit job: Draft<Details>, sheet: JobSheet, may_need: [Job], on.ca
     </label>
   </div>
   <div><label>"What it involves" <textarea value={edit @job.note}></textarea></label></div>
-  <NeedsField needs={edit @job.needs} sheet={sheet} may_need={may_need}/>
-  <fieldset>
+  if not is_booked {
+    <NeedsField needs={edit @job.needs} sheet={sheet} may_need={may_need}/>
+  }
+  <fieldset disabled={is_booked}>
     <legend>"Kind of job"</legend>
     <label>
       <input type="radio" value="project" checked={edit @job.kind}/>

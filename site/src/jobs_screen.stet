@@ -48,7 +48,8 @@ view JobsScreen(house_id: Text) at "/houses/{house_id}/jobs" in HouseLayout {
     <div><dt>"Budget"</dt><dd>{price(@house.settings.budget, @currency)}</dd></div>
     <div><dt>"To do everything"</dt><dd>{price(total_cost(@sheet.jobs), @currency)}</dd></div>
     <div>
-      <dt>"Projects to rank"</dt><dd>"{unbooked(@sheet.jobs).count(job => job.kind == :project)}"</dd>
+      <dt>"Projects to rank"</dt>
+      <dd>"{unbooked(@sheet.jobs).count(job => job.kind == :project)}"</dd>
     </div>
   </dl>
   if @sheet.jobs.is_empty() {
@@ -85,7 +86,13 @@ view JobsScreen(house_id: Text) at "/houses/{house_id}/jobs" in HouseLayout {
     <EditJobDialog house_id={house_id} sheet={@sheet} job={job} on.close={@editing_id = none}/>
   }
   if @opened is some(opened) {
-    <BookingDialog house_id={house_id} opened={opened} currency={@currency} on.close={@opened = none}/>
+    <BookingDialog
+      house_id={house_id}
+      jobs={@sheet.jobs + @sheet.removed}
+      opened={opened}
+      currency={@currency}
+      on.close={@opened = none}
+    />
   }
   if @is_changing_budget {
     <SettingsDialog

@@ -50,7 +50,8 @@ pub view FamilyRanking(report: Report, shown: Plan, may_book: Bool, on.open: Boo
             <strong>{score.project.title}</strong>
             " "
             <span class="points muted">
-              // With no voters this is the only unbooked project, so it has no comparison to wait for.
+              // With no voters this is the only unbooked project, so it has no comparison to wait
+              // for.
               if score.is_compared or report.poll.voters.is_empty() {
                 {score.points.with_noun("point", "points")}
               } else {
@@ -67,7 +68,9 @@ pub view FamilyRanking(report: Report, shown: Plan, may_book: Bool, on.open: Boo
             } else {
               <span class="badge">"Won't fit"</span>
             }
-            if may_book { <BookingButton job={score.project} on.open={on.open(value)}/> }
+            if may_book {
+              <BookingButton job={score.project} on.open={on.open(value)}/>
+            }
           </span>
         </li>
       }

@@ -59,9 +59,17 @@ view PlanScreen(house_id: Text) at "/houses/{house_id}" in HouseLayout {
     <NextStep house_id={house_id} house={@house} report={@report}/>
   }
   if @opened is some(opened) {
-    <BookingDialog house_id={house_id} opened={opened} currency={@report.currency} on.close={@opened = none}/>
+    <BookingDialog
+      house_id={house_id}
+      jobs={@report.jobs}
+      opened={opened}
+      currency={@report.currency}
+      on.close={@opened = none}
+    />
   }
+
   shown = @tried else return
+
   <Totals shown={shown} currency={@report.currency}/>
   if not @has_plan {
     <div class="empty">
@@ -75,9 +83,16 @@ view PlanScreen(house_id: Text) at "/houses/{house_id}" in HouseLayout {
   <BudgetBar shown={shown} currency={@report.currency}/>
   <div class="with-aside">
     <div class="stack roomy">
-      if @has_bookings { <BookedWork report={@report}/> }
+      if @has_bookings {
+        <BookedWork report={@report} may_book={@may_book} on.open={@opened = value}/>
+      }
       if not @poll.ranking.is_empty() {
-        <FamilyRanking report={@report} shown={shown} may_book={@may_book} on.open={@opened = value}/>
+        <FamilyRanking
+          report={@report}
+          shown={shown}
+          may_book={@may_book}
+          on.open={@opened = value}
+        />
         <Disputes poll={@poll}/>
       } else if @report.jobs.any(job => job.kind == :project and not job.is_booked()) {
         <p class="empty">"The rest of the plan will take shape with the family's first answer."</p>

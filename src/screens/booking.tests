@@ -141,3 +141,84 @@ test "a confirmation says so if its job is booked on another device" {
     expect tab.is_visible("That job has just been booked or removed.")
   })
 }
+
+const actual_cost_field = "Actual cost While this is blank, the plan uses the quote."
+
+fn save_outcome(tab: BrowserTab, job: Str, actual_cost: Str? = none, toggles_done: Bool = false) {
+  tab.click("Update {job}")
+  if actual_cost is some(typed) { tab.type(actual_cost_field, typed) }
+  if toggles_done { tab.click("This job is done") }
+  tab.click("Save")
+  wait(1s)
+}
+
+test "the builder gives, corrects and clears an actual cost, from the plan or the jobs" {
+  play(() => {
+    (farm, [ann, _, _]) = booked_farm()
+    screen = each("", "/jobs")
+    (tab, home) = (farm.open(farm.bob, screen), farm.open(ann, "/jobs"))
+    expect not farm.open(ann, screen).is_visible("Update Roof")
+    save_outcome(tab, "Roof", "27001")
+    expect tab.is_visible("That would put the booked work £1 over the budget.")
+    tab.type(actual_cost_field, "23000")
+    tab.click("Save")
+    wait(2s)
+    expect home.texts(css(".against-quote"))
+      == ["Actual cost £23,000, £8,000 over its quote of £15,000."]
+    expect home.texts(css(".price"))[1] == "£23,000"
+      and home.texts(css(".stats dd"))[1] == "£54,000"
+    save_outcome(tab, "Roof", "")
+    expect tab.count(css("dialog, .against-quote")) == 0 and farm.funded().1 == 7_000
+  })
+}
+
+test "the builder marks work done in order, undoes that, and cancels a booking after a warning" {
+  play(() => {
+    (farm, _) = booked_farm()
+    tab = farm.open(farm.bob, "/jobs")
+    save_outcome(tab, "Roof", toggles_done: true)
+    expect tab.is_visible("“Roof” needs “Scaffolding”, which isn't done yet.")
+    tab.click("Close")
+    for job in ["Scaffolding", "Roof"] { save_outcome(tab, job, toggles_done: true) }
+    expect tab.texts(css(".stage")) == ["Done", "Done"]
+    for press in ["Update Roof", "Cancel booking…", "Cancel the booking"] { tab.click(press) }
+    expect tab.is_visible("“Roof” is done, so its booking can't be cancelled.")
+    tab.click("Close")
+
+    save_outcome(tab, "Roof", toggles_done: true)
+    for press in ["Update Roof", "Cancel booking…", "Keep it"] { tab.click(press) }
+    expect tab.texts(css(".stage")) == ["Done", "Booked"]
+    for press in ["Cancel booking…", "Cancel the booking"] { tab.click(press) }
+    expect tab.texts(css(".stage")) == ["Done"] and tab.count(css("dialog")) == 0
+  })
+}
+
+test "only a booked job's description can be edited, even if it's booked while the form is open" {
+  play(() => {
+    (farm, _) = farm_and_family()
+    tab = farm.open(farm.bob, "/jobs")
+    tab.click("Edit Roof")
+    tab.type("Cost", "16000")
+    tab.type("What it involves", "Welsh slate")
+    farm.bob.send(farm.booking(roof))
+    wait(2s)
+    expect ["Name of the job", "Cost", "A project for the family to rank"].all(
+      it => tab.is_disabled(it)
+    )
+    expect tab.value("Cost") == "15000" and not tab.is_visible("Has to come after")
+    tab.click("Save")
+    expect tab.count(css("dialog")) == 0 and tab.is_visible("Welsh slate")
+    expect tab.texts(css(".stage")) == ["Booked", "Booked"]
+  })
+}
+
+test "a budget that's short of the booked work is refused in its form" {
+  play(() => {
+    (farm, _) = booked_farm()
+    tab = farm.open(farm.bob, "/jobs")
+    tab.click("Change budget")
+    tab.type("Budget", "17999")
+    tab.click("Save")
+    expect tab.is_visible("That's £1 short of the booked work, which costs £18,000.")
+  })
+}
