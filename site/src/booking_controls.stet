@@ -10,14 +10,14 @@ pub type BookingTask = book(Int) | update(Int)
 pub view BookingButton(job: Job, on.open: BookingTask) {
   if job.is_booked() {
     <button
-      class="small no-print"
+      class="link no-print"
       aria-label="Update {job.title}"
       on.click={on.open(:update(job.id))}
     >
       "Update…"
     </button>
   } else {
-    <button class="small no-print" aria-label="Book {job.title}" on.click={on.open(:book(job.id))}>
+    <button class="link no-print" aria-label="Book {job.title}" on.click={on.open(:book(job.id))}>
       "Book…"
     </button>
   }

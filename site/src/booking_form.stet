@@ -13,6 +13,9 @@ pub view OutcomeDialog(house_id: Text, job: Job, currency: Currency, on.close) {
   live decision = calls.deciding_on(@booking)
   var draft = Draft.of(Outcome { actual_cost: @booking.actual_cost, is_done: @booking.is_done })
 
+  // This is shown in the dialog, since a toast can cover its buttons on a phone.
+  var refusal: Text? = none
+
   action cancel_booking() {
     skip if running
 
@@ -25,7 +28,11 @@ pub view OutcomeDialog(house_id: Text, job: Job, currency: Currency, on.close) {
       decline: "Keep it",
       is_destructive: true,
     ) {
-      await Server.bookings.cancel(house_id, job.id, @decision.seen)
+      await Server.bookings.cancel(house_id, job.id, @decision.seen) catch error {
+        @refusal = error.message
+        return
+      }
+
       await on.close()
     }
   }
@@ -49,6 +56,7 @@ pub view OutcomeDialog(house_id: Text, job: Job, currency: Currency, on.close) {
         </label>
       </div>
       <label><input type="checkbox" checked={edit @draft.is_done}/> "This job is done"</label>
+      if @refusal is some(refusal) { <p class="alert danger" role="alert">{refusal}</p> }
       <footer>
         <button type="button" class="ghost danger apart" on.click={cancel_booking()}>
           "Cancel booking…"

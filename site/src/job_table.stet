@@ -29,9 +29,9 @@ pub view JobTable(
 ) {
   live columns = [
     data_table.column("title", "Job", cell_class: "wrap"),
-    data_table.column("needs", "Comes after", width: 280, cell_class: "wrap"),
+    data_table.column("needs", "Comes after", width: 220, cell_class: "wrap"),
     data_table.column("cost", "Price", width: 140),
-    data_table.actions_column("Change", width: 200),
+    data_table.actions_column("Change", width: 104),
   ].filter(column => may_change or not column.is_actions)
   live rows = jobs.map(job => row_for(job, jobs))
   live table = data_table.table(@rows, row => "{row.id}", @columns, is_paged: false)
@@ -40,13 +40,17 @@ pub view JobTable(
     view cell(row, field) {
       job = jobs.first_where(it => it.id == row.id) else return
       match field {
-        "title" => <JobName job={job} currency={currency}/>
+        "title" => <JobName
+          job={job}
+          currency={currency}
+          may_book={may_change}
+          on.open={on.open(value)}
+        />
         "needs" => <span class="needs muted">
           if row.needs.is_empty() { "—" } else { {row.needs} }
         </span>
         "cost" => <span class="price">{price(row.cost, currency)}</span>
         else => <div class="buttons">
-          <BookingButton job={job} on.open={on.open(value)}/>
           <button class="ghost icon" aria-label="Edit {row.title}" on.click={on.change(row.id)}>
             <Icon name={icons.pencil}/>
           </button>
@@ -59,13 +63,14 @@ pub view JobTable(
   </data_table.Table>
 }
 
-view JobName(job: Job, currency: Currency) {
+view JobName(job: Job, currency: Currency, may_book: Bool, on.open: BookingTask) {
   <div class="job">
     <AreaIcon area={job.area}/>
     <div>
       <strong>{job.title}</strong>
       if job.kind == :preparation { " " <span class="badge">"Preparation"</span> }
       if job.booking is some(booking) { " " <Stage booking={booking}/> }
+      if may_book { " " <BookingButton job={job} on.open={on.open(value)}/> }
       <small class="muted">{job.note}</small>
       <BookingNotes job={job} currency={currency}/>
     </div>

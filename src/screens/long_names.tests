@@ -5,6 +5,7 @@ import ../../share/job_details { Details }
 import ../../share/job_list { Title }
 import ../../share/money { max_money }
 import ../account { UserName, joined, mailed_code, signed_in }
+import ../bookings { Outcome }
 import ../cottage { add, edit_job }
 import ../family
 import ../farm { Farm, hill_farm }
@@ -15,6 +16,7 @@ import ../main { play }
 with scenarios, test_tabs
 
 const phone_width = 375
+const paper_width = 700  // A4, inside its margins
 
 test "a house name that's one long word fits the header and the plan's heading" {
   play(() => {
@@ -156,4 +158,53 @@ fn walk_as_builder(tab: BrowserTab, spelling: Spelling) {
 
   tab.visit(tab.address().replace("/jobs", "/family"))
   press(tab, "Remove {spelling.name("a", 100)}")
+}
+
+test "booked work and its dialogs fit a phone and paper, with the longest names and reason" {
+  set_time_limit(5m)
+  spelling = each(Spelling.all)
+  play(() => {
+    bob = joined("Bob")
+    farm = Farm {
+      id: bob.send(Server.houses.start(Settings { ..hill_farm, budget: max_money })),
+      bob,
+    }
+
+    [first, second, third] =
+      ["1", "2", "3"].map(it => add(farm, spelling.title(it), 40_000_000)) else never
+    farm.answer_all(farm.relative("Ann"), [third, first, second])
+    edit_job(farm, second, was => Details { ..was, title: spelling.title("4"), needs: [first] })
+    (needed, needing) = (spelling.title("1"), spelling.title("4"))
+
+    // This books two jobs as essential, and pushes out a third.
+    tab = on_a_phone(bob, "/houses/{farm.id}")
+    press(tab, "Book {needing}")
+    tab.type(css("textarea"), spelling.name("R", 300))
+    press(tab, "Book it")
+    _ = bob.send(farm.recording(first, Outcome { actual_cost: 10_000_000, is_done: true }))
+    _ = bob.send(farm.recording(second, Outcome { actual_cost: 90_000_000 }))
+    for target in [
+      "Update {needed}",
+      "Cancel booking…",
+      "Cancel the booking",
+      "Close",
+      "Try another budget",
+    ] {
+      press(tab, target)
+    }
+
+    tab.type("If the budget were", "1")
+    expect_fit(tab)
+    for screen in ["Jobs", "Plan"] {
+      press(tab, screen)
+      tab.resize(paper_width, 1000)
+      tab.set_printing(true)
+      expect not tab.overflows_horizontally(css("html, td, li, dd, p, .card"))
+      expect tab.texts(css(".job .stage, .booked .stage")) == ["Done", "Booked"]
+      expect tab.is_visible(css(".essential")) and tab.texts(css(".against-quote")).size == 2
+      expect not tab.is_visible("Update {needed}")
+      tab.set_printing(false)
+      tab.resize(phone_width, 700)
+    }
+  })
 }
