@@ -89,6 +89,28 @@ def timed_plan(person, house):
     return report
 
 
+def book_all(builder, house, ranking):
+    """Every job costs 1. This books the 20 least liked as essential, and then the 20 favorites."""
+    was = dict(name="The Hall", budget=BUDGET)
+    builder.call("houses/update", house_id=house, change=dict(was=was, now={**was, "budget": 40}))
+    slowest = 0
+    for id in ranking[40:] + ranking[:20]:
+        seen = builder.call("bookings/preview", house_id=house, id=id)
+        assert len(seen["pushed_out"]) == seen["is_essential"] == (id in ranking[40:])
+        started = time.monotonic()
+        builder.call("bookings/book", house_id=house, id=id, seen=seen, reason="x" * 300)
+        slowest = max(slowest, time.monotonic() - started)
+    print(f"The slowest booking took {slowest:.3f} s.")
+
+    for id in ranking[40:45]:
+        change = dict(was={}, now=dict(actual_cost=0, is_done=True))
+        builder.call("bookings/update", house_id=house, id=id, change=change)
+    builder.call("bookings/cancel", house_id=house, id=ranking[-1], seen=dict(reason="x" * 300))
+    plan = timed_plan(builder, house)["plan"]
+    assert [job["id"] for job in plan["work"]] == sorted(ranking[:26] + ranking[40:-1])
+    assert plan["left"] == 0
+
+
 def main():
     builder = Person("builder")
     house = builder.call("houses/start", settings=dict(name="The Hall", budget=BUDGET))
@@ -101,8 +123,8 @@ def main():
 
     report = timed_plan(builder, house)
     points = {id: sum(2 * (JOBS - 1 - taste.index(id)) for taste in tastes) for id in ids}
-    affordable = sorted(ids, key=lambda id: (-points[id], id))[:33]
-    assert [job["id"] for job in report["plan"]["work"]] == sorted(affordable)
+    ranking = sorted(ids, key=lambda id: (-points[id], id))
+    assert [job["id"] for job in report["plan"]["work"]] == sorted(ranking[:33])
     assert report["plan"]["left"] == 1_000_000
 
     reprice_all(builder, house, jobs)
@@ -114,6 +136,8 @@ def main():
     for voter in voters:
         old_costs = [change["was"]["cost"] for change in voter["changes"]]
         assert old_costs == ([] if voter["name"] == "cousin0" else [3_000_000] * JOBS)
+
+    book_all(builder, house, ranking)
 
 
 with open("server.log", "w") as output:
