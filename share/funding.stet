@@ -45,10 +45,30 @@ pub fn booked_cost(jobs: [Job]) -> Int {
   total_cost(jobs.filter(job => job.is_booked()))
 }
 
-// `wishes` has the ids of projects, with the family's favorite first.
-pub fn fund(jobs: JobList, wishes: [Int], budget: Money) -> Plan {
-  require booked_cost(jobs) <= budget
+fn booked_ids(jobs: JobList) -> Set<Int> {
+  claim every job in jobs { result.has(job.id) == job.is_booked() }
+  claim every id in result { is_booked(jobs, id) }
 
+  claim is_complete(jobs, result)
+  claim cost_of(jobs, result)
+    == jobs.filter(job => job.booking is not none).sum(job => job.charge())
+
+  var ids = Set<Int>()
+  for at, job in jobs {
+    invariant every id: Int {
+      ids.has(id) == any other in jobs[..at] { other.id == id and other.is_booked() }
+    }
+
+    if job.is_booked() { ids.add(job.id) }
+  }
+
+  proof filter_same(jobs, job => ids.has(job.id), job => job.booking is not none)
+  ids
+}
+
+// `wishes` has the ids of projects, with the family's favorite first. The budget has to cover the
+// booked work.
+pub fn fund(jobs: JobList, wishes: [Int], budget: Money) -> Plan {
   // Booked work is in the plan, whatever is wished for.
   claim every job in jobs {
     if job.is_booked() { result.work.has(job) }
@@ -102,14 +122,18 @@ pub fn fund(jobs: JobList, wishes: [Int], budget: Money) -> Plan {
   }
 
   // A project is only left out if there's no way to add it to the plan within the budget.
-  claim result.work == jobs.filter(job => result.paid.has(job.id))
+  claim identical(result.work, jobs.filter(job => result.paid.has(job.id)))
   claim every wish in wishes {
     result.paid.has(wish) or cannot_be_added(jobs, result.paid, wish, budget)
   }
 
-  var paid = Set.of(jobs.filter(job => job.is_booked()).map(job => job.id))
-  var turns = List<Turn>(), left = budget - booked_cost(jobs)
+  claim is_the_plan(jobs, wishes, budget, result.paid)
+
+  var paid = booked_ids(jobs), turns = List<Turn>(), left = budget - booked_cost(jobs)
+  if left < 0 { panic("no house is saved with more booked than its budget") }
+  proof starts_with_the_booked(jobs, wishes, budget, paid)
   for at, project in wishes {
+    invariant is_the_plan(jobs, wishes[..at], budget, paid) and left >= 0
     invariant cost_of(jobs, paid) + left == budget and is_complete(jobs, paid)
     invariant turns.size == at
       and left == budget - booked_cost(jobs) - turns.sum(turn => turn.spent())
@@ -118,10 +142,8 @@ pub fn fund(jobs: JobList, wishes: [Int], budget: Money) -> Plan {
         and turn.available == budget - booked_cost(jobs) - turns[..i].sum(above => above.spent())
     }
 
-    invariant every job in jobs {
-      if paid.has(job.id) {
-        job.is_booked() or wishes.has(job.id) or is_needed(jobs, paid, job.id)
-      }
+    invariant every id in paid {
+      is_booked(jobs, id) or wishes.has(id) or is_needed(jobs, paid, id)
     }
 
     invariant every job in jobs { paid.has(job.id) == is_paid_for(job, turns) }
@@ -138,17 +160,30 @@ pub fn fund(jobs: JobList, wishes: [Int], budget: Money) -> Plan {
     unpaid = jobs.filter(job => needed.has(job.id) and not paid.has(job.id))
     proof finds_what_is_unpaid(jobs, project, turns, needed, paid)
     turn = Turn { project, unpaid, available: left }
+    spec paid_before = paid
     if turn.is_funded() {
       left -= turn.price()
       paid.add_all(needed)
+      proof costs_add_up(jobs, paid_before, needed, paid)
+      prove turn.price() == jobs.filter(job => needed.has(job.id) and not paid_before.has(job.id)).sum(job => job.charge())
+      prove cost_of(jobs, paid) + left == budget and left >= 0
     } else {
       proof more_jobs_cost_more(jobs, paid, needed)
     }
 
+    proof takes_a_turn(jobs, wishes, at, budget, paid_before, needed, paid)
     turns.push(turn)
   }
 
-  Plan { turns, paid, work: jobs.filter(job => paid.has(job.id)), left }
+  work = jobs.filter(job => paid.has(job.id))
+  proof pays_only_with_reason(jobs, wishes, paid, work)
+  Plan { turns, paid, work, left }
+}
+
+spec fn is_booked(jobs: [Job], id: Int) -> Bool {
+  opaque
+
+  any job in jobs { job.id == id and job.is_booked() }
 }
 
 spec fn is_paid_for(job: Job, turns: [Turn]) -> Bool {
@@ -186,6 +221,26 @@ proof fn more_jobs_cost_more(jobs: [Job], paid: Set<Int>, needed: Set<Int>) {
   }
 }
 
+proof fn costs_add_up(jobs: [Job], paid: Set<Int>, needed: Set<Int>, both: Set<Int>) {
+  require every id: Int { both.has(id) == (paid.has(id) or needed.has(id)) }
+  claim cost_of(jobs, both)
+    == cost_of(jobs, paid)
+      + jobs.filter(job => needed.has(job.id) and not paid.has(job.id)).sum(job => job.charge())
+
+  if jobs.size > 0 { costs_add_up(jobs[..jobs.size - 1], paid, needed, both) }
+}
+
+proof fn pays_only_with_reason(jobs: JobList, wishes: [Int], paid: Set<Int>, work: [Job]) {
+  require every id in paid {
+    is_booked(jobs, id) or wishes.has(id) or is_needed(jobs, paid, id)
+  }
+
+  require work == jobs.filter(job => paid.has(job.id))
+  claim every job in work {
+    job.is_booked() or wishes.has(job.id) or any other in work { other.needs.has(job.id) }
+  }
+}
+
 proof fn finds_what_is_unpaid(
   jobs: [Job],
   project: Int,
@@ -205,6 +260,227 @@ proof fn finds_what_is_unpaid(
   )
 }
 
+// ## What decides a plan
+
+// Whether the jobs in `paid` are the booked ones and what the wishes in it need, fit the budget,
+// and leave out only the wishes that won't fit beside those above them.
+spec fn is_the_plan(jobs: [Job], wishes: [Int], budget: Int, paid: Set<Int>) -> Bool {
+  opaque
+
+  builds(jobs, paid, wishes, paid)
+    and cost_of(jobs, paid) <= budget
+    and has_nothing_spare(jobs, wishes, paid)
+    and every at, wish in wishes {
+      paid.has(wish) or is_crowded_out(jobs, wishes[..at], wish, budget, paid)
+    }
+}
+
+// Whether `ids` is enough to build the booked work, and each of the wishes that's in `paid`.
+spec fn builds(jobs: [Job], ids: Set<Int>, wishes: [Int], paid: Set<Int>) -> Bool {
+  is_complete(jobs, ids)
+    and (every job in jobs { not job.is_booked() or ids.has(job.id) })
+    and every wish in wishes { not paid.has(wish) or ids.has(wish) }
+}
+
+spec fn has_nothing_spare(jobs: [Job], wishes: [Int], paid: Set<Int>) -> Bool {
+  every ids: Set<Int> {
+    if builds(jobs, ids, wishes, paid) { covers(jobs, ids, paid) }
+  }
+}
+
+spec fn is_crowded_out(jobs: [Job], above: [Int], wish: Int, budget: Int, paid: Set<Int>) -> Bool {
+  every ids: Set<Int> {
+    if builds(jobs, ids, above, paid) and ids.has(wish) { cost_of(jobs, ids) > budget }
+  }
+}
+
+proof fn starts_with_the_booked(jobs: [Job], wishes: [Int], budget: Int, paid: Set<Int>) {
+  require every job in jobs { paid.has(job.id) == job.is_booked() }
+  require is_complete(jobs, paid) and cost_of(jobs, paid) <= budget
+  claim is_the_plan(jobs, wishes[..0], budget, paid)
+}
+
+proof fn takes_a_turn(
+  jobs: [Job],
+  wishes: [Int],
+  at: Int,
+  budget: Int,
+  paid: Set<Int>,
+  needed: Set<Int>,
+  next: Set<Int>,
+) {
+  require 0 <= at < wishes.size and is_the_plan(jobs, wishes[..at], budget, paid)
+  require is_enough_for(jobs, needed, wishes[at])
+  require every job in jobs { needed.has(job.id) == is_required(jobs, job.id, wishes[at]) }
+  require is_complete(jobs, next) and cost_of(jobs, next) <= budget
+  require (next == paid and cannot_be_added(jobs, paid, wishes[at], budget))
+    or every id: Int { next.has(id) == (paid.has(id) or needed.has(id)) }
+  claim is_the_plan(jobs, wishes[..at + 1], budget, next)
+
+  prove has_nothing_spare(jobs, wishes[..at], paid)
+  prove every ids: Set<Int> {
+    if builds(jobs, ids, wishes[..at + 1], next) { builds(jobs, ids, wishes[..at], paid) }
+  }
+
+  prove has_nothing_spare(jobs, wishes[..at + 1], next)
+  prove every i in 0..at {
+    next.has(wishes[i]) or is_crowded_out(jobs, wishes[..i], wishes[i], budget, next)
+  } by {
+    prove wishes[..at][..i] == wishes[..i]
+    prove paid.has(wishes[i]) or is_crowded_out(jobs, wishes[..i], wishes[i], budget, paid)
+    prove every ids: Set<Int> {
+      if builds(jobs, ids, wishes[..i], next) { builds(jobs, ids, wishes[..i], paid) }
+    }
+  }
+
+  prove next.has(wishes[at]) or is_crowded_out(jobs, wishes[..at], wishes[at], budget, next)
+  prove every i in 0..=at { wishes[..at + 1][..i] == wishes[..i] }
+}
+
+// ## Booking a job
+
+// Booking jobs that are in the plan, which takes them out of the wishes, changes neither which jobs
+// are in it nor the money left.
+pub proof fn booking_keeps_the_plan(
+  jobs: JobList,
+  booked: JobList,
+  wishes: List<Int>,
+  new_wishes: List<Int>,
+  budget: Money,
+) {
+  require fund(jobs, wishes, budget) returns _ and fund(booked, new_wishes, budget) returns _
+
+  spec before = fund(jobs, wishes, budget)
+  spec after = fund(booked, new_wishes, budget)
+
+  require books_more(jobs, booked) and new_wishes == without_booked(booked, wishes)
+  require every job in booked { not job.is_booked() or before.paid.has(job.id) }
+
+  claim every job in jobs { after.paid.has(job.id) == before.paid.has(job.id) }
+  claim after.left == before.left
+
+  pays_for_the_same(jobs, booked, wishes, new_wishes, budget, before.paid, after.paid)
+}
+
+// Whether these are the same jobs at the same charges, with no booking lost.
+pub spec fn books_more(jobs: [Job], booked: [Job]) -> Bool {
+  booked.size == jobs.size and every at, job in jobs {
+    booked[at] == Job { ..job, booking: booked[at].booking }
+      and booked[at].charge() == job.charge()
+      and (booked[at].is_booked() or not job.is_booked())
+  }
+}
+
+pub spec fn without_booked(jobs: [Job], wishes: [Int]) -> [Int] {
+  wishes.filter(wish => not is_booked(jobs, wish))
+}
+
+proof fn pays_for_the_same(
+  jobs: [Job],
+  booked: [Job],
+  wishes: [Int],
+  new_wishes: [Int],
+  budget: Int,
+  before: Set<Int>,
+  after: Set<Int>,
+) {
+  require books_more(jobs, booked) and new_wishes == without_booked(booked, wishes)
+  require every job in booked { not job.is_booked() or before.has(job.id) }
+  require is_the_plan(jobs, wishes, budget, before)
+    and is_the_plan(booked, new_wishes, budget, after)
+  claim every job in jobs { after.has(job.id) == before.has(job.id) }
+  claim cost_of(booked, after) == cost_of(jobs, before)
+
+  grants_the_same(jobs, booked, wishes, new_wishes, budget, before, after, wishes.size)
+  looks_the_same(jobs, booked, before)
+  looks_the_same(jobs, booked, after)
+  prove builds(jobs, after, wishes, before)
+  prove builds(booked, before, new_wishes, after)
+  prove covers(jobs, after, before) and covers(booked, before, after)
+  prove every at, job in jobs {
+    booked[at].id == job.id and after.has(job.id) == before.has(job.id)
+  }
+
+  filter_same(jobs, job => after.has(job.id), job => before.has(job.id))
+}
+
+// The first wish that one plan granted and the other didn't would have fitted in the other too.
+proof fn grants_the_same(
+  jobs: [Job],
+  booked: [Job],
+  wishes: [Int],
+  new_wishes: [Int],
+  budget: Int,
+  before: Set<Int>,
+  after: Set<Int>,
+  count: Int,
+) {
+  require books_more(jobs, booked) and new_wishes == without_booked(booked, wishes)
+  require every job in booked { not job.is_booked() or before.has(job.id) }
+  require is_the_plan(jobs, wishes, budget, before)
+    and is_the_plan(booked, new_wishes, budget, after)
+  require 0 <= count <= wishes.size
+  claim every at in 0..count { after.has(wishes[at]) == before.has(wishes[at]) }
+
+  if count > 0 {
+    grants_the_same(jobs, booked, wishes, new_wishes, budget, before, after, count - 1)
+    looks_the_same(jobs, booked, before)
+    looks_the_same(jobs, booked, after)
+    spec wish = wishes[count - 1]
+    spec above = wishes[..count - 1]
+    prove every other in above { after.has(other) == before.has(other) }
+    prove builds(jobs, after, above, before)
+    prove before.has(wish) or is_crowded_out(jobs, above, wish, budget, before)
+    prove before.has(wish) or not after.has(wish)
+    if not is_booked(booked, wish) {
+      spec new_above = without_booked(booked, above)
+      stays_in_line(booked, wishes, count - 1)
+      prove after.has(wish) or is_crowded_out(booked, new_above, wish, budget, after)
+      prove builds(booked, before, new_above, after)
+    }
+
+    prove after.has(wish) or not before.has(wish)
+  }
+}
+
+proof fn stays_in_line(jobs: [Job], wishes: [Int], at: Int) {
+  require 0 <= at < wishes.size and not is_booked(jobs, wishes[at])
+
+  spec above = without_booked(jobs, wishes[..at])
+  claim above.size < without_booked(jobs, wishes).size
+  claim without_booked(jobs, wishes)[..above.size] == above
+  claim without_booked(jobs, wishes)[above.size] == wishes[at]
+
+  prove wishes == wishes[..at + 1] + wishes[at + 1..]
+  prove wishes[..at + 1] == wishes[..at] + [wishes[at]]
+  filter_join(wishes[..at + 1], wishes[at + 1..], wish => not is_booked(jobs, wish))
+  filter_join(wishes[..at], [wishes[at]], wish => not is_booked(jobs, wish))
+}
+
+proof fn looks_the_same(jobs: [Job], booked: [Job], ids: Set<Int>) {
+  require books_more(jobs, booked)
+  claim cost_of(booked, ids) == cost_of(jobs, ids)
+  claim is_complete(booked, ids) == is_complete(jobs, ids)
+
+  costs_the_same(jobs, booked, ids)
+  prove every at, job in jobs { booked[at].id == job.id and booked[at].needs == job.needs }
+}
+
+proof fn costs_the_same(jobs: [Job], booked: [Job], ids: Set<Int>) {
+  require booked.size == jobs.size
+  require every at, job in jobs {
+    booked[at].id == job.id and booked[at].charge() == job.charge()
+  }
+
+  claim cost_of(booked, ids) == cost_of(jobs, ids)
+
+  if jobs.size > 0 {
+    costs_the_same(jobs[..jobs.size - 1], booked[..jobs.size - 1], ids)
+  }
+}
+
+// ## Adding a job
+
 // A new job, and whatever is wished for further down, changes none of the first `count` turns.
 pub proof fn keeps_the_first_turns(
   jobs: JobList,
@@ -215,7 +491,7 @@ pub proof fn keeps_the_first_turns(
   budget: Money,
   count: Int,
 ) {
-  require more == jobs + [added] and not added.is_booked() and booked_cost(jobs) <= budget
+  require more == jobs + [added] and not added.is_booked()
   require 0 <= count <= wishes.size and count <= new_wishes.size
   require every at in 0..count { new_wishes[at] == wishes[at] and has_job(jobs, wishes[at]) }
   require every job in jobs { with_prerequisites(jobs, job.id) returns _ }

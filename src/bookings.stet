@@ -2,7 +2,7 @@
 import calls { Edit, Seen }
 import server/backend { User }
 import ../share/funding { booked_cost }
-import ../share/job_list { Booking, Job, JobList, Reason, has_job, is_required, with_prerequisites }
+import ../share/job_list { Booking, Job, JobList, Reason, is_required, with_prerequisites }
 import ../share/money { Money }
 import ./access
 import ./names
@@ -40,6 +40,18 @@ export mutation book(
   seen: Seen<Confirmation>,
   reason: Reason,
 ) {
+  // It books the job and all that that needs, and changes nothing else.
+  claim if succeeds and (old db).saved_house(house_id) is some(was) {
+    db.saved_house(house_id) is some(saved)
+      and saved == House { ..was, jobs: saved.jobs }
+      and books_with_needs(was.jobs, saved.jobs, id)
+  }
+
+  // Those are just the jobs that the builder was shown, at the prices that they were shown.
+  claim if succeeds and (old db).saved_house(house_id) is some(was) {
+    seen.value.jobs == quotes_for(was.jobs, id)
+  }
+
   viewer = access.viewer(db, user, house_id, :manage)
   house = viewer.house(db)
   job = house.listed_job(id)
@@ -86,6 +98,19 @@ export mutation update(
 
 // This takes what was `seen`, since the job's actual cost and reason are lost.
 export mutation cancel(user: User, edit db: State, house_id: Text, id: Int, seen: Seen<Booking>) {
+  // Only that job loses its booking, and never once it's done.
+  claim if succeeds and (old db).saved_house(house_id) is some(was) {
+    db.saved_house(house_id) is some(saved)
+      and saved.jobs.size == was.jobs.size
+      and every at, job in was.jobs {
+        if job.id == id {
+          not job.is_done() and saved.jobs[at] == Job { ..job, booking: none }
+        } else {
+          saved.jobs[at] == job
+        }
+      }
+  }
+
   house = access.viewer(db, user, house_id, :manage).house(db)
   job = house.listed_job(id)
   booking = job.booking else fail calls.invalid("“{job.title}” isn't booked.")
@@ -98,7 +123,11 @@ export mutation cancel(user: User, edit db: State, house_id: Text, id: Int, seen
   }
 
   seen.check_unchanged(booking, message: "This booking has just been changed. Have another look.")
-  db.save_house(house_id, House { ..house, jobs: with_booking(house.jobs, id, none) })
+  db.save_house(
+    house_id,
+    House { ..house, jobs: with_booking(house.jobs, id, none) },
+    cancelled: id,
+  )
 }
 
 fn with_booking(jobs: [Job], id: Int, booking: Booking?) -> List<Job> {
@@ -114,19 +143,50 @@ fn confirmation_for(report: plan.Report, id: Int) -> Confirmation {
     pushed_out = report.plan.work.filter(job => job.kind == :project and not after.paid.has(job.id))
   }
 
-  needed = with_prerequisites(report.jobs, id)
   Confirmation {
     is_essential: not report.plan.paid.has(id),
-    jobs: report.jobs
-      .filter(job => needed.has(job.id) and not job.is_booked())
-      .map(job => Quote { job: job.id, terms: Terms(job) }),
+    jobs: quotes_for(report.jobs, id),
     pushed_out: pushed_out.map(job => Text(job.title)),
     over_budget,
   }
 }
 
+fn quotes_for(jobs: JobList, id: Int) -> List<Quote> {
+  claim every quote in result {
+    any job in jobs {
+      is_to_be_booked(jobs, job, id)
+        and quote == Quote { job: job.id, terms: Terms { title: job.title, cost: job.cost } }
+    }
+  }
+
+  claim every job in jobs {
+    if is_to_be_booked(jobs, job, id) { result.any(quote => quote.job == job.id) }
+  }
+
+  needed = with_prerequisites(jobs, id)
+  jobs
+    .filter(job => needed.has(job.id) and not job.is_booked())
+    .map(job => Quote { job: job.id, terms: Terms(job) })
+}
+
+spec fn is_to_be_booked(jobs: [Job], job: Job, id: Int) -> Bool {
+  not job.is_booked() and is_required(jobs, job.id, id)
+}
+
+spec fn books_with_needs(jobs: [Job], booked: [Job], id: Int) -> Bool {
+  funding.books_more(jobs, booked) and every at, job in jobs {
+    if is_to_be_booked(jobs, job, id) {
+      booked[at].is_booked() and not booked[at].is_done()
+    } else {
+      booked[at] == job
+    }
+  }
+}
+
 // Books the job `id`, and whatever it needs that isn't booked yet.
 fn booked_with_needs(jobs: JobList, id: Int, reason: Reason?) -> JobList {
+  claim books_with_needs(jobs, result, id)
+
   needed = with_prerequisites(jobs, id)
   jobs.map(job => {
     if job.is_booked() or not needed.has(job.id) { return job }

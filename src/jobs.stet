@@ -25,8 +25,8 @@ export query list(user: User, db: State, house_id: Text) -> JobSheet {
 // Returns the job's id.
 export mutation add(user: User, edit db: State, house_id: Text, details: Details) -> Int {
   claim if succeeds and (old db).saved_house(house_id) is some(was) {
-    result > was.job_count() and db.saved_house(house_id) is some(saved) and any job in saved.jobs {
-      job.id == result and job.title == details.title and job.cost == details.cost
+    result > was.job_count() and db.saved_house(house_id) is some(saved) and any added in saved.jobs {
+      added.id == result and added.title == details.title and added.cost == details.cost
     }
   }
 
@@ -37,7 +37,9 @@ export mutation add(user: User, edit db: State, house_id: Text, details: Details
     fail calls.invalid("A house can have {max_jobs} jobs, counting the removed ones.")
   }
 
-  put_job(edit house, details.as_job(id))
+  job = details.as_job(id)
+  put_job(edit house, job)
+  prove house.jobs.has(job)
   db.save_house(house_id, house)
   id
 }

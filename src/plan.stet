@@ -229,7 +229,7 @@ pub proof fn a_new_project_pushes_nothing_out(
   place: Int,
 ) {
   require more_jobs == jobs + [added] and more_projects == projects + [added]
-  require not added.is_booked() and booked_cost(jobs) <= budget
+  require not added.is_booked()
   require more_projects.all_distinct(project => project.id)
   require every project in projects { jobs.has(project) }
   require tally.is_unasked(voters, more_projects, added.id)

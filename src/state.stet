@@ -98,12 +98,24 @@ pub spec fn State.saved_answers(self, house_id: Str, user_id: Str) -> List<Answe
   stored.read(private_rows.read_as(house_id)) else []
 }
 
-pub fn State.save_house(edit self, id: Str, take house: House) {
+// `cancelled` is the id of a job whose booking the builder is cancelling.
+pub fn State.save_house(edit self, id: Str, take house: House, cancelled: Int? = none) {
   // Answers name jobs by id, so a new job that got an old one's id would inherit its answers.
   proved require match @saved_house(id) {
     none => house.is_numbered()
     some(was) => if was.is_numbered() {
       house.is_numbered() and house.job_count() >= was.job_count()
+    }
+  }
+
+  // Nothing else unbooks a job, and nothing at all removes a booked one or changes its terms.
+  proved require if @saved_house(id) is some(was) and was.is_numbered() {
+    every job in was.jobs {
+      if job.is_booked() {
+        any now in house.jobs {
+          has_same_terms(now, job) and (now.is_booked() or cancelled == job.id)
+        }
+      }
     }
   }
 
@@ -117,6 +129,10 @@ pub fn State.save_house(edit self, id: Str, take house: House) {
   }
 
   @houses.put(id, Private(id, house))
+}
+
+spec fn has_same_terms(now: Job, was: Job) -> Bool {
+  now == Job { ..was, area: now.area, note: now.note, booking: now.booking }
 }
 
 pub fn State.save_ballot(edit self, house_id: Str, user_id: Str, take ballot: Ballot) {

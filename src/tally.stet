@@ -134,6 +134,7 @@ pub fn rank_unbooked(voters: [Preferences], projects: [Job]) -> List<Score> {
       and score.is_compared == kept[at].is_compared
   }
 
+  claim result.map(score => score.project.id) == wishes_in(rank(voters, projects))
   claim is_permutation(result.map(score => score.project), unbooked(projects))
   claim every score in result {
     score.places.size == voters.size and every i, known in voters {
@@ -141,11 +142,46 @@ pub fn rank_unbooked(voters: [Preferences], projects: [Job]) -> List<Score> {
     }
   }
 
-  open = unbooked(projects)
-  rank(voters, projects).filter(score => not score.project.is_booked()).map(score => Score {
+  (ranking, open) = (rank(voters, projects), unbooked(projects))
+  shown = ranking.filter(score => not score.project.is_booked()).map(score => Score {
     ..score,
     places: voters.map(known => place_of(known, open, score.project.id)),
   })
+
+  proof leaves_out_the_booked(ranking, shown, projects)
+  shown
+}
+
+// The ids of a ranking's unbooked projects, which are those that get a turn.
+pub spec fn wishes_in(ranking: [Score]) -> [Int] {
+  ranking.filter(score => not score.project.is_booked()).map(score => score.project.id)
+}
+
+proof fn leaves_out_the_booked(ranking: [Score], shown: [Score], projects: [Job]) {
+  spec kept = ranking.filter(score => not score.project.is_booked())
+
+  require is_permutation(ranking.map(score => score.project), projects)
+  require shown.size == kept.size
+    and every at, score in shown { identical(score.project, kept[at].project) }
+
+  claim is_permutation(
+    shown.map(score => score.project),
+    projects.filter(job => job.booking is none),
+  )
+  claim shown.map(score => score.project.id) == wishes_in(ranking)
+
+  prove identical(shown.map(score => score.project), kept.map(score => score.project))
+  filters_either_way(ranking)
+  permutation_filter(ranking.map(score => score.project), projects, job => job.booking is none)
+}
+
+proof fn filters_either_way(ranking: [Score]) {
+  claim identical(
+    ranking.filter(score => not score.project.is_booked()).map(score => score.project),
+    ranking.map(score => score.project).filter(job => job.booking is none),
+  )
+
+  if ranking.size > 0 { filters_either_way(ranking[..ranking.size - 1]) }
 }
 
 spec fn goes_before(first: Score, second: Score) -> Bool {
@@ -349,4 +385,118 @@ proof fn next_is_the_same(before: [Score], after: [Score], gain: Int, place: Int
   require any now in after { has_gained(before[place], now, gain) }
   require not after[place].is_compared or any was in before { has_gained(was, after[place], gain) }
   claim after[place].project == before[place].project
+}
+
+// Whatever is booked, the projects are ranked in the same order.
+pub proof fn booking_reorders_nothing(
+  voters: List<Preferences>,
+  projects: List<Job>,
+  booked: List<Job>,
+) {
+  require projects.all_distinct(project => project.id) and booked.size == projects.size
+  require every at, project in projects {
+    booked[at] == Job { ..project, booking: booked[at].booking }
+  }
+
+  require rank(voters, projects) returns _ and rank(voters, booked) returns _
+
+  spec before = rank(voters, projects)
+  spec after = rank(voters, booked)
+  claim after.map(score => score.project.id) == before.map(score => score.project.id)
+
+  prove every at, project in projects {
+    booked[at].id == project.id and booked[at].cost == project.cost
+  }
+
+  prove booked.all_distinct(project => project.id)
+  ranks_each_once(voters, projects)
+  ranks_each_once(voters, booked)
+  scores_alike(voters, projects, booked)
+  scores_alike(voters, booked, projects)
+  in_the_same_order(before, after, before.size)
+}
+
+spec fn are_alike(first: Score, second: Score) -> Bool {
+  first.project.id == second.project.id
+    and first.project.cost == second.project.cost
+    and first.is_compared == second.is_compared
+    and first.points == second.points
+}
+
+proof fn scores_alike(voters: List<Preferences>, projects: List<Job>, others: List<Job>) {
+  require others.size == projects.size
+  require every at, project in projects {
+    others[at].id == project.id and others[at].cost == project.cost
+  }
+
+  require rank(voters, projects) returns _ and rank(voters, others) returns _
+
+  spec first = rank(voters, projects)
+  spec second = rank(voters, others)
+  claim every score in first {
+    any other in second { are_alike(score, other) }
+  }
+
+  prove every at, score in first {
+    any other in second { are_alike(score, other) }
+  } by {
+    prove first.map(it => it.project)[at] == score.project and projects.has(score.project)
+    prove any job in others {
+      job.id == score.project.id and job.cost == score.project.cost
+    }
+
+    prove any other in second {
+      other.project.id == score.project.id and other.project.cost == score.project.cost
+    }
+
+    depends_only_on_ids(voters, projects, others, score.project.id)
+  }
+}
+
+proof fn depends_only_on_ids(voters: [Preferences], projects: [Job], others: [Job], id: Int) {
+  require others.size == projects.size
+    and every at, project in projects { others[at].id == project.id }
+  claim total_points(voters, others, id) == total_points(voters, projects, id)
+  claim is_compared(voters, others, id) == is_compared(voters, projects, id)
+
+  prove every known in voters {
+    count_above(known, others, id) == count_above(known, projects, id)
+      and count_below(known, others, id) == count_below(known, projects, id)
+  } by {
+    counts_alike(known, projects, others, id)
+  }
+}
+
+proof fn counts_alike(known: Preferences, projects: [Job], others: [Job], id: Int) {
+  require others.size == projects.size
+    and every at, project in projects { others[at].id == project.id }
+  claim count_above(known, others, id) == count_above(known, projects, id)
+  claim count_below(known, others, id) == count_below(known, projects, id)
+
+  if projects.size > 0 {
+    counts_alike(known, projects[..projects.size - 1], others[..others.size - 1], id)
+  }
+}
+
+proof fn in_the_same_order(before: [Score], after: [Score], count: Int) {
+  require is_ranked(before)
+    and is_ranked(after)
+    and 0 <= count <= before.size
+    and after.size == before.size
+  require every was in before {
+    any now in after { are_alike(was, now) }
+  }
+
+  require every now in after {
+    any was in before { are_alike(now, was) }
+  }
+
+  claim every at in 0..count { after[at].project.id == before[at].project.id }
+
+  if count > 0 {
+    in_the_same_order(before, after, count - 1)
+    prove any now in after { are_alike(before[count - 1], now) }
+    prove any was in before { are_alike(after[count - 1], was) }
+    prove after[count - 1].project.id == before[count - 1].project.id
+  }
 }
