@@ -165,7 +165,10 @@ pub fn fund(jobs: JobList, wishes: [Int], budget: Money) -> Plan {
       left -= turn.price()
       paid.add_all(needed)
       proof costs_add_up(jobs, paid_before, needed, paid)
-      prove turn.price() == jobs.filter(job => needed.has(job.id) and not paid_before.has(job.id)).sum(job => job.charge())
+      prove turn.price()
+        == jobs
+          .filter(job => needed.has(job.id) and not paid_before.has(job.id))
+          .sum(job => job.charge())
       prove cost_of(jobs, paid) + left == budget and left >= 0
     } else {
       proof more_jobs_cost_more(jobs, paid, needed)
@@ -180,7 +183,7 @@ pub fn fund(jobs: JobList, wishes: [Int], budget: Money) -> Plan {
   Plan { turns, paid, work, left }
 }
 
-spec fn is_booked(jobs: [Job], id: Int) -> Bool {
+pub spec fn is_booked(jobs: [Job], id: Int) -> Bool {
   opaque
 
   any job in jobs { job.id == id and job.is_booked() }

@@ -25,9 +25,11 @@ export query list(user: User, db: State, house_id: Text) -> JobSheet {
 // Returns the job's id.
 export mutation add(user: User, edit db: State, house_id: Text, details: Details) -> Int {
   claim if succeeds and (old db).saved_house(house_id) is some(was) {
-    result > was.job_count() and db.saved_house(house_id) is some(saved) and any added in saved.jobs {
-      added.id == result and added.title == details.title and added.cost == details.cost
-    }
+    result > was.job_count()
+      and db.saved_house(house_id) is some(saved)
+      and any added in saved.jobs {
+        added.id == result and added.title == details.title and added.cost == details.cost
+      }
   }
 
   var house = access.viewer(db, user, house_id, :manage).house(db)

@@ -240,22 +240,192 @@ pub proof fn a_new_project_pushes_nothing_out(
 
   require 0 <= place < ranking.size and ranking[place].is_compared
 
-  spec wishes = ranking.map(score => score.project.id)
-  spec new_wishes = tally.rank(voters, more_projects).map(score => score.project.id)
+  spec new_ranking = tally.rank(voters, more_projects)
+  spec wishes = tally.wishes_in(ranking)
+  spec new_wishes = tally.wishes_in(new_ranking)
 
   require funding.fund(jobs, wishes, budget) returns _
   require funding.fund(more_jobs, new_wishes, budget) returns _
 
   spec before = funding.fund(jobs, wishes, budget)
   spec after = funding.fund(more_jobs, new_wishes, budget)
-  claim has_job(after.work, wishes[place]) == has_job(before.work, wishes[place])
+  spec chosen = ranking[place].project
+  claim has_job(after.work, chosen.id) == has_job(before.work, chosen.id)
 
   tally.keeps_its_place(voters, projects, more_projects, added, place)
   prove every at, score in ranking {
     ranking.map(it => it.project)[at] == score.project and projects.has(score.project)
   }
 
-  funding.keeps_the_first_turns(jobs, more_jobs, added, wishes, new_wishes, budget, place + 1)
-  prove has_job(jobs, wishes[place]) and has_job(more_jobs, wishes[place])
-  prove after.turns[place] == before.turns[place]
+  prove jobs.has(chosen) and more_jobs.has(chosen)
+  if chosen.is_booked() {
+    prove before.work.has(chosen) and after.work.has(chosen)
+  } else {
+    spec turn = tally.wishes_in(ranking[..place]).size
+    begin_with_the_same_wishes(ranking, new_ranking, place)
+    wishes_for_listed_jobs(jobs, ranking)
+    funding.keeps_the_first_turns(jobs, more_jobs, added, wishes, new_wishes, budget, turn + 1)
+    prove has_job(jobs, wishes[turn]) and has_job(more_jobs, wishes[turn])
+    prove after.turns[turn] == before.turns[turn]
+  }
+}
+
+proof fn wishes_for_listed_jobs(jobs: [Job], ranking: [Score]) {
+  require every score in ranking { jobs.has(score.project) }
+  claim every wish in tally.wishes_in(ranking) { has_job(jobs, wish) }
+}
+
+proof fn begin_with_the_same_wishes(first: [Score], second: [Score], place: Int) {
+  require 0 <= place < first.size and place < second.size and not first[place].project.is_booked()
+  require every at in 0..=place { second[at].project == first[at].project }
+
+  spec turn = tally.wishes_in(first[..place]).size
+  claim turn < tally.wishes_in(first).size and turn < tally.wishes_in(second).size
+  claim tally.wishes_in(first)[turn] == first[place].project.id
+  claim every at in 0..=turn { tally.wishes_in(second)[at] == tally.wishes_in(first)[at] }
+
+  have_the_same_wishes(first[..place], second[..place])
+  splits_the_wishes(first, place)
+  splits_the_wishes(second, place)
+}
+
+proof fn have_the_same_wishes(first: [Score], second: [Score]) {
+  require second.size == first.size
+    and every at, score in first { second[at].project == score.project }
+  claim tally.wishes_in(second) == tally.wishes_in(first)
+
+  if first.size > 0 {
+    have_the_same_wishes(first[..first.size - 1], second[..first.size - 1])
+  }
+}
+
+proof fn splits_the_wishes(ranking: [Score], place: Int) {
+  require 0 <= place < ranking.size and not ranking[place].project.is_booked()
+  claim tally.wishes_in(ranking)
+    == tally.wishes_in(ranking[..place])
+      + [ranking[place].project.id]
+      + tally.wishes_in(ranking[place + 1..])
+
+  prove ranking == ranking[..place + 1] + ranking[place + 1..]
+  prove ranking[..place + 1] == ranking[..place] + [ranking[place]]
+
+  filter_join(ranking[..place + 1], ranking[place + 1..], score => not score.project.is_booked())
+  filter_join(ranking[..place], [ranking[place]], score => not score.project.is_booked())
+}
+
+// Booking jobs that are in the plan changes neither which jobs are in it nor the money left,
+// whatever has been answered, and even if nothing has.
+pub proof fn booking_changes_no_plan(
+  voters: List<Preferences>,
+  jobs: JobList,
+  booked_jobs: JobList,
+  projects: List<Job>,
+  booked_projects: List<Job>,
+  budget: Money,
+) {
+  require funding.books_more(jobs, booked_jobs) and funding.books_more(projects, booked_projects)
+  require projects.all_distinct(project => project.id)
+  require every project in projects { jobs.has(project) }
+  require every project in booked_projects { booked_jobs.has(project) }
+  require tally.rank(voters, projects) returns _ and tally.rank(voters, booked_projects) returns _
+
+  spec ranking = tally.rank(voters, projects)
+  spec new_ranking = tally.rank(voters, booked_projects)
+  spec wishes = turns_for(voters, projects, ranking)
+  spec new_wishes = turns_for(voters, booked_projects, new_ranking)
+
+  require funding.fund(jobs, wishes, budget) returns _
+  require funding.fund(booked_jobs, new_wishes, budget) returns _
+
+  spec before = funding.fund(jobs, wishes, budget)
+  spec after = funding.fund(booked_jobs, new_wishes, budget)
+
+  require every job in booked_jobs { not job.is_booked() or before.paid.has(job.id) }
+
+  claim every job in jobs { has_job(after.work, job.id) == has_job(before.work, job.id) }
+  claim after.left == before.left
+
+  knows_what_is_booked(jobs, booked_jobs, projects, booked_projects)
+  leaves_no_more_unbooked(projects, booked_projects)
+  if waits_for_answers(voters, projects) {
+    prove every job in jobs { not before.paid.has(job.id) or job.is_booked() }
+    prove every at, project in projects { booked_projects[at].is_booked() == project.is_booked() }
+    prove waits_for_answers(voters, booked_projects)
+  } else {
+    tally.booking_reorders_nothing(voters, projects, booked_projects)
+    prove every at, score in ranking {
+      ranking.map(it => it.project)[at] == score.project and projects.has(score.project)
+    }
+
+    prove every at, score in new_ranking {
+      new_ranking.map(it => it.project)[at] == score.project and booked_projects.has(score.project)
+    }
+
+    prove every at, score in ranking {
+      new_ranking.map(it => it.project.id)[at] == ranking.map(it => it.project.id)[at]
+        and new_ranking[at].project.id == score.project.id
+    }
+
+    drops_the_booked_wishes(booked_jobs, ranking, new_ranking)
+  }
+
+  prove new_wishes == funding.without_booked(booked_jobs, wishes)
+  funding.booking_keeps_the_plan(jobs, booked_jobs, wishes, new_wishes, budget)
+}
+
+// The ids of the projects that get a turn, as `take_poll` has them.
+spec fn turns_for(voters: [Preferences], projects: [Job], ranking: [Score]) -> [Int] {
+  if waits_for_answers(voters, projects) { [] } else { tally.wishes_in(ranking) }
+}
+
+spec fn waits_for_answers(voters: [Preferences], projects: [Job]) -> Bool {
+  voters.is_empty() and projects.filter(project => project.booking is none).size > 1
+}
+
+proof fn knows_what_is_booked(
+  jobs: JobList,
+  booked_jobs: JobList,
+  projects: [Job],
+  booked_projects: [Job],
+) {
+  require funding.books_more(jobs, booked_jobs)
+  require every project in projects { jobs.has(project) }
+  require every project in booked_projects { booked_jobs.has(project) }
+  claim every project in projects {
+    not project.is_booked() or funding.is_booked(booked_jobs, project.id)
+  }
+
+  claim every project in booked_projects {
+    project.is_booked() == funding.is_booked(booked_jobs, project.id)
+  }
+}
+
+proof fn leaves_no_more_unbooked(projects: [Job], booked: [Job]) {
+  require booked.size == projects.size
+  require every at, project in projects { booked[at].is_booked() or not project.is_booked() }
+
+  spec before = projects.filter(project => project.booking is none).size
+  spec after = booked.filter(project => project.booking is none).size
+  claim after <= before
+  claim after == before
+    or any at, project in projects { booked[at].is_booked() != project.is_booked() }
+
+  if projects.size > 0 {
+    leaves_no_more_unbooked(projects[..projects.size - 1], booked[..projects.size - 1])
+  }
+}
+
+proof fn drops_the_booked_wishes(jobs: [Job], before: [Score], after: [Score]) {
+  require after.size == before.size
+  require every at, score in before {
+    after[at].project.id == score.project.id
+      and after[at].project.is_booked() == funding.is_booked(jobs, score.project.id)
+      and (after[at].project.is_booked() or not score.project.is_booked())
+  }
+
+  claim tally.wishes_in(after) == funding.without_booked(jobs, tally.wishes_in(before))
+
+  if before.size > 0 {
+    drops_the_booked_wishes(jobs, before[..before.size - 1], after[..before.size - 1])
+  }
 }
