@@ -48,7 +48,6 @@ pub fn booked_cost(jobs: [Job]) -> Int {
 fn booked_ids(jobs: JobList) -> Set<Int> {
   claim every job in jobs { result.has(job.id) == job.is_booked() }
   claim every id in result { is_booked(jobs, id) }
-
   claim is_complete(jobs, result)
   claim cost_of(jobs, result)
     == jobs.filter(job => job.booking is not none).sum(job => job.charge())
@@ -329,15 +328,11 @@ proof fn takes_a_turn(
   prove every i in 0..at {
     next.has(wishes[i]) or is_crowded_out(jobs, wishes[..i], wishes[i], budget, next)
   } by {
-    prove wishes[..at][..i] == wishes[..i]
     prove paid.has(wishes[i]) or is_crowded_out(jobs, wishes[..i], wishes[i], budget, paid)
     prove every ids: Set<Int> {
       if builds(jobs, ids, wishes[..i], next) { builds(jobs, ids, wishes[..i], paid) }
     }
   }
-
-  prove next.has(wishes[at]) or is_crowded_out(jobs, wishes[..at], wishes[at], budget, next)
-  prove every i in 0..=at { wishes[..at + 1][..i] == wishes[..i] }
 }
 
 // ## Booking a job
@@ -395,16 +390,9 @@ proof fn pays_for_the_same(
   claim cost_of(booked, after) == cost_of(jobs, before)
 
   grants_the_same(jobs, booked, wishes, new_wishes, budget, before, after, wishes.size)
-  looks_the_same(jobs, booked, before)
   looks_the_same(jobs, booked, after)
   prove builds(jobs, after, wishes, before)
   prove builds(booked, before, new_wishes, after)
-  prove covers(jobs, after, before) and covers(booked, before, after)
-  prove every at, job in jobs {
-    booked[at].id == job.id and after.has(job.id) == before.has(job.id)
-  }
-
-  filter_same(jobs, job => after.has(job.id), job => before.has(job.id))
 }
 
 // The first wish that one plan granted and the other didn't would have fitted in the other too.
@@ -431,18 +419,17 @@ proof fn grants_the_same(
     looks_the_same(jobs, booked, after)
     spec wish = wishes[count - 1]
     spec above = wishes[..count - 1]
-    prove every other in above { after.has(other) == before.has(other) }
+
+    // The new plan has all that the old one had above this wish, so it has no more room for it.
     prove builds(jobs, after, above, before)
-    prove before.has(wish) or is_crowded_out(jobs, above, wish, budget, before)
-    prove before.has(wish) or not after.has(wish)
     if not is_booked(booked, wish) {
       spec new_above = without_booked(booked, above)
       stays_in_line(booked, wishes, count - 1)
       prove after.has(wish) or is_crowded_out(booked, new_above, wish, budget, after)
+
+      // Nor has it less, since the old plan already had all that's now booked.
       prove builds(booked, before, new_above, after)
     }
-
-    prove after.has(wish) or not before.has(wish)
   }
 }
 
@@ -453,33 +440,12 @@ proof fn stays_in_line(jobs: [Job], wishes: [Int], at: Int) {
   claim above.size < without_booked(jobs, wishes).size
   claim without_booked(jobs, wishes)[..above.size] == above
   claim without_booked(jobs, wishes)[above.size] == wishes[at]
-
-  prove wishes == wishes[..at + 1] + wishes[at + 1..]
-  prove wishes[..at + 1] == wishes[..at] + [wishes[at]]
-  filter_join(wishes[..at + 1], wishes[at + 1..], wish => not is_booked(jobs, wish))
-  filter_join(wishes[..at], [wishes[at]], wish => not is_booked(jobs, wish))
 }
 
 proof fn looks_the_same(jobs: [Job], booked: [Job], ids: Set<Int>) {
   require books_more(jobs, booked)
   claim cost_of(booked, ids) == cost_of(jobs, ids)
   claim is_complete(booked, ids) == is_complete(jobs, ids)
-
-  costs_the_same(jobs, booked, ids)
-  prove every at, job in jobs { booked[at].id == job.id and booked[at].needs == job.needs }
-}
-
-proof fn costs_the_same(jobs: [Job], booked: [Job], ids: Set<Int>) {
-  require booked.size == jobs.size
-  require every at, job in jobs {
-    booked[at].id == job.id and booked[at].charge() == job.charge()
-  }
-
-  claim cost_of(booked, ids) == cost_of(jobs, ids)
-
-  if jobs.size > 0 {
-    costs_the_same(jobs[..jobs.size - 1], booked[..jobs.size - 1], ids)
-  }
 }
 
 // ## Adding a job

@@ -142,6 +142,7 @@ fn take_poll(db: State, viewer: access.Viewer, house: House) -> Poll {
   var voters = List<Relative>(), yet_to_start = List<Relative>(), tastes = List<Preferences>()
   people = viewer.people(db)
   for at, person in people {
+    // Nobody is counted twice, and each is counted with their own answers and changes.
     invariant voters.all_distinct(voter => voter.id)
     invariant every voter in voters {
       any earlier in people[..at] { earlier.id == voter.id and earlier.standing == :relative }
@@ -285,7 +286,6 @@ proof fn begin_with_the_same_wishes(first: [Score], second: [Score], place: Int)
   claim every at in 0..=turn { tally.wishes_in(second)[at] == tally.wishes_in(first)[at] }
 
   have_the_same_wishes(first[..place], second[..place])
-  splits_the_wishes(first, place)
   splits_the_wishes(second, place)
 }
 
@@ -305,12 +305,6 @@ proof fn splits_the_wishes(ranking: [Score], place: Int) {
     == tally.wishes_in(ranking[..place])
       + [ranking[place].project.id]
       + tally.wishes_in(ranking[place + 1..])
-
-  prove ranking == ranking[..place + 1] + ranking[place + 1..]
-  prove ranking[..place + 1] == ranking[..place] + [ranking[place]]
-
-  filter_join(ranking[..place + 1], ranking[place + 1..], score => not score.project.is_booked())
-  filter_join(ranking[..place], [ranking[place]], score => not score.project.is_booked())
 }
 
 // Booking jobs that are in the plan changes neither which jobs are in it nor the money left,

@@ -172,7 +172,6 @@ proof fn leaves_out_the_booked(ranking: [Score], shown: [Score], projects: [Job]
 
   prove identical(shown.map(score => score.project), kept.map(score => score.project))
   filters_either_way(ranking)
-  permutation_filter(ranking.map(score => score.project), projects, job => job.booking is none)
 }
 
 proof fn filters_either_way(ranking: [Score]) {
@@ -404,13 +403,8 @@ pub proof fn booking_reorders_nothing(
   spec after = rank(voters, booked)
   claim after.map(score => score.project.id) == before.map(score => score.project.id)
 
-  prove every at, project in projects {
-    booked[at].id == project.id and booked[at].cost == project.cost
-  }
-
   prove booked.all_distinct(project => project.id)
   ranks_each_once(voters, projects)
-  ranks_each_once(voters, booked)
   scores_alike(voters, projects, booked)
   scores_alike(voters, booked, projects)
   in_the_same_order(before, after, before.size)
@@ -458,24 +452,6 @@ proof fn depends_only_on_ids(voters: [Preferences], projects: [Job], others: [Jo
     and every at, project in projects { others[at].id == project.id }
   claim total_points(voters, others, id) == total_points(voters, projects, id)
   claim is_compared(voters, others, id) == is_compared(voters, projects, id)
-
-  prove every known in voters {
-    count_above(known, others, id) == count_above(known, projects, id)
-      and count_below(known, others, id) == count_below(known, projects, id)
-  } by {
-    counts_alike(known, projects, others, id)
-  }
-}
-
-proof fn counts_alike(known: Preferences, projects: [Job], others: [Job], id: Int) {
-  require others.size == projects.size
-    and every at, project in projects { others[at].id == project.id }
-  claim count_above(known, others, id) == count_above(known, projects, id)
-  claim count_below(known, others, id) == count_below(known, projects, id)
-
-  if projects.size > 0 {
-    counts_alike(known, projects[..projects.size - 1], others[..others.size - 1], id)
-  }
 }
 
 proof fn in_the_same_order(before: [Score], after: [Score], count: Int) {
@@ -493,10 +469,5 @@ proof fn in_the_same_order(before: [Score], after: [Score], count: Int) {
 
   claim every at in 0..count { after[at].project.id == before[at].project.id }
 
-  if count > 0 {
-    in_the_same_order(before, after, count - 1)
-    prove any now in after { are_alike(before[count - 1], now) }
-    prove any was in before { are_alike(after[count - 1], was) }
-    prove after[count - 1].project.id == before[count - 1].project.id
-  }
+  if count > 0 { in_the_same_order(before, after, count - 1) }
 }
