@@ -1,11 +1,12 @@
 // A name is refused just if there's nothing to see in it, wherever it's given.
-import calls { Edit }
+import calls { Edit, Seen }
 import server/backend { fake_user }
 import server/private_rows { Private }
 import server/scenarios { Reply, TestClient, anonymous }
 import ../share/job_details { Details }
 import ../share/job_list { Title }
 import ./account { UserName, joined, signed_in }
+import ./bookings
 import ./farm { hill_farm }
 import ./houses { HouseName, Settings }
 import ./jobs
@@ -123,4 +124,23 @@ test "a house and a job that were saved with invisible names can be read, put ba
   _ = houses.update(bob, edit db, "farm", Edit.of(settings, hill_farm))
   expect jobs.list(bob, db, "farm").jobs.map(it => it.title) == ["Roof", "Shed"]
   expect houses.overview(bob, db, "farm").settings == hill_farm
+}
+
+test "a job that's booked under an invisible name can still be described" {
+  (bob, job) = (fake_user("bob"), Details { title: "\u{200e}", cost: 1 })
+  var db = State {}
+  db.houses.put("farm", Private("farm", House {
+    name: "Farm",
+    budget: 5,
+    currency: :pounds,
+    jobs: [job.as_job(1)],
+  }))
+
+  db.seats.put(("farm", "bob"), Seat { standing: :builder })
+  shown = bookings.preview(bob, db, "farm", 1) else panic("it's listed")
+  bookings.book(bob, edit db, "farm", 1, Seen.of(shown), "")
+  expect jobs.update(bob, edit db, "farm", 1, Edit.of(job, Details {
+    ..job,
+    note: "The roof",
+  })).note == "The roof"
 }
