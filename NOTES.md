@@ -87,7 +87,7 @@ Booking:
 Booked projects and the family:
 - They leave the questions, a question's other work, the count of pairs, the rankings on screen and the disagreements. Places are counted among the unbooked projects.
 - Points, who is counted and what's compared are worked out over all listed projects, so booking reorders no ranking. Someone who is counted only for answers about booked projects shows as "0 of 3 pairs", say, and not as "Not started".
-- Answers about them stay saved, are in a relative's count of answers, and can still be undone.
+- Answers about them stay saved, are in a relative's count of answers, and can still be undone. With fewer than two unbooked projects, Choose has no ranking and no Undo, as in a house with one project.
 
 ## Decided by the owner
 - **The builder is whoever starts a house.** One server holds many houses, and a person can be the builder of one and a relative in another. A builder has no vote in their own house.
