@@ -56,6 +56,7 @@ export mutation add_typical(user: User, edit db: State, house_id: Text) {
 
   prove typical_jobs_are_numbered
   set_jobs(edit house, typical_jobs)
+  proof are_still_numbered(typical_jobs, house.jobs)
   db.save_house(house_id, house)
 }
 
@@ -164,6 +165,11 @@ fn set_jobs(edit house: House, jobs: [Job]) {
 
   house.jobs = in_building_order(jobs.sorted_by(job => job.id))
     else fail calls.invalid("That would make a loop, in which a job has to come before itself.")
+}
+
+proof fn are_still_numbered(jobs: [Job], ordered: [Job]) {
+  require is_permutation(ordered, jobs) and jobs.all(job => 1 <= job.id <= jobs.size)
+  claim ordered.size == jobs.size and every job in ordered { 1 <= job.id <= ordered.size }
 }
 
 proof fn only_one_has_id(jobs: [Job], id: Int) {
