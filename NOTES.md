@@ -1,7 +1,10 @@
 # Notes
 
 ## Open questions about the spec
-There are none. What the owner has decided is at the end.
+- **May booked work use the contingency?** The ticket doesn't say what happens when booked work costs more than the budget less the contingency. An overrun, an essential booking, a lower budget or a higher percentage can each bring that about. For now it may, since surprises are what the money is for: none of those is refused while the booked work fits the whole budget, and the plan shows what remains of the contingency, so that its figures still add up. The other choice is to refuse them until the builder lowers the percentage.
+- **Should a surprise use the contingency before it pushes out a planned project?** For now it doesn't, since the ticket funds the plan from the rest of the budget. To keep such a project, the builder lowers the percentage.
+
+What the owner has decided is at the end.
 
 ## Rules that must always hold
 Who may see and do what:
@@ -10,16 +13,19 @@ Who may see and do what:
 |-|-|-|
 | A visitor | Nothing | Create an account, and sign in |
 | Anyone who is signed in | The name of a house and of its builder, if they have its link | Start a house, and ask to join one |
-| A relative who has been let in | The house's jobs, costs, bookings, budget, plan, people and rankings | Give, keep and take back their own answers, and leave |
-| The house's builder | The same, and the email address of each person who has asked to join | Change the jobs, costs, bookings and budget, let people in, remove them, and delete the house |
+| A relative who has been let in | The house's jobs, costs, bookings, budget, contingency, plan, people and rankings | Give, keep and take back their own answers, and leave |
+| The house's builder | The same, and the email address of each person who has asked to join | Change the jobs, costs, bookings, budget and contingency, let people in, remove them, and delete the house |
 | The site's staff and admins | Everyone's name and email address, but no house that they aren't in | Invite and disable accounts |
 
 The plan:
 - The plan never costs more than the budget.
+- The figures that split the budget on the plan add up to the budget, and none is below 0.
+- Nothing but booked work is ever paid for from the contingency.
+- With a contingency of 0, the plan is funded from the whole budget, and shows no contingency.
 - No job is in the plan without everything that has to come before it.
 - Work that several jobs need is paid for once.
 - Booked work stays in the plan until the builder cancels it, whatever anyone answers.
-- Booked work is paid for first. The other projects are funded from the top of the family's ranking down, and one is skipped only if it won't fit, together with the unpaid work that it needs.
+- Booked work is paid for first. The other projects are funded from the top of the family's ranking down, and one is skipped only if it won't fit outside the contingency, together with the unpaid work that it needs.
 - Booking a job that's in the plan changes neither which jobs are in it nor the money left.
 - Adding a project never pushes a compared project out of the plan.
 - A relative's answers never count for a project under a name or cost that they haven't accepted, unless the plan says so. Answers that were saved without names and costs, by the first release, are excepted. A booked job's cost here is its quote.
@@ -34,7 +40,7 @@ The questions:
 Changes:
 - Only a relative can give, keep or take back their own answers. Nobody else can change them, short of deleting the house.
 - The answers of someone who has been removed stay as they are until they're back.
-- Only the builder changes costs, jobs and the budget.
+- Only the builder changes costs, jobs, the budget and the contingency.
 - Only the builder books, cancels, marks done or gives an actual cost.
 - A booked job stays on the list, with the same name, kind, prerequisites and quote.
 - No change puts the booked work over the budget.
@@ -47,7 +53,7 @@ Changes:
 - Money is in whole pounds, euros or dollars, up to 100,000,000. Changing the currency converts nothing.
 - A house has at most 60 jobs, counting removed ones, and 25 people, counting those who are waiting. A person is in at most 100 houses.
 - The name of a job, a house or a person has to have something visible in it. One that was saved without still loads, and such a job can be put back, but an edit of that job or of that house's budget has to give it a name.
-- Every name wraps or is shortened to fit a phone that's 375 pixels wide.
+- Every name wraps or is shortened to fit a phone that's 375 pixels wide. On a phone, the plan's figures stand in two even columns.
 - Two jobs on a list can't have the same name, or names that differ only in case, in the width of a space or in invisible characters.
 - A job can't be removed while another needs it. A removed job can be put back, once what it needs is on the list.
 - Answers about a job outlast its being renamed, repriced, removed or marked as preparation. So someone who put the roof over the porch, and the porch over the kitchen, isn't asked about the roof and the kitchen when the porch goes.
@@ -59,6 +65,13 @@ Changes:
 - A relative who leaves takes their answers with them. The answers of one whom the builder removes stop counting, and count again if they're let back in. Withdrawing a request to join deletes nothing.
 - A relative changes their mind by undoing their latest answers, taking back all of those about one project, or starting over. An answer that contradicts their others is refused.
 - A trial budget stays in that person's page, and isn't saved.
+
+The contingency:
+- It's a whole percentage from 0 to 50, and is 0 until the builder sets it, which they can do as they start the house. Its amount is that much of the budget, or of a trial budget, rounded up to a whole pound, euro or dollar.
+- "Money left", and how short a project was, don't count it.
+- Booked work that doesn't fit in the rest of the budget takes the difference from the contingency. The plan then gives what remains of it, and says how much has been used. No money is left, so only a project that costs nothing more is funded.
+- Unless the percentage is 0, the plan's figures show it, even when its amount is 0 or there's no plan yet. The budget bar has a part for whatever remains of it.
+- The slider for a trial budget goes high enough to pay for every job and the contingency, up to the limit on money.
 
 Projects that nobody has compared:
 - A project is *compared* when some counted relative's answers settle it against another project that's now on the list. A removed project that's put back brings its answers with it, and so may be compared at once.
@@ -75,14 +88,14 @@ Projects that changed after someone answered:
 Booking:
 - Booking a job books all that it needs. The confirmation lists the jobs that it would book, with their prices, and so leaves out those that are booked already.
 - A job that isn't in the real plan can be booked only as *essential*, with a reason of up to 300 characters that has something visible in it. Only that job carries the reason, and not what's booked with it. A job that's in the plan gets none.
-- An essential booking's confirmation names the projects that it pushes out of the plan, or else says how far over the budget it is.
-- A booking is refused if anything in its confirmation has changed: the jobs, their names or prices, whether the job is in the plan, or what it pushes out.
-- A booked job's description and part of the house can still be edited, even if its name is invisible.
+- An essential booking's confirmation names the projects that it pushes out of the plan, and says how much it takes from the contingency, or else says how far over the budget it is.
+- A booking is refused if anything in its confirmation has changed: the jobs, their names or prices, whether the job is in the plan, what it pushes out, or what it takes from the contingency.
+- A booked job's description and part of the house can still be edited, even if its name is invisible. The jobs screen offers no bin for it.
 - An actual cost takes the quote's place in the plan and in every total. It can be given, corrected or cleared, even when the job is done.
 - A job can be marked done once all that it needs is done, and marked not done unless a done job needs it.
 - A booking can be cancelled unless the job is done or a booked job needs it. The job loses its actual cost and reason, and its prerequisites stay booked.
-- A booking, a budget or an actual cost that would put the booked work over the budget is refused, saying by how much. So is clearing an actual cost, if the quote no longer fits. A trial budget that's too small gives the shortfall, and no plan.
-- Once anything is booked, the plan splits the budget into done, booked, planned and left. Its total for actual costs sets those that are under their quotes against those that are over.
+- A booking, a budget or an actual cost that would put the booked work over the whole budget, contingency included, is refused, saying by how much. So is clearing an actual cost, if the quote no longer fits. A trial budget that's less than the booked work gives the shortfall, and no plan.
+- Once anything is booked, the plan splits the budget into done, booked, planned, any contingency and left. Its total for actual costs sets those that are under their quotes against those that are over.
 
 Booked projects and the family:
 - They leave the questions, a question's other work, the count of pairs, the rankings on screen and the disagreements. Places are counted among the unbooked projects.
