@@ -1,4 +1,6 @@
-// Spends a budget on the booked work, and then on the family's projects, from the top down.
+// Spends a budget on the booked work, sets aside the contingency, and spends the rest on the
+// family's projects, from the top down.
+import ./contingency { Percent, full_contingency }
 import ./job_list {
   Job, JobList, has_job, is_complete, is_enough_for, is_required, is_needed, with_prerequisites,
 }
@@ -33,6 +35,7 @@ pub data Plan {
   turns: List<Turn>,
   paid: Set<Int>,   // the ids of the jobs that are booked or funded
   work: List<Job>,  // those jobs, in an order that they can be built in
+  set_aside: Int,   // the contingency, less any of it that the booked work has used
   left: Int,
 }
 
@@ -67,14 +70,25 @@ fn booked_ids(jobs: JobList) -> Set<Int> {
 
 // `wishes` has the ids of projects, with the family's favorite first. The budget has to cover the
 // booked work.
-pub fn fund(jobs: JobList, wishes: [Int], budget: Money) -> Plan {
+pub fn fund(jobs: JobList, wishes: [Int], budget: Money, percent: Percent) -> Plan {
   // Booked work is in the plan, whatever is wished for.
   claim every job in jobs {
     if job.is_booked() { result.work.has(job) }
   }
 
-  // The plan never costs more than the budget, and the rest of that is left.
-  claim result.work.sum(job => job.charge()) + result.left == budget and result.left >= 0
+  // The plan never costs more than the budget, and the rest of that is set aside or left.
+  claim result.work.sum(job => job.charge()) + result.set_aside + result.left == budget
+  claim result.set_aside >= 0 and result.left >= 0
+
+  // The whole contingency is set aside, or as much of it as the booked work leaves.
+  claim result.set_aside == min(full_contingency(budget, percent), budget - booked_cost(jobs))
+  claim if percent == 0 { result.set_aside == 0 }
+
+  // The family's wishes never eat into the contingency, and no money is called left while it's
+  // short.
+  claim if 100 * result.set_aside < budget * percent {
+    result.work.sum(job => job.charge()) == booked_cost(jobs) and result.left == 0
+  }
 
   // No job is in the plan without what it needs.
   claim every job in result.work {
@@ -94,12 +108,16 @@ pub fn fund(jobs: JobList, wishes: [Int], budget: Money) -> Plan {
   claim booked_cost(jobs) + result.turns.sum(turn => turn.spent())
     == result.work.sum(job => job.charge())
 
-  // Each project has its turn in order, with all that the booked work and those above it left.
+  // Each project has its turn in order, with all that the booked work, the contingency and those
+  // above it left.
   claim result.turns.size == wishes.size
   claim every at, turn in result.turns {
     turn.project == wishes[at]
       and turn.available
-        == budget - booked_cost(jobs) - result.turns[..at].sum(above => above.spent())
+        == budget
+          - result.set_aside
+          - booked_cost(jobs)
+          - result.turns[..at].sum(above => above.spent())
   }
 
   // A turn is charged for its project and all that that needs, less what's booked or paid for.
@@ -120,25 +138,28 @@ pub fn fund(jobs: JobList, wishes: [Int], budget: Money) -> Plan {
     job.is_booked() or wishes.has(job.id) or any other in result.work { other.needs.has(job.id) }
   }
 
-  // A project is only left out if there's no way to add it to the plan within the budget.
+  // A project is only left out if there's no way to add it to the plan outside the contingency.
   claim identical(result.work, jobs.filter(job => result.paid.has(job.id)))
   claim every wish in wishes {
-    result.paid.has(wish) or cannot_be_added(jobs, result.paid, wish, budget)
+    result.paid.has(wish) or cannot_be_added(jobs, result.paid, wish, budget - result.set_aside)
   }
 
-  claim is_the_plan(jobs, wishes, budget, result.paid)
+  claim is_the_plan(jobs, wishes, budget - result.set_aside, result.paid)
 
-  var paid = booked_ids(jobs), turns = List<Turn>(), left = budget - booked_cost(jobs)
-  if left < 0 { panic("no house is saved with more booked than its budget") }
-  proof starts_with_the_booked(jobs, wishes, budget, paid)
+  booked = booked_cost(jobs)
+  if booked > budget { panic("no house is saved with more booked than its budget") }
+  set_aside = min(full_contingency(budget, percent), budget - booked)
+  spendable = budget - set_aside
+  var paid = booked_ids(jobs), turns = List<Turn>(), left = spendable - booked
+  proof starts_with_the_booked(jobs, wishes, spendable, paid)
   for at, project in wishes {
-    invariant is_the_plan(jobs, wishes[..at], budget, paid) and left >= 0
-    invariant cost_of(jobs, paid) + left == budget and is_complete(jobs, paid)
+    invariant is_the_plan(jobs, wishes[..at], spendable, paid) and left >= 0
+    invariant cost_of(jobs, paid) + left == spendable and is_complete(jobs, paid)
     invariant turns.size == at
-      and left == budget - booked_cost(jobs) - turns.sum(turn => turn.spent())
+      and left == spendable - booked_cost(jobs) - turns.sum(turn => turn.spent())
     invariant every i, turn in turns {
       turn.project == wishes[i]
-        and turn.available == budget - booked_cost(jobs) - turns[..i].sum(above => above.spent())
+        and turn.available == spendable - booked_cost(jobs) - turns[..i].sum(above => above.spent())
     }
 
     invariant every id in paid {
@@ -151,7 +172,7 @@ pub fn fund(jobs: JobList, wishes: [Int], budget: Money) -> Plan {
       if turn.is_funded() {
         paid.has(turn.project)
       } else {
-        cannot_be_added(jobs, paid, turn.project, budget)
+        cannot_be_added(jobs, paid, turn.project, spendable)
       }
     }
 
@@ -168,18 +189,18 @@ pub fn fund(jobs: JobList, wishes: [Int], budget: Money) -> Plan {
         == jobs
           .filter(job => needed.has(job.id) and not paid_before.has(job.id))
           .sum(job => job.charge())
-      prove cost_of(jobs, paid) + left == budget and left >= 0
+      prove cost_of(jobs, paid) + left == spendable and left >= 0
     } else {
       proof more_jobs_cost_more(jobs, paid, needed)
     }
 
-    proof takes_a_turn(jobs, wishes, at, budget, paid_before, needed, paid)
+    proof takes_a_turn(jobs, wishes, at, spendable, paid_before, needed, paid)
     turns.push(turn)
   }
 
   work = jobs.filter(job => paid.has(job.id))
   proof pays_only_with_reason(jobs, wishes, paid, work)
-  Plan { turns, paid, work, left }
+  Plan { turns, paid, work, set_aside, left }
 }
 
 pub spec fn is_booked(jobs: [Job], id: Int) -> Bool {
@@ -338,26 +359,36 @@ proof fn takes_a_turn(
 // ## Booking a job
 
 // Booking jobs that are in the plan, which takes them out of the wishes, changes neither which jobs
-// are in it nor the money left.
+// are in it, nor what's set aside, nor the money left.
 pub proof fn booking_keeps_the_plan(
   jobs: JobList,
   booked: JobList,
   wishes: List<Int>,
   new_wishes: List<Int>,
   budget: Money,
+  percent: Percent,
 ) {
-  require fund(jobs, wishes, budget) returns _ and fund(booked, new_wishes, budget) returns _
+  require fund(jobs, wishes, budget, percent) returns _
+    and fund(booked, new_wishes, budget, percent) returns _
 
-  spec before = fund(jobs, wishes, budget)
-  spec after = fund(booked, new_wishes, budget)
+  spec before = fund(jobs, wishes, budget, percent)
+  spec after = fund(booked, new_wishes, budget, percent)
 
   require books_more(jobs, booked) and new_wishes == without_booked(booked, wishes)
   require every job in booked { not job.is_booked() or before.paid.has(job.id) }
 
   claim every job in jobs { after.paid.has(job.id) == before.paid.has(job.id) }
-  claim after.left == before.left
+  claim after.left == before.left and after.set_aside == before.set_aside
 
-  pays_for_the_same(jobs, booked, wishes, new_wishes, budget, before.paid, after.paid)
+  pays_for_the_same(
+    jobs,
+    booked,
+    wishes,
+    new_wishes,
+    budget - before.set_aside,
+    before.paid,
+    after.paid,
+  )
 }
 
 // Whether these are the same jobs at the same charges, with no booking lost.
@@ -458,20 +489,22 @@ pub proof fn keeps_the_first_turns(
   wishes: List<Int>,
   new_wishes: List<Int>,
   budget: Money,
+  percent: Percent,
   count: Int,
 ) {
   require more == jobs + [added] and not added.is_booked()
   require 0 <= count <= wishes.size and count <= new_wishes.size
   require every at in 0..count { new_wishes[at] == wishes[at] and has_job(jobs, wishes[at]) }
   require every job in jobs { with_prerequisites(jobs, job.id) returns _ }
-  require fund(jobs, wishes, budget) returns _ and fund(more, new_wishes, budget) returns _
+  require fund(jobs, wishes, budget, percent) returns _
+    and fund(more, new_wishes, budget, percent) returns _
 
-  spec before = fund(jobs, wishes, budget).turns
-  spec after = fund(more, new_wishes, budget).turns
+  spec before = fund(jobs, wishes, budget, percent).turns
+  spec after = fund(more, new_wishes, budget, percent).turns
   claim after[..count] == before[..count]
 
   if count > 0 {
-    keeps_the_first_turns(jobs, more, added, wishes, new_wishes, budget, count - 1)
+    keeps_the_first_turns(jobs, more, added, wishes, new_wishes, budget, percent, count - 1)
     needs_the_same(jobs, more, added, wishes[count - 1], before[..count - 1])
   }
 }

@@ -1,5 +1,6 @@
 // The plan that a family's answers add up to.
 import server/backend { User }
+import ../share/contingency { Percent }
 import ../share/funding { Plan, booked_cost }
 import ../share/job_list { Job, JobList, has_job, unbooked, with_prerequisites }
 import ../share/money { Currency, Money }
@@ -90,7 +91,7 @@ fn report_on(house: House, take poll: Poll) -> Report {
 
   claim result.is_for(house) and result.poll == old poll
 
-  plan = funding.fund(house.jobs, poll.ranking.map(score => score.project.id), house.budget)
+  plan = funding.fund(house.jobs, poll.ranking.map(score => score.project.id), house.budget, 0)
   Report { poll, jobs: house.jobs, budget: house.budget, currency: house.currency, plan }
 }
 
@@ -102,7 +103,7 @@ spec fn Report.is_for(self, house: House) -> Bool {
     and @currency == house.currency
     and identical(
       @plan,
-      funding.fund(house.jobs, @poll.ranking.map(score => score.project.id), house.budget),
+      funding.fund(house.jobs, @poll.ranking.map(score => score.project.id), house.budget, 0),
     )
 }
 
@@ -227,6 +228,7 @@ pub proof fn a_new_project_pushes_nothing_out(
   more_projects: List<Job>,
   added: Job,
   budget: Money,
+  percent: Percent,
   place: Int,
 ) {
   require more_jobs == jobs + [added] and more_projects == projects + [added]
@@ -245,11 +247,11 @@ pub proof fn a_new_project_pushes_nothing_out(
   spec wishes = tally.wishes_in(ranking)
   spec new_wishes = tally.wishes_in(new_ranking)
 
-  require funding.fund(jobs, wishes, budget) returns _
-  require funding.fund(more_jobs, new_wishes, budget) returns _
+  require funding.fund(jobs, wishes, budget, percent) returns _
+  require funding.fund(more_jobs, new_wishes, budget, percent) returns _
 
-  spec before = funding.fund(jobs, wishes, budget)
-  spec after = funding.fund(more_jobs, new_wishes, budget)
+  spec before = funding.fund(jobs, wishes, budget, percent)
+  spec after = funding.fund(more_jobs, new_wishes, budget, percent)
   spec chosen = ranking[place].project
   claim has_job(after.work, chosen.id) == has_job(before.work, chosen.id)
 
@@ -265,7 +267,16 @@ pub proof fn a_new_project_pushes_nothing_out(
     spec turn = tally.wishes_in(ranking[..place]).size
     begin_with_the_same_wishes(ranking, new_ranking, place)
     wishes_for_listed_jobs(jobs, ranking)
-    funding.keeps_the_first_turns(jobs, more_jobs, added, wishes, new_wishes, budget, turn + 1)
+    funding.keeps_the_first_turns(
+      jobs,
+      more_jobs,
+      added,
+      wishes,
+      new_wishes,
+      budget,
+      percent,
+      turn + 1,
+    )
     prove has_job(jobs, wishes[turn]) and has_job(more_jobs, wishes[turn])
     prove after.turns[turn] == before.turns[turn]
   }
@@ -307,8 +318,8 @@ proof fn splits_the_wishes(ranking: [Score], place: Int) {
       + tally.wishes_in(ranking[place + 1..])
 }
 
-// Booking jobs that are in the plan changes neither which jobs are in it nor the money left,
-// whatever has been answered, and even if nothing has.
+// Booking jobs that are in the plan changes neither which jobs are in it, nor what's set aside, nor
+// the money left, whatever has been answered, and even if nothing has.
 pub proof fn booking_changes_no_plan(
   voters: List<Preferences>,
   jobs: JobList,
@@ -316,6 +327,7 @@ pub proof fn booking_changes_no_plan(
   projects: List<Job>,
   booked_projects: List<Job>,
   budget: Money,
+  percent: Percent,
 ) {
   require funding.books_more(jobs, booked_jobs) and funding.books_more(projects, booked_projects)
   require projects.all_distinct(project => project.id)
@@ -328,16 +340,16 @@ pub proof fn booking_changes_no_plan(
   spec wishes = turns_for(voters, projects, ranking)
   spec new_wishes = turns_for(voters, booked_projects, new_ranking)
 
-  require funding.fund(jobs, wishes, budget) returns _
-  require funding.fund(booked_jobs, new_wishes, budget) returns _
+  require funding.fund(jobs, wishes, budget, percent) returns _
+  require funding.fund(booked_jobs, new_wishes, budget, percent) returns _
 
-  spec before = funding.fund(jobs, wishes, budget)
-  spec after = funding.fund(booked_jobs, new_wishes, budget)
+  spec before = funding.fund(jobs, wishes, budget, percent)
+  spec after = funding.fund(booked_jobs, new_wishes, budget, percent)
 
   require every job in booked_jobs { not job.is_booked() or before.paid.has(job.id) }
 
   claim every job in jobs { has_job(after.work, job.id) == has_job(before.work, job.id) }
-  claim after.left == before.left
+  claim after.left == before.left and after.set_aside == before.set_aside
 
   knows_what_is_booked(jobs, booked_jobs, projects, booked_projects)
   leaves_no_more_unbooked(projects, booked_projects)
@@ -364,7 +376,7 @@ pub proof fn booking_changes_no_plan(
   }
 
   prove new_wishes == funding.without_booked(booked_jobs, wishes)
-  funding.booking_keeps_the_plan(jobs, booked_jobs, wishes, new_wishes, budget)
+  funding.booking_keeps_the_plan(jobs, booked_jobs, wishes, new_wishes, budget, percent)
 }
 
 // The ids of the projects that get a turn, as `take_poll` has them.

@@ -1,3 +1,4 @@
+import ../share/contingency { Percent }
 import ../share/funding { fund }
 import ../share/job_list { JobList, job }
 import ./preferences { from_pairs }
@@ -78,7 +79,9 @@ test "adding a project neither drops a compared project from the plan, nor bring
   drawn_jobs: DrawnJobs,
   drawn_voters: DrawnVoters,
   budget: Budget,
+  drawn_percent: Percent?,
 ) {
+  percent = drawn_percent else 0
   voters = drawn_voters.map(drawn => from_pairs(without_contradictions(drawn)))
   var jobs = List<Job>()
   for at, drawn in drawn_jobs {
@@ -88,13 +91,19 @@ test "adding a project neither drops a compared project from the plan, nor bring
     })
   }
 
-  expect compared_and_funded(voters, jobs, budget) == compared_and_funded(voters, jobs[..5], budget)
+  expect compared_and_funded(voters, jobs, budget, percent)
+    == compared_and_funded(voters, jobs[..5], budget, percent)
 }
 
-fn compared_and_funded(voters: [Preferences], jobs: [Job], budget: Budget) -> List<Int> {
+fn compared_and_funded(
+  voters: [Preferences],
+  jobs: [Job],
+  budget: Budget,
+  percent: Percent,
+) -> List<Int> {
   ranking = rank(voters, jobs.filter(it => it.kind == :project))
   listed = JobList.of(jobs) else panic("each needs only earlier ones")
-  plan = fund(listed, ranking.map(score => score.project.id), budget)
+  plan = fund(listed, ranking.map(score => score.project.id), budget, percent)
   ranking
     .filter(score => score.is_compared and plan.paid.has(score.project.id))
     .map(score => score.project.id)

@@ -28,7 +28,7 @@ view PlanScreen(house_id: Text) at "/houses/{house_id}" in HouseLayout {
   live tried: Plan? = if not @is_trying {
     @report.plan
   } else if booked_cost(@report.jobs) <= @trial_budget {
-    funding.fund(@report.jobs, @wishes, @trial_budget)
+    funding.fund(@report.jobs, @wishes, @trial_budget, 0)
   } else {
     none
   }
