@@ -109,10 +109,10 @@ fn reset_a_password(outsider: TestClient) {
   outsider.send(Server.reset.set_password(mailed_code("pat", since), "another-password"))
 }
 
-// These two differ in the budget, the currency, a cost, which jobs there are and how many, which
-// have been removed or booked, and Ann's answers and how many.
+// These two differ in the budget, the contingency, the currency, a cost, which jobs there are and
+// how many, which have been removed or booked, and Ann's answers and how many.
 fn plan_grandly(farm: Farm, ann: TestClient) -> Reply {
-  richer = Settings { ..hill_farm, budget: 90_000, currency: :euros }
+  richer = Settings { ..hill_farm, budget: 90_000, currency: :euros, contingency: 15 }
   _ = farm.bob.send(Server.houses.update(farm.id, Edit.of(hill_farm, richer)))
   _ = farm.bob.send(farm.reprice_kitchen(22_222))
   _ = farm.bob.send(Server.jobs.add(farm.id, Details { title: "Pool", cost: 777, needs: [walls] }))

@@ -139,7 +139,12 @@ fn confirmation_for(report: plan.Report, id: Int) -> Confirmation {
   over_budget = max(0, booked_cost(booked) - report.budget)
   var pushed_out = List<Job>()
   if over_budget == 0 {
-    after = funding.fund(booked, report.plan.turns.map(turn => turn.project), report.budget, 0)
+    after = funding.fund(
+      booked,
+      report.plan.turns.map(turn => turn.project),
+      report.budget,
+      report.contingency,
+    )
     pushed_out = report.plan.work.filter(job => job.kind == :project and not after.paid.has(job.id))
   }
 

@@ -2,6 +2,7 @@
 import calls { Edit, ExportCall, Seen }
 import test_tabs { BrowserTab }
 import server/scenarios { TestClient }
+import ../share/contingency { Percent }
 import ../share/job_details { Details }
 import ../share/job_list { Booking, Reason }
 import ../share/money { Money }
@@ -97,6 +98,16 @@ fn Farm.saved_booking(self, id: Int) -> Booking {
 pub fn Farm.funded(self) -> (List<Int>, Int) {
   report = @bob.send(Server.plan.show(@id))
   (report.plan.work.map(job => job.id), report.plan.left)
+}
+
+// Bob's call to replace the budget and the contingency.
+pub fn Farm.budgeting(self, contingency: Percent, budget: Money = 30_000) -> ExportCall<Settings> {
+  was = @bob.send(Server.houses.overview(@id)).settings
+  Server.houses.update(@id, Edit.of(was, Settings { ..was, budget, contingency }))
+}
+
+pub fn Farm.hold_back(self, contingency: Percent, budget: Money = 30_000) {
+  _ = @bob.send(@budgeting(contingency, budget))
 }
 
 // Bob's call to change the kitchen's first price.

@@ -2,6 +2,7 @@
 import calls { Edit }
 import server/backend { Tx, User }
 import server/private_rows { Private }
+import ../share/contingency { Percent }
 import ../share/funding { booked_cost }
 import ../share/money { Currency, Money }
 import ./access
@@ -11,7 +12,13 @@ import ./state { House, Seat, State }
 pub type HouseName = state.HouseName
 pub type Standing = state.Standing
 
-pub data Settings { name: HouseName, budget: Money, currency: Currency = :pounds }
+pub data Settings {
+  name: HouseName,
+  budget: Money,
+  currency: Currency = :pounds,
+  contingency: Percent = 0,
+}
+
 pub data ListedHouse { key id: Text, name: Text, standing: Standing }
 
 pub data Overview {
@@ -49,10 +56,10 @@ export mutation start(user: User, edit db: State, edit tx: Tx, settings: Setting
   }
 
   check_room_for_another(db, user)
-  Settings { name, budget, currency } = settings
+  Settings { name, budget, currency, contingency } = settings
   check_name(name)
   id = tx.new_id()
-  db.houses.insert(id, Private(id, House { name, budget, currency }))
+  db.houses.insert(id, Private(id, House { name, budget, currency, contingency }))
   db.seats.insert((id, user.id), Seat { standing: :builder })
   id
 }
@@ -65,7 +72,7 @@ export mutation update(
 ) -> Settings {
   house = access.viewer(db, user, house_id, :manage).house(db)
   settings = change.over(settings_of(house))
-  Settings { name, budget, currency } = settings
+  Settings { name, budget, currency, contingency } = settings
   check_name(name)
   booked = booked_cost(house.jobs)
   if budget < booked {
@@ -76,7 +83,7 @@ export mutation update(
     )
   }
 
-  db.save_house(house_id, House { ..house, name, budget, currency })
+  db.save_house(house_id, House { ..house, name, budget, currency, contingency })
   settings
 }
 
@@ -92,7 +99,12 @@ fn check_name(name: Str) {
 }
 
 fn settings_of(house: House) -> Settings {
-  Settings { name: house.name, budget: house.budget, currency: house.currency }
+  Settings {
+    name: house.name,
+    budget: house.budget,
+    currency: house.currency,
+    contingency: house.contingency,
+  }
 }
 
 pub fn check_room_for_another(db: State, user: User) {

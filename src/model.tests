@@ -2,6 +2,7 @@
 // is sent after each. The model shares the server's types, but calls none of its logic.
 import calls { Edit, Seen }
 import server/scenarios { TestClient, kill, start }
+import ../share/contingency { Percent }
 import ../share/job_details { Details }
 import ../share/job_list { Booking, Kind }
 import ../share/money { Money }
@@ -30,6 +31,7 @@ type Step =
   | edit_job(JobId, JobEdit)
   | remove_or_put_back(JobId)
   | set_budget(Budget)
+  | set_contingency(Percent)
   | book(JobId, has_reason: Bool)
   | set_actual_cost(Pick, Cost?)
   | mark_or_unmark_done(Pick)
@@ -131,6 +133,12 @@ fn Model.take_step(edit self, farm: Farm, step: Step) {
       reply = farm.bob.post_call(Server.houses.update(farm.id, Edit.of(@settings, settings)))
       expect reply.status() == if @cost(@booked()) <= budget { 200 } else { 400 }
       if reply.status() == 200 { @settings = settings }
+    }
+    :set_contingency(contingency) => {
+      (settings, before) =
+        (Settings { ..@settings, contingency }, farm.bob.send(Server.plan.show(farm.id)))
+      @settings = farm.bob.send(Server.houses.update(farm.id, Edit.of(@settings, settings)))
+      expect @settings == settings and farm.bob.send(Server.plan.show(farm.id)).poll == before.poll
     }
     :book(id, has_reason) => @book(farm, id, has_reason)
     :set_actual_cost(pick, cost) => {
@@ -396,13 +404,24 @@ fn Model.ranking(self) -> List<(Int, Int)> {
   ranking
 }
 
+// The fewest whole pounds that make up the percentage, short of any that the booked work needs.
+fn Model.set_aside(self) -> Int {
+  var pounds = 0
+  while pounds * 100 < @settings.budget * @settings.contingency
+      and @cost(@booked()) + pounds < @settings.budget {
+    pounds += 1
+  }
+
+  pounds
+}
+
 // The jobs in the plan, and the price of each turn.
 fn Model.spend(self) -> (List<Int>, List<Int>) {
   var basket = @booked(), prices = List<Int>()
   for (id, _) in @ranking() {
     fuller = @ids().filter(it => it == id or basket.has(it) or reachable(@needs(), id).has(it))
     prices.push(@cost(fuller) - @cost(basket))
-    if @cost(fuller) <= @settings.budget { basket = fuller }
+    if @cost(fuller) + @set_aside() <= @settings.budget { basket = fuller }
   }
 
   (basket, prices)
@@ -464,7 +483,8 @@ fn Model.expect_same_report(self, report: Report) {
   (basket, prices) = @spend()
   expect report.plan.turns.map(turn => turn.price()) == prices
   expect report.plan.work.map(job => job.id).sorted() == basket
-  expect report.plan.left == @settings.budget - @cost(basket)
+  expect report.plan.set_aside == @set_aside()
+  expect report.plan.left == @settings.budget - @set_aside() - @cost(basket)
 }
 
 fn Model.expect_same_changes(self, sent: [Change], cousin: ModelCousin, projects: [Int]) {

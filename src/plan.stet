@@ -28,12 +28,19 @@ pub data Poll {
   disputes: List<Dispute>,
 }
 
-pub data Report { poll: Poll, jobs: JobList, budget: Money, currency: Currency, plan: Plan }
+pub data Report {
+  poll: Poll,
+  jobs: JobList,
+  budget: Money,
+  contingency: Percent,
+  currency: Currency,
+  plan: Plan,
+}
 
 const disputes_shown = 3
 
 export query show(user: User, db: State, house_id: Text) -> Report {
-  // Everyone in a house is sent the plan for its saved jobs, budget and answers.
+  // Everyone in a house is sent the plan for its saved jobs, budget, contingency and answers.
   claim succeeds
     == (db.standing(house_id, user.id) is some(:builder | :relative)
       and db.saved_house(house_id) is not none)
@@ -78,7 +85,8 @@ fn report_on(house: House, take poll: Poll) -> Report {
   }
 
   // The money left is right, and shared work is listed once and charged once.
-  claim result.plan.left == house.budget - result.plan.work.sum(job => job.charge())
+  claim result.plan.left
+    == house.budget - result.plan.set_aside - result.plan.work.sum(job => job.charge())
   claim booked_cost(house.jobs) + result.plan.turns.sum(turn => turn.spent())
     == result.plan.work.sum(job => job.charge())
   claim every i, job in result.plan.work {
@@ -91,8 +99,20 @@ fn report_on(house: House, take poll: Poll) -> Report {
 
   claim result.is_for(house) and result.poll == old poll
 
-  plan = funding.fund(house.jobs, poll.ranking.map(score => score.project.id), house.budget, 0)
-  Report { poll, jobs: house.jobs, budget: house.budget, currency: house.currency, plan }
+  plan = funding.fund(
+    house.jobs,
+    poll.ranking.map(score => score.project.id),
+    house.budget,
+    house.contingency,
+  )
+  Report {
+    poll,
+    jobs: house.jobs,
+    budget: house.budget,
+    contingency: house.contingency,
+    currency: house.currency,
+    plan,
+  }
 }
 
 // Whether this has the house's own figures, and the plan that `fund` makes of them and the ranking.
@@ -100,10 +120,16 @@ fn report_on(house: House, take poll: Poll) -> Report {
 spec fn Report.is_for(self, house: House) -> Bool {
   @jobs == house.jobs
     and @budget == house.budget
+    and @contingency == house.contingency
     and @currency == house.currency
     and identical(
       @plan,
-      funding.fund(house.jobs, @poll.ranking.map(score => score.project.id), house.budget, 0),
+      funding.fund(
+        house.jobs,
+        @poll.ranking.map(score => score.project.id),
+        house.budget,
+        house.contingency,
+      ),
     )
 }
 

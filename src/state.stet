@@ -5,6 +5,7 @@ import server/members
 import server/private_rows { Private }
 import server/saved_state
 import server/store
+import ../share/contingency { Percent }
 import ../share/funding { booked_cost }
 import ../share/job_list { Job, JobList, has_job }
 import ../share/money { Currency, Money }
@@ -25,6 +26,7 @@ pub data House {
   currency: Currency,
   jobs: JobList = [],
   removed_jobs: List<Job> = [],
+  contingency: Percent = 0,
 }
 
 pub fn House.job(self, id: Int) -> Job? { @jobs.first_where(job => job.id == id) }
