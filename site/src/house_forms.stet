@@ -1,4 +1,4 @@
-// The forms for a house's name and budget.
+// The forms for a house's name, budget and contingency.
 import editing { Draft }
 import router
 import widgets/dialog
@@ -82,6 +82,12 @@ view SettingsFields(edit settings: Draft<Settings>) {
       <select value={edit @settings.currency}>
         for currency in Currency.all { <option value={currency.name}>{currency.label}</option> }
       </select>
+    </label>
+  </div>
+  <div>
+    <label>
+      "Contingency (%)" <input inputmode="numeric" value={edit @settings.contingency} required/>
+      <small>"The share of the budget that the plan holds back for surprises, from 0 to 50."</small>
     </label>
   </div>
 }

@@ -2,6 +2,7 @@
 .bar div { flex-basis: 0; display: flex; align-items: center; container-type: inline-size; color: var(--background) }
 .bar span { overflow: hidden; padding-inline: .625rem; font-size: .85rem; font-weight: 600; white-space: nowrap; text-overflow: ellipsis }
 .bar .preparation { background-image: repeating-linear-gradient(135deg, #0000 0 6px, #0002 6px 12px) }
+.bar .contingency { background: var(--selected); color: var(--foreground); outline: 2px dashed var(--primary); outline-offset: -2px }
 .bar .left { background: var(--accent); color: var(--foreground) }
 @container (max-width: 4.5rem) {
   .bar span { display: none }

@@ -1,4 +1,5 @@
 // The family's ranking, and where the money went.
+import ../../share/contingency { Percent }
 import ../../share/funding { Plan, Turn }
 import ../../share/job_list { Job, has_job, with_prerequisites }
 import ../../share/money { Currency }
@@ -8,7 +9,7 @@ import ./booking_controls { BookingButton, BookingTask }
 import ./change_marks { ChangeMarks }
 import ./wording { not_compared, price, titles }
 
-pub view BudgetBar(shown: Plan, currency: Currency) {
+pub view BudgetBar(shown: Plan, contingency: Percent, currency: Currency) {
   <div class="bar" role="img" aria-label="How the budget is shared among the jobs">
     for job in shown.work if job.charge() > 0 {
       <div
@@ -18,6 +19,15 @@ pub view BudgetBar(shown: Plan, currency: Currency) {
         data-tip="{job.title}: {price(job.charge(), currency)}"
       >
         <span>{job.title}</span>
+      </div>
+    }
+    if shown.set_aside > 0 {
+      <div
+        class="contingency"
+        style.flex-grow="{shown.set_aside}"
+        data-tip="Contingency ({contingency}%): {price(shown.set_aside, currency)}"
+      >
+        <span>"Contingency"</span>
       </div>
     }
     if shown.left > 0 {

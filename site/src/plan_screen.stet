@@ -1,5 +1,6 @@
 // What the family's answers and its budget add up to.
 import icons { Icon }
+import ../../share/contingency { Percent, full_contingency }
 import ../../share/funding { Plan, booked_cost, total_cost }
 import ../../share/money { Currency, Money }
 import ../../src/houses
@@ -28,7 +29,7 @@ view PlanScreen(house_id: Text) at "/houses/{house_id}" in HouseLayout {
   live tried: Plan? = if not @is_trying {
     @report.plan
   } else if booked_cost(@report.jobs) <= @trial_budget {
-    funding.fund(@report.jobs, @wishes, @trial_budget, 0)
+    funding.fund(@report.jobs, @wishes, @trial_budget, @report.contingency)
   } else {
     none
   }
@@ -70,7 +71,12 @@ view PlanScreen(house_id: Text) at "/houses/{house_id}" in HouseLayout {
 
   shown = @tried else return
 
-  <Totals shown={shown} currency={@report.currency}/>
+  <Totals
+    shown={shown}
+    budget={if @is_trying { @trial_budget } else { @report.budget }}
+    contingency={@report.contingency}
+    currency={@report.currency}
+  />
   if not @has_plan {
     <div class="empty">
       <Icon name={icons.clipboard_list}/>
@@ -80,7 +86,7 @@ view PlanScreen(house_id: Text) at "/houses/{house_id}" in HouseLayout {
     return
   }
 
-  <BudgetBar shown={shown} currency={@report.currency}/>
+  <BudgetBar shown={shown} contingency={@report.contingency} currency={@report.currency}/>
   <div class="with-aside">
     <div class="stack roomy">
       if @has_bookings {
@@ -105,13 +111,14 @@ view PlanScreen(house_id: Text) at "/houses/{house_id}" in HouseLayout {
   </div>
 }
 
-view Totals(shown: Plan, currency: Currency) {
+view Totals(shown: Plan, budget: Money, contingency: Percent, currency: Currency) {
   live spent = total_cost(shown.work)
   live booked = booked_cost(shown.work)
   live done = total_cost(shown.work.filter(job => job.is_done()))
+  live full = full_contingency(budget, contingency)
 
   <dl class="stats">
-    <div><dt>"Budget"</dt><dd>{price(@spent + shown.left, currency)}</dd></div>
+    <div><dt>"Budget"</dt><dd>{price(budget, currency)}</dd></div>
     if shown.work.any(job => job.is_booked()) {
       <div><dt>"Done"</dt><dd>{price(@done, currency)}</dd></div>
       <div><dt>"Booked, not done"</dt><dd>{price(@booked - @done, currency)}</dd></div>
@@ -119,6 +126,14 @@ view Totals(shown: Plan, currency: Currency) {
     } else {
       <div><dt>"The plan costs"</dt><dd>{price(@spent, currency)}</dd></div>
     }
+    if contingency > 0 {
+      <div><dt>"Contingency ({contingency}%)"</dt><dd>{price(shown.set_aside, currency)}</dd></div>
+    }
     <div><dt>"Money left"</dt><dd class="success">{price(shown.left, currency)}</dd></div>
   </dl>
+  if shown.set_aside < @full {
+    <p class="alert warning used">
+      "Booked work has used {price(@full - shown.set_aside, currency)} of the {price(@full, currency)} contingency."
+    </p>
+  }
 }

@@ -1,0 +1,178 @@
+// Setting a contingency, and what the plan shows of it.
+import test_tabs { BrowserTab, css }
+import server/scenarios { kill, start, wait }
+import ../account { joined }
+import ../answers
+import ../bookings { Outcome }
+import ../farm { Farm, answered_farm, booked_farm, farm_and_family, hill_farm, roof }
+import ../houses
+import ../main { play }
+
+with scenarios, test_tabs
+
+const field = css("label:has(small) input")
+
+// The budget, and then the figures that split it.
+fn split(tab: BrowserTab) -> Text { tab.texts(css(".stats dd")).join(" ") }
+
+fn work(tab: BrowserTab) -> Text { tab.texts(css(".work .title")).join(" ") }
+
+fn reason_for(tab: BrowserTab, project: Str) -> Text {
+  at = tab.texts(css(".ranking strong")).find(project) else panic("it's ranked")
+  tab.texts(css(".ranking .reason"))[at]
+}
+
+fn submit(office: BrowserTab, percent: Str) {
+  office.click("Change budget")
+  office.type(field, percent)
+  office.click("Save")
+  wait(2s)
+}
+
+test "the builder sets a contingency, which the family sees on the plan until it's back at 0" {
+  play(() => {
+    (farm, [ann, _, _]) = farm_and_family()
+    (office, home) = (farm.open(farm.bob, "/jobs"), farm.open(ann))
+    expect work(home) == "Scaffolding Roof Walls" and split(home) == "£30,000 £23,000 £7,000"
+    expect not home.screen().contains("Contingency")
+
+    submit(office, "10")
+    expect split(home) == "£30,000 £23,000 £3,000 £4,000"
+    kill()
+    start([])
+    home.reload()
+    expect home.texts(css(".stats dt"))
+      == ["Budget", "The plan costs", "Contingency (10%)", "Money left"]
+    expect split(home) == "£30,000 £23,000 £3,000 £4,000"
+    expect home.count(css(".changed, .used")) == 0
+    expect farm.open(ann, "/choose").count(css(".change")) == 0
+
+    submit(office, "0")
+    expect split(home) == "£30,000 £23,000 £7,000"
+    expect home.count(css(".contingency")) == 0 and not home.screen().contains("Contingency")
+  })
+}
+
+test "a new house's contingency starts at 0, and can be set as it's started" {
+  play(() => {
+    tab = joined("Bob").open_tab("/")
+    tab.click("Start a house")
+    expect tab.value(field) == "0"
+    tab.type("Name of the house", "Hill Farm")
+    tab.type("Budget", "30000")
+    tab.type(field, "5")
+    tab.click("Start planning")
+    tab.click("Plan")
+    expect split(tab) == "£30,000 £0 £1,500 £28,500"
+  })
+}
+
+test "the form refuses anything but a whole percentage from 0 to 50" {
+  play(() => {
+    farm = answered_farm()
+    farm.hold_back(10)
+    office = farm.open(farm.bob, "/jobs")
+    submit(office, each("51", "-1", "2.5", "2,5", "ten", ""))
+    expect office.attribute(field, "aria-invalid") == "true"
+    expect farm.bob.send(Server.houses.overview(farm.id)).settings.contingency == 10
+  })
+}
+
+test "neither the money left nor how short a project was counts the contingency" {
+  play(() => {
+    farm = answered_farm()
+    tab = farm.open(farm.bob)
+    farm.hold_back(23)
+    wait(2s)
+    expect split(tab) == "£30,000 £23,000 £6,900 £100"
+    farm.hold_back(24)
+    wait(2s)
+    expect split(tab) == "£30,000 £18,000 £7,200 £4,800"
+    expect reason_for(tab, "Walls") == "£200 short when its turn came."
+
+    farm.hold_back(50)
+    wait(2s)
+    expect work(tab) == "Kitchen" and split(tab) == "£30,000 £14,000 £15,000 £1,000"
+    expect reason_for(tab, "Roof")
+      == "Includes Scaffolding (£3,000). £3,000 short when its turn came."
+    expect tab.texts(css(".ranking .points")) == ["14 points", "10 points", "8 points", "4 points"]
+  })
+}
+
+test "the contingency is rounded up to a whole pound" {
+  play(() => {
+    farm = answered_farm()
+    farm.hold_back(10, budget: 25_555)
+    tab = farm.open(farm.bob)
+    expect split(tab) == "£25,555 £18,000 £2,556 £4,999"
+    expect reason_for(tab, "Walls") == "£1 short when its turn came."
+    farm.hold_back(10, budget: 25_556)
+    wait(2s)
+    expect work(tab) == "Scaffolding Roof Walls" and split(tab) == "£25,556 £23,000 £2,556 £0"
+  })
+}
+
+test "a trial sets aside the same percentage, and its slider reaches enough for every job" {
+  play(() => {
+    (farm, [ann, _, _]) = farm_and_family()
+    farm.hold_back(10)
+    tab = farm.open(ann)
+    tab.click("Try another budget")
+    expect split(tab) == "£30,000 £23,000 £3,000 £4,000"
+    tab.type("If the budget were", "35556")
+    expect work(tab) == "Scaffolding Roof Kitchen" and split(tab) == "£35,556 £32,000 £3,556 £0"
+    tab.type("If the budget were", "35555")
+    expect work(tab) == "Scaffolding Roof Walls" and split(tab) == "£35,555 £23,000 £3,556 £8,999"
+
+    expect tab.attribute("Slide the budget", "max") == "51200"
+    tab.type("Slide the budget", "51200")
+    expect split(tab) == "£51,200 £46,000 £5,120 £80"
+  })
+}
+
+test "the contingency is shown while there's no plan yet" {
+  play(() => {
+    (farm, relatives) = farm_and_family()
+    farm.hold_back(10)
+    for relative in relatives { relative.send(Server.answers.start_over(farm.id)) }
+    tab = farm.open(farm.bob)
+    expect tab.is_visible("No plan yet") and split(tab) == "£30,000 £0 £3,000 £27,000"
+  })
+}
+
+test "the contingency has its own part of the budget bar, and prints" {
+  play(() => {
+    farm = answered_farm()
+    farm.hold_back(10)
+    tab = farm.open(farm.bob)
+    part = css(".bar .contingency")
+    expect tab.attribute(part, "data-tip") == "Contingency (10%): £3,000"
+    tab.resize(700, 1000)
+    tab.set_printing(true)
+    expect tab.is_visible("Contingency (10%)") and split(tab) == "£30,000 £23,000 £3,000 £4,000"
+    share = tab.bounding_box(part).width / tab.bounding_box(css(".bar")).width
+    expect 0.095 < share <= 0.1
+  })
+}
+
+test "the plan says how much of the contingency booked work has used, and still adds up" {
+  play(() => {
+    (farm, [ann, _, _]) = booked_farm()
+    farm.hold_back(10)
+    tab = farm.open(ann)
+    expect split(tab) == "£30,000 £0 £18,000 £5,000 £3,000 £4,000"
+
+    _ = farm.bob.send(farm.recording(roof, Outcome { actual_cost: 25_000 }))
+    wait(2s)
+    expect split(tab) == "£30,000 £0 £28,000 £0 £2,000 £0"
+    expect tab.texts(css(".used")) == ["Booked work has used £1,000 of the £3,000 contingency."]
+    expect reason_for(tab, "Walls") == "£5,000 short when its turn came."
+
+    tab.click("Try another budget")
+    tab.type("If the budget were", "28000")
+    expect split(tab) == "£28,000 £0 £28,000 £0 £0 £0" and tab.count(css(".contingency")) == 0
+    expect tab.texts(css(".used")) == ["Booked work has used £2,800 of the £2,800 contingency."]
+    tab.type("If the budget were", "31112")
+    expect split(tab) == "£31,112 £0 £28,000 £0 £3,112 £0" and tab.count(css(".used")) == 0
+  })
+}
