@@ -15,6 +15,7 @@ pub data Confirmation {
   is_essential: Bool,      // whether the job is outside the plan
   jobs: List<Quote>,       // the job and all that it needs, less what's booked already
   pushed_out: List<Text>,  // the names of the projects that would leave the plan
+  from_contingency: Int = 0,
   over_budget: Int,
 }
 
@@ -137,7 +138,7 @@ fn with_booking(jobs: [Job], id: Int, booking: Booking?) -> List<Job> {
 fn confirmation_for(report: plan.Report, id: Int) -> Confirmation {
   booked = booked_with_needs(report.jobs, id, none)
   over_budget = max(0, booked_cost(booked) - report.budget)
-  var pushed_out = List<Job>()
+  var pushed_out = List<Job>(), from_contingency = 0
   if over_budget == 0 {
     after = funding.fund(
       booked,
@@ -146,12 +147,14 @@ fn confirmation_for(report: plan.Report, id: Int) -> Confirmation {
       report.contingency,
     )
     pushed_out = report.plan.work.filter(job => job.kind == :project and not after.paid.has(job.id))
+    from_contingency = report.plan.set_aside - after.set_aside
   }
 
   Confirmation {
     is_essential: not report.plan.paid.has(id),
     jobs: quotes_for(report.jobs, id),
     pushed_out: pushed_out.map(job => Text(job.title)),
+    from_contingency,
     over_budget,
   }
 }

@@ -4,9 +4,9 @@ import tasks
 import server/scenarios { kill, start }
 import ./account { joined, signed_in }
 import ./answers
-import ./bookings { Outcome }
+import ./bookings { Confirmation, Outcome }
 import ./farm {
-  Farm, answered_farm, booked_farm, empty_farm, farm_and_family, hill_farm, kitchen, roof,
+  Farm, answered_farm, booked_farm, empty_farm, farm_and_family, hill_farm, kitchen, loft, roof,
   scaffolding, walls,
 }
 import ./houses { Settings }
@@ -101,6 +101,19 @@ test "booked work stays in the plan under a higher percentage or a lower budget"
     expect split(farm) == ([scaffolding, roof], 0, 0)
     expect farm.bob.send(farm.budgeting(10, budget: 17_999)) fails e
       and e.message == "That's £1 short of the booked work, which costs £18,000."
+  })
+}
+
+test "an essential booking is refused if it would now take more from the contingency" {
+  play(() => {
+    (farm, _) = booked_farm()
+    farm.hold_back(10)
+    booking = farm.booking(loft, "The joists are rotten")
+    shown = farm.confirmation(loft)
+    expect shown.pushed_out == ["Walls"] and shown.from_contingency == 0
+    farm.hold_back(11)
+    expect farm.confirmation(loft) == Confirmation { ..shown, from_contingency: 300 }
+    expect farm.bob.send(booking) fails e and e.code == "changed_elsewhere"
   })
 }
 

@@ -219,6 +219,7 @@ fn Model.book(edit self, farm: Farm, id: Int, has_reason: Bool) {
   expect (shown is not none) == (@listed().has(id) and not @booked().has(id))
   confirmation = shown else return
   (before, planned, sent) = (copy @jobs, @planned(), farm.funded())
+  set_aside = @set_aside()
   added = @with_needs(id).filter(it => not @booked().has(it))
   expect confirmation.is_essential == not planned.has(id)
   expect confirmation.jobs.map(it => (it.job, (Text(it.terms.title), Int(it.terms.cost)))).sorted()
@@ -231,6 +232,7 @@ fn Model.book(edit self, farm: Farm, id: Int, has_reason: Bool) {
   if excess == 0 {
     lost = @projects().filter(it => planned.has(it) and not @planned().has(it))
     expect confirmation.pushed_out.sorted() == lost.map(it => Text(@job(it).title)).sorted()
+    expect confirmation.from_contingency == set_aside - @set_aside()
   }
 
   reply = farm.bob.post_call(farm.booking(id, if has_reason { "It's urgent" } else { "" }))
@@ -239,7 +241,9 @@ fn Model.book(edit self, farm: Farm, id: Int, has_reason: Bool) {
   if not is_allowed { @jobs = before }
 
   // Whatever the funding's rules are, booking what's in the plan mustn't change the plan.
-  if planned.has(id) { expect farm.funded() == sent }
+  if planned.has(id) {
+    expect farm.funded() == sent and confirmation.from_contingency == 0
+  }
 }
 
 fn Model.picked(self, pick: Pick) -> (Int, Booking)? {

@@ -85,9 +85,12 @@ fn consequence(shown: Confirmation, currency: Currency) -> Text {
     return "The booked work would then be {price(shown.over_budget, currency)} over the budget."
   }
 
-  if shown.pushed_out.is_empty() {
+  pushing = if shown.pushed_out.is_empty() {
     "It pushes nothing out."
   } else {
     "It pushes out {shown.pushed_out.join(", ")}."
   }
+
+  if shown.from_contingency == 0 { return pushing }
+  "{pushing} It takes {price(shown.from_contingency, currency)} from the contingency."
 }

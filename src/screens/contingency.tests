@@ -4,7 +4,7 @@ import server/scenarios { kill, start, wait }
 import ../account { joined }
 import ../answers
 import ../bookings { Outcome }
-import ../farm { Farm, answered_farm, booked_farm, farm_and_family, hill_farm, roof }
+import ../farm { answered_farm, booked_farm, farm_and_family, roof }
 import ../houses
 import ../main { play }
 
@@ -174,5 +174,21 @@ test "the plan says how much of the contingency booked work has used, and still 
     expect tab.texts(css(".used")) == ["Booked work has used £2,800 of the £2,800 contingency."]
     tab.type("If the budget were", "31112")
     expect split(tab) == "£31,112 £0 £28,000 £0 £3,112 £0" and tab.count(css(".used")) == 0
+  })
+}
+
+test "an essential booking says how much it takes from the contingency" {
+  play(() => {
+    (farm, _) = booked_farm()
+    farm.hold_back(20)
+    tab = farm.open(farm.bob)
+    tab.click("Book Loft")
+    expect tab.has_text(
+      css(".consequence"),
+      "It pushes out Walls. It takes £3,000 from the contingency.",
+    )
+    tab.type(css("textarea"), "The joists are rotten")
+    tab.click("Book it")
+    expect split(tab) == "£30,000 £0 £27,000 £0 £3,000 £0"
   })
 }
