@@ -73,10 +73,10 @@ pub view SettingsDialog(house_id: Text, settings: Settings, on.close) {
   </dialog.Dialog>
 }
 
+// Two rows keep the dialog's buttons clear of a toast on a phone.
 view SettingsFields(edit settings: Draft<Settings>) {
-  <Field label="Name of the house" value={edit @settings.name} required autocomplete="off"/>
   <div class="field-pair">
-    <Field label="Budget" inputmode="numeric" value={edit @settings.budget} required/>
+    <Field label="Name of the house" value={edit @settings.name} required autocomplete="off"/>
     <label>
       "Currency"
       <select value={edit @settings.currency}>
@@ -84,10 +84,8 @@ view SettingsFields(edit settings: Draft<Settings>) {
       </select>
     </label>
   </div>
-  <div>
-    <label>
-      "Contingency (%)" <input inputmode="numeric" value={edit @settings.contingency} required/>
-      <small>"The share of the budget that the plan holds back for surprises, from 0 to 50."</small>
-    </label>
+  <div class="field-pair">
+    <Field label="Budget" inputmode="numeric" value={edit @settings.budget} required/>
+    <Field label="Contingency (%)" inputmode="numeric" value={edit @settings.contingency} required/>
   </div>
 }

@@ -54,9 +54,11 @@ pub view JobTable(
           <button class="ghost icon" aria-label="Edit {row.title}" on.click={on.change(row.id)}>
             <Icon name={icons.pencil}/>
           </button>
-          <button class="ghost icon" aria-label="Remove {row.title}" on.click={on.remove(row.id)}>
-            <Icon name={icons.trash_2}/>
-          </button>
+          if not job.is_booked() {
+            <button class="ghost icon" aria-label="Remove {row.title}" on.click={on.remove(row.id)}>
+              <Icon name={icons.trash_2}/>
+            </button>
+          }
         </div>
       }
     }

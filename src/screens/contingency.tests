@@ -1,6 +1,8 @@
 // Setting a contingency, and what the plan shows of it.
 import test_tabs { BrowserTab, css }
 import server/scenarios { kill, start, wait }
+import ../../share/contingency { Percent }
+import ../../share/money { max_money }
 import ../account { joined }
 import ../answers
 import ../bookings { Outcome }
@@ -10,7 +12,7 @@ import ../main { play }
 
 with scenarios, test_tabs
 
-const field = css("label:has(small) input")
+const field = "Contingency (%)"
 
 // The budget, and then the figures that split it.
 fn split(tab: BrowserTab) -> Text { tab.texts(css(".stats dd")).join(" ") }
@@ -72,9 +74,12 @@ test "the form refuses anything but a whole percentage from 0 to 50" {
     farm = answered_farm()
     farm.hold_back(10)
     office = farm.open(farm.bob, "/jobs")
-    submit(office, each("51", "-1", "2.5", "2,5", "ten", ""))
-    expect office.attribute(field, "aria-invalid") == "true"
-    expect farm.bob.send(Server.houses.overview(farm.id)).settings.contingency == 10
+    for typed in ["51", "-1", "2.5", "2,5", "ten", ""] {
+      submit(office, typed)
+      expect office.attribute(field, "aria-invalid") == "true"
+      expect farm.bob.send(Server.houses.overview(farm.id)).settings.contingency == 10
+      office.click("Cancel")
+    }
   })
 }
 
@@ -190,5 +195,37 @@ test "an essential booking says how much it takes from the contingency" {
     tab.type(css("textarea"), "The joists are rotten")
     tab.click("Book it")
     expect split(tab) == "£30,000 £0 £27,000 £0 £3,000 £0"
+  })
+}
+
+test "on a phone, the plan's figures stand in two even columns" {
+  play(() => {
+    (farm, [ann, _, _]) = booked_farm()
+    (contingency, figures) = each((10, 6), (0, 5))
+    farm.hold_back(Percent(contingency))
+    phone = farm.open(ann)
+    phone.resize(375, 700)
+    boxes = phone.bounding_boxes(css(".stats > div"))
+    expect boxes.size == figures
+    for at, box in boxes {
+      expect box.x == boxes[at % 2].x and box.y == boxes[at - at % 2].y
+      expect box.width == boxes[0].width
+    }
+
+    expect boxes[1].x - (boxes[0].x + boxes[0].width) >= 20.0
+    expect not phone.overflows_horizontally(css("html, dt, dd"))
+  })
+}
+
+test "no amount is broken over two lines, however large it is" {
+  play(() => {
+    (farm, [ann, _, _]) = booked_farm()
+    farm.hold_back(50, budget: max_money)
+    tab = farm.open(ann)
+    for width in [375, 700, 1000, 1200] {
+      tab.resize(width, 700)
+      one_line = tab.bounding_box(css(".stats dd", text: "£0")).height
+      expect tab.bounding_boxes(css(".stats dd")).all(amount => amount.height == one_line)
+    }
   })
 }

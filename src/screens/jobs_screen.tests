@@ -3,7 +3,9 @@ import test_tabs { css }
 import server/scenarios { wait }
 import ../../share/job_details { Details }
 import ../../share/job_list
-import ../farm { Farm, farm_with_jobs, hill_farm, kitchen, loft, scaffolding, walls }
+import ../farm {
+  Farm, booked_farm, farm_with_jobs, hill_farm, kitchen, loft, roof, scaffolding, walls,
+}
 import ../houses { Settings }
 import ../jobs
 import ../main { play }
@@ -77,6 +79,20 @@ test "a job that another needs can't be removed, and a removal can be undone" {
     }
 
     expect tab.is_visible("£46,000")
+  })
+}
+
+test "a job has no bin while it's booked" {
+  play(() => {
+    (farm, _) = booked_farm()
+    tab = farm.open(farm.bob, "/jobs")
+    expect tab.is_visible("Remove Kitchen")
+    expect not tab.is_visible("Remove Roof") and not tab.is_visible("Remove Scaffolding")
+    expect tab.bounding_box("Edit Roof").x == tab.bounding_box("Edit Kitchen").x
+
+    farm.bob.send(farm.cancelling(roof))
+    wait(2s)
+    expect tab.is_visible("Remove Roof") and not tab.is_visible("Remove Scaffolding")
   })
 }
 
