@@ -81,13 +81,14 @@ pub fn fund(jobs: JobList, wishes: [Int], budget: Money, percent: Percent) -> Pl
   claim result.set_aside >= 0 and result.left >= 0
 
   // The whole contingency is set aside, or as much of it as the booked work leaves.
-  claim result.set_aside == min(full_contingency(budget, percent), budget - booked_cost(jobs))
+  spec booked_work = jobs.filter(job => job.booking is not none).sum(job => job.charge())
+  claim result.set_aside == min(full_contingency(budget, percent), budget - booked_work)
   claim if percent == 0 { result.set_aside == 0 }
 
   // The family's wishes never eat into the contingency, and no money is called left while it's
   // short.
   claim if 100 * result.set_aside < budget * percent {
-    result.work.sum(job => job.charge()) == booked_cost(jobs) and result.left == 0
+    result.work.sum(job => job.charge()) == booked_work and result.left == 0
   }
 
   // No job is in the plan without what it needs.
@@ -192,6 +193,9 @@ pub fn fund(jobs: JobList, wishes: [Int], budget: Money, percent: Percent) -> Pl
       prove cost_of(jobs, paid) + left == spendable and left >= 0
     } else {
       proof more_jobs_cost_more(jobs, paid, needed)
+      prove turn.price()
+        == jobs.filter(job => needed.has(job.id) and not paid.has(job.id)).sum(job => job.charge())
+      prove cannot_be_added(jobs, paid, project, spendable)
     }
 
     proof takes_a_turn(jobs, wishes, at, spendable, paid_before, needed, paid)
@@ -380,6 +384,11 @@ pub proof fn booking_keeps_the_plan(
   claim every job in jobs { after.paid.has(job.id) == before.paid.has(job.id) }
   claim after.left == before.left and after.set_aside == before.set_aside
 
+  // If the booked work had reached the contingency, there was nothing more to pay for. Otherwise
+  // all that's now booked fitted outside it. Either way, the same is set aside.
+  books_within_the_plan(jobs, booked, before.paid)
+  prove after.set_aside == before.set_aside
+
   pays_for_the_same(
     jobs,
     booked,
@@ -402,6 +411,19 @@ pub spec fn books_more(jobs: [Job], booked: [Job]) -> Bool {
 
 pub spec fn without_booked(jobs: [Job], wishes: [Int]) -> [Int] {
   wishes.filter(wish => not is_booked(jobs, wish))
+}
+
+proof fn books_within_the_plan(jobs: [Job], booked: [Job], paid: Set<Int>) {
+  require books_more(jobs, booked)
+  require every job in booked { not job.is_booked() or paid.has(job.id) }
+
+  spec before = jobs.filter(job => job.booking is not none).sum(job => job.charge())
+  spec after = booked.filter(job => job.booking is not none).sum(job => job.charge())
+  claim before <= after <= cost_of(jobs, paid)
+
+  if jobs.size > 0 {
+    books_within_the_plan(jobs[..jobs.size - 1], booked[..jobs.size - 1], paid)
+  }
 }
 
 proof fn pays_for_the_same(
