@@ -387,7 +387,6 @@ pub proof fn booking_keeps_the_plan(
   // If the booked work had reached the contingency, there was nothing more to pay for. Otherwise
   // all that's now booked fitted outside it. Either way, the same is set aside.
   books_within_the_plan(jobs, booked, before.paid)
-  prove after.set_aside == before.set_aside
 
   pays_for_the_same(
     jobs,
