@@ -89,6 +89,14 @@ def timed_plan(person, house):
     return report
 
 
+def hold_back(builder, house, percent):
+    was = builder.call("houses/overview", house_id=house)["settings"]
+    change = dict(was=was, now={**was, "contingency": percent})
+    builder.call("houses/update", house_id=house, change=change)
+    plan = timed_plan(builder, house)["plan"]
+    return [job["id"] for job in plan["work"]], plan["set_aside"], plan["left"]
+
+
 def book_all(builder, house, ranking):
     """Every job costs 1. This books the 20 least liked as essential, and then the 20 favorites."""
     was = dict(name="The Hall", budget=BUDGET)
@@ -110,6 +118,12 @@ def book_all(builder, house, ranking):
     assert [job["id"] for job in plan["work"]] == sorted(ranking[:26] + ranking[40:-1])
     assert plan["left"] == 0
 
+    # The booked work costs 34 of the 40, and so has used most of a contingency of 20.
+    assert hold_back(builder, house, 50) == (sorted(ranking[:20] + ranking[40:-1]), 6, 0)
+    seen = builder.call("bookings/preview", house_id=house, id=ranking[20])
+    assert seen["from_contingency"] == 1
+    builder.call("bookings/book", house_id=house, id=ranking[20], seen=seen, reason="x" * 300)
+
 
 def main():
     builder = Person("builder")
@@ -126,6 +140,8 @@ def main():
     ranking = sorted(ids, key=lambda id: (-points[id], id))
     assert [job["id"] for job in report["plan"]["work"]] == sorted(ranking[:33])
     assert report["plan"]["left"] == 1_000_000
+    assert hold_back(builder, house, 50) == (sorted(ranking[:16]), 50_000_000, 2_000_000)
+    assert hold_back(builder, house, 0) == (sorted(ranking[:33]), 0, 1_000_000)
 
     reprice_all(builder, house, jobs)
     for job in jobs:
