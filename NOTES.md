@@ -26,7 +26,7 @@ The plan:
 - Work that several jobs need is paid for once.
 - Booked work stays in the plan until the builder cancels it, whatever anyone answers.
 - Booked work is paid for first. The other projects are funded from the top of the family's ranking down, and one is skipped only if it won't fit outside the contingency, together with the unpaid work that it needs.
-- Booking a job that's in the plan changes neither which jobs are in it nor the money left.
+- Booking a job that's in the plan changes neither which jobs are in it, nor the contingency, nor the money left.
 - Adding a project never pushes a compared project out of the plan.
 - A relative's answers never count for a project under a name or cost that they haven't accepted, unless the plan says so. Answers that were saved without names and costs, by the first release, are excepted. A booked job's cost here is its quote.
 - No job has to come before itself, or needs a job that isn't on the list.

@@ -2,9 +2,11 @@
 
 A renovation planner for a family and its builder. The builder lists a house's jobs, their costs, what has to come first, and the budget. Each relative answers either-or questions, which the app turns into their ranking. It adds up the rankings by points, and funds projects from the top down, skipping any that won't fit. Everyone sees the plan, the money left and what they disagree about most, and can try what another budget would buy.
 
+The builder can set a **contingency** of up to 50% beside the budget. The plan sets that aside for surprises and is funded from the rest, so "Money left" doesn't count it. Only booked work can use it, once that costs more than the rest of the budget, and the plan then says how much has gone.
+
 Once work is agreed, the builder **books** it, from the plan or the jobs screen. Booked work is paid for first, and stays in the plan whatever anyone answers, until the builder cancels it. A job that isn't in the plan can be booked as essential, with a reason that the whole house sees. **Update…** on a booked job gives its actual cost, marks it done or cancels it. Booked projects leave the family's questions and rankings.
 
-A project that nobody has compared yet comes last, and gets only what's left unless a funded project needs it. If a project's name or own cost changes after someone has answered about it, their answers still count, but the plan says so until they keep those answers or ask to be asked again. **No other change gives a notice,** such as one to a description, a prerequisite, a prerequisite's cost, an actual cost or the currency. Nor do answers that the first release saved.
+A project that nobody has compared yet comes last, and gets only what's left unless a funded project needs it. If a project's name or own cost changes after someone has answered about it, their answers still count, but the plan says so until they keep those answers or ask to be asked again. **No other change gives a notice,** such as one to a description, a prerequisite, a prerequisite's cost, an actual cost, the contingency or the currency. Nor do answers that the first release saved.
 
 **The family trusts the builder with who votes, and with what's essential.** The builder alone lets people in and removes them, and so could remove a relative who disagrees or let in a second account. An essential booking needs nobody's agreement. A house has room for 25 people, and **those who are waiting to be let in count toward the 25.**
 
@@ -21,12 +23,13 @@ It needs no settings or data, and prints the mail that it would send. Create an 
 
 ## What's proved
 
-**Funding,** for any jobs and ranking, and any budget that covers the booked work (share/funding.stet):
+**Funding,** for any jobs, ranking and contingency, and any budget that covers the booked work (share/funding.stet and share/contingency.stet):
 - Every booked job is in the plan, at its actual cost if it has one, and otherwise at its quote.
-- The plan never costs more than the budget, and its cost and the money left add up to that budget.
+- The plan never costs more than the budget, and its cost, what's set aside and the money left add up to that budget. None of them is below 0.
+- What's set aside is the contingency's percentage of the budget, rounded up, or as much of that as the booked work leaves. At 0% it's nothing. While it's short, no money is left and none is spent on anything but booked work.
 - Each job in the plan comes after all its prerequisites, and none is listed or paid for twice.
-- Projects then take their turns from the top down. A turn's price is its project and all that that needs, less what's booked or earlier turns paid for. It's funded just if that fits in the money that those left.
-- The plan has just what's booked and what the funded turns paid for, and has a project just if its turn was funded. A project is left out only if there's no way to add it within the budget.
+- Projects then take their turns from the top down. A turn's price is its project and all that that needs, less what's booked or earlier turns paid for. It's funded just if that fits in the money that those left, not counting what's set aside.
+- The plan has just what's booked and what the funded turns paid for, and has a project just if its turn was funded. A project is left out only if there's no way to add it without using what's set aside or going over the budget.
 
 **Points** (src/tally.stet):
 - A relative gives a project two points for each that they put below it, and one for each that's unsettled. So everyone who has answered hands out the same number, for any number of projects.
@@ -38,11 +41,11 @@ It needs no settings or data, and prints the mail that it would send. Create an 
 
 **Booking** (src/bookings.stet, src/plan.stet and `save_house` in src/state.stet):
 - A booking books its job and all that that needs, and changes nothing else in the house. Those are just the jobs that the builder confirmed, at the names and prices that they confirmed.
-- Booking jobs that are in the plan changes neither which jobs are in it nor the money left, whatever has been answered. That's proved of the ranking and the funding. That the server feeds them as the proof assumes is only tested.
+- Booking jobs that are in the plan changes neither which jobs are in it, nor what's set aside, nor the money left, whatever has been answered. That's proved of the ranking and the funding. That the server feeds them as the proof assumes is only tested.
 - No change removes a booked job, or alters its name, kind, prerequisites or quote. None but cancelling unbooks one, which unbooks only that job, and never one that's done.
 
 **The plan that the server sends** (src/plan.stet):
-- Everyone in a house can get it. It's that funding of that ranking, with the house's saved jobs and budget, so it has all the booked work.
+- Everyone in a house can get it. It's that funding of that ranking, with the house's saved jobs, budget and contingency, so it has all the booked work.
 - It counts each relative who has answered, once and by their own saved answers, and counts nobody else.
 - It lists, for each counted relative, just the projects whose name or cost differs from what's saved with any answer of theirs, with the oldest that differs.
 - Its disagreements are the three widest, or all of them if there are fewer, with the widest first. Each is the most places by which two relatives' rankings are sure to be apart.
@@ -56,7 +59,7 @@ It needs no settings or data, and prints the mail that it would send. Create an 
 - Withdrawing a request to join leaves that person's answers as they were. Turning someone away works just if they haven't been let in, so it never removes a relative (src/family.stet).
 
 **Every change that the server can make,** including one that's added later (src/state.stet):
-- Only a house's builder changes its costs, jobs, bookings and budget, lets people in, or removes someone else. Nobody takes the builder's place.
+- Only a house's builder changes its costs, jobs, bookings, budget and contingency, lets people in, or removes someone else. Nobody takes the builder's place.
 - A relative's saved answers, and the names and costs that they've accepted, are changed by nobody else, and by nobody at all while they're outside the house, unless the whole house is deleted.
 - A deleted house leaves no people or answers, and nobody joins a house that doesn't exist.
 
@@ -75,13 +78,13 @@ It needs no settings or data, and prints the mail that it would send. Create an 
 - They trust Stet's store, and say nothing of rows that another release saved.
 
 ## What's checked on every save
-That no job comes before itself or needs one that's missing, that the booked work fits the budget, that all that a booked job needs is booked and all that a done job needs is done, that nobody's answers contradict each other, that amounts and texts are within their limits, and that only staff set someone else's name.
+That no job comes before itself or needs one that's missing, that the booked work fits the budget, that all that a booked job needs is booked and all that a done job needs is done, that nobody's answers contradict each other, that amounts, the contingency and texts are within their limits, and that only staff set someone else's name.
 
 ## What's only tested
-- That the screens show what they're sent, including each notice and mark, and give `fund` the right figures for a trial budget. Also the sums that they do themselves: the split of the budget, the differences from quotes, and a trial's shortfall.
-- That every name and reason fits a phone that's 375 pixels wide, and that booked work prints, in Chromium.
-- That a job outside the plan needs a visible reason, what a confirmation says it pushes out, and that a booking or a cancellation is accepted when it should be.
-- That giving an actual cost, marking a job done, editing, removing and putting back a job, changing the budget, and joining, withdrawing and leaving do what was asked, and are accepted when they should be. src/model.tests compares the whole server with a plain model on generated steps.
+- That the screens show what they're sent, including each notice and mark, and give `fund` the right figures for a trial budget. Also the sums that they do themselves: the split of the plan's cost into done, booked and planned, how much of the contingency has been used, the differences from quotes, and a trial's shortfall.
+- That every name and reason fits a phone that's 375 pixels wide, that the plan's figures stand in even columns there, and that booked work and the contingency print, in Chromium.
+- That a job outside the plan needs a visible reason, what a confirmation says it pushes out or takes from the contingency, and that a booking or a cancellation is accepted when it should be.
+- That giving an actual cost, marking a job done, editing, removing and putting back a job, changing the budget or the contingency, and joining, withdrawing and leaving do what was asked, and are accepted when they should be. src/model.tests compares the whole server with a plain model on generated steps.
 - That jobs have different names, that each new name has something visible in it, and the limits on people and houses.
 - That answers with no names and costs still count, and that rows with an invisible name can still be read and renamed.
 - The count of pairs settled, the list of who has yet to start, the order of equally wide disagreements, and how few questions it takes. Also that a place's range is just the places that the relative could still end up giving.
@@ -91,7 +94,7 @@ That no job comes before itself or needs one that's missing, that the booked wor
 
 ## Finding your way
 
-- share/ has the job list and the funding, which the server and the page both run.
+- share/ has the job list, the contingency and the funding, which the server and the page both run.
 - src/ is the server. state.stet has what's saved and its rules, access.stet says who may do what, and changes.stet finds what has changed since an answer. houses, family, jobs, bookings, answers and plan export what the page calls. privacy.stet is only there to be proved.
 - site/src/ is the page, which starts in app.stet. Its tests are in src/screens/.
 - Anyone can create an account, with a code that's mailed to them. The site's staff and admins only look after accounts, and have no say in a house. Staff invite and disable members. Admins also give roles, and can demote or disable each other.
