@@ -19,44 +19,44 @@ It needs no settings or data, and prints the mail that it would send. Create an 
     stet prove --thorough
     stet test --thorough --scripts    # This also needs Chromium and Python 3.
 
-[NOTES.md](NOTES.md) has the rules, and what was decided where the spec is silent.
+[NOTES.md](NOTES.md) has the rules, and what was decided where the spec is silent. [REVIEWS.md](REVIEWS.md) has what reviews have found.
 
 ## What's proved
 
 **Funding,** for any jobs, ranking and contingency, and any budget that covers the booked work (share/funding.stet and share/contingency.stet):
 - Every booked job is in the plan, at its actual cost if it has one, and otherwise at its quote.
-- The plan never costs more than the budget, and its cost, what's set aside and the money left add up to that budget. None of them is below 0.
-- What's set aside is the contingency's percentage of the budget, rounded up, or as much of that as the booked work leaves. At 0% it's nothing. While it's short, no money is left and none is spent on anything but booked work.
+- The plan never costs more than the budget. Its cost, what's set aside and the money left add up to the budget, and none is below 0.
+- What's set aside is the contingency's percentage of the budget, rounded up, so at 0% it's nothing. Only booked work can eat into it, and then no money is left and none is spent on anything else.
 - Each job in the plan comes after all its prerequisites, and none is listed or paid for twice.
-- Projects then take their turns from the top down. A turn's price is its project and all that that needs, less what's booked or earlier turns paid for. It's funded just if that fits in the money that those left, not counting what's set aside.
-- The plan has just what's booked and what the funded turns paid for, and has a project just if its turn was funded. A project is left out only if there's no way to add it without using what's set aside or going over the budget.
+- After the booked work and the contingency, projects take turns from the top of the ranking down. Each is funded if the remaining money covers it and its unpaid prerequisites, and is skipped otherwise.
+- Nothing else gets into the plan, and no skipped project could be added with the money left.
 
 **Points** (src/tally.stet):
-- A relative gives a project two points for each that they put below it, and one for each that's unsettled. So everyone who has answered hands out the same number, for any number of projects.
+- A relative gives a project two points for each that they put below it, and one for each that's unsettled. So everyone who has answered hands out the same number. **That includes points for booked projects,** which nobody is asked about any more. Someone who ranked those before they were booked can therefore count for more, among the rest, than someone who didn't.
 - A project's best and worst place for a relative come from how many projects they put above and below it.
-- The ranking has each project once. Those that some voter has settled against another on the list come first, in order of points, then of cost, then of entry. The rest follow, by cost and then by entry.
-- The ranking that's shown is that one without the booked projects, with the same points, and with places counted among the rest. Booking never changes its order.
+- The ranking has each project once. Those that somebody has compared come first, by points, and the rest follow. Ties, and the rest, go cheapest first and then in the order that they were entered.
+- The ranking that's shown leaves out the booked projects, and counts places without them. The others keep their points, and booking never changes their order.
 - Of two projects, one that every voter prefers gets more points.
-- Adding a project that no answer is about to the end of the list never pushes a compared project out of the plan, whatever it costs or needs (src/plan.stet). That "Add a job" adds one in just that way is only tested.
+- A new project that nobody has answered about never pushes a compared project out of the plan, whatever it costs or needs (src/plan.stet).
 
 **Booking** (src/bookings.stet, src/plan.stet and `save_house` in src/state.stet):
-- A booking books its job and all that that needs, and changes nothing else in the house. Those are just the jobs that the builder confirmed, at the names and prices that they confirmed.
-- Booking jobs that are in the plan changes neither which jobs are in it, nor what's set aside, nor the money left, whatever has been answered. That's proved of the ranking and the funding. That the server feeds them as the proof assumes is only tested.
-- No change removes a booked job, or alters its name, kind, prerequisites or quote. None but cancelling unbooks one, which unbooks only that job, and never one that's done.
+- Booking a job books its prerequisites too, and changes nothing else in the house. It books exactly the jobs that the builder confirmed, at the names and prices that they saw.
+- Booking jobs that are in the plan changes neither which jobs are in it, nor what's set aside, nor the money left, whatever has been answered.
+- Short of deleting the house, nothing removes a booked job or alters its name, kind, prerequisites or quote. Only cancelling unbooks a job. It unbooks no other, and is refused while the job is marked done.
 
 **The plan that the server sends** (src/plan.stet):
-- Everyone in a house can get it. It's that funding of that ranking, with the house's saved jobs, budget and contingency, so it has all the booked work.
-- It counts each relative who has answered, once and by their own saved answers, and counts nobody else.
-- It lists, for each counted relative, just the projects whose name or cost differs from what's saved with any answer of theirs, with the oldest that differs.
+- Everyone who has been let in can get it, as can the builder. It follows the rules above, from the house's saved jobs, budget and contingency. Until somebody has answered, no project takes a turn, unless it's the only unbooked one.
+- It counts each relative whose answers settle some pair of the listed projects, once and by their own saved answers. It counts nobody else.
+- For each of them, it lists exactly the projects whose name or cost isn't what they answered about, with the oldest name and cost that differ.
 - Its disagreements are the three widest, or all of them if there are fewer, with the widest first. Each is the most places by which two relatives' rankings are sure to be apart.
 
 **Questions and answers** (src/answers.stet, src/questions.stet and src/preferences.stet):
-- The question that a relative is sent is about two of the house's unbooked projects, and no chain of their saved answers settles it. Its other work is just what those need that isn't booked. There's always a question while any such pair is unsettled, and no preference is made up.
-- A relative's answer is refused just if a job in it has changed or been booked, or it contradicts their others. Otherwise it's saved as they gave it, with the names and costs that they were shown, unless it already follows from those.
-- A relative is sent the same list of changed projects, less the booked ones, whether or not they're counted or have finished (src/changes.stet).
-- Keeping their answers is refused just if the project is off the list, or its name or cost isn't what they were shown. Otherwise it saves that name and cost with each of their answers about it, and changes nothing else in their answers.
-- A relative can always undo, rethink or start over, and that takes back just the answers that it should.
-- Withdrawing a request to join leaves that person's answers as they were. Turning someone away works just if they haven't been let in, so it never removes a relative (src/family.stet).
+- The question that a relative is sent is about two of the house's unbooked projects, and no chain of their saved answers settles it. It lists each one's unbooked prerequisites. There's always a question while any such pair is unsettled, and no preference is made up.
+- An answer is refused if a job in the question has changed or been booked, or if it contradicts the relative's other answers. Otherwise it's saved with the names and costs that they saw, unless their other answers already imply it.
+- A relative is sent each unbooked project whose name or cost isn't what they answered about, whether or not they're counted or have finished (src/changes.stet).
+- "Keep my answers" is refused if the project is off the list, or its name or cost isn't what they saw. Otherwise it saves that name and cost with their answers about it, and changes nothing else in those.
+- The server always lets a relative take back one answer, all those about one project, or all of them, and takes back no others. That "Undo" picks their latest is only tested. The page offers Undo, Rethink and Start over only while two or more projects are unbooked, and has no way to rethink a booked one.
+- Withdrawing a request to join leaves that person's answers as they were. The builder can turn away anyone who is waiting, and that never removes a relative (src/family.stet).
 
 **Every change that the server can make,** including one that's added later (src/state.stet):
 - Only a house's builder changes its costs, jobs, bookings, budget and contingency, lets people in, or removes someone else. Nobody takes the builder's place.
@@ -72,7 +72,9 @@ It needs no settings or data, and prints the mail that it would send. Create an 
 
 ### Where the proofs stop
 - They end at what an export returns. Nothing is proved about signing in, sending a reply or the screens.
-- An answer holds only the two projects' ids, names and costs. So the builder can still change what one involves or needs, with no notice.
+- They start from the saved house. That it has the budget, contingency, costs and prerequisites that the builder entered is only tested, apart from a new job's name and cost.
+- The two rules that compare a plan before and after, for a new project and for a booking, are proved of the ranking and the funding. That "Add a job" and "Book it" change the house in just the way that those assume is only tested.
+- An answer holds only the two projects' ids, names and costs. So the builder can still change what one involves or needs, remove it or mark it as preparation, with no notice.
 - They're about the store's rows. What's deleted from those stays in backups, and for a while in the log on disk.
 - They cover the calls that return, and not one that panics or runs out of time.
 - They trust Stet's store, and say nothing of rows that another release saved.
@@ -84,10 +86,10 @@ That no job comes before itself or needs one that's missing, that the booked wor
 - That the screens show what they're sent, including each notice and mark, and give `fund` the right figures for a trial budget. Also the sums that they do themselves: the split of the plan's cost into done, booked and planned, how much of the contingency has been used, the differences from quotes, and a trial's shortfall.
 - That every name and reason fits a phone that's 375 pixels wide, that the plan's figures stand in even columns there, and that booked work and the contingency print, in Chromium.
 - That a job outside the plan needs a visible reason, what a confirmation says it pushes out or takes from the contingency, and that a booking or a cancellation is accepted when it should be.
-- That giving an actual cost, marking a job done, editing, removing and putting back a job, changing the budget or the contingency, and joining, withdrawing and leaving do what was asked, and are accepted when they should be. src/model.tests compares the whole server with a plain model on generated steps.
+- That giving an actual cost, marking a job done, adding, editing, removing and putting back a job, changing the budget or the contingency, and joining, withdrawing and leaving do what was asked, and are accepted when they should be. src/model.tests compares the whole server with a plain model on generated steps.
 - That jobs have different names, that each new name has something visible in it, and the limits on people and houses.
 - That answers with no names and costs still count, and that rows with an invisible name can still be read and renamed.
-- The count of pairs settled, the list of who has yet to start, the order of equally wide disagreements, and how few questions it takes. Also that a place's range is just the places that the relative could still end up giving.
+- The name beside each relative's ranking, the count of pairs settled, the list of who has yet to start, the order of equally wide disagreements, and how few questions it takes. Also that a place's range is just the places that the relative could still end up giving.
 - That nothing of a house leaks through any other call, such as the list of someone's houses or another house's plan, and that no reply to a relative shows that someone is waiting. (With a second account, they can find out that a house is full.) src/access.tests plays each scene in two worlds and compares the replies. It doesn't compare timing or mail.
 - Screens that are out of date, people acting at once, lost replies, crashes and restarts.
 - The largest house, with 60 jobs and 24 relatives, on the built server. Its plan takes about 0.2 seconds, even with every project changed, or 0.5 if a script has had each relative answer every pair. A booking works out the plan too, and the server's other changes wait that long for it.
