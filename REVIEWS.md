@@ -1,5 +1,31 @@
 # Reviews
 
+## 2027-01-08, of 87e6c4d (accounts, mail and upgrades)
+This looks where the review below didn't. It found two bugs, both in how names are drawn, and none in the sums, in what the server allows, or in what's saved. "The farm" is as below.
+
+### What I tried
+- **Accounts:** reset and invitation links that were used, replaced or expired, and one used five times at once after a kill. Also staff reaching above their rank or into a house, disabling someone whose page is open, odd addresses, and an ADMIN_EMAIL that a member already has.
+- **Running it:** a mail relay that refuses, defers or hangs on some addresses, plain HTTP under a name in HOSTS, and an upgrade from the first release with its pages still open. Also a data file cut short or missing, and two servers on one folder.
+- **In Chromium:** amounts typed in five locales, markup and right-to-left text in names, another site's calls, and answering by keyboard. Also a session that ends under a form, two accounts in one browser, Back and Undo between two houses, double clicks on the People screen, dark mode, and the largest house with 12 plans open.
+- **Not tried:** other browsers, a screen reader, a relay or proxy with TLS, the Docker release, and backups.
+
+### Bugs
+1. **A stranger can appear on the People screen under someone else's address.**
+   - Input: Ed Smith has an account at `ed.smith@example.com`. A stranger creates one with an address of their own, `moc.elpmaxe@htims.de`, and the name "Ed Smith " followed by U+202E. The admin opens People. It takes a mailbox whose address spells Ed's backwards.
+   - Right answer: the stranger's row shows the address that they confirmed, as a builder's Family screen does. Anyone can choose any name, so the address is all that staff have to go by.
+   - What it did: both rows read "Ed Smith (ed.smith@example.com)", and look just the same. Each has "Make admin" and "Disable", so the admin can promote the stranger, or shut out Ed, by mistake.
+2. **A job's name can scramble the figures beside it on the plan.**
+   - Input: on the farm, set the budget to £17,000, and rename Scaffolding to "פיגום", which is its name in Hebrew.
+   - Right answer: Roof's line has the name and its £3,000, and then "£1,000 short when its turn came."
+   - What it did: from left to right, the line reads "Includes £1,000 .(£3,000) NAME short when its turn came." So the shortfall stands where the price should be. Walls has "Includes £5,000" in the same way.
+   - A name that ends in U+202E turns the digits round too. Kitchen's "10 points" is then drawn as "stniop 01", and a prerequisite's £15,000 as "000,51£".
+
+### For the owner to decide
+1. **A newcomer's address can look just like a relative's.** By a direct call, someone joins as "Ann" at `ann@example.com` with a Cyrillic а (U+0430) in "example", and asks to join the farm. The builder sees the same name and address as Ann's, beside "Let in". They need the house's link and a mailbox at that lookalike domain.
+2. **A prerequisite that's typed but not picked is dropped with no warning.** Add a job, type "Scaffolding" in "Has to come after", and click Save without pressing Enter or clicking the suggestion. The job is saved as needing nothing, so the plan can fund it without the scaffolding.
+3. **An invitation stops its addressee from creating an account.** Once staff have invited an address, joining with it is refused, and "Forgot your password?" sends nothing. If the link is lost or has expired, they're told to ask to be invited again, but a builder can't do that, and nothing says who the staff are.
+4. **Nobody can correct their name or address, or delete their account.** A name that's mistyped on joining, or by the staff who invite them, stays on every plan. A builder can't hand a house to a new account either.
+
 ## 2027-01-08, of 40b4906 (the contingency)
 One small bug. I found none in the money, in who may do what, or in what's saved. "The farm" is the house in src/farm.tests: a budget of £30,000, and a plan of Scaffolding, Roof and Walls.
 
