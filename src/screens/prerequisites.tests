@@ -56,3 +56,72 @@ test "an edit isn't saved until a prerequisite that was only typed is cleared" {
     expect saved(farm, "Kitchen") == [(14_500, [])]
   })
 }
+
+// ## Whatever is done in the box
+
+table Entry   | typed: Str {
+  nothing     | ""
+  spaces      | "  "
+  wide_spaces | "\u{a0}\u{3000}"
+  whole_name  | "Walls"
+  part        | "caf"
+  padded      | " Roof "
+  unknown     | "Drains"
+}
+
+type Move = enter(Entry) | pick | close_the_list | backspace | go_elsewhere | save
+type Moves = List<Move> where 4 <= it.size <= 10
+
+const fields = ["Name of the job", "Cost", box]
+
+fn chips(tab: BrowserTab) -> List<Text> {
+  ["Scaffolding", "Roof", "Kitchen", "Walls", "Loft"]
+    .filter(it => tab.is_visible("Remove: {it}"))
+    .map(it => Text(it))
+    .sorted()
+}
+
+// Returns whether the form has closed.
+fn press_save(farm: Farm, tab: BrowserTab) -> Bool {
+  (before, entered, picked) =
+    (farm.bob.send(Server.jobs.list(farm.id)), fields.map(it => tab.value(it)), chips(tab))
+  tab.click("Save")
+  after = farm.bob.send(Server.jobs.list(farm.id))
+  if not entered[2].is_blank() {
+    expect after == before and is_advising(tab)
+    expect fields.map(it => tab.value(it)) == entered and chips(tab) == picked
+    return false
+  }
+
+  job = after.jobs.first_where(it => it.title == entered[0]) else panic("it was saved")
+  expect after.jobs.filter(it => job.needs.has(it.id)).map(it => Text(it.title)).sorted() == picked
+  expect "{job.cost}" == entered[1] and tab.count(css("dialog")) == 0
+  true
+}
+
+test "Save takes all that the form shows, or else saves nothing and keeps it all" (
+  is_new: Bool,
+  moves: Moves,
+) {
+  set_time_limit(5m)
+  play(() => {
+    farm = farm_with_jobs()
+    tab = farm.open(farm.bob, "/jobs")
+    tab.click(if is_new { "Add a job" } else { "Edit Kitchen" })
+    tab.type("Name of the job", "Chimney")
+    tab.type("Cost", "2000")
+    for move in moves + [Move.save] {
+      is_listing = tab.is_visible(css("[role=option]"))
+      match move {
+        :enter(entry) => tab.type(box, entry.typed)
+        :pick => if is_listing {
+          tab.click(css("[role=option]", text: tab.texts(css("[role=option]"))[0]))
+        }
+        :close_the_list => if is_listing { tab.press_in(box, "escape") }
+        :backspace => tab.press_in(box, "backspace")
+        :go_elsewhere => tab.click("Cost")
+        :save => if press_save(farm, tab) { return }
+      }
+    }
+  })
+}
