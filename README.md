@@ -87,6 +87,7 @@ That no job comes before itself or needs one that's missing, that the booked wor
 - That every name and reason fits a phone that's 375 pixels wide, that the plan's figures stand in even columns there, and that booked work and the contingency print, in Chromium.
 - That a job outside the plan needs a visible reason, what a confirmation says it pushes out or takes from the contingency, and that a booking or a cancellation is accepted when it should be.
 - That giving an actual cost, marking a job done, adding, editing, removing and putting back a job, changing the budget or the contingency, and joining, withdrawing and leaving do what was asked, and are accepted when they should be. src/model.tests compares the whole server with a plain model on generated steps.
+- That the job form saves nothing while a prerequisite is typed but not picked.
 - That jobs have different names, that each new name has something visible in it, and the limits on people and houses.
 - That answers with no names and costs still count, and that rows with an invisible name can still be read and renamed.
 - The name beside each relative's ranking, the count of pairs settled, the list of who has yet to start, the order of equally wide disagreements, and how few questions it takes. Also that a place's range is just the places that the relative could still end up giving.

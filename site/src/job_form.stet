@@ -1,5 +1,6 @@
 // The builder's dialogs for adding a job and editing one.
 import editing { Draft }
+import notices { Notices }
 import text_search
 import widgets/combobox { Option }
 import widgets/dialog
@@ -124,9 +125,14 @@ view NeedsField(edit needs: Draft<List<Int>>, sheet: JobSheet, may_need: [Job]) 
       placeholder="Choose jobs"
       chosen={(sheet.jobs + sheet.removed).filter(job => @ids.has(job.id)).map(option_for)}
       options={may_need.filter(job => text_search.contains(job.title, @search)).map(option_for)}
+      form-part={edit @needs}
+      form-problem={if not @search.is_blank() { "Pick a job from the list, or clear this text." }}
       on.search={@search = value}
       on.change={@needs.set(value.filter_map(option => option.value.to_int()))}
     />
+
+    // Stet would otherwise put the message inside the box.
+    <Notices field="needs" class="field-error"/>
   </div>
 }
 
