@@ -2,11 +2,11 @@
 import test_tabs { BrowserTab, css }
 import server/scenarios { kill, start, wait }
 import ../../share/contingency { Percent }
-import ../../share/money { max_money }
+import ../../share/money { Money, max_money }
 import ../account { joined }
 import ../answers
 import ../bookings { Outcome }
-import ../farm { answered_farm, booked_farm, farm_and_family, roof }
+import ../farm { Farm, answered_farm, booked_farm, farm_and_family, roof, scaffolding }
 import ../houses
 import ../main { play }
 
@@ -227,5 +227,86 @@ test "no amount is broken over two lines, however large it is" {
       one_line = tab.bounding_box(css(".stats dd", text: "£0")).height
       expect tab.bounding_boxes(css(".stats dd")).all(amount => amount.height == one_line)
     }
+  })
+}
+
+// ## Overruns
+
+// The farm at 10%, with its roof booked, and Bob's view of the plan.
+fn farm_at_ten_percent() -> (Farm, BrowserTab) {
+  (farm, _) = booked_farm()
+  farm.hold_back(10)
+  (farm, farm.open(farm.bob))
+}
+
+fn bill(farm: Farm, job: Int, actual_cost: Money?) {
+  _ = farm.bob.send(farm.recording(job, Outcome { actual_cost }))
+  wait(2s)
+}
+
+test "an overrun comes out of the contingency first, and goes back when it's cleared" {
+  play(() => {
+    (farm, tab) = farm_at_ten_percent()
+    bill(farm, roof, 16_000)
+    expect split(tab) == "£30,000 £0 £19,000 £5,000 £2,000 £4,000"
+    expect tab.texts(css(".used")) == ["Booked work has used £1,000 of the £3,000 contingency."]
+    bill(farm, roof, 19_001)
+    expect work(tab) == "Scaffolding Roof Walls"
+    expect split(tab) == "£30,000 £0 £22,001 £5,000 £0 £2,999"
+    expect tab.texts(css(".used")) == ["Booked work has used £3,000 of the £3,000 contingency."]
+    bill(farm, roof, 22_000)
+    expect split(tab) == "£30,000 £0 £25,000 £5,000 £0 £0"
+    bill(farm, roof, 22_001)
+    expect split(tab) == "£30,000 £0 £25,001 £0 £0 £4,999"
+    expect reason_for(tab, "Walls") == "£1 short when its turn came."
+    expect farm.bob.send(farm.recording(roof, Outcome { actual_cost: 27_001 })) fails e
+      and e.message == "That would put the booked work £1 over the budget."
+    bill(farm, roof, none)
+    expect split(tab) == "£30,000 £0 £18,000 £5,000 £3,000 £4,000" and tab.count(css(".used")) == 0
+  })
+}
+
+test "a saving on one job is set against an excess on another, and never adds to the contingency" {
+  play(() => {
+    (farm, tab) = farm_at_ten_percent()
+    bill(farm, scaffolding, 2_500)
+    bill(farm, roof, 17_000)
+    expect split(tab) == "£30,000 £0 £19,500 £5,000 £1,500 £4,000"
+    bill(farm, roof, 15_400)
+    expect split(tab) == "£30,000 £0 £17,900 £5,000 £3,000 £4,100" and tab.count(css(".used")) == 0
+  })
+}
+
+test "cancelling a booking gives its overrun back" {
+  play(() => {
+    (farm, tab) = farm_at_ten_percent()
+    bill(farm, roof, 17_000)
+    expect split(tab) == "£30,000 £0 £20,000 £5,000 £1,000 £4,000"
+    farm.bob.send(farm.cancelling(roof))
+    wait(2s)
+    expect split(tab) == "£30,000 £0 £3,000 £20,000 £3,000 £4,000"
+  })
+}
+
+test "a trial pays an overrun from its own contingency, and an essential job pushes out first" {
+  play(() => {
+    (farm, tab) = farm_at_ten_percent()
+    bill(farm, roof, 17_000)
+    tab.click("Try another budget")
+    tab.type("If the budget were", "35556")
+    expect work(tab) == "Scaffolding Roof Kitchen"
+    expect split(tab) == "£35,556 £0 £20,000 £14,000 £1,556 £0"
+    expect tab.texts(css(".used")) == ["Booked work has used £2,000 of the £3,556 contingency."]
+    tab.type("If the budget were", "35555")
+    expect work(tab) == "Scaffolding Roof Walls"
+    expect split(tab) == "£35,555 £0 £20,000 £5,000 £1,556 £8,999"
+
+    tab.click("Back to £30,000")
+    tab.click("Book Loft")
+    expect tab.texts(css(".consequence"))
+      == ["It isn't in the plan, so it can only be booked as essential. It pushes out Walls."]
+    tab.type(css("textarea"), "The joists are rotten")
+    tab.click("Book it")
+    expect split(tab) == "£30,000 £0 £29,000 £0 £1,000 £0"
   })
 }
