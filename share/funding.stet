@@ -500,6 +500,39 @@ proof fn looks_the_same(jobs: [Job], booked: [Job], ids: Set<Int>) {
   claim is_complete(booked, ids) == is_complete(jobs, ids)
 }
 
+// ## Giving an actual cost
+
+// An overrun that the contingency covers changes neither which jobs are in the plan nor the money
+// left. The jobs may have an overrun already, but not a saving, which the new one would use first.
+pub proof fn a_covered_overrun_keeps_the_plan(
+  jobs: JobList,
+  billed: JobList,
+  wishes: List<Int>,
+  budget: Money,
+  percent: Percent,
+) {
+  require fund(jobs, wishes, budget, percent) returns _
+    and fund(billed, wishes, budget, percent) returns _
+
+  spec before = fund(jobs, wishes, budget, percent)
+  spec after = fund(billed, wishes, budget, percent)
+  spec extra = billed.sum(job => job.charge()) - jobs.sum(job => job.charge())
+
+  require has_other_bills(jobs, billed) and jobs.sum(job => job.charge() - job.cost) >= 0
+  require 0 <= extra <= before.set_aside
+
+  claim every job in jobs { has_job(after.work, job.id) == has_job(before.work, job.id) }
+  claim after.left == before.left and after.set_aside == before.set_aside - extra
+}
+
+// Whether these are the same jobs, with the same ones booked, whatever their actual costs.
+spec fn has_other_bills(jobs: [Job], billed: [Job]) -> Bool {
+  billed.size == jobs.size and every at, job in jobs {
+    billed[at] == Job { ..job, booking: billed[at].booking }
+      and billed[at].is_booked() == job.is_booked()
+  }
+}
+
 // ## Adding a job
 
 // A new job, and whatever is wished for further down, changes none of the first `count` turns.

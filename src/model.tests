@@ -254,7 +254,7 @@ fn Model.picked(self, pick: Pick) -> (Int, Booking)? {
 
 // This is accepted just if the booked work still fits, and nothing is done before what it needs.
 fn Model.record(edit self, farm: Farm, id: Int, booking: Booking) {
-  before = copy @jobs
+  (before, sent, excess, held) = (copy @jobs, farm.funded(), @over_quotes(), @set_aside())
   @jobs[id - 1].booking = booking
   done = @booked().filter(it => @jobs[it - 1].booking?.is_done == true)
   is_allowed = @cost(@booked()) <= @settings.budget
@@ -263,6 +263,10 @@ fn Model.record(edit self, farm: Farm, id: Int, booking: Booking) {
   expect farm.bob.post_call(farm.recording(id, outcome)).status()
     == if is_allowed { 200 } else { 400 }
   if not is_allowed { @jobs = before }
+
+  // Whatever the funding's rules are, an overrun that the contingency covers mustn't change the
+  // plan.
+  if 0 <= excess <= @over_quotes() <= excess + held { expect farm.funded() == sent }
 }
 
 fn Model.keep(edit self, farm: Farm, who: Cousin, id: Int, is_out_of_date: Bool) {
@@ -347,6 +351,8 @@ fn Model.unbooked(self) -> List<Int> { @projects().filter(id => not @booked().ha
 fn Model.cost(self, ids: [Int]) -> Int {
   ids.sum(id => @jobs[id - 1].booking?.actual_cost else @job(id).cost)
 }
+
+fn Model.over_quotes(self) -> Int { @cost(@booked()) - @booked().sum(id => @job(id).cost) }
 
 fn Model.with_needs(self, id: Int) -> List<Int> {
   @ids().filter(it => it == id or reachable(@needs(), id).has(it))
