@@ -1,10 +1,7 @@
 # Notes
 
 ## Open questions about the spec
-- **May booked work use the contingency?** The ticket doesn't say what happens when booked work costs more than the budget less the contingency. An overrun, an essential booking, a lower budget or a higher percentage can each bring that about. For now it may, since surprises are what the money is for: none of those is refused while the booked work fits the whole budget, and the plan shows what remains of the contingency, so that its figures still add up. The other choice is to refuse them until the builder lowers the percentage.
-- **Should a surprise use the contingency before it pushes out a planned project?** For now it doesn't, since the ticket funds the plan from the rest of the budget. To keep such a project, the builder lowers the percentage.
-
-What the owner has decided is at the end.
+None. What the owner has decided is at the end.
 
 ## Rules that must always hold
 Who may see and do what:
@@ -21,6 +18,7 @@ The plan:
 - The plan never costs more than the budget.
 - The figures that split the budget on the plan add up to the budget, and none is below 0.
 - Nothing but booked work is ever paid for from the contingency.
+- An overrun that the contingency covers changes neither which jobs are in the plan nor the money left.
 - With a contingency of 0, the plan is funded from the whole budget, and shows no contingency.
 - No job is in the plan without everything that has to come before it.
 - Work that several jobs need is paid for once.
@@ -70,7 +68,9 @@ Changes:
 The contingency:
 - It's a whole percentage from 0 to 50, and is 0 until the builder sets it, which they can do as they start the house. Its amount is that much of the budget, or of a trial budget, rounded up to a whole pound, euro or dollar.
 - "Money left", and how short a project was, don't count it.
-- Booked work that doesn't fit in the rest of the budget takes the difference from the contingency. The plan then gives what remains of it, and says how much has been used. No money is left, so only a project that costs nothing more is funded.
+- The *overrun* is all the actual costs less their quotes, or 0 if they come to less. It comes out of the contingency first, and only then out of the money for the plan. Correcting or clearing an actual cost, or cancelling its booking, gives the money back. A trial budget pays it from its own contingency.
+- Booked work that still doesn't fit in the rest of the budget takes the difference from the contingency too. No money is then left, so only a project that costs nothing more is funded.
+- The plan gives what remains of the contingency, and says how much has been used.
 - Unless the percentage is 0, the plan's figures show it, even when its amount is 0 or there's no plan yet. The budget bar has a part for whatever remains of it.
 - The slider for a trial budget goes high enough to pay for every job and the contingency, up to the limit on money.
 
@@ -104,6 +104,8 @@ Booked projects and the family:
 - Answers about them stay saved, are in a relative's count of answers, and can still be undone. With fewer than two unbooked projects, Choose has no ranking and no Undo, as in a house with one project.
 
 ## Decided by the owner
+- **Booked work may use the contingency.** It's only refused if it would be over the whole budget.
+- **An overrun uses the contingency before it pushes out a project, but an essential booking pushes projects out first,** since its confirmation names them.
 - **The builder is whoever starts a house.** One server holds many houses, and a person can be the builder of one and a relative in another. A builder has no vote in their own house.
 - **The builder alone decides who votes.** So a builder can sway the plan by removing a relative who disagrees, or by letting in a second account of their own, and only the list of people shows it.
 - **People who are waiting count toward the 25.** Anyone who has the link can fill a house with accounts, and can ask again when turned away. The link can't be replaced.

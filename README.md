@@ -2,7 +2,7 @@
 
 A renovation planner for a family and its builder. The builder lists a house's jobs, their costs, what has to come first, and the budget. Each relative answers either-or questions, which the app turns into their ranking. It adds up the rankings by points, and funds projects from the top down, skipping any that won't fit. Everyone sees the plan, the money left and what they disagree about most, and can try what another budget would buy.
 
-The builder can set a **contingency** of up to 50% beside the budget. The plan sets that aside for surprises and is funded from the rest, so "Money left" doesn't count it. Only booked work can use it, once that costs more than the rest of the budget, and the plan then says how much has gone.
+The builder can set a **contingency** of up to 50% beside the budget. The plan sets that aside for surprises and is funded from the rest, so "Money left" doesn't count it. Only booked work can use it, and the plan then says how much has gone. An **overrun,** which is all the actual costs less their quotes, comes out of it first. Otherwise it's only used once the booked work costs more than the rest of the budget.
 
 Once work is agreed, the builder **books** it, from the plan or the jobs screen. Booked work is paid for first, and stays in the plan whatever anyone answers, until the builder cancels it. A job that isn't in the plan can be booked as essential, with a reason that the whole house sees. **Update…** on a booked job gives its actual cost, marks it done or cancels it. Booked projects leave the family's questions and rankings.
 
@@ -26,7 +26,8 @@ It needs no settings or data, and prints the mail that it would send. Create an 
 **Funding,** for any jobs, ranking and contingency, and any budget that covers the booked work (share/funding.stet and share/contingency.stet):
 - Every booked job is in the plan, at its actual cost if it has one, and otherwise at its quote.
 - The plan never costs more than the budget. Its cost, what's set aside and the money left add up to the budget, and none is below 0.
-- What's set aside is the contingency's percentage of the budget, rounded up, so at 0% it's nothing. Only booked work can eat into it, and then no money is left and none is spent on anything else.
+- What's set aside is the contingency's percentage of the budget, rounded up, less any overrun, so at 0% it's nothing. Only booked work can eat further into it, and then no money is left and none is spent on anything else.
+- For the same ranking, a rise in the actual costs that's no more than what's set aside comes out of that, and changes neither which jobs are in the plan nor the money left. That's from any point at which the actual costs aren't, in all, under their quotes.
 - Each job in the plan comes after all its prerequisites, and none is listed or paid for twice.
 - After the booked work and the contingency, projects take turns from the top of the ranking down. Each is funded if the remaining money covers it and its unpaid prerequisites, and is skipped otherwise.
 - Nothing else gets into the plan, and no skipped project could be added with the money left.
@@ -73,7 +74,7 @@ It needs no settings or data, and prints the mail that it would send. Create an 
 ### Where the proofs stop
 - They end at what an export returns. Nothing is proved about signing in, sending a reply or the screens.
 - They start from the saved house. That it has the budget, contingency, costs and prerequisites that the builder entered is only tested, apart from a new job's name and cost.
-- The two rules that compare a plan before and after, for a new project and for a booking, are proved of the ranking and the funding. That "Add a job" and "Book it" change the house in just the way that those assume is only tested.
+- The rules that compare a plan before and after are proved of the ranking and the funding for a new project and for a booking, and of the funding alone for an overrun. That "Add a job", "Book it" and giving an actual cost change the house in just the way that those assume is only tested, and so is that an actual cost reorders no ranking.
 - An answer holds only the two projects' ids, names and costs. So the builder can still change what one involves or needs, remove it or mark it as preparation, with no notice.
 - They're about the store's rows. What's deleted from those stays in backups, and for a while in the log on disk.
 - They cover the calls that return, and not one that panics or runs out of time.

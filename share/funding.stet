@@ -48,6 +48,9 @@ pub fn booked_cost(jobs: [Job]) -> Int {
   total_cost(jobs.filter(job => job.is_booked()))
 }
 
+// All the actual costs less their quotes, or 0 if they come to less.
+fn overrun(jobs: [Job]) -> Int { max(0, jobs.sum(job => job.charge() - job.cost)) }
+
 fn booked_ids(jobs: JobList) -> Set<Int> {
   claim every job in jobs { result.has(job.id) == job.is_booked() }
   claim every id in result { is_booked(jobs, id) }
@@ -80,14 +83,16 @@ pub fn fund(jobs: JobList, wishes: [Int], budget: Money, percent: Percent) -> Pl
   claim result.work.sum(job => job.charge()) + result.set_aside + result.left == budget
   claim result.set_aside >= 0 and result.left >= 0
 
-  // The whole contingency is set aside, or as much of it as the booked work leaves.
+  // The contingency is set aside, less any overrun, or as much of that as the booked work leaves.
   spec booked_work = jobs.filter(job => job.booking is not none).sum(job => job.charge())
-  claim result.set_aside == min(full_contingency(budget, percent), budget - booked_work)
+  spec excess = max(0, jobs.sum(job => job.charge() - job.cost))
+  claim result.set_aside
+    == min(max(0, full_contingency(budget, percent) - excess), budget - booked_work)
   claim if percent == 0 { result.set_aside == 0 }
 
   // The family's wishes never eat into the contingency, and no money is called left while it's
-  // short.
-  claim if 100 * result.set_aside < budget * percent {
+  // short by more than the overrun.
+  claim if 100 * (result.set_aside + excess) < budget * percent {
     result.work.sum(job => job.charge()) == booked_work and result.left == 0
   }
 
@@ -106,8 +111,7 @@ pub fn fund(jobs: JobList, wishes: [Int], budget: Money, percent: Percent) -> Pl
     every k in 0..i { result.work[k].id != job.id }
   }
 
-  claim booked_cost(jobs) + result.turns.sum(turn => turn.spent())
-    == result.work.sum(job => job.charge())
+  claim booked_work + result.turns.sum(turn => turn.spent()) == result.work.sum(job => job.charge())
 
   // Each project has its turn in order, with all that the booked work, the contingency and those
   // above it left.
@@ -115,10 +119,7 @@ pub fn fund(jobs: JobList, wishes: [Int], budget: Money, percent: Percent) -> Pl
   claim every at, turn in result.turns {
     turn.project == wishes[at]
       and turn.available
-        == budget
-          - result.set_aside
-          - booked_cost(jobs)
-          - result.turns[..at].sum(above => above.spent())
+        == budget - result.set_aside - booked_work - result.turns[..at].sum(above => above.spent())
   }
 
   // A turn is charged for its project and all that that needs, less what's booked or paid for.
@@ -149,7 +150,7 @@ pub fn fund(jobs: JobList, wishes: [Int], budget: Money, percent: Percent) -> Pl
 
   booked = booked_cost(jobs)
   if booked > budget { panic("no house is saved with more booked than its budget") }
-  set_aside = min(full_contingency(budget, percent), budget - booked)
+  set_aside = min(max(0, full_contingency(budget, percent) - overrun(jobs)), budget - booked)
   spendable = budget - set_aside
   var paid = booked_ids(jobs), turns = List<Turn>(), left = spendable - booked
   proof starts_with_the_booked(jobs, wishes, spendable, paid)
@@ -523,6 +524,14 @@ pub proof fn a_covered_overrun_keeps_the_plan(
 
   claim every job in jobs { has_job(after.work, job.id) == has_job(before.work, job.id) }
   claim after.left == before.left and after.set_aside == before.set_aside - extra
+
+  // The booked work gains what the contingency loses, so the first turn has the same money.
+  bills_add_up(jobs, billed)
+  prove after.set_aside == before.set_aside - extra
+  take_the_same_turns(jobs, billed, wishes, budget, percent, wishes.size)
+  prove after.turns == before.turns
+  prove every at, job in jobs { after.work.has(billed[at]) == before.work.has(job) }
+  prove every job in jobs { after.paid.has(job.id) == before.paid.has(job.id) }
 }
 
 // Whether these are the same jobs, with the same ones booked, whatever their actual costs.
@@ -530,6 +539,74 @@ spec fn has_other_bills(jobs: [Job], billed: [Job]) -> Bool {
   billed.size == jobs.size and every at, job in jobs {
     billed[at] == Job { ..job, booking: billed[at].booking }
       and billed[at].is_booked() == job.is_booked()
+  }
+}
+
+proof fn bills_add_up(jobs: [Job], billed: [Job]) {
+  require has_other_bills(jobs, billed)
+
+  spec extra = billed.sum(job => job.charge()) - jobs.sum(job => job.charge())
+  claim billed.filter(job => job.booking is not none).sum(job => job.charge())
+    == jobs.filter(job => job.booking is not none).sum(job => job.charge()) + extra
+  claim billed.sum(job => job.charge() - job.cost)
+    == jobs.sum(job => job.charge() - job.cost) + extra
+
+  if jobs.size > 0 { bills_add_up(jobs[..jobs.size - 1], billed[..jobs.size - 1]) }
+}
+
+proof fn take_the_same_turns(
+  jobs: JobList,
+  billed: JobList,
+  wishes: List<Int>,
+  budget: Money,
+  percent: Percent,
+  count: Int,
+) {
+  require has_other_bills(jobs, billed) and 0 <= count <= wishes.size
+  require fund(jobs, wishes, budget, percent) returns _
+    and fund(billed, wishes, budget, percent) returns _
+
+  spec before = fund(jobs, wishes, budget, percent)
+  spec after = fund(billed, wishes, budget, percent)
+
+  require after.set_aside + billed.filter(job => job.booking is not none).sum(job => job.charge())
+    == before.set_aside + jobs.filter(job => job.booking is not none).sum(job => job.charge())
+
+  claim after.turns[..count] == before.turns[..count]
+
+  if count > 0 {
+    take_the_same_turns(jobs, billed, wishes, budget, percent, count - 1)
+    owes_the_same(jobs, billed, wishes[count - 1], before.turns[..count - 1])
+  }
+}
+
+proof fn owes_the_same(jobs: [Job], billed: [Job], project: Int, earlier: [Turn]) {
+  require has_other_bills(jobs, billed)
+  claim still_to_pay(billed, project, earlier) == still_to_pay(jobs, project, earlier)
+
+  prove every ids: Set<Int> { is_complete(billed, ids) == is_complete(jobs, ids) }
+  prove every id: Int {
+    is_required(billed, id, project) == is_required(jobs, id, project)
+  }
+
+  keep_the_same(
+    jobs,
+    billed,
+    job => is_required(jobs, job.id, project) and not is_paid_for(job, earlier),
+    job => is_required(billed, job.id, project) and not is_paid_for(job, earlier),
+  )
+}
+
+proof fn keep_the_same(jobs: [Job], others: [Job], f: fn(Job) -> Bool, g: fn(Job) -> Bool) {
+  require others.size == jobs.size
+  require every at, job in jobs {
+    g(others[at]) == f(job) and (not f(job) or others[at] == job)
+  }
+
+  claim others.filter(g) == jobs.filter(f)
+
+  if jobs.size > 0 {
+    keep_the_same(jobs[..jobs.size - 1], others[..jobs.size - 1], f, g)
   }
 }
 

@@ -71,9 +71,16 @@ test "a project that would need any of the contingency is skipped" {
   expect tighter.turns.map(turn => turn.available) == [229, 229]
 }
 
-test "booked work uses the contingency only once the rest of the budget has gone" {
-  (roof_cost, set_aside, left) = each((239, 30, 1), (240, 30, 0), (241, 29, 0), (270, 0, 0))
-  plan = fund(farm_with_roof_booked(Money(roof_cost)), [porch], 300, 10)
+test "quoted work uses the contingency only once the rest of the budget has gone" {
+  (budget, set_aside, left) = each((257, 26, 1), (256, 26, 0), (255, 25, 0), (230, 0, 0))
+  plan = fund(farm_with_roof_booked(none), [porch], Money(budget), 10)
+  expect plan.ids() == [scaffolding, roof] and (plan.set_aside, plan.left) == (set_aside, left)
+}
+
+test "an overrun uses the contingency first, and a saving doesn't add to it" {
+  (roof_cost, set_aside, left) =
+    each((199, 30, 41), (200, 30, 40), (201, 29, 40), (230, 0, 40), (231, 0, 39), (270, 0, 0))
+  plan = fund(farm_with_roof_booked(Money(roof_cost)), [walls], 300, 10)
   expect plan.ids() == [scaffolding, roof] and (plan.set_aside, plan.left) == (set_aside, left)
 }
 
@@ -128,9 +135,12 @@ test "the plan is the same as from adding up the whole basket at each turn" (
       (JobList.of(booked) else panic("its needs are booked"), fuller, new_costs)
   }
 
-  // The contingency grows a pound at a time, until it's big enough or the money has run out.
+  // The contingency grows a pound at a time, until it's big enough with what the overrun took
+  // from it, or the money has run out.
+  overrun = max(0, basket.sum(it => costs[it]) - basket.sum(it => jobs[it].cost))
   var set_aside = 0
-  while set_aside * 100 < budget * percent and basket.sum(it => costs[it]) + set_aside < budget {
+  while (set_aside + overrun) * 100 < budget * percent
+      and basket.sum(it => costs[it]) + set_aside < budget {
     set_aside += 1
   }
 

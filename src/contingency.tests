@@ -75,16 +75,16 @@ test "a form that's out of date can't undo a new contingency" {
   })
 }
 
-test "an overrun uses the money left, then the planned work's, and then the contingency" {
+test "an overrun uses the contingency, then the money left, and then the planned work's" {
   play(() => {
     (farm, _) = booked_farm()
     farm.hold_back(10)
-    _ = farm.bob.send(farm.recording(roof, Outcome { actual_cost: 19_000 }))
-    expect split(farm) == ([scaffolding, roof, walls], 3_000, 0)
+    _ = farm.bob.send(farm.recording(roof, Outcome { actual_cost: 18_000 }))
+    expect split(farm) == ([scaffolding, roof, walls], 0, 4_000)
     _ = farm.bob.send(farm.recording(roof, Outcome { actual_cost: 19_001 }))
-    expect split(farm) == ([scaffolding, roof], 3_000, 4_999)
+    expect split(farm) == ([scaffolding, roof, walls], 0, 2_999)
     _ = farm.bob.send(farm.recording(roof, Outcome { actual_cost: 24_001 }))
-    expect split(farm) == ([scaffolding, roof], 2_999, 0)
+    expect split(farm) == ([scaffolding, roof], 0, 2_999)
     _ = farm.bob.send(farm.recording(roof, Outcome { actual_cost: 27_000 }))
     expect split(farm) == ([scaffolding, roof], 0, 0)
     expect farm.bob.send(farm.recording(roof, Outcome { actual_cost: 27_001 })) fails e

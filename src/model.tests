@@ -414,10 +414,11 @@ fn Model.ranking(self) -> List<(Int, Int)> {
   ranking
 }
 
-// The fewest whole pounds that make up the percentage, short of any that the booked work needs.
+// The fewest whole pounds that make up the percentage together with the overrun, short of any that
+// the booked work needs.
 fn Model.set_aside(self) -> Int {
   var pounds = 0
-  while pounds * 100 < @settings.budget * @settings.contingency
+  while (pounds + max(0, @over_quotes())) * 100 < @settings.budget * @settings.contingency
       and @cost(@booked()) + pounds < @settings.budget {
     pounds += 1
   }

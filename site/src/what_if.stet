@@ -7,7 +7,7 @@ import ./wording { price, titles }
 
 // `shown` is none if the budget is too small for the booked work.
 pub view WhatIf(edit budget: Money, report: Report, shown: Plan?, on.close) {
-  // The least budget that pays for every job, once its contingency is set aside.
+  // A budget that pays for every job, once its contingency is set aside.
   live enough = (total_cost(report.jobs) * 100).ceil_div(100 - report.contingency)
   live most = @enough.clamp(report.budget, max_money).ceil_div(100) * 100
   live booked = booked_cost(report.jobs)

@@ -169,16 +169,17 @@ test "the plan says how much of the contingency booked work has used, and still 
 
     _ = farm.bob.send(farm.recording(roof, Outcome { actual_cost: 25_000 }))
     wait(2s)
-    expect split(tab) == "£30,000 £0 £28,000 £0 £2,000 £0"
-    expect tab.texts(css(".used")) == ["Booked work has used £1,000 of the £3,000 contingency."]
-    expect reason_for(tab, "Walls") == "£5,000 short when its turn came."
+    expect split(tab) == "£30,000 £0 £28,000 £0 £0 £2,000"
+    expect tab.texts(css(".used")) == ["Booked work has used £3,000 of the £3,000 contingency."]
+    expect reason_for(tab, "Walls") == "£3,000 short when its turn came."
 
     tab.click("Try another budget")
     tab.type("If the budget were", "28000")
     expect split(tab) == "£28,000 £0 £28,000 £0 £0 £0" and tab.count(css(".contingency")) == 0
     expect tab.texts(css(".used")) == ["Booked work has used £2,800 of the £2,800 contingency."]
     tab.type("If the budget were", "31112")
-    expect split(tab) == "£31,112 £0 £28,000 £0 £3,112 £0" and tab.count(css(".used")) == 0
+    expect split(tab) == "£31,112 £0 £28,000 £0 £0 £3,112"
+    expect tab.texts(css(".used")) == ["Booked work has used £3,112 of the £3,112 contingency."]
   })
 }
 
