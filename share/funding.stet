@@ -527,11 +527,9 @@ pub proof fn a_covered_overrun_keeps_the_plan(
 
   // The booked work gains what the contingency loses, so the first turn has the same money.
   bills_add_up(jobs, billed)
-  prove after.set_aside == before.set_aside - extra
   take_the_same_turns(jobs, billed, wishes, budget, percent, wishes.size)
   prove after.turns == before.turns
   prove every at, job in jobs { after.work.has(billed[at]) == before.work.has(job) }
-  prove every job in jobs { after.paid.has(job.id) == before.paid.has(job.id) }
 }
 
 // Whether these are the same jobs, with the same ones booked, whatever their actual costs.
@@ -583,11 +581,6 @@ proof fn take_the_same_turns(
 proof fn owes_the_same(jobs: [Job], billed: [Job], project: Int, earlier: [Turn]) {
   require has_other_bills(jobs, billed)
   claim still_to_pay(billed, project, earlier) == still_to_pay(jobs, project, earlier)
-
-  prove every ids: Set<Int> { is_complete(billed, ids) == is_complete(jobs, ids) }
-  prove every id: Int {
-    is_required(billed, id, project) == is_required(jobs, id, project)
-  }
 
   keep_the_same(
     jobs,
