@@ -1,14 +1,19 @@
 // Two jobs can't have names that a person would read as the same, however they were typed.
-import calls { Edit }
+import calls { Edit, Seen }
 import unicode
+import server/backend { fake_user }
+import server/private_rows { Private }
 import server/scenarios { Reply, TestClient }
 import ../share/job_details { Details }
-import ../share/job_list { Title }
+import ../share/job_list { JobList, Title }
 import ./account { joined }
+import ./bookings
 import ./farm { hill_farm }
 import ./houses
 import ./jobs
 import ./main { play }
+import ./plan
+import ./state { House, Seat, State }
 
 table Wording | words: Str {
   same        | "Big barn"
@@ -80,4 +85,50 @@ test "a name is refused just if it reads the same as another's" (names: Names) w
       }
     }
   })
+}
+
+test "a name is refused beside another if only a blank symbol follows it" with scenarios {
+  play(() => {
+    bob = joined("Bob")
+    for way in Way.all {
+      for symbol in ["\u{fffc}", "\u{fff9}", "\u{fffa}", "\u{fffb}", "\u{2800}", "\u{1d159}"] {
+        reply =
+          list_beside_big_barn(bob, Title.of("Big barn{symbol}") else panic("it's short"), way)
+        expect reply.status() == 400
+        expect reply.text_at("message").starts_with("There's already a job called “Big barn")
+      }
+
+      expect list_beside_big_barn(bob, "Big barns", way).status() == 200
+    }
+  })
+}
+
+test "a house that was saved with two names that look the same stays usable" {
+  (bob, was) = (fake_user("bob"), Details { title: "Roof\u{fffc}", cost: 1 })
+  (roof, kitchen) = (Details { title: "Roof", cost: 2 }, Details { title: "Kitchen", cost: 3 })
+  listed =
+    JobList.of([roof.as_job(1), was.as_job(2), kitchen.as_job(3)]) else panic("it's in order")
+  var db = State {}
+  db.houses.put("farm", Private("farm", House {
+    name: "Farm",
+    budget: 9,
+    currency: :pounds,
+    jobs: listed,
+  }))
+
+  db.seats.put(("farm", "bob"), Seat { standing: :builder })
+  expect plan.show(bob, db, "farm").jobs == listed
+
+  _ = jobs.add(bob, edit db, "farm", Details { title: "Porch", cost: 1 })
+  _ = jobs.update(bob, edit db, "farm", 3, Edit.of(kitchen, Details { ..kitchen, cost: 4 }))
+  shown = bookings.preview(bob, db, "farm", 1) else panic("it's listed")
+  bookings.book(bob, edit db, "farm", 1, Seen.of(shown), "It leaks")
+
+  // Either of the pair can be edited under the name that it has.
+  twin = Details { ..was, cost: 5 }
+  _ = jobs.update(bob, edit db, "farm", 1, Edit.of(roof, Details { ..roof, note: "In slate" }))
+  _ = jobs.update(bob, edit db, "farm", 2, Edit.of(was, twin))
+  _ = jobs.update(bob, edit db, "farm", 2, Edit.of(twin, Details { ..twin, title: "Barn roof" }))
+  expect jobs.list(bob, db, "farm").jobs.map(it => "{it.title} {it.cost} {it.note}")
+    == ["Roof 2 In slate", "Barn roof 5 ", "Kitchen 4 ", "Porch 1 "]
 }
