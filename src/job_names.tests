@@ -12,6 +12,7 @@ import ./farm { hill_farm }
 import ./houses
 import ./jobs
 import ./main { play }
+import ./names
 import ./plan
 import ./state { House, Seat, State }
 
@@ -27,6 +28,8 @@ table Gap  | typed: Str {
   doubled  | "  "
   tab      | "\t"
   no_break | "\u{a0}"
+  braille  | "\u{2800}"
+  hangul   | "\u{3164}"
 }
 
 // These come along with a name that's pasted from a quote.
@@ -35,6 +38,8 @@ table Unseen     | typed: Str {
   soft_hyphen    | "\u{ad}"
   zero_width     | "\u{200b}"
   direction_mark | "\u{200e}"
+  lost_picture   | "\u{fffc}"
+  control        | "\u{7}"
 }
 
 type Position = Int where 0 <= it <= 9
@@ -74,11 +79,11 @@ fn list_beside_big_barn(bob: TestClient, title: Title, way: Way) -> Reply {
   }
 }
 
-test "a name is refused just if it reads the same as another's" (names: Names) with scenarios {
+test "a name is refused just if it reads the same as another's" (drawn: Names) with scenarios {
   set_time_limit(2m)
   play(() => {
     bob = joined("Bob")
-    for name in names {
+    for name in drawn {
       for way in Way.all {
         expect list_beside_big_barn(bob, name.title(), way).status()
           == if name.wording == :same { 400 } else { 200 }
@@ -103,21 +108,41 @@ test "a name is refused beside another if only a blank symbol follows it" with s
   })
 }
 
+// Bob's house, whose id is "farm", as an earlier release may have left it.
+fn farm_saved_with(listed: [Details]) -> State {
+  saved = JobList.of(List.filled_by(listed.size, at => listed[at].as_job(at + 1)))
+    else panic("none needs another")
+  house = House { name: "Farm", budget: 9, currency: :pounds, jobs: saved }
+  var db = State {}
+  db.houses.put("farm", Private("farm", house))
+  db.seats.put(("farm", "bob"), Seat { standing: :builder })
+  db
+}
+
+test "no character that's too blank to be a name can tell two names apart" {
+  set_time_limit(2m)
+  bob = fake_user("bob")
+  var db = farm_saved_with([Details { title: "Big barn", cost: 1 }]), tried = 0
+  for code in 0..=0x10ffff {
+    letter = Char.of(code) else continue
+    _ = names.check_visible("{letter}", "", "") catch _ {
+      tried += 1
+      for typed in ["{letter}Big barn", "Big {letter}barn", "Big barn{letter}"] {
+        twin = Details { title: Title.of(typed) else panic("it's short"), cost: 1 }
+        expect jobs.add(bob, edit db, "farm", twin) fails calls.CallError(e)
+          and e.message.starts_with("There's already a job called")
+      }
+    }
+  }
+
+  expect tried > 4_000
+}
+
 test "a house that was saved with two names that look the same stays usable" {
   (bob, was) = (fake_user("bob"), Details { title: "Roof\u{fffc}", cost: 1 })
   (roof, kitchen) = (Details { title: "Roof", cost: 2 }, Details { title: "Kitchen", cost: 3 })
-  listed =
-    JobList.of([roof.as_job(1), was.as_job(2), kitchen.as_job(3)]) else panic("it's in order")
-  var db = State {}
-  db.houses.put("farm", Private("farm", House {
-    name: "Farm",
-    budget: 9,
-    currency: :pounds,
-    jobs: listed,
-  }))
-
-  db.seats.put(("farm", "bob"), Seat { standing: :builder })
-  expect plan.show(bob, db, "farm").jobs == listed
+  var db = farm_saved_with([copy roof, copy was, copy kitchen])
+  expect plan.show(bob, db, "farm").jobs.map(it => it.title) == ["Roof", "Roof\u{fffc}", "Kitchen"]
 
   _ = jobs.add(bob, edit db, "farm", Details { title: "Porch", cost: 1 })
   _ = jobs.update(bob, edit db, "farm", 3, Edit.of(kitchen, Details { ..kitchen, cost: 4 }))
