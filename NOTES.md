@@ -52,7 +52,7 @@ Changes:
 - A house has at most 60 jobs, counting removed ones, and 25 people, counting those who are waiting. A person is in at most 100 houses.
 - The name of a job, a house or a person has to have something visible in it. One that was saved without still loads, and such a job can be put back, but an edit of that job or of that house's budget has to give it a name.
 - Every name wraps or is shortened to fit a phone that's 375 pixels wide. On a phone, the plan's figures stand in two even columns.
-- Two jobs on a list can't have the same name, or names that differ only in case, in the width of a space or in invisible characters.
+- Two jobs on a list can't have the same name, or names that differ only in case, in the width of a space or in invisible characters. Those are the ones that can't make a name on their own, and one that can leave a gap, such as U+2800, may also stand for a space. A pair that's already listed stays, and either job can be edited under the name that it has. Once one is removed, it can't be put back until the other is renamed or removed.
 - While "Has to come after" holds text that hasn't been picked, Save saves nothing, keeps the form as it is, and says to pick a job or clear the text. That goes for a job's whole name too, but not for spaces alone.
 - A job can't be removed while another needs it. A removed job can be put back, once what it needs is on the list.
 - Answers about a job outlast its being renamed, repriced, removed or marked as preparation. So someone who put the roof over the porch, and the porch over the kitchen, isn't asked about the roof and the kitchen when the porch goes.

@@ -8,6 +8,8 @@ Once work is agreed, the builder **books** it, from the plan or the jobs screen.
 
 A project that nobody has compared yet comes last, and gets only what's left unless a funded project needs it. If a project's name or own cost changes after someone has answered about it, their answers still count, but the plan says so until they keep those answers or ask to be asked again. **No other change gives a notice,** such as one to a description, a prerequisite, a prerequisite's cost, an actual cost, the contingency or the currency. Nor do answers that the first release saved.
 
+Two jobs can't be given names that differ only in case, spacing or invisible characters. **Letters of different alphabets count as different, however alike they look,** so "Roof" can be listed beside a "Roof" that's spelled with a Cyrillic о.
+
 **The family trusts the builder with who votes, and with what's essential.** The builder alone lets people in and removes them, and so could remove a relative who disagrees or let in a second account. An essential booking needs nobody's agreement. A house has room for 25 people, and **those who are waiting to be let in count toward the 25.**
 
 ## Starting it
@@ -90,7 +92,7 @@ That no job comes before itself or needs one that's missing, that the booked wor
 - That giving an actual cost, marking a job done, adding, editing, removing and putting back a job, changing the budget or the contingency, and joining, withdrawing and leaving do what was asked, and are accepted when they should be. src/model.tests compares the whole server with a plain model on generated steps.
 - That the job form saves nothing while a prerequisite is typed but not picked.
 - That jobs have different names, that each new name has something visible in it, and the limits on people and houses.
-- That answers with no names and costs still count, and that rows with an invisible name can still be read and renamed.
+- That answers with no names and costs still count, and that rows with an invisible name, or with two jobs whose names look the same, can still be read and renamed.
 - The name beside each relative's ranking, the count of pairs settled, the list of who has yet to start, the order of equally wide disagreements, and how few questions it takes. Also that a place's range is just the places that the relative could still end up giving.
 - That nothing of a house leaks through any other call, such as the list of someone's houses or another house's plan, and that no reply to a relative shows that someone is waiting. (With a second account, they can find out that a house is full.) src/access.tests plays each scene in two worlds and compares the replies. It doesn't compare timing or mail.
 - Screens that are out of date, people acting at once, lost replies, crashes and restarts.

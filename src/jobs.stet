@@ -1,6 +1,5 @@
 // The builder's list of jobs.
 import calls { Edit }
-import unicode
 import server/backend { User }
 import ../share/job_details { Details }
 import ../share/job_list { Job, JobList, has_job, in_building_order }
@@ -134,8 +133,10 @@ fn put_job(edit house: House, job: Job) {
     house.jobs.size == (old house.jobs).size + Int(not has_job(old house.jobs, job.id))
   }
 
+  // A listed job may keep its name, since an earlier release may have saved its double.
   var jobs = house.jobs.filter(other => other.id != job.id)
-  if jobs.any(other => as_read(other.title) == as_read(job.title)) {
+  is_new_name = house.job(job.id)?.title != job.title
+  if is_new_name and jobs.any(other => names.read_the_same(other.title, job.title)) {
     fail calls.invalid("There's already a job called “{job.title}”.", field: "title")
   }
 
@@ -147,16 +148,6 @@ fn put_job(edit house: House, job: Job) {
   }
 
   set_jobs(edit house, jobs)
-}
-
-// What a person reads in a title, whatever its case, its spacing and its invisible characters.
-fn as_read(title: Str) -> Text {
-  var visible = ""
-  for letter in title.chars {
-    if not unicode.is_default_ignorable(letter) { visible.push_char(letter) }
-  }
-
-  unicode.name_key(unicode.words(visible).join(" "))
 }
 
 fn set_jobs(edit house: House, jobs: [Job]) {
