@@ -35,6 +35,9 @@ The questions:
 - Nobody's answers contradict each other.
 - Every relative who has answered hands out the same number of points.
 
+Names:
+- Nothing that someone types changes how the text around it reads.
+
 Changes:
 - Only a relative can give, keep or take back their own answers. Nobody else can change them, short of deleting the house.
 - The answers of someone who has been removed stay as they are until they're back.
@@ -51,6 +54,7 @@ Changes:
 - Money is in whole pounds, euros or dollars, up to 100,000,000. Changing the currency converts nothing.
 - A house has at most 60 jobs, counting removed ones, and 25 people, counting those who are waiting. A person is in at most 100 houses.
 - The name of a job, a house or a person has to have something visible in it. One that was saved without still loads, and such a job can be put back, but an edit of that job or of that house's budget has to give it a name.
+- A name, a description or a reason is saved as it was typed, and shown without any of Unicode's direction overrides, embeddings or isolates. It runs in the direction of its first letter or direction mark, so Hebrew and Arabic read from right to left. An email address always runs from left to right.
 - Every name wraps or is shortened to fit a phone that's 375 pixels wide. On a phone, the plan's figures stand in two even columns.
 - Two jobs on a list can't have the same name, or names that differ only in case, in the width of a space or in invisible characters. Those are the ones that can't make a name on their own, and one that can leave a gap, such as U+2800, may also stand for a space. A pair that's already listed stays, and either job can be edited under the name that it has. Once one is removed, it can't be put back until the other is renamed or removed.
 - While "Has to come after" holds text that hasn't been picked, Save saves nothing, keeps the form as it is, and says to pick a job or clear the text. That goes for a job's whole name too, but not for spaces alone.

@@ -90,6 +90,7 @@ That no job comes before itself or needs one that's missing, that the booked wor
 - That every name and reason fits a phone that's 375 pixels wide, that the plan's figures stand in even columns there, and that booked work and the contingency print, in Chromium.
 - That a job outside the plan needs a visible reason, what a confirmation says it pushes out or takes from the contingency, and that a booking or a cancellation is accepted when it should be.
 - That giving an actual cost, marking a job done, adding, editing, removing and putting back a job, changing the budget or the contingency, and joining, withdrawing and leaving do what was asked, and are accepted when they should be. src/model.tests compares the whole server with a plain model on generated steps.
+- That no name, description or reason changes the order of the text around it. src/screens/directions.tests walks the screens and the refusals, and test/reading_order.py checks where Chromium draws each character of the plan's lines and the People screen's. One notice of Stet's own is left out: the one that quotes your own unsaved typing after a reload, where an override can move the closing quotation mark.
 - That the job form saves nothing while a prerequisite is typed but not picked.
 - That jobs have different names, that each new name has something visible in it, and the limits on people and houses.
 - That answers with no names and costs still count, and that rows with an invisible name, or with two jobs whose names look the same, can still be read and renamed.
@@ -100,7 +101,7 @@ That no job comes before itself or needs one that's missing, that the booked wor
 
 ## Finding your way
 
-- share/ has the job list, the contingency and the funding, which the server and the page both run.
+- share/ has the job list, the contingency, the funding and the way that typed text is shown, which the server and the page both run.
 - src/ is the server. state.stet has what's saved and its rules, access.stet says who may do what, and changes.stet finds what has changed since an answer. houses, family, jobs, bookings, answers and plan export what the page calls. privacy.stet is only there to be proved.
 - site/src/ is the page, which starts in app.stet. Its tests are in src/screens/.
 - Anyone can create an account, with a code that's mailed to them. The site's staff and admins only look after accounts, and have no say in a house. Staff invite and disable members. Admins also give roles, and can demote or disable each other.

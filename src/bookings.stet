@@ -1,6 +1,7 @@
 // The builder books jobs, and follows them until they're done.
 import calls { Edit, Seen }
 import server/backend { User }
+import ../share/direction { quoted }
 import ../share/funding { booked_cost }
 import ../share/job_list { Booking, Job, JobList, Reason, is_required, with_prerequisites }
 import ../share/money { Money }
@@ -56,10 +57,13 @@ export mutation book(
   viewer = access.viewer(db, user, house_id, :manage)
   house = viewer.house(db)
   job = house.listed_job(id)
-  if job.is_booked() { fail calls.invalid("“{job.title}” has already been booked.") }
+  if job.is_booked() {
+    fail calls.invalid("{quoted(job.title)} has already been booked.")
+  }
+
   now = confirmation_for(plan.report_for(db, viewer, house), id)
   message = if now.is_essential and not seen.value.is_essential {
-    "“{job.title}” has left the plan, so it wasn't booked."
+    "{quoted(job.title)} has left the plan, so it wasn't booked."
   } else {
     "This booking has changed since you opened it. Have another look."
   }
@@ -82,14 +86,16 @@ export mutation update(
 ) -> Outcome {
   house = access.viewer(db, user, house_id, :manage).house(db)
   job = house.listed_job(id)
-  booking = job.booking else fail calls.invalid("“{job.title}” isn't booked.")
+  booking = job.booking else fail calls.invalid("{quoted(job.title)} isn't booked.")
   outcome = change.over(Outcome { actual_cost: booking.actual_cost, is_done: booking.is_done })
   if outcome.is_done {
     if house.jobs.first_where(it => job.needs.has(it.id) and not it.is_done()) is some(needed) {
-      fail calls.invalid("“{job.title}” needs “{needed.title}”, which isn't done yet.")
+      fail calls.invalid("{quoted(job.title)} needs {quoted(needed.title)}, which isn't done yet.")
     }
   } else if house.jobs.first_where(it => it.needs.has(id) and it.is_done()) is some(later) {
-    fail calls.invalid("“{later.title}” is done and needs “{job.title}”, so undo that first.")
+    fail calls.invalid(
+      "{quoted(later.title)} is done and needs {quoted(job.title)}, so undo that first."
+    )
   }
 
   updated = Booking { ..booking, actual_cost: outcome.actual_cost, is_done: outcome.is_done }
@@ -114,13 +120,15 @@ export mutation cancel(user: User, edit db: State, house_id: Text, id: Int, seen
 
   house = access.viewer(db, user, house_id, :manage).house(db)
   job = house.listed_job(id)
-  booking = job.booking else fail calls.invalid("“{job.title}” isn't booked.")
+  booking = job.booking else fail calls.invalid("{quoted(job.title)} isn't booked.")
   if booking.is_done {
-    fail calls.invalid("“{job.title}” is done, so its booking can't be cancelled.")
+    fail calls.invalid("{quoted(job.title)} is done, so its booking can't be cancelled.")
   }
 
   if house.jobs.first_where(it => it.needs.has(id) and it.is_booked()) is some(later) {
-    fail calls.invalid("“{later.title}” is booked and needs “{job.title}”, so cancel that first.")
+    fail calls.invalid(
+      "{quoted(later.title)} is booked and needs {quoted(job.title)}, so cancel that first."
+    )
   }
 
   seen.check_unchanged(booking, message: "This booking has just been changed. Have another look.")

@@ -1,6 +1,7 @@
 // Joining a house, and leaving it.
 import calls
 import server/backend { Tx, User }
+import ../share/direction { isolated }
 import ./access { Nameplate, Person }
 import ./account
 import ./houses
@@ -31,7 +32,7 @@ export mutation ask_to_join(user: User, edit db: State, edit tx: Tx, house_id: T
   houses.check_room_for_another(db, user)
   if db.seats.count_under(house_id) >= max_people {
     fail calls.invalid(
-      "This house already has {max_people} people. Ask {nameplate.builder} to make room."
+      "This house already has {max_people} people. Ask {isolated(nameplate.builder)} to make room."
     )
   }
 
@@ -58,7 +59,7 @@ export mutation turn_away(user: User, edit db: State, house_id: Text, person_id:
 
   _ = access.viewer(db, user, house_id, :manage)
   if db.standing(house_id, person_id) == :relative {
-    fail calls.invalid("{account.name_of(db, person_id)} has already been let in.")
+    fail calls.invalid("{isolated(account.name_of(db, person_id))} has already been let in.")
   }
 
   remove(user, edit db, house_id, person_id)

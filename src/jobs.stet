@@ -1,6 +1,7 @@
 // The builder's list of jobs.
 import calls { Edit }
 import server/backend { User }
+import ../share/direction { quoted }
 import ../share/job_details { Details }
 import ../share/job_list { Job, JobList, has_job, in_building_order }
 import ./access
@@ -85,12 +86,12 @@ export mutation remove(user: User, edit db: State, house_id: Text, id: Int) {
   var house = access.viewer(db, user, house_id, :manage).house(db)
   job = house.job(id) else return
   if job.is_booked() {
-    fail calls.invalid("“{job.title}” is booked, so it can't be removed.")
+    fail calls.invalid("{quoted(job.title)} is booked, so it can't be removed.")
   }
 
   if house.jobs.first_where(other => other.needs.has(id)) is some(other) {
     fail calls.invalid(
-      "“{other.title}” needs “{job.title}” first, so change or remove that job before this one."
+      "{quoted(other.title)} needs {quoted(job.title)} first, so change or remove that job before this one."
     )
   }
 
@@ -112,7 +113,7 @@ fn check_same_terms(booked: Job, edited: Job) {
   if (edited.title, edited.kind, edited.cost) != (booked.title, booked.kind, booked.cost)
       or Set.of(edited.needs) != Set.of(booked.needs) {
     fail calls.invalid(
-      "“{booked.title}” is booked, so its name, kind, prerequisites and price are fixed."
+      "{quoted(booked.title)} is booked, so its name, kind, prerequisites and price are fixed."
     )
   }
 }
@@ -137,14 +138,14 @@ fn put_job(edit house: House, job: Job) {
   var jobs = house.jobs.filter(other => other.id != job.id)
   is_new_name = house.job(job.id)?.title != job.title
   if is_new_name and jobs.any(other => names.read_the_same(other.title, job.title)) {
-    fail calls.invalid("There's already a job called “{job.title}”.", field: "title")
+    fail calls.invalid("There's already a job called {quoted(job.title)}.", field: "title")
   }
 
   jobs.push(job)
   if job.needs.first_where(need => not has_job(jobs, need)) is some(missing) {
     removed = house.removed_jobs.first_where(other => other.id == missing)
       else fail calls.invalid("A job can only need others on the same list.")
-    fail calls.invalid("“{job.title}” needs “{removed.title}”, so put that back first.")
+    fail calls.invalid("{quoted(job.title)} needs {quoted(removed.title)}, so put that back first.")
   }
 
   set_jobs(edit house, jobs)

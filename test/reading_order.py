@@ -60,3 +60,9 @@ with running_server(ADMIN_EMAIL="admin@example.com", ADMIN_PASSWORD=PASSWORD), o
     rename(builder, house, KITCHEN, "Kitchen\u202e")
     for name in [HEBREW, ARABIC]:
         check_plan(tab, builder, house, name, name[::-1])
+
+    # Each of these would get out of a <bdi>.
+    for name in [f"\u2069{HEBREW}", f"\u2069\u202e{HEBREW}", f"{HEBREW}\u2067"]:
+        check_plan(tab, builder, house, name, HEBREW[::-1])
+    for paragraph_end in "\n\x85\u2029":
+        check_plan(tab, builder, house, f"א{paragraph_end}ב", "ב א")

@@ -1,4 +1,5 @@
 // The part of the plan that no answer can change.
+import ../../share/direction { isolated }
 import ../../src/plan { Report }
 import ./area_icon { AreaIcon }
 import ./booking_controls { BookingButton, BookingTask }
@@ -18,7 +19,7 @@ pub view BookedWork(report: Report, may_book: Bool, on.open: BookingTask) {
         <li>
           <AreaIcon area={job.area}/>
           <div>
-            <strong>{job.title}</strong>
+            <strong>{isolated(job.title)}</strong>
             <ChangeMarks poll={report.poll} project={job.id} currency={report.currency}/>
             <BookingNotes job={job} currency={report.currency}/>
           </div>

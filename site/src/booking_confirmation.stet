@@ -1,6 +1,7 @@
 // Shows the builder what booking a job would commit the house to, and asks before doing it.
 import calls
 import widgets/dialog
+import ../../share/direction { isolated, quoted }
 import ../../share/money { Currency }
 import ../../src/bookings { Confirmation }
 import ./wording { price }
@@ -43,13 +44,13 @@ view ConfirmationForm(house_id: Text, id: Int, shown: Confirmation, currency: Cu
     }
   >
     <hgroup>
-      <h2>"Book “{@title}”?"</h2>
+      <h2>"Book {quoted(@title)}?"</h2>
       <p>"This fixes the name, kind, prerequisites and price of each job here."</p>
     </hgroup>
     <ul class="list quotes">
       for quote in shown.jobs {
         <li>
-          <div>{quote.terms.title}</div>
+          <div>{isolated(quote.terms.title)}</div>
           <span class="number">{price(quote.terms.cost, currency)}</span>
         </li>
       }
@@ -88,7 +89,7 @@ fn consequence(shown: Confirmation, currency: Currency) -> Text {
   pushing = if shown.pushed_out.is_empty() {
     "It pushes nothing out."
   } else {
-    "It pushes out {shown.pushed_out.join(", ")}."
+    "It pushes out {shown.pushed_out.map(title => isolated(title)).join(", ")}."
   }
 
   if shown.from_contingency == 0 { return pushing }

@@ -2,6 +2,7 @@
 import calls
 import editing { Draft }
 import widgets/dialog
+import ../../share/direction { isolated, quoted }
 import ../../share/job_list { Booking, Job }
 import ../../share/money { Currency }
 import ../../src/bookings { Outcome }
@@ -22,7 +23,7 @@ pub view OutcomeDialog(house_id: Text, job: Job, currency: Currency, on.close) {
     detail =
       "It will lose any actual cost and reason, and may leave the plan. What it needs stays booked."
     if await dialog.confirm(
-      "Cancel the booking of “{job.title}”?",
+      "Cancel the booking of {quoted(job.title)}?",
       detail: detail,
       accept: "Cancel the booking",
       decline: "Keep it",
@@ -47,7 +48,7 @@ pub view OutcomeDialog(house_id: Text, job: Job, currency: Currency, on.close) {
       }
     >
       <hgroup>
-        <h2>{job.title}</h2><p>"Booked at a quote of {price(job.cost, currency)}."</p>
+        <h2>{isolated(job.title)}</h2><p>"Booked at a quote of {price(job.cost, currency)}."</p>
       </hgroup>
       <div>
         <label>

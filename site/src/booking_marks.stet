@@ -1,4 +1,5 @@
 // What's said about a booked job, wherever it's listed.
+import ../../share/direction { isolated }
 import ../../share/job_list { Booking, Job }
 import ../../share/money { Currency }
 import ./wording { over_or_under, price }
@@ -13,7 +14,7 @@ pub view Stage(booking: Booking) {
 
 pub view BookingNotes(job: Job, currency: Currency) {
   if job.booking?.reason is some(reason) {
-    <small class="essential"><span class="warning">"Essential:"</span>" "<bdi>{reason}</bdi></small>
+    <small class="essential"><span class="warning">"Essential:"</span>" "{isolated(reason)}</small>
   }
   if job.booking?.actual_cost is some(actual) {
     <small class="against-quote">

@@ -1,5 +1,6 @@
 // Shows everyone whose answers were given for another name or cost than a project has now.
 import locale
+import ../../share/direction { isolated }
 import ../../share/money { Currency }
 import ../../src/plan { Poll }
 import ../../src/preferences { Terms }
@@ -27,7 +28,7 @@ pub view ShortChangeMark(poll: Poll, project: Int) {
 }
 
 view ChangedSince(voters: [OutdatedVoter]) {
-  "Changed since "<bdi>{locale.list(voters.map(voter => voter.name))}</bdi>" answered"
+  "Changed since {locale.list(voters.map(voter => isolated(voter.name)))} answered"
 }
 
 data OutdatedVoter { name: Text, was: Terms }

@@ -1,5 +1,6 @@
 // Tells a relative which projects have changed since they answered, and asks what to do about each.
 import calls
+import ../../share/direction { isolated }
 import ../../share/money { Currency }
 import ../../src/answers
 import ../../src/changes { Change }
@@ -36,7 +37,6 @@ view ChangeNotice(house_id: Text, change: Change, currency: Currency) {
   </div>
 }
 
-// The name is set apart, so that no direction mark in it can turn the cost around.
 pub view NameAndCost(terms: Terms, currency: Currency) {
-  <bdi>{terms.title}</bdi>", {price(terms.cost, currency)}"
+  "{isolated(terms.title)}, {price(terms.cost, currency)}"
 }

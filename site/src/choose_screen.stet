@@ -1,6 +1,7 @@
 // A relative's questions, and the ranking that their answers add up to.
 import icons { Icon }
 import widgets/dialog
+import ../../share/direction { isolated, quoted }
 import ../../src/answers { Interview, Ranked }
 import ../../src/houses
 import ./area_icon { AreaIcon }
@@ -13,7 +14,7 @@ view ChooseScreen(house_id: Text) at "/houses/{house_id}/choose" in HouseLayout 
   live house = await Server.houses.overview(house_id)
   live interview = await Server.answers.mine(house_id)
 
-  <title>"Your choices for {@house.settings.name}"</title>
+  <title>"Your choices for {isolated(@house.settings.name)}"</title>
   if not @interview.changes.is_empty() {
     <ChangeNotices
       house_id={house_id}
@@ -26,10 +27,10 @@ view ChooseScreen(house_id: Text) at "/houses/{house_id}/choose" in HouseLayout 
       <Icon name={icons.scale}/>
       if @interview.booked_count == 0 {
         <h1>"Nothing to choose between yet"</h1>
-        <p>"Your questions will appear once {@house.builder} has listed two projects."</p>
+        <p>"Your questions will appear once {isolated(@house.builder)} has listed two projects."</p>
       } else {
         <h1>"Nothing left to choose between"</h1>
-        <p>"A question takes two projects that {@house.builder} hasn't booked."</p>
+        <p>"A question takes two projects that {isolated(@house.builder)} hasn't booked."</p>
       }
     </div>
     return
@@ -68,7 +69,9 @@ view SoFar(house_id: Text, interview: Interview) {
     </p>
     if interview.latest is some(latest) {
       <p>
-        <span class="latest">"You put “{latest.winner_title}” above “{latest.loser_title}”."</span>
+        <span class="latest">
+          "You put {quoted(latest.winner_title)} above {quoted(latest.loser_title)}."
+        </span>
         " "
         <button
           class="link"
@@ -116,7 +119,11 @@ view RankedRow(house_id: Text, ranked: Ranked, project_count: Int) {
   fn rethink() {
     detail =
       "Your answers about it will be taken back, and you'll be asked whatever that leaves open."
-    if await dialog.confirm("Rethink “{@project.title}”?", detail: detail, accept: "Ask me again") {
+    if await dialog.confirm(
+      "Rethink {quoted(@project.title)}?",
+      detail: detail,
+      accept: "Ask me again",
+    ) {
       await Server.answers.rethink(house_id, @project.id)
     }
   }
@@ -124,7 +131,7 @@ view RankedRow(house_id: Text, ranked: Ranked, project_count: Int) {
   <li>
     <span class="place number">{wording.place(ranked.place, project_count)}</span>
     <AreaIcon area={@project.area}/>
-    <div class="title">{@project.title}</div>
+    <div class="title">{isolated(@project.title)}</div>
     if wording.is_placed(ranked.place, project_count) {
       <button
         class="ghost icon"

@@ -1,4 +1,5 @@
 // The projects that the family disagrees about most, and where each relative puts them.
+import ../../share/direction { isolated }
 import ../../src/plan { Dispute, Poll }
 import ./area_icon { color_of }
 import ./wording
@@ -31,12 +32,12 @@ view DisputeCard(dispute: Dispute, poll: Poll) {
 
   <article class="card dispute">
     <hgroup>
-      <h3>{@project.title}</h3><p>"{dispute.gap.with_noun("place", "places")} apart"</p>
+      <h3>{isolated(@project.title)}</h3><p>"{dispute.gap.with_noun("place", "places")} apart"</p>
     </hgroup>
     <dl>
       for at, voter in poll.voters {
         place = dispute.score.places.get(at) else continue
-        <dt>{voter.name}</dt>
+        <dt>{isolated(voter.name)}</dt>
         <dd>
           <span class="track">
             <span

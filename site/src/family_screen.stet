@@ -5,6 +5,7 @@ import icons { Icon }
 import router
 import widgets/dialog
 import widgets/toasts
+import ../../share/direction { isolated }
 import ../../src/access { Person }
 import ../../src/family
 import ../../src/houses
@@ -20,7 +21,7 @@ view FamilyScreen(house_id: Text) at "/houses/{house_id}/family" in HouseLayout 
   fn leave() {
     detail = "Your answers will be deleted, and the plan worked out without them."
     if await dialog.confirm(
-      "Leave {@house.settings.name}?",
+      "Leave {isolated(@house.settings.name)}?",
       detail: detail,
       accept: "Leave",
       is_destructive: true,
@@ -30,7 +31,7 @@ view FamilyScreen(house_id: Text) at "/houses/{house_id}/family" in HouseLayout 
     }
   }
 
-  <title>"The family at {@house.settings.name}"</title>
+  <title>"The family at {isolated(@house.settings.name)}"</title>
   <header>
     <hgroup><h1>"The family"</h1><p>"Every relative has an equal say."</p></hgroup>
     if @house.may_answer {
@@ -63,7 +64,7 @@ view PersonRow(house_id: Text, person: Person, may_manage: Bool) {
   fn remove() {
     detail = "They won't be able to see the house, and their answers will stop counting."
     if await dialog.confirm(
-      "Remove {person.name}?",
+      "Remove {isolated(person.name)}?",
       detail: detail,
       accept: "Remove",
       is_destructive: true,
@@ -74,7 +75,7 @@ view PersonRow(house_id: Text, person: Person, may_manage: Bool) {
 
   <li tabindex="-1">
     <Avatar name={person.name}/>
-    <div><span class="name">{person.name}</span><small>{person.email}</small></div>
+    <div><span class="name">{isolated(person.name)}</span><small>{person.email}</small></div>
     match person.standing {
       :builder => <span class="badge">"Builder"</span>
       :waiting => <span class="row">

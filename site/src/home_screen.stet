@@ -1,5 +1,6 @@
 // The houses that someone is part of.
 import icons { Icon }
+import ../../share/direction { isolated }
 import ../../src/houses { Standing }
 import ./house_forms { NewHouseDialog }
 import ./layout { MemberLayout }
@@ -31,7 +32,7 @@ view HomeScreen() at "/" in MemberLayout {
       }
       <a class="card row" href={address} aria-label={house.name}>
         <span class="tile"><Icon name={icons.house}/></span>
-        <hgroup><h2>{house.name}</h2><p>{describe(house.standing)}</p></hgroup>
+        <hgroup><h2>{isolated(house.name)}</h2><p>{describe(house.standing)}</p></hgroup>
         <Icon name={icons.chevron_right} class="end"/>
       </a>
     }

@@ -2,8 +2,10 @@
 import editing { Draft }
 import router
 import widgets/dialog
+import ../../share/direction { isolated }
 import ../../share/money { Currency }
 import ../../src/houses { Settings }
+import ./field_notices { FieldNotices }
 import ./layout { Field }
 
 pub view NewHouseDialog(on.close) {
@@ -41,7 +43,7 @@ pub view SettingsDialog(house_id: Text, settings: Settings, on.close) {
 
     detail = "Its jobs and everyone's answers will be gone for good."
     if await dialog.confirm(
-      "Delete {settings.name}?",
+      "Delete {isolated(settings.name)}?",
       detail: detail,
       accept: "Delete it",
       is_destructive: true,
@@ -76,7 +78,16 @@ pub view SettingsDialog(house_id: Text, settings: Settings, on.close) {
 // Two rows keep the dialog's buttons clear of a toast on a phone.
 view SettingsFields(edit settings: Draft<Settings>) {
   <div class="field-pair">
-    <Field label="Name of the house" value={edit @settings.name} required autocomplete="off"/>
+    <div>
+      <Field
+        label="Name of the house"
+        value={edit @settings.name}
+        aria-describedby="name-notices"
+        required
+        autocomplete="off"
+      />
+      <FieldNotices field="name" id="name-notices"/>
+    </div>
     <label>
       "Currency"
       <select value={edit @settings.currency}>

@@ -1,6 +1,7 @@
 // Goes around a house's screens.
 import icons { Icon }
 import router
+import ../../share/direction { isolated }
 import ../../src/account
 import ../../src/houses
 import ./layout { AccountMenu, Layout }
@@ -12,7 +13,9 @@ pub view HouseLayout(house_id: Text, children: view()) at "/houses/{house_id}" i
 
   <div class="shell">
     <header>
-      <a class="brand" href="/"><Icon name={icons.house}/><span>{@house.settings.name}</span></a>
+      <a class="brand" href="/">
+        <Icon name={icons.house}/><span>{isolated(@house.settings.name)}</span>
+      </a>
       <nav>
         <a href="/houses/{house_id}" aria-current={if @screen == "" { "page" }}>
           <Icon name={icons.clipboard_list}/>"Plan"

@@ -1,12 +1,13 @@
 // The builder's dialogs for adding a job and editing one.
 import editing { Draft }
-import notices { Notices }
 import text_search
 import widgets/combobox { Option }
 import widgets/dialog
+import ../../share/direction { isolated }
 import ../../share/job_details { Details }
 import ../../share/job_list { Area, Job, JobList, with_prerequisites }
 import ../../src/jobs { JobSheet }
+import ./field_notices { FieldNotices }
 import ./layout { Field }
 
 pub view NewJobDialog(house_id: Text, sheet: JobSheet, on.close) {
@@ -77,13 +78,17 @@ view JobFields(
   is_booked: Bool = false,
   on.cancel,
 ) {
-  <Field
-    label="Name of the job"
-    value={edit @job.title}
-    required
-    autocomplete="off"
-    disabled={is_booked}
-  />
+  <div>
+    <Field
+      label="Name of the job"
+      value={edit @job.title}
+      aria-describedby="title-notices"
+      required
+      autocomplete="off"
+      disabled={is_booked}
+    />
+    <FieldNotices field="title" id="title-notices"/>
+  </div>
   <div class="field-pair">
     <Field label="Cost" inputmode="numeric" value={edit @job.cost} required disabled={is_booked}/>
     <label>
@@ -93,7 +98,13 @@ view JobFields(
       </select>
     </label>
   </div>
-  <div><label>"What it involves" <textarea value={edit @job.note}></textarea></label></div>
+  <div>
+    <label>
+      "What it involves"
+      <textarea value={edit @job.note} aria-describedby="note-notices"></textarea>
+    </label>
+    <FieldNotices field="note" id="note-notices"/>
+  </div>
   if not is_booked {
     <NeedsField needs={edit @job.needs} sheet={sheet} may_need={may_need}/>
   }
@@ -123,6 +134,7 @@ view NeedsField(edit needs: Draft<List<Int>>, sheet: JobSheet, may_need: [Job]) 
     <combobox.MultiSelect
       id="needs"
       placeholder="Choose jobs"
+      aria-describedby="needs-notices"
       chosen={(sheet.jobs + sheet.removed).filter(job => @ids.has(job.id)).map(option_for)}
       options={may_need.filter(job => text_search.contains(job.title, @search)).map(option_for)}
       form-part={edit @needs}
@@ -132,8 +144,8 @@ view NeedsField(edit needs: Draft<List<Int>>, sheet: JobSheet, may_need: [Job]) 
     />
 
     // Stet would otherwise put the message inside the box.
-    <Notices field="needs" class="field-error"/>
+    <FieldNotices field="needs" id="needs-notices"/>
   </div>
 }
 
-fn option_for(job: Job) -> Option { Option { value: "{job.id}", label: job.title } }
+fn option_for(job: Job) -> Option { Option { value: "{job.id}", label: isolated(job.title) } }

@@ -1,6 +1,7 @@
 import fields
 import icons { Icon }
 import extra/data_table
+import ../../share/direction { isolated }
 import ../../share/job_list { Job }
 import ../../share/money { Currency }
 import ./area_icon { AreaIcon }
@@ -69,11 +70,11 @@ view JobName(job: Job, currency: Currency, may_book: Bool, on.open: BookingTask)
   <div class="job">
     <AreaIcon area={job.area}/>
     <div>
-      <strong>{job.title}</strong>
+      <strong>{isolated(job.title)}</strong>
       if job.kind == :preparation { " " <span class="badge">"Preparation"</span> }
       if job.booking is some(booking) { " " <Stage booking={booking}/> }
       if may_book { " " <BookingButton job={job} on.open={on.open(value)}/> }
-      <small class="muted">{job.note}</small>
+      <small class="muted">{isolated(job.note)}</small>
       <BookingNotes job={job} currency={currency}/>
     </div>
   </div>

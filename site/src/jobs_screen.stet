@@ -1,6 +1,7 @@
 // Every possible job, with its cost and what has to come before it.
 import icons { Icon }
 import widgets/toasts
+import ../../share/direction { isolated, quoted }
 import ../../share/funding { total_cost }
 import ../../share/job_list { Job, unbooked }
 import ../../src/houses
@@ -26,16 +27,16 @@ view JobsScreen(house_id: Text) at "/houses/{house_id}/jobs" in HouseLayout {
 
     title = @sheet.jobs.first_where(job => job.id == id)?.title else return
     await Server.jobs.remove(house_id, id)
-    if await toasts.show_with_button("Removed “{title}”", "Undo") {
+    if await toasts.show_with_button("Removed {quoted(title)}", "Undo") {
       await Server.jobs.put_back(house_id, id)
     }
   }
 
-  <title>"Jobs at {@house.settings.name}"</title>
+  <title>"Jobs at {isolated(@house.settings.name)}"</title>
   <header>
     <hgroup>
       <h1>"Jobs and costs"</h1>
-      <p>"Everything that could be done, as priced by {@house.builder}."</p>
+      <p>"Everything that could be done, as priced by {isolated(@house.builder)}."</p>
     </hgroup>
     if @house.may_manage {
       <button on.click={@is_changing_budget = true}>"Change budget"</button>
@@ -109,7 +110,7 @@ view RemovedJobs(house_id: Text, removed: [Job]) {
     <ul class="list" tabindex="-1">
       for job in removed {
         <li>
-          <div>{job.title}</div>
+          <div>{isolated(job.title)}</div>
           <button
             class="small"
             aria-label="Put back {job.title}"

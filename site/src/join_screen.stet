@@ -1,5 +1,6 @@
 // Where the link that a builder shares leads.
 import icons { Icon }
+import ../../share/direction { isolated }
 import ../../src/family
 import ./layout { MemberLayout }
 
@@ -7,23 +8,25 @@ view JoinScreen(house_id: Text) at "/join/{house_id}" in MemberLayout {
   live invitation = await Server.family.invitation(house_id)
   live names = @invitation.nameplate
 
-  <title>"Join {@names.house}"</title>
+  <title>"Join {isolated(@names.house)}"</title>
   <div class="card notice" tabindex="-1">
     <span class="tile"><Icon name={icons.house}/></span>
-    <h1>{@names.house}</h1>
+    <h1>{isolated(@names.house)}</h1>
     match @invitation.standing {
       none => {
         <p>
-          "{@names.builder} is planning the work on this house, and would like to know what matters most to you."
+          "{isolated(@names.builder)} is planning the work on this house, and would like to know what matters most to you."
         </p>
         <button class="primary" on.click={await Server.family.ask_to_join(house_id)}>
           "Ask to join"
         </button>
-        <small class="muted">"{@names.builder} will see your name and email address."</small>
+        <small class="muted">
+          "{isolated(@names.builder)} will see your name and email address."
+        </small>
       }
       some(:waiting) => {
         <p role="status">
-          "You've knocked. This page will change once {@names.builder} lets you in."
+          "You've knocked. This page will change once {isolated(@names.builder)} lets you in."
         </p>
         <button on.click={await Server.family.withdraw(house_id)}>"Withdraw"</button>
       }

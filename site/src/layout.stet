@@ -5,6 +5,7 @@ import widgets/dialog
 import widgets/menus
 import widgets/toasts
 import widgets/tooltips
+import ../../share/direction { isolated }
 import ../../src/account
 import ./sign_in { SignInAgain }
 
@@ -50,7 +51,7 @@ pub view AccountMenu(name: Str) {
   <div class="row end">
     <menus.Menu class="ghost" aria-label="Your menu">
       view label() {
-        <Avatar name={name}/><span class="wide-only own-name">{name}</span>
+        <Avatar name={name}/><span class="wide-only own-name">{isolated(name)}</span>
       }
       <menus.MenuLink href="/">"Your houses"</menus.MenuLink>
       <menus.MenuLink href="/account">"Your account"</menus.MenuLink>

@@ -1,6 +1,7 @@
 // Everyone's ranking side by side, so that the points can be checked.
 import fields
 import extra/data_table
+import ../../share/direction { isolated }
 import ../../src/plan { Poll }
 import ./change_marks { ShortChangeMark }
 import ./wording
@@ -13,7 +14,7 @@ Row is fields.Fields
 pub view PlacesTable(poll: Poll) {
   live columns = [data_table.column("title", "Project", cell_class: "wrap")]
     + poll.voters.map(
-      voter => data_table.column(voter.id, voter.name, numeric: true, has_data: false)
+      voter => data_table.column(voter.id, isolated(voter.name), numeric: true, has_data: false)
     )
     + [data_table.column("points", "Points", cell_class: "wrap")]
   live rows = List.filled_by(poll.ranking.size, at => Row {
@@ -28,7 +29,7 @@ pub view PlacesTable(poll: Poll) {
   <data_table.Table table={@table} label="Each relative's ranking" cards={false} class="pin-first">
     view cell(row, field) {
       if field == "title" {
-        {row.title} " " <ShortChangeMark poll={poll} project={row.id}/>
+        {isolated(row.title)} " " <ShortChangeMark poll={poll} project={row.id}/>
       } else if field == "points" and row.points is none {
         <span class="muted">{wording.not_compared}</span>
       } else {

@@ -1,5 +1,6 @@
 // What goes beside the family's ranking.
 import avatar { Avatar }
+import ../../share/direction { isolated }
 import ../../share/funding { total_cost }
 import ../../share/job_list { Job }
 import ../../share/money { Currency }
@@ -24,7 +25,7 @@ pub view OrderOfWork(work: [Job], currency: Currency) {
           sharers = work.count(other => other.needs.has(job.id))
           <li>
             <div>
-              <span class="title">{job.title}</span>
+              <span class="title">{isolated(job.title)}</span>
               if job.booking is some(booking) { " " <Stage booking={booking}/> }
               if sharers > 1 { <small>"Paid once, shared by {sharers} jobs"</small> }
             </div>
@@ -48,7 +49,7 @@ pub view Turnout(poll: Poll) {
         Progress { settled, pairs } = relative.progress
         <li>
           <Avatar name={relative.name}/>
-          <div>{relative.name}</div>
+          <div>{isolated(relative.name)}</div>
           if settled == pairs {
             <span class="status success">"Finished"</span>
           } else if at >= poll.voters.size {

@@ -1,5 +1,6 @@
 // The family's ranking, and where the money went.
 import ../../share/contingency { Percent }
+import ../../share/direction { isolated }
 import ../../share/funding { Plan, Turn }
 import ../../share/job_list { Job, has_job, with_prerequisites }
 import ../../share/money { Currency }
@@ -16,9 +17,9 @@ pub view BudgetBar(shown: Plan, contingency: Percent, currency: Currency) {
         style.flex-grow="{job.charge()}"
         style.background-color={color_of(job.area)}
         class.preparation={job.kind == :preparation}
-        data-tip="{job.title}: {price(job.charge(), currency)}"
+        data-tip="{isolated(job.title)}: {price(job.charge(), currency)}"
       >
-        <span>{job.title}</span>
+        <span>{isolated(job.title)}</span>
       </div>
     }
     if shown.set_aside > 0 {
@@ -57,7 +58,7 @@ pub view FamilyRanking(report: Report, shown: Plan, may_book: Bool, on.open: Boo
           <span class="position">"{at + 1}"</span>
           <AreaIcon area={score.project.area}/>
           <div>
-            <strong>{score.project.title}</strong>
+            <strong>{isolated(score.project.title)}</strong>
             " "
             <span class="points muted">
               // With no voters this is the only unbooked project, so it has no comparison to wait
@@ -113,7 +114,7 @@ fn explain(turn: Turn, shown: Plan, report: Report) -> Text {
 }
 
 fn priced(jobs: [Job], currency: Currency) -> Text {
-  jobs.map(job => "{job.title} ({price(job.cost, currency)})").join(", ")
+  jobs.map(job => "{isolated(job.title)} ({price(job.cost, currency)})").join(", ")
 }
 
 // The title of the project whose turn paid for this job.

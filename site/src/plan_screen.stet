@@ -1,6 +1,7 @@
 // What the family's answers and its budget add up to.
 import icons { Icon }
 import ../../share/contingency { Percent, full_contingency }
+import ../../share/direction { isolated }
 import ../../share/funding { Plan, booked_cost, total_cost }
 import ../../share/money { Currency, Money }
 import ../../src/houses
@@ -34,10 +35,10 @@ view PlanScreen(house_id: Text) at "/houses/{house_id}" in HouseLayout {
     none
   }
 
-  <title>"The plan for {@house.settings.name}"</title>
+  <title>"The plan for {isolated(@house.settings.name)}"</title>
   <header>
     <hgroup>
-      <h1>"The plan for {@house.settings.name}"</h1>
+      <h1>"The plan for {isolated(@house.settings.name)}"</h1>
       <p>"Funded from the family's favorite down, skipping whatever won't fit."</p>
     </hgroup>
     if not @is_trying and @has_plan {

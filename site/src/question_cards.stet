@@ -1,6 +1,7 @@
 // One either-or question.
 import calls
 import widgets/shortcuts { Command }
+import ../../share/direction { isolated }
 import ../../share/funding { total_cost }
 import ../../share/money { Currency }
 import ../../src/answers { Choice, Question, Side }
@@ -55,8 +56,8 @@ view ChoiceCard(choice: Choice, currency: Currency, keys: shortcuts.Keys, ...but
 
   <button class="plain choice" ...>
     <AreaIcon area={@project.area}/>
-    <strong>{@project.title}</strong>
-    <span class="muted note">{@project.note}</span>
+    <strong>{isolated(@project.title)}</strong>
+    <span class="muted note">{isolated(@project.note)}</span>
     <span class="price">{price(@project.cost, currency)}</span>
     <small class="muted needs">
       if @project.needs.is_empty() {

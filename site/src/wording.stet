@@ -1,5 +1,6 @@
 // How amounts, lists and places are written.
 import locale
+import ../../share/direction { isolated }
 import ../../share/job_list { Job }
 import ../../share/money { Currency }
 import ../../src/tally { Place }
@@ -14,7 +15,7 @@ pub fn over_or_under(excess: Int, currency: Currency) -> Text {
   if excess > 0 { "{price(excess, currency)} over" } else { "{price(-excess, currency)} under" }
 }
 
-pub fn titles(jobs: [Job]) -> Text { jobs.map(job => Text(job.title)).join(", ") }
+pub fn titles(jobs: [Job]) -> Text { jobs.map(job => isolated(job.title)).join(", ") }
 
 pub const not_compared = "Not compared yet"
 

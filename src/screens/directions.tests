@@ -3,6 +3,7 @@ import calls { Edit }
 import test_tabs { BrowserTab, css }
 import unicode
 import server/scenarios { Reply, TestClient, anonymous, as_user, checkpoint, wait }
+import ../../share/direction { isolated }
 import ../../share/job_details { Details }
 import ../../share/job_list { Note, Reason, Title }
 import ../account { UserName, joined, mailed_code, signed_in }
@@ -40,6 +41,19 @@ fn first_leak(text: Str) -> Text? {
   }
 
   if depth > 0 { text } else { none }
+}
+
+const letters = "aג س٣1\u{200e}\u{200f}\u{61c}".chars.list()
+const controls = "\u{202a}\u{202b}\u{202c}\u{202d}\u{202e}\u{2066}\u{2067}\u{2068}\u{2069}\n\r\u{1c}\u{1d}\u{1e}\u{85}\u{2029}".chars.list()
+
+test "no mix of letters and direction controls gets out, and no letter is lost" (picks: List<u8>) {
+  all = letters + controls
+  typed = picks.map(pick => "{all[pick % all.size]}").join("")
+  expect first_leak(isolated(typed)) == none
+  [before, after] = [copy typed, isolated(typed)].map(
+    text => text.chars.list().filter(it => it != ' ' and letters.has(it))
+  ) else never
+  expect after == before
 }
 
 // What follows each name. The last would get out of a <bdi> in three ways.

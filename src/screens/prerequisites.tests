@@ -17,7 +17,8 @@ fn saved(farm: Farm, title: Str) -> List<(Int, List<Int>)> {
 }
 
 fn is_advising(tab: BrowserTab) -> Bool {
-  tab.is_visible(advice) and tab.attribute(box, "aria-invalid") == "true"
+  description = tab.attribute(box, "aria-describedby") else return false
+  tab.texts(css("#{description}")) == [advice] and tab.attribute(box, "aria-invalid") == "true"
 }
 
 test "a new job isn't saved until the prerequisite that was typed is picked" {
