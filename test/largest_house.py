@@ -30,12 +30,27 @@ def timed_plan(person, house):
     return report
 
 
+def split(builder, house):
+    plan = timed_plan(builder, house)["plan"]
+    return [job["id"] for job in plan["work"]], plan["set_aside"], plan["left"]
+
+
 def hold_back(builder, house, percent):
     was = builder.call("houses/overview", house_id=house)["settings"]
     change = dict(was=was, now={**was, "contingency": percent})
     builder.call("houses/update", house_id=house, change=change)
-    plan = timed_plan(builder, house)["plan"]
-    return [job["id"] for job in plan["work"]], plan["set_aside"], plan["left"]
+    return split(builder, house)
+
+
+def overrun(builder, house, id, excess):
+    """Returns the plan's split while that job is booked and over its quote, and then cancels it."""
+    seen = builder.call("bookings/preview", house_id=house, id=id)
+    builder.call("bookings/book", house_id=house, id=id, seen=seen, reason="")
+    bill = dict(actual_cost=3_000_000 + excess)
+    builder.call("bookings/update", house_id=house, id=id, change=dict(was={}, now=bill))
+    billed = split(builder, house)
+    builder.call("bookings/cancel", house_id=house, id=id, seen=bill)
+    return billed
 
 
 def book_all(builder, house, ranking):
@@ -82,6 +97,7 @@ def main():
     assert [job["id"] for job in report["plan"]["work"]] == sorted(ranking[:33])
     assert report["plan"]["left"] == 1_000_000
     assert hold_back(builder, house, 50) == (sorted(ranking[:16]), 50_000_000, 2_000_000)
+    assert overrun(builder, house, ranking[0], 49_999_999) == (sorted(ranking[:16]), 1, 2_000_000)
     assert hold_back(builder, house, 0) == (sorted(ranking[:33]), 0, 1_000_000)
 
     reprice_all(builder, house, jobs)
