@@ -30,6 +30,14 @@ pub const kitchen = 3
 pub const walls = 4
 pub const loft = 5
 
+pub const farm_jobs: List<Details> = [
+  Details { title: "Scaffolding", cost: 3_000, kind: :preparation },
+  Details { title: "Roof", cost: 15_000, needs: [scaffolding], area: :roof },
+  Details { title: "Kitchen", cost: 14_000 },
+  Details { title: "Walls", cost: 5_000, needs: [scaffolding] },
+  Details { title: "Loft", cost: 9_000, needs: [roof], area: :bedroom },
+]
+
 // How Ann, Cy and Di rank the projects. The places are worth 6, 4, 2 and 0 points, so the roof gets
 // 14, the kitchen 10, the walls 8 and the loft 4.
 pub const farm_tastes = [
@@ -40,15 +48,7 @@ pub const farm_tastes = [
 
 pub fn farm_with_jobs() -> Farm {
   farm = empty_farm()
-  listed = [
-    Details { title: "Scaffolding", cost: 3_000, kind: :preparation },
-    Details { title: "Roof", cost: 15_000, needs: [scaffolding], area: :roof },
-    Details { title: "Kitchen", cost: 14_000 },
-    Details { title: "Walls", cost: 5_000, needs: [scaffolding] },
-    Details { title: "Loft", cost: 9_000, needs: [roof], area: :bedroom },
-  ]
-
-  for details in listed { _ = farm.bob.send(Server.jobs.add(farm.id, details)) }
+  for details in farm_jobs { _ = farm.bob.send(Server.jobs.add(farm.id, details)) }
   farm
 }
 

@@ -8,7 +8,7 @@ import ../share/job_details { Details }
 import ../share/job_list { JobList, Title }
 import ./account { joined }
 import ./bookings
-import ./farm { hill_farm }
+import ./farm { farm_jobs, hill_farm }
 import ./houses
 import ./jobs
 import ./main { play }
@@ -111,7 +111,7 @@ test "a name is refused beside another if only a blank symbol follows it" with s
 // Bob's house, whose id is "farm", as an earlier release may have left it.
 fn farm_saved_with(listed: [Details]) -> State {
   saved = JobList.of(List.filled_by(listed.size, at => listed[at].as_job(at + 1)))
-    else panic("none needs another")
+    else panic("each needs only earlier ones")
   house = House { name: "Farm", budget: 9, currency: :pounds, jobs: saved }
   var db = State {}
   db.houses.put("farm", Private("farm", house))
@@ -156,4 +156,18 @@ test "a house that was saved with two names that look the same stays usable" {
   _ = jobs.update(bob, edit db, "farm", 2, Edit.of(twin, Details { ..twin, title: "Barn roof" }))
   expect jobs.list(bob, db, "farm").jobs.map(it => "{it.title} {it.cost} {it.note}")
     == ["Roof 2 In slate", "Barn roof 5 ", "Kitchen 4 ", "Porch 1 "]
+}
+
+test "once one of an old pair is removed, it can't be put back until the other is renamed" {
+  (bob, twin) = (fake_user("bob"), 6)
+  var db = farm_saved_with(farm_jobs + [Details { title: "Roof\u{fffc}", cost: 1 }])
+  jobs.remove(bob, edit db, "farm", twin)
+  expect jobs.put_back(bob, edit db, "farm", twin) fails calls.CallError(e)
+    and e.message.starts_with("There's already a job called")
+
+  was = farm_jobs[1]
+  _ = jobs.update(bob, edit db, "farm", 2, Edit.of(was, Details { ..was, title: "House roof" }))
+  jobs.put_back(bob, edit db, "farm", twin)
+  expect jobs.list(bob, db, "farm").jobs.map(it => it.title)
+    == ["Scaffolding", "House roof", "Kitchen", "Walls", "Loft", "Roof\u{fffc}"]
 }

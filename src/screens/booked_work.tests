@@ -1,11 +1,13 @@
 // What the plan shows of the booked work.
+import calls { Edit }
 import test_tabs { BrowserTab, css }
 import server/scenarios { kill, start, wait }
 import ../../share/job_details { Details }
 import ../../share/money { Money }
 import ../bookings { Outcome }
 import ../cottage { edit_job }
-import ../farm { Farm, booked_farm, farm_with_jobs, roof, scaffolding, walls }
+import ../farm { Farm, booked_farm, farm_with_jobs, hill_farm, roof, scaffolding, walls }
+import ../houses { Settings }
 import ../main { play }
 
 with scenarios, test_tabs
@@ -127,5 +129,18 @@ test "a booked project keeps its mark of change, but gives no notice until it's 
     farm.bob.send(farm.cancelling(walls))
     wait(2s)
     expect home.texts(css(".change dd")) == notice
+  })
+}
+
+test "a new currency is used for an old cost, and for a refusal" {
+  play(() => {
+    (farm, [ann, _, _]) = booked_farm()
+    _ = farm.bob.send(farm.reprice_kitchen(12_000))
+    in_dollars = Edit.of(hill_farm, Settings { ..hill_farm, currency: :dollars })
+    _ = farm.bob.send(Server.houses.update(farm.id, in_dollars))
+    expect farm.open(ann, "/choose").texts(css(".change dd"))
+      == ["Kitchen, $14,000", "Kitchen, $12,000"]
+    expect farm.bob.send(farm.recording(roof, Outcome { actual_cost: 27_001 })) fails e
+      and e.message == "That would put the booked work $1 over the budget."
   })
 }

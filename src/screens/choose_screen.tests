@@ -1,6 +1,7 @@
 import test_tabs { BrowserTab, css }
 import server/scenarios { becomes_true, wait }
 import ../farm { empty_farm, farm_with_jobs, kitchen, loft, roof, walls }
+import ../jobs
 import ../main { play }
 
 with scenarios, test_tabs
@@ -110,5 +111,19 @@ test "there are no questions before there are jobs, and never any for the builde
     office = farm.open(farm.bob, "/choose")
     expect office.screen().contains("the builder has no questions")
       and not office.is_visible("Choose")
+  })
+}
+
+test "an answer about a job that has been removed settles nothing, and can still be undone" {
+  play(() => {
+    farm = farm_with_jobs()
+    tab = farm.open(farm.relative("Ann"), "/choose")
+    pick(tab, "Kitchen")
+    farm.bob.send(Server.jobs.remove(farm.id, kitchen))
+    wait(2s)
+    expect tab.is_visible("You put “a removed job” above “Roof”.")
+    expect tab.is_visible("0 of 3 pairs settled by 1 answer.")
+    tab.click("Undo")
+    expect tab.is_visible("0 of 3 pairs settled by 0 answers.")
   })
 }

@@ -2,12 +2,14 @@
 import test_tabs { BrowserTab, css }
 import server/scenarios { kill, start, wait }
 import ../../share/contingency { Percent }
+import ../../share/job_details { Details }
 import ../../share/money { Money, max_money }
 import ../account { joined }
 import ../answers
 import ../bookings { Outcome }
 import ../farm { Farm, answered_farm, booked_farm, farm_and_family, roof, scaffolding }
 import ../houses
+import ../jobs
 import ../main { play }
 
 with scenarios, test_tabs
@@ -135,6 +137,17 @@ test "a trial sets aside the same percentage, and its slider reaches enough for 
   })
 }
 
+test "a trial's slider stops at the limit on money" {
+  play(() => {
+    farm = answered_farm()
+    farm.hold_back(10)
+    _ = farm.bob.send(Server.jobs.add(farm.id, Details { title: "Tower", cost: 100_000_000 }))
+    tab = farm.open(farm.bob)
+    tab.click("Try another budget")
+    expect tab.attribute("Slide the budget", "max") == "100000000"
+  })
+}
+
 test "the contingency is shown while there's no plan yet" {
   play(() => {
     (farm, relatives) = farm_and_family()
@@ -180,6 +193,24 @@ test "the plan says how much of the contingency booked work has used, and still 
     tab.type("If the budget were", "31112")
     expect split(tab) == "£31,112 £0 £28,000 £0 £0 £3,112"
     expect tab.texts(css(".used")) == ["Booked work has used £3,112 of the £3,112 contingency."]
+  })
+}
+
+test "once booked work has reached the contingency, only a project that's free is funded" {
+  play(() => {
+    (farm, _) = booked_farm()
+    farm.hold_back(50)
+    for details in [
+      Details { title: "Gutters", cost: 0, needs: [roof] },
+      Details { title: "Gate", cost: 1 },
+    ] {
+      _ = farm.bob.send(Server.jobs.add(farm.id, details))
+    }
+
+    tab = farm.open(farm.bob)
+    expect work(tab) == "Scaffolding Roof Gutters"
+    expect reason_for(tab, "Gate") == "£1 short when its turn came."
+    expect split(tab) == "£30,000 £0 £18,000 £0 £12,000 £0"
   })
 }
 

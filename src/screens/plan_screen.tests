@@ -1,9 +1,11 @@
 import calls { Seen }
 import test_tabs { css }
 import server/scenarios { becomes_true }
+import ../account { signed_in }
 import ../answers
 import ../farm { answered_farm, empty_farm, farm_with_jobs, kitchen, loft, roof, walls }
 import ../main { play }
+import ../people
 
 with scenarios, test_tabs
 
@@ -131,5 +133,31 @@ test "a relative tries another budget, which changes nothing for anyone else" {
     expect farm.open(farm.bob).texts(css(".stats dd")) == ["£30,000", "£23,000", "£7,000"]
     tab.click("Back to £30,000")
     expect tab.texts(css(".work .title")) == ["Scaffolding", "Roof", "Walls"]
+  })
+}
+
+test "a trial that's too small for any project says so, and one more pound buys the cheapest" {
+  play(() => {
+    farm = answered_farm()
+    tab = farm.open(farm.bob)
+    tab.click("Try another budget")
+    tab.type("If the budget were", "7999")
+    expect tab.is_visible("It drops Scaffolding, Roof, Walls.")
+    expect tab.is_visible("No project fits this budget.")
+    expect tab.texts(css(".stats dd")) == ["£7,999", "£0", "£7,999"]
+    tab.type("If the budget were", "8000")
+    expect tab.texts(css(".work .title")) == ["Scaffolding", "Walls"]
+    expect tab.texts(css(".stats dd")) == ["£8,000", "£8,000", "£0"]
+  })
+}
+
+test "a relative whose account is disabled is still counted" {
+  play(() => {
+    farm = answered_farm()
+    signed_in("admin").send(Server.people.set_disabled(farm.id_of("Ann"), true))
+    tab = farm.open(farm.bob)
+    expect tab.texts(css(".turnout li > div, .turnout .status"))[..2] == ["Ann", "Finished"]
+    expect tab.texts(css(".ranking .points")) == ["14 points", "10 points", "8 points", "4 points"]
+    expect tab.texts(css(".stats dd")) == ["£30,000", "£23,000", "£7,000"]
   })
 }
