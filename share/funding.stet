@@ -235,7 +235,7 @@ spec fn covers(jobs: [Job], more: Set<Int>, fewer: Set<Int>) -> Bool {
   every job in jobs { more.has(job.id) or not fewer.has(job.id) }
 }
 
-spec fn cost_of(jobs: [Job], ids: Set<Int>) -> Int {
+pub spec fn cost_of(jobs: [Job], ids: Set<Int>) -> Int {
   jobs.filter(job => ids.has(job.id)).sum(job => job.charge())
 }
 
@@ -292,7 +292,7 @@ proof fn finds_what_is_unpaid(
 
 // Whether the jobs in `paid` are the booked ones and what the wishes in it need, fit the budget,
 // and leave out only the wishes that won't fit beside those above them.
-spec fn is_the_plan(jobs: [Job], wishes: [Int], budget: Int, paid: Set<Int>) -> Bool {
+pub spec fn is_the_plan(jobs: [Job], wishes: [Int], budget: Int, paid: Set<Int>) -> Bool {
   opaque
 
   builds(jobs, paid, wishes, paid)
@@ -304,7 +304,7 @@ spec fn is_the_plan(jobs: [Job], wishes: [Int], budget: Int, paid: Set<Int>) -> 
 }
 
 // Whether `ids` is enough to build the booked work, and each of the wishes that's in `paid`.
-spec fn builds(jobs: [Job], ids: Set<Int>, wishes: [Int], paid: Set<Int>) -> Bool {
+pub spec fn builds(jobs: [Job], ids: Set<Int>, wishes: [Int], paid: Set<Int>) -> Bool {
   is_complete(jobs, ids)
     and (every job in jobs { not job.is_booked() or ids.has(job.id) })
     and every wish in wishes { not paid.has(wish) or ids.has(wish) }
@@ -316,7 +316,13 @@ spec fn has_nothing_spare(jobs: [Job], wishes: [Int], paid: Set<Int>) -> Bool {
   }
 }
 
-spec fn is_crowded_out(jobs: [Job], above: [Int], wish: Int, budget: Int, paid: Set<Int>) -> Bool {
+pub spec fn is_crowded_out(
+  jobs: [Job],
+  above: [Int],
+  wish: Int,
+  budget: Int,
+  paid: Set<Int>,
+) -> Bool {
   every ids: Set<Int> {
     if builds(jobs, ids, above, paid) and ids.has(wish) { cost_of(jobs, ids) > budget }
   }
@@ -359,146 +365,6 @@ proof fn takes_a_turn(
       if builds(jobs, ids, wishes[..i], next) { builds(jobs, ids, wishes[..i], paid) }
     }
   }
-}
-
-// ## Booking a job
-
-// Booking jobs that are in the plan, which takes them out of the wishes, changes neither which jobs
-// are in it, nor what's set aside, nor the money left.
-pub proof fn booking_keeps_the_plan(
-  jobs: JobList,
-  booked: JobList,
-  wishes: List<Int>,
-  new_wishes: List<Int>,
-  budget: Money,
-  percent: Percent,
-) {
-  require fund(jobs, wishes, budget, percent) returns _
-    and fund(booked, new_wishes, budget, percent) returns _
-
-  spec before = fund(jobs, wishes, budget, percent)
-  spec after = fund(booked, new_wishes, budget, percent)
-
-  require books_more(jobs, booked) and new_wishes == without_booked(booked, wishes)
-  require every job in booked { not job.is_booked() or before.paid.has(job.id) }
-
-  claim every job in jobs { after.paid.has(job.id) == before.paid.has(job.id) }
-  claim after.left == before.left and after.set_aside == before.set_aside
-
-  // If the booked work had reached the contingency, there was nothing more to pay for. Otherwise
-  // all that's now booked fitted outside it. Either way, the same is set aside.
-  books_within_the_plan(jobs, booked, before.paid)
-
-  pays_for_the_same(
-    jobs,
-    booked,
-    wishes,
-    new_wishes,
-    budget - before.set_aside,
-    before.paid,
-    after.paid,
-  )
-}
-
-// Whether these are the same jobs at the same charges, with no booking lost.
-pub spec fn books_more(jobs: [Job], booked: [Job]) -> Bool {
-  booked.size == jobs.size and every at, job in jobs {
-    booked[at] == Job { ..job, booking: booked[at].booking }
-      and booked[at].charge() == job.charge()
-      and (booked[at].is_booked() or not job.is_booked())
-  }
-}
-
-pub spec fn without_booked(jobs: [Job], wishes: [Int]) -> [Int] {
-  wishes.filter(wish => not is_booked(jobs, wish))
-}
-
-proof fn books_within_the_plan(jobs: [Job], booked: [Job], paid: Set<Int>) {
-  require books_more(jobs, booked)
-  require every job in booked { not job.is_booked() or paid.has(job.id) }
-
-  spec before = jobs.filter(job => job.booking is not none).sum(job => job.charge())
-  spec after = booked.filter(job => job.booking is not none).sum(job => job.charge())
-  claim before <= after <= cost_of(jobs, paid)
-
-  if jobs.size > 0 {
-    books_within_the_plan(jobs[..jobs.size - 1], booked[..jobs.size - 1], paid)
-  }
-}
-
-proof fn pays_for_the_same(
-  jobs: [Job],
-  booked: [Job],
-  wishes: [Int],
-  new_wishes: [Int],
-  budget: Int,
-  before: Set<Int>,
-  after: Set<Int>,
-) {
-  require books_more(jobs, booked) and new_wishes == without_booked(booked, wishes)
-  require every job in booked { not job.is_booked() or before.has(job.id) }
-  require is_the_plan(jobs, wishes, budget, before)
-    and is_the_plan(booked, new_wishes, budget, after)
-  claim every job in jobs { after.has(job.id) == before.has(job.id) }
-  claim cost_of(booked, after) == cost_of(jobs, before)
-
-  grants_the_same(jobs, booked, wishes, new_wishes, budget, before, after, wishes.size)
-  looks_the_same(jobs, booked, after)
-  prove builds(jobs, after, wishes, before)
-  prove builds(booked, before, new_wishes, after)
-}
-
-// The first wish that one plan granted and the other didn't would have fitted in the other too.
-proof fn grants_the_same(
-  jobs: [Job],
-  booked: [Job],
-  wishes: [Int],
-  new_wishes: [Int],
-  budget: Int,
-  before: Set<Int>,
-  after: Set<Int>,
-  count: Int,
-) {
-  require books_more(jobs, booked) and new_wishes == without_booked(booked, wishes)
-  require every job in booked { not job.is_booked() or before.has(job.id) }
-  require is_the_plan(jobs, wishes, budget, before)
-    and is_the_plan(booked, new_wishes, budget, after)
-  require 0 <= count <= wishes.size
-  claim every at in 0..count { after.has(wishes[at]) == before.has(wishes[at]) }
-
-  if count > 0 {
-    grants_the_same(jobs, booked, wishes, new_wishes, budget, before, after, count - 1)
-    looks_the_same(jobs, booked, before)
-    looks_the_same(jobs, booked, after)
-    spec wish = wishes[count - 1]
-    spec above = wishes[..count - 1]
-
-    // The new plan has all that the old one had above this wish, so it has no more room for it.
-    prove builds(jobs, after, above, before)
-    if not is_booked(booked, wish) {
-      spec new_above = without_booked(booked, above)
-      stays_in_line(booked, wishes, count - 1)
-      prove after.has(wish) or is_crowded_out(booked, new_above, wish, budget, after)
-
-      // Nor has it less, since the old plan already had all that's now booked.
-      prove builds(booked, before, new_above, after)
-    }
-  }
-}
-
-proof fn stays_in_line(jobs: [Job], wishes: [Int], at: Int) {
-  require 0 <= at < wishes.size and not is_booked(jobs, wishes[at])
-
-  spec above = without_booked(jobs, wishes[..at])
-  claim above.size < without_booked(jobs, wishes).size
-  claim without_booked(jobs, wishes)[..above.size] == above
-  claim without_booked(jobs, wishes)[above.size] == wishes[at]
-}
-
-proof fn looks_the_same(jobs: [Job], booked: [Job], ids: Set<Int>) {
-  require books_more(jobs, booked)
-  claim cost_of(booked, ids) == cost_of(jobs, ids)
-  claim is_complete(booked, ids) == is_complete(jobs, ids)
 }
 
 // ## Giving an actual cost

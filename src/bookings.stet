@@ -189,8 +189,17 @@ spec fn is_to_be_booked(jobs: [Job], job: Job, id: Int) -> Bool {
   not job.is_booked() and is_required(jobs, job.id, id)
 }
 
+// Whether these are the same jobs at the same charges, with no booking lost.
+pub spec fn books_more(jobs: [Job], booked: [Job]) -> Bool {
+  booked.size == jobs.size and every at, job in jobs {
+    booked[at] == Job { ..job, booking: booked[at].booking }
+      and booked[at].charge() == job.charge()
+      and (booked[at].is_booked() or not job.is_booked())
+  }
+}
+
 spec fn books_with_needs(jobs: [Job], booked: [Job], id: Int) -> Bool {
-  funding.books_more(jobs, booked) and every at, job in jobs {
+  books_more(jobs, booked) and every at, job in jobs {
     if is_to_be_booked(jobs, job, id) {
       booked[at].is_booked() and not booked[at].is_done()
     } else {

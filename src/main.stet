@@ -16,6 +16,7 @@ import ./access
 import ./houses
 import ./people
 import ./privacy
+import ./proofs/booking
 import ./routes
 import ./state { database }
 

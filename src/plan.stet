@@ -343,121 +343,3 @@ proof fn splits_the_wishes(ranking: [Score], place: Int) {
       + [ranking[place].project.id]
       + tally.wishes_in(ranking[place + 1..])
 }
-
-// Booking jobs that are in the plan changes neither which jobs are in it, nor what's set aside, nor
-// the money left, whatever has been answered, and even if nothing has.
-pub proof fn booking_changes_no_plan(
-  voters: List<Preferences>,
-  jobs: JobList,
-  booked_jobs: JobList,
-  projects: List<Job>,
-  booked_projects: List<Job>,
-  budget: Money,
-  percent: Percent,
-) {
-  require funding.books_more(jobs, booked_jobs) and funding.books_more(projects, booked_projects)
-  require projects.all_distinct(project => project.id)
-  require every project in projects { jobs.has(project) }
-  require every project in booked_projects { booked_jobs.has(project) }
-  require tally.rank(voters, projects) returns _ and tally.rank(voters, booked_projects) returns _
-
-  spec ranking = tally.rank(voters, projects)
-  spec new_ranking = tally.rank(voters, booked_projects)
-  spec wishes = turns_for(voters, projects, ranking)
-  spec new_wishes = turns_for(voters, booked_projects, new_ranking)
-
-  require funding.fund(jobs, wishes, budget, percent) returns _
-  require funding.fund(booked_jobs, new_wishes, budget, percent) returns _
-
-  spec before = funding.fund(jobs, wishes, budget, percent)
-  spec after = funding.fund(booked_jobs, new_wishes, budget, percent)
-
-  require every job in booked_jobs { not job.is_booked() or before.paid.has(job.id) }
-
-  claim every job in jobs { has_job(after.work, job.id) == has_job(before.work, job.id) }
-  claim after.left == before.left and after.set_aside == before.set_aside
-
-  knows_what_is_booked(jobs, booked_jobs, projects, booked_projects)
-  leaves_no_more_unbooked(projects, booked_projects)
-  if waits_for_answers(voters, projects) {
-    prove every job in jobs { not before.paid.has(job.id) or job.is_booked() }
-    prove every at, project in projects { booked_projects[at].is_booked() == project.is_booked() }
-    prove waits_for_answers(voters, booked_projects)
-  } else {
-    tally.booking_reorders_nothing(voters, projects, booked_projects)
-    prove every at, score in ranking {
-      ranking.map(it => it.project)[at] == score.project and projects.has(score.project)
-    }
-
-    prove every at, score in new_ranking {
-      new_ranking.map(it => it.project)[at] == score.project and booked_projects.has(score.project)
-    }
-
-    prove every at, score in ranking {
-      new_ranking.map(it => it.project.id)[at] == ranking.map(it => it.project.id)[at]
-        and new_ranking[at].project.id == score.project.id
-    }
-
-    drops_the_booked_wishes(booked_jobs, ranking, new_ranking)
-  }
-
-  prove new_wishes == funding.without_booked(booked_jobs, wishes)
-  funding.booking_keeps_the_plan(jobs, booked_jobs, wishes, new_wishes, budget, percent)
-}
-
-// The ids of the projects that get a turn, as `take_poll` has them.
-spec fn turns_for(voters: [Preferences], projects: [Job], ranking: [Score]) -> [Int] {
-  if waits_for_answers(voters, projects) { [] } else { tally.wishes_in(ranking) }
-}
-
-spec fn waits_for_answers(voters: [Preferences], projects: [Job]) -> Bool {
-  voters.is_empty() and projects.filter(project => project.booking is none).size > 1
-}
-
-proof fn knows_what_is_booked(
-  jobs: JobList,
-  booked_jobs: JobList,
-  projects: [Job],
-  booked_projects: [Job],
-) {
-  require funding.books_more(jobs, booked_jobs)
-  require every project in projects { jobs.has(project) }
-  require every project in booked_projects { booked_jobs.has(project) }
-  claim every project in projects {
-    not project.is_booked() or funding.is_booked(booked_jobs, project.id)
-  }
-
-  claim every project in booked_projects {
-    project.is_booked() == funding.is_booked(booked_jobs, project.id)
-  }
-}
-
-proof fn leaves_no_more_unbooked(projects: [Job], booked: [Job]) {
-  require booked.size == projects.size
-  require every at, project in projects { booked[at].is_booked() or not project.is_booked() }
-
-  spec before = projects.filter(project => project.booking is none).size
-  spec after = booked.filter(project => project.booking is none).size
-  claim after <= before
-  claim after == before
-    or any at, project in projects { booked[at].is_booked() != project.is_booked() }
-
-  if projects.size > 0 {
-    leaves_no_more_unbooked(projects[..projects.size - 1], booked[..projects.size - 1])
-  }
-}
-
-proof fn drops_the_booked_wishes(jobs: [Job], before: [Score], after: [Score]) {
-  require after.size == before.size
-  require every at, score in before {
-    after[at].project.id == score.project.id
-      and after[at].project.is_booked() == funding.is_booked(jobs, score.project.id)
-      and (after[at].project.is_booked() or not score.project.is_booked())
-  }
-
-  claim tally.wishes_in(after) == funding.without_booked(jobs, tally.wishes_in(before))
-
-  if before.size > 0 {
-    drops_the_booked_wishes(jobs, before[..before.size - 1], after[..before.size - 1])
-  }
-}

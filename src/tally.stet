@@ -64,7 +64,7 @@ spec fn share_of_pair(known: Preferences, id: Int, other: Int) -> Int {
   if known.prefers(id, other) { 2 } else if known.has_settled(id, other) { 0 } else { 1 }
 }
 
-fn total_points(voters: [Preferences], projects: [Job], id: Int) -> Int {
+internal fn total_points(voters: [Preferences], projects: [Job], id: Int) -> Int {
   // `rank` shares this with its claims, so only this would notice a voter who counted for more.
   claim result == voters.sum(
     known => projects.size - 1 + count_below(known, projects, id) - count_above(known, projects, id)
@@ -356,14 +356,14 @@ proof fn gains_a_point_from_each(
   }
 }
 
-proof fn ranks_each_once(voters: List<Preferences>, projects: List<Job>) {
+internal proof fn ranks_each_once(voters: List<Preferences>, projects: List<Job>) {
   require projects.all_distinct(project => project.id)
   claim is_ranked(rank(voters, projects))
 
   prove rank(voters, projects).map(score => score.project).all_distinct(project => project.id)
 }
 
-spec fn is_ranked(scores: [Score]) -> Bool {
+internal spec fn is_ranked(scores: [Score]) -> Bool {
   every at, score in scores {
     every above in 0..at {
       goes_before(scores[above], score) and scores[above].project.id != score.project.id
@@ -384,90 +384,4 @@ proof fn next_is_the_same(before: [Score], after: [Score], gain: Int, place: Int
   require any now in after { has_gained(before[place], now, gain) }
   require not after[place].is_compared or any was in before { has_gained(was, after[place], gain) }
   claim after[place].project == before[place].project
-}
-
-// Whatever is booked, the projects are ranked in the same order.
-pub proof fn booking_reorders_nothing(
-  voters: List<Preferences>,
-  projects: List<Job>,
-  booked: List<Job>,
-) {
-  require projects.all_distinct(project => project.id) and booked.size == projects.size
-  require every at, project in projects {
-    booked[at] == Job { ..project, booking: booked[at].booking }
-  }
-
-  require rank(voters, projects) returns _ and rank(voters, booked) returns _
-
-  spec before = rank(voters, projects)
-  spec after = rank(voters, booked)
-  claim after.map(score => score.project.id) == before.map(score => score.project.id)
-
-  prove booked.all_distinct(project => project.id)
-  ranks_each_once(voters, projects)
-  scores_alike(voters, projects, booked)
-  scores_alike(voters, booked, projects)
-  in_the_same_order(before, after, before.size)
-}
-
-spec fn are_alike(first: Score, second: Score) -> Bool {
-  first.project.id == second.project.id
-    and first.project.cost == second.project.cost
-    and first.is_compared == second.is_compared
-    and first.points == second.points
-}
-
-proof fn scores_alike(voters: List<Preferences>, projects: List<Job>, others: List<Job>) {
-  require others.size == projects.size
-  require every at, project in projects {
-    others[at].id == project.id and others[at].cost == project.cost
-  }
-
-  require rank(voters, projects) returns _ and rank(voters, others) returns _
-
-  spec first = rank(voters, projects)
-  spec second = rank(voters, others)
-  claim every score in first {
-    any other in second { are_alike(score, other) }
-  }
-
-  prove every at, score in first {
-    any other in second { are_alike(score, other) }
-  } by {
-    prove first.map(it => it.project)[at] == score.project and projects.has(score.project)
-    prove any job in others {
-      job.id == score.project.id and job.cost == score.project.cost
-    }
-
-    prove any other in second {
-      other.project.id == score.project.id and other.project.cost == score.project.cost
-    }
-
-    depends_only_on_ids(voters, projects, others, score.project.id)
-  }
-}
-
-proof fn depends_only_on_ids(voters: [Preferences], projects: [Job], others: [Job], id: Int) {
-  require others.size == projects.size
-    and every at, project in projects { others[at].id == project.id }
-  claim total_points(voters, others, id) == total_points(voters, projects, id)
-  claim is_compared(voters, others, id) == is_compared(voters, projects, id)
-}
-
-proof fn in_the_same_order(before: [Score], after: [Score], count: Int) {
-  require is_ranked(before)
-    and is_ranked(after)
-    and 0 <= count <= before.size
-    and after.size == before.size
-  require every was in before {
-    any now in after { are_alike(was, now) }
-  }
-
-  require every now in after {
-    any was in before { are_alike(now, was) }
-  }
-
-  claim every at in 0..count { after[at].project.id == before[at].project.id }
-
-  if count > 0 { in_the_same_order(before, after, count - 1) }
 }
