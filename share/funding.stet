@@ -214,11 +214,11 @@ pub spec fn is_booked(jobs: [Job], id: Int) -> Bool {
   any job in jobs { job.id == id and job.is_booked() }
 }
 
-spec fn is_paid_for(job: Job, turns: [Turn]) -> Bool {
+pub spec fn is_paid_for(job: Job, turns: [Turn]) -> Bool {
   job.is_booked() or any turn in turns { turn.is_funded() and has_job(turn.unpaid, job.id) }
 }
 
-spec fn still_to_pay(jobs: [Job], project: Int, earlier: [Turn]) -> [Job] {
+pub spec fn still_to_pay(jobs: [Job], project: Int, earlier: [Turn]) -> [Job] {
   opaque
 
   jobs.filter(job => is_required(jobs, job.id, project) and not is_paid_for(job, earlier))
@@ -467,51 +467,4 @@ proof fn keep_the_same(jobs: [Job], others: [Job], f: fn(Job) -> Bool, g: fn(Job
   if jobs.size > 0 {
     keep_the_same(jobs[..jobs.size - 1], others[..jobs.size - 1], f, g)
   }
-}
-
-// ## Adding a job
-
-// A new job, and whatever is wished for further down, changes none of the first `count` turns.
-pub proof fn keeps_the_first_turns(
-  jobs: JobList,
-  more: JobList,
-  added: Job,
-  wishes: List<Int>,
-  new_wishes: List<Int>,
-  budget: Money,
-  percent: Percent,
-  count: Int,
-) {
-  require more == jobs + [added] and not added.is_booked()
-  require 0 <= count <= wishes.size and count <= new_wishes.size
-  require every at in 0..count { new_wishes[at] == wishes[at] and has_job(jobs, wishes[at]) }
-  require every job in jobs { with_prerequisites(jobs, job.id) returns _ }
-  require fund(jobs, wishes, budget, percent) returns _
-    and fund(more, new_wishes, budget, percent) returns _
-
-  spec before = fund(jobs, wishes, budget, percent).turns
-  spec after = fund(more, new_wishes, budget, percent).turns
-  claim after[..count] == before[..count]
-
-  if count > 0 {
-    keeps_the_first_turns(jobs, more, added, wishes, new_wishes, budget, percent, count - 1)
-    needs_the_same(jobs, more, added, wishes[count - 1], before[..count - 1])
-  }
-}
-
-proof fn needs_the_same(jobs: JobList, more: JobList, added: Job, project: Int, earlier: [Turn]) {
-  require more == jobs + [added] and has_job(jobs, project)
-  require with_prerequisites(jobs, project) returns _
-  claim still_to_pay(more, project, earlier) == still_to_pay(jobs, project, earlier)
-
-  // What was enough to build the project still is, and it doesn't have the new job.
-  spec needed = with_prerequisites(jobs, project)
-  prove not needed.has(added.id)
-  prove is_enough_for(more, needed, project)
-
-  filter_same(
-    jobs,
-    job => is_required(more, job.id, project) and not is_paid_for(job, earlier),
-    job => is_required(jobs, job.id, project) and not is_paid_for(job, earlier),
-  )
 }

@@ -17,6 +17,7 @@ import ./houses
 import ./people
 import ./privacy
 import ./proofs/booking
+import ./proofs/new_project
 import ./routes
 import ./state { database }
 

@@ -2,7 +2,7 @@
 import server/backend { User }
 import ../share/contingency { Percent }
 import ../share/funding { Plan, booked_cost }
-import ../share/job_list { Job, JobList, has_job, unbooked, with_prerequisites }
+import ../share/job_list { JobList, unbooked }
 import ../share/money { Currency, Money }
 import ./access
 import ./changes { Change, are_the_changes, changes_since, is_outdated }
@@ -243,103 +243,4 @@ fn widest_disputes(ranking: [Score]) -> List<Dispute> {
   disputes.sort_by(dispute => -dispute.gap)
   disputes.truncate(disputes_shown)
   disputes
-}
-
-// Adding a project never pushes a compared one out of the plan, whatever it costs or needs.
-pub proof fn a_new_project_pushes_nothing_out(
-  voters: List<Preferences>,
-  jobs: JobList,
-  more_jobs: JobList,
-  projects: List<Job>,
-  more_projects: List<Job>,
-  added: Job,
-  budget: Money,
-  percent: Percent,
-  place: Int,
-) {
-  require more_jobs == jobs + [added] and more_projects == projects + [added]
-  require not added.is_booked()
-  require more_projects.all_distinct(project => project.id)
-  require every project in projects { jobs.has(project) }
-  require tally.is_unasked(voters, more_projects, added.id)
-  require every job in jobs { with_prerequisites(jobs, job.id) returns _ }
-  require tally.rank(voters, projects) returns _ and tally.rank(voters, more_projects) returns _
-
-  spec ranking = tally.rank(voters, projects)
-
-  require 0 <= place < ranking.size and ranking[place].is_compared
-
-  spec new_ranking = tally.rank(voters, more_projects)
-  spec wishes = tally.wishes_in(ranking)
-  spec new_wishes = tally.wishes_in(new_ranking)
-
-  require funding.fund(jobs, wishes, budget, percent) returns _
-  require funding.fund(more_jobs, new_wishes, budget, percent) returns _
-
-  spec before = funding.fund(jobs, wishes, budget, percent)
-  spec after = funding.fund(more_jobs, new_wishes, budget, percent)
-  spec chosen = ranking[place].project
-  claim has_job(after.work, chosen.id) == has_job(before.work, chosen.id)
-
-  tally.keeps_its_place(voters, projects, more_projects, added, place)
-  prove every at, score in ranking {
-    ranking.map(it => it.project)[at] == score.project and projects.has(score.project)
-  }
-
-  prove jobs.has(chosen) and more_jobs.has(chosen)
-  if chosen.is_booked() {
-    prove before.work.has(chosen) and after.work.has(chosen)
-  } else {
-    spec turn = tally.wishes_in(ranking[..place]).size
-    begin_with_the_same_wishes(ranking, new_ranking, place)
-    wishes_for_listed_jobs(jobs, ranking)
-    funding.keeps_the_first_turns(
-      jobs,
-      more_jobs,
-      added,
-      wishes,
-      new_wishes,
-      budget,
-      percent,
-      turn + 1,
-    )
-    prove has_job(jobs, wishes[turn]) and has_job(more_jobs, wishes[turn])
-    prove after.turns[turn] == before.turns[turn]
-  }
-}
-
-proof fn wishes_for_listed_jobs(jobs: [Job], ranking: [Score]) {
-  require every score in ranking { jobs.has(score.project) }
-  claim every wish in tally.wishes_in(ranking) { has_job(jobs, wish) }
-}
-
-proof fn begin_with_the_same_wishes(first: [Score], second: [Score], place: Int) {
-  require 0 <= place < first.size and place < second.size and not first[place].project.is_booked()
-  require every at in 0..=place { second[at].project == first[at].project }
-
-  spec turn = tally.wishes_in(first[..place]).size
-  claim turn < tally.wishes_in(first).size and turn < tally.wishes_in(second).size
-  claim tally.wishes_in(first)[turn] == first[place].project.id
-  claim every at in 0..=turn { tally.wishes_in(second)[at] == tally.wishes_in(first)[at] }
-
-  have_the_same_wishes(first[..place], second[..place])
-  splits_the_wishes(second, place)
-}
-
-proof fn have_the_same_wishes(first: [Score], second: [Score]) {
-  require second.size == first.size
-    and every at, score in first { second[at].project == score.project }
-  claim tally.wishes_in(second) == tally.wishes_in(first)
-
-  if first.size > 0 {
-    have_the_same_wishes(first[..first.size - 1], second[..first.size - 1])
-  }
-}
-
-proof fn splits_the_wishes(ranking: [Score], place: Int) {
-  require 0 <= place < ranking.size and not ranking[place].project.is_booked()
-  claim tally.wishes_in(ranking)
-    == tally.wishes_in(ranking[..place])
-      + [ranking[place].project.id]
-      + tally.wishes_in(ranking[place + 1..])
 }

@@ -21,11 +21,11 @@ pub spec fn is_place(place: Place, known: Preferences, projects: [Job], id: Int)
     and projects.size - place.worst == count_below(known, projects, id)
 }
 
-spec fn count_above(known: Preferences, projects: [Job], id: Int) -> Int {
+internal spec fn count_above(known: Preferences, projects: [Job], id: Int) -> Int {
   projects.count(other => known.prefers(other.id, id))
 }
 
-spec fn count_below(known: Preferences, projects: [Job], id: Int) -> Int {
+internal spec fn count_below(known: Preferences, projects: [Job], id: Int) -> Int {
   projects.count(other => known.prefers(id, other.id))
 }
 
@@ -183,7 +183,7 @@ proof fn filters_either_way(ranking: [Score]) {
   if ranking.size > 0 { filters_either_way(ranking[..ranking.size - 1]) }
 }
 
-spec fn goes_before(first: Score, second: Score) -> Bool {
+internal spec fn goes_before(first: Score, second: Score) -> Bool {
   match (first.is_compared, second.is_compared) {
     (true, true) => first.points > second.points
       or (first.points == second.points and wins_a_tie(first.project, second.project))
@@ -284,78 +284,6 @@ proof fn shares_add_up(known: Preferences, projects: [Job], id: Int) {
   if projects.size > 0 { shares_add_up(known, projects[..projects.size - 1], id) }
 }
 
-// Whether no voter has put the project `id` above or below any of these.
-pub spec fn is_unasked(voters: [Preferences], projects: [Job], id: Int) -> Bool {
-  every known in voters {
-    every other in projects {
-      not known.prefers(id, other.id) and not known.prefers(other.id, id)
-    }
-  }
-}
-
-// A new project leaves each compared project in the place that it had.
-pub proof fn keeps_its_place(
-  voters: List<Preferences>,
-  projects: List<Job>,
-  more: List<Job>,
-  added: Job,
-  place: Int,
-) {
-  require more == projects + [added] and more.all_distinct(project => project.id)
-  require is_unasked(voters, more, added.id)
-  require rank(voters, projects) returns _ and rank(voters, more) returns _
-
-  spec before = rank(voters, projects)
-  spec after = rank(voters, more)
-
-  require 0 <= place < before.size and before[place].is_compared
-
-  claim every at in 0..=place { after[at].project == before[at].project }
-
-  if place > 0 {
-    prove goes_before(before[place - 1], before[place])
-    keeps_its_place(voters, projects, more, added, place - 1)
-  }
-
-  prove projects.all_distinct(project => project.id)
-  ranks_each_once(voters, projects)
-  ranks_each_once(voters, more)
-  prove before.map(score => score.project)[place] == before[place].project
-  prove projects.has(before[place].project) and more.has(before[place].project)
-  gains_a_point_from_each(voters, projects, more, added, before[place].project)
-  prove any now in after { has_gained(before[place], now, voters.size) }
-
-  if after[place].is_compared {
-    prove after.map(score => score.project)[place] == after[place].project
-    prove more.has(after[place].project)
-    prove not is_compared(voters, more, added.id)
-    prove projects.has(after[place].project)
-    gains_a_point_from_each(voters, projects, more, added, after[place].project)
-    prove any was in before { was.project == after[place].project }
-    prove any was in before { has_gained(was, after[place], voters.size) }
-  }
-
-  next_is_the_same(before, after, voters.size, place)
-}
-
-proof fn gains_a_point_from_each(
-  voters: [Preferences],
-  projects: List<Job>,
-  more: List<Job>,
-  added: Job,
-  project: Job,
-) {
-  require more == projects + [added] and is_unasked(voters, more, added.id) and more.has(project)
-  claim total_points(voters, more, project.id)
-    == total_points(voters, projects, project.id) + voters.size
-  claim is_compared(voters, more, project.id) == is_compared(voters, projects, project.id)
-
-  prove every known in voters {
-    count_above(known, more, project.id) == count_above(known, projects, project.id)
-      and count_below(known, more, project.id) == count_below(known, projects, project.id)
-  }
-}
-
 internal proof fn ranks_each_once(voters: List<Preferences>, projects: List<Job>) {
   require projects.all_distinct(project => project.id)
   claim is_ranked(rank(voters, projects))
@@ -369,19 +297,4 @@ internal spec fn is_ranked(scores: [Score]) -> Bool {
       goes_before(scores[above], score) and scores[above].project.id != score.project.id
     }
   }
-}
-
-spec fn has_gained(was: Score, now: Score, gain: Int) -> Bool {
-  now.project == was.project
-    and now.is_compared == was.is_compared
-    and now.points == was.points + gain
-}
-
-proof fn next_is_the_same(before: [Score], after: [Score], gain: Int, place: Int) {
-  require is_ranked(before) and is_ranked(after)
-  require 0 <= place < before.size < after.size and before[place].is_compared
-  require every at in 0..place { after[at].project == before[at].project }
-  require any now in after { has_gained(before[place], now, gain) }
-  require not after[place].is_compared or any was in before { has_gained(was, after[place], gain) }
-  claim after[place].project == before[place].project
 }
