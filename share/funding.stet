@@ -366,105 +366,3 @@ proof fn takes_a_turn(
     }
   }
 }
-
-// ## Giving an actual cost
-
-// An overrun that the contingency covers changes neither which jobs are in the plan nor the money
-// left. The jobs may have an overrun already, but not a saving, which the new one would use first.
-pub proof fn a_covered_overrun_keeps_the_plan(
-  jobs: JobList,
-  billed: JobList,
-  wishes: List<Int>,
-  budget: Money,
-  percent: Percent,
-) {
-  require fund(jobs, wishes, budget, percent) returns _
-    and fund(billed, wishes, budget, percent) returns _
-
-  spec before = fund(jobs, wishes, budget, percent)
-  spec after = fund(billed, wishes, budget, percent)
-  spec extra = billed.sum(job => job.charge()) - jobs.sum(job => job.charge())
-
-  require has_other_bills(jobs, billed) and jobs.sum(job => job.charge() - job.cost) >= 0
-  require 0 <= extra <= before.set_aside
-
-  claim every job in jobs { has_job(after.work, job.id) == has_job(before.work, job.id) }
-  claim after.left == before.left and after.set_aside == before.set_aside - extra
-
-  // The booked work gains what the contingency loses, so the first turn has the same money.
-  bills_add_up(jobs, billed)
-  take_the_same_turns(jobs, billed, wishes, budget, percent, wishes.size)
-  prove after.turns == before.turns
-  prove every at, job in jobs { after.work.has(billed[at]) == before.work.has(job) }
-}
-
-// Whether these are the same jobs, with the same ones booked, whatever their actual costs.
-spec fn has_other_bills(jobs: [Job], billed: [Job]) -> Bool {
-  billed.size == jobs.size and every at, job in jobs {
-    billed[at] == Job { ..job, booking: billed[at].booking }
-      and billed[at].is_booked() == job.is_booked()
-  }
-}
-
-proof fn bills_add_up(jobs: [Job], billed: [Job]) {
-  require has_other_bills(jobs, billed)
-
-  spec extra = billed.sum(job => job.charge()) - jobs.sum(job => job.charge())
-  claim billed.filter(job => job.booking is not none).sum(job => job.charge())
-    == jobs.filter(job => job.booking is not none).sum(job => job.charge()) + extra
-  claim billed.sum(job => job.charge() - job.cost)
-    == jobs.sum(job => job.charge() - job.cost) + extra
-
-  if jobs.size > 0 { bills_add_up(jobs[..jobs.size - 1], billed[..jobs.size - 1]) }
-}
-
-proof fn take_the_same_turns(
-  jobs: JobList,
-  billed: JobList,
-  wishes: List<Int>,
-  budget: Money,
-  percent: Percent,
-  count: Int,
-) {
-  require has_other_bills(jobs, billed) and 0 <= count <= wishes.size
-  require fund(jobs, wishes, budget, percent) returns _
-    and fund(billed, wishes, budget, percent) returns _
-
-  spec before = fund(jobs, wishes, budget, percent)
-  spec after = fund(billed, wishes, budget, percent)
-
-  require after.set_aside + billed.filter(job => job.booking is not none).sum(job => job.charge())
-    == before.set_aside + jobs.filter(job => job.booking is not none).sum(job => job.charge())
-
-  claim after.turns[..count] == before.turns[..count]
-
-  if count > 0 {
-    take_the_same_turns(jobs, billed, wishes, budget, percent, count - 1)
-    owes_the_same(jobs, billed, wishes[count - 1], before.turns[..count - 1])
-  }
-}
-
-proof fn owes_the_same(jobs: [Job], billed: [Job], project: Int, earlier: [Turn]) {
-  require has_other_bills(jobs, billed)
-  claim still_to_pay(billed, project, earlier) == still_to_pay(jobs, project, earlier)
-
-  keep_the_same(
-    jobs,
-    billed,
-    job => is_required(jobs, job.id, project) and not is_paid_for(job, earlier),
-    job => is_required(billed, job.id, project) and not is_paid_for(job, earlier),
-  )
-}
-
-proof fn keep_the_same(jobs: [Job], others: [Job], f: fn(Job) -> Bool, g: fn(Job) -> Bool) {
-  require others.size == jobs.size
-  require every at, job in jobs {
-    g(others[at]) == f(job) and (not f(job) or others[at] == job)
-  }
-
-  claim others.filter(g) == jobs.filter(f)
-
-  if jobs.size > 0 {
-    keep_the_same(jobs[..jobs.size - 1], others[..jobs.size - 1], f, g)
-  }
-}

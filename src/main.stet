@@ -18,6 +18,7 @@ import ./people
 import ./privacy
 import ./proofs/booking
 import ./proofs/new_project
+import ./proofs/overrun
 import ./routes
 import ./state { database }
 
