@@ -17,6 +17,7 @@ import ./houses
 import ./people
 import ./privacy
 import ./proofs/booking
+import ./proofs/fair_points
 import ./proofs/new_project
 import ./proofs/overrun
 import ./routes

@@ -2,6 +2,8 @@
 import ../share/job_list { Job, unbooked }
 import ./preferences { Preferences }
 
+part proofs/tally
+
 // The highest and lowest place that a project can still have in someone's ranking, counting from 1.
 // They're the same once the person has settled it against every other.
 pub data Place { best: Int, worst: Int }
@@ -13,20 +15,6 @@ pub fn place_of(known: Preferences, projects: [Job], id: Int) -> Place {
     best: 1 + projects.count(other => known.prefers(other.id, id)),
     worst: projects.size - projects.count(other => known.prefers(id, other.id)),
   }
-}
-
-// A project comes after all that the person likes more, and before all that they like less.
-pub spec fn is_place(place: Place, known: Preferences, projects: [Job], id: Int) -> Bool {
-  place.best - 1 == count_above(known, projects, id)
-    and projects.size - place.worst == count_below(known, projects, id)
-}
-
-internal spec fn count_above(known: Preferences, projects: [Job], id: Int) -> Int {
-  projects.count(other => known.prefers(other.id, id))
-}
-
-internal spec fn count_below(known: Preferences, projects: [Job], id: Int) -> Int {
-  projects.count(other => known.prefers(id, other.id))
 }
 
 // How many of the pairs of projects someone has settled, whether directly or not.
@@ -41,13 +29,6 @@ pub fn progress(known: Preferences, projects: [Job]) -> Progress {
   }
 }
 
-// Answers that only concern jobs which have left the list don't count as a start.
-pub spec fn has_answered(known: Preferences, projects: [Job]) -> Bool {
-  any upper in projects {
-    any lower in projects { known.prefers(upper.id, lower.id) }
-  }
-}
-
 // This comes to two points for each project that it's above, and one for each that's unsettled.
 pub fn points_from(known: Preferences, projects: [Job], id: Int) -> Int {
   claim if known.is_consistent() and projects.count(other => other.id == id) == 1 {
@@ -57,11 +38,6 @@ pub fn points_from(known: Preferences, projects: [Job], id: Int) -> Int {
   proof shares_add_up(known, projects, id)
   place = place_of(known, projects, id)
   (projects.size - place.best) + (projects.size - place.worst)
-}
-
-// A pair of projects is worth two points, which are split while it's unsettled.
-spec fn share_of_pair(known: Preferences, id: Int, other: Int) -> Int {
-  if known.prefers(id, other) { 2 } else if known.has_settled(id, other) { 0 } else { 1 }
 }
 
 internal fn total_points(voters: [Preferences], projects: [Job], id: Int) -> Int {
@@ -87,6 +63,23 @@ pub fn is_compared(voters: [Preferences], projects: [Job], id: Int) -> Bool {
 
 // `places` has one for each voter, in their order.
 pub data Score { project: Job, is_compared: Bool, points: Int, places: List<Place> }
+
+// How many places apart the keenest and the least keen relative are sure to be. So someone who has
+// yet to place a project doesn't disagree with anyone about it.
+pub fn Score.gap(self) -> Int {
+  claim result >= 0
+  claim every keen in @places {
+    every cool in @places { cool.best - keen.worst <= result }
+  }
+
+  claim result == 0 or any keen in @places {
+    any cool in @places { cool.best - keen.worst == result }
+  }
+
+  keenest = @places.map(place => place.worst).min() else return 0
+  least_keen = @places.map(place => place.best).max() else return 0
+  max(0, least_keen - keenest)
+}
 
 // The family's ranking. Compared projects come first, by points, and then the rest, whose points
 // are nobody's choice. A tie goes to the cheaper project, and then to the one entered first.
@@ -152,35 +145,32 @@ pub fn rank_unbooked(voters: [Preferences], projects: [Job]) -> List<Score> {
   shown
 }
 
-// The ids of a ranking's unbooked projects, which are those that get a turn.
-pub spec fn wishes_in(ranking: [Score]) -> [Int] {
-  ranking.filter(score => not score.project.is_booked()).map(score => score.project.id)
+// ## What the claims mean
+
+// A project comes after all that the person likes more, and before all that they like less.
+pub spec fn is_place(place: Place, known: Preferences, projects: [Job], id: Int) -> Bool {
+  place.best - 1 == count_above(known, projects, id)
+    and projects.size - place.worst == count_below(known, projects, id)
 }
 
-proof fn leaves_out_the_booked(ranking: [Score], shown: [Score], projects: [Job]) {
-  spec kept = ranking.filter(score => not score.project.is_booked())
-
-  require is_permutation(ranking.map(score => score.project), projects)
-  require shown.size == kept.size
-    and every at, score in shown { identical(score.project, kept[at].project) }
-
-  claim is_permutation(
-    shown.map(score => score.project),
-    projects.filter(job => job.booking is none),
-  )
-  claim shown.map(score => score.project.id) == wishes_in(ranking)
-
-  prove identical(shown.map(score => score.project), kept.map(score => score.project))
-  filters_either_way(ranking)
+internal spec fn count_above(known: Preferences, projects: [Job], id: Int) -> Int {
+  projects.count(other => known.prefers(other.id, id))
 }
 
-proof fn filters_either_way(ranking: [Score]) {
-  claim identical(
-    ranking.filter(score => not score.project.is_booked()).map(score => score.project),
-    ranking.map(score => score.project).filter(job => job.booking is none),
-  )
+internal spec fn count_below(known: Preferences, projects: [Job], id: Int) -> Int {
+  projects.count(other => known.prefers(id, other.id))
+}
 
-  if ranking.size > 0 { filters_either_way(ranking[..ranking.size - 1]) }
+// Answers that only concern jobs which have left the list don't count as a start.
+pub spec fn has_answered(known: Preferences, projects: [Job]) -> Bool {
+  any upper in projects {
+    any lower in projects { known.prefers(upper.id, lower.id) }
+  }
+}
+
+// A pair of projects is worth two points, which are split while it's unsettled.
+spec fn share_of_pair(known: Preferences, id: Int, other: Int) -> Int {
+  if known.prefers(id, other) { 2 } else if known.has_settled(id, other) { 0 } else { 1 }
 }
 
 internal spec fn goes_before(first: Score, second: Score) -> Bool {
@@ -197,104 +187,7 @@ spec fn wins_a_tie(first: Job, second: Job) -> Bool {
   first.cost < second.cost or (first.cost == second.cost and first.id <= second.id)
 }
 
-// How many places apart the keenest and the least keen relative are sure to be. So someone who has
-// yet to place a project doesn't disagree with anyone about it.
-pub fn Score.gap(self) -> Int {
-  claim result >= 0
-  claim every keen in @places {
-    every cool in @places { cool.best - keen.worst <= result }
-  }
-
-  claim result == 0 or any keen in @places {
-    any cool in @places { cool.best - keen.worst == result }
-  }
-
-  keenest = @places.map(place => place.worst).min() else return 0
-  least_keen = @places.map(place => place.best).max() else return 0
-  max(0, least_keen - keenest)
-}
-
-// Of two projects, one that the whole family prefers always gets more points.
-pub proof fn unanimous_choice_wins(
-  voters: List<Preferences>,
-  projects: List<Job>,
-  better: Job,
-  worse: Job,
-) {
-  require not voters.is_empty() and projects.has(better) and projects.has(worse)
-  require every known in voters { known.is_consistent() and known.prefers(better.id, worse.id) }
-  claim total_points(voters, projects, better.id) > total_points(voters, projects, worse.id)
-
-  prove every known in voters {
-    points_from(known, projects, better.id) > points_from(known, projects, worse.id)
-  } by {
-    preferred_gets_more(known, projects, better, worse)
-  }
-}
-
-proof fn preferred_gets_more(known: Preferences, projects: List<Job>, better: Job, worse: Job) {
-  require projects.has(worse) and known.is_consistent() and known.prefers(better.id, worse.id)
-  claim points_from(known, projects, better.id) > points_from(known, projects, worse.id)
-
-  preferred_is_higher(known, projects, better, worse)
-}
-
-proof fn preferred_is_higher(known: Preferences, projects: [Job], better: Job, worse: Job) {
-  require projects.has(worse) and known.prefers(better.id, worse.id)
-  require not known.prefers(worse.id, worse.id)
-  claim count_above(known, projects, better.id) <= count_above(known, projects, worse.id)
-  claim count_below(known, projects, better.id) > count_below(known, projects, worse.id)
-}
-
-// However much or little a relative has answered, they hand out two points for each pair.
-pub proof fn everyone_hands_out_the_same(known: Preferences, projects: List<Job>) {
-  claim projects.sum(project => points_from(known, projects, project.id))
-    == projects.size * (projects.size - 1)
-
-  // Each settled pair has one project above and one below.
-  sum_by_rows_or_columns(
-    projects,
-    projects,
-    (upper, lower) => Int(known.prefers(upper.id, lower.id)),
-    upper => count_below(known, projects, upper.id),
-    lower => count_above(known, projects, lower.id),
-  )
-
-  points_add_up(known, projects, projects)
-}
-
-proof fn points_add_up(known: Preferences, projects: List<Job>, given: [Job]) {
-  claim given.sum(project => points_from(known, projects, project.id))
-    == given.size * (projects.size - 1)
-      + given.sum(project => count_below(known, projects, project.id))
-      - given.sum(project => count_above(known, projects, project.id))
-
-  if given.size > 0 { points_add_up(known, projects, given[..given.size - 1]) }
-}
-
-proof fn shares_add_up(known: Preferences, projects: [Job], id: Int) {
-  claim if known.is_consistent() {
-    projects.sum(other => share_of_pair(known, id, other.id))
-      == projects.size
-        - projects.count(other => other.id == id)
-        + count_below(known, projects, id)
-        - count_above(known, projects, id)
-  }
-
-  if projects.size > 0 { shares_add_up(known, projects[..projects.size - 1], id) }
-}
-
-internal proof fn ranks_each_once(voters: List<Preferences>, projects: List<Job>) {
-  require projects.all_distinct(project => project.id)
-  claim is_ranked(rank(voters, projects))
-
-  prove rank(voters, projects).map(score => score.project).all_distinct(project => project.id)
-}
-
-internal spec fn is_ranked(scores: [Score]) -> Bool {
-  every at, score in scores {
-    every above in 0..at {
-      goes_before(scores[above], score) and scores[above].project.id != score.project.id
-    }
-  }
+// The ids of a ranking's unbooked projects, which are those that get a turn.
+pub spec fn wishes_in(ranking: [Score]) -> [Int] {
+  ranking.filter(score => not score.project.is_booked()).map(score => score.project.id)
 }
