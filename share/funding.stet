@@ -6,6 +6,8 @@ import ./job_list {
 }
 import ./money { Money }
 
+part proofs/funding
+
 // What happened when a project's turn came.
 pub data Turn {
   key project: Int,
@@ -43,7 +45,7 @@ pub fn total_cost(jobs: [Job]) -> Int { jobs.sum(job => job.charge()) }
 
 pub fn booked_cost(jobs: [Job]) -> Int {
   // `fund` and the refusals share this with their claims, so it has its own.
-  claim result == jobs.filter(job => job.booking is not none).sum(job => job.charge())
+  claim result == cost_of_booked(jobs)
 
   total_cost(jobs.filter(job => job.is_booked()))
 }
@@ -55,8 +57,7 @@ fn booked_ids(jobs: JobList) -> Set<Int> {
   claim every job in jobs { result.has(job.id) == job.is_booked() }
   claim every id in result { is_booked(jobs, id) }
   claim is_complete(jobs, result)
-  claim cost_of(jobs, result)
-    == jobs.filter(job => job.booking is not none).sum(job => job.charge())
+  claim cost_of(jobs, result) == cost_of_booked(jobs)
 
   var ids = Set<Int>()
   for at, job in jobs {
@@ -84,16 +85,15 @@ pub fn fund(jobs: JobList, wishes: [Int], budget: Money, percent: Percent) -> Pl
   claim result.set_aside >= 0 and result.left >= 0
 
   // The contingency is set aside, less any overrun, or as much of that as the booked work leaves.
-  spec booked_work = jobs.filter(job => job.booking is not none).sum(job => job.charge())
   spec excess = max(0, jobs.sum(job => job.charge() - job.cost))
   claim result.set_aside
-    == min(max(0, full_contingency(budget, percent) - excess), budget - booked_work)
+    == min(max(0, full_contingency(budget, percent) - excess), budget - cost_of_booked(jobs))
   claim if percent == 0 { result.set_aside == 0 }
 
   // The family's wishes never eat into the contingency, and no money is called left while it's
   // short by more than the overrun.
   claim if 100 * (result.set_aside + excess) < budget * percent {
-    result.work.sum(job => job.charge()) == booked_work and result.left == 0
+    result.work.sum(job => job.charge()) == cost_of_booked(jobs) and result.left == 0
   }
 
   // No job is in the plan without what it needs.
@@ -111,7 +111,8 @@ pub fn fund(jobs: JobList, wishes: [Int], budget: Money, percent: Percent) -> Pl
     every k in 0..i { result.work[k].id != job.id }
   }
 
-  claim booked_work + result.turns.sum(turn => turn.spent()) == result.work.sum(job => job.charge())
+  claim cost_of_booked(jobs) + result.turns.sum(turn => turn.spent())
+    == result.work.sum(job => job.charge())
 
   // Each project has its turn in order, with all that the booked work, the contingency and those
   // above it left.
@@ -119,7 +120,10 @@ pub fn fund(jobs: JobList, wishes: [Int], budget: Money, percent: Percent) -> Pl
   claim every at, turn in result.turns {
     turn.project == wishes[at]
       and turn.available
-        == budget - result.set_aside - booked_work - result.turns[..at].sum(above => above.spent())
+        == budget
+          - result.set_aside
+          - cost_of_booked(jobs)
+          - result.turns[..at].sum(above => above.spent())
   }
 
   // A turn is charged for its project and all that that needs, less what's booked or paid for.
@@ -153,59 +157,33 @@ pub fn fund(jobs: JobList, wishes: [Int], budget: Money, percent: Percent) -> Pl
   set_aside = min(max(0, full_contingency(budget, percent) - overrun(jobs)), budget - booked)
   spendable = budget - set_aside
   var paid = booked_ids(jobs), turns = List<Turn>(), left = spendable - booked
-  proof starts_with_the_booked(jobs, wishes, spendable, paid)
+  proof starts_with_the_booked(jobs, wishes, spendable, paid, turns, left)
   for at, project in wishes {
-    invariant is_the_plan(jobs, wishes[..at], spendable, paid) and left >= 0
-    invariant cost_of(jobs, paid) + left == spendable and is_complete(jobs, paid)
-    invariant turns.size == at
-      and left == spendable - booked_cost(jobs) - turns.sum(turn => turn.spent())
-    invariant every i, turn in turns {
-      turn.project == wishes[i]
-        and turn.available == spendable - booked_cost(jobs) - turns[..i].sum(above => above.spent())
-    }
-
-    invariant every id in paid {
-      is_booked(jobs, id) or wishes.has(id) or is_needed(jobs, paid, id)
-    }
-
-    invariant every job in jobs { paid.has(job.id) == is_paid_for(job, turns) }
-    invariant every i, turn in turns { turn.unpaid == still_to_pay(jobs, turn.project, turns[..i]) }
-    invariant every turn in turns {
-      if turn.is_funded() {
-        paid.has(turn.project)
-      } else {
-        cannot_be_added(jobs, paid, turn.project, spendable)
-      }
-    }
+    invariant turns.size == at and is_fair_so_far(jobs, wishes, spendable, paid, turns, left)
 
     needed = with_prerequisites(jobs, project)
     unpaid = jobs.filter(job => needed.has(job.id) and not paid.has(job.id))
-    proof finds_what_is_unpaid(jobs, project, turns, needed, paid)
     turn = Turn { project, unpaid, available: left }
     spec paid_before = paid
     if turn.is_funded() {
       left -= turn.price()
       paid.add_all(needed)
-      proof costs_add_up(jobs, paid_before, needed, paid)
-      prove turn.price()
-        == jobs
-          .filter(job => needed.has(job.id) and not paid_before.has(job.id))
-          .sum(job => job.charge())
-      prove cost_of(jobs, paid) + left == spendable and left >= 0
-    } else {
-      proof more_jobs_cost_more(jobs, paid, needed)
-      prove turn.price()
-        == jobs.filter(job => needed.has(job.id) and not paid.has(job.id)).sum(job => job.charge())
-      prove cannot_be_added(jobs, paid, project, spendable)
     }
 
-    proof takes_a_turn(jobs, wishes, at, spendable, paid_before, needed, paid)
+    proof takes_a_turn(jobs, wishes, spendable, paid_before, turns, needed, turn, paid, left)
     turns.push(turn)
   }
 
   work = jobs.filter(job => paid.has(job.id))
   proof pays_only_with_reason(jobs, wishes, paid, work)
   Plan { turns, paid, work, set_aside, left }
+}
+
+// ## What the claims mean
+
+// What the booked work costs. `booked_cost` is the code's own way of adding that up.
+pub spec fn cost_of_booked(jobs: [Job]) -> Int {
+  jobs.filter(job => job.booking is not none).sum(job => job.charge())
 }
 
 pub spec fn is_booked(jobs: [Job], id: Int) -> Bool {
@@ -238,57 +216,6 @@ spec fn covers(jobs: [Job], more: Set<Int>, fewer: Set<Int>) -> Bool {
 pub spec fn cost_of(jobs: [Job], ids: Set<Int>) -> Int {
   jobs.filter(job => ids.has(job.id)).sum(job => job.charge())
 }
-
-proof fn more_jobs_cost_more(jobs: [Job], paid: Set<Int>, needed: Set<Int>) {
-  spec extra =
-    jobs.filter(job => needed.has(job.id) and not paid.has(job.id)).sum(job => job.charge())
-  claim every ids: Set<Int> {
-    if covers(jobs, ids, paid) and covers(jobs, ids, needed) {
-      cost_of(jobs, ids) >= cost_of(jobs, paid) + extra
-    }
-  }
-}
-
-proof fn costs_add_up(jobs: [Job], paid: Set<Int>, needed: Set<Int>, both: Set<Int>) {
-  require every id: Int { both.has(id) == (paid.has(id) or needed.has(id)) }
-  claim cost_of(jobs, both)
-    == cost_of(jobs, paid)
-      + jobs.filter(job => needed.has(job.id) and not paid.has(job.id)).sum(job => job.charge())
-
-  if jobs.size > 0 { costs_add_up(jobs[..jobs.size - 1], paid, needed, both) }
-}
-
-proof fn pays_only_with_reason(jobs: JobList, wishes: [Int], paid: Set<Int>, work: [Job]) {
-  require every id in paid {
-    is_booked(jobs, id) or wishes.has(id) or is_needed(jobs, paid, id)
-  }
-
-  require work == jobs.filter(job => paid.has(job.id))
-  claim every job in work {
-    job.is_booked() or wishes.has(job.id) or any other in work { other.needs.has(job.id) }
-  }
-}
-
-proof fn finds_what_is_unpaid(
-  jobs: [Job],
-  project: Int,
-  earlier: [Turn],
-  needed: Set<Int>,
-  paid: Set<Int>,
-) {
-  require every job in jobs { needed.has(job.id) == is_required(jobs, job.id, project) }
-  require every job in jobs { paid.has(job.id) == is_paid_for(job, earlier) }
-  claim jobs.filter(job => needed.has(job.id) and not paid.has(job.id))
-    == still_to_pay(jobs, project, earlier)
-
-  filter_same(
-    jobs,
-    job => needed.has(job.id) and not paid.has(job.id),
-    job => is_required(jobs, job.id, project) and not is_paid_for(job, earlier),
-  )
-}
-
-// ## What decides a plan
 
 // Whether the jobs in `paid` are the booked ones and what the wishes in it need, fit the budget,
 // and leave out only the wishes that won't fit beside those above them.
@@ -325,44 +252,5 @@ pub spec fn is_crowded_out(
 ) -> Bool {
   every ids: Set<Int> {
     if builds(jobs, ids, above, paid) and ids.has(wish) { cost_of(jobs, ids) > budget }
-  }
-}
-
-proof fn starts_with_the_booked(jobs: [Job], wishes: [Int], budget: Int, paid: Set<Int>) {
-  require every job in jobs { paid.has(job.id) == job.is_booked() }
-  require is_complete(jobs, paid) and cost_of(jobs, paid) <= budget
-  claim is_the_plan(jobs, wishes[..0], budget, paid)
-}
-
-proof fn takes_a_turn(
-  jobs: [Job],
-  wishes: [Int],
-  at: Int,
-  budget: Int,
-  paid: Set<Int>,
-  needed: Set<Int>,
-  next: Set<Int>,
-) {
-  require 0 <= at < wishes.size and is_the_plan(jobs, wishes[..at], budget, paid)
-  require is_enough_for(jobs, needed, wishes[at])
-  require every job in jobs { needed.has(job.id) == is_required(jobs, job.id, wishes[at]) }
-  require is_complete(jobs, next) and cost_of(jobs, next) <= budget
-  require (next == paid and cannot_be_added(jobs, paid, wishes[at], budget))
-    or every id: Int { next.has(id) == (paid.has(id) or needed.has(id)) }
-  claim is_the_plan(jobs, wishes[..at + 1], budget, next)
-
-  prove has_nothing_spare(jobs, wishes[..at], paid)
-  prove every ids: Set<Int> {
-    if builds(jobs, ids, wishes[..at + 1], next) { builds(jobs, ids, wishes[..at], paid) }
-  }
-
-  prove has_nothing_spare(jobs, wishes[..at + 1], next)
-  prove every i in 0..at {
-    next.has(wishes[i]) or is_crowded_out(jobs, wishes[..i], wishes[i], budget, next)
-  } by {
-    prove paid.has(wishes[i]) or is_crowded_out(jobs, wishes[..i], wishes[i], budget, paid)
-    prove every ids: Set<Int> {
-      if builds(jobs, ids, wishes[..i], next) { builds(jobs, ids, wishes[..i], paid) }
-    }
   }
 }

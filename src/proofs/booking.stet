@@ -3,7 +3,9 @@
 // 2. So the same projects take their turns, less those that are now booked.
 // 3. And for those turns, `fund` pays for the same jobs.
 import ../../share/contingency { Percent }
-import ../../share/funding { builds, cost_of, fund, is_booked, is_crowded_out, is_the_plan }
+import ../../share/funding {
+  builds, cost_of, cost_of_booked, fund, is_booked, is_crowded_out, is_the_plan,
+}
 import ../../share/job_list { Job, JobList, has_job, is_complete }
 import ../../share/money { Money }
 import ../bookings { books_more }
@@ -269,8 +271,8 @@ proof fn booked_work_stays_within_the_plan(jobs: [Job], booked: [Job], paid: Set
   require books_more(jobs, booked)
   require every job in booked { not job.is_booked() or paid.has(job.id) }
 
-  spec before = jobs.filter(job => job.booking is not none).sum(job => job.charge())
-  spec after = booked.filter(job => job.booking is not none).sum(job => job.charge())
+  spec before = cost_of_booked(jobs)
+  spec after = cost_of_booked(booked)
   claim before <= after <= cost_of(jobs, paid)
 
   if jobs.size > 0 {

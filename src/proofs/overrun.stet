@@ -1,7 +1,7 @@
 // Proves that an overrun that the contingency covers doesn't change the plan. The booked work gains
 // what the contingency loses, so every turn has the same money, and the same work to pay for.
 import ../../share/contingency { Percent }
-import ../../share/funding { Turn, fund, is_paid_for, still_to_pay }
+import ../../share/funding { Turn, cost_of_booked, fund, is_paid_for, still_to_pay }
 import ../../share/job_list { Job, JobList, has_job, is_required }
 import ../../share/money { Money }
 
@@ -46,8 +46,7 @@ proof fn bills_add_up(jobs: [Job], billed: [Job]) {
   require has_other_bills(jobs, billed)
 
   spec extra = billed.sum(job => job.charge()) - jobs.sum(job => job.charge())
-  claim billed.filter(job => job.booking is not none).sum(job => job.charge())
-    == jobs.filter(job => job.booking is not none).sum(job => job.charge()) + extra
+  claim cost_of_booked(billed) == cost_of_booked(jobs) + extra
   claim billed.sum(job => job.charge() - job.cost)
     == jobs.sum(job => job.charge() - job.cost) + extra
 
@@ -69,8 +68,7 @@ proof fn bills_change_no_turn(
   spec before = fund(jobs, wishes, budget, percent)
   spec after = fund(billed, wishes, budget, percent)
 
-  require after.set_aside + billed.filter(job => job.booking is not none).sum(job => job.charge())
-    == before.set_aside + jobs.filter(job => job.booking is not none).sum(job => job.charge())
+  require after.set_aside + cost_of_booked(billed) == before.set_aside + cost_of_booked(jobs)
 
   claim after.turns[..count] == before.turns[..count]
 
