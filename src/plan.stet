@@ -1,14 +1,16 @@
 // The plan that a family's answers add up to.
 import server/backend { User }
 import ../share/contingency { Percent }
-import ../share/funding { Plan, booked_cost }
-import ../share/job_list { JobList, unbooked }
+import ../share/funding { Plan }
+import ../share/job_list { Job, JobList, unbooked }
 import ../share/money { Currency, Money }
 import ./access
 import ./changes { Change, are_the_changes, changes_since, is_outdated }
 import ./preferences { Preferences }
 import ./state { House, State }
 import ./tally { Progress, Score }
+
+part proofs/plan
 
 pub data Relative {
   key id: Text,
@@ -68,43 +70,11 @@ export query show(user: User, db: State, house_id: Text) -> Report {
 }
 
 pub fn report_for(db: State, viewer: access.Viewer, house: House) -> Report {
-  report_on(house, take_poll(db, viewer, house))
-}
+  claim result.is_for(house) and result.poll == take_poll(db, viewer, house)
 
-fn report_on(house: House, take poll: Poll) -> Report {
-  // Whatever the family says, it's never shown a plan that it can't pay for or can't build.
-  claim result.plan.work.sum(job => job.charge()) <= house.budget
-  claim every job in result.plan.work {
-    house.jobs.has(job)
-      and every need in job.needs { result.plan.work.any(other => other.id == need) }
-  }
-
-  // Whatever the family says, booked work is in the plan.
-  claim every job in house.jobs {
-    if job.is_booked() { result.plan.work.has(job) }
-  }
-
-  // The money left is right, and shared work is listed once and charged once.
-  claim result.plan.left
-    == house.budget - result.plan.set_aside - result.plan.work.sum(job => job.charge())
-  claim booked_cost(house.jobs) + result.plan.turns.sum(turn => turn.spent())
-    == result.plan.work.sum(job => job.charge())
-  claim every i, job in result.plan.work {
-    every k in 0..i { result.plan.work[k].id != job.id }
-  }
-
-  // The turns follow the family's ranking. The screen pairs the two lists by position.
-  claim result.plan.turns.size == result.poll.ranking.size
-  claim every at, turn in result.plan.turns { turn.project == result.poll.ranking[at].project.id }
-
-  claim result.is_for(house) and result.poll == old poll
-
-  plan = funding.fund(
-    house.jobs,
-    poll.ranking.map(score => score.project.id),
-    house.budget,
-    house.contingency,
-  )
+  poll = take_poll(db, viewer, house)
+  wishes = poll.ranking.map(score => score.project.id)
+  plan = funding.fund(house.jobs, wishes, house.budget, house.contingency)
   Report {
     poll,
     jobs: house.jobs,
@@ -113,24 +83,6 @@ fn report_on(house: House, take poll: Poll) -> Report {
     currency: house.currency,
     plan,
   }
-}
-
-// Whether this has the house's own figures, and the plan that `fund` makes of them and the ranking.
-// All that `fund` claims is then true of it.
-spec fn Report.is_for(self, house: House) -> Bool {
-  @jobs == house.jobs
-    and @budget == house.budget
-    and @contingency == house.contingency
-    and @currency == house.currency
-    and identical(
-      @plan,
-      funding.fund(
-        house.jobs,
-        @poll.ranking.map(score => score.project.id),
-        house.budget,
-        house.contingency,
-      ),
-    )
 }
 
 fn take_poll(db: State, viewer: access.Viewer, house: House) -> Poll {
@@ -169,30 +121,7 @@ fn take_poll(db: State, viewer: access.Viewer, house: House) -> Poll {
   var voters = List<Relative>(), yet_to_start = List<Relative>(), tastes = List<Preferences>()
   people = viewer.people(db)
   for at, person in people {
-    // Nobody is counted twice, and each is counted with their own answers and changes.
-    invariant voters.all_distinct(voter => voter.id)
-    invariant every voter in voters {
-      any earlier in people[..at] { earlier.id == voter.id and earlier.standing == :relative }
-    }
-
-    invariant every known in tastes { tally.has_answered(known, projects) }
-    invariant every earlier in people[..at] {
-      if earlier.standing == :relative
-          and tally.has_answered(
-            Preferences(db.saved_answers(viewer.house_id(), earlier.id)),
-            projects,
-          ) {
-        voters.any(voter => voter.id == earlier.id)
-      }
-    }
-
-    invariant tastes.size == voters.size and every i, voter in voters {
-      identical(tastes[i], Preferences(db.saved_answers(viewer.house_id(), voter.id)))
-    }
-
-    invariant every voter in voters {
-      are_the_changes(voter.changes, db.saved_answers(viewer.house_id(), voter.id), projects)
-    }
+    invariant has_counted(db, viewer.house_id(), projects, people[..at], voters, tastes)
 
     if person.standing != :relative { continue }
     answers = viewer.answers_of(db, person.id)
@@ -243,4 +172,25 @@ fn widest_disputes(ranking: [Score]) -> List<Dispute> {
   disputes.sort_by(dispute => -dispute.gap)
   disputes.truncate(disputes_shown)
   disputes
+}
+
+// ## What the claims mean
+
+// Whether this has the house's own figures, and the plan that `fund` makes of them and the ranking.
+// All that `fund` claims is then true of it. That includes a turn for each project in the ranking's
+// order, by which the screen pairs the two lists.
+spec fn Report.is_for(self, house: House) -> Bool {
+  @jobs == house.jobs
+    and @budget == house.budget
+    and @contingency == house.contingency
+    and @currency == house.currency
+    and identical(
+      @plan,
+      funding.fund(
+        house.jobs,
+        @poll.ranking.map(score => score.project.id),
+        house.budget,
+        house.contingency,
+      ),
+    )
 }
