@@ -1,6 +1,6 @@
 // Spends a budget on the booked work, sets aside the contingency, and spends the rest on the
 // family's projects, from the top down.
-import ./contingency { Percent, full_contingency }
+import ./contingency { Percent, full_set_aside }
 import ./job_list {
   Job, JobList, has_job, is_complete, is_enough_for, is_required, is_needed, with_prerequisites,
 }
@@ -37,7 +37,7 @@ pub data Plan {
   turns: List<Turn>,
   paid: Set<Int>,   // the ids of the jobs that are booked or funded
   work: List<Job>,  // those jobs, in an order that they can be built in
-  set_aside: Int,   // the contingency, less any of it that the booked work has used
+  set_aside: Int,   // the contingency's amount, less any that the booked work has used
   left: Int,
 }
 
@@ -51,7 +51,7 @@ pub fn booked_cost(jobs: [Job]) -> Int {
 }
 
 // All the actual costs less their quotes, or 0 if they come to less.
-fn overrun(jobs: [Job]) -> Int { max(0, jobs.sum(job => job.charge() - job.cost)) }
+fn overrun_of(jobs: [Job]) -> Int { max(0, jobs.sum(job => job.charge() - job.cost)) }
 
 fn booked_ids(jobs: JobList) -> Set<Int> {
   claim every job in jobs { result.has(job.id) == job.is_booked() }
@@ -85,14 +85,14 @@ pub fn fund(jobs: JobList, wishes: [Int], budget: Money, percent: Percent) -> Pl
   claim result.set_aside >= 0 and result.left >= 0
 
   // The contingency is set aside, less any overrun, or as much of that as the booked work leaves.
-  spec excess = max(0, jobs.sum(job => job.charge() - job.cost))
+  spec overrun = max(0, over_quotes(jobs))
   claim result.set_aside
-    == min(max(0, full_contingency(budget, percent) - excess), budget - cost_of_booked(jobs))
+    == min(max(0, full_set_aside(budget, percent) - overrun), budget - cost_of_booked(jobs))
   claim if percent == 0 { result.set_aside == 0 }
 
   // The family's wishes never eat into the contingency, and no money is called left while it's
   // short by more than the overrun.
-  claim if 100 * (result.set_aside + excess) < budget * percent {
+  claim if 100 * (result.set_aside + overrun) < budget * percent {
     result.work.sum(job => job.charge()) == cost_of_booked(jobs) and result.left == 0
   }
 
@@ -154,7 +154,7 @@ pub fn fund(jobs: JobList, wishes: [Int], budget: Money, percent: Percent) -> Pl
 
   booked = booked_cost(jobs)
   if booked > budget { panic("no house is saved with more booked than its budget") }
-  set_aside = min(max(0, full_contingency(budget, percent) - overrun(jobs)), budget - booked)
+  set_aside = min(max(0, full_set_aside(budget, percent) - overrun_of(jobs)), budget - booked)
   spendable = budget - set_aside
   var paid = booked_ids(jobs), turns = List<Turn>(), left = spendable - booked
   proof starts_with_the_booked(jobs, wishes, spendable, paid, turns, left)
@@ -186,6 +186,10 @@ pub spec fn cost_of_booked(jobs: [Job]) -> Int {
   jobs.filter(job => job.booking is not none).sum(job => job.charge())
 }
 
+// All the actual costs less their quotes. Unlike the overrun, this is negative if they come to
+// less.
+pub spec fn over_quotes(jobs: [Job]) -> Int { jobs.sum(job => job.charge() - job.cost) }
+
 pub spec fn is_booked(jobs: [Job], id: Int) -> Bool {
   opaque
 
@@ -202,10 +206,13 @@ pub spec fn still_to_pay(jobs: [Job], project: Int, earlier: [Turn]) -> [Job] {
   jobs.filter(job => is_required(jobs, job.id, project) and not is_paid_for(job, earlier))
 }
 
-// Whether every set of jobs that has those in `paid`, and gets `project` built, is over the budget.
-spec fn cannot_be_added(jobs: [Job], paid: Set<Int>, project: Int, budget: Int) -> Bool {
+// Whether every set of jobs that has those in `paid`, and gets `project` built, costs more than
+// `spendable`, which is the budget less what's set aside.
+spec fn cannot_be_added(jobs: [Job], paid: Set<Int>, project: Int, spendable: Int) -> Bool {
   every ids: Set<Int> {
-    if is_enough_for(jobs, ids, project) and covers(jobs, ids, paid) { cost_of(jobs, ids) > budget }
+    if is_enough_for(jobs, ids, project) and covers(jobs, ids, paid) {
+      cost_of(jobs, ids) > spendable
+    }
   }
 }
 
@@ -217,16 +224,16 @@ pub spec fn cost_of(jobs: [Job], ids: Set<Int>) -> Int {
   jobs.filter(job => ids.has(job.id)).sum(job => job.charge())
 }
 
-// Whether the jobs in `paid` are the booked ones and what the wishes in it need, fit the budget,
-// and leave out only the wishes that won't fit beside those above them.
-pub spec fn is_the_plan(jobs: [Job], wishes: [Int], budget: Int, paid: Set<Int>) -> Bool {
+// Whether the jobs in `paid` are the booked ones and what the wishes in it need, fit in
+// `spendable`, and leave out only the wishes that won't fit beside those above them.
+pub spec fn is_the_plan(jobs: [Job], wishes: [Int], spendable: Int, paid: Set<Int>) -> Bool {
   opaque
 
   builds(jobs, paid, wishes, paid)
-    and cost_of(jobs, paid) <= budget
+    and cost_of(jobs, paid) <= spendable
     and has_nothing_spare(jobs, wishes, paid)
     and every at, wish in wishes {
-      paid.has(wish) or is_crowded_out(jobs, wishes[..at], wish, budget, paid)
+      paid.has(wish) or is_crowded_out(jobs, wishes[..at], wish, spendable, paid)
     }
 }
 
@@ -247,10 +254,10 @@ pub spec fn is_crowded_out(
   jobs: [Job],
   above: [Int],
   wish: Int,
-  budget: Int,
+  spendable: Int,
   paid: Set<Int>,
 ) -> Bool {
   every ids: Set<Int> {
-    if builds(jobs, ids, above, paid) and ids.has(wish) { cost_of(jobs, ids) > budget }
+    if builds(jobs, ids, above, paid) and ids.has(wish) { cost_of(jobs, ids) > spendable }
   }
 }

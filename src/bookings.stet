@@ -13,11 +13,11 @@ import ./state { House, State }
 
 // All that the builder's decision depends on, so a booking is refused if any of it has changed.
 pub data Confirmation {
-  is_essential: Bool,      // whether the job is outside the plan
-  jobs: List<Quote>,       // the job and all that it needs, less what's booked already
-  pushed_out: List<Text>,  // the names of the projects that would leave the plan
-  from_contingency: Int = 0,
-  over_budget: Int,
+  is_essential: Bool,         // whether the job is outside the plan
+  jobs: List<Quote>,          // the job and all that it needs, less what's booked already
+  pushed_out: List<Text>,     // the names of the projects that would leave the plan
+  from_contingency: Int = 0,  // how much less money would be set aside
+  over_budget: Int,           // how much more than the budget the booked work would cost, or 0
 }
 
 pub data Quote { key job: Int, terms: Terms }

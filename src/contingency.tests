@@ -31,13 +31,13 @@ test "only the builder changes the contingency, which outlasts a restart and giv
     }
 
     expect split(farm) == ([scaffolding, roof, walls], 0, 7_000)
-    farm.hold_back(10)
+    farm.set_contingency(10)
     kill()
     start([])
     expect split(farm) == ([scaffolding, roof, walls], 3_000, 4_000)
     expect ann.send(Server.plan.show(farm.id)).poll == poll
     expect ann.send(Server.answers.mine(farm.id)) == interview
-    farm.hold_back(0)
+    farm.set_contingency(0)
     expect split(farm) == ([scaffolding, roof, walls], 0, 7_000)
   })
 }
@@ -68,7 +68,7 @@ test "the server refuses anything but a whole percentage from 0 to 50" {
 test "a form that's out of date can't undo a new contingency" {
   play(() => {
     farm = empty_farm()
-    farm.hold_back(10)
+    farm.set_contingency(10)
     renamed = Edit.of(hill_farm, Settings { ..hill_farm, name: "High Farm" })
     expect farm.bob.send(Server.houses.update(farm.id, renamed)) fails e
       and e.code == "changed_elsewhere"
@@ -78,7 +78,7 @@ test "a form that's out of date can't undo a new contingency" {
 test "an overrun uses the contingency, then the money left, and then the planned work's" {
   play(() => {
     (farm, _) = booked_farm()
-    farm.hold_back(10)
+    farm.set_contingency(10)
     _ = farm.bob.send(farm.recording(roof, Outcome { actual_cost: 18_000 }))
     expect split(farm) == ([scaffolding, roof, walls], 0, 4_000)
     _ = farm.bob.send(farm.recording(roof, Outcome { actual_cost: 19_001 }))
@@ -95,9 +95,9 @@ test "an overrun uses the contingency, then the money left, and then the planned
 test "booked work stays in the plan under a higher percentage or a lower budget" {
   play(() => {
     (farm, _) = booked_farm()
-    farm.hold_back(50)
+    farm.set_contingency(50)
     expect split(farm) == ([scaffolding, roof], 12_000, 0)
-    farm.hold_back(10, budget: 18_000)
+    farm.set_contingency(10, budget: 18_000)
     expect split(farm) == ([scaffolding, roof], 0, 0)
     expect farm.bob.send(farm.budgeting(10, budget: 17_999)) fails e
       and e.message == "That's £1 short of the booked work, which costs £18,000."
@@ -107,11 +107,11 @@ test "booked work stays in the plan under a higher percentage or a lower budget"
 test "an essential booking is refused if it would now take more from the contingency" {
   play(() => {
     (farm, _) = booked_farm()
-    farm.hold_back(10)
+    farm.set_contingency(10)
     booking = farm.booking(loft, "The joists are rotten")
     shown = farm.confirmation(loft)
     expect shown.pushed_out == ["Walls"] and shown.from_contingency == 0
-    farm.hold_back(11)
+    farm.set_contingency(11)
     expect farm.confirmation(loft) == Confirmation { ..shown, from_contingency: 300 }
     expect farm.bob.send(booking) fails e and e.code == "changed_elsewhere"
   })

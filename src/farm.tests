@@ -101,13 +101,13 @@ pub fn Farm.funded(self) -> (List<Int>, Int) {
 }
 
 // Bob's call to replace the budget and the contingency.
-pub fn Farm.budgeting(self, contingency: Percent, budget: Money = 30_000) -> ExportCall<Settings> {
+pub fn Farm.budgeting(self, percent: Percent, budget: Money = 30_000) -> ExportCall<Settings> {
   was = @bob.send(Server.houses.overview(@id)).settings
-  Server.houses.update(@id, Edit.of(was, Settings { ..was, budget, contingency }))
+  Server.houses.update(@id, Edit.of(was, Settings { ..was, budget, contingency: percent }))
 }
 
-pub fn Farm.hold_back(self, contingency: Percent, budget: Money = 30_000) {
-  _ = @bob.send(@budgeting(contingency, budget))
+pub fn Farm.set_contingency(self, percent: Percent, budget: Money = 30_000) {
+  _ = @bob.send(@budgeting(percent, budget))
 }
 
 // Bob's call to change the kitchen's first price.

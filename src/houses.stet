@@ -16,7 +16,7 @@ pub data Settings {
   name: HouseName,
   budget: Money,
   currency: Currency = :pounds,
-  contingency: Percent = 0,
+  contingency: Percent = 0,  // the percentage, and not the amount
 }
 
 pub data ListedHouse { key id: Text, name: Text, standing: Standing }

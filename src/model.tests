@@ -134,9 +134,9 @@ fn Model.take_step(edit self, farm: Farm, step: Step) {
       expect reply.status() == if @cost(@booked()) <= budget { 200 } else { 400 }
       if reply.status() == 200 { @settings = settings }
     }
-    :set_contingency(contingency) => {
+    :set_contingency(percent) => {
       (settings, before) =
-        (Settings { ..@settings, contingency }, farm.bob.send(Server.plan.show(farm.id)))
+        (Settings { ..@settings, contingency: percent }, farm.bob.send(Server.plan.show(farm.id)))
       @settings = farm.bob.send(Server.houses.update(farm.id, Edit.of(@settings, settings)))
       expect @settings == settings and farm.bob.send(Server.plan.show(farm.id)).poll == before.poll
     }
@@ -227,16 +227,16 @@ fn Model.book(edit self, farm: Farm, id: Int, has_reason: Bool) {
 
   for it in added { @jobs[it - 1].booking = Booking {} }
   if not planned.has(id) { @jobs[id - 1].booking = Booking { reason: "It's urgent" } }
-  excess = max(0, @cost(@booked()) - @settings.budget)
-  expect confirmation.over_budget == excess
-  if excess == 0 {
+  over_budget = max(0, @cost(@booked()) - @settings.budget)
+  expect confirmation.over_budget == over_budget
+  if over_budget == 0 {
     lost = @projects().filter(it => planned.has(it) and not @planned().has(it))
     expect confirmation.pushed_out.sorted() == lost.map(it => Text(@job(it).title)).sorted()
     expect confirmation.from_contingency == set_aside - @set_aside()
   }
 
   reply = farm.bob.post_call(farm.booking(id, if has_reason { "It's urgent" } else { "" }))
-  is_allowed = excess == 0 and (planned.has(id) or has_reason)
+  is_allowed = over_budget == 0 and (planned.has(id) or has_reason)
   expect reply.status() == if is_allowed { 200 } else { 400 }
   if not is_allowed { @jobs = before }
 
@@ -254,7 +254,7 @@ fn Model.picked(self, pick: Pick) -> (Int, Booking)? {
 
 // This is accepted just if the booked work still fits, and nothing is done before what it needs.
 fn Model.record(edit self, farm: Farm, id: Int, booking: Booking) {
-  (before, sent, excess, held) = (copy @jobs, farm.funded(), @over_quotes(), @set_aside())
+  (before, sent, over_quotes, set_aside) = (copy @jobs, farm.funded(), @over_quotes(), @set_aside())
   @jobs[id - 1].booking = booking
   done = @booked().filter(it => @jobs[it - 1].booking?.is_done == true)
   is_allowed = @cost(@booked()) <= @settings.budget
@@ -266,7 +266,7 @@ fn Model.record(edit self, farm: Farm, id: Int, booking: Booking) {
 
   // Whatever the funding's rules are, an overrun that the contingency covers mustn't change the
   // plan.
-  if 0 <= excess <= @over_quotes() <= excess + held { expect farm.funded() == sent }
+  if 0 <= over_quotes <= @over_quotes() <= over_quotes + set_aside { expect farm.funded() == sent }
 }
 
 fn Model.keep(edit self, farm: Farm, who: Cousin, id: Int, is_out_of_date: Bool) {

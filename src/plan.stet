@@ -34,7 +34,7 @@ pub data Report {
   poll: Poll,
   jobs: JobList,
   budget: Money,
-  contingency: Percent,
+  contingency: Percent,  // the percentage, whose amount is `plan.set_aside`
   currency: Currency,
   plan: Plan,
 }
@@ -141,8 +141,13 @@ fn take_poll(db: State, viewer: access.Viewer, house: House) -> Poll {
     }
   }
 
-  is_waiting = voters.is_empty() and open.size > 1
-  ranking: List<Score> = if is_waiting { [] } else { tally.rank_unbooked(tastes, projects) }
+  needs_a_first_answer = voters.is_empty() and open.size > 1
+  ranking: List<Score> = if needs_a_first_answer {
+    []
+  } else {
+    tally.rank_unbooked(tastes, projects)
+  }
+
   Poll { voters, yet_to_start, ranking, disputes: widest_disputes(ranking) }
 }
 

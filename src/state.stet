@@ -26,7 +26,7 @@ pub data House {
   currency: Currency,
   jobs: JobList = [],
   removed_jobs: List<Job> = [],
-  contingency: Percent = 0,
+  contingency: Percent = 0,  // the percentage, and not the amount
 }
 
 pub fn House.job(self, id: Int) -> Job? { @jobs.first_where(job => job.id == id) }
@@ -123,10 +123,10 @@ pub fn State.save_house(edit self, id: Str, take house: House, cancelled: Int? =
 
   claim succeeds == (booked_cost(old house.jobs) <= old house.budget)
 
-  excess = booked_cost(house.jobs) - house.budget
-  if excess > 0 {
+  over_budget = booked_cost(house.jobs) - house.budget
+  if over_budget > 0 {
     fail calls.invalid(
-      "That would put the booked work {house.currency.written(excess)} over the budget."
+      "That would put the booked work {house.currency.written(over_budget)} over the budget."
     )
   }
 

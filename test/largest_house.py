@@ -35,18 +35,18 @@ def split(builder, house):
     return [job["id"] for job in plan["work"]], plan["set_aside"], plan["left"]
 
 
-def hold_back(builder, house, percent):
+def set_contingency(builder, house, percent):
     was = builder.call("houses/overview", house_id=house)["settings"]
     change = dict(was=was, now={**was, "contingency": percent})
     builder.call("houses/update", house_id=house, change=change)
     return split(builder, house)
 
 
-def overrun(builder, house, id, excess):
+def split_with_overrun(builder, house, id, overrun):
     """Returns the plan's split while that job is booked and over its quote, and then cancels it."""
     seen = builder.call("bookings/preview", house_id=house, id=id)
     builder.call("bookings/book", house_id=house, id=id, seen=seen, reason="")
-    bill = dict(actual_cost=3_000_000 + excess)
+    bill = dict(actual_cost=3_000_000 + overrun)
     builder.call("bookings/update", house_id=house, id=id, change=dict(was={}, now=bill))
     billed = split(builder, house)
     builder.call("bookings/cancel", house_id=house, id=id, seen=bill)
@@ -75,7 +75,7 @@ def book_all(builder, house, ranking):
     assert plan["left"] == 0
 
     # The booked work costs 34 of the 40, and so has used most of a contingency of 20.
-    assert hold_back(builder, house, 50) == (sorted(ranking[:20] + ranking[40:-1]), 6, 0)
+    assert set_contingency(builder, house, 50) == (sorted(ranking[:20] + ranking[40:-1]), 6, 0)
     seen = builder.call("bookings/preview", house_id=house, id=ranking[20])
     assert seen["from_contingency"] == 1
     builder.call("bookings/book", house_id=house, id=ranking[20], seen=seen, reason="x" * 300)
@@ -96,9 +96,10 @@ def main():
     ranking = sorted(ids, key=lambda id: (-points[id], id))
     assert [job["id"] for job in report["plan"]["work"]] == sorted(ranking[:33])
     assert report["plan"]["left"] == 1_000_000
-    assert hold_back(builder, house, 50) == (sorted(ranking[:16]), 50_000_000, 2_000_000)
-    assert overrun(builder, house, ranking[0], 49_999_999) == (sorted(ranking[:16]), 1, 2_000_000)
-    assert hold_back(builder, house, 0) == (sorted(ranking[:33]), 0, 1_000_000)
+    assert set_contingency(builder, house, 50) == (sorted(ranking[:16]), 50_000_000, 2_000_000)
+    billed = split_with_overrun(builder, house, ranking[0], 49_999_999)
+    assert billed == (sorted(ranking[:16]), 1, 2_000_000)
+    assert set_contingency(builder, house, 0) == (sorted(ranking[:33]), 0, 1_000_000)
 
     reprice_all(builder, house, jobs)
     for job in jobs:

@@ -165,18 +165,18 @@ proof fn extends_the_plan(
   jobs: [Job],
   wishes: [Int],
   at: Int,
-  budget: Int,
+  spendable: Int,
   paid: Set<Int>,
   needed: Set<Int>,
   next: Set<Int>,
 ) {
-  require 0 <= at < wishes.size and is_the_plan(jobs, wishes[..at], budget, paid)
+  require 0 <= at < wishes.size and is_the_plan(jobs, wishes[..at], spendable, paid)
   require is_enough_for(jobs, needed, wishes[at])
   require every job in jobs { needed.has(job.id) == is_required(jobs, job.id, wishes[at]) }
-  require is_complete(jobs, next) and cost_of(jobs, next) <= budget
-  require (next == paid and cannot_be_added(jobs, paid, wishes[at], budget))
+  require is_complete(jobs, next) and cost_of(jobs, next) <= spendable
+  require (next == paid and cannot_be_added(jobs, paid, wishes[at], spendable))
     or every id: Int { next.has(id) == (paid.has(id) or needed.has(id)) }
-  claim is_the_plan(jobs, wishes[..at + 1], budget, next)
+  claim is_the_plan(jobs, wishes[..at + 1], spendable, next)
 
   prove has_nothing_spare(jobs, wishes[..at], paid)
   prove every ids: Set<Int> {
@@ -185,9 +185,9 @@ proof fn extends_the_plan(
 
   prove has_nothing_spare(jobs, wishes[..at + 1], next)
   prove every i in 0..at {
-    next.has(wishes[i]) or is_crowded_out(jobs, wishes[..i], wishes[i], budget, next)
+    next.has(wishes[i]) or is_crowded_out(jobs, wishes[..i], wishes[i], spendable, next)
   } by {
-    prove paid.has(wishes[i]) or is_crowded_out(jobs, wishes[..i], wishes[i], budget, paid)
+    prove paid.has(wishes[i]) or is_crowded_out(jobs, wishes[..i], wishes[i], spendable, paid)
     prove every ids: Set<Int> {
       if builds(jobs, ids, wishes[..i], next) { builds(jobs, ids, wishes[..i], paid) }
     }

@@ -9,7 +9,7 @@ import ./wording { over_or_under, price }
 
 pub view BookedWork(report: Report, may_book: Bool, on.open: BookingTask) {
   live billed = report.jobs.filter(job => job.booking?.actual_cost is not none)
-  live excess = @billed.sum(job => job.charge() - job.cost)
+  live over_quotes = @billed.sum(job => job.charge() - job.cost)
 
   <div class="stack tight">
     <hgroup><h2>"Booked work"</h2><p>"This is paid for first, whatever anyone answers."</p></hgroup>
@@ -33,7 +33,7 @@ pub view BookedWork(report: Report, may_book: Bool, on.open: BookingTask) {
     </ol>
     if not @billed.is_empty() {
       <p class="overrun">
-        "In all, the actual costs are {over_or_under(@excess, report.currency)} their quotes."
+        "In all, the actual costs are {over_or_under(@over_quotes, report.currency)} their quotes."
       </p>
     }
   </div>

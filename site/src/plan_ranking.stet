@@ -10,7 +10,7 @@ import ./booking_controls { BookingButton, BookingTask }
 import ./change_marks { ChangeMarks }
 import ./wording { not_compared, price, titles }
 
-pub view BudgetBar(shown: Plan, contingency: Percent, currency: Currency) {
+pub view BudgetBar(shown: Plan, percent: Percent, currency: Currency) {
   <div class="bar" role="img" aria-label="How the budget is shared among the jobs">
     for job in shown.work if job.charge() > 0 {
       <div
@@ -26,7 +26,7 @@ pub view BudgetBar(shown: Plan, contingency: Percent, currency: Currency) {
       <div
         class="contingency"
         style.flex-grow="{shown.set_aside}"
-        data-tip="Contingency ({contingency}%): {price(shown.set_aside, currency)}"
+        data-tip="Contingency ({percent}%): {price(shown.set_aside, currency)}"
       >
         <span>"Contingency"</span>
       </div>

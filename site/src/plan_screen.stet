@@ -1,6 +1,6 @@
 // What the family's answers and its budget add up to.
 import icons { Icon }
-import ../../share/contingency { Percent, full_contingency }
+import ../../share/contingency { Percent, full_set_aside }
 import ../../share/direction { isolated }
 import ../../share/funding { Plan, booked_cost, total_cost }
 import ../../share/money { Currency, Money }
@@ -75,7 +75,7 @@ view PlanScreen(house_id: Text) at "/houses/{house_id}" in HouseLayout {
   <Totals
     shown={shown}
     budget={if @is_trying { @trial_budget } else { @report.budget }}
-    contingency={@report.contingency}
+    percent={@report.contingency}
     currency={@report.currency}
   />
   if not @has_plan {
@@ -87,7 +87,7 @@ view PlanScreen(house_id: Text) at "/houses/{house_id}" in HouseLayout {
     return
   }
 
-  <BudgetBar shown={shown} contingency={@report.contingency} currency={@report.currency}/>
+  <BudgetBar shown={shown} percent={@report.contingency} currency={@report.currency}/>
   <div class="with-aside">
     <div class="stack roomy">
       if @has_bookings {
@@ -112,11 +112,11 @@ view PlanScreen(house_id: Text) at "/houses/{house_id}" in HouseLayout {
   </div>
 }
 
-view Totals(shown: Plan, budget: Money, contingency: Percent, currency: Currency) {
+view Totals(shown: Plan, budget: Money, percent: Percent, currency: Currency) {
   live spent = total_cost(shown.work)
   live booked = booked_cost(shown.work)
   live done = total_cost(shown.work.filter(job => job.is_done()))
-  live full = full_contingency(budget, contingency)
+  live full = full_set_aside(budget, percent)
 
   <dl class="stats">
     <div><dt>"Budget"</dt><dd>{price(budget, currency)}</dd></div>
@@ -127,8 +127,8 @@ view Totals(shown: Plan, budget: Money, contingency: Percent, currency: Currency
     } else {
       <div><dt>"The plan costs"</dt><dd>{price(@spent, currency)}</dd></div>
     }
-    if contingency > 0 {
-      <div><dt>"Contingency ({contingency}%)"</dt><dd>{price(shown.set_aside, currency)}</dd></div>
+    if percent > 0 {
+      <div><dt>"Contingency ({percent}%)"</dt><dd>{price(shown.set_aside, currency)}</dd></div>
     }
     <div><dt>"Money left"</dt><dd class="success">{price(shown.left, currency)}</dd></div>
   </dl>

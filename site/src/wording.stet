@@ -10,9 +10,13 @@ pub fn price(amount: Int, currency: Currency) -> Text {
 }
 
 // How an actual cost compares with a quote, given how much more it is.
-pub fn over_or_under(excess: Int, currency: Currency) -> Text {
-  if excess == 0 { return "the same as" }
-  if excess > 0 { "{price(excess, currency)} over" } else { "{price(-excess, currency)} under" }
+pub fn over_or_under(over_quote: Int, currency: Currency) -> Text {
+  if over_quote == 0 { return "the same as" }
+  if over_quote > 0 {
+    "{price(over_quote, currency)} over"
+  } else {
+    "{price(-over_quote, currency)} under"
+  }
 }
 
 pub fn titles(jobs: [Job]) -> Text { jobs.map(job => isolated(job.title)).join(", ") }

@@ -31,8 +31,8 @@ pub proof fn booking_changes_no_plan(
 
   spec ranking = rank(voters, projects)
   spec new_ranking = rank(voters, booked_projects)
-  spec wishes = turns_for(voters, projects, ranking)
-  spec new_wishes = turns_for(voters, booked_projects, new_ranking)
+  spec wishes = wishes_for(voters, projects, ranking)
+  spec new_wishes = wishes_for(voters, booked_projects, new_ranking)
 
   require fund(jobs, wishes, budget, percent) returns _
   require fund(booked_jobs, new_wishes, budget, percent) returns _
@@ -47,10 +47,10 @@ pub proof fn booking_changes_no_plan(
 
   projects_agree_on_what_is_booked(jobs, booked_jobs, projects, booked_projects)
   leaves_no_more_unbooked(projects, booked_projects)
-  if waits_for_answers(voters, projects) {
+  if needs_a_first_answer(voters, projects) {
     prove every job in jobs { not before.paid.has(job.id) or job.is_booked() }
     prove every at, project in projects { booked_projects[at].is_booked() == project.is_booked() }
-    prove waits_for_answers(voters, booked_projects)
+    prove needs_a_first_answer(voters, booked_projects)
   } else {
     booking_reorders_nothing(voters, projects, booked_projects)
     prove every at, score in ranking {
@@ -168,11 +168,11 @@ proof fn alike_scores_rank_in_one_order(before: [Score], after: [Score], count: 
 // ## 2. The same projects take their turns
 
 // The ids of the projects that get a turn, as `take_poll` has them.
-spec fn turns_for(voters: [Preferences], projects: [Job], ranking: [Score]) -> [Int] {
-  if waits_for_answers(voters, projects) { [] } else { wishes_in(ranking) }
+spec fn wishes_for(voters: [Preferences], projects: [Job], ranking: [Score]) -> [Int] {
+  if needs_a_first_answer(voters, projects) { [] } else { wishes_in(ranking) }
 }
 
-spec fn waits_for_answers(voters: [Preferences], projects: [Job]) -> Bool {
+spec fn needs_a_first_answer(voters: [Preferences], projects: [Job]) -> Bool {
   voters.is_empty() and projects.filter(project => project.booking is none).size > 1
 }
 
@@ -285,18 +285,20 @@ proof fn both_pay_for_the_same_jobs(
   booked: [Job],
   wishes: [Int],
   new_wishes: [Int],
-  budget: Int,
+  spendable: Int,
   before: Set<Int>,
   after: Set<Int>,
 ) {
   require books_more(jobs, booked) and new_wishes == without_booked(booked, wishes)
   require every job in booked { not job.is_booked() or before.has(job.id) }
-  require is_the_plan(jobs, wishes, budget, before)
-    and is_the_plan(booked, new_wishes, budget, after)
+  require is_the_plan(jobs, wishes, spendable, before)
+    and is_the_plan(booked, new_wishes, spendable, after)
   claim every job in jobs { after.has(job.id) == before.has(job.id) }
   claim cost_of(booked, after) == cost_of(jobs, before)
 
-  both_grant_the_same_wishes(jobs, booked, wishes, new_wishes, budget, before, after, wishes.size)
+  both_grant_the_same_wishes(
+    jobs, booked, wishes, new_wishes, spendable, before, after, wishes.size,
+  )
   booking_keeps_costs_and_needs(jobs, booked, after)
   prove builds(jobs, after, wishes, before)
   prove builds(booked, before, new_wishes, after)
@@ -308,20 +310,29 @@ proof fn both_grant_the_same_wishes(
   booked: [Job],
   wishes: [Int],
   new_wishes: [Int],
-  budget: Int,
+  spendable: Int,
   before: Set<Int>,
   after: Set<Int>,
   count: Int,
 ) {
   require books_more(jobs, booked) and new_wishes == without_booked(booked, wishes)
   require every job in booked { not job.is_booked() or before.has(job.id) }
-  require is_the_plan(jobs, wishes, budget, before)
-    and is_the_plan(booked, new_wishes, budget, after)
+  require is_the_plan(jobs, wishes, spendable, before)
+    and is_the_plan(booked, new_wishes, spendable, after)
   require 0 <= count <= wishes.size
   claim every at in 0..count { after.has(wishes[at]) == before.has(wishes[at]) }
 
   if count > 0 {
-    both_grant_the_same_wishes(jobs, booked, wishes, new_wishes, budget, before, after, count - 1)
+    both_grant_the_same_wishes(
+      jobs,
+      booked,
+      wishes,
+      new_wishes,
+      spendable,
+      before,
+      after,
+      count - 1,
+    )
     booking_keeps_costs_and_needs(jobs, booked, before)
     booking_keeps_costs_and_needs(jobs, booked, after)
     spec wish = wishes[count - 1]
@@ -332,7 +343,7 @@ proof fn both_grant_the_same_wishes(
     if not is_booked(booked, wish) {
       spec new_above = without_booked(booked, above)
       unbooked_wish_keeps_its_turn(booked, wishes, count - 1)
-      prove after.has(wish) or is_crowded_out(booked, new_above, wish, budget, after)
+      prove after.has(wish) or is_crowded_out(booked, new_above, wish, spendable, after)
 
       // Nor has it less, since the old plan already had all that's now booked.
       prove builds(booked, before, new_above, after)

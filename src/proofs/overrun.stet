@@ -1,7 +1,7 @@
 // Proves that an overrun that the contingency covers doesn't change the plan. The booked work gains
 // what the contingency loses, so every turn has the same money, and the same work to pay for.
 import ../../share/contingency { Percent }
-import ../../share/funding { Turn, cost_of_booked, fund, is_paid_for, still_to_pay }
+import ../../share/funding { Turn, cost_of_booked, fund, is_paid_for, over_quotes, still_to_pay }
 import ../../share/job_list { Job, JobList, has_job, is_required }
 import ../../share/money { Money }
 
@@ -19,13 +19,13 @@ pub proof fn a_covered_overrun_keeps_the_plan(
 
   spec before = fund(jobs, wishes, budget, percent)
   spec after = fund(billed, wishes, budget, percent)
-  spec extra = billed.sum(job => job.charge()) - jobs.sum(job => job.charge())
+  spec rise = billed.sum(job => job.charge()) - jobs.sum(job => job.charge())
 
-  require has_other_bills(jobs, billed) and jobs.sum(job => job.charge() - job.cost) >= 0
-  require 0 <= extra <= before.set_aside
+  require has_other_bills(jobs, billed) and over_quotes(jobs) >= 0
+  require 0 <= rise <= before.set_aside
 
   claim every job in jobs { has_job(after.work, job.id) == has_job(before.work, job.id) }
-  claim after.left == before.left and after.set_aside == before.set_aside - extra
+  claim after.left == before.left and after.set_aside == before.set_aside - rise
 
   // The booked work gains what the contingency loses, so the first turn has the same money.
   bills_add_up(jobs, billed)
@@ -45,10 +45,9 @@ spec fn has_other_bills(jobs: [Job], billed: [Job]) -> Bool {
 proof fn bills_add_up(jobs: [Job], billed: [Job]) {
   require has_other_bills(jobs, billed)
 
-  spec extra = billed.sum(job => job.charge()) - jobs.sum(job => job.charge())
-  claim cost_of_booked(billed) == cost_of_booked(jobs) + extra
-  claim billed.sum(job => job.charge() - job.cost)
-    == jobs.sum(job => job.charge() - job.cost) + extra
+  spec rise = billed.sum(job => job.charge()) - jobs.sum(job => job.charge())
+  claim cost_of_booked(billed) == cost_of_booked(jobs) + rise
+  claim over_quotes(billed) == over_quotes(jobs) + rise
 
   if jobs.size > 0 { bills_add_up(jobs[..jobs.size - 1], billed[..jobs.size - 1]) }
 }

@@ -74,7 +74,7 @@ test "a new house's contingency starts at 0, and can be set as it's started" {
 test "the form refuses anything but a whole percentage from 0 to 50" {
   play(() => {
     farm = answered_farm()
-    farm.hold_back(10)
+    farm.set_contingency(10)
     office = farm.open(farm.bob, "/jobs")
     for typed in ["51", "-1", "2.5", "2,5", "ten", ""] {
       submit(office, typed)
@@ -89,15 +89,15 @@ test "neither the money left nor how short a project was counts the contingency"
   play(() => {
     farm = answered_farm()
     tab = farm.open(farm.bob)
-    farm.hold_back(23)
+    farm.set_contingency(23)
     wait(2s)
     expect split(tab) == "£30,000 £23,000 £6,900 £100"
-    farm.hold_back(24)
+    farm.set_contingency(24)
     wait(2s)
     expect split(tab) == "£30,000 £18,000 £7,200 £4,800"
     expect reason_for(tab, "Walls") == "£200 short when its turn came."
 
-    farm.hold_back(50)
+    farm.set_contingency(50)
     wait(2s)
     expect work(tab) == "Kitchen" and split(tab) == "£30,000 £14,000 £15,000 £1,000"
     expect reason_for(tab, "Roof")
@@ -109,11 +109,11 @@ test "neither the money left nor how short a project was counts the contingency"
 test "the contingency is rounded up to a whole pound" {
   play(() => {
     farm = answered_farm()
-    farm.hold_back(10, budget: 25_555)
+    farm.set_contingency(10, budget: 25_555)
     tab = farm.open(farm.bob)
     expect split(tab) == "£25,555 £18,000 £2,556 £4,999"
     expect reason_for(tab, "Walls") == "£1 short when its turn came."
-    farm.hold_back(10, budget: 25_556)
+    farm.set_contingency(10, budget: 25_556)
     wait(2s)
     expect work(tab) == "Scaffolding Roof Walls" and split(tab) == "£25,556 £23,000 £2,556 £0"
   })
@@ -122,7 +122,7 @@ test "the contingency is rounded up to a whole pound" {
 test "a trial sets aside the same percentage, and its slider reaches enough for every job" {
   play(() => {
     (farm, [ann, _, _]) = farm_and_family()
-    farm.hold_back(10)
+    farm.set_contingency(10)
     tab = farm.open(ann)
     tab.click("Try another budget")
     expect split(tab) == "£30,000 £23,000 £3,000 £4,000"
@@ -140,7 +140,7 @@ test "a trial sets aside the same percentage, and its slider reaches enough for 
 test "a trial's slider stops at the limit on money" {
   play(() => {
     farm = answered_farm()
-    farm.hold_back(10)
+    farm.set_contingency(10)
     _ = farm.bob.send(Server.jobs.add(farm.id, Details { title: "Tower", cost: 100_000_000 }))
     tab = farm.open(farm.bob)
     tab.click("Try another budget")
@@ -151,7 +151,7 @@ test "a trial's slider stops at the limit on money" {
 test "the contingency is shown while there's no plan yet" {
   play(() => {
     (farm, relatives) = farm_and_family()
-    farm.hold_back(10)
+    farm.set_contingency(10)
     for relative in relatives { relative.send(Server.answers.start_over(farm.id)) }
     tab = farm.open(farm.bob)
     expect tab.is_visible("No plan yet") and split(tab) == "£30,000 £0 £3,000 £27,000"
@@ -161,7 +161,7 @@ test "the contingency is shown while there's no plan yet" {
 test "the contingency has its own part of the budget bar, and prints" {
   play(() => {
     farm = answered_farm()
-    farm.hold_back(10)
+    farm.set_contingency(10)
     tab = farm.open(farm.bob)
     part = css(".bar .contingency")
     expect tab.attribute(part, "data-tip") == "Contingency (10%): £3,000"
@@ -176,7 +176,7 @@ test "the contingency has its own part of the budget bar, and prints" {
 test "the plan says how much of the contingency booked work has used, and still adds up" {
   play(() => {
     (farm, [ann, _, _]) = booked_farm()
-    farm.hold_back(10)
+    farm.set_contingency(10)
     tab = farm.open(ann)
     expect split(tab) == "£30,000 £0 £18,000 £5,000 £3,000 £4,000"
 
@@ -199,7 +199,7 @@ test "the plan says how much of the contingency booked work has used, and still 
 test "once booked work has reached the contingency, only a project that's free is funded" {
   play(() => {
     (farm, _) = booked_farm()
-    farm.hold_back(50)
+    farm.set_contingency(50)
     for details in [
       Details { title: "Gutters", cost: 0, needs: [roof] },
       Details { title: "Gate", cost: 1 },
@@ -217,7 +217,7 @@ test "once booked work has reached the contingency, only a project that's free i
 test "an essential booking says how much it takes from the contingency" {
   play(() => {
     (farm, _) = booked_farm()
-    farm.hold_back(20)
+    farm.set_contingency(20)
     tab = farm.open(farm.bob)
     tab.click("Book Loft")
     expect tab.has_text(
@@ -233,8 +233,8 @@ test "an essential booking says how much it takes from the contingency" {
 test "on a phone, the plan's figures stand in two even columns" {
   play(() => {
     (farm, [ann, _, _]) = booked_farm()
-    (contingency, figures) = each((10, 6), (0, 5))
-    farm.hold_back(Percent(contingency))
+    (percent, figures) = each((10, 6), (0, 5))
+    farm.set_contingency(Percent(percent))
     phone = farm.open(ann)
     phone.resize(375, 700)
     boxes = phone.bounding_boxes(css(".stats > div"))
@@ -252,7 +252,7 @@ test "on a phone, the plan's figures stand in two even columns" {
 test "no amount is broken over two lines, however large it is" {
   play(() => {
     (farm, [ann, _, _]) = booked_farm()
-    farm.hold_back(50, budget: max_money)
+    farm.set_contingency(50, budget: max_money)
     tab = farm.open(ann)
     for width in [375, 700, 1000, 1200] {
       tab.resize(width, 700)
@@ -267,7 +267,7 @@ test "no amount is broken over two lines, however large it is" {
 // The farm at 10%, with its roof booked, and Bob's view of the plan.
 fn farm_at_ten_percent() -> (Farm, BrowserTab) {
   (farm, _) = booked_farm()
-  farm.hold_back(10)
+  farm.set_contingency(10)
   (farm, farm.open(farm.bob))
 }
 

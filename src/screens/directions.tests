@@ -240,9 +240,9 @@ test "nor does one in the server's refusals" {
     bob.send(Server.jobs.put_back(id, roof))
 
     booking = farm.booking(roof)
-    farm.hold_back(50)
+    farm.set_contingency(50)
     refused(bob.post_call(booking), "left the plan")
-    farm.hold_back(0)
+    farm.set_contingency(0)
     bob.send(booking)
     refused(bob.post_call(booking), "already been booked")
     refused(bob.post_call(Server.jobs.remove(id, roof)), "can't be removed")
