@@ -139,7 +139,10 @@ export mutation cancel(user: User, edit db: State, house_id: Text, id: Int, seen
   )
 }
 
-fn with_booking(jobs: [Job], id: Int, booking: Booking?) -> List<Job> {
+// A JobList is checked as it's made, so this panics rather than let a job be booked or done before
+// what it needs. Its callers look for that first, to say which job is in the way.
+fn with_booking(jobs: [Job], id: Int, booking: Booking?) -> JobList {
+  // allow(slow-guard): it runs once for each change, on at most 60 jobs.
   jobs.map(job => if job.id == id { Job { ..job, booking } } else { job })
 }
 
