@@ -72,6 +72,7 @@ test "nobody outside a house can tell its jobs, money or answers" with scenarios
     outsiders = [lee, rex, farm.newcomer("Wes"), mill.bob, signed_in("admin"), anonymous()]
     question = farm.question_for(ann) else panic("she has answered nothing")
     booking = farm.booking(walls, "They're bulging")
+    repricing = farm.editing(kitchen, was => Details { ..was, cost: 1 })
     _ = worlds.secretly_either(
       owner: ann,
       outsiders: outsiders,
@@ -81,7 +82,7 @@ test "nobody outside a house can tell its jobs, money or answers" with scenarios
 
     // An old tab sends what it last saw, which is still true in just one of the worlds.
     for outsider in outsiders {
-      _ = outsider.post_call(farm.reprice_kitchen(1))
+      _ = outsider.post_call(repricing)
       _ = outsider.post_call(Server.houses.update(farm.id, Edit.of(hill_farm, Settings {
         ..hill_farm,
         budget: 1,
@@ -114,7 +115,7 @@ fn reset_a_password(outsider: TestClient) {
 fn plan_grandly(farm: Farm, ann: TestClient) -> Reply {
   richer = Settings { ..hill_farm, budget: 90_000, currency: :euros, contingency: 15 }
   _ = farm.bob.send(Server.houses.update(farm.id, Edit.of(hill_farm, richer)))
-  _ = farm.bob.send(farm.reprice_kitchen(22_222))
+  farm.reprice(kitchen, 22_222)
   _ = farm.bob.send(Server.jobs.add(farm.id, Details { title: "Pool", cost: 777, needs: [walls] }))
   for id in [scaffolding, walls] { farm.bob.send(farm.booking(id, "It's on offer")) }
   _ = farm.bob.send(farm.recording(walls, Outcome { actual_cost: 4_444 }))

@@ -101,7 +101,7 @@ test "an answer is refused if a job's price has changed since it was shown" {
   play(() => {
     farm = farm_with_jobs()
     (ann, stale) = (farm.relative("Ann"), preferring(farm, kitchen, roof))
-    _ = farm.bob.send(farm.reprice_kitchen(28_000))
+    farm.reprice(kitchen, 28_000)
     expect ann.send(stale) fails e and e.message.contains("Have another look")
   })
 }

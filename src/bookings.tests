@@ -3,18 +3,15 @@ import tasks
 import server/scenarios { kill, start }
 import ../share/job_details { Details }
 import ./account { signed_in }
-import ./cottage { edit_job }
 import ./family
 import ./farm {
-  Farm, answered_farm, booked_farm, empty_farm, farm_with_jobs, hill_farm, kitchen, loft, roof,
-  scaffolding, walls,
+  Farm, answered_farm, booked_farm, empty_farm, farm_with_jobs, kitchen, loft, roof, scaffolding,
+  walls,
 }
-import ./houses { Settings }
 import ./jobs
 import ./main { play }
 import ./plan
 import ./answers
-import ../share/money
 
 with scenarios
 
@@ -71,9 +68,9 @@ test "a booking is refused if its list has changed since it was shown" {
     farm = answered_farm()
     booking = farm.booking(walls)
     match each(Meanwhile.all) {
-      :reprice => edit_job(farm, scaffolding, was => Details { ..was, cost: 3_001 })
-      :rename => edit_job(farm, walls, was => Details { ..was, title: "Garden walls" })
-      :need_more => edit_job(farm, walls, was => Details { ..was, needs: [roof] })
+      :reprice => farm.reprice(scaffolding, 3_001)
+      :rename => farm.edit_job(walls, was => Details { ..was, title: "Garden walls" })
+      :need_more => farm.edit_job(walls, was => Details { ..was, needs: [roof] })
       :book_a_part => farm.bob.send(farm.booking(scaffolding))
       :remove => farm.bob.send(Server.jobs.remove(farm.id, walls))
     }
@@ -89,7 +86,7 @@ test "a new description doesn't stop a booking" {
   play(() => {
     farm = answered_farm()
     booking = farm.booking(walls)
-    edit_job(farm, walls, was => Details { ..was, note: "Lime mortar" })
+    farm.edit_job(walls, was => Details { ..was, note: "Lime mortar" })
     farm.bob.send(booking)
   })
 }
@@ -124,7 +121,7 @@ test "an essential booking is refused if it would now push out something else" {
     farm = answered_farm()
     expect farm.confirmation(kitchen).pushed_out == ["Roof"]
     booking = farm.booking(kitchen, "We have to eat")
-    edit_job(farm, loft, was => Details { ..was, cost: 7_000 })
+    farm.reprice(loft, 7_000)
     expect farm.confirmation(kitchen).pushed_out == ["Roof", "Loft"]
     expect farm.bob.send(booking) fails e and e.code == "changed_elsewhere"
   })
@@ -163,16 +160,12 @@ test "a booked job keeps its name, kind, prerequisites and price, and stays on t
   })
 }
 
-fn set_budget(farm: Farm, budget: money.Money) -> calls.ExportCall<Settings> {
-  Server.houses.update(farm.id, Edit.of(hill_farm, Settings { ..hill_farm, budget }))
-}
-
 test "the budget can't go below the booked work" {
   play(() => {
     (farm, _) = booked_farm()
-    expect farm.bob.send(set_budget(farm, 17_999)) fails e
+    expect farm.bob.send(farm.budgeting(budget: 17_999)) fails e
       and e.message == "That's £1 short of the booked work, which costs £18,000."
-    _ = farm.bob.send(set_budget(farm, 18_000))
+    _ = farm.bob.send(farm.budgeting(budget: 18_000))
     expect farm.funded() == ([scaffolding, roof], 0)
   })
 }
@@ -181,7 +174,7 @@ test "of a booking and a cut in the budget that can't both hold, one is refused"
   set_time_limit(2m)
   play(() => {
     farm = answered_farm()
-    (booking, cut) = (farm.booking(roof), set_budget(farm, 17_999))
+    (booking, cut) = (farm.booking(roof), farm.budgeting(budget: 17_999))
     simulate(only: [], () => {
       replies = tasks.map_index(2, i => if i == 0 {
         farm.bob.post_call(booking)

@@ -7,7 +7,7 @@ import ../share/job_details { Details }
 import ../share/job_list { Title }
 import ../share/money { Money }
 import ./answers
-import ./cottage { add, cottage, edit_job, kitchen, roof, walls }
+import ./cottage { cottage, kitchen, roof, walls }
 import ./family
 import ./farm { Farm, empty_farm }
 import ./jobs
@@ -27,8 +27,8 @@ test "a new name or cost is noticed, whether the project won or lost, and after 
   play(() => {
     (farm, ann) = cottage()
     expect notices(farm, ann).is_empty()
-    edit_job(farm, kitchen, was => Details { ..was, title: "Pool" })
-    edit_job(farm, walls, was => Details { ..was, cost: 3_999 })
+    farm.edit_job(kitchen, was => Details { ..was, title: "Pool" })
+    farm.reprice(walls, 3_999)
     kill()
     start([])
     expect notices(farm, ann) == ["Kitchen 14000 is now Pool 14000", "Walls 4000 is now Walls 3999"]
@@ -38,9 +38,9 @@ test "a new name or cost is noticed, whether the project won or lost, and after 
 test "no other change to a project is noticed, not even a new price for what it needs" {
   play(() => {
     (farm, ann) = cottage()
-    gazebo = add(farm, "Gazebo", 3_000)
-    edit_job(farm, kitchen, was => Details { ..was, note: "Oak", area: :roof, needs: [gazebo] })
-    edit_job(farm, gazebo, was => Details { ..was, cost: 9_000 })
+    gazebo = farm.add_job("Gazebo", 3_000)
+    farm.edit_job(kitchen, was => Details { ..was, note: "Oak", area: :roof, needs: [gazebo] })
+    farm.reprice(gazebo, 9_000)
     expect notices(farm, ann).is_empty()
   })
 }
@@ -48,15 +48,15 @@ test "no other change to a project is noticed, not even a new price for what it 
 test "a notice gives the oldest terms that differ, among the answers that still stand" {
   play(() => {
     (farm, ann) = cottage()
-    edit_job(farm, roof, was => Details { ..was, cost: 13_000 })
-    gazebo = add(farm, "Gazebo", 3_000)
+    farm.reprice(roof, 13_000)
+    gazebo = farm.add_job("Gazebo", 3_000)
     farm.answer_all(ann, [kitchen, roof, walls, gazebo])  // This starts with Gazebo or Roof.
     expect notices(farm, ann) == ["Roof 12000 is now Roof 13000"]
 
-    edit_job(farm, roof, was => Details { ..was, cost: 12_000 })
+    farm.reprice(roof, 12_000)
     expect notices(farm, ann) == ["Roof 13000 is now Roof 12000"]
 
-    edit_job(farm, roof, was => Details { ..was, cost: 11_000 })
+    farm.reprice(roof, 11_000)
     expect notices(farm, ann) == ["Roof 12000 is now Roof 11000"]
     ann.send(Server.answers.take_back(farm.id, kitchen, roof))
     ann.send(Server.answers.take_back(farm.id, roof, walls))
@@ -69,9 +69,9 @@ test "a notice gives the oldest terms that differ, among the answers that still 
 test "a notice waits while its project is off the list" {
   play(() => {
     (farm, ann) = cottage()
-    edit_job(farm, kitchen, was => Details { ..was, title: "Pool", kind: :preparation })
+    farm.edit_job(kitchen, was => Details { ..was, title: "Pool", kind: :preparation })
     expect notices(farm, ann).is_empty()
-    edit_job(farm, kitchen, was => Details { ..was, kind: :project })
+    farm.edit_job(kitchen, was => Details { ..was, kind: :project })
     farm.bob.send(Server.jobs.remove(farm.id, kitchen))
     expect notices(farm, ann).is_empty()
     farm.bob.send(Server.jobs.put_back(farm.id, kitchen))
@@ -88,14 +88,14 @@ test "keeping accepts one project for one relative, until it changes again" {
     (farm, ann) = cottage()
     cy = farm.relative("Cy")
     farm.answer_all(cy, [walls, roof, kitchen])
-    edit_job(farm, roof, was => Details { ..was, cost: 1 })
-    edit_job(farm, walls, was => Details { ..was, cost: 2 })
+    farm.reprice(roof, 1)
+    farm.reprice(walls, 2)
     ann.send(keeping(farm, roof, "Roof", 1))
     expect notices(farm, ann) == ["Walls 4000 is now Walls 2"]
     expect notices(farm, cy) == ["Roof 12000 is now Roof 1", "Walls 4000 is now Walls 2"]
     expect farm.question_for(ann) is none
 
-    edit_job(farm, roof, was => Details { ..was, cost: 12_000 })
+    farm.reprice(roof, 12_000)
     expect notices(farm, ann) == ["Roof 1 is now Roof 12000", "Walls 4000 is now Walls 2"]
   })
 }
@@ -103,7 +103,7 @@ test "keeping accepts one project for one relative, until it changes again" {
 test "keeping is refused once the name or cost has changed again, but not the description" {
   play(() => {
     (farm, ann) = cottage()
-    edit_job(farm, kitchen, was => Details { ..was, title: "Pool", cost: 15_000 })
+    farm.edit_job(kitchen, was => Details { ..was, title: "Pool", cost: 15_000 })
     for stale in [keeping(farm, kitchen, "Pond", 15_000), keeping(farm, kitchen, "Pool", 14_000)] {
       expect ann.send(stale) fails e and e.message.contains("changed this project again")
     }
@@ -114,7 +114,7 @@ test "keeping is refused once the name or cost has changed again, but not the de
     farm.bob.send(Server.jobs.put_back(farm.id, kitchen))
     expect notices(farm, ann).size == 1
 
-    edit_job(farm, kitchen, was => Details { ..was, note: "Heated" })
+    farm.edit_job(kitchen, was => Details { ..was, note: "Heated" })
     ann.send(as_shown)
     expect notices(farm, ann).is_empty()
   })
@@ -123,7 +123,7 @@ test "keeping is refused once the name or cost has changed again, but not the de
 test "nobody else can keep a relative's answers, and nor can they while they're outside" {
   play(() => {
     (farm, ann) = cottage()
-    edit_job(farm, kitchen, was => Details { ..was, cost: 15_000 })
+    farm.reprice(kitchen, 15_000)
     (keep, ann_id) = (keeping(farm, kitchen, "Kitchen", 15_000), farm.id_of("Ann"))
     farm.relative("Cy").send(keep)
     farm.bob.send(Server.family.remove(farm.id, ann_id))
@@ -141,11 +141,11 @@ test "a price that changes just as it's being accepted is never taken as accepte
   play(() => {
     simulate(only: [], () => {
       (farm, ann) = cottage()
-      edit_job(farm, kitchen, was => Details { ..was, cost: 15_000 })
+      farm.reprice(kitchen, 15_000)
       were_saved = tasks.map_index(2, i => if i == 0 {
         ann.post_call(keeping(farm, kitchen, "Kitchen", 15_000)).status() == 200
       } else {
-        edit_job(farm, kitchen, was => Details { ..was, cost: 16_000 })
+        farm.reprice(kitchen, 16_000)
         true
       })
 

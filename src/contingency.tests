@@ -27,7 +27,7 @@ test "only the builder changes the contingency, which outlasts a restart and giv
     poll = ann.send(Server.plan.show(farm.id)).poll
     interview = ann.send(Server.answers.mine(farm.id))
     for other in [copy ann, farm.newcomer("Wes"), empty_farm("Eve").bob, signed_in("admin")] {
-      expect other.send(farm.budgeting(10)) fails e and e.kind is :forbidden | :not_found
+      expect other.send(farm.budgeting(percent: 10)) fails e and e.kind is :forbidden | :not_found
     }
 
     expect split(farm) == ([scaffolding, roof, walls], 0, 7_000)
@@ -99,7 +99,7 @@ test "booked work stays in the plan under a higher percentage or a lower budget"
     expect split(farm) == ([scaffolding, roof], 12_000, 0)
     farm.set_contingency(10, budget: 18_000)
     expect split(farm) == ([scaffolding, roof], 0, 0)
-    expect farm.bob.send(farm.budgeting(10, budget: 17_999)) fails e
+    expect farm.bob.send(farm.budgeting(percent: 10, budget: 17_999)) fails e
       and e.message == "That's £1 short of the booked work, which costs £18,000."
   })
 }
@@ -121,7 +121,7 @@ test "a booking that races a new contingency never takes a job that has left the
   set_time_limit(2m)
   play(() => {
     farm = answered_farm()
-    (booking, raise) = (farm.booking(roof), farm.budgeting(50))
+    (booking, raise) = (farm.booking(roof), farm.budgeting(percent: 50))
     simulate(only: [], () => {
       replies = tasks.map_index(2, i => if i == 0 {
         farm.bob.post_call(booking)

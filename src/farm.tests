@@ -4,7 +4,7 @@ import test_tabs { BrowserTab }
 import server/scenarios { TestClient }
 import ../share/contingency { Percent }
 import ../share/job_details { Details }
-import ../share/job_list { Booking, Reason }
+import ../share/job_list { Booking, Job, Reason, Title }
 import ../share/money { Money }
 import ./account { joined }
 import ./answers { Question, Side }
@@ -70,6 +70,30 @@ pub fn booked_farm() -> (Farm, [TestClient; 3]) {
   (farm, relatives)
 }
 
+// ## What Bob and the family do
+// These work in any house. One whose name ends in -ing makes a call, and leaves it to be sent.
+
+fn Farm.job(self, id: Int) -> Job {
+  listed = @bob.send(Server.jobs.list(@id)).jobs
+  listed.first_where(job => job.id == id) else panic("it's listed")
+}
+
+pub fn Farm.add_job(self, title: Title, cost: Money) -> Int {
+  @bob.send(Server.jobs.add(@id, Details { title, cost }))
+}
+
+// Bob's call to edit a job, from a form that shows it as it is now.
+pub fn Farm.editing(self, id: Int, change: fn(Details) -> Details) -> ExportCall<Details> {
+  was = Details(@job(id))
+  Server.jobs.update(@id, id, Edit.of(was, change(was)))
+}
+
+pub fn Farm.edit_job(self, id: Int, change: fn(Details) -> Details) {
+  _ = @bob.send(@editing(id, change))
+}
+
+pub fn Farm.reprice(self, id: Int, cost: Money) { @edit_job(id, was => Details { ..was, cost }) }
+
 pub fn Farm.confirmation(self, job: Int) -> Confirmation {
   @bob.send(Server.bookings.preview(@id, job)) else panic("it's listed, and isn't booked")
 }
@@ -89,10 +113,7 @@ pub fn Farm.cancelling(self, job: Int) -> ExportCall<()> {
   Server.bookings.cancel(@id, job, Seen.of(@saved_booking(job)))
 }
 
-fn Farm.saved_booking(self, id: Int) -> Booking {
-  listed = @bob.send(Server.jobs.list(@id)).jobs
-  listed.first_where(job => job.id == id)?.booking else panic("it's booked")
-}
+fn Farm.saved_booking(self, id: Int) -> Booking { @job(id).booking else panic("it's booked") }
 
 // The ids of the jobs in the plan, and the money left.
 pub fn Farm.funded(self) -> (List<Int>, Int) {
@@ -101,19 +122,13 @@ pub fn Farm.funded(self) -> (List<Int>, Int) {
 }
 
 // Bob's call to replace the budget and the contingency.
-pub fn Farm.budgeting(self, percent: Percent, budget: Money = 30_000) -> ExportCall<Settings> {
+pub fn Farm.budgeting(self, percent: Percent = 0, budget: Money = 30_000) -> ExportCall<Settings> {
   was = @bob.send(Server.houses.overview(@id)).settings
   Server.houses.update(@id, Edit.of(was, Settings { ..was, budget, contingency: percent }))
 }
 
 pub fn Farm.set_contingency(self, percent: Percent, budget: Money = 30_000) {
-  _ = @bob.send(@budgeting(percent, budget))
-}
-
-// Bob's call to change the kitchen's first price.
-pub fn Farm.reprice_kitchen(self, cost: Money) -> ExportCall<Details> {
-  was = Details { title: "Kitchen", cost: 14_000 }
-  Server.jobs.update(@id, kitchen, Edit.of(was, Details { ..was, cost }))
+  _ = @bob.send(@budgeting(percent: percent, budget: budget))
 }
 
 pub fn Farm.newcomer(self, name: Str) -> TestClient {

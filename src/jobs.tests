@@ -13,22 +13,16 @@ fn titles(farm: Farm) -> List<Text> {
   farm.bob.send(Server.jobs.list(farm.id)).jobs.map(job => Text(job.title))
 }
 
-fn set_needs(farm: Farm, id: Int, needs: List<Int>) -> calls.ExportCall<Details> {
-  jobs = farm.bob.send(Server.jobs.list(farm.id)).jobs
-  was = Details(jobs.first_where(job => job.id == id) else panic("it isn't listed"))
-  Server.jobs.update(farm.id, id, Edit.of(was, Details { ..was, needs }))
-}
-
 test "only the builder changes costs and jobs" {
   play(() => {
     farm = farm_with_jobs()
     farm.bob.send(Server.jobs.remove(farm.id, loft))
     before = farm.bob.send(Server.jobs.list(farm.id))
     ann = farm.relative("Ann")
-    expect ann.send(farm.reprice_kitchen(1)) fails e
-      and e.message == "Only the builder can change that."
+    repricing = farm.editing(kitchen, was => Details { ..was, cost: 1 })
+    expect ann.send(repricing) fails e and e.message == "Only the builder can change that."
     for other in [copy ann, farm.newcomer("Wes"), empty_farm("Eve").bob, signed_in("admin")] {
-      expect other.send(farm.reprice_kitchen(1)) fails e and e.kind is :forbidden | :not_found
+      expect other.send(repricing) fails e and e.kind is :forbidden | :not_found
       expect other.send(Server.jobs.add(farm.id, Details { title: "Pool", cost: 1 })) fails _
       expect other.send(Server.jobs.remove(farm.id, walls)) fails _
       expect other.send(Server.jobs.put_back(farm.id, loft)) fails _
@@ -41,14 +35,18 @@ test "only the builder changes costs and jobs" {
 test "a job can need one that was entered later, but not itself or an unknown one" {
   play(() => {
     farm = farm_with_jobs()
-    expect farm.bob.send(set_needs(farm, kitchen, [loft, loft])).needs == [loft]
+    expect farm.bob.send(farm.editing(kitchen, was => Details { ..was, needs: [loft, loft] })).needs
+      == [loft]
     expect titles(farm) == ["Scaffolding", "Roof", "Walls", "Loft", "Kitchen"]
     for need in [scaffolding, roof, kitchen] {
-      expect farm.bob.send(set_needs(farm, scaffolding, [need])) fails e
-        and e.message.contains("make a loop")
+      expect farm.bob.send(farm.editing(scaffolding, was => Details {
+        ..was,
+        needs: [need],
+      })) fails e and e.message.contains("make a loop")
     }
 
-    expect farm.bob.send(set_needs(farm, roof, [99])) fails e and e.message.contains("same list")
+    expect farm.bob.send(farm.editing(roof, was => Details { ..was, needs: [99] })) fails e
+      and e.message.contains("same list")
   })
 }
 
@@ -72,7 +70,10 @@ test "of two edits at once that would make a loop between them, one is refused" 
   play(() => {
     simulate(only: [], () => {
       farm = farm_with_jobs()
-      edits = [set_needs(farm, kitchen, [walls]), set_needs(farm, walls, [kitchen])]
+      edits = [
+        farm.editing(kitchen, was => Details { ..was, needs: [walls] }),
+        farm.editing(walls, was => Details { ..was, needs: [kitchen] }),
+      ]
       replies = tasks.map_index(2, i => farm.bob.post_call(edits[i]))
       expect replies.count(reply => reply.status() == 200) == 1
       expect replies.count(reply => reply.contains("make a loop")) == 1
@@ -83,8 +84,9 @@ test "of two edits at once that would make a loop between them, one is refused" 
 test "a form that's out of date can't undo a new price" {
   play(() => {
     farm = farm_with_jobs()
-    _ = farm.bob.send(farm.reprice_kitchen(16_000))
-    expect farm.bob.send(farm.reprice_kitchen(13_000)) fails e and e.code == "changed_elsewhere"
+    stale = farm.editing(kitchen, was => Details { ..was, cost: 13_000 })
+    farm.reprice(kitchen, 16_000)
+    expect farm.bob.send(stale) fails e and e.code == "changed_elsewhere"
   })
 }
 
@@ -94,9 +96,7 @@ test "a house has at most 60 jobs, with different names" {
     expect farm.bob.send(Server.jobs.add(farm.id, Details { title: " ROOF", cost: 1 })) fails e
       and e.message.contains("already a job")
 
-    for number in 6..=60 {
-      _ = farm.bob.send(Server.jobs.add(farm.id, Details { title: "Job {number}", cost: 1 }))
-    }
+    for number in 6..=60 { _ = farm.add_job("Job {number}", 1) }
 
     one_more = Server.jobs.add(farm.id, Details { title: "Pool", cost: 1 })
     expect farm.bob.send(one_more) fails e and e.message.contains("60 jobs")
@@ -120,7 +120,7 @@ test "the typical jobs can start a builder's list, but never replace one" {
 test "the typical jobs can't take the place of a removed one, whose answers they'd inherit" {
   play(() => {
     farm = empty_farm()
-    porch = farm.bob.send(Server.jobs.add(farm.id, Details { title: "Porch", cost: 1 }))
+    porch = farm.add_job("Porch", 1)
     farm.bob.send(Server.jobs.remove(farm.id, porch))
     expect farm.bob.send(Server.jobs.add_typical(farm.id)) fails e
       and e.message.contains("already has jobs")
@@ -136,7 +136,7 @@ test "a job comes back whole after a change of budget, unless another has taken 
     poorer = Edit.of(hill_farm, Settings { ..hill_farm, budget: 5 })
     _ = farm.bob.send(Server.houses.update(farm.id, poorer))
 
-    namesake = farm.bob.send(Server.jobs.add(farm.id, Details { title: "skip", cost: 1 }))
+    namesake = farm.add_job("skip", 1)
     expect farm.bob.send(Server.jobs.put_back(farm.id, id)) fails e
       and e.message.contains("already a job")
 
@@ -150,7 +150,7 @@ test "a job comes back whole after a change of budget, unless another has taken 
 test "a doubled space doesn't get a second job of the same name onto the list" {
   play(() => {
     farm = empty_farm()
-    _ = farm.bob.send(Server.jobs.add(farm.id, Details { title: "Big barn", cost: 1 }))
+    _ = farm.add_job("Big barn", 1)
     expect farm.bob.send(Server.jobs.add(farm.id, Details { title: "Big  barn", cost: 1 })) fails e
       and e.message.contains("already a job")
   })

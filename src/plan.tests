@@ -33,7 +33,7 @@ test "the plan follows the costs, and whose answers count" {
     expect farm.funded() == ([], 30_000)
     farm.answer_all(ann, [kitchen, roof, walls, loft])
     expect farm.funded() == ([scaffolding, kitchen, walls], 8_000)
-    _ = farm.bob.send(farm.reprice_kitchen(12_000))
+    farm.reprice(kitchen, 12_000)
     expect farm.funded() == ([scaffolding, roof, kitchen], 0)
     farm.bob.send(Server.family.remove(farm.id, farm.id_of("Ann")))
     ann.send(Server.family.ask_to_join(farm.id))

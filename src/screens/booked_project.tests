@@ -3,7 +3,6 @@ import calls { Seen }
 import test_tabs { css }
 import server/scenarios { wait }
 import ../answers
-import ../cottage { add }
 import ../farm {
   booked_farm, empty_farm, farm_and_family, farm_with_jobs, kitchen, loft, roof, walls,
 }
@@ -86,9 +85,9 @@ test "before any answer, a project gets a turn only if it's the only unbooked on
   play(() => {
     farm = empty_farm()
     [barn, well, gate] = [
-      add(farm, "Barn", 12_000),
-      add(farm, "Well", 3_000),
-      add(farm, "Gate", 500),
+      farm.add_job("Barn", 12_000),
+      farm.add_job("Well", 3_000),
+      farm.add_job("Gate", 500),
     ]
     farm.bob.send(farm.booking(barn, "It's falling down"))
     expect farm.funded() == ([barn], 18_000)

@@ -2,11 +2,9 @@
 import calls { Edit }
 import test_tabs { BrowserTab, css }
 import server/scenarios { kill, start, wait }
-import ../../share/job_details { Details }
 import ../../share/money { Money }
 import ../bookings { Outcome }
-import ../cottage { edit_job }
-import ../farm { Farm, booked_farm, farm_with_jobs, hill_farm, roof, scaffolding, walls }
+import ../farm { Farm, booked_farm, farm_with_jobs, hill_farm, kitchen, roof, scaffolding, walls }
 import ../houses { Settings }
 import ../main { play }
 
@@ -115,7 +113,7 @@ test "booked work is shown before anybody has answered, with its reason" {
 test "a booked project keeps its mark of change, but gives no notice until it's cancelled" {
   play(() => {
     (farm, [ann, _, _]) = booked_farm()
-    edit_job(farm, walls, was => Details { ..was, cost: 6_000 })
+    farm.reprice(walls, 6_000)
     (office, home) = (farm.open(farm.bob), farm.open(ann, "/choose"))
     notice: List<Text> = ["Walls, £5,000", "Walls, £6,000"]
     expect home.texts(css(".change dd")) == notice
@@ -135,7 +133,7 @@ test "a booked project keeps its mark of change, but gives no notice until it's 
 test "a new currency is used for an old cost, and for a refusal" {
   play(() => {
     (farm, [ann, _, _]) = booked_farm()
-    _ = farm.bob.send(farm.reprice_kitchen(12_000))
+    farm.reprice(kitchen, 12_000)
     in_dollars = Edit.of(hill_farm, Settings { ..hill_farm, currency: :dollars })
     _ = farm.bob.send(Server.houses.update(farm.id, in_dollars))
     expect farm.open(ann, "/choose").texts(css(".change dd"))

@@ -2,7 +2,6 @@
 import test_tabs { BrowserTab, css }
 import server/scenarios { wait }
 import ../../share/job_details { Details }
-import ../cottage { edit_job }
 import ../farm { booked_farm, farm_and_family, kitchen, loft, roof, scaffolding, walls }
 import ../jobs
 import ../main { play }
@@ -84,7 +83,7 @@ test "a price that changes under an open confirmation stops the next press, and 
     (farm, _) = booked_farm()
     tab = farm.open(farm.bob)
     tab.click("Book Walls")
-    edit_job(farm, walls, was => Details { ..was, cost: 6_000 })
+    farm.reprice(walls, 6_000)
     wait(2s)
     tab.click("Book it")
     expect quotes(tab) == "Walls £6,000" and tab.count(css(".booked li")) == 2

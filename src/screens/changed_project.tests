@@ -2,8 +2,7 @@
 import test_tabs { BrowserTab, css }
 import server/scenarios { kill, start, wait }
 import ../../share/job_details { Details }
-import ../../share/money { Money }
-import ../cottage { add, cottage, edit_job, kitchen, read_plan, roof, walls }
+import ../cottage { cottage, kitchen, read_plan, roof, walls }
 import ../family
 import ../farm { Farm }
 import ../jobs
@@ -12,12 +11,7 @@ import ../main { play }
 with scenarios, test_tabs
 
 fn rewrite_kitchen(farm: Farm) {
-  edit_job(farm, kitchen, was => Details { ..was, title: "Swimming pool", cost: 30_000 })
-}
-
-fn reprice_kitchen(farm: Farm, cost: Money) {
-  edit_job(farm, kitchen, was => Details { ..was, cost })
-  wait(1s)
+  farm.edit_job(kitchen, was => Details { ..was, title: "Swimming pool", cost: 30_000 })
 }
 
 // What each notice says that a project was, and then what it is.
@@ -77,12 +71,14 @@ test "keeping is refused if another price overtakes it, and the first price need
   play(() => {
     (farm, ann) = cottage()
     home = farm.open(ann, "/choose")
-    reprice_kitchen(farm, 15_000)
+    farm.reprice(kitchen, 15_000)
+    wait(1s)
     expect notices(home) == ["Kitchen, £14,000", "Kitchen, £15,000"]
 
     home.set_network(:late_request(3s))
     home.click("Keep my answers")
-    reprice_kitchen(farm, 16_000)
+    farm.reprice(kitchen, 16_000)
+    wait(1s)
     home.set_network(:ok)
     wait(4s)
     expect home.screen().contains("The builder has just changed this project again.")
@@ -90,7 +86,8 @@ test "keeping is refused if another price overtakes it, and the first price need
 
     office = farm.open(farm.bob)
     expect marks(office) == ["Changed since Ann answered, when it was Kitchen, £14,000."]
-    reprice_kitchen(farm, 14_000)
+    farm.reprice(kitchen, 14_000)
+    wait(1s)
     expect notices(home).is_empty() and marks(office).is_empty()
   })
 }
@@ -112,8 +109,8 @@ test "a relative is told of a change even when there's nothing left to choose be
 test "a phone opens at the notices, and a double press there keeps only one project" {
   play(() => {
     (farm, ann) = cottage()
-    for id in [roof, kitchen, walls] { edit_job(farm, id, was => Details { ..was, cost: 1 }) }
-    if each(false, true) { _ = add(farm, "Gazebo", 3_000) }
+    for id in [roof, kitchen, walls] { farm.reprice(id, 1) }
+    if each(false, true) { _ = farm.add_job("Gazebo", 3_000) }
     phone = farm.open(ann)
     phone.resize(375, 600)
     phone.click("Choose")
@@ -128,7 +125,8 @@ test "a phone opens at the notices, and a double press there keeps only one proj
 test "the marks name those who answered before the change, for as long as they're counted" {
   play(() => {
     (farm, ann) = cottage()
-    reprice_kitchen(farm, 15_000)
+    farm.reprice(kitchen, 15_000)
+    wait(1s)
     (cy, ann_id) = (farm.relative("Cy"), farm.id_of("Ann"))
     farm.answer_all(cy, [roof, kitchen, walls])
     expect notices(farm.open(cy, "/choose")).is_empty()
@@ -153,9 +151,11 @@ test "the plan gives each relative's own old price, under a trial budget too" {
   play(() => {
     (farm, _) = cottage()
     farm.answer_all(farm.relative("Di"), [roof, kitchen, walls])
-    reprice_kitchen(farm, 15_000)
+    farm.reprice(kitchen, 15_000)
+    wait(1s)
     farm.answer_all(farm.relative("Cy"), [roof, kitchen, walls])
-    reprice_kitchen(farm, 16_000)
+    farm.reprice(kitchen, 16_000)
+    wait(1s)
     tab = farm.open(farm.bob)
     tab.click("Try another budget")
     expect marks(tab) == [

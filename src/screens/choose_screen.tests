@@ -94,7 +94,7 @@ test "a relative whose answer is overtaken by a new price is told, and can answe
     tab = farm.open(farm.relative("Ann"), "/choose")
     tab.set_network(:late_request(3s))
     pick(tab, "Kitchen")
-    _ = farm.bob.send(farm.reprice_kitchen(28_000))
+    farm.reprice(kitchen, 28_000)
     tab.set_network(:ok)
     wait(4s)
     expect tab.screen().contains("The builder has just changed one of these jobs.")

@@ -141,7 +141,7 @@ test "a trial's slider stops at the limit on money" {
   play(() => {
     farm = answered_farm()
     farm.set_contingency(10)
-    _ = farm.bob.send(Server.jobs.add(farm.id, Details { title: "Tower", cost: 100_000_000 }))
+    _ = farm.add_job("Tower", 100_000_000)
     tab = farm.open(farm.bob)
     tab.click("Try another budget")
     expect tab.attribute("Slide the budget", "max") == "100000000"
@@ -200,13 +200,13 @@ test "once booked work has reached the contingency, only a project that's free i
   play(() => {
     (farm, _) = booked_farm()
     farm.set_contingency(50)
-    for details in [
-      Details { title: "Gutters", cost: 0, needs: [roof] },
-      Details { title: "Gate", cost: 1 },
-    ] {
-      _ = farm.bob.send(Server.jobs.add(farm.id, details))
-    }
+    _ = farm.bob.send(Server.jobs.add(farm.id, Details {
+      title: "Gutters",
+      cost: 0,
+      needs: [roof],
+    }))
 
+    _ = farm.add_job("Gate", 1)
     tab = farm.open(farm.bob)
     expect work(tab) == "Scaffolding Roof Gutters"
     expect reason_for(tab, "Gate") == "£1 short when its turn came."

@@ -8,7 +8,6 @@ import ../../share/job_details { Details }
 import ../../share/job_list { Note, Reason, Title }
 import ../account { UserName, joined, mailed_code, signed_in }
 import ../bookings { Outcome }
-import ../cottage { edit_job }
 import ../family
 import ../farm { Farm, hill_farm, kitchen, loft, roof, scaffolding, walls, farm_tastes }
 import ../houses { HouseName, Settings }
@@ -129,7 +128,7 @@ test "no name or description reaches the text around it on a relative's screens"
     look(tab, "of other work")
     farm.answer_all(ann, [loft, roof, walls, kitchen])
     farm.answer_all(cy, [loft, walls, kitchen, roof])
-    edit_job(farm, kitchen, was => Details { ..was, title: ending.title("Pantry") })
+    farm.edit_job(kitchen, was => Details { ..was, title: ending.title("Pantry") })
     look(tab, "It's now")
     press(tab, "Rethink {ending.title("Roof")}", "Rethink “")
     press(tab, "Cancel", "You put")
@@ -198,7 +197,7 @@ test "nor does one that a form quotes, when it has been changed on another devic
     tab.click("Edit {ending.title("Kitchen")}")
     for field in ["Name of the job", "What it involves"] { tab.type(field, "Mine") }
     note = Note.of(ending.title("Long".repeat(10)).repeat(5)) else panic("it's within the limit")
-    edit_job(farm, kitchen, was => Details { ..was, title: ending.title("Pantry"), note })
+    farm.edit_job(kitchen, was => Details { ..was, title: ending.title("Pantry"), note })
     wait(2s)
     press(tab, "Save", "while you were editing")
     expect tab.count("Use theirs") == 2
@@ -246,11 +245,8 @@ test "nor does one in the server's refusals" {
     bob.send(booking)
     refused(bob.post_call(booking), "already been booked")
     refused(bob.post_call(Server.jobs.remove(id, roof)), "can't be removed")
-    was = Details(bob.send(Server.jobs.list(id)).jobs[0])
-    refused(
-      bob.post_call(Server.jobs.update(id, scaffolding, Edit.of(was, Details { ..was, cost: 1 }))),
-      "are fixed",
-    )
+    repricing = farm.editing(scaffolding, was => Details { ..was, cost: 1 })
+    refused(bob.post_call(repricing), "are fixed")
 
     done = Outcome { is_done: true }
     refused(bob.post_call(farm.cancelling(scaffolding)), "cancel that first")

@@ -1,4 +1,3 @@
-import calls { Edit }
 import test_tabs { css }
 import server/scenarios { wait }
 import ../../share/job_details { Details }
@@ -6,7 +5,7 @@ import ../../share/job_list
 import ../farm {
   Farm, booked_farm, farm_with_jobs, hill_farm, kitchen, loft, roof, scaffolding, walls,
 }
-import ../houses { Settings }
+import ../houses
 import ../jobs
 import ../main { play }
 
@@ -125,18 +124,10 @@ type Elsewhere = raise_price(Int) | remove(Int) | put_back(Int) | raise_budget
 
 fn change_elsewhere(farm: Farm, change: Elsewhere) {
   match change {
-    :raise_price(id) => {
-      listed = farm.bob.send(Server.jobs.list(farm.id)).jobs
-      was = Details(listed.first_where(job => job.id == id) else panic("it's listed"))
-      dearer = Edit.of(was, Details { ..was, cost: was.cost + 1 })
-      _ = farm.bob.send(Server.jobs.update(farm.id, id, dearer))
-    }
+    :raise_price(id) => farm.edit_job(id, was => Details { ..was, cost: was.cost + 1 })
     :remove(id) => farm.bob.send(Server.jobs.remove(farm.id, id))
     :put_back(id) => farm.bob.send(Server.jobs.put_back(farm.id, id))
-    :raise_budget => {
-      richer = Edit.of(hill_farm, Settings { ..hill_farm, budget: 90_000 })
-      _ = farm.bob.send(Server.houses.update(farm.id, richer))
-    }
+    :raise_budget => _ = farm.bob.send(farm.budgeting(budget: 90_000))
   }
 }
 

@@ -6,7 +6,6 @@ import ../../share/job_list { Title }
 import ../../share/money { max_money }
 import ../account { UserName, joined, mailed_code, signed_in }
 import ../bookings { Outcome }
-import ../cottage { add, edit_job }
 import ../family
 import ../farm { Farm, hill_farm }
 import ../houses { HouseName, Settings }
@@ -113,12 +112,12 @@ test "every screen and dialog fits a phone, however long the names are" {
 
     // These make a prerequisite, a disagreement, a change, a new project and a removed one.
     [first, second, third] =
-      ["1", "2", "3"].map(it => add(farm, spelling.title(it), 30_000_000)) else never
+      ["1", "2", "3"].map(it => farm.add_job(spelling.title(it), 30_000_000)) else never
     farm.answer_all(ann, [first, second, third])
     farm.answer_all(cy, [third, second, first])
-    edit_job(farm, second, was => Details { ..was, title: spelling.title("4"), needs: [first] })
-    _ = add(farm, spelling.title("5"), max_money)
-    farm.bob.send(Server.jobs.remove(farm.id, add(farm, spelling.title("6"), 1)))
+    farm.edit_job(second, was => Details { ..was, title: spelling.title("4"), needs: [first] })
+    _ = farm.add_job(spelling.title("5"), max_money)
+    farm.bob.send(Server.jobs.remove(farm.id, farm.add_job(spelling.title("6"), 1)))
 
     _ = [on_a_phone(wes, link), on_a_phone(wes, "/"), on_a_phone(signed_in("admin"), "/people")]
     walk_as_relative(on_a_phone(ann, plan), spelling)
@@ -171,9 +170,9 @@ test "booked work and its dialogs fit a phone and paper, with the longest names 
     }
 
     [first, second, third] =
-      ["1", "2", "3"].map(it => add(farm, spelling.title(it), 40_000_000)) else never
+      ["1", "2", "3"].map(it => farm.add_job(spelling.title(it), 40_000_000)) else never
     farm.answer_all(farm.relative("Ann"), [third, first, second])
-    edit_job(farm, second, was => Details { ..was, title: spelling.title("4"), needs: [first] })
+    farm.edit_job(second, was => Details { ..was, title: spelling.title("4"), needs: [first] })
     (needed, needing) = (spelling.title("1"), spelling.title("4"))
 
     // This books two jobs as essential, and pushes out a third.

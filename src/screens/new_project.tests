@@ -2,7 +2,7 @@
 import test_tabs { css }
 import server/scenarios { wait }
 import ../../share/job_details { Details }
-import ../cottage { add, cottage, edit_job, kitchen, read_plan }
+import ../cottage { cottage, kitchen, read_plan }
 import ../farm { empty_farm }
 import ../main { play }
 
@@ -19,7 +19,7 @@ const gazebo_waits: List<Text> = [
 test "a new project comes last, and gets only what's left of a budget or a trial one" {
   play(() => {
     (farm, _) = cottage()
-    _ = add(farm, "Gazebo", 3_000)
+    _ = farm.add_job("Gazebo", 3_000)
     tab = farm.open(farm.bob)
     expect read_plan(tab) == gazebo_waits
 
@@ -38,7 +38,7 @@ test "a new project comes last, and gets only what's left of a budget or a trial
 test "one answer places a new project by its points, until that's undone" {
   play(() => {
     (farm, ann) = cottage()
-    _ = add(farm, "Gazebo", 3_000)
+    _ = farm.add_job("Gazebo", 3_000)
     (office, home) = (farm.open(farm.bob), farm.open(ann, "/choose"))
     expect home.texts(css(".choice strong")) == ["Gazebo", "Roof"]
     home.click(css(".choice strong", text: "Gazebo"))
@@ -60,8 +60,8 @@ test "one answer places a new project by its points, until that's undone" {
 test "a project that nobody has compared is still funded as a prerequisite" {
   play(() => {
     (farm, _) = cottage()
-    gazebo = add(farm, "Gazebo", 3_000)
-    edit_job(farm, kitchen, was => Details { ..was, needs: [gazebo] })
+    gazebo = farm.add_job("Gazebo", 3_000)
+    farm.edit_job(kitchen, was => Details { ..was, needs: [gazebo] })
     tab = farm.open(farm.bob)
     expect tab.count(css(".changed")) == 0
     expect read_plan(tab) == [
@@ -77,10 +77,10 @@ test "a project that nobody has compared is still funded as a prerequisite" {
 test "before anybody has answered, one project is funded and two wait" {
   play(() => {
     farm = empty_farm()
-    _ = add(farm, "Roof", 12_000)
+    _ = farm.add_job("Roof", 12_000)
     tab = farm.open(farm.bob)
     expect read_plan(tab) == ["Roof, 0 points: Funded", "£18,000"]
-    _ = add(farm, "Gazebo", 3_000)
+    _ = farm.add_job("Gazebo", 3_000)
     wait(2s)
     expect read_plan(tab) == ["£30,000"] and tab.is_visible("No plan yet")
   })

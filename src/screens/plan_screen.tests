@@ -43,7 +43,7 @@ test "an open plan follows a new price" {
   play(() => {
     farm = answered_farm()
     tab = farm.open(farm.relative("Flo"))
-    _ = farm.bob.send(farm.reprice_kitchen(12_000))
+    farm.reprice(kitchen, 12_000)
     expect becomes_true(2s, () => tab.texts(css(".stats dd")) == ["£30,000", "£30,000", "£0"])
     expect tab.texts(css(".work .title")) == ["Scaffolding", "Roof", "Kitchen"]
   })
