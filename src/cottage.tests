@@ -1,6 +1,5 @@
 // A house whose Roof, Kitchen and Walls cost just its budget of £30,000. Ann, its only relative,
 // has put Kitchen over Roof, and Roof over Walls.
-import test_tabs { BrowserTab, css }
 import server/scenarios { TestClient }
 import ./farm { Farm, empty_farm }
 
@@ -16,13 +15,4 @@ pub fn cottage() -> (Farm, TestClient) {
   ann = farm.relative("Ann")
   farm.answer_all(ann, [kitchen, roof, walls])
   (farm, ann)
-}
-
-// Each line of the family's ranking on the plan's screen, and then the money left.
-pub fn read_plan(tab: BrowserTab) -> List<Text> {
-  [titles, points, outcomes] = [".ranking strong", ".ranking .points", ".outcome .badge"].map(
-    it => tab.texts(css(it))
-  ) else never
-  List.filled_by(titles.size, at => "{titles[at]}, {points[at]}: {outcomes[at]}")
-    + [tab.texts(css(".stats dd"))[2]]
 }

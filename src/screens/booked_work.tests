@@ -2,24 +2,16 @@
 import calls { Edit }
 import test_tabs { BrowserTab, css }
 import server/scenarios { kill, start, wait }
-import ../../share/money { Money }
 import ../bookings { Outcome }
-import ../farm { Farm, booked_farm, farm_with_jobs, hill_farm, kitchen, roof, scaffolding, walls }
+import ../farm { booked_farm, farm_with_jobs, hill_farm, kitchen, roof, scaffolding, walls }
 import ../houses { Settings }
 import ../main { play }
+import ./watching { record, split }
 
 with scenarios, test_tabs
 
-// The budget, and then what's done, booked, planned and left.
-fn split(tab: BrowserTab) -> Text { tab.texts(css(".stats dd")).join(" ") }
-
 fn booked(tab: BrowserTab) -> Text {
   tab.texts(css(".booked strong, .booked .charge, .booked .stage")).join(" ")
-}
-
-fn record(farm: Farm, id: Int, actual_cost: Money? = none, is_done: Bool = false) {
-  _ = farm.bob.send(farm.recording(id, Outcome { actual_cost, is_done }))
-  wait(2s)
 }
 
 test "booked work is listed above the ranking, and the budget is split by how far work has got" {

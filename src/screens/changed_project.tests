@@ -2,11 +2,12 @@
 import test_tabs { BrowserTab, css }
 import server/scenarios { kill, start, wait }
 import ../../share/job_details { Details }
-import ../cottage { cottage, kitchen, read_plan, roof, walls }
+import ../cottage { cottage, kitchen, roof, walls }
 import ../family
 import ../farm { Farm }
 import ../jobs
 import ../main { play }
+import ./watching { read_plan }
 
 with scenarios, test_tabs
 

@@ -3,7 +3,7 @@ import test_tabs { BrowserTab, css }
 import server/scenarios { kill, start, wait }
 import ../../share/contingency { Percent }
 import ../../share/job_details { Details }
-import ../../share/money { Money, max_money }
+import ../../share/money { max_money }
 import ../account { joined }
 import ../answers
 import ../bookings { Outcome }
@@ -11,13 +11,11 @@ import ../farm { Farm, answered_farm, booked_farm, farm_and_family, roof, scaffo
 import ../houses
 import ../jobs
 import ../main { play }
+import ./watching { record, split }
 
 with scenarios, test_tabs
 
 const field = "Contingency (%)"
-
-// The budget, and then the figures that split it.
-fn split(tab: BrowserTab) -> Text { tab.texts(css(".stats dd")).join(" ") }
 
 fn work(tab: BrowserTab) -> Text { tab.texts(css(".work .title")).join(" ") }
 
@@ -180,8 +178,7 @@ test "the plan says how much of the contingency booked work has used, and still 
     tab = farm.open(ann)
     expect split(tab) == "£30,000 £0 £18,000 £5,000 £3,000 £4,000"
 
-    _ = farm.bob.send(farm.recording(roof, Outcome { actual_cost: 25_000 }))
-    wait(2s)
+    record(farm, roof, actual_cost: 25_000)
     expect split(tab) == "£30,000 £0 £28,000 £0 £0 £2,000"
     expect tab.texts(css(".used")) == ["Booked work has used £3,000 of the £3,000 contingency."]
     expect reason_for(tab, "Walls") == "£3,000 short when its turn came."
@@ -271,29 +268,24 @@ fn farm_at_ten_percent() -> (Farm, BrowserTab) {
   (farm, farm.open(farm.bob))
 }
 
-fn bill(farm: Farm, job: Int, actual_cost: Money?) {
-  _ = farm.bob.send(farm.recording(job, Outcome { actual_cost }))
-  wait(2s)
-}
-
 test "an overrun comes out of the contingency first, and goes back when it's cleared" {
   play(() => {
     (farm, tab) = farm_at_ten_percent()
-    bill(farm, roof, 16_000)
+    record(farm, roof, actual_cost: 16_000)
     expect split(tab) == "£30,000 £0 £19,000 £5,000 £2,000 £4,000"
     expect tab.texts(css(".used")) == ["Booked work has used £1,000 of the £3,000 contingency."]
-    bill(farm, roof, 19_001)
+    record(farm, roof, actual_cost: 19_001)
     expect work(tab) == "Scaffolding Roof Walls"
     expect split(tab) == "£30,000 £0 £22,001 £5,000 £0 £2,999"
     expect tab.texts(css(".used")) == ["Booked work has used £3,000 of the £3,000 contingency."]
-    bill(farm, roof, 22_000)
+    record(farm, roof, actual_cost: 22_000)
     expect split(tab) == "£30,000 £0 £25,000 £5,000 £0 £0"
-    bill(farm, roof, 22_001)
+    record(farm, roof, actual_cost: 22_001)
     expect split(tab) == "£30,000 £0 £25,001 £0 £0 £4,999"
     expect reason_for(tab, "Walls") == "£1 short when its turn came."
     expect farm.bob.send(farm.recording(roof, Outcome { actual_cost: 27_001 })) fails e
       and e.message == "That would put the booked work £1 over the budget."
-    bill(farm, roof, none)
+    record(farm, roof, actual_cost: none)
     expect split(tab) == "£30,000 £0 £18,000 £5,000 £3,000 £4,000" and tab.count(css(".used")) == 0
   })
 }
@@ -301,10 +293,10 @@ test "an overrun comes out of the contingency first, and goes back when it's cle
 test "a saving on one job is set against an excess on another, and never adds to the contingency" {
   play(() => {
     (farm, tab) = farm_at_ten_percent()
-    bill(farm, scaffolding, 2_500)
-    bill(farm, roof, 17_000)
+    record(farm, scaffolding, actual_cost: 2_500)
+    record(farm, roof, actual_cost: 17_000)
     expect split(tab) == "£30,000 £0 £19,500 £5,000 £1,500 £4,000"
-    bill(farm, roof, 15_400)
+    record(farm, roof, actual_cost: 15_400)
     expect split(tab) == "£30,000 £0 £17,900 £5,000 £3,000 £4,100" and tab.count(css(".used")) == 0
   })
 }
@@ -312,7 +304,7 @@ test "a saving on one job is set against an excess on another, and never adds to
 test "cancelling a booking gives its overrun back" {
   play(() => {
     (farm, tab) = farm_at_ten_percent()
-    bill(farm, roof, 17_000)
+    record(farm, roof, actual_cost: 17_000)
     expect split(tab) == "£30,000 £0 £20,000 £5,000 £1,000 £4,000"
     farm.bob.send(farm.cancelling(roof))
     wait(2s)
@@ -323,7 +315,7 @@ test "cancelling a booking gives its overrun back" {
 test "a trial pays an overrun from its own contingency, and an essential job pushes out first" {
   play(() => {
     (farm, tab) = farm_at_ten_percent()
-    bill(farm, roof, 17_000)
+    record(farm, roof, actual_cost: 17_000)
     tab.click("Try another budget")
     tab.type("If the budget were", "35556")
     expect work(tab) == "Scaffolding Roof Kitchen"

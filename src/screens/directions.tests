@@ -2,11 +2,11 @@
 import calls { Edit }
 import test_tabs { BrowserTab, css }
 import unicode
-import server/scenarios { Reply, TestClient, anonymous, as_user, checkpoint, wait }
+import server/scenarios { Reply, TestClient, wait }
 import ../../share/direction { isolated }
 import ../../share/job_details { Details }
 import ../../share/job_list { Note, Reason, Title }
-import ../account { UserName, joined, mailed_code, signed_in }
+import ../account { joined, joined_as, signed_in }
 import ../bookings { Outcome }
 import ../family
 import ../farm { Farm, hill_farm, kitchen, loft, roof, scaffolding, walls, farm_tastes }
@@ -63,14 +63,7 @@ table Ending | typed: Str {
 
 fn Ending.title(self, start: Str) -> Title { Title.of("{start}{@typed}") else panic("it's short") }
 
-fn Ending.person(self, login: Str) -> TestClient {
-  name = UserName.of(@title(login)) else panic("it's short")
-  email: Text = "{login}@example.com"
-  since = checkpoint()
-  anonymous().send(Server.account.join(name, email, "a-password", none))
-  joining = Server.account.join(name, email, "a-password", mailed_code(login, since))
-  as_user(login).with_login(anonymous().post_call(joining))
-}
+fn Ending.person(self, login: Str) -> TestClient { joined_as(@title(login), login) }
 
 // Hill Farm and its jobs, with that ending on every name and description.
 fn Ending.farm(self) -> Farm {

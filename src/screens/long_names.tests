@@ -1,10 +1,10 @@
 // Every name that's allowed has to wrap or be shortened to fit a phone.
 import test_tabs { BrowserTab, css }
-import server/scenarios { TestClient, anonymous, as_user, checkpoint, wait }
+import server/scenarios { TestClient, wait }
 import ../../share/job_details { Details }
 import ../../share/job_list { Title }
 import ../../share/money { max_money }
-import ../account { UserName, joined, mailed_code, signed_in }
+import ../account { joined, joined_as, signed_in }
 import ../bookings { Outcome }
 import ../family
 import ../farm { Farm, hill_farm }
@@ -52,12 +52,7 @@ fn Spelling.title(self, initial: Str) -> Title {
 }
 
 fn Spelling.person(self, initial: Str) -> TestClient {
-  name = UserName.of(@name(initial, 100)) else panic("it's within the limit")
-  (login, since) = (initial.repeat(60), checkpoint())
-  email: Text = "{login}@example.com"
-  anonymous().send(Server.account.join(name, email, "a-password", none))
-  joining = Server.account.join(name, email, "a-password", mailed_code(login, since))
-  as_user(initial).with_login(anonymous().post_call(joining))
+  joined_as(@name(initial, 100), initial.repeat(60))
 }
 
 // The table of places scrolls by itself, but no name may spill out of one of its cells. A heading's

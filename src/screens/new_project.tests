@@ -2,9 +2,10 @@
 import test_tabs { css }
 import server/scenarios { wait }
 import ../../share/job_details { Details }
-import ../cottage { cottage, kitchen, read_plan }
+import ../cottage { cottage, kitchen }
 import ../farm { empty_farm }
 import ../main { play }
+import ./watching { read_plan }
 
 with scenarios, test_tabs
 
