@@ -1,19 +1,18 @@
 import calls { ExportCall, Seen }
 import tasks
 import server/backend { fake_user }
-import server/private_rows { Private }
 import server/scenarios { TestClient, kill, start }
 import ../share/job_details { Details }
 import ../share/job_list { Title }
 import ../share/money { Money }
 import ./answers
 import ./cottage { cottage, kitchen, roof, walls }
+import ./earlier_release { saved_farm }
 import ./family
 import ./farm { Farm, empty_farm }
 import ./jobs
 import ./main { play }
 import ./plan
-import ./state { House, Seat, State }
 
 with scenarios
 
@@ -157,15 +156,8 @@ test "a price that changes just as it's being accepted is never taken as accepte
 
 test "answers that were saved without terms count, and give a notice only once they're kept" {
   (bob, ann) = (fake_user("bob"), fake_user("ann"))
-  var db = State {}
-  db.houses.put("farm", Private("farm", House { name: "Farm", budget: 5, currency: :pounds }))
-  db.seats.put(("farm", "bob"), Seat { standing: :builder })
-  db.seats.put(("farm", "ann"), Seat { standing: :relative })
   (cheap, dear) = (Details { title: "Kitchen", cost: 4 }, Details { title: "Kitchen", cost: 5 })
-  for details in [Details { title: "Roof", cost: 3 }, cheap] {
-    _ = jobs.add(bob, edit db, "farm", details)
-  }
-
+  var db = saved_farm([Details { title: "Roof", cost: 3 }, copy cheap], budget: 5)
   db.save_ballot("farm", "ann", [Answer { winner: kitchen, loser: roof }])
   _ = jobs.update(bob, edit db, "farm", kitchen, calls.Edit.of(cheap, dear))
   expect plan.show(bob, db, "farm").plan.work.map(job => job.id) == [kitchen]

@@ -2,19 +2,18 @@
 import calls { Edit, Seen }
 import unicode
 import server/backend { fake_user }
-import server/private_rows { Private }
 import server/scenarios { Reply, TestClient }
 import ../share/job_details { Details }
-import ../share/job_list { JobList, Title }
+import ../share/job_list { Title }
 import ./account { joined }
 import ./bookings
+import ./earlier_release { saved_farm }
 import ./farm { farm_jobs, hill_farm }
 import ./houses
 import ./jobs
 import ./main { play }
 import ./names
 import ./plan
-import ./state { House, Seat, State }
 
 table Wording | words: Str {
   same        | "Big barn"
@@ -108,21 +107,10 @@ test "a name is refused beside another if only a blank symbol follows it" with s
   })
 }
 
-// Bob's house, whose id is "farm", as an earlier release may have left it.
-fn farm_saved_with(listed: [Details]) -> State {
-  saved = JobList.of(List.filled_by(listed.size, at => listed[at].as_job(at + 1)))
-    else panic("each needs only earlier ones")
-  house = House { name: "Farm", budget: 9, currency: :pounds, jobs: saved }
-  var db = State {}
-  db.houses.put("farm", Private("farm", house))
-  db.seats.put(("farm", "bob"), Seat { standing: :builder })
-  db
-}
-
 test "no character that's too blank to be a name can tell two names apart" {
   set_time_limit(2m)
   bob = fake_user("bob")
-  var db = farm_saved_with([Details { title: "Big barn", cost: 1 }]), tried = 0
+  var db = saved_farm([Details { title: "Big barn", cost: 1 }]), tried = 0
   for code in 0..=0x10ffff {
     letter = Char.of(code) else continue
     _ = names.check_visible("{letter}", "", "") catch _ {
@@ -141,7 +129,7 @@ test "no character that's too blank to be a name can tell two names apart" {
 test "a house that was saved with two names that look the same stays usable" {
   (bob, was) = (fake_user("bob"), Details { title: "Roof\u{fffc}", cost: 1 })
   (roof, kitchen) = (Details { title: "Roof", cost: 2 }, Details { title: "Kitchen", cost: 3 })
-  var db = farm_saved_with([copy roof, copy was, copy kitchen])
+  var db = saved_farm([copy roof, copy was, copy kitchen])
   expect plan.show(bob, db, "farm").jobs.map(it => it.title) == ["Roof", "Roof\u{fffc}", "Kitchen"]
 
   _ = jobs.add(bob, edit db, "farm", Details { title: "Porch", cost: 1 })
@@ -160,7 +148,8 @@ test "a house that was saved with two names that look the same stays usable" {
 
 test "once one of an old pair is removed, it can't be put back until the other is renamed" {
   (bob, twin) = (fake_user("bob"), 6)
-  var db = farm_saved_with(farm_jobs + [Details { title: "Roof\u{fffc}", cost: 1 }])
+  var db =
+    saved_farm(farm_jobs + [Details { title: "Roof\u{fffc}", cost: 1 }], budget: hill_farm.budget)
   jobs.remove(bob, edit db, "farm", twin)
   expect jobs.put_back(bob, edit db, "farm", twin) fails calls.CallError(e)
     and e.message.starts_with("There's already a job called")

@@ -1,18 +1,17 @@
 // A name is refused just if there's nothing to see in it, wherever it's given.
 import calls { Edit, Seen }
 import server/backend { fake_user }
-import server/private_rows { Private }
 import server/scenarios { Reply, TestClient, anonymous }
 import ../share/job_details { Details }
 import ../share/job_list { Title }
 import ./account { UserName, joined, signed_in }
 import ./bookings
+import ./earlier_release { saved_farm }
 import ./farm { hill_farm }
 import ./houses { HouseName, Settings }
 import ./jobs
 import ./main { play }
 import ./people
-import ./state { House, Seat, State }
 
 table Unseen         | typed: Str {
   space              | " "
@@ -112,10 +111,7 @@ test "a house and a job that were saved with invisible names can be read, put ba
   bob = fake_user("bob")
   (job, settings) =
     (Details { title: "\u{200e}", cost: 1 }, Settings { name: "\u{200e}", budget: 5 })
-  house = House { name: settings.name, budget: 5, currency: :pounds, removed_jobs: [job.as_job(1)] }
-  var db = State {}
-  db.houses.put("farm", Private("farm", house))
-  db.seats.put(("farm", "bob"), Seat { standing: :builder })
+  var db = saved_farm([], removed: [copy job], name: settings.name, budget: settings.budget)
   expect houses.overview(bob, db, "farm").settings == settings
 
   jobs.put_back(bob, edit db, "farm", 1)
@@ -128,15 +124,7 @@ test "a house and a job that were saved with invisible names can be read, put ba
 
 test "a job that's booked under an invisible name can still be described" {
   (bob, job) = (fake_user("bob"), Details { title: "\u{200e}", cost: 1 })
-  var db = State {}
-  db.houses.put("farm", Private("farm", House {
-    name: "Farm",
-    budget: 5,
-    currency: :pounds,
-    jobs: [job.as_job(1)],
-  }))
-
-  db.seats.put(("farm", "bob"), Seat { standing: :builder })
+  var db = saved_farm([copy job])
   shown = bookings.preview(bob, db, "farm", 1) else panic("it's listed")
   bookings.book(bob, edit db, "farm", 1, Seen.of(shown), "")
   expect jobs.update(bob, edit db, "farm", 1, Edit.of(job, Details {
