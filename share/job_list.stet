@@ -1,6 +1,7 @@
 // A house's jobs, and which of them have to come before which.
 import ./money { Money }
 
+// src/names.stet has the other rules for a title and a reason.
 pub type Title = Text
   where not it.is_blank() and it.char_count() <= 60, "Name the job, in up to 60 characters."
 

@@ -9,10 +9,6 @@ pub type UserName = state.UserName
 
 pub fn name_of(db: State, user_id: Str) -> Text { db.names.get(user_id) else "" }
 
-pub fn check_name(name: Str) {
-  names.check_visible(name, "Enter a name of up to 100 characters.", "name")
-}
-
 export query my_name(user: User, db: State) -> Text { name_of(db, user.id) }
 
 export query is_staff(user: User) -> Bool { user.role >= Role.staff.rank() }
@@ -31,7 +27,7 @@ export mutation join(
 ) by anyone {
   safe to repeat
 
-  check_name(name)
+  names.check_user_name(name)
   account_mail.check_can_send()
   backend.sign_up_with_code(edit session, email, password, code, database, (draft, user) => {
     draft.state.names.insert(user.id, name)

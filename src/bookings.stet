@@ -69,9 +69,7 @@ export mutation book(
   }
 
   seen.check_unchanged(now, message: message)
-  if now.is_essential {
-    names.check_visible(reason, "Give the reason, in up to 300 characters.", "reason")
-  }
+  if now.is_essential { names.check_reason(reason) }
 
   jobs = booked_with_needs(house.jobs, id, if now.is_essential { reason } else { none })
   db.save_house(house_id, House { ..house, jobs })

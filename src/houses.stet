@@ -57,7 +57,7 @@ export mutation start(user: User, edit db: State, edit tx: Tx, settings: Setting
 
   check_room_for_another(db, user)
   Settings { name, budget, currency, contingency } = settings
-  check_name(name)
+  names.check_house_name(name)
   id = tx.new_id()
   db.houses.insert(id, Private(id, House { name, budget, currency, contingency }))
   db.seats.insert((id, user.id), Seat { standing: :builder })
@@ -73,7 +73,7 @@ export mutation update(
   house = access.viewer(db, user, house_id, :manage).house(db)
   settings = change.over(settings_of(house))
   Settings { name, budget, currency, contingency } = settings
-  check_name(name)
+  names.check_house_name(name)
   booked = booked_cost(house.jobs)
   if budget < booked {
     (short, cost) = (currency.written(booked - budget), currency.written(booked))
@@ -92,10 +92,6 @@ export mutation delete(user: User, edit db: State, house_id: Text) {
   db.houses.remove(house_id)
   _ = db.seats.remove_range(:under(house_id))
   _ = db.ballots.remove_range(:under(house_id))
-}
-
-fn check_name(name: Str) {
-  names.check_visible(name, "Enter a name of up to 60 characters.", "name")
 }
 
 fn settings_of(house: House) -> Settings {

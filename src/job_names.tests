@@ -113,7 +113,7 @@ test "no character that's too blank to be a name can tell two names apart" {
   var db = saved_farm([Details { title: "Big barn", cost: 1 }]), tried = 0
   for code in 0..=0x10ffff {
     letter = Char.of(code) else continue
-    _ = names.check_visible("{letter}", "", "") catch _ {
+    _ = names.check_title("{letter}") catch _ {
       tried += 1
       for typed in ["{letter}Big barn", "Big {letter}barn", "Big barn{letter}"] {
         twin = Details { title: Title.of(typed) else panic("it's short"), cost: 1 }

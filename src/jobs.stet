@@ -33,7 +33,7 @@ export mutation add(user: User, edit db: State, house_id: Text, details: Details
   }
 
   var house = access.viewer(db, user, house_id, :manage).house(db)
-  check_title(details.title)
+  names.check_title(details.title)
   id = house.jobs.size + house.removed_jobs.size + 1
   if id > max_jobs {
     fail calls.invalid("A house can have {max_jobs} jobs, counting the removed ones.")
@@ -71,10 +71,11 @@ export mutation update(
   saved = house.listed_job(id)
   var edited = change.over(Details(saved)).as_job(id)
   if saved.is_booked() {
+    // Its name isn't checked, since it couldn't be mended.
     check_same_terms(saved, edited)
     edited = Job { ..saved, area: edited.area, note: edited.note }
   } else {
-    check_title(edited.title)
+    names.check_title(edited.title)
   }
 
   put_job(edit house, edited)
@@ -101,6 +102,7 @@ export mutation remove(user: User, edit db: State, house_id: Text, id: Int) {
   db.save_house(house_id, house)
 }
 
+// An invisible name isn't refused here, since a job can only be renamed once it's back.
 export mutation put_back(user: User, edit db: State, house_id: Text, id: Int) {
   var house = access.viewer(db, user, house_id, :manage).house(db)
   at = house.removed_jobs.find_where(job => job.id == id) else return
@@ -118,11 +120,6 @@ fn check_same_terms(booked: Job, edited: Job) {
   }
 }
 
-// A job that's booked or being put back skips this, since it can't be renamed.
-fn check_title(title: Str) {
-  names.check_visible(title, "Name the job, in up to 60 characters.", "title")
-}
-
 // Adds a job to the list, or replaces the one that has its id.
 fn put_job(edit house: House, job: Job) {
   claim house == House { ..old house, jobs: house.jobs }
@@ -134,23 +131,21 @@ fn put_job(edit house: House, job: Job) {
     house.jobs.size == (old house.jobs).size + Int(not has_job(old house.jobs, job.id))
   }
 
-  // A listed job may keep its name, since an earlier release may have saved its double.
+  names.check_not_taken(house.jobs, job)
   var jobs = house.jobs.filter(other => other.id != job.id)
-  is_new_name = house.job(job.id)?.title != job.title
-  if is_new_name and jobs.any(other => names.read_the_same(other.title, job.title)) {
-    fail calls.invalid("There's already a job called {quoted(job.title)}.", field: "title")
-  }
-
   jobs.push(job)
-  if job.needs.first_where(need => not has_job(jobs, need)) is some(missing) {
-    removed = house.removed_jobs.first_where(other => other.id == missing)
-      else fail calls.invalid("A job can only need others on the same list.")
-    fail calls.invalid("{quoted(job.title)} needs {quoted(removed.title)}, so put that back first.")
-  }
-
+  check_needs_are_listed(job, jobs, house.removed_jobs)
   set_jobs(edit house, jobs)
 }
 
+fn check_needs_are_listed(job: Job, listed: [Job], removed_jobs: [Job]) {
+  missing = job.needs.first_where(need => not has_job(listed, need)) else return
+  removed = removed_jobs.first_where(other => other.id == missing)
+    else fail calls.invalid("A job can only need others on the same list.")
+  fail calls.invalid("{quoted(job.title)} needs {quoted(removed.title)}, so put that back first.")
+}
+
+// Lists the jobs in the order that they were entered, except that each follows what it needs.
 fn set_jobs(edit house: House, jobs: [Job]) {
   claim house == House { ..old house, jobs: house.jobs }
   claim if succeeds { is_permutation(house.jobs, jobs) }

@@ -12,7 +12,7 @@ import ../share/money { Currency, Money }
 import ./preferences { Answer, Preferences }
 import ./roles { Role }
 
-// A form shows the message that follows each `where`.
+// A form shows the message that follows each `where`. names.stet has the other rules for a name.
 pub type UserName = Text
   where not it.is_blank() and it.char_count() <= 100, "Enter a name of up to 100 characters."
 
