@@ -8,11 +8,11 @@ import ../share/job_list { Title }
 import ./account { joined }
 import ./bookings
 import ./earlier_release { saved_farm }
-import ./farm { farm_jobs, hill_farm }
+import ./farm { empty_farm, farm_jobs, hill_farm }
 import ./houses
 import ./jobs
 import ./main { play }
-import ./names
+import ./names { Unseen }
 import ./plan
 
 table Wording | words: Str {
@@ -31,25 +31,20 @@ table Gap  | typed: Str {
   hangul   | "\u{3164}"
 }
 
-// These come along with a name that's pasted from a quote.
-table Unseen     | typed: Str {
-  nothing        | ""
-  soft_hyphen    | "\u{ad}"
-  zero_width     | "\u{200b}"
-  direction_mark | "\u{200e}"
-  lost_picture   | "\u{fffc}"
-  control        | "\u{7}"
-}
+// What comes along with a name that's pasted from a quote, if anything does.
+const strays: List<Text> =
+  [Text("")] + Unseen.all.filter(it => not it.leaves_gap).map(it => Text(it.typed))
 
+type Stray = Int where 0 <= it < strays.size
 type Position = Int where 0 <= it <= 9
 
-data Name { wording: Wording, gap: Gap, unseen: Unseen, unseen_at: Position, is_shouted: Bool }
+data Name { wording: Wording, gap: Gap, stray: Stray, stray_at: Position, is_shouted: Bool }
 type Names = List<Name> where 10 <= it.size <= 20
 
 fn Name.title(self) -> Title {
   var typed = ""
   for at, letter in " {@wording.words} ".chars.list() {
-    if at == @unseen_at { typed.add(@unseen.typed) }
+    if at == @stray_at { typed.add(strays[@stray]) }
     if letter == ' ' { typed.add(@gap.typed) } else { typed.push_char(letter) }
   }
 
@@ -88,6 +83,40 @@ test "a name is refused just if it reads the same as another's" (drawn: Names) w
           == if name.wording == :same { 400 } else { 200 }
       }
     }
+  })
+}
+
+test "neither case nor spaces get a second job of the same name onto the list" with scenarios {
+  play(() => {
+    farm = empty_farm()
+    _ = [farm.add_job("Roof", 15_000), farm.add_job("Big barn", 1)]
+    for twin in [Details { title: " ROOF", cost: 1 }, Details { title: "Big  barn", cost: 1 }] {
+      expect farm.bob.send(Server.jobs.add(farm.id, twin)) fails e
+        and e.message.contains("already a job")
+    }
+  })
+}
+
+test "a removed job can't be put back while another has its name" with scenarios {
+  play(() => {
+    farm = empty_farm()
+    details = Details {
+      title: "Skip",
+      cost: 250,
+      kind: :preparation,
+      area: :outside,
+      note: "8 yards",
+    }
+
+    skip = farm.bob.send(Server.jobs.add(farm.id, details))
+    farm.bob.send(Server.jobs.remove(farm.id, skip))
+    namesake = farm.add_job("skip", 1)
+    expect farm.bob.send(Server.jobs.put_back(farm.id, skip)) fails e
+      and e.message.contains("already a job")
+
+    farm.bob.send(Server.jobs.remove(farm.id, namesake))
+    farm.bob.send(Server.jobs.put_back(farm.id, skip))
+    expect farm.bob.send(Server.jobs.list(farm.id)).jobs == [details.as_job(skip)]
   })
 }
 

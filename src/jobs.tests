@@ -1,10 +1,7 @@
 import tasks
 import server/scenarios
 import ./account { signed_in }
-import ./farm {
-  Farm, empty_farm, farm_with_jobs, hill_farm, kitchen, loft, roof, scaffolding, walls,
-}
-import ./houses { Settings }
+import ./farm { Farm, empty_farm, farm_with_jobs, kitchen, loft, roof, scaffolding, walls }
 import ./main { play }
 
 with scenarios
@@ -90,12 +87,9 @@ test "a form that's out of date can't undo a new price" {
   })
 }
 
-test "a house has at most 60 jobs, with different names" {
+test "a house has at most 60 jobs" {
   play(() => {
     farm = farm_with_jobs()
-    expect farm.bob.send(Server.jobs.add(farm.id, Details { title: " ROOF", cost: 1 })) fails e
-      and e.message.contains("already a job")
-
     for number in 6..=60 { _ = farm.add_job("Job {number}", 1) }
 
     one_more = Server.jobs.add(farm.id, Details { title: "Pool", cost: 1 })
@@ -127,31 +121,15 @@ test "the typical jobs can't take the place of a removed one, whose answers they
   })
 }
 
-test "a job comes back whole after a change of budget, unless another has taken its name" {
+test "a job comes back whole after a change of budget" {
   play(() => {
     farm = empty_farm()
     skip = Details { title: "Skip", cost: 250, kind: :preparation, area: :outside, note: "8 yards" }
     id = farm.bob.send(Server.jobs.add(farm.id, skip))
     farm.bob.send(Server.jobs.remove(farm.id, id))
-    poorer = Edit.of(hill_farm, Settings { ..hill_farm, budget: 5 })
-    _ = farm.bob.send(Server.houses.update(farm.id, poorer))
-
-    namesake = farm.add_job("skip", 1)
-    expect farm.bob.send(Server.jobs.put_back(farm.id, id)) fails e
-      and e.message.contains("already a job")
-
-    farm.bob.send(Server.jobs.remove(farm.id, namesake))
+    _ = farm.bob.send(farm.budgeting(budget: 5))
     farm.bob.send(Server.jobs.put_back(farm.id, id))
     expect farm.bob.send(Server.jobs.list(farm.id)).jobs
       == [Job { id, title: "Skip", cost: 250, kind: :preparation, area: :outside, note: "8 yards" }]
-  })
-}
-
-test "a doubled space doesn't get a second job of the same name onto the list" {
-  play(() => {
-    farm = empty_farm()
-    _ = farm.add_job("Big barn", 1)
-    expect farm.bob.send(Server.jobs.add(farm.id, Details { title: "Big  barn", cost: 1 })) fails e
-      and e.message.contains("already a job")
   })
 }

@@ -13,23 +13,24 @@ import ./jobs
 import ./main { play }
 import ./people
 
-table Unseen         | typed: Str {
-  space              | " "
-  wide_space         | "\u{3000}"
-  zero_width         | "\u{200b}"
-  left_to_right      | "\u{200e}"
-  right_to_left      | "\u{200f}"
-  direction_override | "\u{202e}"
-  soft_hyphen        | "\u{ad}"
-  variation_selector | "\u{fe0f}"
-  tag                | "\u{e0041}"
-  hangul_filler      | "\u{3164}"
-  control            | "\u{7}"
-  later_control      | "\u{9b}"
-  blank_braille      | "\u{2800}"
-  annotation_anchor  | "\u{fff9}"
-  lost_picture       | "\u{fffc}"
-  null_notehead      | "\u{1d159}"
+// job_names.tests uses these too.
+pub table Unseen     | typed: Str  | leaves_gap: Bool {
+  space              | " "         | true
+  wide_space         | "\u{3000}"  | true
+  zero_width         | "\u{200b}"  | false
+  left_to_right      | "\u{200e}"  | false
+  right_to_left      | "\u{200f}"  | false
+  direction_override | "\u{202e}"  | false
+  soft_hyphen        | "\u{ad}"    | false
+  variation_selector | "\u{fe0f}"  | false
+  tag                | "\u{e0041}" | false
+  hangul_filler      | "\u{3164}"  | true
+  control            | "\u{7}"     | false
+  later_control      | "\u{9b}"    | false
+  blank_braille      | "\u{2800}"  | true
+  annotation_anchor  | "\u{fff9}"  | false
+  lost_picture       | "\u{fffc}"  | false
+  null_notehead      | "\u{1d159}" | true
 }
 
 table Visible | typed: Str {
