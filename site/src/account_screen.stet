@@ -1,6 +1,7 @@
 // A user's own account.
 import ../../src/account
-import ./layout { Field, MemberLayout }
+import ./fields { Field }
+import ./layout { MemberLayout }
 
 view AccountScreen() at "/account" in MemberLayout {
   live is_staff = await Server.account.is_staff()

@@ -5,8 +5,7 @@ import widgets/dialog
 import ../../share/direction { isolated }
 import ../../share/money { Currency }
 import ../../src/houses { Settings }
-import ./field_notices { FieldNotices }
-import ./layout { Field }
+import ./fields { Field, TextField }
 
 pub view NewHouseDialog(on.close) {
   var draft = Draft<Settings>.blank()
@@ -78,16 +77,13 @@ pub view SettingsDialog(house_id: Text, settings: Settings, on.close) {
 // Two rows keep the dialog's buttons clear of a toast on a phone.
 view SettingsFields(edit settings: Draft<Settings>) {
   <div class="field-pair">
-    <div>
-      <Field
-        label="Name of the house"
-        value={edit @settings.name}
-        aria-describedby="name-notices"
-        required
-        autocomplete="off"
-      />
-      <FieldNotices field="name" id="name-notices"/>
-    </div>
+    <TextField
+      label="Name of the house"
+      field="name"
+      value={edit @settings.name}
+      required
+      autocomplete="off"
+    />
     <label>
       "Currency"
       <select value={edit @settings.currency}>

@@ -7,8 +7,7 @@ import ../../share/direction { isolated }
 import ../../share/job_details { Details }
 import ../../share/job_list { Area, Job, JobList, with_prerequisites }
 import ../../src/jobs { JobSheet }
-import ./field_notices { FieldNotices }
-import ./layout { Field }
+import ./fields { Field, FieldNotices, TextArea, TextField, notices_id }
 
 pub view NewJobDialog(house_id: Text, sheet: JobSheet, on.close) {
   var draft = Draft<Details>.blank()
@@ -78,17 +77,14 @@ view JobFields(
   is_booked: Bool = false,
   on.cancel,
 ) {
-  <div>
-    <Field
-      label="Name of the job"
-      value={edit @job.title}
-      aria-describedby="title-notices"
-      required
-      autocomplete="off"
-      disabled={is_booked}
-    />
-    <FieldNotices field="title" id="title-notices"/>
-  </div>
+  <TextField
+    label="Name of the job"
+    field="title"
+    value={edit @job.title}
+    required
+    autocomplete="off"
+    disabled={is_booked}
+  />
   <div class="field-pair">
     <Field label="Cost" inputmode="numeric" value={edit @job.cost} required disabled={is_booked}/>
     <label>
@@ -98,13 +94,7 @@ view JobFields(
       </select>
     </label>
   </div>
-  <div>
-    <label>
-      "What it involves"
-      <textarea value={edit @job.note} aria-describedby="note-notices"></textarea>
-    </label>
-    <FieldNotices field="note" id="note-notices"/>
-  </div>
+  <TextArea label="What it involves" field="note" value={edit @job.note}/>
   if not is_booked {
     <NeedsField needs={edit @job.needs} sheet={sheet} may_need={may_need}/>
   }
@@ -134,7 +124,7 @@ view NeedsField(edit needs: Draft<List<Int>>, sheet: JobSheet, may_need: [Job]) 
     <combobox.MultiSelect
       id="needs"
       placeholder="Choose jobs"
-      aria-describedby="needs-notices"
+      aria-describedby={notices_id("needs")}
       chosen={(sheet.jobs + sheet.removed).filter(job => @ids.has(job.id)).map(option_for)}
       options={may_need.filter(job => text_search.contains(job.title, @search)).map(option_for)}
       form-part={edit @needs}
@@ -144,7 +134,7 @@ view NeedsField(edit needs: Draft<List<Int>>, sheet: JobSheet, may_need: [Job]) 
     />
 
     // Stet would otherwise put the message inside the box.
-    <FieldNotices field="needs" id="needs-notices"/>
+    <FieldNotices field="needs"/>
   </div>
 }
 

@@ -3,7 +3,8 @@ import ../../share/direction { isolated }
 import ../../src/account
 import ../../src/people { Person }
 import ../../src/roles { Role }
-import ./layout { Field, MemberLayout }
+import ./fields { Field }
+import ./layout { MemberLayout }
 
 view PeopleScreen() at "/people" in MemberLayout {
   live everyone = await Server.people.list()

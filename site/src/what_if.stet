@@ -2,7 +2,7 @@
 import ../../share/funding { Plan, booked_cost, total_cost }
 import ../../share/money { Money, max_money }
 import ../../src/plan { Report }
-import ./layout { Field }
+import ./fields { Field }
 import ./wording { price, titles }
 
 // `shown` is none if the budget is too small for the booked work.
