@@ -2,7 +2,7 @@
 import ../../share/job_list { Job }
 import ../../share/money { Currency }
 import ./booking_confirmation { ConfirmationDialog }
-import ./booking_form { OutcomeDialog }
+import ./outcome_dialog { OutcomeDialog }
 
 // Each case has a job's id.
 pub type BookingTask = book(Int) | update(Int)

@@ -4,7 +4,7 @@ import ../../share/direction { isolated }
 import ../../share/money { Currency }
 import ../../src/plan { Poll }
 import ../../src/preferences { Terms }
-import ./change_notices { NameAndCost }
+import ./wording { name_and_cost }
 
 // For the plan, which has a line for each thing that the project used to be.
 pub view ChangeMarks(poll: Poll, project: Int, currency: Currency) {
@@ -13,7 +13,7 @@ pub view ChangeMarks(poll: Poll, project: Int, currency: Currency) {
   for at, was in Set.of(@outdated.map(voter => voter.was)).into_list() key at {
     <div class="warning changed">
       <ChangedSince voters={@outdated.filter(voter => voter.was == was)}/>
-      ", when it was "<NameAndCost terms={was} currency={currency}/>"."
+      ", when it was {name_and_cost(was, currency)}."
     </div>
   }
 }

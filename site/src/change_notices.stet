@@ -1,11 +1,9 @@
 // Tells a relative which projects have changed since they answered, and asks what to do about each.
 import calls
-import ../../share/direction { isolated }
 import ../../share/money { Currency }
 import ../../src/answers
 import ../../src/changes { Change }
-import ../../src/preferences { Terms }
-import ./wording { price }
+import ./wording { name_and_cost }
 
 pub view ChangeNotices(house_id: Text, changes: [Change], currency: Currency) {
   <div class="stack changes" tabindex="-1">
@@ -22,8 +20,8 @@ view ChangeNotice(house_id: Text, change: Change, currency: Currency) {
     <div>
       <p>"A project has changed since you answered, and your answers still count for it."</p>
       <dl>
-        <div><dt>"It was"</dt><dd><NameAndCost terms={change.was} currency={currency}/></dd></div>
-        <div><dt>"It's now"</dt><dd><NameAndCost terms={change.now} currency={currency}/></dd></div>
+        <div><dt>"It was"</dt><dd>{name_and_cost(change.was, currency)}</dd></div>
+        <div><dt>"It's now"</dt><dd>{name_and_cost(change.now, currency)}</dd></div>
       </dl>
     </div>
     <div class="row">
@@ -35,8 +33,4 @@ view ChangeNotice(house_id: Text, change: Change, currency: Currency) {
       </button>
     </div>
   </div>
-}
-
-pub view NameAndCost(terms: Terms, currency: Currency) {
-  "{isolated(terms.title)}, {price(terms.cost, currency)}"
 }

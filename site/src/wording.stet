@@ -1,8 +1,9 @@
-// How amounts, lists and places are written.
+// How amounts, jobs and places are written.
 import locale
 import ../../share/direction { isolated }
 import ../../share/job_list { Job }
 import ../../share/money { Currency }
+import ../../src/preferences { Terms }
 import ../../src/tally { Place }
 
 pub fn price(amount: Int, currency: Currency) -> Text {
@@ -17,6 +18,10 @@ pub fn over_or_under(over_quote: Int, currency: Currency) -> Text {
   } else {
     "{price(-over_quote, currency)} under"
   }
+}
+
+pub fn name_and_cost(terms: Terms, currency: Currency) -> Text {
+  "{isolated(terms.title)}, {price(terms.cost, currency)}"
 }
 
 pub fn titles(jobs: [Job]) -> Text { jobs.map(job => isolated(job.title)).join(", ") }
