@@ -150,6 +150,7 @@ pub fn fund(jobs: JobList, wishes: [Int], budget: Money, percent: Percent) -> Pl
     result.paid.has(wish) or cannot_be_added(jobs, result.paid, wish, budget - result.set_aside)
   }
 
+  // The argument about booking compares two plans by this.
   claim is_the_plan(jobs, wishes, budget - result.set_aside, result.paid)
 
   booked = booked_cost(jobs)

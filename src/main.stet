@@ -15,7 +15,7 @@ import server/saved_state
 import ./access
 import ./houses
 import ./people
-import ./privacy
+import ./privacy  // Nothing calls this or the next four, which are here to be proved.
 import ./proofs/booking
 import ./proofs/fair_points
 import ./proofs/new_project

@@ -71,8 +71,6 @@ proof fn starts_with_the_booked(
   require is_complete(jobs, paid) and cost_of(jobs, paid) == cost_of_booked(jobs)
   require turns.is_empty() and 0 <= left == spendable - cost_of_booked(jobs)
   claim is_fair_so_far(jobs, wishes, spendable, paid, turns, left)
-
-  prove is_the_plan(jobs, wishes[..0], spendable, paid)
 }
 
 // ## One turn

@@ -300,6 +300,8 @@ proof fn both_pay_for_the_same_jobs(
     jobs, booked, wishes, new_wishes, spendable, before, after, wishes.size,
   )
   booking_keeps_costs_and_needs(jobs, booked, after)
+
+  // Each plan has all that the other has to, and neither has anything spare.
   prove builds(jobs, after, wishes, before)
   prove builds(booked, before, new_wishes, after)
 }
@@ -343,9 +345,11 @@ proof fn both_grant_the_same_wishes(
     if not is_booked(booked, wish) {
       spec new_above = without_booked(booked, above)
       unbooked_wish_keeps_its_turn(booked, wishes, count - 1)
+
+      // The wish has a turn in the new plan too, and is only left out if it has no room.
       prove after.has(wish) or is_crowded_out(booked, new_above, wish, spendable, after)
 
-      // Nor has it less, since the old plan already had all that's now booked.
+      // And it has no less room than it had, since the old plan already had all that's now booked.
       prove builds(booked, before, new_above, after)
     }
   }
